@@ -1,0 +1,89 @@
+// A level: its rooms, doors, sounds and route, and what makes one valid.
+import json { Json }
+import ./grid { Area, Cell }
+import ./sound { Sound }
+
+// The whole level is worked out again at each key press, and these limits keep that quick.
+pub const most_rooms = 24
+pub const most_doors = 40
+pub const most_sounds = 24
+pub const most_stops = 16
+
+// A room's walls are the ring of squares round its floor. Neighbors share a wall.
+pub data Room is Json { name: Text, floor: Area }
+
+pub data Door is Json { at: Cell, is_open: Bool = true }
+
+pub data Plan is Json {
+  name: Text,
+  rooms: List<Room>,
+  doors: List<Door>,
+  sounds: List<Sound>,
+  stops: List<Cell>,
+}
+
+pub fn Plan.new() -> Plan {
+  Plan { name: "New level", rooms: [], doors: [], sounds: [], stops: [] }
+}
+
+pub fn Plan.room_at(self, cell: Cell) -> Int? { @rooms.find_where(room => room.floor.has(cell)) }
+pub fn Plan.door_at(self, cell: Cell) -> Int? { @doors.find_where(door => door.at == cell) }
+pub fn Plan.sound_at(self, cell: Cell) -> Int? { @sounds.find_where(sound => sound.at == cell) }
+
+pub fn Plan.can_stand_at(self, cell: Cell) -> Bool {
+  @room_at(cell) is not none or @door_at(cell) is not none
+}
+
+// The rooms whose floor or wall the square is in. A doorway has two.
+pub fn Plan.rooms_touching(self, cell: Cell) -> List<Room> {
+  @rooms.filter(room => room.floor.touches(cell))
+}
+
+// The floors on the two sides of a square, or none unless it's in a wall that two rooms share.
+pub fn floors_beside(rooms: [Room], cell: Cell) -> (Area, Area)? {
+  first = try rooms.first_where(room => is_in_side_wall(room.floor, cell))
+  last = try rooms.last_where(room => is_in_side_wall(room.floor, cell))
+  if first.floor == last.floor { none } else { (first.floor, last.floor) }
+}
+
+// Whether the square is in one of the floor's four walls, and not at a corner.
+pub fn is_in_side_wall(floor: Area, cell: Cell) -> Bool {
+  floor.touches(cell)
+    and (floor.west <= cell.x <= floor.east) != (floor.north <= cell.y <= floor.south)
+}
+
+pub table Flaw | message: Str {
+  too_much     | "A level holds up to 24 rooms, 40 doors, 24 sounds and 16 stops."
+  off_the_grid | "That would go past the edge of the plan."
+  rooms_touch  | "Rooms need one square between them, for the wall."
+  stray_door   | "A door goes in a wall that has a room on each side."
+  stray_sound  | "A sound goes in a room or on a door."
+  stray_stop   | "A stop goes in a room or in a doorway."
+  two_doors    | "There is already a door here."
+  two_sounds   | "There is already a sound here."
+  two_stops    | "There is already a stop here."
+}
+
+// Every edit, opened file and saved level has to pass this.
+pub fn Plan.flaw(self) -> Flaw? {
+  if @rooms.size > most_rooms or @doors.size > most_doors { return :too_much }
+  if @sounds.size > most_sounds or @stops.size > most_stops { return :too_much }
+  if any_touch(@rooms) { return :rooms_touch }
+  if @doors.any(door => floors_beside(@rooms, door.at) is none) { return :stray_door }
+  if has_repeat(@doors.map(door => door.at)) { return :two_doors }
+  if @sounds.any(sound => not @can_stand_at(sound.at)) { return :stray_sound }
+  if has_repeat(@sounds.map(sound => sound.at)) { return :two_sounds }
+  if @stops.any(stop => not @can_stand_at(stop)) { return :stray_stop }
+  if has_repeat(@stops) { return :two_stops }
+  none
+}
+
+fn any_touch(rooms: [Room]) -> Bool {
+  for index, room in rooms {
+    if rooms[..index].any(other => not other.floor.is_apart_from(room.floor)) { return true }
+  }
+
+  false
+}
+
+fn has_repeat(cells: [Cell]) -> Bool { Set.of(cells).size < cells.size }

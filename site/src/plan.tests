@@ -1,0 +1,43 @@
+import ./helpers { at, room, three_rooms }
+
+expect Plan().flaw() is none
+expect three_rooms().flaw() is none
+
+fn flaw_with_room(from: Cell, to: Cell) -> Flaw? {
+  var level = three_rooms()
+  level.rooms.push(room("New", from, to))
+  level.flaw()
+}
+
+test "rooms may share a wall, but not a floor or an edge" {
+  expect flaw_with_room(at(1, 7), at(9, 9)) is none
+  expect flaw_with_room(at(1, 6), at(9, 9)) == :rooms_touch
+  expect flaw_with_room(at(18, 6), at(20, 9)) == :rooms_touch
+  expect flaw_with_room(at(2, 2), at(3, 3)) == :rooms_touch
+}
+
+test "a door fits only in the squares of a shared wall" {
+  fits = Area.between(at(1, 1), at(32, 18)).cells().filter(cell => {
+    Plan { ..three_rooms(), doors: [Door { at: cell }] }.flaw() is none
+  })
+
+  expect fits.size == 10 and fits.all(cell => cell.x is 6 | 12 and cell.y <= 5)
+}
+
+test "sounds and stops stand on a floor or in a doorway, one to a square" {
+  hum = Sound(:humming, at(6, 3))
+  expect Plan { ..three_rooms(), sounds: [hum], stops: [at(6, 3), at(1, 1)] }.flaw() is none
+  expect Plan { ..three_rooms(), sounds: [hum, hum] }.flaw() == :two_sounds
+  expect Plan { ..three_rooms(), sounds: [Sound(:humming, at(6, 2))] }.flaw() == :stray_sound
+  expect Plan { ..three_rooms(), stops: [at(20, 9)] }.flaw() == :stray_stop
+  expect Plan { ..three_rooms(), stops: [at(1, 1), at(2, 1), at(1, 1)] }.flaw() == :two_stops
+}
+
+test "the limits are the ones that the message gives" {
+  cells = three_rooms().rooms[0].floor.cells()
+  expect Plan { ..three_rooms(), stops: cells[..16] }.flaw() is none
+  expect Plan { ..three_rooms(), stops: cells[..17] }.flaw() == :too_much
+  expect Flaw.too_much.message.ends_with(
+    "{most_rooms} rooms, {most_doors} doors, {most_sounds} sounds and {most_stops} stops."
+  )
+}
