@@ -1,3 +1,4 @@
+import random
 import ./grid { Area, Cell, Column, Row }
 import ./plan { Door, Plan, Room }
 
@@ -18,4 +19,27 @@ pub fn three_rooms() -> Plan {
     ],
     doors: [Door { at: at(6, 3) }, Door { at: at(12, 3) }],
   }
+}
+
+// Twelve rooms of 4 by 4. The seed decides which shared walls have doors, and which are open.
+pub fn maze(seed: u16) -> Plan {
+  var rng = random.new(seed), level = Plan()
+  for index in 0..12 {
+    (x, y) = (1 + index % 4 * 5, 1 + index / 4 * 5)
+    level.rooms.push(room("Room {index}", at(x, y), at(x + 3, y + 3)))
+  }
+
+  for cell in every_cell() {
+    if plan.floors_beside(level.rooms, cell) is not none and rng.below(4) == 0 {
+      level.doors.push(Door { at: cell, is_open: rng.below(4) > 0 })
+    }
+  }
+
+  level
+}
+
+pub fn every_cell() -> List<Cell> { Area.between(at(1, 1), at(32, 18)).cells() }
+
+pub fn standing_places(level: Plan) -> List<Cell> {
+  every_cell().filter(cell => level.can_stand_at(cell))
 }
