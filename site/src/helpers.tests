@@ -1,6 +1,7 @@
 import random
 import ./grid { Area, Cell, Column, Row }
 import ./plan { Door, Plan, Room }
+import ./sound { Character, Loudness, Pitch, Role, Sound }
 
 pub fn at(x: Column, y: Row) -> Cell { Cell { x, y } }
 
@@ -42,4 +43,21 @@ pub fn every_cell() -> List<Cell> { Area.between(at(1, 1), at(32, 18)).cells() }
 
 pub fn standing_places(level: Plan) -> List<Cell> {
   every_cell().filter(cell => level.can_stand_at(cell))
+}
+
+// A sound on row 3. It's in the lowest band, so it loses just 1 dB a step, and 2 dB at an open
+// door.
+pub fn low(
+  name: Str,
+  x: Column,
+  loudness: Loudness,
+  character: Character,
+  role: Role = :landmark,
+) -> Sound {
+  Sound { name, at: at(x, 3), loudness, character, role, pitch: Pitch { low: 0, high: 0 } }
+}
+
+// The three rooms, with a route straight through them along row 3. So step 5 is in column 5.
+pub fn straight_walk(sounds: List<Sound>) -> Plan {
+  Plan { ..three_rooms(), sounds, stops: [at(1, 3), at(17, 3)] }
 }

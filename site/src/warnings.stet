@@ -1,0 +1,85 @@
+// Finds where a blind player would be lost or misled along the route.
+import ./hearing { Heard, guides }
+import ./plan { Plan }
+import ./route { Route }
+import ./runs { Run, runs_of }
+import ./sound { are_alike }
+
+// A sound can be taken for one that was heard up to this many steps earlier.
+const remembered_steps = 3
+
+// Stops and sounds are named by their positions in the plan.
+pub type Warning =
+  | silence(steps: Run)
+  | drowned(steps: Run, clue: Int, under: List<Int>)
+  | alike(steps: Run, one: Int, other: Int)
+  | missed(clue: Int)
+  | no_way(stop: Int)
+
+pub fn Warning.stretch(self) -> Run? {
+  match self {
+    :silence(steps) | :drowned(steps, _, _) | :alike(steps, _, _) => steps
+    :missed(_) | :no_way(_) => none
+  }
+}
+
+// `heard` has what's heard at each step. The warnings come in the order that the player meets them.
+pub fn find(plan: Plan, route: Route, heard: [List<Heard>]) -> List<Warning> {
+  if heard.is_empty() { return [] }
+  var found = silent_stretches(plan, heard).map(steps => Warning.silence(steps))
+  for index, sound in plan.sounds {
+    if sound.role == :clue { found += clue_warnings(index, heard) }
+  }
+
+  found += look_alikes(plan, heard)
+  if route.arrivals.size < plan.stops.size { found.push(:no_way(route.arrivals.size)) }
+  found.sorted_by(warning => warning.stretch()?.first else heard.size)
+}
+
+fn silent_stretches(plan: Plan, heard: [List<Heard>]) -> List<Run> {
+  // A step is reported just when all that's heard there is drowned or is background.
+  claim every i in 0..heard.size {
+    (any run in result { run.first <= i <= run.last }) == every one in heard[i] {
+      one.drowned_by is not none or plan.sounds[one.sound].role == :background
+    }
+  }
+
+  runs_of(heard.map(here => guides(plan, here).is_empty()))
+}
+
+fn clue_warnings(clue: Int, heard: [List<Heard>]) -> List<Warning> {
+  if not heard.any(here => here.any(one => one.sound == clue)) { return [:missed(clue)] }
+  drowners: List<Int?> = heard.map(here => here.first_where(one => one.sound == clue)?.drowned_by)
+  runs_of(drowners.map(drowner => drowner is not none)).map(steps => {
+    var under = List<Int>()
+    for drowner in drowners[steps.first..=steps.last] {
+      if drowner is some(sound) and not under.has(sound) { under.push(sound) }
+    }
+
+    Warning.drowned(steps, clue, under)
+  })
+}
+
+fn look_alikes(plan: Plan, heard: [List<Heard>]) -> List<Warning> {
+  made_out = heard.map(here => guides(plan, here).map(one => one.sound))
+  presence = List.filled_by(plan.sounds.size, sound => made_out.map(sounds => sounds.has(sound)))
+  var found = List<Warning>()
+  for other in 0..plan.sounds.size {
+    for one in 0..other {
+      if not are_alike(plan.sounds[one], plan.sounds[other]) { continue }
+      for steps in confusions(presence[one], presence[other]) {
+        found.push(:alike(steps, one, other))
+      }
+    }
+  }
+
+  found
+}
+
+// The stretches where either sound is made out while the other is too, or only just was.
+fn confusions(one: [Bool], other: [Bool]) -> List<Run> {
+  runs_of(List.filled_by(one.size, step => {
+    since = max(0, step - remembered_steps)
+    (one[step] and other[since..=step].has(true)) or (other[step] and one[since..=step].has(true))
+  }))
+}
