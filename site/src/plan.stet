@@ -87,3 +87,16 @@ fn any_touch(rooms: [Room]) -> Bool {
 }
 
 fn has_repeat(cells: [Cell]) -> Bool { Set.of(cells).size < cells.size }
+
+// Something in a plan, by its position in its list.
+pub type Thing = room(Int) | door(Int) | sound(Int) | stop(Int)
+
+// What's on a square, from the top down.
+pub fn Plan.things_at(self, cell: Cell) -> List<Thing> {
+  var things = List<Thing>()
+  if @sound_at(cell) is some(index) { things.push(:sound(index)) }
+  if @stops.find(cell) is some(index) { things.push(:stop(index)) }
+  if @door_at(cell) is some(index) { things.push(:door(index)) }
+  if @room_at(cell) is some(index) { things.push(:room(index)) }
+  things
+}

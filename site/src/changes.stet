@@ -1,0 +1,114 @@
+// Every change that can be made to a plan.
+import ./grid { Area, Cell }
+import ./plan { Door, Flaw, Plan, Room, Thing, floors_beside }
+import ./sound { Character, Sound }
+
+pub type Change =
+  | add_room(Area)
+  | add_door(Cell)
+  | add_sound(Character, Cell)
+  | add_stop(Cell)
+  | move(thing: Thing, dx: Int, dy: Int)
+  | remove(Thing)
+  | resize_room(Int, Area)
+  | toggle_door(Int)
+  | set_sound(Int, Sound)
+  | reorder_stops(List<Cell>)
+  | rename_room(Int, Text)
+  | rename_level(Text)
+
+// Fails with the Flaw that the change would cause.
+pub fn apply(plan: Plan, change: Change) -> Plan {
+  claim if succeeds { result.flaw() is none }
+
+  var next = plan
+  match change {
+    :add_room(floor) => next.rooms.push(Room { name: new_room_name(plan), floor })
+    :add_door(at) => next.doors.push(Door { at })
+    :add_sound(character, at) => next.sounds.push(new_sound(plan, character, at))
+    :add_stop(at) => next.stops.push(at)
+    :move(thing, dx, dy) => move(edit next, thing, dx, dy)
+    :remove(thing) => remove(edit next, thing)
+    :resize_room(index, floor) => {
+      next.rooms[index].floor = floor
+      drop_strays(edit next)
+    }
+    :toggle_door(index) => next.doors[index].is_open = not plan.doors[index].is_open
+    :set_sound(index, sound) => next.sounds[index] = sound
+    :reorder_stops(stops) => next.stops = stops
+    :rename_room(index, name) => next.rooms[index].name = name
+    :rename_level(name) => next.name = name
+  }
+
+  if next.flaw() is some(flaw) { fail flaw }
+  next
+}
+
+fn new_room_name(plan: Plan) -> Text {
+  var number = plan.rooms.size + 1
+  while plan.rooms.any(room => room.name == "Room {number}") { number += 1 }
+  "Room {number}"
+}
+
+fn new_sound(plan: Plan, character: Character, at: Cell) -> Sound {
+  is_humming_door = character == :humming and plan.door_at(at) is not none
+  base = if is_humming_door { "Humming door" } else { character.source }
+  var name: Text = base, number = 1
+  while plan.sounds.any(sound => sound.name == name) {
+    number += 1
+    name = "{base} {number}"
+  }
+
+  Sound { ..Sound(character, at), name }
+}
+
+// A room or a door takes its sounds and stops along.
+fn move(edit plan: Plan, thing: Thing, dx: Int, dy: Int) {
+  match thing {
+    :sound(index) => shift(edit plan.sounds[index].at, dx, dy)
+    :stop(index) => shift(edit plan.stops[index], dx, dy)
+    :door(index) => {
+      square = Area.between(plan.doors[index].at, plan.doors[index].at)
+      shift_contents(edit plan, square, dx, dy)
+      shift(edit plan.doors[index].at, dx, dy)
+    }
+    :room(index) => {
+      floor = plan.rooms[index].floor
+      shift_contents(edit plan, floor, dx, dy)
+      plan.rooms[index].floor = floor.moved(dx, dy) else fail Flaw.off_the_grid
+      drop_strays(edit plan)
+    }
+  }
+}
+
+fn shift(edit cell: Cell, dx: Int, dy: Int) {
+  cell = cell.moved(dx, dy) else fail Flaw.off_the_grid
+}
+
+fn shift_contents(edit plan: Plan, area: Area, dx: Int, dy: Int) {
+  for edit sound in plan.sounds {
+    if area.has(sound.at) { shift(edit sound.at, dx, dy) }
+  }
+
+  for edit stop in plan.stops {
+    if area.has(stop) { shift(edit stop, dx, dy) }
+  }
+}
+
+fn remove(edit plan: Plan, thing: Thing) {
+  match thing {
+    :room(index) => _ = plan.rooms.remove(index)
+    :door(index) => _ = plan.doors.remove(index)
+    :sound(index) => _ = plan.sounds.remove(index)
+    :stop(index) => _ = plan.stops.remove(index)
+  }
+
+  drop_strays(edit plan)
+}
+
+// Removes whatever has lost its wall or its floor. Doors go first, since things can stand on them.
+fn drop_strays(edit plan: Plan) {
+  plan.doors = plan.doors.filter(door => floors_beside(plan.rooms, door.at) is not none)
+  plan.sounds = plan.sounds.filter(sound => plan.can_stand_at(sound.at))
+  plan.stops = plan.stops.filter(stop => plan.can_stand_at(stop))
+}
