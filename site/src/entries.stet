@@ -1,0 +1,123 @@
+// What the text view says about each object and warning.
+import ./grid { Cell }
+import ./marks { Mark }
+import ./phrases { listed, place, position, sound_name }
+import ./plan { Plan, Thing }
+import ./runs { Run }
+import ./survey { Survey }
+import ./warnings { Warning }
+
+// `at` is where the cursor goes when the entry is chosen.
+pub data Entry { title: Text, detail: Text, at: Cell }
+
+pub fn Entry.new(survey: Survey, mark: Mark) -> Entry {
+  match mark {
+    :thing(thing) => Entry {
+      title: phrases.name_of(survey.plan, thing),
+      detail: thing_detail(survey, thing),
+      at: square_of(survey.plan, thing),
+    }
+    :warning(index) => {
+      entry = warning_entry(survey, survey.warnings[index])
+      Entry { ..entry, title: "{letter(index)}. {entry.title}" }
+    }
+  }
+}
+
+// Warnings have letters, so that they aren't mistaken for the numbered stops. AA comes after Z.
+pub fn letter(index: Int) -> Text {
+  last = "{Char(u8(65 + index % 26))}"
+  if index < 26 { last } else { letter(index / 26 - 1) + last }
+}
+
+fn square_of(plan: Plan, thing: Thing) -> Cell {
+  match thing {
+    :door(index) => plan.doors[index].at
+    :sound(index) => plan.sounds[index].at
+    :stop(index) => plan.stops[index]
+    :room(index) => {
+      // On bare floor, the next command is about the room itself.
+      floor = plan.rooms[index].floor
+      floor.cells().first_where(cell => plan.things_at(cell).size == 1) else floor.northwest()
+    }
+  }
+}
+
+fn thing_detail(survey: Survey, thing: Thing) -> Text {
+  plan = survey.plan
+  match thing {
+    :room(index) => {
+      floor = plan.rooms[index].floor
+      "{phrases.size_of(floor)}, from {position(floor.northwest())} to {position(floor.southeast())}."
+    }
+    :door(index) => {
+      door = plan.doors[index]
+      state = if door.is_open { "Open" } else { "Closed" }
+      "{state}, between {phrases.rooms_at(plan, door.at)}, {position(door.at)}."
+    }
+    :sound(index) => {
+      sound = plan.sounds[index]
+      nature = "{sound.character.name} {sound.role.name} sound"
+      "A {nature}, {sound.loudness} dB, {phrases.pitch_range(sound.pitch)}. {whereabouts(plan, sound.at)}"
+    }
+    :stop(index) => "{progress(survey, index)}. {whereabouts(plan, plan.stops[index])}"
+  }
+}
+
+fn whereabouts(plan: Plan, cell: Cell) -> Text { "In {place(plan, cell)}, {position(cell)}." }
+
+fn progress(survey: Survey, stop: Int) -> Text {
+  step = survey.route.arrivals.get(stop) else return "Not reached"
+  if stop == 0 { "The start" } else { "Reached at step {step + 1}" }
+}
+
+fn warning_entry(survey: Survey, warning: Warning) -> Entry {
+  plan = survey.plan
+  match warning {
+    :silence(steps) => along(survey, steps, "Silent stretch", silence_cause(survey, steps))
+    :drowned(steps, clue, under) => {
+      louder = listed(under.map(sound => sound_name(plan, sound)))
+      cause = "{sound_name(plan, clue)} is lost under {louder}."
+      along(
+        survey,
+        steps,
+        "Drowned-out clue",
+        "{cause} Try another pitch, or even out their loudness.",
+      )
+    }
+    :alike(steps, one, other) => {
+      pair = "{sound_name(plan, one)} and {sound_name(plan, other)}"
+      cause = "{pair} are both {plan.sounds[one].character.name} at a similar pitch."
+      along(survey, steps, "Look-alike sounds", "{cause} Give one another character or pitch.")
+    }
+    :missed(clue) => Entry {
+      title: "Missed clue",
+      detail: "{sound_name(plan, clue)} can't be heard anywhere on the route.",
+      at: plan.sounds[clue].at,
+    }
+    :no_way(stop) => Entry {
+      title: "No way through",
+      detail: "No doors lead from stop {stop} to stop {stop + 1}, so the route ends early.",
+      at: plan.stops[stop],
+    }
+  }
+}
+
+fn along(survey: Survey, run: Run, title: Str, cause: Str) -> Entry {
+  steps = survey.route.steps[run.first..=run.last]
+  var rooms = List<Text>()
+  for room in Set.of(steps.filter_map(step => survey.plan.room_at(step.at))) {
+    rooms.push(phrases.name_of(survey.plan, :room(room)))
+  }
+
+  places = if rooms.is_empty() { place(survey.plan, steps[0].at) } else { listed(rooms) }
+  Entry { title, detail: "{phrases.steps(run)}, in {places}. {cause}", at: steps[0].at }
+}
+
+fn silence_cause(survey: Survey, run: Run) -> Text {
+  if survey.heard[run.first..=run.last].all(here => here.is_empty()) {
+    "No landmark reaches here. Add one, or let one carry farther."
+  } else {
+    "No landmark stands out from the background here. Add one, or turn the background down."
+  }
+}

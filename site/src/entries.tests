@@ -1,0 +1,51 @@
+import ./helpers { at, low, straight_walk }
+import ./marks { Section }
+import ./sample
+
+fn lines(level: Plan, section: Section) -> List<Text> {
+  found = Survey(level)
+  marks.in_section(found, section).map(mark => {
+    entry = Entry(found, mark)
+    "{entry.title}: {entry.detail}"
+  })
+}
+
+expect [0, 25, 26, 27, 52].map(letter) == ["A", "Z", "AA", "AB", "BA"]
+
+test "each kind of object is described" {
+  var level = straight_walk([low(" ", 6, 50, :humming, role: :clue)])
+  level.doors[1].is_open = false
+  expect lines(level, :rooms)[1] == "Middle: 5 by 5, from column 7, row 1 to column 11, row 5."
+  expect lines(level, :doors)[1] == "Door 2: Closed, between Middle and East, column 12, row 3."
+  expect lines(level, :sounds) == [
+    "Unnamed sound: A humming clue sound, 50 dB, around 63 Hz. In the doorway between West and Middle, column 6, row 3.",
+  ]
+  expect lines(level, :stops) == [
+    "Stop 1: The start. In West, column 1, row 3.",
+    "Stop 2: Reached at step 17. In East, column 17, row 3.",
+  ]
+}
+
+test "a route that's cut off says so" {
+  var level = straight_walk([
+    low("Engine", 2, 50, :rumbling, role: :background),
+    low("Bell", 16, 50, :chiming, role: :clue),
+  ])
+  level.doors = []
+  expect lines(level, :stops)[1] == "Stop 2: Not reached. In East, column 17, row 3."
+  expect lines(level, :warnings) == [
+    "A. Silent stretch: Step 1, in West. No landmark stands out from the background here. Add one, or turn the background down.",
+    "B. Missed clue: Bell can't be heard anywhere on the route.",
+    "C. No way through: No doors lead from stop 1 to stop 2, so the route ends early.",
+  ]
+}
+
+test "a room's entry leads to bare floor" {
+  level = Plan { ..straight_walk([]), stops: [at(1, 1)] }
+  expect Entry(Survey(level), :thing(:room(0))).at == at(2, 1)
+}
+
+test "the sample has one of each main fault" {
+  expect Survey(sample.clockmakers_house()).warnings
+    is [:alike(_, 1, 2), :silence(_), :drowned(_, 6, _)]
+}
