@@ -1,4 +1,4 @@
-import ./helpers { at, maze, room, standing_places, three_rooms }
+import ./helpers { at, maze, room, three_rooms }
 
 // In the lowest band, a sound loses just 1 dB a step, and 10 dB more at a closed door.
 fn drone(cell: Cell) -> Sound {
@@ -97,7 +97,7 @@ test "a sound takes the loudest of all the ways, and comes from that way's last 
   pitch: Pitch,
 ) {
   plan = maze(seed)
-  places = standing_places(plan)
+  places = plan.standing_places()
   sound = Sound { ..drone(places[from % places.size]), pitch }
   listener = places[Int(to) * 37 % places.size]
   homes = plan.rooms_touching(sound.at)

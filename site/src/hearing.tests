@@ -1,4 +1,4 @@
-import ./helpers { at, maze, standing_places, three_rooms }
+import ./helpers { at, maze, three_rooms }
 import ./sound { Band, Character, Loudness, Sound }
 
 fn tone(cell: Cell, loudness: Loudness, band: Band = 0) -> Sound {
@@ -34,7 +34,7 @@ test "closing a door brings no new sound, and makes none louder" (
   character: Character,
 ) {
   var level = maze(seed)
-  places = standing_places(level)
+  places = level.standing_places()
   level.sounds = [Sound(character, places[seed % places.size])]
   before = Soundscape(level)
   level.doors[door % level.doors.size].is_open = false

@@ -41,10 +41,6 @@ pub fn maze(seed: u16) -> Plan {
 
 pub fn every_cell() -> List<Cell> { Area.between(at(1, 1), at(32, 18)).cells() }
 
-pub fn standing_places(level: Plan) -> List<Cell> {
-  every_cell().filter(cell => level.can_stand_at(cell))
-}
-
 // A sound on row 3. It's in the lowest band, so it loses just 1 dB a step, and 2 dB at an open
 // door.
 pub fn low(

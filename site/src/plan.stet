@@ -34,6 +34,10 @@ pub fn Plan.can_stand_at(self, cell: Cell) -> Bool {
   @room_at(cell) is not none or @door_at(cell) is not none
 }
 
+pub fn Plan.standing_places(self) -> List<Cell> {
+  @rooms.flat_map(room => room.floor.cells()) + @doors.map(door => door.at)
+}
+
 // The rooms whose floor or wall the square is in. A doorway has two.
 pub fn Plan.rooms_touching(self, cell: Cell) -> List<Room> {
   @rooms.filter(room => room.floor.touches(cell))

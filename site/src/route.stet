@@ -12,7 +12,7 @@ pub data Route { steps: List<Step> = [], arrivals: List<Int> = [] }
 pub fn find(plan: Plan) -> Route {
   start = plan.stops.first() else return Route {}
   var route = Route { steps: [Step { at: start, facing: :north }], arrivals: [0] }
-  ground = Set.of(plan.rooms.flat_map(room => room.floor.cells()) + plan.doors.map(door => door.at))
+  ground = Set.of(plan.standing_places())
   for stop in plan.stops[1..] {
     route.steps += walk(ground, route.steps[route.steps.size - 1], stop) else break
     route.arrivals.push(route.steps.size - 1)

@@ -1,4 +1,4 @@
-import ./helpers { at, maze, standing_places, three_rooms }
+import ./helpers { at, maze, three_rooms }
 
 expect find(three_rooms()) == Route {}
 
@@ -22,7 +22,7 @@ test "a route never jumps or enters a wall, and meets its stops in order" (
   picks: [u8; 3],
 ) {
   var level = maze(seed)
-  places = standing_places(level)
+  places = level.standing_places()
   level.stops = picks.map(pick => places[Int(pick) * 31 % places.size])
   route = find(level)
   for index in 1..route.steps.size {

@@ -16,6 +16,16 @@ pub type Warning =
   | missed(clue: Int)
   | no_way(stop: Int)
 
+pub fn Warning.kind(self) -> Literal {
+  match self {
+    :silence(_) => "silence"
+    :drowned(_, _, _) => "drowned"
+    :alike(_, _, _) => "alike"
+    :missed(_) => "missed"
+    :no_way(_) => "no-way"
+  }
+}
+
 pub fn Warning.stretch(self) -> Run? {
   match self {
     :silence(steps) | :drowned(steps, _, _) | :alike(steps, _, _) => steps

@@ -1,0 +1,28 @@
+.drawing { display: block; width: 100%; background: var(--night); user-select: none }
+
+text { font-size: 4.4px; font-weight: 600; text-anchor: middle; dominant-baseline: central }
+.ruler { fill: #9aa7c4; font-size: 3.4px; font-weight: 400 }
+.room-name { fill: #fff; opacity: 0.85; text-anchor: start; font-size: 4px; letter-spacing: 0.4px; text-transform: uppercase }
+
+.wall { fill: #252e45 }
+.patch { fill: color-mix(in oklab, var(--tint) calc(21% + var(--strength) * 3.6%), #05070d); shape-rendering: crispEdges }
+
+.door { fill: none; stroke: #e6d3ae; stroke-width: 1; stroke-linecap: round; stroke-linejoin: round }
+.door .swing { stroke-width: 0.4 }
+.door rect { fill: #e6d3ae; stroke: none }
+
+.sound { color: var(--tint) }
+.sound circle, .sound rect { fill: var(--night); stroke: var(--tint); stroke-width: 0.7 }
+.sound.background circle { stroke-dasharray: 1.2 1.2 }
+.sound text { fill: #fff; stroke: #0c111ecc; stroke-width: 1.2; stroke-linejoin: round; paint-order: stroke }
+.sound .at-west { text-anchor: start; translate: -5px }
+.sound .at-east { text-anchor: end; translate: 5px }
+.glyph :global(svg) { display: block; width: 24px; height: 24px }
+
+polyline { fill: none; stroke-linecap: round; stroke-linejoin: round }
+.route { stroke: #fff; stroke-width: 1.3; stroke-dasharray: 0 3.333 }
+.stop circle { fill: #fff; stroke: var(--night); stroke-width: 0.6 }
+.stop text, .flag text { fill: var(--night); font-weight: 800 }
+
+.stretch { stroke: var(--tint); stroke-width: 6; opacity: 0.62 }
+.flag rect { fill: var(--tint); stroke: var(--night); stroke-width: 0.6 }

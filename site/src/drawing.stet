@@ -1,0 +1,166 @@
+// The picture of a level. Screen readers skip it, since the text view says all that it shows.
+import ./entries { Entry }
+import ./grid { Cell }
+import ./marks { Mark, Section }
+import ./plan { Door, Plan, Room }
+import ./shapes { centered_on, line_through, outline }
+import ./sound { Sound }
+import ./sound_icon { SoundIcon }
+import ./survey { Survey }
+import ./phrases
+import ./shading
+
+pub view Drawing(survey: Survey, singled_out: Int? = none) {
+  live patches = shading.patches(survey.soundscape, singled_out)
+
+  <svg class="drawing" viewBox="0 0 {shapes.width} {shapes.height}" aria-hidden="true">
+    <Paper/>
+    <Layer survey={survey} section={:rooms}/>
+    for patch in @patches {
+      <path
+        class="patch {patch.shade.character.name}"
+        style.--strength={patch.shade.strength}
+        d={shapes.squares(patch.cells)}
+      />
+    }
+    for index, room in survey.plan.rooms key index { <RoomName room={room}/> }
+    for section in [Section.doors, Section.warnings, Section.stops, Section.sounds] {
+      <Layer survey={survey} section={section}/>
+    }
+    <Rulers/>
+  </svg>
+}
+
+view Paper() {
+  <defs>
+    <pattern id="dots" width="10" height="10" patternUnits="userSpaceOnUse">
+      <circle cx="5" cy="5" r="0.35" fill="#3b4763"/>
+    </pattern>
+    <pattern
+      id="hush"
+      width="2.5"
+      height="2.5"
+      patternUnits="userSpaceOnUse"
+      patternTransform="rotate(45)"
+    >
+      <rect width="2.5" height="2.5" fill="#070a12"/>
+      <rect width="0.5" height="2.5" fill="#2b344b"/>
+    </pattern>
+  </defs>
+  <rect x="10" y="10" width={10 * grid.columns} height={10 * grid.rows} fill="url(#dots)"/>
+}
+
+view Rulers() {
+  for x in 2..=grid.columns by 2 {
+    <text class="ruler" x={shapes.middle(x)} y="4">{x}</text>
+  }
+  for y in 2..=grid.rows by 2 {
+    <text class="ruler" x="4" y={shapes.middle(y)}>{y}</text>
+  }
+}
+
+view Layer(survey: Survey, section: Section) {
+  for index, mark in marks.in_section(survey, section) key index {
+    <g class="mark" data-name={Entry(survey, mark).title}><Shape survey={survey} mark={mark}/></g>
+  }
+}
+
+view Shape(survey: Survey, mark: Mark) {
+  plan = survey.plan
+
+  match mark {
+    :thing(:room(index)) => {
+      <path class="wall" d={outline(plan.rooms[index].floor, margin: 10)}/>
+      <path class="floor" d={outline(plan.rooms[index].floor)} fill="url(#hush)"/>
+    }
+    :thing(:door(index)) => <DoorShape plan={plan} door={plan.doors[index]}/>
+    :thing(:sound(index)) => <SoundShape
+      sound={plan.sounds[index]}
+      name={phrases.sound_name(plan, index)}
+    />
+    :thing(:stop(index)) => <StopShape survey={survey} index={index}/>
+    :warning(index) => <WarningShape survey={survey} index={index}/>
+  }
+}
+
+view RoomName(room: Room) {
+  <text class="room-name" x={10 * room.floor.west + 2} y={10 * room.floor.south + 6}>
+    {shortened(phrases.room_name(room), 3 * room.floor.width() - 1)}
+  </text>
+}
+
+fn shortened(name: Str, most: Int) -> Text {
+  if name.char_count() <= most { name } else { "{name.first_bytes(most - 1)}…" }
+}
+
+view DoorShape(plan: Plan, door: Door) {
+  leads_north = plan.rooms_touching(door.at).any(room => room.floor.south < door.at.y)
+
+  <g
+    class="door"
+    class.closed={not door.is_open}
+    transform="{centered_on(door.at)} rotate({if leads_north { 90 } else { 0 }})"
+  >
+    <path d="M-4-5h8M-4 5h8"/>
+    if door.is_open {
+      <path class="swing" d="M0 5A10 10 0 0 0 9.4-1.6L0-5"/>
+    } else {
+      <rect x="-1.5" y="-5" width="3" height="10"/>
+    }
+  </g>
+}
+
+view SoundShape(sound: Sound, name: Str) {
+  <g class="sound {sound.character.name} {sound.role.name}" transform={centered_on(sound.at)}>
+    if sound.role == :clue {
+      <rect x="-4.6" y="-4.6" width="9.2" height="9.2" rx="1.2" transform="rotate(45)"/>
+    } else {
+      <circle r="4.6"/>
+    }
+    <foreignObject x="-12" y="-12" width="24" height="24" transform="scale(0.23)">
+      <div class="glyph"><SoundIcon character={sound.character}/></div>
+    </foreignObject>
+    <text class.at-west={sound.at.x <= 2} class.at-east={sound.at.x >= grid.columns - 1} y="-9">
+      {shortened(name, 18)}
+    </text>
+  </g>
+}
+
+// A stop is drawn with the part of the route that leaves it.
+view StopShape(survey: Survey, index: Int) {
+  arrivals = survey.route.arrivals
+
+  if arrivals.get(index + 1) is some(next) {
+    <polyline class="route" points={line_through(squares_walked(survey, arrivals[index], next))}/>
+  }
+  <g class="stop" transform={centered_on(survey.plan.stops[index])}>
+    <circle r="3.4"/>
+    <text>{index + 1}</text>
+  </g>
+}
+
+view WarningShape(survey: Survey, index: Int) {
+  start = Entry(survey, :warning(index)).at
+
+  // Flags that share a square stand side by side.
+  earlier =
+    List.filled_by(index, other => Entry(survey, :warning(other)).at).count(at => at == start)
+
+  <g class={survey.warnings[index].kind()}>
+    if survey.warnings[index].stretch() is some(run) {
+      // The start is given twice, so that a stretch of one step still shows as a dot.
+      <polyline
+        class="stretch"
+        points={line_through([start] + squares_walked(survey, run.first, run.last))}
+      />
+    }
+    <g class="flag" transform="{centered_on(start)} translate({8 * earlier - 7} 8)">
+      <rect x="-3.4" y="-3.4" width="6.8" height="6.8" rx="1.6"/>
+      <text>{entries.letter(index)}</text>
+    </g>
+  </g>
+}
+
+fn squares_walked(survey: Survey, first: Int, last: Int) -> List<Cell> {
+  survey.route.steps[first..=last].map(step => step.at)
+}

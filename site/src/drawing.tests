@@ -1,0 +1,19 @@
+import test_tabs { css, open_tab }
+
+with test_tabs
+
+test "the sample's objects are drawn on their squares" {
+  tab = open_tab("/")
+  expect tab.attribute(css("[data-name=Hall] .floor"), "d") == "M120 20h100v70h-100z"
+  expect tab.attribute(css("[data-name=Fountain] .sound"), "transform") == "translate(65 45)"
+  expect tab.attribute(css("[data-name='Door 3'] .closed"), "transform")
+    == "translate(295 95) rotate(90)"
+  expect tab.count(css(".door")) == 5 and tab.count(css(".door.closed")) == 2
+  expect tab.attribute(css("[data-name='Stop 2'] .route"), "points")
+    == List.filled_by(11, row => "295,{65 + 10 * row}").join(" ")
+}
+
+test "the silent stretch is drawn on rows 10 to 12 of the passage" {
+  tab = open_tab("/")
+  expect tab.attribute(css(".silence .stretch"), "points") == "295,105 295,105 295,115 295,125"
+}
