@@ -4,8 +4,9 @@ text { font-size: 4.4px; font-weight: 600; text-anchor: middle; dominant-baselin
 .ruler { fill: #9aa7c4; font-size: 3.4px; font-weight: 400 }
 .room-name { fill: #fff; opacity: 0.85; text-anchor: start; font-size: 4px; letter-spacing: 0.4px; text-transform: uppercase }
 
+.wall, .floor, .patch { shape-rendering: crispEdges }
 .wall { fill: #252e45 }
-.patch { fill: color-mix(in oklab, var(--tint) calc(21% + var(--strength) * 3.6%), #05070d); shape-rendering: crispEdges }
+.patch { fill: color-mix(in oklab, var(--tint) calc(21% + var(--strength) * 3.6%), #05070d) }
 
 .door { fill: none; stroke: #e6d3ae; stroke-width: 1; stroke-linecap: round; stroke-linejoin: round }
 .door .swing { stroke-width: 0.4 }

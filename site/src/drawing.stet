@@ -10,7 +10,8 @@ import ./survey { Survey }
 import ./phrases
 import ./shading
 
-pub view Drawing(survey: Survey, singled_out: Int? = none) {
+// The children are drawn above the route and below the sounds.
+pub view Drawing(survey: Survey, singled_out: Int?, children: view()) {
   live patches = shading.patches(survey.soundscape, singled_out)
 
   <svg class="drawing" viewBox="0 0 {shapes.width} {shapes.height}" aria-hidden="true">
@@ -24,9 +25,11 @@ pub view Drawing(survey: Survey, singled_out: Int? = none) {
       />
     }
     for index, room in survey.plan.rooms key index { <RoomName room={room}/> }
-    for section in [Section.doors, Section.warnings, Section.stops, Section.sounds] {
+    for section in [Section.doors, Section.warnings, Section.stops] {
       <Layer survey={survey} section={section}/>
     }
+    children()
+    <Layer survey={survey} section={:sounds}/>
     <Rulers/>
   </svg>
 }

@@ -1,6 +1,6 @@
 // A level: its rooms, doors, sounds and route, and what makes one valid.
 import json { Json }
-import ./grid { Area, Cell }
+import ./grid { Area, Cell, Heading }
 import ./sound { Sound }
 
 // The whole level is worked out again at each key press, and these limits keep that quick.
@@ -103,4 +103,16 @@ pub fn Plan.things_at(self, cell: Cell) -> List<Thing> {
   if @door_at(cell) is some(index) { things.push(:door(index)) }
   if @room_at(cell) is some(index) { things.push(:room(index)) }
   things
+}
+
+// Skips ahead to the next object, wall or change of ground, or else to the edge of the grid.
+pub fn Plan.next_difference(self, from: Cell, heading: Heading) -> Cell? {
+  var at = try from.next(heading)
+  is_on_object = @things_at(from).any(thing => thing is not :room(_))
+  usual = if is_on_object and @things_at(at) is [:room(_)] { at } else { from }
+  while @things_at(at) == @things_at(usual) and @rooms_touching(at) == @rooms_touching(usual) {
+    at = at.next(heading) else break
+  }
+
+  at
 }

@@ -1,0 +1,48 @@
+// The plan as a control: the drawing, with the cursor over it.
+import widgets/shortcuts
+import ./commands
+import ./drawing { Drawing }
+import ./editor
+import ./shapes
+
+pub view Board() {
+  var listener = shortcuts.Listener()
+  live singled_out = editor.shown.plan.sound_at(editor.cursor)
+
+  <div
+    id="plan"
+    role="application"
+    aria-label="Level plan"
+    aria-description="Arrow keys move the cursor. Question mark lists the other keys."
+    tabindex="0"
+    autofocus
+    on.keydown={
+      if @listener.press(event, commands.on_the_plan()) is some(chosen) { commands.run(chosen) }
+    }
+  >
+    <Drawing survey={editor.shown} singled_out={@singled_out}>
+      <Rays/>
+      <Cursor/>
+    </Drawing>
+  </div>
+}
+
+// The way that each sound takes to the cursor.
+view Rays() {
+  for heard in editor.heard {
+    <polyline
+      class="ray {editor.shown.plan.sounds[heard.sound].character.name}"
+      class.faint={heard.drowned_by is not none}
+      points={shapes.line_through(
+        editor.shown.soundscape.fields[heard.sound].path_from(editor.cursor)
+      )}
+    />
+  }
+}
+
+view Cursor() {
+  <g class="cursor" transform={shapes.centered_on(editor.cursor)}>
+    <path d="M-6-2.5V-6h3.5M2.5-6H6v3.5M6 2.5V6H2.5M-2.5 6H-6V2.5"/>
+    <circle r="1.6"/>
+  </g>
+}

@@ -1,0 +1,17 @@
+import test_tabs { BrowserTab, css }
+
+// Presses each of the keys, which have spaces between them.
+pub fn keys(tab: BrowserTab, names: Str) {
+  for name in names.split(' ') { tab.press(name) }
+}
+
+pub fn said(tab: BrowserTab) -> Text { tab.texts(css(".narration")).join("") }
+
+// The drawing and the text view have the same names, the same number of times.
+pub fn expect_text_matches_drawing(tab: BrowserTab) {
+  titles = tab.texts(css("[id^=text-] .entry strong"))
+  expect tab.count(css(".mark")) == titles.size
+  for title in titles {
+    expect tab.count(css(".mark[data-name='{title}']")) == titles.count(other => other == title)
+  }
+}

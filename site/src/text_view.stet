@@ -1,0 +1,65 @@
+// The drawing in words: one entry for each object and each warning.
+import icons { Icon }
+import ./editor
+import ./entries { Entry }
+import ./marks { Mark, Section }
+import ./sound_icon { SoundChip }
+
+pub view TextView() {
+  for section in Section.all {
+    listed = marks.in_section(editor.shown, section)
+    <section id="text-{section.name}">
+      <h2>{section.title} " " <small>{listed.size}</small></h2>
+      if listed.is_empty() {
+        <p class="muted">{when_empty(section, editor.shown.plan.stops.is_empty())}</p>
+      } else {
+        <ul>
+          for index, mark in listed key index { <li><EntryButton mark={mark}/></li> }
+        </ul>
+      }
+    </section>
+  }
+}
+
+table when_empty(section: Section, has_no_route: Bool) -> Str {
+  :warnings | true  => "Nothing is checked until there's a route."
+  :warnings | false => "None. There's a clear landmark at every step of the route."
+  :sounds   | _     => "Inside a room or on a door, press a key from 1 to 8."
+  :stops    | _     => "Press T where the player starts, and at each place that they should go."
+  :doors    | _     => "Press D on a wall between two rooms."
+  :rooms    | _     => "Press R at one corner of a room, move to the opposite corner, and press Enter."
+}
+
+view EntryButton(mark: Mark) {
+  live entry = Entry(editor.shown, mark)
+
+  fn visit() {
+    editor.visit(mark)
+    editor.focus_plan()
+  }
+
+  <button
+    class="plain entry"
+    aria-current={if @entry.at == editor.cursor { "location" } else { "false" }}
+    on.click={visit()}
+  >
+    <span aria-hidden="true"><Token mark={mark}/></span>
+    <span><strong>{@entry.title}</strong> " " <small>{@entry.detail}</small></span>
+  </button>
+}
+
+view Token(mark: Mark) {
+  plan = editor.shown.plan
+
+  match mark {
+    :warning(index) => <span class="token flag {editor.shown.warnings[index].kind()}">
+      <Icon name={icons.triangle_alert}/>
+    </span>
+    :thing(:sound(index)) => <SoundChip character={plan.sounds[index].character}/>
+    :thing(:stop(index)) => <span class="token">{index + 1}</span>
+    :thing(:room(_)) => <span class="token"><Icon name={icons.square}/></span>
+    :thing(:door(index)) => <span class="token">
+      <Icon name={if plan.doors[index].is_open { icons.door_open } else { icons.door_closed }}/>
+    </span>
+  }
+}
