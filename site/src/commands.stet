@@ -1,16 +1,67 @@
 // Everything that the keys do.
 import widgets/shortcuts { Command, Keys }
+import ./building
 import ./editor
+import ./sound { Character }
 import ./grid { Heading }
 import ./marks { Section }
 
-pub type Action = move(Heading) | skip(Heading) | visit_next(Section) | hear
+pub type Action =
+  | move(Heading)
+  | skip(Heading)
+  | visit_next(Section)
+  | hear
+  | door
+  | add_sound(Character)
+  | add_stop
+  | turn_up(Int)
+  | remove
+  | undo
+  | redo
 
 fn command(keys: Keys, label: Str, id: Action) -> Command<Action> { Command { id, label, keys } }
 
 // These keys work only while the plan has the focus, which leaves them to screen readers and to
 // other controls everywhere else.
-pub fn on_the_plan() -> List<Command<Action>> { checking() + moving() }
+pub fn on_the_plan() -> List<Command<Action>> {
+  changing() + placing_sounds() + checking() + moving() + second_keys()
+}
+
+pub fn anywhere() -> List<Command<Action>> {
+  [
+    command("mod+z", "Undo", :undo),
+    command("mod+shift+z", "Redo", :redo),
+  ]
+}
+
+// Some keyboards have no Delete key, and many need Shift for a plus.
+fn second_keys() -> List<Command<Action>> {
+  [
+    command("backspace", "Remove", :remove),
+    command("shift+plus", "Louder", :turn_up(1)),
+    command("=", "Louder", :turn_up(1)),
+  ]
+}
+
+pub fn changing() -> List<Command<Action>> {
+  [
+    command("d", "Add a door, or open or close it", :door),
+    command("t", "Add a stop to the route", :add_stop),
+    command("plus", "Make this sound louder", :turn_up(1)),
+    command("-", "Make this sound softer", :turn_up(-1)),
+    command("delete", "Remove what's here", :remove),
+  ]
+}
+
+pub fn placing_sounds() -> List<Command<Action>> {
+  Character.all.map(character => {
+    command(
+      "{Int(character) + 1}",
+      "Place {character.source} ({character.name})",
+      :add_sound(character),
+    )
+  })
+}
 
 pub fn moving() -> List<Command<Action>> {
   [
@@ -42,5 +93,12 @@ pub fn run(chosen: Action) {
     :skip(heading) => editor.skip(heading)
     :visit_next(section) => editor.visit_next(section)
     :hear => editor.say_what_is_heard()
+    :door => building.add_or_toggle_door()
+    :add_sound(character) => building.make(:add_sound(character, editor.cursor))
+    :add_stop => building.make(:add_stop(editor.cursor))
+    :turn_up(decibels) => building.turn_up(decibels)
+    :remove => building.remove()
+    :undo => building.undo()
+    :redo => building.redo()
   }
 }

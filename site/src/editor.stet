@@ -3,7 +3,7 @@ import ./entries { Entry }
 import ./grid { Cell, Heading }
 import ./marks { Mark }
 import ./narration
-import ./sample
+import ./level
 import ./status
 import ./survey { Survey }
 
@@ -12,7 +12,8 @@ pub var cursor = Cell { x: 15, y: 4 }
 // Several warnings can start on one square, so the cursor alone can't say which comes next.
 var last_visited: Mark? = none
 
-pub live shown = Survey(sample.clockmakers_house())
+pub live checked = Survey(level.current)
+pub live shown = @checked
 pub live heard = @shown.soundscape.listen(@cursor)
 
 pub fn focus_plan() { Window.focus("plan") }

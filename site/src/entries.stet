@@ -57,8 +57,7 @@ fn thing_detail(survey: Survey, thing: Thing) -> Text {
     }
     :sound(index) => {
       sound = plan.sounds[index]
-      nature = "{sound.character.name} {sound.role.name} sound"
-      "A {nature}, {sound.loudness} dB, {phrases.pitch_range(sound.pitch)}. {whereabouts(plan, sound.at)}"
+      "A {phrases.nature(sound)}. {whereabouts(plan, sound.at)}"
     }
     :stop(index) => "{progress(survey, index)}. {whereabouts(plan, plan.stops[index])}"
   }

@@ -1,4 +1,13 @@
-import test_tabs { BrowserTab, css }
+import json
+import test_tabs { BrowserTab, css, open_blank_tab }
+import ./plan { Plan }
+
+pub fn open_level(level: Plan) -> BrowserTab {
+  tab = open_blank_tab()
+  tab.store(:local, "level", json.encode(level))
+  tab.visit("/")
+  tab
+}
 
 // Presses each of the keys, which have spaces between them.
 pub fn keys(tab: BrowserTab, names: Str) {

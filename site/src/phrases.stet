@@ -4,7 +4,7 @@ import ./acoustics { Level }
 import ./grid { Area, Cell }
 import ./plan { Plan, Room, Thing }
 import ./runs { Run }
-import ./sound { Pitch }
+import ./sound { Pitch, Sound }
 
 const band_names: List<Text> = [
   "63 Hz", "125 Hz", "250 Hz", "500 Hz", "1 kHz", "2 kHz", "4 kHz", "8 kHz",
@@ -13,6 +13,10 @@ const band_names: List<Text> = [
 pub fn pitch_range(pitch: Pitch) -> Text {
   if pitch.low == pitch.high { return "around {band_names[pitch.low]}" }
   "{band_names[pitch.low]} to {band_names[pitch.high]}"
+}
+
+pub fn nature(sound: Sound) -> Text {
+  "{sound.character.name} {sound.role.name} sound, {sound.loudness} dB, {pitch_range(sound.pitch)}"
 }
 
 pub fn decibels(level: Level) -> Int { (level + 5) / 10 }

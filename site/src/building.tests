@@ -1,0 +1,73 @@
+import test_tabs { css, open_tab }
+import ./page_helpers { expect_text_matches_drawing, keys, open_level, said }
+import ./helpers { at, three_rooms }
+import ./plan { Plan }
+
+with test_tabs
+
+// In these tests, the cursor starts in column 15, row 4.
+test "a route is silent until a landmark is placed" {
+  tab = open_level(three_rooms())
+  keys(tab, "t")
+  expect said(tab) == "Added stop 1 at column 15, row 4. 1 warning, up from 0."
+  keys(tab, "t")
+  expect said(tab) == "There is already a stop here."
+  keys(tab, "up 1")
+  expect said(tab) == "Added Fountain in East. No warnings are left."
+  keys(tab, "+ = -")
+  expect said(tab) == "Made Fountain a splashing landmark sound, 59 dB, 500 Hz to 4 kHz."
+  expect_text_matches_drawing(tab)
+}
+
+test "D adds a door only in a shared wall, and then closes and opens it" {
+  tab = open_level(three_rooms())
+  keys(tab, "d")
+  expect said(tab) == "A door goes in a wall that has a room on each side."
+  keys(tab, "shift+left d")
+  expect said(tab) == "Added door 3, open, between Middle and East."
+  keys(tab, "d")
+  expect said(tab) == "Closed door 3." and tab.count(css(".door.closed")) == 1
+  keys(tab, "d 3")
+  expect said(tab) == "Added Humming door in the doorway between Middle and East."
+  expect tab.count(css(".door.closed")) == 0
+}
+
+test "removing a room says what goes with it, and Undo brings it all back" {
+  tab = open_tab("/")
+  entries = tab.texts(css(".entry"))
+  deed = "Removed Hall. That also removes 2 doors and 1 sound."
+  keys(tab, "delete")
+  expect said(tab) == "{deed} 2 warnings, down from 3."
+  expect_text_matches_drawing(tab)
+  keys(tab, "delete")
+  expect said(tab) == "There's nothing here to remove."
+  keys(tab, "ctrl+z")
+  expect said(tab) == "Undone: {deed}" and tab.texts(css(".entry")) == entries
+  keys(tab, "ctrl+z")
+  expect said(tab) == "There's nothing to undo."
+  keys(tab, "ctrl+shift+z")
+  expect said(tab) == "Redone: {deed}" and tab.count(css(".floor")) == 5
+}
+
+test "the level outlasts a reload, and Undo never erases another tab's work" {
+  tab = open_tab("/")
+  keys(tab, "6")
+  tab.reload()
+  keys(tab, "up 6")
+  keys(open_tab("/"), "down 8")
+  keys(tab, "ctrl+z")
+  expect tab.texts(css("#text-sounds strong"))[7..] == ["Bird", "Bird 2", "Engine"]
+}
+
+test "a saved level with a flaw gives way to the sample, and the page says so" {
+  tab = open_level(Plan { ..three_rooms(), stops: [at(30, 15)] })
+  expect tab.count(css(".floor")) == 6
+  expect tab.has_text(css(".alert"), "The level saved in this browser couldn't be read")
+}
+
+test "work goes on when the browser's storage is full" {
+  tab = open_tab("/")
+  tab.set_storage_full(true)
+  keys(tab, "6 up 6")
+  expect tab.texts(css("#text-sounds strong"))[7..] == ["Bird", "Bird 2"]
+}

@@ -1,0 +1,60 @@
+// What's said when a plan is changed.
+import ./changes { Change }
+import ./phrases { name_of, place, position, size_of }
+import ./plan { Plan, Thing }
+import ./warnings { Warning }
+
+pub fn describe(change: Change, before: Plan, after: Plan) -> Text {
+  "{main_clause(change, before, after)}.{losses(change, before, after)}"
+}
+
+fn main_clause(change: Change, before: Plan, after: Plan) -> Text {
+  match change {
+    :add_room(floor) => "Added {name_of(after, :room(before.rooms.size))}, {size_of(floor)}"
+    :add_door(at) => "Added door {after.doors.size}, open, between {phrases.rooms_at(after, at)}"
+    :add_sound(_, at) => "Added {name_of(after, :sound(before.sounds.size))} in {place(after, at)}"
+    :add_stop(at) => "Added stop {after.stops.size} at {position(at)}"
+    :move(thing, dx, dy) => "Moved {name_of(before, thing)} {offset(dx, dy)}"
+    :remove(thing) => "Removed {name_of(before, thing)}"
+    :resize_room(index, floor) => "Resized {name_of(after, :room(index))} to {size_of(floor)}"
+    :toggle_door(index) =>
+      "{if after.doors[index].is_open { "Opened" } else { "Closed" }} door {index + 1}"
+    :set_sound(index, sound) => "Made {name_of(after, :sound(index))} a {phrases.nature(sound)}"
+    :reorder_stops(_) => "Reordered the stops"
+    :rename_room(index, _) => "Named the room {name_of(after, :room(index))}"
+    :rename_level(_) => "Named the level {phrases.level_name(after)}"
+  }
+}
+
+pub fn offset(dx: Int, dy: Int) -> Text {
+  var parts = List<Text>()
+  if dx != 0 {
+    parts.push("{dx.abs()} {if dx > 0 { "east" } else { "west" }}")
+  }
+
+  if dy != 0 {
+    parts.push("{dy.abs()} {if dy > 0 { "south" } else { "north" }}")
+  }
+
+  if parts.is_empty() { "where it was" } else { phrases.listed(parts) }
+}
+
+// Names what went along with a wall or a floor.
+fn losses(change: Change, before: Plan, after: Plan) -> Text {
+  removed: Thing? = if change is :remove(thing) { thing } else { none }
+  counts = [
+    (before.doors.size - after.doors.size - Int(removed is some(:door(_))), "door", "doors"),
+    (before.sounds.size - after.sounds.size - Int(removed is some(:sound(_))), "sound", "sounds"),
+    (before.stops.size - after.stops.size - Int(removed is some(:stop(_))), "stop", "stops"),
+  ]
+  lost = counts.filter(row => row.0 > 0).map(((count, one, many)) => count.with_noun(one, many))
+  if lost.is_empty() { "" } else { " That also removes {phrases.listed(lost)}." }
+}
+
+pub fn warning_news(before: [Warning], after: [Warning]) -> Text {
+  if after == before { return "" }
+  if after.is_empty() { return " No warnings are left." }
+  count = after.size.with_noun("warning", "warnings")
+  if after.size == before.size { return " Still {count}, with changes." }
+  " {count}, {if after.size > before.size { "up" } else { "down" }} from {before.size}."
+}

@@ -1,0 +1,73 @@
+// The level that's being worked on, which is saved in the browser, and its history.
+import json
+import storage
+import extra/undo
+import ./plan { Plan }
+import ./sample
+
+// `deed` describes the change that led to this version.
+data Version { plan: Plan, deed: Text }
+
+var history = undo.History<Version>.new(max_steps: 200)
+var last_deed = ""
+
+// The field that made the last change, if it may add to that change.
+var open_field: Text? = none
+
+live saved = storage.slot(
+  "level",
+  sample.clockmakers_house(),
+  from_text: read,
+  on.outside_change: forget_history(),
+)
+
+pub live current = @saved.value
+pub live is_unreadable = @saved.is_unreadable
+pub live can_undo = @history.can_undo()
+pub live can_redo = @history.can_redo()
+
+fn read(text: Str) -> Plan? {
+  found = try json.try_decode<Plan>(text)
+  if found.flaw() is none { found } else { none }
+}
+
+// Otherwise Undo would erase another tab's work.
+fn forget_history() {
+  @history.clear()
+  @open_field = none
+}
+
+// Changes in a row from one `field`, such as the letters of a name, are undone together.
+pub fn change_to(next: Plan, deed: Str, field: Text? = none) {
+  if next == @current { return }
+  if field is none or field != @open_field {
+    @history.record(Version { plan: @current, deed: @last_deed })
+  }
+
+  @open_field = field
+  @last_deed = deed
+  @saved.set(next)
+}
+
+// Returns the deed that was undone.
+pub fn step_back() -> Text? {
+  var version = Version { plan: @current, deed: @last_deed }
+  undone = copy @last_deed
+  if not @history.undo(edit version) { return none }
+  restore(version)
+  undone
+}
+
+// Returns the deed that was done again.
+pub fn step_forward() -> Text? {
+  var version = Version { plan: @current, deed: @last_deed }
+  if not @history.redo(edit version) { return none }
+  restore(version)
+  version.deed
+}
+
+fn restore(version: Version) {
+  @open_field = none
+  @last_deed = version.deed
+  @saved.set(version.plan)
+}
