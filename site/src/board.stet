@@ -3,6 +3,8 @@ import widgets/shortcuts
 import ./commands
 import ./drawing { Drawing }
 import ./editor
+import ./level
+import ./pointer
 import ./shapes
 
 pub view Board() {
@@ -16,12 +18,23 @@ pub view Board() {
     aria-description="Arrow keys move the cursor. Question mark lists the other keys."
     tabindex="0"
     autofocus
+    on.pointerdown={pointer.down(event)}
+    on.pointermove={pointer.move(event)}
+    on.pointerup={pointer.up()}
+    on.pointercancel={pointer.cancel()}
     on.keydown={
       if @listener.press(event, commands.on_the_plan()) is some(chosen) { commands.run(chosen) }
     }
   >
     <Drawing survey={editor.shown} singled_out={@singled_out}>
       <Rays/>
+      if editor.in_hand is some(begun) {
+        <path
+          class="reach"
+          class.refused={editor.preview is none}
+          d={shapes.outline(begun.area(level.current, editor.cursor))}
+        />
+      }
       <Cursor/>
     </Drawing>
   </div>

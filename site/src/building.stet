@@ -2,6 +2,7 @@
 import ./changes { Change }
 import ./deeds
 import ./editor
+import ./gesture
 import ./level
 import ./sound { Loudness, Sound }
 import ./status
@@ -14,6 +15,40 @@ pub fn make(change: Change, field: Text? = none) {
   deed = deeds.describe(change, before.plan, after)
   level.change_to(after, deed, field)
   status.say(deed + deeds.warning_news(before.warnings, editor.checked.warnings))
+}
+
+pub fn begin_room() {
+  if not level.current.rooms_touching(editor.cursor).is_empty() {
+    return status.say("Start a room on open ground, outside the other rooms and their walls.")
+  }
+
+  editor.begin(:draw(editor.cursor), editor.cursor)
+}
+
+pub fn grab() {
+  thing = level.current.things_at(editor.cursor).first()
+    else return status.say("There's nothing here to move.")
+  editor.begin(:carry(thing, editor.cursor), editor.cursor)
+}
+
+pub fn begin_resize() {
+  room =
+    level.current.room_at(editor.cursor) else return status.say("Go inside a room to resize it.")
+  (near, far) = gesture.corners_from(level.current.rooms[room].floor, editor.cursor)
+  editor.begin(:resize(room, far), near)
+}
+
+// A gesture that doesn't fit stays in hand, so that it can be put right.
+pub fn finish() {
+  begun = editor.in_hand else return
+  change = begun.change(editor.cursor)
+  if editor.preview is not none { editor.let_go() }
+  make(change)
+}
+
+pub fn cancel() {
+  if editor.in_hand is not none { status.say("Canceled. Nothing changed.") }
+  editor.let_go()
 }
 
 pub fn add_or_toggle_door() {

@@ -2,6 +2,7 @@
 import widgets/shortcuts { Command, Keys }
 import ./building
 import ./editor
+import ./status
 import ./sound { Character }
 import ./grid { Heading }
 import ./marks { Section }
@@ -11,6 +12,11 @@ pub type Action =
   | skip(Heading)
   | visit_next(Section)
   | hear
+  | room
+  | grab
+  | resize
+  | enter
+  | cancel
   | door
   | add_sound(Character)
   | add_stop
@@ -45,6 +51,11 @@ fn second_keys() -> List<Command<Action>> {
 
 pub fn changing() -> List<Command<Action>> {
   [
+    command("r", "Draw a room", :room),
+    command("s", "Resize this room", :resize),
+    command("g", "Grab what's here, to move it", :grab),
+    command("enter", "Finish", :enter),
+    command("escape", "Cancel", :cancel),
     command("d", "Add a door, or open or close it", :door),
     command("t", "Add a stop to the route", :add_stop),
     command("plus", "Make this sound louder", :turn_up(1)),
@@ -88,7 +99,24 @@ pub fn checking() -> List<Command<Action>> {
 }
 
 pub fn run(chosen: Action) {
+  if editor.in_hand is none { perform(chosen) } else { perform_during_gesture(chosen) }
+}
+
+fn perform_during_gesture(chosen: Action) {
   match chosen {
+    :move(_) | :skip(_) | :hear => perform(chosen)
+    :enter | :room | :grab | :resize => building.finish()
+    :cancel | :undo => building.cancel()
+    else => status.say("First press Enter to finish, or Escape to cancel.")
+  }
+}
+
+fn perform(chosen: Action) {
+  match chosen {
+    :room => building.begin_room()
+    :grab => building.grab()
+    :resize => building.begin_resize()
+    :enter | :cancel => editor.go_to(editor.cursor)
     :move(heading) => editor.move(heading)
     :skip(heading) => editor.skip(heading)
     :visit_next(section) => editor.visit_next(section)

@@ -40,7 +40,7 @@ pub fn offset(dx: Int, dy: Int) -> Text {
 }
 
 // Names what went along with a wall or a floor.
-fn losses(change: Change, before: Plan, after: Plan) -> Text {
+pub fn losses(change: Change, before: Plan, after: Plan) -> Text {
   removed: Thing? = if change is :remove(thing) { thing } else { none }
   counts = [
     (before.doors.size - after.doors.size - Int(removed is some(:door(_))), "door", "doors"),

@@ -1,4 +1,7 @@
 // The cursor, and the level as it's shown.
+import ./changes
+import ./gesture { Gesture }
+import ./plan { Plan }
 import ./entries { Entry }
 import ./grid { Cell, Heading }
 import ./marks { Mark }
@@ -12,21 +15,51 @@ pub var cursor = Cell { x: 15, y: 4 }
 // Several warnings can start on one square, so the cursor alone can't say which comes next.
 var last_visited: Mark? = none
 
+// A gesture lapses if the plan that it began on is changed, as another tab can do.
+var held: (Gesture, Plan)? = none
+
+pub live in_hand: Gesture? = if @held is some((begun, basis)) and basis == level.current {
+  begun
+} else {
+  none
+}
+
 pub live checked = Survey(level.current)
-pub live shown = @checked
+
+// The page shows the level as it would be if the gesture were finished now.
+pub live preview = preview_of(level.current, @in_hand, @cursor)
+pub live shown = @preview else @checked
 pub live heard = @shown.soundscape.listen(@cursor)
+
+fn preview_of(basis: Plan, begun: Gesture?, at: Cell) -> Survey? {
+  change = (try begun).change(at)
+  changed = changes.apply(basis, change) catch _ { return none }
+  Survey(changed)
+}
+
+pub fn begin(begun: Gesture, at: Cell) {
+  @held = (begun, level.current)
+  @cursor = at
+  hint = "Use the arrow keys, then Enter, or Escape to cancel."
+  status.say("{narration.heading(at)} {begun.progress(level.current, at)} {hint}")
+}
+
+pub fn let_go() { @held = none }
 
 pub fn focus_plan() { Window.focus("plan") }
 
 pub fn go_to(cell: Cell) {
   @cursor = cell
-  status.say(narration.square(@shown.soundscape, cell))
+  status.say(match @in_hand {
+    some(begun) => "{narration.heading(cell)} {begun.progress(level.current, cell)}"
+    none => narration.square(@shown.soundscape, cell)
+  })
 }
 
 pub fn move(heading: Heading) { go_toward(heading, @cursor.next(heading)) }
 
 pub fn skip(heading: Heading) {
-  go_toward(heading, @shown.plan.next_difference(@cursor, heading))
+  go_toward(heading, level.current.next_difference(@cursor, heading))
 }
 
 fn go_toward(heading: Heading, target: Cell?) {

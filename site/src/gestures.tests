@@ -1,0 +1,80 @@
+import test_tabs { BrowserTab, css, open_tab }
+import ./page_helpers { expect_text_matches_drawing, keys, open_level, said }
+import ./plan { Plan }
+
+with test_tabs
+
+test "two rooms and a door are laid out from nothing, by keyboard alone" {
+  tab = open_level(Plan())
+  expect tab.is_visible("Nothing is checked until there's a route.")
+  keys(tab, "r right right down")
+  expect said(tab) == "Column 17, row 5. New room, 3 by 2."
+  expect_text_matches_drawing(tab)
+  keys(tab, "enter")
+  expect said(tab) == "Added Room 1, 3 by 2."
+  keys(tab, "right r")
+  expect said(tab).starts_with("Start a room on open ground")
+  keys(tab, "right r left enter")
+  expect said(tab) == "Rooms need one square between them, for the wall."
+  expect tab.count(css(".refused")) == 1
+  keys(tab, "right up enter left d")
+  expect said(tab) == "Added door 1, open, between Room 1 and Room 2."
+}
+
+test "a carried sound goes back if the move is canceled, and nothing else is done meanwhile" {
+  tab = open_tab("/")
+  entries = tab.texts(css(".entry"))
+  keys(tab, "o g right down")
+  expect said(tab) == "Column 7, row 5. Carrying Fountain, 1 east and 1 south."
+  expect tab.attribute(css("[data-name=Fountain] .sound"), "transform") == "translate(75 55)"
+  keys(tab, "delete")
+  expect said(tab) == "First press Enter to finish, or Escape to cancel."
+  keys(tab, each("escape", "ctrl+z"))
+  expect said(tab) == "Canceled. Nothing changed." and tab.texts(css(".entry")) == entries
+}
+
+test "resizing takes the nearest corner, and tells of a loss before it happens" {
+  tab = open_tab("/")
+  keys(tab, "s right")
+  expect said(tab) == "Column 13, row 2. Resizing Hall, 9 by 7. That also removes 1 door."
+  keys(tab, "left down enter")
+  expect tab.has_text(css("#text-rooms"), "10 by 6, from column 12, row 3 to column 21, row 8.")
+}
+
+test "a gesture lapses when another tab removes what's being carried" {
+  tab = open_tab("/")
+  keys(tab, "o g right")
+  keys(open_tab("/"), "o delete")
+  keys(tab, "right")
+  expect said(tab).starts_with("Column 8, row 4. Courtyard.")
+}
+
+fn point_at(tab: BrowserTab, x: Int, y: Int) {
+  side = tab.bounding_box(css("#plan")).width / 34.0
+  tab.point_at(css("#plan"), (F64(x) + 0.5) * side, (F64(y) + 0.5) * side)
+}
+
+fn drag(tab: BrowserTab, from: (Int, Int), to: (Int, Int)) {
+  point_at(tab, from.0, from.1)
+  tab.pointer_down()
+  point_at(tab, to.0, to.1)
+}
+
+test "dragging draws a room or moves a thing, unless it's refused or interrupted" {
+  set_time_limit(120s)
+  tab = open_tab("/")
+  drag(tab, (1, 13), (4, 15))
+  tab.pointer_up()
+  expect said(tab) == "Added Room 7, 4 by 3."
+  drag(tab, (6, 4), (6, 5))
+  tab.pointer_up()
+  expect said(tab) == "Moved Fountain 1 south."
+  drag(tab, (6, 5), (11, 2))
+  tab.pointer_up()
+  expect said(tab) == "A sound goes in a room or on a door." and tab.count(css(".reach")) == 0
+  drag(tab, (6, 5), (2, 2))
+  keys(tab, "escape")
+  point_at(tab, 3, 3)
+  tab.pointer_up()
+  expect tab.attribute(css("[data-name=Fountain] .sound"), "transform") == "translate(65 55)"
+}
