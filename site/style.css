@@ -41,11 +41,15 @@ h2 small { font-size: inherit; color: var(--muted-foreground) }
 
 .top { display: flex; flex-wrap: wrap; align-items: center; gap: 0.25rem 0.75rem; min-height: 3.25rem; padding-block: 0.4rem }
 .top h1 { display: flex; align-items: center; gap: 0.4rem; margin: 0; font-size: 1.15rem }
+.top p { margin: 0; font-size: 0.875rem }
+.top .row { --gap: 0.25rem }
 .top h1 svg { color: var(--primary-text) }
 
 .panel { background: var(--card); border: 1px solid var(--border); border-radius: 0.6rem }
 .bench { display: grid; gap: 0.75rem; grid-template-columns: minmax(0, 1fr) }
 .stage { overflow: hidden }
+.tools { display: flex; flex-wrap: wrap; align-items: center; gap: 0.1rem; padding: 0.3rem }
+.tools kbd { font-size: 0.7rem; color: var(--muted-foreground) }
 .narration { display: flex; align-items: center; min-height: 3.6rem; margin: 0; padding: 0.4rem 0.9rem; background: #161d30; color: #f2f5fc; line-height: 1.35 }
 
 .reading { display: flex; flex-direction: column }

@@ -1,5 +1,8 @@
-import icons { Icon }
 import widgets/shortcuts
+import widgets/tooltips
+import ./help { Dialogs }
+import ./toolbar { Toolbar }
+import ./top_bar { TopBar }
 import ./board { Board }
 import ./commands
 import ./level
@@ -15,9 +18,7 @@ view Page() {
       if @listener.press(event, commands.anywhere()) is some(chosen) { commands.run(chosen) }
     }
   >
-    <header class="top">
-      <h1><Icon name={icons.ear}/>"Sound Landmarks"</h1>
-    </header>
+    <TopBar/>
     if level.is_unreadable {
       <p class="alert warning" role="alert">
         "The level saved in this browser couldn't be read, so this is the sample."
@@ -26,6 +27,7 @@ view Page() {
     <main>
       <div class="bench">
         <section class="panel stage" aria-label="Plan">
+          <Toolbar/>
           <Board/>
           <StatusLine/>
         </section>
@@ -34,5 +36,7 @@ view Page() {
         <div class="pages"><TextView/></div>
       </section>
     </main>
+    <Dialogs/>
+    <tooltips.Tooltips/>
   </div>
 }

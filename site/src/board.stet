@@ -3,7 +3,9 @@ import widgets/shortcuts
 import ./commands
 import ./drawing { Drawing }
 import ./editor
+import ./help { Legend }
 import ./level
+import ./phrases
 import ./pointer
 import ./shapes
 
@@ -38,6 +40,7 @@ pub view Board() {
       <Cursor/>
     </Drawing>
   </div>
+  <Legend singled_out={@singled_out.map(sound => phrases.sound_name(editor.shown.plan, sound))}/>
 }
 
 // The way that each sound takes to the cursor.

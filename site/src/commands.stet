@@ -24,6 +24,13 @@ pub type Action =
   | remove
   | undo
   | redo
+  | open(Dialog)
+
+pub type Dialog = help | palette
+
+pub var open_dialog: Dialog? = none
+
+pub fn close_dialog() { @open_dialog = none }
 
 fn command(keys: Keys, label: Str, id: Action) -> Command<Action> { Command { id, label, keys } }
 
@@ -33,10 +40,16 @@ pub fn on_the_plan() -> List<Command<Action>> {
   changing() + placing_sounds() + checking() + moving() + second_keys()
 }
 
+pub fn listed() -> List<Command<Action>> {
+  checking() + changing() + placing_sounds() + moving() + anywhere()
+}
+
 pub fn anywhere() -> List<Command<Action>> {
   [
     command("mod+z", "Undo", :undo),
     command("mod+shift+z", "Redo", :redo),
+    command("mod+k", "Find a command", :open(:palette)),
+    command("?", "Help", :open(:help)),
   ]
 }
 
@@ -102,9 +115,18 @@ pub fn run(chosen: Action) {
   if editor.in_hand is none { perform(chosen) } else { perform_during_gesture(chosen) }
 }
 
+// For a button or a menu. It waits for a closing menu or dialog to give up the focus.
+pub action run_on_plan(chosen: Action) {
+  queue if running
+
+  await next_draw()
+  editor.focus_plan()
+  run(chosen)
+}
+
 fn perform_during_gesture(chosen: Action) {
   match chosen {
-    :move(_) | :skip(_) | :hear => perform(chosen)
+    :move(_) | :skip(_) | :hear | :open(_) => perform(chosen)
     :enter | :room | :grab | :resize => building.finish()
     :cancel | :undo => building.cancel()
     else => status.say("First press Enter to finish, or Escape to cancel.")
@@ -128,5 +150,6 @@ fn perform(chosen: Action) {
     :remove => building.remove()
     :undo => building.undo()
     :redo => building.redo()
+    :open(dialog) => @open_dialog = dialog
   }
 }

@@ -1,0 +1,73 @@
+// The help dialog, the command palette and the drawing's legend.
+import widgets/dialog
+import widgets/shortcuts
+import ./commands
+
+pub view Dialogs() {
+  match commands.open_dialog {
+    some(:help) => <Help/>
+    some(:palette) => <shortcuts.Palette
+      commands={commands.listed()}
+      on.run={commands.run_on_plan(value)}
+      on.close={commands.close_dialog()}
+    />
+    none => {}
+  }
+}
+
+view Help() {
+  <dialog.Dialog class="help" aria-label="Help" on.close={commands.close_dialog()}>
+    <header class="row">
+      <h2>"Keys, and how sound travels"</h2>
+      <button class="end" on.click={commands.close_dialog()}>"Close"</button>
+    </header>
+    <p>
+      "Single keys work while the plan has the focus. You can also click a square, drag on open ground to draw a room, and drag anything to move it."
+    </p>
+    <div class="sheets">
+      <section><h3>"Moving"</h3><shortcuts.Sheet commands={commands.moving()}/></section>
+      <section><h3>"Building"</h3><shortcuts.Sheet commands={commands.changing()}/></section>
+      <section><h3>"Sounds"</h3><shortcuts.Sheet commands={commands.placing_sounds()}/></section>
+      <section><h3>"Checking"</h3><shortcuts.Sheet commands={commands.checking()}/></section>
+      <section><h3>"Anywhere"</h3><shortcuts.Sheet commands={commands.anywhere()}/></section>
+    </div>
+    <h3>"How sound travels"</h3>
+    <ul>
+      <li>
+        "A square is one step. A sound loses 1 dB a step at the lowest pitch, and 1.7 dB at the highest. Below 30 dB it isn't heard."
+      </li>
+      <li>
+        "Walls stop it. It takes the loudest way through the doorways, and seems to come from the last one."
+      </li>
+      <li>
+        "A doorway takes 2 dB, and turning out of it up to 6 dB. A closed door takes 10 to 24 dB more, the most from high sounds."
+      </li>
+      <li>
+        "A sound is drowned by one that's 10 dB louder and overlaps it in pitch, or by any that's 20 dB louder."
+      </li>
+      <li>
+        "The player steers by landmarks and clues that aren't drowned. Background sounds only get in the way."
+      </li>
+      <li>
+        "Two sounds are look-alikes if they have the same character, share half of the narrower pitch range, and are made out within three steps of each other."
+      </li>
+      <li>
+        "The player takes a shortest way between stops, and closed doors shut again behind them. In a doorway, they hear both rooms."
+      </li>
+    </ul>
+  </dialog.Dialog>
+}
+
+pub view Legend(singled_out: Text?) {
+  <p class="legend" aria-hidden="true">
+    if singled_out is some(name) {
+      <span><i class="lit"></i>"Where {name} reaches"</span>
+      <span><i class="hushed"></i>"Out of its reach"</span>
+    } else {
+      <span><i class="lit"></i>"Color of the loudest landmark"</span>
+      <span><i class="hushed"></i>"No landmark"</span>
+    }
+    <span><i class="dotted"></i>"Route"</span>
+    <span><i class="solid"></i>"A sound's way to the cursor"</span>
+  </p>
+}
