@@ -47,6 +47,7 @@ h2 small { font-size: inherit; color: var(--muted-foreground) }
 
 .panel { background: var(--card); border: 1px solid var(--border); border-radius: 0.6rem }
 .bench { display: grid; gap: 0.75rem; grid-template-columns: minmax(0, 1fr) }
+.under { display: grid; gap: 0.75rem; grid-template-columns: repeat(auto-fit, minmax(min(18rem, 100%), 1fr)); min-height: 10.5rem }
 .stage { overflow: hidden }
 .tools { display: flex; flex-wrap: wrap; align-items: center; gap: 0.1rem; padding: 0.3rem }
 .tools kbd { font-size: 0.7rem; color: var(--muted-foreground) }

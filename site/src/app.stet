@@ -5,6 +5,7 @@ import ./toolbar { Toolbar }
 import ./top_bar { TopBar }
 import ./board { Board }
 import ./commands
+import ./inspector { Inspector }
 import ./level
 import ./status { StatusLine }
 import ./text_view { TextView }
@@ -31,6 +32,7 @@ view Page() {
           <Board/>
           <StatusLine/>
         </section>
+        <div class="under"><Inspector/></div>
       </div>
       <section class="panel reading" aria-label="The plan in words">
         <div class="pages"><TextView/></div>

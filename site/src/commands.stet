@@ -67,7 +67,7 @@ pub fn changing() -> List<Command<Action>> {
     command("r", "Draw a room", :room),
     command("s", "Resize this room", :resize),
     command("g", "Grab what's here, to move it", :grab),
-    command("enter", "Finish", :enter),
+    command("enter", "Edit what's here, or finish", :enter),
     command("escape", "Cancel", :cancel),
     command("d", "Add a door, or open or close it", :door),
     command("t", "Add a stop to the route", :add_stop),
@@ -138,7 +138,8 @@ fn perform(chosen: Action) {
     :room => building.begin_room()
     :grab => building.grab()
     :resize => building.begin_resize()
-    :enter | :cancel => editor.go_to(editor.cursor)
+    :enter => Window.focus("first-field")
+    :cancel => editor.go_to(editor.cursor)
     :move(heading) => editor.move(heading)
     :skip(heading) => editor.skip(heading)
     :visit_next(section) => editor.visit_next(section)

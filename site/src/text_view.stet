@@ -1,6 +1,11 @@
 // The drawing in words: one entry for each object and each warning.
 import icons { Icon }
+import extra/sortable { Sortable }
+import ./building
 import ./editor
+import ./grid { Cell }
+import ./level
+import ./phrases
 import ./entries { Entry }
 import ./marks { Mark, Section }
 import ./sound_icon { SoundChip }
@@ -12,6 +17,8 @@ pub view TextView() {
       <h2>{section.title} " " <small>{listed.size}</small></h2>
       if listed.is_empty() {
         <p class="muted">{when_empty(section, editor.shown.plan.stops.is_empty())}</p>
+      } else if section == :stops and editor.in_hand is none {
+        <Stops listed={listed}/>
       } else {
         <ul>
           for index, mark in listed key index { <li><EntryButton mark={mark}/></li> }
@@ -28,6 +35,30 @@ table when_empty(section: Section, has_no_route: Bool) -> Str {
   :stops    | _     => "Press T where the player starts, and at each place that they should go."
   :doors    | _     => "Press D on a wall between two rooms."
   :rooms    | _     => "Press R at one corner of a room, move to the opposite corner, and press Enter."
+}
+
+// A stop's number changes when the route is reordered, so a row is known by its square.
+data StopRow { mark: Mark, at: Cell }
+
+view Stops(listed: [Mark]) {
+  live rows = listed.map(mark => StopRow { mark, at: Entry(editor.shown, mark).at })
+
+  fn reorder(move: sortable.Move<Cell>) {
+    var stops = level.current.stops
+    move.apply(edit stops, stop => stop)
+    building.make(:reorder_stops(stops))
+  }
+
+  <Sortable
+    items={@rows}
+    id={stop => stop.at}
+    name={stop => "the stop at {phrases.position(stop.at)}"}
+    label="Stops"
+    by_handle_only={true}
+    on.move={reorder(value)}
+  >
+    view row(stop) { <EntryButton mark={stop.mark}/> }
+  </Sortable>
 }
 
 view EntryButton(mark: Mark) {

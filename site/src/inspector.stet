@@ -1,0 +1,151 @@
+// The fields for whatever is under the cursor. Each change takes effect at once.
+import widgets/range_slider
+import ./building
+import ./editor
+import ./level
+import ./phrases
+import ./sound { Character, Pitch, Role, Sound }
+
+pub view Inspector() {
+  live subject = level.current.things_at(editor.cursor).first_where(thing => thing is not :stop(_))
+
+  <section class="panel inspector" aria-label="Details" on.keydown.escape={editor.focus_plan()}>
+    if editor.in_hand is not none {
+      <h2>"Preview"</h2>
+      <p class="muted">"The drawing and the warnings show what you'll get if you finish here."</p>
+    } else {
+      match @subject {
+        some(:sound(index)) => <SoundFields
+          key={index}
+          index={index}
+          shown={level.current.sounds[index]}
+        />
+        some(:door(index)) => <DoorFields
+          index={index}
+          is_open={level.current.doors[index].is_open}
+        />
+        some(:room(index)) => {
+          <Title text="This room"/>
+          <NameField
+            name={level.current.rooms[index].name}
+            on.rename={building.make(:rename_room(index, value), field: "room {index}")}
+          />
+          <p class="muted">
+            "Move onto a sound to change its loudness, pitch and character. "
+            <kbd>"O"</kbd>
+            " goes to the next one."
+          </p>
+        }
+        else => {
+          <Title text="This level"/>
+          <NameField
+            name={level.current.name}
+            on.rename={building.make(:rename_level(value), field: "level")}
+          />
+        }
+      }
+    }
+  </section>
+}
+
+view Title(text: Str) {
+  <header>
+    <h2>{text}</h2>
+    <small class="muted wide-only"><kbd>"Enter"</kbd> " edits, " <kbd>"Esc"</kbd> " returns"</small>
+  </header>
+}
+
+view NameField(name: Str, on.rename: Text) {
+  <label>
+    "Name"
+    <input
+      id="first-field"
+      maxlength="40"
+      autocomplete="off"
+      value={name}
+      on.input={on.rename(value)}
+      on.keydown.enter={editor.focus_plan()}
+    />
+  </label>
+}
+
+view DoorFields(index: Int, is_open: Bool) {
+  <Title text="This door"/>
+  <label>
+    <input
+      id="first-field"
+      type="checkbox"
+      role="switch"
+      checked={is_open}
+      on.change={building.make(:toggle_door(index))}
+    />
+    "Open"
+  </label>
+  <p class="muted">
+    "A closed door lets low sounds through better than high ones. Press "
+    <kbd>"3"</kbd>
+    " on the plan to make it hum."
+  </p>
+}
+
+view SoundFields(index: Int, shown: Sound) {
+  fn update(field: Str, changed: Sound) {
+    building.make(:set_sound(index, changed), field: "{field} {index}")
+  }
+
+  <Title text="This sound"/>
+  <div class="fields">
+    <NameField name={shown.name} on.rename={update("name", Sound { ..shown, name: value })}/>
+    <label>
+      "Character"
+      <select
+        value={shown.character}
+        on.change={update("character", Sound { ..shown, character: value })}
+      >
+        for character in Character.all { <option value={character.name}>{character.name}</option> }
+      </select>
+    </label>
+    <label>
+      "Role"
+      <select value={shown.role} on.change={update("role", Sound { ..shown, role: value })}>
+        for role in Role.all { <option value={role.name}>{role.name}</option> }
+      </select>
+    </label>
+  </div>
+  <div class="fields sliders">
+    <div>
+      <span>"Loudness " <small>"{shown.loudness} dB"</small></span>
+      <input
+        type="range"
+        aria-label="Loudness"
+        min={sound.softest}
+        max={sound.loudest}
+        value={shown.loudness}
+        on.input={update("loudness", Sound { ..shown, loudness: value })}
+      />
+    </div>
+    <PitchField pitch={shown.pitch} on.pick={update("pitch", Sound { ..shown, pitch: value })}/>
+  </div>
+}
+
+view PitchField(pitch: Pitch, on.pick: Pitch) {
+  var range = range_slider.Range { low: pitch.low, high: pitch.high }
+
+  // The slider needs a var of its own, which has to follow an undo.
+  task follow {
+    restart on pitch
+
+    @range = range_slider.Range { low: pitch.low, high: pitch.high }
+  }
+
+  <div on.input={on.pick(Pitch { low: @range.low, high: @range.high })}>
+    <span>"Pitch " <small>{phrases.pitch_range(pitch)}</small></span>
+    <range_slider.Slider
+      aria-label="Pitch range"
+      low_label="Lowest pitch"
+      high_label="Highest pitch"
+      max={7}
+      value={edit @range}
+    />
+  </div>
+}
