@@ -54,7 +54,10 @@ h2 small { font-size: inherit; color: var(--muted-foreground) }
 .narration { display: flex; align-items: center; min-height: 3.6rem; margin: 0; padding: 0.4rem 0.9rem; background: #161d30; color: #f2f5fc; line-height: 1.35 }
 
 .reading { display: flex; flex-direction: column }
-.pages { position: relative; padding: 0.75rem 0.4rem; overflow-y: auto }
+.reading [role="tablist"] { flex: none; padding-inline: 0.9rem }
+.verdict { padding: 0.75rem 0.9rem 0.25rem }
+.verdict h2 { font-size: 1.15rem; letter-spacing: 0; text-transform: none; overflow-wrap: anywhere }
+.pages { margin: 0; position: relative; padding: 0.75rem 0.4rem; overflow-y: auto }
 
 .entry { display: flex; align-items: start; gap: 0.6rem; width: 100%; padding: 0.4rem 0.5rem; border-radius: 0.4rem; text-align: start; overflow-wrap: anywhere }
 .entry:hover { background: var(--muted) }

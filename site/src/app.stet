@@ -8,7 +8,7 @@ import ./commands
 import ./inspector { Inspector }
 import ./level
 import ./status { StatusLine }
-import ./text_view { TextView }
+import ./reading { ReadingPanel }
 
 view Page() {
   var listener = shortcuts.Listener()
@@ -34,9 +34,7 @@ view Page() {
         </section>
         <div class="under"><Inspector/></div>
       </div>
-      <section class="panel reading" aria-label="The plan in words">
-        <div class="pages"><TextView/></div>
-      </section>
+      <ReadingPanel/>
     </main>
     <Dialogs/>
     <tooltips.Tooltips/>

@@ -3,6 +3,7 @@ import widgets/shortcuts { Command, Keys }
 import ./building
 import ./editor
 import ./status
+import ./walk
 import ./sound { Character }
 import ./grid { Heading }
 import ./marks { Section }
@@ -12,6 +13,8 @@ pub type Action =
   | skip(Heading)
   | visit_next(Section)
   | hear
+  | step(Int)
+  | play
   | room
   | grab
   | resize
@@ -107,11 +110,15 @@ pub fn moving() -> List<Command<Action>> {
 pub fn checking() -> List<Command<Action>> {
   [
     command("w", "Go to the next warning", :visit_next(:warnings)),
+    command("space", "Walk the route, or pause", :play),
+    command("n", "Next step of the route", :step(1)),
+    command("p", "Previous step", :step(-1)),
     command("h", "Say all that's heard here", :hear),
   ]
 }
 
 pub fn run(chosen: Action) {
+  if chosen != :play { walk.pause() }
   if editor.in_hand is none { perform(chosen) } else { perform_during_gesture(chosen) }
 }
 
@@ -144,6 +151,8 @@ fn perform(chosen: Action) {
     :skip(heading) => editor.skip(heading)
     :visit_next(section) => editor.visit_next(section)
     :hear => editor.say_what_is_heard()
+    :step(count) => walk.step_by(count)
+    :play => walk.play_or_pause()
     :door => building.add_or_toggle_door()
     :add_sound(character) => building.make(:add_sound(character, editor.cursor))
     :add_stop => building.make(:add_stop(editor.cursor))

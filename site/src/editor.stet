@@ -29,6 +29,16 @@ pub live checked = Survey(level.current)
 // The page shows the level as it would be if the gesture were finished now.
 pub live preview = preview_of(level.current, @in_hand, @cursor)
 pub live shown = @preview else @checked
+
+// A route can cross a square twice, so the cursor alone can't say which step the player is at.
+var walked: Int? = none
+
+pub live step: Int? = if @walked is some(index) and @shown.route.steps.get(index)?.at == @cursor {
+  index
+} else {
+  none
+}
+
 pub live heard = @shown.soundscape.listen(@cursor)
 
 fn preview_of(basis: Plan, begun: Gesture?, at: Cell) -> Survey? {
@@ -39,7 +49,7 @@ fn preview_of(basis: Plan, begun: Gesture?, at: Cell) -> Survey? {
 
 pub fn begin(begun: Gesture, at: Cell) {
   @held = (begun, level.current)
-  @cursor = at
+  put_cursor(at)
   hint = "Use the arrow keys, then Enter, or Escape to cancel."
   status.say("{narration.heading(at)} {begun.progress(level.current, at)} {hint}")
 }
@@ -48,8 +58,18 @@ pub fn let_go() { @held = none }
 
 pub fn focus_plan() { Window.focus("plan") }
 
-pub fn go_to(cell: Cell) {
+fn put_cursor(cell: Cell) {
   @cursor = cell
+  @walked = none
+}
+
+pub fn stand_at(index: Int) {
+  @cursor = @shown.route.steps[index].at
+  @walked = index
+}
+
+pub fn go_to(cell: Cell) {
+  put_cursor(cell)
   status.say(match @in_hand {
     some(begun) => "{narration.heading(cell)} {begun.progress(level.current, cell)}"
     none => narration.square(@shown.soundscape, cell)
@@ -71,7 +91,10 @@ fn go_toward(heading: Heading, target: Cell?) {
 
 pub fn visit(mark: Mark) {
   entry = Entry(@shown, mark)
-  @cursor = entry.at
+
+  // Whatever is in hand goes along, and its progress matters more than the entry.
+  if @in_hand is not none { return go_to(entry.at) }
+  put_cursor(entry.at)
   @last_visited = mark
   status.say("{entry.title}. {entry.detail}")
 }

@@ -2,6 +2,7 @@
 import widgets/range_slider
 import ./building
 import ./editor
+import ./walk
 import ./level
 import ./phrases
 import ./sound { Character, Pitch, Role, Sound }
@@ -9,7 +10,12 @@ import ./sound { Character, Pitch, Role, Sound }
 pub view Inspector() {
   live subject = level.current.things_at(editor.cursor).first_where(thing => thing is not :stop(_))
 
-  <section class="panel inspector" aria-label="Details" on.keydown.escape={editor.focus_plan()}>
+  <section
+    class="panel inspector"
+    aria-label="Details"
+    on.focusin={walk.pause()}
+    on.keydown.escape={editor.focus_plan()}
+  >
     if editor.in_hand is not none {
       <h2>"Preview"</h2>
       <p class="muted">"The drawing and the warnings show what you'll get if you finish here."</p>

@@ -3,6 +3,7 @@ import icons { Icon }
 import widgets/menus
 import ./commands { Action }
 import ./editor
+import ./walkthrough { WalkButtons }
 import ./sound { Character }
 import ./sound_icon { SoundChip }
 
@@ -16,6 +17,7 @@ pub view Toolbar() {
       <Tool label="Grab" shortcut="G" does={:grab}/>
       <Tool label="Resize" shortcut="S" does={:resize}/>
       <Tool label="Remove" shortcut="Delete" does={:remove}/>
+      <WalkButtons/>
     } else {
       <Tool label="Finish" shortcut="Enter" does={:enter}/>
       <Tool label="Cancel" shortcut="Escape" does={:cancel}/>

@@ -1,0 +1,89 @@
+// The step-by-step account of what the player does and hears.
+import ./entries
+import ./hearing { Heard }
+import ./narration
+import ./phrases { decibels }
+import ./runs { Run }
+import ./survey { Survey }
+
+// Splits the route wherever something changes other than loudness.
+pub fn passages(survey: Survey) -> List<Run> {
+  var found = List<Run>(), first = 0
+  count = survey.route.steps.size
+  for next in 1..=count {
+    if next < count and carries_on(survey, next) { continue }
+    found.push(Run { first, last: next - 1 })
+    first = next
+  }
+
+  found
+}
+
+fn carries_on(survey: Survey, step: Int) -> Bool {
+  (before, now) = (survey.route.steps[step - 1], survey.route.steps[step])
+  not survey.route.arrivals.has(step - 1)
+    and now.facing == before.facing
+    and survey.plan.room_at(now.at) == survey.plan.room_at(before.at)
+    and without_levels(survey.heard[step]) == without_levels(survey.heard[step - 1])
+    and warnings_at(survey, step) == warnings_at(survey, step - 1)
+}
+
+fn without_levels(heard: [Heard]) -> List<Heard> {
+  heard.map(one => Heard { ..one, level: 0 }).sorted_by(one => one.sound)
+}
+
+// The positions of the warnings that cover a step.
+pub fn warnings_at(survey: Survey, step: Int) -> List<Int> {
+  var found = List<Int>()
+  for index, warning in survey.warnings {
+    if warning.stretch() is some(run) and run.first <= step <= run.last { found.push(index) }
+  }
+
+  found
+}
+
+// The run has to lie within one passage, here and in `hearing_in`.
+pub fn movement(survey: Survey, run: Run) -> Text {
+  step = survey.route.steps[run.first]
+  place = phrases.place(survey.plan, step.at)
+  if run.first == 0 { return "Start in {place}, facing {step.facing.name}." }
+  verb = going(survey.route.steps[run.first - 1].facing.turn_to(step.facing))
+  where_to = match survey.plan.door_at(step.at) {
+    some(door) if not survey.plan.doors[door].is_open => "into {place}, opening the door"
+    some(_) => "into {place}"
+    none => "in {place}"
+  }
+
+  arrival = survey.route.arrivals.find(run.last).map(stop => ", to stop {stop + 1}") else ""
+  "{verb} {step.facing.name} {where_to}{arrival}."
+}
+
+table going(quarter_turns: Int) -> Str {
+  1    => "Turn right and go"
+  2    => "Turn round and go"
+  3    => "Turn left and go"
+  else => "Go"
+}
+
+pub fn hearing_in(survey: Survey, run: Run) -> List<Text> {
+  if survey.heard[run.first].is_empty() { return ["Silence."] }
+  plan = survey.plan
+  survey.heard[run.first].map(first => {
+    last = survey.heard[run.last].first_where(one => one.sound == first.sound) else first
+    way = narration.direction(plan, first, survey.route.steps[run.first].facing)
+    level = level_change(decibels(first.level), decibels(last.level))
+    "{phrases.sound_name(plan, first.sound)} {way}, {level}{narration.drowning(plan, first)}."
+  })
+}
+
+fn level_change(from: Int, to: Int) -> Text {
+  if from == to { return "{from} dB" }
+  "{if to > from { "rising" } else { "fading" }} from {from} to {to} dB"
+}
+
+pub fn one_step(survey: Survey, step: Int) -> Text {
+  run = Run { first: step, last: step }
+  warned = warnings_at(survey, step).map(index => "Warning {entries.letter(index)}.")
+  count = "Step {step + 1} of {survey.route.steps.size}."
+  ([count] + warned + [movement(survey, run)] + hearing_in(survey, run)).join(" ")
+}

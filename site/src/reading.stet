@@ -1,0 +1,49 @@
+// The panel beside the drawing, with the verdict, the text view and the walkthrough.
+import widgets/tabs
+import ./editor
+import ./phrases
+import ./text_view { TextView }
+import ./walkthrough { Walkthrough }
+
+table Reading | label: Str {
+  text_view   | "Text view"
+  walkthrough | "Walkthrough"
+}
+
+pub view ReadingPanel() {
+  var chosen = Reading.text_view
+
+  <section class="panel reading" aria-label="The plan in words">
+    <Verdict/>
+    <tabs.Tabs
+      id="reading"
+      aria-label="Views"
+      items={Reading.all}
+      selected={@chosen}
+      on.select={@chosen = value}
+    >
+      view label(tab) { {tab.label} }
+    </tabs.Tabs>
+    <tabs.Panel id="reading" class="pages" key={@chosen}>
+      match @chosen {
+        :text_view => <TextView/>
+        :walkthrough => <Walkthrough/>
+      }
+    </tabs.Panel>
+  </section>
+}
+
+view Verdict() {
+  live steps = editor.shown.route.steps.size
+
+  <hgroup class="verdict">
+    <h2>{phrases.level_name(editor.shown.plan)}</h2>
+    <p>
+      if @steps == 0 {
+        "No route yet"
+      } else {
+        "A sound to steer by at {editor.shown.guided_steps()} of {@steps.with_noun("step", "steps")}"
+      }
+    </p>
+  </hgroup>
+}

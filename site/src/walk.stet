@@ -1,0 +1,65 @@
+// Takes the cursor along the route, as the player.
+import ./account
+import ./editor
+import ./grid { Heading }
+import ./status
+
+const step_time = 650ms
+
+var is_started = false
+
+// Anything else that takes the cursor off the route also stops the walk.
+pub live is_playing = @is_started and editor.step is not none
+pub live facing: Heading? = editor.step.map(step => editor.shown.route.steps[step].facing)
+
+task play {
+  run while @is_started
+
+  loop {
+    await sleep(step_time)
+    step = editor.step else break
+    if step == last_step() { break }
+    show(step + 1)
+  }
+
+  @is_started = false
+}
+
+pub fn pause() { @is_started = false }
+
+pub fn play_or_pause() {
+  if @is_playing { return pause() }
+  step = step_under_cursor() else 0
+  go_to(if step == last_step() { 0 } else { step })
+  @is_started = editor.step is not none
+}
+
+pub fn step_by(count: Int) {
+  step = step_under_cursor() else return go_to(0)
+  if step + count < 0 { return status.say("This is the start of the route.") }
+  if step + count > last_step() { return status.say("This is the end of the route.") }
+  go_to(step + count)
+}
+
+pub fn go_to(step: Int) {
+  pause()
+  editor.let_go()
+  if last_step() < 0 {
+    return status.say("There's no route yet. Press T in a room to add a stop.")
+  }
+
+  // The step may have been picked from a preview, whose route was longer.
+  show(min(step, last_step()))
+}
+
+fn show(step: Int) {
+  editor.stand_at(step)
+  status.say(account.one_step(editor.shown, step))
+}
+
+fn last_step() -> Int { editor.shown.route.steps.size - 1 }
+
+fn step_under_cursor() -> Int? {
+  if editor.step is some(step) { return step }
+  editor.shown.route.steps.find_where(step => step.at == editor.cursor)
+}

@@ -1,0 +1,81 @@
+// The account of the route, and the buttons that walk it.
+import icons { Icon }
+import ./account
+import ./commands
+import ./editor
+import ./entries { Entry }
+import ./phrases
+import ./runs { Run }
+import ./walk
+
+pub view Walkthrough() {
+  live passages = account.passages(editor.shown)
+
+  if @passages.is_empty() {
+    <p class="empty">"There's no route yet. Press T in a room to add a stop."</p>
+  }
+  <ol id="walkthrough">
+    for index, run in @passages key index { <li><Passage run={run}/></li> }
+  </ol>
+}
+
+view Passage(run: Run) {
+  live is_current = editor.step is some(step) and run.first <= step <= run.last
+
+  fn visit() {
+    walk.go_to(run.first)
+    editor.focus_plan()
+  }
+
+  <button
+    class="plain entry"
+    aria-current={if @is_current { "step" } else { "false" }}
+    on.click={visit()}
+  >
+    <span>
+      <strong>"{phrases.steps(run)}."</strong> " {account.movement(editor.shown, run)}"
+      for index, line in account.hearing_in(editor.shown, run) key index {
+        " " <small>{line}</small>
+      }
+      for warning in account.warnings_at(editor.shown, run.first) {
+        " "
+        <mark class={editor.shown.warnings[warning].kind()}>
+          {Entry(editor.shown, :warning(warning)).title}
+        </mark>
+      }
+    </span>
+  </button>
+}
+
+pub view WalkButtons() {
+  <button
+    class="ghost small icon end"
+    aria-label="Previous step"
+    data-tip="Previous step"
+    data-tip-keys="P"
+    on.click={commands.run(:step(-1))}
+  >
+    <Icon name={icons.step_back}/>
+  </button>
+  <button
+    class="ghost small icon"
+    aria-label="Next step"
+    data-tip="Next step"
+    data-tip-keys="N"
+    on.click={commands.run(:step(1))}
+  >
+    <Icon name={icons.step_forward}/>
+  </button>
+  <button
+    class="primary small play"
+    data-tip="Walk the route"
+    data-tip-keys="Space"
+    on.click={commands.run_on_plan(:play)}
+  >
+    if walk.is_playing {
+      <Icon name={icons.pause}/>"Pause"
+    } else {
+      <Icon name={icons.footprints}/>"Walk"
+    }
+  </button>
+}
