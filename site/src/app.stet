@@ -6,6 +6,7 @@ import ./top_bar { TopBar }
 import ./board { Board }
 import ./commands
 import ./inspector { Inspector }
+import ./ears { Ears }
 import ./level
 import ./status { StatusLine }
 import ./reading { ReadingPanel }
@@ -32,7 +33,7 @@ view Page() {
           <Board/>
           <StatusLine/>
         </section>
-        <div class="under"><Inspector/></div>
+        <div class="under"><Inspector/><Ears/></div>
       </div>
       <ReadingPanel/>
     </main>
