@@ -1,8 +1,8 @@
 .drawing { display: block; width: 100%; background: var(--night); user-select: none }
 
-text { font-size: 4.4px; font-weight: 600; text-anchor: middle; dominant-baseline: central }
-.ruler { fill: #9aa7c4; font-size: 3.4px; font-weight: 400 }
-.room-name { fill: #fff; opacity: 0.85; text-anchor: start; font-size: 4px; letter-spacing: 0.4px; text-transform: uppercase }
+text { font-size: 4.9px; font-weight: 600; text-anchor: middle; dominant-baseline: central }
+.ruler { fill: #9aa7c4; font-size: 4px; font-weight: 400 }
+.room-name { fill: #fff; opacity: 0.85; text-anchor: start; font-size: 4.4px; letter-spacing: 0.2px; text-transform: uppercase }
 
 .wall, .floor, .patch { shape-rendering: crispEdges }
 .wall { fill: #252e45 }

@@ -78,3 +78,13 @@ test "dragging draws a room or moves a thing, unless it's refused or interrupted
   tab.pointer_up()
   expect tab.attribute(css("[data-name=Fountain] .sound"), "transform") == "translate(65 55)"
 }
+
+test "on a phone, the page fits and the drawing holds still as a drag begins" {
+  set_time_limit(120s)
+  tab = open_tab("/")
+  tab.resize(390, 800)
+  expect not tab.overflows_horizontally(css("html"))
+  before = tab.bounding_box(css("#plan"))
+  drag(tab, (6, 4), (6, 5))
+  expect tab.is_visible("Finish") and tab.bounding_box(css("#plan")) == before
+}

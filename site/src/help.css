@@ -9,5 +9,6 @@ h3 { margin-block: 0 0.4rem; font-size: 1rem }
 .legend i { flex: none; width: 1.2rem; border-radius: 2px }
 .lit { height: 0.7rem; background: linear-gradient(90deg, #2b86b3, #7a68c4) }
 .hushed { height: 0.7rem; background: repeating-linear-gradient(135deg, #070a12 0 3px, #4a5675 3px 4px) }
-.dotted { border-top: 3px dotted #fff }
+.dotted { height: 4px; background: radial-gradient(circle, #fff 1.5px, transparent 2px) 0 0 / 0.4rem 4px }
+.legend .diamond { width: 0.55rem; height: 0.55rem; border: 1.5px solid; rotate: 45deg }
 .solid { border-top: 2px solid #38bdf8 }

@@ -27,8 +27,8 @@ view Help() {
     <div class="sheets">
       <section><h3>"Moving"</h3><shortcuts.Sheet commands={commands.moving()}/></section>
       <section><h3>"Building"</h3><shortcuts.Sheet commands={commands.changing()}/></section>
-      <section><h3>"Sounds"</h3><shortcuts.Sheet commands={commands.placing_sounds()}/></section>
       <section><h3>"Checking"</h3><shortcuts.Sheet commands={commands.checking()}/></section>
+      <section><h3>"Sounds"</h3><shortcuts.Sheet commands={commands.placing_sounds()}/></section>
       <section><h3>"Anywhere"</h3><shortcuts.Sheet commands={commands.anywhere()}/></section>
     </div>
     <h3>"How sound travels"</h3>
@@ -67,6 +67,7 @@ pub view Legend(singled_out: Text?) {
       <span><i class="lit"></i>"Color of the loudest landmark"</span>
       <span><i class="hushed"></i>"No landmark"</span>
     }
+    <span><i class="diamond"></i>"Clue"</span>
     <span><i class="dotted"></i>"Route"</span>
     <span><i class="solid"></i>"A sound's way to the cursor"</span>
   </p>

@@ -3,7 +3,8 @@ import widgets/tabs
 import ./editor
 import ./phrases
 import ./text_view { TextView }
-import ./walkthrough { Walkthrough }
+import ./walkthrough { WalkButtons, Walkthrough }
+import ./profile { Profile }
 
 table Reading | label: Str {
   text_view   | "Text view"
@@ -14,7 +15,11 @@ pub view ReadingPanel() {
   var chosen = Reading.text_view
 
   <section class="panel reading" aria-label="The plan in words">
-    <Verdict/>
+    <div class="verdict">
+      <Verdict/>
+      if not editor.shown.heard.is_empty() { <Profile/> }
+      <div class="row"><WalkButtons/></div>
+    </div>
     <tabs.Tabs
       id="reading"
       aria-label="Views"
@@ -36,7 +41,7 @@ pub view ReadingPanel() {
 view Verdict() {
   live steps = editor.shown.route.steps.size
 
-  <hgroup class="verdict">
+  <hgroup>
     <h2>{phrases.level_name(editor.shown.plan)}</h2>
     <p>
       if @steps == 0 {

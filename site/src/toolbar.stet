@@ -3,13 +3,13 @@ import icons { Icon }
 import widgets/menus
 import ./commands { Action }
 import ./editor
-import ./walkthrough { WalkButtons }
 import ./sound { Character }
 import ./sound_icon { SoundChip }
 
 pub view Toolbar() {
   <div class="tools" role="group" aria-label="Commands at the cursor">
-    if editor.in_hand is none {
+    // These keep their space during a gesture, or the drawing would shift under a drag.
+    <div class.concealed={editor.in_hand is not none}>
       <Tool label="Room" shortcut="R" does={:room}/>
       <Tool label="Door" shortcut="D" does={:door}/>
       <SoundMenu/>
@@ -17,10 +17,12 @@ pub view Toolbar() {
       <Tool label="Grab" shortcut="G" does={:grab}/>
       <Tool label="Resize" shortcut="S" does={:resize}/>
       <Tool label="Remove" shortcut="Delete" does={:remove}/>
-      <WalkButtons/>
-    } else {
-      <Tool label="Finish" shortcut="Enter" does={:enter}/>
-      <Tool label="Cancel" shortcut="Escape" does={:cancel}/>
+    </div>
+    if editor.in_hand is not none {
+      <div>
+        <Tool label="Finish" shortcut="Enter" does={:enter}/>
+        <Tool label="Cancel" shortcut="Escape" does={:cancel}/>
+      </div>
     }
   </div>
 }

@@ -8,6 +8,9 @@ with test_tabs
 test "the walkthrough tells each step, as worked out by hand" {
   tab = open_level(straight_walk([low("Clock", 9, 36, :ticking)]))
   expect tab.is_visible("A sound to steer by at 9 of 17 steps")
+  expect tab.count(css(".profile .silence")) == 8 and tab.count(css(".profile .ticking")) == 9
+  expect tab.attribute(css(".profile rect[x='4']"), "height") == "60"
+  expect tab.attribute(css(".profile rect[x='8']"), "height") == "120"
   tab.click("Walkthrough")
   expect tab.texts(css("#walkthrough li")) == [
     "Step 1. Start in West, facing east. Silence. A. Silent stretch",

@@ -22,12 +22,21 @@ pub view Walkthrough() {
 view Passage(run: Run) {
   live is_current = editor.step is some(step) and run.first <= step <= run.last
 
+  // In a narrow window the list is below the drawing, which scrolling would take out of sight.
+  task follow {
+    run while @is_current
+
+    await next_draw()
+    if Window.matches_media("(min-width: 63rem)") { Window.scroll_into_view("step-{run.first}") }
+  }
+
   fn visit() {
     walk.go_to(run.first)
     editor.focus_plan()
   }
 
   <button
+    id="step-{run.first}"
     class="plain entry"
     aria-current={if @is_current { "step" } else { "false" }}
     on.click={visit()}
@@ -49,24 +58,6 @@ view Passage(run: Run) {
 
 pub view WalkButtons() {
   <button
-    class="ghost small icon end"
-    aria-label="Previous step"
-    data-tip="Previous step"
-    data-tip-keys="P"
-    on.click={commands.run(:step(-1))}
-  >
-    <Icon name={icons.step_back}/>
-  </button>
-  <button
-    class="ghost small icon"
-    aria-label="Next step"
-    data-tip="Next step"
-    data-tip-keys="N"
-    on.click={commands.run(:step(1))}
-  >
-    <Icon name={icons.step_forward}/>
-  </button>
-  <button
     class="primary small play"
     data-tip="Walk the route"
     data-tip-keys="Space"
@@ -77,5 +68,23 @@ pub view WalkButtons() {
     } else {
       <Icon name={icons.footprints}/>"Walk"
     }
+  </button>
+  <button
+    class="small icon"
+    aria-label="Previous step"
+    data-tip="Previous step"
+    data-tip-keys="P"
+    on.click={commands.run(:step(-1))}
+  >
+    <Icon name={icons.step_back}/>
+  </button>
+  <button
+    class="small icon"
+    aria-label="Next step"
+    data-tip="Next step"
+    data-tip-keys="N"
+    on.click={commands.run(:step(1))}
+  >
+    <Icon name={icons.step_forward}/>
   </button>
 }
