@@ -2,6 +2,7 @@
 import widgets/shortcuts { Command, Keys }
 import ./building
 import ./editor
+import ./speaker
 import ./status
 import ./walk
 import ./sound { Character }
@@ -13,6 +14,7 @@ pub type Action =
   | skip(Heading)
   | visit_next(Section)
   | hear
+  | listen
   | step(Int)
   | play
   | room
@@ -113,12 +115,13 @@ pub fn checking() -> List<Command<Action>> {
     command("space", "Walk the route, or pause", :play),
     command("n", "Next step of the route", :step(1)),
     command("p", "Previous step", :step(-1)),
+    command("l", "Listen, or stop listening", :listen),
     command("h", "Say all that's heard here", :hear),
   ]
 }
 
 pub fn run(chosen: Action) {
-  if chosen != :play { walk.pause() }
+  if chosen is not :play | :listen { walk.pause() }
   if editor.in_hand is none { perform(chosen) } else { perform_during_gesture(chosen) }
 }
 
@@ -133,7 +136,7 @@ pub action run_on_plan(chosen: Action) {
 
 fn perform_during_gesture(chosen: Action) {
   match chosen {
-    :move(_) | :skip(_) | :hear | :open(_) => perform(chosen)
+    :move(_) | :skip(_) | :hear | :listen | :open(_) => perform(chosen)
     :enter | :room | :grab | :resize => building.finish()
     :cancel | :undo => building.cancel()
     else => status.say("First press Enter to finish, or Escape to cancel.")
@@ -153,6 +156,7 @@ fn perform(chosen: Action) {
     :hear => editor.say_what_is_heard()
     :step(count) => walk.step_by(count)
     :play => walk.play_or_pause()
+    :listen => speaker.toggle()
     :door => building.add_or_toggle_door()
     :add_sound(character) => building.make(:add_sound(character, editor.cursor))
     :add_stop => building.make(:add_stop(editor.cursor))

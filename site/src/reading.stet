@@ -1,5 +1,8 @@
 // The panel beside the drawing, with the verdict, the text view and the walkthrough.
+import icons { Icon }
 import widgets/tabs
+import ./commands
+import ./speaker
 import ./editor
 import ./phrases
 import ./text_view { TextView }
@@ -18,7 +21,7 @@ pub view ReadingPanel() {
     <div class="verdict">
       <Verdict/>
       if not editor.shown.heard.is_empty() { <Profile/> }
-      <div class="row"><WalkButtons/></div>
+      <div class="row"><WalkButtons/><ListenButton/></div>
     </div>
     <tabs.Tabs
       id="reading"
@@ -36,6 +39,18 @@ pub view ReadingPanel() {
       }
     </tabs.Panel>
   </section>
+}
+
+view ListenButton() {
+  <button
+    class="small end"
+    aria-pressed={speaker.is_on}
+    data-tip="Play what's heard at the cursor"
+    data-tip-keys="L"
+    on.click={commands.run_on_plan(:listen)}
+  >
+    <Icon name={if speaker.is_on { icons.volume_2 } else { icons.headphones }}/>"Listen"
+  </button>
 }
 
 view Verdict() {
