@@ -2,6 +2,7 @@
 import widgets/shortcuts { Command, Keys }
 import ./building
 import ./editor
+import ./filing
 import ./speaker
 import ./status
 import ./walk
@@ -29,9 +30,13 @@ pub type Action =
   | remove
   | undo
   | redo
+  | start_empty
+  | load_sample
+  | download_level
+  | download_report
   | open(Dialog)
 
-pub type Dialog = help | palette
+pub type Dialog = help | palette | file
 
 pub var open_dialog: Dialog? = none
 
@@ -46,7 +51,7 @@ pub fn on_the_plan() -> List<Command<Action>> {
 }
 
 pub fn listed() -> List<Command<Action>> {
-  checking() + changing() + placing_sounds() + moving() + anywhere()
+  checking() + changing() + placing_sounds() + moving() + for_files() + anywhere()
 }
 
 pub fn anywhere() -> List<Command<Action>> {
@@ -120,6 +125,16 @@ pub fn checking() -> List<Command<Action>> {
   ]
 }
 
+pub fn for_files() -> List<Command<Action>> {
+  [
+    command("", "New empty level", :start_empty),
+    command("", "Load the sample level", :load_sample),
+    command("", "Open a level file", :open(:file)),
+    command("", "Download the level", :download_level),
+    command("", "Download a text report", :download_report),
+  ]
+}
+
 pub fn run(chosen: Action) {
   if chosen is not :play | :listen { walk.pause() }
   if editor.in_hand is none { perform(chosen) } else { perform_during_gesture(chosen) }
@@ -164,6 +179,10 @@ fn perform(chosen: Action) {
     :remove => building.remove()
     :undo => building.undo()
     :redo => building.redo()
+    :start_empty => filing.start_empty()
+    :load_sample => filing.load_sample()
+    :download_level => filing.download_level()
+    :download_report => filing.download_report()
     :open(dialog) => @open_dialog = dialog
   }
 }

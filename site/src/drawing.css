@@ -1,6 +1,7 @@
 .drawing { display: block; width: 100%; background: var(--night); user-select: none }
 
 text { font-size: 4.9px; font-weight: 600; text-anchor: middle; dominant-baseline: central }
+.hint { fill: #c9d3ea; font-size: 7px; font-weight: 400 }
 .ruler { fill: #9aa7c4; font-size: 4px; font-weight: 400 }
 .room-name { fill: #fff; opacity: 0.85; text-anchor: start; font-size: 4.4px; letter-spacing: 0.2px; text-transform: uppercase }
 

@@ -16,6 +16,11 @@ pub view Drawing(survey: Survey, singled_out: Int?, children: view()) {
 
   <svg class="drawing" viewBox="0 0 {shapes.width} {shapes.height}" aria-hidden="true">
     <Paper/>
+    if survey.plan.rooms.is_empty() {
+      <text class="hint" x={shapes.width / 2} y={shapes.height / 2}>
+        "Press R and use the arrow keys, or drag, to draw the first room."
+      </text>
+    }
     <Layer survey={survey} section={:rooms}/>
     for patch in @patches {
       <path

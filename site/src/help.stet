@@ -2,6 +2,7 @@
 import widgets/dialog
 import widgets/shortcuts
 import ./commands
+import ./opening { OpenDialog }
 
 pub view Dialogs() {
   match commands.open_dialog {
@@ -11,6 +12,7 @@ pub view Dialogs() {
       on.run={commands.run_on_plan(value)}
       on.close={commands.close_dialog()}
     />
+    some(:file) => <OpenDialog/>
     none => {}
   }
 }

@@ -1,4 +1,5 @@
 import icons { Icon }
+import widgets/menus
 import ./commands
 import ./level
 
@@ -7,6 +8,7 @@ pub view TopBar() {
     <h1><Icon name={icons.ear}/>"Sound Landmarks"</h1>
     <p class="muted wide-only">"Find where a player who can't see would get lost."</p>
     <div class="row end">
+      <FileMenu/>
       <button
         class="ghost icon"
         aria-label="Undo"
@@ -38,4 +40,13 @@ pub view TopBar() {
       </button>
     </div>
   </header>
+}
+
+view FileMenu() {
+  <menus.Menu class="ghost">
+    view label() { "File"<Icon name={icons.chevron_down}/> }
+    for command in commands.for_files() key command.label {
+      <menus.MenuItem on.click={commands.run_on_plan(command.id)}>{command.label}</menus.MenuItem>
+    }
+  </menus.Menu>
 }

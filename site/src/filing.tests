@@ -1,0 +1,57 @@
+import test_tabs { BrowserTab, css, open_tab }
+import ./helpers { at, low, straight_walk, three_rooms }
+import ./page_helpers { keys, open_level, said }
+
+with test_tabs
+
+fn choose(tab: BrowserTab, item: Str) {
+  tab.click("File")
+  tab.click(item)
+}
+
+fn offer(tab: BrowserTab, bytes: [u8]) {
+  tab.add_file("level.json", "application/json", bytes)
+  tab.type("Level file", "level.json")
+}
+
+test "starting over can be undone" {
+  tab = open_level(three_rooms())
+  choose(tab, "New empty level")
+  expect tab.count(css(".mark")) == 0 and tab.is_visible("No route yet")
+  choose(tab, "Load the sample level")
+  expect tab.count(css(".mark")) == 25
+  keys(tab, "ctrl+z ctrl+z")
+  expect tab.texts(css("#text-rooms strong")) == ["West", "Middle", "East"]
+}
+
+test "a downloaded level opens the same in another browser" {
+  tab = open_tab("/")
+  keys(tab, "8")
+  choose(tab, "Download the level")
+  other = open_tab("/", browser: "other")
+  choose(other, "Open a level file")
+  offer(other, tab.downloads()[0].body)
+  expect said(other) == "Opened The clockmaker's house. Undo brings back the last one."
+  expect other.texts(css(".entry")) == tab.texts(css(".entry"))
+}
+
+test "a bad file is refused with the reason, and the level stays" {
+  tab = open_tab("/")
+  choose(tab, "Open a level file")
+  offer(tab, `{}`.bytes)
+  expect tab.is_visible("That file isn't a level from this page.")
+  offer(tab, json.encode(Plan { ..three_rooms(), stops: [at(30, 15)] }).bytes)
+  expect tab.is_visible("That level breaks a rule. A stop goes in a room or in a doorway.")
+  tab.click("Cancel")
+  expect tab.count(css(".mark")) == 25
+}
+
+test "the report has the text view and the walkthrough" {
+  tab = open_level(straight_walk([low("Clock", 9, 36, :ticking)]))
+  choose(tab, "Download a text report")
+  text = tab.downloads()[0].text()
+  expect tab.texts(css(".entry small")).all(detail => text.contains(detail))
+  expect text.contains(
+    "\nSteps 7 to 8. Go east in Middle.\n  Clock ahead, rising from 34 to 35 dB.\n"
+  )
+}
