@@ -1,0 +1,52 @@
+import random
+import test_tabs { css, open_tab }
+import ./helpers { at, room }
+import ./page_helpers { expect_text_matches_drawing, keys, open_level, said }
+import ./plan { Door, Plan }
+import ./sound { Character, Sound }
+
+with test_tabs
+
+test "whatever keys are pressed, the text view has just what the drawing has" {
+  set_time_limit(120s)
+  presses = "up,down,left,right,shift+up,shift+down,shift+left,shift+right,r,s,g,g,escape,d,t,2,3,8,delete,ctrl+z,ctrl+shift+z,w,o,shift+d,shift+t,n,p,space,+".split(
+    ','
+  ).list()
+  var rng = random.new(each(1..=4))
+  tab = open_tab("/")
+  for _ in 0..15 {
+    for _ in 0..8 { tab.press(presses[rng.below(presses.size)]) }
+    expect_text_matches_drawing(tab)
+  }
+}
+
+test "random clicks, typing and reloads never break the page" {
+  set_time_limit(120s)
+  open_tab("/").run_random_steps(80)
+}
+
+// A level at every limit, whose loud sounds reach everywhere and whose route zigzags across it.
+fn fullest() -> Plan {
+  var full = Plan()
+  for index in 0..24 {
+    (x, y) = (1 + index % 8 * 4, 1 + index / 8 * 6)
+    full.rooms.push(room("Room {index + 1}", at(x, y), at(x + 2, y + 4)))
+    full.sounds.push(Sound { ..Sound(Character.all[index % 8], at(x + 1, y + 1)), loudness: 80 })
+    if x > 1 { full.doors.push(Door { at: at(x - 1, y + 2) }) }
+    if y > 1 { full.doors.push(Door { at: at(x + 1, y - 1) }) }
+    if x == 5 { full.doors.push(Door { at: at(4, y) }) }
+  }
+
+  for index in 0..16 { full.stops.push(at(1 + index % 2 * 30, 1 + index / 2 * 2)) }
+  full
+}
+
+test "a level at every limit can be worked on, and takes no more" {
+  set_time_limit(120s)
+  tab = open_level(fullest())
+  expect tab.count(css(".door")) == 40
+  keys(tab, "1")
+  expect said(tab).starts_with("A level holds up to")
+  keys(tab, "o g down down enter")
+  expect said(tab).starts_with("Moved Fountain 2 south.")
+}
