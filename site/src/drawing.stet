@@ -137,11 +137,15 @@ view SoundShape(sound: Sound, name: Str) {
 // A stop is drawn with the part of the route that leaves it.
 view StopShape(survey: Survey, index: Int) {
   arrivals = survey.route.arrivals
+  at = survey.plan.stops[index]
+
+  // A sound on the same square would hide the stop.
+  aside = if survey.plan.sound_at(at) is none { 0 } else { 6 }
 
   if arrivals.get(index + 1) is some(next) {
     <polyline class="route" points={line_through(squares_walked(survey, arrivals[index], next))}/>
   }
-  <g class="stop" transform={centered_on(survey.plan.stops[index])}>
+  <g class="stop" transform="{centered_on(at)} translate({aside} {aside})">
     <circle r="3.4"/>
     <text>{index + 1}</text>
   </g>
@@ -150,9 +154,11 @@ view StopShape(survey: Survey, index: Int) {
 view WarningShape(survey: Survey, index: Int) {
   start = Entry(survey, :warning(index)).at
 
-  // Flags that share a square stand side by side.
+  // Flags that share a square stand in rows of eight, which lead away from the nearest edges.
   earlier =
     List.filled_by(index, other => Entry(survey, :warning(other)).at).count(at => at == start)
+  across = earlier % 8 * if start.x > grid.columns / 2 { -8 } else { 8 }
+  down = earlier / 8 * if start.y > grid.rows / 2 { -8 } else { 8 }
 
   <g class={survey.warnings[index].kind()}>
     if survey.warnings[index].stretch() is some(run) {
@@ -162,7 +168,7 @@ view WarningShape(survey: Survey, index: Int) {
         points={line_through([start] + squares_walked(survey, run.first, run.last))}
       />
     }
-    <g class="flag" transform="{centered_on(start)} translate({8 * earlier - 7} 8)">
+    <g class="flag" transform="{centered_on(start)} translate({across - 7} {down + 8})">
       <rect x="-3.4" y="-3.4" width="6.8" height="6.8" rx="1.6"/>
       <text>{entries.letter(index)}</text>
     </g>

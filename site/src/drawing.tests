@@ -1,4 +1,6 @@
 import test_tabs { css, open_tab }
+import ./helpers { at, low, three_rooms }
+import ./page_helpers { open_level }
 
 with test_tabs
 
@@ -16,4 +18,13 @@ test "the sample's objects are drawn on their squares" {
 test "the silent stretch is drawn on rows 10 to 12 of the passage" {
   tab = open_tab("/")
   expect tab.attribute(css(".silence .stretch"), "points") == "295,105 295,105 295,115 295,125"
+}
+
+test "a stop and flags that share a square with a sound don't hide each other" {
+  clocks = [low("A", 1, 50, :ticking), low("B", 2, 50, :ticking), low("C", 3, 50, :ticking)]
+  tab = open_level(Plan { ..three_rooms(), sounds: clocks, stops: [at(2, 3)] })
+  expect tab.attribute(css(".stop"), "transform") == "translate(25 35) translate(6 6)"
+  for across in [-7, 1, 9] {
+    expect tab.count(css("g.flag[transform='translate(25 35) translate({across} 8)']")) == 1
+  }
 }
