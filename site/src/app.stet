@@ -1,15 +1,16 @@
 import widgets/shortcuts
 import widgets/tooltips
-import ./help { Dialogs }
-import ./toolbar { Toolbar }
-import ./top_bar { TopBar }
 import ./board { Board }
 import ./commands
-import ./inspector { Inspector }
 import ./ears { Ears }
+import ./help { Help }
+import ./inspector { Inspector }
 import ./level
-import ./status { StatusLine }
+import ./opening { OpenDialog }
 import ./reading { ReadingPanel }
+import ./status { StatusLine }
+import ./toolbar { Toolbar }
+import ./top_bar { TopBar }
 
 view Page() {
   var listener = shortcuts.Listener()
@@ -40,4 +41,17 @@ view Page() {
     <Dialogs/>
     <tooltips.Tooltips/>
   </div>
+}
+
+view Dialogs() {
+  match commands.open_dialog {
+    some(:help) => <Help/>
+    some(:palette) => <shortcuts.Palette
+      commands={commands.listed()}
+      on.run={commands.run_on_plan(value)}
+      on.close={commands.close_dialog()}
+    />
+    some(:file) => <OpenDialog/>
+    none => {}
+  }
 }

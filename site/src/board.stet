@@ -3,12 +3,12 @@ import widgets/shortcuts
 import ./commands
 import ./drawing { Drawing }
 import ./editor
-import ./walk
 import ./help { Legend }
 import ./level
 import ./phrases
 import ./pointer
 import ./shapes
+import ./walk
 
 pub view Board() {
   var listener = shortcuts.Listener()

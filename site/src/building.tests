@@ -1,6 +1,6 @@
 import test_tabs { css, open_tab }
-import ./page_helpers { expect_text_matches_drawing, keys, open_level, said }
 import ./helpers { at, three_rooms }
+import ./page_helpers { expect_text_matches_drawing, keys, open_level, said }
 import ./plan { Plan }
 
 with test_tabs

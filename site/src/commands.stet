@@ -3,12 +3,12 @@ import widgets/shortcuts { Command, Keys }
 import ./building
 import ./editor
 import ./filing
+import ./grid { Heading }
+import ./marks { Section }
+import ./sound { Character }
 import ./speaker
 import ./status
 import ./walk
-import ./sound { Character }
-import ./grid { Heading }
-import ./marks { Section }
 
 pub type Action =
   | move(Heading)

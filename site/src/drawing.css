@@ -3,20 +3,39 @@
 text { font-size: 4.9px; font-weight: 600; text-anchor: middle; dominant-baseline: central }
 .hint { fill: #c9d3ea; font-size: 7px; font-weight: 400 }
 .ruler { fill: #9aa7c4; font-size: 4px; font-weight: 400 }
-.room-name { fill: #fff; opacity: 0.85; text-anchor: start; font-size: 4.4px; letter-spacing: 0.2px; text-transform: uppercase }
+.room-name {
+  fill: #fff;
+  opacity: 0.85;
+  text-anchor: start;
+  font-size: 4.4px;
+  letter-spacing: 0.2px;
+  text-transform: uppercase;
+}
 
 .wall, .floor, .patch { shape-rendering: crispEdges }
 .wall { fill: #252e45 }
 .patch { fill: color-mix(in oklab, var(--tint) calc(21% + var(--strength) * 3.6%), #05070d) }
 
-.door { fill: none; stroke: #e6d3ae; stroke-width: 1; stroke-linecap: round; stroke-linejoin: round }
+.door {
+  fill: none;
+  stroke: #e6d3ae;
+  stroke-width: 1;
+  stroke-linecap: round;
+  stroke-linejoin: round;
+}
 .door .swing { stroke-width: 0.4 }
 .door rect { fill: #e6d3ae; stroke: none }
 
 .sound { color: var(--tint) }
 .sound circle, .sound rect { fill: var(--night); stroke: var(--tint); stroke-width: 0.7 }
 .sound.background circle { stroke-dasharray: 1.2 1.2 }
-.sound text { fill: #fff; stroke: #0c111ecc; stroke-width: 1.2; stroke-linejoin: round; paint-order: stroke }
+.sound text {
+  fill: #fff;
+  stroke: #0c111ecc;
+  stroke-width: 1.2;
+  stroke-linejoin: round;
+  paint-order: stroke;
+}
 .sound .at-west { text-anchor: start; translate: -5px }
 .sound .at-east { text-anchor: end; translate: 5px }
 .glyph :global(svg) { display: block; width: 24px; height: 24px }

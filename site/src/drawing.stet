@@ -2,13 +2,13 @@
 import ./entries { Entry }
 import ./grid { Cell }
 import ./marks { Mark, Section }
+import ./phrases
 import ./plan { Door, Plan, Room }
+import ./shading
 import ./shapes { centered_on, line_through, outline }
 import ./sound { Sound }
 import ./sound_icon { SoundIcon }
 import ./survey { Survey }
-import ./phrases
-import ./shading
 
 // The children are drawn above the route and below the sounds.
 pub view Drawing(survey: Survey, singled_out: Int?, children: view()) {

@@ -1,12 +1,12 @@
 // The cursor, and the level as it's shown.
 import ./changes
-import ./gesture { Gesture }
-import ./plan { Plan }
 import ./entries { Entry }
+import ./gesture { Gesture }
 import ./grid { Cell, Heading }
+import ./level
 import ./marks { Mark }
 import ./narration
-import ./level
+import ./plan { Plan }
 import ./status
 import ./survey { Survey }
 

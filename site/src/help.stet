@@ -1,23 +1,9 @@
-// The help dialog, the command palette and the drawing's legend.
+// The help dialog and the drawing's legend.
 import widgets/dialog
 import widgets/shortcuts
 import ./commands
-import ./opening { OpenDialog }
 
-pub view Dialogs() {
-  match commands.open_dialog {
-    some(:help) => <Help/>
-    some(:palette) => <shortcuts.Palette
-      commands={commands.listed()}
-      on.run={commands.run_on_plan(value)}
-      on.close={commands.close_dialog()}
-    />
-    some(:file) => <OpenDialog/>
-    none => {}
-  }
-}
-
-view Help() {
+pub view Help() {
   <dialog.Dialog class="help" aria-label="Help" on.close={commands.close_dialog()}>
     <header class="row">
       <h2>"Keys, and how sound travels"</h2>

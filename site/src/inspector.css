@@ -1,4 +1,10 @@
-.inspector { display: flex; flex-direction: column; gap: 0.5rem; padding: 0.7rem 0.9rem; font-size: 0.875rem }
+.inspector {
+  display: flex;
+  flex-direction: column;
+  gap: 0.5rem;
+  padding: 0.7rem 0.9rem;
+  font-size: 0.875rem;
+}
 header { display: flex; align-items: baseline; justify-content: space-between }
 h2, p { margin: 0 }
 .fields { display: grid; grid-template-columns: repeat(auto-fit, minmax(6.5rem, 1fr)); gap: 0.5rem }

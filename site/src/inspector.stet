@@ -2,10 +2,10 @@
 import widgets/range_slider
 import ./building
 import ./editor
-import ./walk
 import ./level
 import ./phrases
 import ./sound { Character, Pitch, Role, Sound }
+import ./walk
 
 pub view Inspector() {
   live subject = level.current.things_at(editor.cursor).first_where(thing => thing is not :stop(_))

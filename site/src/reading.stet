@@ -2,12 +2,12 @@
 import icons { Icon }
 import widgets/tabs
 import ./commands
-import ./speaker
 import ./editor
 import ./phrases
+import ./profile { Profile }
+import ./speaker
 import ./text_view { TextView }
 import ./walkthrough { WalkButtons, Walkthrough }
-import ./profile { Profile }
 
 table Reading | label: Str {
   text_view   | "Text view"

@@ -16,28 +16,38 @@ pub fn samples(character: Character, pitch: Pitch) -> List<F32> {
 
 fn hertz(band: Int) -> F64 { 62.5 * F64(1 << band) }
 
-// Every rhythm and steady tone here fits the loop a whole number of times, so it has no seam.
+// Every rhythm here fits the loop a whole number of times, so it keeps time as it repeats.
 fn sample(character: Character, time: F64, low: F64, high: F64, noise: F64) -> F64 {
   match character {
     :splashing => noise * (1.0 + 0.35 * wave(7.0, time) + 0.3 * wave(11.5, time))
     :whooshing => noise * (1.0 + 0.75 * wave(0.5, time))
-    :crackling => noise * (
-      0.08 + strike(time, 0.4, 90.0) + strike(time + 0.07, 2.0 / 7.0, 200.0)
-        + strike(time + 0.03, 2.0 / 13.0, 400.0)
-    )
+    :crackling => noise * (0.08 + pops(time))
     :rumbling => (wave(low, time) + 2.0 * noise) * (1.0 + 0.7 * wave(9.0, time))
     :humming => wave(low, time) + 0.5 * wave(high + 1.0, time) + 0.15 * wave(3.0 * low, time)
-    :ticking =>
-      wave(high, time) * strike(time, 1.0, 70.0) + wave(low, time) * strike(time + 0.5, 1.0, 70.0)
-    :chiming => wave(low, time) * strike(time, 2.0, 3.0)
-      + wave((low + high) / 2.0, time) * strike(time + 1.6, 2.0, 3.0)
-      + wave(high, time) * strike(time + 1.2, 2.0, 3.0)
-    :chirping => if time < 0.6 or 1.2 <= time < 1.6 {
-      chirp(since_beat(time, 0.2), low, high)
-    } else {
-      0.0
-    }
+    :ticking => tick_tock(time, low, high)
+    :chiming => peal(time, low, high)
+    :chirping => birdsong(time, low, high)
   }
+}
+
+// Three beats that seldom line up sound irregular.
+fn pops(time: F64) -> F64 {
+  strike(time, 0.4, 90.0)
+    + strike(time + 0.07, 2.0 / 7.0, 200.0)
+    + strike(time + 0.03, 2.0 / 13.0, 400.0)
+}
+
+fn tick_tock(time: F64, low: F64, high: F64) -> F64 {
+  wave(high, time) * strike(time, 1.0, 70.0) + wave(low, time) * strike(time + 0.5, 1.0, 70.0)
+}
+
+fn peal(time: F64, low: F64, high: F64) -> F64 {
+  bells = [(low, 0.0), ((low + high) / 2.0, 0.4), (high, 0.8)]
+  bells.sum(((note, delay)) => wave(note, time) * strike(time - delay, 2.0, 3.0))
+}
+
+fn birdsong(time: F64, low: F64, high: F64) -> F64 {
+  if time < 0.6 or 1.2 <= time < 1.6 { chirp(since_beat(time, 0.2), low, high) } else { 0.0 }
 }
 
 fn wave(frequency: F64, time: F64) -> F64 { (tau * frequency * time).sin() }

@@ -3,11 +3,11 @@ import icons { Icon }
 import extra/sortable { Sortable }
 import ./building
 import ./editor
+import ./entries { Entry }
 import ./grid { Cell }
 import ./level
-import ./phrases
-import ./entries { Entry }
 import ./marks { Mark, Section }
+import ./phrases
 import ./sound_icon { SoundChip }
 
 pub view TextView() {
