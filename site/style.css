@@ -85,6 +85,7 @@ h2 small { font-size: inherit; color: var(--muted-foreground) }
 .reading { display: flex; flex-direction: column }
 .reading [role="tablist"] { flex: none; padding-inline: 0.9rem }
 .verdict { display: grid; gap: 0.5rem; padding: 0.75rem 0.9rem 0.4rem }
+.verdict [aria-pressed="true"] { background: var(--primary); color: var(--primary-foreground) }
 .verdict .row { --gap: 0.3rem }
 .verdict h2 { font-size: 1.15rem; letter-spacing: 0; text-transform: none; overflow-wrap: anywhere }
 .pages { margin: 0; position: relative; padding: 0.75rem 0.4rem; overflow-y: auto }
@@ -111,10 +112,10 @@ h2 small { font-size: inherit; color: var(--muted-foreground) }
   line-height: 1.35;
 }
 
-@media screen and (min-width: 63rem) {
+@media screen and (min-width: 66rem) {
   /* The drawing is never so large that it pushes its description out of the window. */
   .app > main {
-    grid-template-columns: minmax(39rem, calc((100dvh - 23rem) * 1.7)) minmax(21rem, 1fr);
+    grid-template-columns: minmax(42rem, calc((100dvh - 23rem) * 1.7)) minmax(21rem, 1fr);
   }
   .reading { position: sticky; top: 0.75rem; height: calc(100dvh - 4rem) }
 }

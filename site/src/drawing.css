@@ -23,6 +23,7 @@ text { font-size: 4.9px; font-weight: 600; text-anchor: middle; dominant-baselin
   stroke-linecap: round;
   stroke-linejoin: round;
 }
+.door-number { fill: #e6d3ae; font-size: 4.2px }
 .door .swing { stroke-width: 0.4 }
 .door rect { fill: #e6d3ae; stroke: none }
 

@@ -81,7 +81,9 @@ view Shape(survey: Survey, mark: Mark) {
       <path class="wall" d={outline(plan.rooms[index].floor, margin: 10)}/>
       <path class="floor" d={outline(plan.rooms[index].floor)} fill="url(#hush)"/>
     }
-    :thing(:door(index)) => <DoorShape plan={plan} door={plan.doors[index]}/>
+    :thing(:door(index)) => {
+      <DoorShape plan={plan} door={plan.doors[index]} number={index + 1}/>
+    }
     :thing(:sound(index)) => <SoundShape
       sound={plan.sounds[index]}
       name={phrases.sound_name(plan, index)}
@@ -101,7 +103,7 @@ fn shortened(name: Str, most: Int) -> Text {
   if name.char_count() <= most { name } else { "{name.first_bytes(most - 1)}…" }
 }
 
-view DoorShape(plan: Plan, door: Door) {
+view DoorShape(plan: Plan, door: Door, number: Int) {
   leads_north = plan.rooms_touching(door.at).any(room => room.floor.south < door.at.y)
 
   <g
@@ -116,6 +118,14 @@ view DoorShape(plan: Plan, door: Door) {
       <rect x="-1.5" y="-5" width="3" height="10"/>
     }
   </g>
+  <text
+    class="door-number"
+    transform={centered_on(door.at)}
+    x={if leads_north { 11 } else { 0 }}
+    y={if leads_north { 0 } else { 10 }}
+  >
+    "D{number}"
+  </text>
 }
 
 view SoundShape(sound: Sound, name: Str) {

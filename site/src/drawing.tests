@@ -10,6 +10,7 @@ test "the sample's objects are drawn on their squares" {
   expect tab.attribute(css("[data-name=Fountain] .sound"), "transform") == "translate(65 45)"
   expect tab.attribute(css("[data-name='Door 3'] .closed"), "transform")
     == "translate(295 95) rotate(90)"
+  expect tab.texts(css("[data-name='Door 3'] text")) == ["D3"]
   expect tab.count(css(".door")) == 5 and tab.count(css(".door.closed")) == 2
   expect tab.attribute(css("[data-name='Stop 2'] .route"), "points")
     == List.filled_by(11, row => "295,{65 + 10 * row}").join(" ")

@@ -27,7 +27,7 @@ view Passage(run: Run) {
     run while @is_current
 
     await next_draw()
-    if Window.matches_media("(min-width: 63rem)") { Window.scroll_into_view("step-{run.first}") }
+    if Window.matches_media("(min-width: 66rem)") { Window.scroll_into_view("step-{run.first}") }
   }
 
   fn visit() {
