@@ -95,6 +95,7 @@ pub fn visit(mark: Mark) {
   // Whatever is in hand goes along, and its progress matters more than the entry.
   if @in_hand is not none { return go_to(entry.at) }
   put_cursor(entry.at)
+  if mark is :warning(index) { @walked = @shown.warnings[index].stretch()?.first }
   @last_visited = mark
   status.say("{entry.title}. {entry.detail}")
 }

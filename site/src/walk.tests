@@ -68,3 +68,10 @@ test "with no route, walking says how to make one" {
   keys(tab, each("space", "n", "p"))
   expect said(tab) == "There's no route yet. Press T in a room to add a stop."
 }
+
+test "walking on from a warning keeps to its pass, where the route crosses a square twice" {
+  there_and_back = [at(9, 3), at(1, 3), at(10, 3), at(2, 3)]
+  tab = open_level(Plan { ..straight_walk([low("Clock", 9, 36, :ticking)]), stops: there_and_back })
+  keys(tab, "w w n")
+  expect said(tab) == "Step 25 of 26. Warning B. Go west in West. Silence."
+}
