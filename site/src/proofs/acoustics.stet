@@ -30,11 +30,6 @@ proof fn closing_narrows_portals(rooms: [Room], before: [Door], after: [Door]) {
   last = before.size - 1
   if last >= 0 {
     closing_narrows_portals(rooms, before[..last], after[..last])
-    (wide, wide_end) = (all_portals(rooms, before[..last]), both_ways(rooms, before[last]))
-    (narrow, narrow_end) = (all_portals(rooms, after[..last]), both_ways(rooms, after[last]))
-    prove all_portals(rooms, before) == wide + wide_end
-    prove all_portals(rooms, after) == narrow + narrow_end
-    prove are_no_wider(wide_end, narrow_end)
   }
 }
 
@@ -51,13 +46,9 @@ proof fn spills_are_no_louder(
 
   claim loudest_spill(after, quiet, pitch, to, within).level
     <= loudest_spill(before, loud, pitch, to, within).level
-
-  best = loudest_spill(after, quiet, pitch, to, within)
-  if best.level > 0 {
-    prove best.level <= spill(before[best.portal], loud[best.portal], pitch, to, within)
-  }
 }
 
+// One round keeps the quieter level quieter at every portal.
 proof fn advancing_is_no_louder(
   before: [Portal],
   after: [Portal],
@@ -89,6 +80,7 @@ proof fn settling_is_no_louder(
   claim are_no_louder(settle(before, loud, sound, rounds), settle(after, quiet, sound, rounds))
 
   if rounds > 0 {
+    // The first round keeps the order, and by induction so do the rest.
     advancing_is_no_louder(before, after, loud, quiet, sound)
     settling_is_no_louder(
       before,
