@@ -1,6 +1,6 @@
 import test_tabs { css, open_tab }
 import ./helpers { at, low, three_rooms }
-import ./page_helpers { open_level }
+import ./page_helpers { keys, open_level }
 
 with test_tabs
 
@@ -28,4 +28,19 @@ test "a stop and flags that share a square with a sound don't hide each other" {
   for across in [-7, 1, 9] {
     expect tab.count(css("g.flag[transform='translate(25 35) translate({across} 8)']")) == 1
   }
+}
+
+test "the floors show just one sound's reach while the cursor is on it" {
+  tab = open_tab("/")
+  expect tab.count(css(".patch.ticking")) > 0
+  keys(tab, "o")
+  expect tab.count(css(".patch")) == tab.count(css(".patch.splashing"))
+  expect tab.has_text(css(".legend"), "Where Fountain reaches")
+}
+
+test "the clue is a diamond, and the player's arrow points the way that they face" {
+  tab = open_tab("/")
+  expect tab.count(css(".sound rect")) == 1 and tab.count(css("[data-name='Music box'] rect")) == 1
+  keys(tab, "w w n")
+  expect tab.attribute(css(".cursor polygon"), "transform") == "rotate(180)"
 }

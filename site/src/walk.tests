@@ -75,3 +75,13 @@ test "walking on from a warning keeps to its pass, where the route crosses a squ
   keys(tab, "w w n")
   expect said(tab) == "Step 25 of 26. Warning B. Go west in West. Silence."
 }
+
+test "a closed door is named, and opening it lets the sound in" {
+  var level = Plan { ..straight_walk([low("Clock", 9, 50, :ticking)]), stops: [at(5, 3), at(7, 3)] }
+  level.doors[0].is_open = false
+  tab = open_level(level)
+  keys(tab, "n")
+  expect said(tab).ends_with("Clock ahead through closed door 1, 34 dB.")
+  keys(tab, "n")
+  expect said(tab).ends_with("opening the door. Clock ahead, 47 dB.")
+}
