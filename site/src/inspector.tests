@@ -29,6 +29,25 @@ test "a landmark that's made background leaves a silent stretch" {
   expect warnings(tab)[0] == "A. Silent stretch"
 }
 
+test "the sample's clocks are look-alikes until both are background" {
+  tab = open_tab("/")
+  keys(tab, "o o o")
+  tab.type("Role", "background")
+  expect said(tab) == "Made Mantel clock a ticking background sound, 48 dB, 1 kHz to 2 kHz."
+  expect tab.texts(css("#text-warnings .entry")) == [
+    "A. Look-alike sounds Steps 21 to 31, in Hall and Library. Hall clock and Mantel clock are both ticking at a similar pitch. Give one another character or pitch.",
+    "B. Silent stretch Steps 34 to 36, in Passage. No landmark reaches here. Add one, or let one carry farther.",
+    "C. Drowned-out clue Steps 48 to 50, in Workshop. Music box is lost under Bellows. Try another pitch, or even out their loudness.",
+  ]
+  expect_text_matches_drawing(tab)
+  tab.click(css("#text-sounds li:nth-child(2) button"))
+  tab.type("Role", "background")
+  expect warnings(tab) == ["A. Silent stretch", "B. Silent stretch", "C. Drowned-out clue"]
+  expect tab.texts(css("#text-warnings .entry small")).map(detail => Text(detail.cut(',').0))
+    == ["Steps 20 to 23", "Steps 34 to 36", "Steps 48 to 50"]
+  expect_text_matches_drawing(tab)
+}
+
 test "a name is kept without Enter, and is undone in one go" {
   tab = open_tab("/")
   keys(tab, "enter")

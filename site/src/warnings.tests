@@ -1,5 +1,6 @@
-import ./helpers { low, straight_walk }
-import ./sound { Sound }
+import ./helpers { at, low, room, straight_walk }
+import ./plan { Door }
+import ./sound { Pitch, Role, Sound }
 import ./survey { Survey }
 
 fn warnings_of(sounds: List<Sound>) -> List<Warning> { Survey(straight_walk(sounds)).warnings }
@@ -42,4 +43,46 @@ test "two clocks are look-alikes when one takes over from the other" {
   sounds = [low("Clock", 1, 40, :ticking), low("Other", 17, 39, :ticking)]
   expect warnings_of(sounds) == [:alike(columns(10, 12), 0, 1)]
   expect warnings_of(sounds.reversed()) == [:alike(columns(10, 12), 0, 1)]
+}
+
+// At 46 dB, from 125 Hz to 250 Hz, as the kitchen's door is.
+fn fridge() -> Sound {
+  Sound { ..Sound(:humming, at(5, 5)), name: "Fridge", role: :background }
+}
+
+// The route goes along row 3 to a humming door, so step 5 is in column 5.
+fn kitchen_with(other: Sound, door_role: Role = :landmark) -> Survey {
+  Survey(Plan {
+    ..Plan(),
+    rooms: [room("Kitchen", at(1, 1), at(9, 5)), room("Cellar", at(11, 1), at(15, 5))],
+    doors: [Door { at: at(10, 3), is_open: false }],
+    sounds: [Sound { ..Sound(:humming, at(10, 3)), name: "Humming door", role: door_role }, other],
+    stops: [at(1, 3), at(10, 3)],
+  })
+}
+
+test "background that's just like a landmark or a clue is its look-alike" {
+  door_role = each(Role.landmark, Role.clue)
+  expect kitchen_with(fridge(), door_role: door_role).warnings == [:alike(columns(1, 10), 0, 1)]
+}
+
+test "two background sounds are never look-alikes" {
+  expect kitchen_with(fridge(), door_role: :background).warnings == [:silence(columns(1, 10))]
+}
+
+test "soft background is a look-alike where it's made out, and for three steps after" {
+  // It's made out in columns 2 to 6.
+  expect kitchen_with(Sound { ..fridge(), loudness: 35 }).warnings == [:alike(columns(2, 9), 0, 1)]
+}
+
+test "background that's always drowned, or is at another pitch, is no look-alike" {
+  expect kitchen_with(Sound { ..fridge(), loudness: 35, at: at(9, 5) }).warnings.is_empty()
+  expect kitchen_with(Sound { ..fridge(), pitch: Pitch { low: 3, high: 4 } }).warnings.is_empty()
+}
+
+test "a look-alike in the background is still nothing to steer by" {
+  // It drowns the door as far as column 5.
+  found = kitchen_with(Sound { ..fridge(), loudness: 56, at: at(1, 5) })
+  expect found.warnings == [:silence(columns(1, 5)), :alike(columns(6, 10), 0, 1)]
+  expect found.guided_steps() == 5 and found.heard.size == 10
 }
