@@ -3,7 +3,7 @@ import ./hearing { Heard, guides }
 import ./plan { Plan }
 import ./route { Route }
 import ./runs { Run, runs_of }
-import ./sound { are_alike }
+import ./sound { Sound, are_alike }
 
 // A sound can be taken for one that was heard up to this many steps earlier.
 const remembered_steps = 3
@@ -35,6 +35,11 @@ pub fn Warning.stretch(self) -> Run? {
 
 // `heard` has what's heard at each step. The warnings come in the order that the player meets them.
 pub fn find(plan: Plan, route: Route, heard: [List<Heard>]) -> List<Warning> {
+  // Two sounds are reported at just the steps where a player could take one for the other.
+  claim every one: Int, other: Int, step: Int {
+    warns_of_pair(result, one, other, step) == could_mislead(plan, heard, one, other, step)
+  }
+
   if heard.is_empty() { return [] }
   var found = silent_stretches(plan, heard).map(steps => Warning.silence(steps))
   for index, sound in plan.sounds {
@@ -92,4 +97,47 @@ fn confusions(one: [Bool], other: [Bool]) -> List<Run> {
     since = max(0, step - remembered_steps)
     (one[step] and other[since..=step].has(true)) or (other[step] and one[since..=step].has(true))
   }))
+}
+
+spec fn warns_of_pair(found: [Warning], one: Int, other: Int, step: Int) -> Bool {
+  any warning in found {
+    warning is :alike(steps, a, b) and a == one and b == other and steps.first <= step <= steps.last
+  }
+}
+
+spec fn makes_out(heard: [List<Heard>], sound: Int, step: Int) -> Bool {
+  0 <= step < heard.size
+    and any one in heard[step] { one.sound == sound and one.drowned_by is none }
+}
+
+// The rule for look-alikes, which `find` is proved to follow. A pair is named in the plan's order.
+spec fn could_mislead(plan: Plan, heard: [List<Heard>], one: Int, other: Int, step: Int) -> Bool {
+  if not (0 <= one < other < plan.sounds.size) { return false }
+  (a, b) = (plan.sounds[one], plan.sounds[other])
+  are_alike(a, b)
+    and not (a.role == :background and b.role == :background)
+    and any earlier in step - 3..=step {
+      (makes_out(heard, one, step) and makes_out(heard, other, earlier))
+        or (makes_out(heard, other, step) and makes_out(heard, one, earlier))
+    }
+}
+
+// Making just one of two look-alikes background never takes a step out of their warning.
+pub proof fn background_hides_no_look_alike(
+  before: Plan,
+  after: Plan,
+  heard: [List<Heard>],
+  changed: Size,
+  kept: Size,
+  step: Int,
+) {
+  require max(changed, kept) < before.sounds.size and after.sounds.size == before.sounds.size
+  require after.sounds[changed] == Sound { ..before.sounds[changed], role: :background }
+  require after.sounds[kept] == before.sounds[kept] and before.sounds[kept].role != :background
+
+  spec one = min(changed, kept)
+  spec other = max(changed, kept)
+  claim if could_mislead(before, heard, one, other, step) {
+    could_mislead(after, heard, one, other, step)
+  }
 }

@@ -1,6 +1,7 @@
-import ./helpers { at, low, room, straight_walk }
+import random
+import ./helpers { at, low, maze, room, straight_walk }
 import ./plan { Door }
-import ./sound { Pitch, Role, Sound }
+import ./sound { Character, Pitch, Role, Sound }
 import ./survey { Survey }
 
 fn warnings_of(sounds: List<Sound>) -> List<Warning> { Survey(straight_walk(sounds)).warnings }
@@ -85,4 +86,33 @@ test "a look-alike in the background is still nothing to steer by" {
   found = kitchen_with(Sound { ..fridge(), loudness: 56, at: at(1, 5) })
   expect found.warnings == [:silence(columns(1, 5)), :alike(columns(6, 10), 0, 1)]
   expect found.guided_steps() == 5 and found.heard.size == 10
+}
+
+// Eight landmarks of just two characters, so that many are alike, and a route of three legs.
+fn crowded_maze(seed: u16) -> Plan {
+  var rng = random.new(seed), level = maze(seed), places = level.standing_places()
+  rng.shuffle(edit places)
+  level.stops = places[..4]
+  for place in places[4..12] {
+    character: Character = if rng.below(2) == 0 { :ticking } else { :humming }
+    level.sounds.push(Sound { ..Sound(character, place), loudness: 40 + rng.below(30) })
+  }
+
+  level
+}
+
+fn look_alikes_in(level: Plan) -> List<Warning> {
+  Survey(level).warnings.filter(warning => warning is :alike(_, _, _))
+}
+
+test "roles change no look-alike warning, unless both of its sounds are background" (
+  seed: u16,
+  roles: [Role; 8],
+) {
+  var level = crowded_maze(seed)
+  as_landmarks = look_alikes_in(level)
+  for index, role in roles { level.sounds[index].role = role }
+  expect look_alikes_in(level) == as_landmarks.filter(warning => {
+    warning is :alike(_, one, other) and (roles[one] != :background or roles[other] != :background)
+  })
 }
