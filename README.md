@@ -50,6 +50,13 @@ The level is saved in the browser. The File menu opens and downloads levels, and
   once, and nothing else.
 - Only tested: that both views show that list, including during random editing.
 
+**Making just one of two look-alike landmarks or clues background never removes or shortens their
+warning.**
+- Proved: given what's heard and drowned at each step, a pair's warnings cover just the steps that
+  the rule for look-alikes below gives, and making one of the pair background loses none of them.
+- Only tested: that a role doesn't change what's heard or drowned, how much overlap in pitch makes
+  two sounds alike, that each stretch is one warning, and the warnings' wording and order.
+
 Two smaller things are proved:
 - The search for silent stretches finds a step just when all that's heard there is drowned or is
   background. Deciding what's drowned, and turning stretches into warnings, are only tested.
@@ -71,11 +78,14 @@ tried with players.
 - A doorway takes 2 dB, turning out of it up to 6 dB, and a closed door 10 to 24 dB more. A sound on
   a door is in both rooms, and so is a listener in a doorway, even if the door is closed.
 - A sound is drowned by one that's 10 dB louder and overlaps it in pitch, or by any 20 dB louder.
-- A sound is a landmark, a clue or background. The player steers by the first two. Even one step
-  with neither is a silent stretch. A clue that's never heard gets a warning, as does a stop that
-  can't be reached.
+- A sound is made out at a step if it's heard there and isn't drowned, whatever its role.
+- A sound's role is landmark, clue or background. The player steers by the first two. Even one step
+  where neither is made out is a silent stretch. A clue that's never heard gets a warning, as does a
+  stop that can't be reached.
 - Look-alikes have the same character, share half of the narrower pitch range, and are made out
-  within three steps of each other.
+  within three steps of each other. At least one is a landmark or a clue. The other can be
+  background, since a player can't hear a role. Two background sounds are never look-alikes, since
+  nobody steers by either.
 - The route takes a shortest way between stops. Closed doors shut again behind the player.
 - Rooms are rectangles on a grid of 32 by 18. A level holds 24 rooms, 40 doors, 24 sounds and 16
   stops. What loses its floor or its wall is removed with it, and the page says so.

@@ -24,6 +24,9 @@ pub data Heard {
   drowned_by: Int? = none,
 }
 
+// A player can't hear a sound's role, so background is made out like anything else.
+pub fn Heard.is_made_out(self) -> Bool { @drowned_by is none }
+
 pub type Soundscape { pub readonly plan: Plan, pub readonly fields: List<Field> }
 
 pub fn Soundscape.new(plan: Plan) -> Soundscape {
@@ -68,5 +71,5 @@ fn Soundscape.drowner(self, heard: Heard, audible: [Heard]) -> Int? {
 
 // The landmarks and clues that aren't drowned, which are all that a player has to steer by.
 pub fn guides(plan: Plan, heard: [Heard]) -> List<Heard> {
-  heard.filter(one => one.drowned_by is none and plan.sounds[one.sound].is_guide())
+  heard.filter(one => one.is_made_out() and plan.sounds[one.sound].is_guide())
 }

@@ -34,10 +34,13 @@ pub view Help() {
         "A sound is drowned by one that's 10 dB louder and overlaps it in pitch, or by any that's 20 dB louder."
       </li>
       <li>
-        "The player steers by landmarks and clues that aren't drowned. Background sounds only get in the way."
+        "A sound is made out at a step if it's heard there and isn't drowned, whatever its role."
       </li>
       <li>
-        "Two sounds are look-alikes if they have the same character, share half of the narrower pitch range, and are made out within three steps of each other."
+        "The player steers by landmarks and clues that are made out. Background sounds only get in the way."
+      </li>
+      <li>
+        "Two sounds are look-alikes if they have the same character, share half of the narrower pitch range, and are made out within three steps of each other. At least one has to be a landmark or a clue, and the other can have any role. Two background sounds are never look-alikes."
       </li>
       <li>
         "The player takes a shortest way between stops, and closed doors shut again behind them. In a doorway, they hear both rooms."

@@ -30,6 +30,13 @@ test "the menu and the palette place sounds, and leave the keys working" {
   expect said(tab).starts_with("Added Engine in Hall.") and tab.is_focused(css("#plan"))
 }
 
+test "the help says what made out means, and which roles can be look-alikes" {
+  tab = open_tab("/")
+  keys(tab, "?")
+  expect tab.has_text(css(".help"), "made out at a step if it's heard there and isn't drowned")
+  expect tab.has_text(css(".help"), "At least one has to be a landmark or a clue")
+}
+
 test "keys pressed in the help don't reach the plan" {
   tab = open_tab("/")
   keys(tab, "? delete")

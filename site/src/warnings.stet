@@ -43,6 +43,8 @@ pub fn find(plan: Plan, route: Route, heard: [List<Heard>]) -> List<Warning> {
   if heard.is_empty() { return [] }
   var found = silent_stretches(plan, heard).map(steps => Warning.silence(steps))
   for index, sound in plan.sounds {
+    invariant every warning in found { warning is not :alike(_, _, _) }
+
     if sound.role == :clue { found += clue_warnings(index, heard) }
   }
 
@@ -63,6 +65,8 @@ fn silent_stretches(plan: Plan, heard: [List<Heard>]) -> List<Run> {
 }
 
 fn clue_warnings(clue: Int, heard: [List<Heard>]) -> List<Warning> {
+  claim every warning in result { warning is not :alike(_, _, _) }
+
   if not heard.any(here => here.any(one => one.sound == clue)) { return [:missed(clue)] }
   drowners: List<Int?> = heard.map(here => here.first_where(one => one.sound == clue)?.drowned_by)
   runs_of(drowners.map(drowner => drowner is not none)).map(steps => {
@@ -76,23 +80,52 @@ fn clue_warnings(clue: Int, heard: [List<Heard>]) -> List<Warning> {
 }
 
 fn look_alikes(plan: Plan, heard: [List<Heard>]) -> List<Warning> {
-  made_out = heard.map(here => guides(plan, here).map(one => one.sound))
+  claim every one: Int, other: Int, step: Int {
+    warns_of_pair(result, one, other, step) == could_mislead(plan, heard, one, other, step)
+  }
+
+  made_out = heard.map(here => here.filter(one => one.is_made_out()).map(one => one.sound))
   presence = List.filled_by(plan.sounds.size, sound => made_out.map(sounds => sounds.has(sound)))
+  prove every sound in 0..plan.sounds.size, step in 0..heard.size {
+    presence[sound][step] == makes_out(heard, sound, step)
+  }
+
   var found = List<Warning>()
   for other in 0..plan.sounds.size {
+    invariant every a: Int, b: Int, step: Int {
+      warns_of_pair(found, a, b, step) == (b < other and could_mislead(plan, heard, a, b, step))
+    }
+
     for one in 0..other {
-      if not are_alike(plan.sounds[one], plan.sounds[other]) { continue }
-      for steps in confusions(presence[one], presence[other]) {
-        found.push(:alike(steps, one, other))
+      invariant every a: Int, b: Int, step: Int {
+        warns_of_pair(found, a, b, step)
+          == ((b < other or (b == other and a < one)) and could_mislead(plan, heard, a, b, step))
       }
+
+      if not can_be_look_alikes(plan.sounds[one], plan.sounds[other]) { continue }
+      found += confusions(presence[one], presence[other])
+        .map(steps => Warning.alike(steps, one, other))
     }
   }
 
   found
 }
 
+// Nobody steers by background, so it's no harm to take one such sound for another.
+fn can_be_look_alikes(a: Sound, b: Sound) -> Bool {
+  (a.is_guide() or b.is_guide()) and are_alike(a, b)
+}
+
 // The stretches where either sound is made out while the other is too, or only just was.
 fn confusions(one: [Bool], other: [Bool]) -> List<Run> {
+  proved require one.size == other.size
+  claim every step: Int {
+    (any run in result { run.first <= step <= run.last })
+      == (0 <= step < one.size and any earlier in max(0, step - 3)..=step {
+        (one[step] and other[earlier]) or (other[step] and one[earlier])
+      })
+  }
+
   runs_of(List.filled_by(one.size, step => {
     since = max(0, step - remembered_steps)
     (one[step] and other[since..=step].has(true)) or (other[step] and one[since..=step].has(true))
