@@ -3,6 +3,7 @@ import test_tabs { css, open_tab }
 import ./helpers { at, room }
 import ./page_helpers { expect_text_matches_drawing, keys, open_level, said }
 import ./plan { Door, Plan }
+import ./sample
 import ./sound { Character, Sound }
 
 with test_tabs
@@ -23,6 +24,25 @@ test "whatever keys are pressed, the text view has just what the drawing has" {
 test "random clicks, typing and reloads never break the page" {
   set_time_limit(120s)
   open_tab("/").run_random_steps(80)
+}
+
+test "at any width, and with any length of name, no panel or row is too narrow for what it holds" {
+  set_time_limit(120s)
+  var house = sample.clockmakers_house()
+  ending = each("", "W".repeat(60))
+  house.name += ending
+  for edit one in house.rooms { one.name += ending }
+  for edit one in house.sounds { one.name += ending }
+  tab = open_level(house)
+  for reading in ["Text view", "Walkthrough"] {
+    tab.click(reading)
+    for width in [320, 390, 768, 1060, 1440] {
+      tab.resize(width, 800)
+      expect ["html", ".panel", ".pages", "li", ".entry"].filter(
+        box => tab.overflows_horizontally(css(box))
+      ) == []
+    }
+  }
 }
 
 // A level at every limit, whose loud sounds reach everywhere and whose route zigzags across it.
