@@ -1,3 +1,4 @@
+import ./generated { any_level }
 import ./helpers { at, maze, three_rooms }
 
 expect find(three_rooms()) == Route {}
@@ -31,4 +32,52 @@ test "a route never jumps or enters a wall, and meets its stops in order" (
   }
 
   for stop, index in route.arrivals { expect route.steps[index].at == level.stops[stop] }
+}
+
+// A slow model, which spreads out a step at a time. It shares no code with the route.
+fn fewest_steps(level: Plan, from: Cell, to: Cell) -> Int? {
+  var edge: List<(Int, Int)> = [(from.x, from.y)], seen = Set.of(edge), count = 0
+  while not edge.is_empty() {
+    if edge.has((to.x, to.y)) { return count }
+    var beyond = List<(Int, Int)>()
+    for (x, y) in edge {
+      for square in [(x + 1, y), (x - 1, y), (x, y + 1), (x, y - 1)] {
+        if seen.has(square) or not is_floor_or_door(level, square.0, square.1) { continue }
+        seen.add(square)
+        beyond.push(square)
+      }
+    }
+
+    edge = beyond
+    count += 1
+  }
+
+  none
+}
+
+fn is_floor_or_door(level: Plan, x: Int, y: Int) -> Bool {
+  level.doors.any(door => door.at.x == x and door.at.y == y) or level.rooms.any(room => {
+    room.floor.west <= x <= room.floor.east and room.floor.north <= y <= room.floor.south
+  })
+}
+
+test "each leg is a shortest walk, and the route ends early only where there's no way on" (
+  seed: u16,
+) {
+  level = any_level(seed)
+  var arrivals = List<Int>(), total = 0
+  for index, stop in level.stops {
+    total += fewest_steps(level, level.stops[max(0, index - 1)], stop) else break
+    arrivals.push(total)
+  }
+
+  route = find(level)
+  expect route.arrivals == arrivals
+  expect route.steps.size == if arrivals.is_empty() { 0 } else { total + 1 }
+  for stop, index in arrivals { expect route.steps[index].at == level.stops[stop] }
+  for index in 1..route.steps.size {
+    (last, step) = (route.steps[index - 1].at, route.steps[index])
+    expect is_floor_or_door(level, step.at.x, step.at.y)
+    expect (step.at.x - last.x, step.at.y - last.y) == (step.facing.dx, step.facing.dy)
+  }
 }
