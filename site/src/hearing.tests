@@ -1,3 +1,4 @@
+import ./generated { any_level }
 import ./helpers { at, maze, three_rooms }
 import ./sound { Band, Character, Loudness, Sound }
 
@@ -41,5 +42,40 @@ test "closing a door brings no new sound, and makes none louder" (
   after = Soundscape(level)
   for place in places {
     expect after.listen(place).all(now => before.listen(place).any(was => was.level >= now.level))
+  }
+}
+
+fn bands_of(sound: Sound) -> List<Int> {
+  [0, 1, 2, 3, 4, 5, 6, 7].filter(band => sound.pitch.low <= band <= sound.pitch.high)
+}
+
+// A slow model, which starts from each sound's level and compares every pair of them.
+fn plainly_heard(level: Plan, fields: [Field], listener: Cell) -> List<Heard> {
+  levels = fields.map(field => field.arrival(listener).level)
+  var heard = List<Heard>()
+  for index, sound in level.sounds {
+    if levels[index] < 300 { continue }
+    var drowned_by: Int? = none
+    for other, rival in level.sounds {
+      overlaps = bands_of(sound).any(band => bands_of(rival).has(band))
+      lead = levels[other] - levels[index]
+      is_loudest = if drowned_by is some(best) { levels[other] > levels[best] } else { true }
+      if (lead >= 200 or (overlaps and lead >= 100)) and is_loudest { drowned_by = other }
+    }
+
+    doorway = fields[index].arrival(listener).doorway
+    bearing = bearing_between(listener, doorway else sound.at)
+    heard.push(Heard { sound: index, level: levels[index], bearing, doorway, drowned_by })
+  }
+
+  heard.sorted_by(one => (-one.level, one.sound))
+}
+
+test "on every square, a sound is drowned by the loudest of those that could drown it" (seed: u16) {
+  level = any_level(seed)
+  soundscape = Soundscape(level)
+  fields = level.sounds.map(sound => Field(level, sound))
+  for place in level.standing_places() {
+    expect soundscape.listen(place) == plainly_heard(level, fields, place)
   }
 }

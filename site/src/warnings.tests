@@ -1,4 +1,7 @@
 import random
+import ./generated { any_level }
+import ./grid { Cell }
+import ./hearing { Soundscape }
 import ./helpers { at, low, maze, room, straight_walk }
 import ./plan { Door }
 import ./sound { Character, Pitch, Role, Sound }
@@ -115,4 +118,104 @@ test "roles change no look-alike warning, unless both of its sounds are backgrou
   expect look_alikes_in(level) == as_landmarks.filter(warning => {
     warning is :alike(_, one, other) and (roles[one] != :background or roles[other] != :background)
   })
+}
+
+// Each longest stretch of steps that pass the test, found by looking for its two ends.
+fn stretches(count: Int, passes: fn(Int) -> Bool) -> List<Run> {
+  var found = List<Run>()
+  for first in 0..count {
+    if not passes(first) or (first > 0 and passes(first - 1)) { continue }
+    var last = first
+    while last + 1 < count and passes(last + 1) { last += 1 }
+    found.push(Run { first, last })
+  }
+
+  found
+}
+
+// A slow model of README.md's rules, which lists the warnings in no special order.
+fn plain_warnings(level: Plan) -> List<Warning> {
+  (way, soundscape) = (route.find(level), Soundscape(level))
+  if level.stops.is_empty() { return [] }
+  heard = way.steps.map(step => soundscape.listen(step.at))
+  clear = heard.map(here => here.filter(one => one.drowned_by is none).map(one => one.sound))
+  var found = stretches(heard.size, step => {
+    clear[step].all(sound => level.sounds[sound].role == :background)
+  }).map(steps => Warning.silence(steps))
+
+  for clue, sound in level.sounds {
+    if sound.role != :clue { continue }
+    times = heard.map(here => here.filter(one => one.sound == clue))
+    if times.all(time => time.is_empty()) { found.push(:missed(clue)) }
+    for steps in stretches(heard.size, step => times[step].size > 0 and not clear[step].has(clue)) {
+      under = times[steps.first..=steps.last].filter_map(time => time[0].drowned_by)
+      found.push(:drowned(steps, clue, Set.of(under).keys()))
+    }
+  }
+
+  for other, b in level.sounds {
+    for one, a in level.sounds[..other] {
+      if not plainly_alike(a, b) or (a.role == :background and b.role == :background) { continue }
+      found += stretches(heard.size, step => {
+        lately = clear[max(0, step - 3)..=step].flat_map(sounds => sounds)
+        (clear[step].has(one) and lately.has(other)) or (clear[step].has(other) and lately.has(one))
+      }).map(steps => Warning.alike(steps, one, other))
+    }
+  }
+
+  if level.stops.size > way.arrivals.size { found.push(:no_way(way.arrivals.size)) }
+  found
+}
+
+fn plainly_alike(a: Sound, b: Sound) -> Bool {
+  (these, those) = (bands_in(a.pitch), bands_in(b.pitch))
+  shared = these.count(band => those.has(band))
+  a.character == b.character and (2 * shared >= these.size or 2 * shared >= those.size)
+}
+
+fn bands_in(pitch: Pitch) -> List<Int> {
+  [0, 1, 2, 3, 4, 5, 6, 7].filter(band => pitch.low <= band <= pitch.high)
+}
+
+test "the warnings are just those of a slow model, in the order that they're met" (seed: u16) {
+  level = any_level(seed)
+  (found, wanted) = (Survey(level).warnings, plain_warnings(level))
+  expect found.size == wanted.size
+  for warning in wanted { expect found.has(warning) }
+
+  // Those with no stretch come last.
+  starts = found.map(warning => warning.stretch()?.first else Int.max_value())
+  expect starts == starts.sorted()
+}
+
+test "a clue that the player never makes out always gets a warning" (seed: u16) {
+  found = Survey(any_level(seed))
+  for clue, sound in found.plan.sounds {
+    is_made_out =
+      found.heard.any(here => here.any(one => one.sound == clue and one.drowned_by is none))
+    if sound.role != :clue or is_made_out or found.plan.stops.is_empty() { continue }
+    expect found.warnings.any(warning => {
+      warning == :missed(clue) or (warning is :drowned(_, lost, _) and lost == clue)
+    })
+  }
+}
+
+test "a clue that's drowned by one sound and then another has one warning, which names both" {
+  // The bell is never above 40 dB, and each engine is at 58 dB or more in its half of the route.
+  sounds = [
+    low("West engine", 1, 68, :rumbling),
+    low("Bell", 9, 40, :chiming, role: :clue),
+    low("East engine", 17, 68, :whooshing),
+  ]
+  expect warnings_of(sounds) == [:drowned(columns(1, 17), 1, [0, 2])]
+}
+
+test "a clue that's heard at just the first or the last step isn't missed" {
+  // The bell is at just 30 dB in the doorway, which is five steps away.
+  bell = low("Bell", 1, 35, :chiming, role: :clue)
+  stops: List<Cell> = each([at(6, 3), at(17, 3)], [at(17, 3), at(6, 3)])
+  level = Plan { ..straight_walk([bell]), stops }
+  expect Survey(level).warnings is [:silence(_)]
+  expect Survey(Plan { ..level, sounds: [Sound { ..bell, at: at(1, 2) }] }).warnings
+    == [:silence(columns(1, 12)), :missed(0)]
 }
