@@ -8,12 +8,16 @@ import ./plan { Door, Plan, Room, floors_beside }
 import ./sound { Pitch, Sound }
 
 part proofs/acoustics
+part proofs/settling
 
 // Tenths of a decibel. A sound that has faded to nothing is at 0.
 pub type Level = Int where 0 <= it <= 900
 
 const doorway_loss = 20
 const full_bend_loss = 60
+
+// Even the loudest sound has faded to nothing after this many doorways.
+const most_doorways = 900 / doorway_loss
 
 // High sounds fade sooner than low ones, from 1 dB a step up to 1.7 dB.
 fn travel_loss(pitch: Pitch, from: Cell, to: Cell) -> Int {
@@ -127,11 +131,13 @@ fn settle(portals: [Portal], levels: List<Level>, sound: Sound, rounds: Size) ->
 pub type Field { sound: Sound, rooms: List<Room>, portals: List<Portal>, levels: List<Level> }
   claim @levels.size == @portals.size
 
+  // The sound has been carried as far as it goes, so one more round would change nothing.
+  claim is_settled(@portals, @levels, @sound)
+
 pub fn Field.new(plan: Plan, sound: Sound) -> Field {
   portals = portals_of(plan.rooms, plan.doors)
-
-  // The loudest way never uses a portal twice, so it takes at most one round for each.
-  levels = settle(portals, silence(portals.size), sound, portals.size)
+  levels = settle(portals, silence(portals.size), sound, most_doorways)
+  proof settling_ends(portals, silence(portals.size), sound, most_doorways)
   Field { sound, rooms: plan.rooms_touching(sound.at), portals, levels }
 }
 

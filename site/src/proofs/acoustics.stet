@@ -101,7 +101,14 @@ proof fn closing_quietens_the_field(before: Plan, after: Plan, sound: Sound, lis
   (loud, quiet) = (Field(before, sound), Field(after, sound))
   size = loud.portals.size
   closing_narrows_portals(before.rooms, before.doors, after.doors)
-  settling_is_no_louder(loud.portals, quiet.portals, silence(size), silence(size), sound, size)
+  settling_is_no_louder(
+    loud.portals,
+    quiet.portals,
+    silence(size),
+    silence(size),
+    sound,
+    most_doorways,
+  )
   spills_are_no_louder(
     loud.portals, quiet.portals, loud.levels, quiet.levels, sound.pitch, listener, none,
   )
