@@ -1,6 +1,6 @@
 // Every change that can be made to a plan.
 import ./grid { Area, Cell }
-import ./plan { Door, Flaw, Plan, Room, Thing, floors_beside }
+import ./plan { Door, Flaw, Plan, Room, Thing, floors_beside, is_valid }
 import ./sound { Character, Sound }
 
 pub type Change =
@@ -19,7 +19,7 @@ pub type Change =
 
 // Fails with the Flaw that the change would cause.
 pub fn apply(plan: Plan, change: Change) -> Plan {
-  claim if succeeds { result.flaw() is none }
+  claim if succeeds { is_valid(result) }
 
   var next = plan
   match change {

@@ -60,6 +60,10 @@ pub fn Area.touches(self, cell: Cell) -> Bool {
 
 // Whether there's at least one square between the two, where a wall can stand.
 pub fn Area.is_apart_from(self, other: Area) -> Bool {
+  claim result == every cell: Cell { not (@has(cell) and other.touches(cell)) }
+
+  spec nearest = Cell { x: other.west.clamp(@west, @east), y: other.north.clamp(@north, @south) }
+  prove @has(nearest)
   @east + 1 < other.west
     or other.east + 1 < @west
     or @south + 1 < other.north

@@ -52,6 +52,10 @@ pub fn floors_beside(rooms: [Room], cell: Cell) -> (Area, Area)? {
 
 // Whether the square is in one of the floor's four walls, and not at a corner.
 pub fn is_in_side_wall(floor: Area, cell: Cell) -> Bool {
+  claim result
+    == (not floor.has(cell)
+      and any heading: Heading { cell.next(heading) is some(beside) and floor.has(beside) })
+
   floor.touches(cell)
     and (floor.west <= cell.x <= floor.east) != (floor.north <= cell.y <= floor.south)
 }
@@ -70,6 +74,8 @@ pub table Flaw | message: Str {
 
 // Every edit, opened file and saved level has to pass this.
 pub fn Plan.flaw(self) -> Flaw? {
+  claim (result is none) == is_valid(self)
+
   if @rooms.size > most_rooms or @doors.size > most_doors { return :too_much }
   if @sounds.size > most_sounds or @stops.size > most_stops { return :too_much }
   if any_touch(@rooms) { return :rooms_touch }
@@ -80,6 +86,41 @@ pub fn Plan.flaw(self) -> Flaw? {
   if @stops.any(stop => not @can_stand_at(stop)) { return :stray_stop }
   if has_repeat(@stops) { return :two_stops }
   none
+}
+
+// The rules for a level, which `flaw` is proved to follow.
+pub spec fn is_valid(plan: Plan) -> Bool {
+  plan.rooms.size <= 24
+    and plan.doors.size <= 40
+    and plan.sounds.size <= 24
+    and plan.stops.size <= 16
+    and are_apart(plan.rooms)
+    and (every door in plan.doors { is_in_shared_wall(plan.rooms, door.at) })
+    and (every sound in plan.sounds { is_ground(plan, sound.at) })
+    and (every stop in plan.stops { is_ground(plan, stop) })
+    and all_differ(plan.doors.map(door => door.at))
+    and all_differ(plan.sounds.map(sound => sound.at))
+    and all_differ(plan.stops)
+}
+
+pub spec fn are_apart(rooms: [Room]) -> Bool {
+  every j in 0..rooms.size, i in 0..j { rooms[i].floor.is_apart_from(rooms[j].floor) }
+}
+
+spec fn is_in_shared_wall(rooms: [Room], cell: Cell) -> Bool {
+  any one in rooms, other in rooms {
+    one.floor != other.floor
+      and is_in_side_wall(one.floor, cell)
+      and is_in_side_wall(other.floor, cell)
+  }
+}
+
+pub spec fn is_ground(plan: Plan, cell: Cell) -> Bool {
+  (any room in plan.rooms { room.floor.has(cell) }) or any door in plan.doors { door.at == cell }
+}
+
+spec fn all_differ(cells: [Cell]) -> Bool {
+  every j in 0..cells.size, i in 0..j { cells[i] != cells[j] }
 }
 
 fn any_touch(rooms: [Room]) -> Bool {
