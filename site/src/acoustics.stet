@@ -4,11 +4,13 @@
 // room by the loudest chain of doorways. As in many audio game engines, it loses a fixed number of
 // decibels for each step that it travels.
 import ./grid { Area, Cell, distance }
-import ./plan { Door, Plan, Room, floors_beside }
+import ./plan { Door, Plan, Room, are_apart, floors_beside, is_in_side_wall }
 import ./sound { Pitch, Sound }
 
 part proofs/acoustics
 part proofs/settling
+part proofs/ways
+part ways
 
 // Tenths of a decibel. A sound that has faded to nothing is at 0.
 pub type Level = Int where 0 <= it <= 900
