@@ -23,11 +23,15 @@ const most_doorways = 900 / doorway_loss
 
 // High sounds fade sooner than low ones, from 1 dB a step up to 1.7 dB.
 fn travel_loss(pitch: Pitch, from: Cell, to: Cell) -> Int {
+  claim distance(from, to) <= result and 10 * result <= 17 * distance(from, to)
+
   distance(from, to) * (20 + pitch.low + pitch.high) / 20
 }
 
 // A closed door also stops more of a high sound, from 10 dB up to 24 dB.
 fn door_loss(pitch: Pitch, is_open: Bool) -> Int {
+  claim if is_open { result == 20 } else { 120 <= result <= 260 }
+
   if is_open { doorway_loss } else { doorway_loss + 100 + 10 * (pitch.low + pitch.high) }
 }
 
@@ -48,7 +52,7 @@ fn both_ways(rooms: [Room], door: Door) -> List<Portal> {
 
 // Sound spills out of a doorway in every direction, but it's weaker the farther it has to turn.
 fn bend_loss(doorway: Cell, into: Area, to: Cell) -> Int {
-  claim 0 <= result <= full_bend_loss
+  claim 0 <= result <= 60
 
   (dx, dy) = ((to.x - doorway.x).abs(), (to.y - doorway.y).abs())
   sideways = if into.west <= doorway.x <= into.east { dx } else { dy }
