@@ -51,12 +51,7 @@ pub fn cancel() {
   editor.let_go()
 }
 
-pub fn add_or_toggle_door() {
-  match level.current.door_at(editor.cursor) {
-    some(index) => make(:toggle_door(index))
-    none => make(:add_door(editor.cursor))
-  }
-}
+pub fn add_or_toggle_door() { make(changes.for_door_key(level.current, editor.cursor)) }
 
 pub fn remove() {
   thing = level.current.things_at(editor.cursor).first()

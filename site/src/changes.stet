@@ -1,5 +1,6 @@
 // Every change that can be made to a plan.
 import ./grid { Area, Cell }
+import ./hearing { Soundscape, is_no_louder }
 import ./plan { Door, Flaw, Plan, Room, Thing, floors_beside, is_valid }
 import ./sound { Character, Sound }
 
@@ -17,9 +18,41 @@ pub type Change =
   | rename_room(Int, Text)
   | rename_level(Text)
 
+// The door key opens or closes the door on a square, or else adds one there.
+pub fn for_door_key(plan: Plan, at: Cell) -> Change {
+  match plan.door_at(at) {
+    some(index) => :toggle_door(index)
+    none => :add_door(at)
+  }
+}
+
+// Pressing the door key on an open door closes it, and makes nothing louder for any listener.
+pub proof fn the_door_key_makes_nothing_louder(
+  before: Soundscape,
+  after: Soundscape,
+  at: Cell,
+  listener: Cell,
+) {
+  require is_valid(before.plan) and before.plan.doors.has(Door { at, is_open: true })
+  require apply(before.plan, for_door_key(before.plan, at)) returns next and after.plan == next
+
+  claim after.plan.doors.has(Door { at, is_open: false })
+  claim is_no_louder(before.listen(listener), after.listen(listener))
+
+  hearing.closing_doors_makes_nothing_louder(before, after, listener)
+}
+
 // Fails with the Flaw that the change would cause.
 pub fn apply(plan: Plan, change: Change) -> Plan {
   claim if succeeds { is_valid(result) }
+
+  // Opening or closing a door is never refused, and changes nothing else.
+  claim if change is :toggle_door(index) and is_valid(plan) {
+    spec door = Door { ..plan.doors[index], is_open: not plan.doors[index].is_open }
+    succeeds
+      and result == Plan { ..plan, doors: result.doors }
+      and result.doors == plan.doors.with_item_at(index, door)
+  }
 
   var next = plan
   match change {
