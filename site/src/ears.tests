@@ -1,5 +1,5 @@
-import test_tabs { css, open_tab }
-import ./page_helpers { keys }
+import test_tabs { BrowserTab, css, open_tab }
+import ./page_helpers { keys, saved_level }
 
 with test_tabs
 
@@ -25,4 +25,34 @@ test "silence is told apart from a wall" {
   expect tab.texts(css(".ears p")) == ["Silence."]
   keys(tab, "shift+left")
   expect tab.texts(css(".ears p")) == ["A player can't stand here."]
+}
+
+// The figure that the list shows for each sound, on both sides of each of the sample's open doors.
+fn figures(tab: BrowserTab) -> Map<(Text, Text), Int> {
+  var found = Map<(Text, Text), Int>()
+  for (door, side) in [1, 2, 5].flat_map(door => [(door, "left"), (door, "right")]) {
+    tab.click(css("#text-doors li:nth-child({door}) button"))
+    keys(tab, side)
+    for row in tab.texts(css(".ears li")) {
+      (name, figure) = row.cut_text(" dB").0.cut_last(' ')
+      found[("{side} of door {door}", name)] = figure?.to_int() else panic("every row has a figure")
+    }
+  }
+
+  found
+}
+
+test "closing a door, by its key or its switch, changes just that door and raises no figure" {
+  set_time_limit(120s)
+  (door, is_by_key) = each((0, true), (1, false), (4, true), (4, false))
+  tab = open_tab("/")
+  var wanted = saved_level(tab)
+  wanted.doors[door].is_open = false
+  before = figures(tab)
+  tab.click(css("#text-doors li:nth-child({door + 1}) button"))
+  if is_by_key { keys(tab, "d") } else { tab.click("Open") }
+  expect saved_level(tab) == wanted
+  after = figures(tab)
+  expect after != before
+  for place, figure in after { expect before.get(place) is some(was) and figure <= was }
 }

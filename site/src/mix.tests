@@ -1,5 +1,8 @@
+import ./changes
+import ./generated { any_level }
 import ./hearing { Soundscape }
 import ./helpers { at, three_rooms }
+import ./narration
 import ./sound { Sound }
 
 fn cue_facing(facing: Heading) -> Cue {
@@ -14,4 +17,38 @@ test "a sound is played from its doorway, which is due west" {
 
 test "a lower level always plays more softly" {
   for level in 300..900 { expect gain(level) < gain(level + 1) < 2.0 }
+}
+
+test "closing a door turns no sound up in the headphones, and starts none" (seed: u16, pick: u8) {
+  level = any_level(seed)
+  open = level.doors.filter(door => door.is_open)
+  if open.is_empty() { return }
+  closed = changes.apply(level, changes.for_door_key(level, open[pick % open.size].at))
+  expect closed.doors.count(door => door.is_open) == open.size - 1
+  (before, after) = (Soundscape(level), Soundscape(closed))
+  for place in level.standing_places() {
+    earlier = cues(level, before.listen(place), place, :north)
+    for now in cues(closed, after.listen(place), place, :north) {
+      expect earlier.any(was => was.timbre == now.timbre and was.gain >= now.gain)
+    }
+  }
+}
+
+test "a sound is played from the side that the words give" (seed: u16, facing: Heading) {
+  level = any_level(seed)
+  soundscape = Soundscape(level)
+  for place in level.stops {
+    heard = soundscape.listen(place)
+    for index, cue in cues(level, heard, place, facing) {
+      words = narration.direction(level, heard[index], facing).cut_text(" through").0
+      side = if cue.pan > 0.3826 { "right" } else if cue.pan < -0.3826 { "left" } else { "" }
+      if heard[index].bearing is none {
+        expect words == "right here" and cue.pan == 0.0
+      } else {
+        expect (words.ends_with("right"), words.ends_with("left"))
+          == (side == "right", side == "left")
+        if not words.starts_with("to the") { expect cue.is_behind == words.starts_with("behind") }
+      }
+    }
+  }
 }

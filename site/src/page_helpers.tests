@@ -1,6 +1,7 @@
 import json
 import test_tabs { BrowserTab, css, open_blank_tab }
 import ./plan { Plan }
+import ./sample
 
 pub fn open_level(level: Plan) -> BrowserTab {
   tab = open_blank_tab()
@@ -23,4 +24,10 @@ pub fn expect_text_matches_drawing(tab: BrowserTab) {
   for title in titles {
     expect tab.count(css(".mark[data-name='{title}']")) == titles.count(other => other == title)
   }
+}
+
+// The level in the browser's storage, which has the sample only once that's been changed.
+pub fn saved_level(tab: BrowserTab) -> Plan {
+  text = tab.stored(:local, "level") else return sample.clockmakers_house()
+  json.decode<Plan>(text)
 }

@@ -19,7 +19,13 @@ pub fn nature(sound: Sound) -> Text {
   "{sound.character.name} {sound.role.name} sound, {sound.loudness} dB, {pitch_range(sound.pitch)}"
 }
 
-pub fn decibels(level: Level) -> Int { (level + 5) / 10 }
+// The nearest whole number, so a lower level never shows as a higher figure.
+pub fn decibels(level: Level) -> Int {
+  claim 10 * result - 5 <= level < 10 * result + 5
+
+  (level + 5) / 10
+}
+
 pub fn position(cell: Cell) -> Text { "column {cell.x}, row {cell.y}" }
 pub fn size_of(area: Area) -> Text { "{area.width()} by {area.depth()}" }
 
