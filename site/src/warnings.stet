@@ -35,51 +35,107 @@ pub fn Warning.stretch(self) -> Run? {
 
 // `heard` has what's heard at each step. The warnings come in the order that the player meets them.
 pub fn find(plan: Plan, route: Route, heard: [List<Heard>]) -> List<Warning> {
+  // A step is in a silent stretch just when there's nothing there to steer by.
+  claim every step: Int {
+    warns_of_silence(result, step) == is_silent(plan, heard, step)
+  }
+
+  // A clue is reported at just the steps where it's drowned, and as missed just if it's never
+  // heard.
+  claim every clue: Int, step: Int {
+    warns_of_drowning(result, clue, step) == (is_clue(plan, clue) and is_drowned(heard, clue, step))
+  }
+
+  claim every clue: Int {
+    result.has(:missed(clue))
+      == (is_clue(plan, clue) and heard.size > 0 and is_never_heard(heard, clue))
+  }
+
+  // Only the first stop that the route doesn't get to is reported.
+  claim every stop: Int {
+    result.has(:no_way(stop))
+      == (heard.size > 0 and stop == route.arrivals.size and stop < plan.stops.size)
+  }
+
   // Two sounds are reported at just the steps where a player could take one for the other.
   claim every one: Int, other: Int, step: Int {
     warns_of_pair(result, one, other, step) == could_mislead(plan, heard, one, other, step)
   }
 
   if heard.is_empty() { return [] }
-  var found = silent_stretches(plan, heard).map(steps => Warning.silence(steps))
-  for index, sound in plan.sounds {
-    invariant every warning in found { warning is not :alike(_, _, _) }
-
-    if sound.role == :clue { found += clue_warnings(index, heard) }
-  }
-
-  found += look_alikes(plan, heard)
+  var found = silences(plan, heard) + lost_clues(plan, heard) + look_alikes(plan, heard)
   if route.arrivals.size < plan.stops.size { found.push(:no_way(route.arrivals.size)) }
   found.sorted_by(warning => warning.stretch()?.first else heard.size)
 }
 
-fn silent_stretches(plan: Plan, heard: [List<Heard>]) -> List<Run> {
-  // A step is reported just when all that's heard there is drowned or is background.
-  claim every i in 0..heard.size {
-    (any run in result { run.first <= i <= run.last }) == every one in heard[i] {
-      one.drowned_by is not none or plan.sounds[one.sound].role == :background
-    }
+fn silences(plan: Plan, heard: [List<Heard>]) -> List<Warning> {
+  claim every warning in result { warning is :silence(_) }
+  claim every step: Int {
+    warns_of_silence(result, step) == is_silent(plan, heard, step)
   }
 
-  runs_of(heard.map(here => guides(plan, here).is_empty()))
+  runs_of(heard.map(here => guides(plan, here).is_empty())).map(steps => Warning.silence(steps))
+}
+
+fn lost_clues(plan: Plan, heard: [List<Heard>]) -> List<Warning> {
+  claim every warning in result { warning is :drowned(_, _, _) | :missed(_) }
+  claim every clue: Int, step: Int {
+    warns_of_drowning(result, clue, step) == (is_clue(plan, clue) and is_drowned(heard, clue, step))
+  }
+
+  claim every clue: Int {
+    result.has(:missed(clue)) == (is_clue(plan, clue) and is_never_heard(heard, clue))
+  }
+
+  var found = List<Warning>()
+  for index, sound in plan.sounds {
+    invariant every warning in found { warning is :drowned(_, _, _) | :missed(_) }
+    invariant every clue: Int, step: Int {
+      warns_of_drowning(found, clue, step)
+        == (clue < index and is_clue(plan, clue) and is_drowned(heard, clue, step))
+    }
+
+    invariant every clue: Int {
+      found.has(:missed(clue))
+        == (clue < index and is_clue(plan, clue) and is_never_heard(heard, clue))
+    }
+
+    if sound.role == :clue { found += clue_warnings(index, heard) }
+  }
+
+  found
 }
 
 fn clue_warnings(clue: Int, heard: [List<Heard>]) -> List<Warning> {
-  claim every warning in result { warning is not :alike(_, _, _) }
+  claim every warning in result {
+    warning is :drowned(_, lost, _) | :missed(lost) and lost == clue
+  }
+
+  claim every step: Int {
+    warns_of_drowning(result, clue, step) == is_drowned(heard, clue, step)
+  }
+
+  claim result.has(:missed(clue)) == is_never_heard(heard, clue)
 
   if not heard.any(here => here.any(one => one.sound == clue)) { return [:missed(clue)] }
   drowners: List<Int?> = heard.map(here => here.first_where(one => one.sound == clue)?.drowned_by)
-  runs_of(drowners.map(drowner => drowner is not none)).map(steps => {
-    var under = List<Int>()
-    for drowner in drowners[steps.first..=steps.last] {
-      if drowner is some(sound) and not under.has(sound) { under.push(sound) }
-    }
+  runs_of(drowners.map(drowner => drowner is not none))
+    .map(steps => Warning.drowned(steps, clue, each_once(drowners[steps.first..=steps.last])))
+}
 
-    Warning.drowned(steps, clue, under)
-  })
+fn each_once(drowners: [Int?]) -> List<Int> {
+  claim every sound: Int { result.has(sound) == drowners.has(sound) }
+
+  var under = List<Int>()
+  for drowner in drowners {
+    if drowner is some(sound) and not under.has(sound) { under.push(sound) }
+  }
+
+  under
 }
 
 fn look_alikes(plan: Plan, heard: [List<Heard>]) -> List<Warning> {
+  claim every warning in result { warning is :alike(_, _, _) }
   claim every one: Int, other: Int, step: Int {
     warns_of_pair(result, one, other, step) == could_mislead(plan, heard, one, other, step)
   }
@@ -130,6 +186,37 @@ fn confusions(one: [Bool], other: [Bool]) -> List<Run> {
     since = max(0, step - remembered_steps)
     (one[step] and other[since..=step].has(true)) or (other[step] and one[since..=step].has(true))
   }))
+}
+
+spec fn warns_of_silence(found: [Warning], step: Int) -> Bool {
+  any warning in found {
+    warning is :silence(steps) and steps.first <= step <= steps.last
+  }
+}
+
+spec fn is_silent(plan: Plan, heard: [List<Heard>], step: Int) -> Bool {
+  0 <= step < heard.size and every one in heard[step] {
+    one.drowned_by is not none or plan.sounds[one.sound].role == :background
+  }
+}
+
+spec fn warns_of_drowning(found: [Warning], clue: Int, step: Int) -> Bool {
+  any warning in found {
+    warning is :drowned(steps, lost, _) and lost == clue and steps.first <= step <= steps.last
+  }
+}
+
+spec fn is_clue(plan: Plan, sound: Int) -> Bool {
+  0 <= sound < plan.sounds.size and plan.sounds[sound].role == :clue
+}
+
+spec fn is_drowned(heard: [List<Heard>], sound: Int, step: Int) -> Bool {
+  0 <= step < heard.size
+    and heard[step].first_where(one => one.sound == sound)?.drowned_by is not none
+}
+
+spec fn is_never_heard(heard: [List<Heard>], sound: Int) -> Bool {
+  every here in heard, one in here { one.sound != sound }
 }
 
 spec fn warns_of_pair(found: [Warning], one: Int, other: Int, step: Int) -> Bool {
