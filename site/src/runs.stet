@@ -14,7 +14,7 @@ pub fn runs_of(flags: [Bool]) -> List<Run> {
   claim every run in result { 0 <= run.first <= run.last < flags.size }
 
   // The runs are in order with a gap between them, so a stretch is never split or repeated.
-  claim every i in 1..result.size { result[i - 1].last + 1 < result[i].first }
+  claim every j in 0..result.size, i in 0..j { result[i].last + 1 < result[j].first }
 
   var runs = List<Run>(), first = 0
   for index, flag in flags {

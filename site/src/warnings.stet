@@ -5,6 +5,8 @@ import ./route { Route }
 import ./runs { Run, runs_of }
 import ./sound { Sound, are_alike }
 
+part warning_rules
+
 // A sound can be taken for one that was heard up to this many steps earlier.
 const remembered_steps = 3
 
@@ -62,6 +64,12 @@ pub fn find(plan: Plan, route: Route, heard: [List<Heard>]) -> List<Warning> {
     warns_of_pair(result, one, other, step) == could_mislead(plan, heard, one, other, step)
   }
 
+  claim has_no_repeat(result)
+  claim every warning in result { is_well_formed(warning, heard) }
+  claim every i in 1..result.size {
+    (result[i - 1].stretch()?.first else heard.size) <= (result[i].stretch()?.first else heard.size)
+  }
+
   if heard.is_empty() { return [] }
   var found = silences(plan, heard) + lost_clues(plan, heard) + look_alikes(plan, heard)
   if route.arrivals.size < plan.stops.size { found.push(:no_way(route.arrivals.size)) }
@@ -69,7 +77,8 @@ pub fn find(plan: Plan, route: Route, heard: [List<Heard>]) -> List<Warning> {
 }
 
 fn silences(plan: Plan, heard: [List<Heard>]) -> List<Warning> {
-  claim every warning in result { warning is :silence(_) }
+  claim every warning in result { warning is :silence(_) and is_well_formed(warning, heard) }
+  claim has_no_repeat(result)
   claim every step: Int {
     warns_of_silence(result, step) == is_silent(plan, heard, step)
   }
@@ -78,7 +87,11 @@ fn silences(plan: Plan, heard: [List<Heard>]) -> List<Warning> {
 }
 
 fn lost_clues(plan: Plan, heard: [List<Heard>]) -> List<Warning> {
-  claim every warning in result { warning is :drowned(_, _, _) | :missed(_) }
+  claim every warning in result {
+    warning is :drowned(_, _, _) | :missed(_) and is_well_formed(warning, heard)
+  }
+
+  claim has_no_repeat(result)
   claim every clue: Int, step: Int {
     warns_of_drowning(result, clue, step) == (is_clue(plan, clue) and is_drowned(heard, clue, step))
   }
@@ -89,7 +102,13 @@ fn lost_clues(plan: Plan, heard: [List<Heard>]) -> List<Warning> {
 
   var found = List<Warning>()
   for index, sound in plan.sounds {
-    invariant every warning in found { warning is :drowned(_, _, _) | :missed(_) }
+    invariant every warning in found {
+      warning is :drowned(_, clue, _) | :missed(clue)
+        and clue < index
+        and is_well_formed(warning, heard)
+    }
+
+    invariant has_no_repeat(found)
     invariant every clue: Int, step: Int {
       warns_of_drowning(found, clue, step)
         == (clue < index and is_clue(plan, clue) and is_drowned(heard, clue, step))
@@ -135,7 +154,11 @@ fn each_once(drowners: [Int?]) -> List<Int> {
 }
 
 fn look_alikes(plan: Plan, heard: [List<Heard>]) -> List<Warning> {
-  claim every warning in result { warning is :alike(_, _, _) }
+  claim every warning in result {
+    warning is :alike(_, _, _) and is_well_formed(warning, heard)
+  }
+
+  claim has_no_repeat(result)
   claim every one: Int, other: Int, step: Int {
     warns_of_pair(result, one, other, step) == could_mislead(plan, heard, one, other, step)
   }
@@ -148,11 +171,23 @@ fn look_alikes(plan: Plan, heard: [List<Heard>]) -> List<Warning> {
 
   var found = List<Warning>()
   for other in 0..plan.sounds.size {
+    invariant has_no_repeat(found)
+    invariant every warning in found {
+      warning is :alike(_, _, b) and b < other and is_well_formed(warning, heard)
+    }
+
     invariant every a: Int, b: Int, step: Int {
       warns_of_pair(found, a, b, step) == (b < other and could_mislead(plan, heard, a, b, step))
     }
 
     for one in 0..other {
+      invariant has_no_repeat(found)
+      invariant every warning in found {
+        warning is :alike(_, a, b)
+          and (b < other or (b == other and a < one))
+          and is_well_formed(warning, heard)
+      }
+
       invariant every a: Int, b: Int, step: Int {
         warns_of_pair(found, a, b, step)
           == ((b < other or (b == other and a < one)) and could_mislead(plan, heard, a, b, step))
@@ -175,6 +210,8 @@ fn can_be_look_alikes(a: Sound, b: Sound) -> Bool {
 // The stretches where either sound is made out while the other is too, or only just was.
 fn confusions(one: [Bool], other: [Bool]) -> List<Run> {
   proved require one.size == other.size
+  claim every run in result { 0 <= run.first <= run.last < one.size }
+  claim every j in 0..result.size, i in 0..j { result[i].last + 1 < result[j].first }
   claim every step: Int {
     (any run in result { run.first <= step <= run.last })
       == (0 <= step < one.size and any earlier in max(0, step - 3)..=step {
@@ -186,78 +223,4 @@ fn confusions(one: [Bool], other: [Bool]) -> List<Run> {
     since = max(0, step - remembered_steps)
     (one[step] and other[since..=step].has(true)) or (other[step] and one[since..=step].has(true))
   }))
-}
-
-spec fn warns_of_silence(found: [Warning], step: Int) -> Bool {
-  any warning in found {
-    warning is :silence(steps) and steps.first <= step <= steps.last
-  }
-}
-
-spec fn is_silent(plan: Plan, heard: [List<Heard>], step: Int) -> Bool {
-  0 <= step < heard.size and every one in heard[step] {
-    one.drowned_by is not none or plan.sounds[one.sound].role == :background
-  }
-}
-
-spec fn warns_of_drowning(found: [Warning], clue: Int, step: Int) -> Bool {
-  any warning in found {
-    warning is :drowned(steps, lost, _) and lost == clue and steps.first <= step <= steps.last
-  }
-}
-
-spec fn is_clue(plan: Plan, sound: Int) -> Bool {
-  0 <= sound < plan.sounds.size and plan.sounds[sound].role == :clue
-}
-
-spec fn is_drowned(heard: [List<Heard>], sound: Int, step: Int) -> Bool {
-  0 <= step < heard.size
-    and heard[step].first_where(one => one.sound == sound)?.drowned_by is not none
-}
-
-spec fn is_never_heard(heard: [List<Heard>], sound: Int) -> Bool {
-  every here in heard, one in here { one.sound != sound }
-}
-
-spec fn warns_of_pair(found: [Warning], one: Int, other: Int, step: Int) -> Bool {
-  any warning in found {
-    warning is :alike(steps, a, b) and a == one and b == other and steps.first <= step <= steps.last
-  }
-}
-
-spec fn makes_out(heard: [List<Heard>], sound: Int, step: Int) -> Bool {
-  0 <= step < heard.size
-    and any one in heard[step] { one.sound == sound and one.drowned_by is none }
-}
-
-// The rule for look-alikes, which `find` is proved to follow. A pair is named in the plan's order.
-spec fn could_mislead(plan: Plan, heard: [List<Heard>], one: Int, other: Int, step: Int) -> Bool {
-  if not (0 <= one < other < plan.sounds.size) { return false }
-  (a, b) = (plan.sounds[one], plan.sounds[other])
-  are_alike(a, b)
-    and not (a.role == :background and b.role == :background)
-    and any earlier in step - 3..=step {
-      (makes_out(heard, one, step) and makes_out(heard, other, earlier))
-        or (makes_out(heard, other, step) and makes_out(heard, one, earlier))
-    }
-}
-
-// Making just one of two look-alikes background never takes a step out of their warning.
-pub proof fn background_hides_no_look_alike(
-  before: Plan,
-  after: Plan,
-  heard: [List<Heard>],
-  changed: Size,
-  kept: Size,
-  step: Int,
-) {
-  require max(changed, kept) < before.sounds.size and after.sounds.size == before.sounds.size
-  require after.sounds[changed] == Sound { ..before.sounds[changed], role: :background }
-  require after.sounds[kept] == before.sounds[kept] and before.sounds[kept].role != :background
-
-  spec one = min(changed, kept)
-  spec other = max(changed, kept)
-  claim if could_mislead(before, heard, one, other, step) {
-    could_mislead(after, heard, one, other, step)
-  }
 }

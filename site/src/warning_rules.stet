@@ -1,0 +1,107 @@
+// The rules for warnings, which `find` is proved to follow.
+part of warnings
+
+// No fault is reported twice, and no stretch is split in two.
+pub spec fn has_no_repeat(found: [Warning]) -> Bool {
+  every j in 0..found.size, i in 0..j { not is_same_fault(found[i], found[j]) }
+}
+
+spec fn is_same_fault(one: Warning, other: Warning) -> Bool {
+  match (one, other) {
+    (:silence(a), :silence(b)) => meet(a, b)
+    (:drowned(a, clue, _), :drowned(b, lost, _)) => clue == lost and meet(a, b)
+    (:alike(a, x, y), :alike(b, p, q)) => (x, y) == (p, q) and meet(a, b)
+    else => one == other
+  }
+}
+
+spec fn meet(a: Run, b: Run) -> Bool { a.first <= b.last + 1 and b.first <= a.last + 1 }
+
+// A stretch lies on the route, and a drowned clue is blamed on just the sounds that drowned it
+// there.
+spec fn is_well_formed(warning: Warning, heard: [List<Heard>]) -> Bool {
+  (if warning.stretch() is some(steps) { 0 <= steps.first <= steps.last < heard.size })
+    and if warning is :drowned(steps, clue, under) {
+      every sound: Int {
+        under.has(sound)
+          == any step in steps.first..=steps.last { drowner_at(heard, clue, step) == sound }
+      }
+    }
+}
+
+spec fn warns_of_silence(found: [Warning], step: Int) -> Bool {
+  any warning in found {
+    warning is :silence(steps) and steps.first <= step <= steps.last
+  }
+}
+
+spec fn is_silent(plan: Plan, heard: [List<Heard>], step: Int) -> Bool {
+  0 <= step < heard.size and every one in heard[step] {
+    one.drowned_by is not none or plan.sounds[one.sound].role == :background
+  }
+}
+
+spec fn warns_of_drowning(found: [Warning], clue: Int, step: Int) -> Bool {
+  any warning in found {
+    warning is :drowned(steps, lost, _) and lost == clue and steps.first <= step <= steps.last
+  }
+}
+
+spec fn is_clue(plan: Plan, sound: Int) -> Bool {
+  0 <= sound < plan.sounds.size and plan.sounds[sound].role == :clue
+}
+
+spec fn is_drowned(heard: [List<Heard>], sound: Int, step: Int) -> Bool {
+  drowner_at(heard, sound, step) is not none
+}
+
+spec fn drowner_at(heard: [List<Heard>], sound: Int, step: Int) -> Int? {
+  (try heard.get(step)).first_where(one => one.sound == sound)?.drowned_by
+}
+
+spec fn is_never_heard(heard: [List<Heard>], sound: Int) -> Bool {
+  every here in heard, one in here { one.sound != sound }
+}
+
+spec fn warns_of_pair(found: [Warning], one: Int, other: Int, step: Int) -> Bool {
+  any warning in found {
+    warning is :alike(steps, a, b) and a == one and b == other and steps.first <= step <= steps.last
+  }
+}
+
+spec fn makes_out(heard: [List<Heard>], sound: Int, step: Int) -> Bool {
+  0 <= step < heard.size
+    and any one in heard[step] { one.sound == sound and one.drowned_by is none }
+}
+
+// The rule for look-alikes. A pair is named in the plan's order.
+spec fn could_mislead(plan: Plan, heard: [List<Heard>], one: Int, other: Int, step: Int) -> Bool {
+  if not (0 <= one < other < plan.sounds.size) { return false }
+  (a, b) = (plan.sounds[one], plan.sounds[other])
+  are_alike(a, b)
+    and not (a.role == :background and b.role == :background)
+    and any earlier in step - 3..=step {
+      (makes_out(heard, one, step) and makes_out(heard, other, earlier))
+        or (makes_out(heard, other, step) and makes_out(heard, one, earlier))
+    }
+}
+
+// Making just one of two look-alikes background never takes a step out of their warning.
+pub proof fn background_hides_no_look_alike(
+  before: Plan,
+  after: Plan,
+  heard: [List<Heard>],
+  changed: Size,
+  kept: Size,
+  step: Int,
+) {
+  require max(changed, kept) < before.sounds.size and after.sounds.size == before.sounds.size
+  require after.sounds[changed] == Sound { ..before.sounds[changed], role: :background }
+  require after.sounds[kept] == before.sounds[kept] and before.sounds[kept].role != :background
+
+  spec one = min(changed, kept)
+  spec other = max(changed, kept)
+  claim if could_mislead(before, heard, one, other, step) {
+    could_mislead(after, heard, one, other, step)
+  }
+}
