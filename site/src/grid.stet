@@ -75,9 +75,19 @@ pub fn Area.moved(self, dx: Int, dy: Int) -> Area? {
 }
 
 pub fn Area.cells(self) -> List<Cell> {
+  claim every cell: Cell { result.has(cell) == @has(cell) }
+
   var cells = List<Cell>()
-  for y in @north..=@south {
-    for x in @west..=@east { cells.push(Cell { x, y }) }
+  for y in @north..@south + 1 {
+    invariant every cell: Cell { cells.has(cell) == (@has(cell) and cell.y < y) }
+
+    for x in @west..@east + 1 {
+      invariant every cell: Cell {
+        cells.has(cell) == (@has(cell) and (cell.y < y or (cell.y == y and cell.x < x)))
+      }
+
+      cells.push(Cell { x, y })
+    }
   }
 
   cells

@@ -35,6 +35,8 @@ pub fn Plan.can_stand_at(self, cell: Cell) -> Bool {
 }
 
 pub fn Plan.standing_places(self) -> List<Cell> {
+  claim every cell: Cell { result.has(cell) == is_ground(self, cell) }
+
   @rooms.flat_map(room => room.floor.cells()) + @doors.map(door => door.at)
 }
 

@@ -1,6 +1,9 @@
 // The steps that a player takes, from each stop to the next.
 import ./grid { Cell, Heading }
-import ./plan { Plan }
+import ./plan { Plan, is_ground }
+
+part proofs/route
+part route_rules
 
 pub data Step { at: Cell, facing: Heading }
 
@@ -10,10 +13,18 @@ pub data Route { steps: List<Step> = [], arrivals: List<Int> = [] }
 
 // A closed door doesn't stop the player, who opens it and lets it shut again.
 pub fn find(plan: Plan) -> Route {
+  claim if every stop in plan.stops { is_ground(plan, stop) } { is_true_route(plan, result) }
+
   start = plan.stops.first() else return Route {}
   var route = Route { steps: [Step { at: start, facing: :north }], arrivals: [0] }
   ground = Set.of(plan.standing_places())
-  for stop in plan.stops[1..] {
+  prove every cell: Cell { ground.has(cell) == is_ground(plan, cell) }
+  for done, stop in plan.stops[1..] {
+    invariant route.arrivals.size == done + 1 and route.steps.size > 0
+    invariant if every one in plan.stops { is_ground(plan, one) } {
+      goes_from_stop_to_stop(plan, route)
+    }
+
     route.steps += walk(ground, route.steps[route.steps.size - 1], stop) else break
     route.arrivals.push(route.steps.size - 1)
   }
@@ -25,10 +36,38 @@ pub fn find(plan: Plan) -> Route {
 
 // A shortest walk, which goes straight on for as long as that gets it nearer.
 fn walk(ground: Set<Cell>, from: Step, goal: Cell) -> List<Step>? {
+  claim if result is some(steps) {
+    (steps.last() else from).at == goal and every i in 0..steps.size {
+      follows(if i == 0 { from } else { steps[i - 1] }, steps[i])
+        and (steps[i].at == goal or ground.has(steps[i].at))
+    }
+  }
+
+  claim every cells: List<Cell> {
+    if is_walk_on(ground, cells, from.at, goal) {
+      result is some(steps) and steps.size < cells.size
+    }
+  }
+
   distances = steps_from(ground, goal)
+  prove every cells: List<Cell> {
+    if is_walk_on(ground, cells, from.at, goal) {
+      distances.get(from.at) is some(count) and count < cells.size
+    }
+  } by {
+    no_walk_is_shorter(ground, distances, cells, goal)
+  }
+
   length = try distances.get(from.at)
   var steps = List<Step>(), last = from
   for remaining in reverse 0..length {
+    invariant steps.size == length - remaining and last == (steps.last() else from)
+    invariant distances.get(last.at) == remaining
+    invariant every i in 0..steps.size {
+      follows(if i == 0 { from } else { steps[i - 1] }, steps[i])
+        and (steps[i].at == goal or ground.has(steps[i].at))
+    }
+
     onward = neighbors(last.at).filter(step => distances.get(step.at) == remaining)
     last = onward.first_where(step => step.facing == last.facing) else onward[0]
     steps.push(last)
@@ -38,11 +77,36 @@ fn walk(ground: Set<Cell>, from: Step, goal: Cell) -> List<Step>? {
 }
 
 fn steps_from(ground: Set<Cell>, goal: Cell) -> Map<Cell, Int> {
+  claim counts_from(ground, result, goal)
+  claim every cell, count in result { has_spread(ground, result, cell, count) }
+
   var distances = Map<Cell, Int>(), waiting = Deque<(Cell, Int)>()
   distances[goal] = 0
   waiting.push_back((goal, 0))
-  while waiting.pop_front() is some((cell, count)) {
-    for heading in Heading.all {
+  loop {
+    invariant counts_from(ground, distances, goal)
+    invariant waiting.size == 0 or is_frontier(distances, waiting, waiting[0].1)
+    invariant every known, steps in distances {
+      is_waiting(waiting, known) or has_spread(ground, distances, known, steps)
+    }
+
+    spec before = waiting
+    (cell, count) = waiting.pop_front() else break
+    prove every i in 0..waiting.size { waiting[i] == before[i + 1] }
+    prove every i in 1..before.size { before[i] == waiting[i - 1] }
+    for tried, heading in Heading.all {
+      invariant counts_from(ground, distances, goal) and distances.get(cell) == count
+      invariant is_frontier(distances, waiting, count)
+      invariant every known, steps in distances {
+        known == cell or is_waiting(waiting, known) or has_spread(ground, distances, known, steps)
+      }
+
+      invariant every earlier: Heading {
+        if Int(earlier) < tried and cell.next(earlier) is some(beside) and ground.has(beside) {
+          distances.has(beside)
+        }
+      }
+
       next = cell.next(heading) else continue
       if distances.has(next) or not ground.has(next) { continue }
       distances[next] = count + 1
@@ -54,5 +118,7 @@ fn steps_from(ground: Set<Cell>, goal: Cell) -> Map<Cell, Int> {
 }
 
 fn neighbors(cell: Cell) -> List<Step> {
+  claim every step in result { cell.next(step.facing) == step.at }
+
   Heading.all.filter_map(facing => cell.next(facing).map(at => Step { at, facing }))
 }

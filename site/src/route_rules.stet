@@ -1,0 +1,56 @@
+// The rule for the route, which `find` is proved to follow.
+part of route
+
+// The route takes a shortest walk to each stop in turn, and ends early only if no walk at all leads
+// to the next one.
+pub spec fn is_true_route(plan: Plan, route: Route) -> Bool {
+  if plan.stops.is_empty() { return route.steps.is_empty() and route.arrivals.is_empty() }
+  reached = route.arrivals.size
+  goes_from_stop_to_stop(plan, route)
+    and if reached < plan.stops.size {
+      every cells: List<Cell> {
+        not is_walk(plan, cells, plan.stops[reached - 1], plan.stops[reached])
+      }
+    }
+}
+
+spec fn goes_from_stop_to_stop(plan: Plan, route: Route) -> Bool {
+  (steps, arrivals) = (route.steps, route.arrivals)
+  0 < arrivals.size <= plan.stops.size
+    and arrivals[0] == 0
+    and arrivals[arrivals.size - 1] == steps.size - 1
+    and (every step in steps { is_ground(plan, step.at) })
+    and (every i in 1..steps.size { follows(steps[i - 1], steps[i]) })
+    and (every i in 0..arrivals.size {
+      0 <= arrivals[i] < steps.size and steps[arrivals[i]].at == plan.stops[i]
+    })
+    and every i in 1..arrivals.size {
+      arrivals[i - 1] <= arrivals[i]
+        and is_least(plan, arrivals[i] - arrivals[i - 1], plan.stops[i - 1], plan.stops[i])
+    }
+}
+
+// A step goes one square, in the direction that the player then faces.
+spec fn follows(last: Step, step: Step) -> Bool {
+  step.at.x == last.at.x + step.facing.dx and step.at.y == last.at.y + step.facing.dy
+}
+
+spec fn is_least(plan: Plan, count: Int, from: Cell, to: Cell) -> Bool {
+  every cells: List<Cell> {
+    if is_walk(plan, cells, from, to) { count <= cells.size - 1 }
+  }
+}
+
+// Any way that a player could go, over floors and through doors, whether they're open or closed.
+spec fn is_walk(plan: Plan, cells: [Cell], from: Cell, to: Cell) -> Bool {
+  joins(cells, from, to) and every cell in cells { is_ground(plan, cell) }
+}
+
+spec fn joins(cells: [Cell], from: Cell, to: Cell) -> Bool {
+  cells.size > 0
+    and cells[0] == from
+    and cells[cells.size - 1] == to
+    and every i in 1..cells.size { are_beside(cells[i - 1], cells[i]) }
+}
+
+spec fn are_beside(a: Cell, b: Cell) -> Bool { (a.x - b.x).abs() + (a.y - b.y).abs() == 1 }
