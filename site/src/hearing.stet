@@ -5,6 +5,8 @@ import ./grid { Cell }
 import ./plan { Plan, is_ground, is_valid }
 import ./sound { Pitch }
 
+part hearing_rules
+
 // Anything softer than 30 dB is lost under the player's own footsteps.
 pub const threshold = 300
 
@@ -38,9 +40,7 @@ pub fn Soundscape.new(plan: Plan) -> Soundscape {
 
 // Every sound that reaches the threshold, the loudest first.
 pub fn Soundscape.listen(self, listener: Cell) -> List<Heard> {
-  claim has_what_is_audible(@plan, listener, result)
-  claim shows_what_is_drowned(@plan, result)
-  claim is_loudest_first(result)
+  claim is_true_hearing(@plan, listener, result)
 
   if not @plan.can_stand_at(listener) { return [] }
   var audible = List<Heard>()
@@ -101,97 +101,4 @@ fn Soundscape.drowner(self, heard: Heard, audible: [Heard]) -> Int? {
 // The landmarks and clues that aren't drowned, which are all that a player has to steer by.
 pub fn guides(plan: Plan, heard: [Heard]) -> List<Heard> {
   heard.filter(one => one.is_made_out() and plan.sounds[one.sound].is_guide())
-}
-
-spec fn arrival_of(plan: Plan, sound: Int, listener: Cell) -> Arrival {
-  Field(plan, plan.sounds[sound]).arrival(listener)
-}
-
-// Each sound that reaches 30 dB is there once, at its level and from its direction.
-pub spec fn has_what_is_audible(plan: Plan, listener: Cell, heard: [Heard]) -> Bool {
-  (every one in heard { is_as_it_arrives(plan, listener, one) })
-    and heard.all_distinct(one => one.sound)
-    and every sound in 0..plan.sounds.size {
-      (any one in heard { one.sound == sound })
-        == (is_ground(plan, listener) and arrival_of(plan, sound, listener).level >= 300)
-    }
-}
-
-spec fn is_as_it_arrives(plan: Plan, listener: Cell, one: Heard) -> Bool {
-  0 <= one.sound < plan.sounds.size
-    and Arrival { level: one.level, doorway: one.doorway } == arrival_of(plan, one.sound, listener)
-    and one.bearing == bearing_between(listener, one.doorway else plan.sounds[one.sound].at)
-}
-
-spec fn is_loudest_first(heard: [Heard]) -> Bool {
-  every j in 0..heard.size, i in 0..j { heard[i].level >= heard[j].level }
-}
-
-// A sound is drowned just when another could drown it, and the loudest of those is named.
-pub spec fn shows_what_is_drowned(plan: Plan, heard: [Heard]) -> Bool {
-  every one in heard {
-    match one.drowned_by {
-      none => every other in heard { not drowns(plan, other, one) }
-      some(sound) => any louder in heard {
-        louder.sound == sound
-          and drowns(plan, louder, one)
-          and every other in heard { other.level <= louder.level or not drowns(plan, other, one) }
-      }
-    }
-  }
-}
-
-spec fn drowns(plan: Plan, loud: Heard, quiet: Heard) -> Bool {
-  (a, b) = (plan.sounds[loud.sound].pitch, plan.sounds[quiet.sound].pitch)
-  lead = loud.level - quiet.level
-  lead >= 200 or (lead >= 100 and a.low <= b.high and b.low <= a.high)
-}
-
-// What the listener hears of a sound has come by the loudest way, from that way's last doorway.
-// It's left out only if that way brings less than 30 dB.
-pub proof fn listening_follows_the_doorways(soundscape: Soundscape, listener: Cell, sound: Size) {
-  spec plan = soundscape.plan
-
-  require is_valid(plan) and is_ground(plan, listener) and sound < plan.sounds.size
-
-  claim any arrival: Arrival {
-    is_true_arrival(plan, plan.sounds[sound], listener, arrival)
-      and match soundscape.listen(listener).first_where(one => one.sound == sound) {
-        none => arrival.level < 300
-        some(one) => one.level == arrival.level
-          and one.doorway == arrival.doorway
-          and one.bearing == bearing_between(listener, arrival.doorway else plan.sounds[sound].at)
-      }
-  }
-
-  acoustics.sound_takes_the_loudest_way(plan, plan.sounds[sound], listener)
-}
-
-// All that's heard afterward was heard before, and at least as loudly.
-pub spec fn is_no_louder(before: [Heard], after: [Heard]) -> Bool {
-  every now in after {
-    any was in before { was.sound == now.sound and now.level <= was.level }
-  }
-}
-
-pub proof fn closing_doors_makes_nothing_louder(
-  before: Soundscape,
-  after: Soundscape,
-  listener: Cell,
-) {
-  require after.plan.rooms == before.plan.rooms and after.plan.sounds == before.plan.sounds
-  require only_closes(before.plan.doors, after.plan.doors)
-
-  claim is_no_louder(before.listen(listener), after.listen(listener))
-
-  prove every sound in 0..before.plan.sounds.size {
-    arrival_of(after.plan, sound, listener).level <= arrival_of(before.plan, sound, listener).level
-  } by {
-    acoustics.closing_a_door_is_never_louder(
-      before.plan,
-      after.plan,
-      before.plan.sounds[sound],
-      listener,
-    )
-  }
 }

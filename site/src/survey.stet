@@ -1,8 +1,8 @@
 // Everything that's worked out from a plan.
-import ./hearing { Heard, Soundscape }
-import ./plan { Plan }
-import ./route { Route }
-import ./warnings { Warning }
+import ./hearing { Heard, Soundscape, is_true_hearing }
+import ./plan { Plan, is_valid }
+import ./route { Route, is_true_route }
+import ./warnings { Warning, are_true_warnings }
 
 // `heard` has what's heard at each of the route's steps.
 pub type Survey {
@@ -12,8 +12,16 @@ pub type Survey {
   pub readonly heard: List<List<Heard>>,
   pub readonly warnings: List<Warning>,
 }
+  // Each part follows its rules, and is worked out from this plan and the parts before it.
+  claim @soundscape.plan == @plan
+  claim if is_valid(@plan) { is_true_route(@plan, @route) }
+  claim @heard.size == @route.steps.size
+  claim every i in 0..@heard.size { is_true_hearing(@plan, @route.steps[i].at, @heard[i]) }
+  claim are_true_warnings(@plan, @route, @heard, @warnings)
 
 pub fn Survey.new(plan: Plan) -> Survey {
+  claim result.plan == plan
+
   soundscape = Soundscape(plan)
   way = route.find(plan)
   heard = way.steps.map(step => soundscape.listen(step.at))
@@ -23,4 +31,48 @@ pub fn Survey.new(plan: Plan) -> Survey {
 // Counts the steps that have something to steer by.
 pub fn Survey.guided_steps(self) -> Int {
   @heard.count(here => not hearing.guides(@plan, here).is_empty())
+}
+
+// With no warnings, the page says that there's a clear landmark at every step. That's never false
+// comfort: the player gets to every stop, is never without a sound to steer by, and makes out every
+// clue.
+pub proof fn no_warnings_means_no_faults(survey: Survey) {
+  spec plan = survey.plan
+
+  require is_valid(plan) and plan.stops.size > 0 and survey.warnings.is_empty()
+
+  claim every stop in plan.stops {
+    any step in survey.route.steps { step.at == stop }
+  }
+
+  claim every step in survey.route.steps {
+    any sound in 0..plan.sounds.size {
+      plan.sounds[sound].role != :background and hearing.stands_out(plan, sound, step.at)
+    }
+  }
+
+  claim every sound in 0..plan.sounds.size {
+    if plan.sounds[sound].role == :clue {
+      any step in survey.route.steps { hearing.stands_out(plan, sound, step.at) }
+    }
+  }
+
+  prove every i in 0..survey.heard.size {
+    every one in survey.heard[i] {
+      if one.drowned_by is none {
+        hearing.stands_out(plan, one.sound, survey.route.steps[i].at)
+      }
+    }
+  } by {
+    hearing.what_is_made_out_stands_out(plan, survey.route.steps[i].at, survey.heard[i])
+  }
+
+  prove every i in 0..survey.heard.size { not warnings.is_silent(plan, survey.heard, i) }
+  prove every clue in 0..plan.sounds.size {
+    if plan.sounds[clue].role == :clue {
+      any i in 0..survey.heard.size { hearing.stands_out(plan, clue, survey.route.steps[i].at) }
+    }
+  } by {
+    warnings.an_unreported_clue_is_made_out(plan, survey.route, survey.heard, clue)
+  }
 }

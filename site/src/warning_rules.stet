@@ -1,8 +1,55 @@
 // The rules for warnings, which `find` is proved to follow.
 part of warnings
 
+pub spec fn are_true_warnings(
+  plan: Plan,
+  route: Route,
+  heard: [List<Heard>],
+  found: [Warning],
+) -> Bool {
+  // A step is in a silent stretch just when there's nothing there to steer by.
+  silences_are_right = every step: Int {
+    warns_of_silence(found, step) == is_silent(plan, heard, step)
+  }
+
+  // A clue is reported at just the steps where it's drowned.
+  drownings_are_right = every clue: Int, step: Int {
+    warns_of_drowning(found, clue, step) == (is_clue(plan, clue) and is_drowned(heard, clue, step))
+  }
+
+  // It's missed just if there's a route, and it's heard nowhere along that.
+  misses_are_right = every clue: Int {
+    found.has(:missed(clue))
+      == (is_clue(plan, clue) and heard.size > 0 and is_never_heard(heard, clue))
+  }
+
+  // Two sounds are reported at just the steps where a player could take one for the other.
+  pairs_are_right = every one: Int, other: Int, step: Int {
+    warns_of_pair(found, one, other, step) == could_mislead(plan, heard, one, other, step)
+  }
+
+  // Only the first stop that the route doesn't get to is reported.
+  stops_are_right = every stop: Int {
+    found.has(:no_way(stop))
+      == (heard.size > 0 and stop == route.arrivals.size and stop < plan.stops.size)
+  }
+
+  is_in_order = every i in 1..found.size {
+    (found[i - 1].stretch()?.first else heard.size) <= (found[i].stretch()?.first else heard.size)
+  }
+
+  silences_are_right
+    and drownings_are_right
+    and misses_are_right
+    and pairs_are_right
+    and stops_are_right
+    and is_in_order
+    and has_no_repeat(found)
+    and every warning in found { is_well_formed(warning, heard) }
+}
+
 // No fault is reported twice, and no stretch is split in two.
-pub spec fn has_no_repeat(found: [Warning]) -> Bool {
+spec fn has_no_repeat(found: [Warning]) -> Bool {
   every j in 0..found.size, i in 0..j { not is_same_fault(found[i], found[j]) }
 }
 
@@ -35,7 +82,7 @@ spec fn warns_of_silence(found: [Warning], step: Int) -> Bool {
   }
 }
 
-spec fn is_silent(plan: Plan, heard: [List<Heard>], step: Int) -> Bool {
+pub spec fn is_silent(plan: Plan, heard: [List<Heard>], step: Int) -> Bool {
   0 <= step < heard.size and every one in heard[step] {
     one.drowned_by is not none or plan.sounds[one.sound].role == :background
   }
@@ -84,6 +131,24 @@ spec fn could_mislead(plan: Plan, heard: [List<Heard>], one: Int, other: Int, st
       (makes_out(heard, one, step) and makes_out(heard, other, earlier))
         or (makes_out(heard, other, step) and makes_out(heard, one, earlier))
     }
+}
+
+pub proof fn an_unreported_clue_is_made_out(
+  plan: Plan,
+  route: Route,
+  heard: [List<Heard>],
+  clue: Int,
+) {
+  require every here in heard, one in here { 0 <= one.sound < plan.sounds.size }
+  require are_true_warnings(plan, route, heard, []) and is_clue(plan, clue) and heard.size > 0
+
+  claim any step in 0..heard.size { makes_out(heard, clue, step) }
+
+  if heard.find_where(here => here.any(one => one.sound == clue)) is some(step) {
+    prove not warns_of_drowning([], clue, step)
+    prove not is_drowned(heard, clue, step)
+    prove makes_out(heard, clue, step)
+  }
 }
 
 // Making just one of two look-alikes background never takes a step out of their warning.

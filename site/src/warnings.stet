@@ -37,38 +37,7 @@ pub fn Warning.stretch(self) -> Run? {
 
 // `heard` has what's heard at each step. The warnings come in the order that the player meets them.
 pub fn find(plan: Plan, route: Route, heard: [List<Heard>]) -> List<Warning> {
-  // A step is in a silent stretch just when there's nothing there to steer by.
-  claim every step: Int {
-    warns_of_silence(result, step) == is_silent(plan, heard, step)
-  }
-
-  // A clue is reported at just the steps where it's drowned, and as missed just if it's never
-  // heard.
-  claim every clue: Int, step: Int {
-    warns_of_drowning(result, clue, step) == (is_clue(plan, clue) and is_drowned(heard, clue, step))
-  }
-
-  claim every clue: Int {
-    result.has(:missed(clue))
-      == (is_clue(plan, clue) and heard.size > 0 and is_never_heard(heard, clue))
-  }
-
-  // Only the first stop that the route doesn't get to is reported.
-  claim every stop: Int {
-    result.has(:no_way(stop))
-      == (heard.size > 0 and stop == route.arrivals.size and stop < plan.stops.size)
-  }
-
-  // Two sounds are reported at just the steps where a player could take one for the other.
-  claim every one: Int, other: Int, step: Int {
-    warns_of_pair(result, one, other, step) == could_mislead(plan, heard, one, other, step)
-  }
-
-  claim has_no_repeat(result)
-  claim every warning in result { is_well_formed(warning, heard) }
-  claim every i in 1..result.size {
-    (result[i - 1].stretch()?.first else heard.size) <= (result[i].stretch()?.first else heard.size)
-  }
+  claim are_true_warnings(plan, route, heard, result)
 
   if heard.is_empty() { return [] }
   var found = silences(plan, heard) + lost_clues(plan, heard) + look_alikes(plan, heard)

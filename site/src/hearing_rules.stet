@@ -1,0 +1,116 @@
+// The rules for what's heard, which `Soundscape.listen` is proved to follow, and what they come to.
+part of hearing
+
+pub spec fn is_true_hearing(plan: Plan, listener: Cell, heard: [Heard]) -> Bool {
+  has_what_is_audible(plan, listener, heard)
+    and shows_what_is_drowned(plan, heard)
+    and is_loudest_first(heard)
+}
+
+spec fn arrival_of(plan: Plan, sound: Int, listener: Cell) -> Arrival {
+  Field(plan, plan.sounds[sound]).arrival(listener)
+}
+
+// Each sound that reaches 30 dB is there once, at its level and from its direction.
+spec fn has_what_is_audible(plan: Plan, listener: Cell, heard: [Heard]) -> Bool {
+  (every one in heard { is_as_it_arrives(plan, listener, one) })
+    and heard.all_distinct(one => one.sound)
+    and every sound in 0..plan.sounds.size {
+      (any one in heard { one.sound == sound })
+        == (is_ground(plan, listener) and arrival_of(plan, sound, listener).level >= 300)
+    }
+}
+
+spec fn is_as_it_arrives(plan: Plan, listener: Cell, one: Heard) -> Bool {
+  0 <= one.sound < plan.sounds.size
+    and Arrival { level: one.level, doorway: one.doorway } == arrival_of(plan, one.sound, listener)
+    and one.bearing == bearing_between(listener, one.doorway else plan.sounds[one.sound].at)
+}
+
+spec fn is_loudest_first(heard: [Heard]) -> Bool {
+  every j in 0..heard.size, i in 0..j { heard[i].level >= heard[j].level }
+}
+
+// A sound is drowned just when another could drown it, and the loudest of those is named.
+spec fn shows_what_is_drowned(plan: Plan, heard: [Heard]) -> Bool {
+  every one in heard {
+    match one.drowned_by {
+      none => every other in heard { not drowns(plan, other, one) }
+      some(sound) => any louder in heard {
+        louder.sound == sound
+          and drowns(plan, louder, one)
+          and every other in heard { other.level <= louder.level or not drowns(plan, other, one) }
+      }
+    }
+  }
+}
+
+spec fn drowns(plan: Plan, loud: Heard, quiet: Heard) -> Bool {
+  (a, b) = (plan.sounds[loud.sound].pitch, plan.sounds[quiet.sound].pitch)
+  lead = loud.level - quiet.level
+  lead >= 200 or (lead >= 100 and a.low <= b.high and b.low <= a.high)
+}
+
+// The sound is at 30 dB or more, and no other sound in the level is loud enough there to drown it.
+pub spec fn stands_out(plan: Plan, sound: Int, listener: Cell) -> Bool {
+  level = arrival_of(plan, sound, listener).level
+  level >= 300 and every other in 0..plan.sounds.size {
+    overlaps = plan.sounds[sound].pitch.shared_bands(plan.sounds[other].pitch) > 0
+    arrival_of(plan, other, listener).level < level + (if overlaps { 100 } else { 200 })
+  }
+}
+
+pub proof fn what_is_made_out_stands_out(plan: Plan, listener: Cell, heard: [Heard]) {
+  require is_true_hearing(plan, listener, heard)
+
+  claim every one in heard { one.is_made_out() == stands_out(plan, one.sound, listener) }
+}
+
+// What the listener hears of a sound has come by the loudest way, from that way's last doorway.
+// It's left out only if that way brings less than 30 dB.
+pub proof fn listening_follows_the_doorways(soundscape: Soundscape, listener: Cell, sound: Size) {
+  spec plan = soundscape.plan
+
+  require is_valid(plan) and is_ground(plan, listener) and sound < plan.sounds.size
+
+  claim any arrival: Arrival {
+    is_true_arrival(plan, plan.sounds[sound], listener, arrival)
+      and match soundscape.listen(listener).first_where(one => one.sound == sound) {
+        none => arrival.level < 300
+        some(one) => one.level == arrival.level
+          and one.doorway == arrival.doorway
+          and one.bearing == bearing_between(listener, arrival.doorway else plan.sounds[sound].at)
+      }
+  }
+
+  acoustics.sound_takes_the_loudest_way(plan, plan.sounds[sound], listener)
+}
+
+// All that's heard afterward was heard before, and at least as loudly.
+pub spec fn is_no_louder(before: [Heard], after: [Heard]) -> Bool {
+  every now in after {
+    any was in before { was.sound == now.sound and now.level <= was.level }
+  }
+}
+
+pub proof fn closing_doors_makes_nothing_louder(
+  before: Soundscape,
+  after: Soundscape,
+  listener: Cell,
+) {
+  require after.plan.rooms == before.plan.rooms and after.plan.sounds == before.plan.sounds
+  require only_closes(before.plan.doors, after.plan.doors)
+
+  claim is_no_louder(before.listen(listener), after.listen(listener))
+
+  prove every sound in 0..before.plan.sounds.size {
+    arrival_of(after.plan, sound, listener).level <= arrival_of(before.plan, sound, listener).level
+  } by {
+    acoustics.closing_a_door_is_never_louder(
+      before.plan,
+      after.plan,
+      before.plan.sounds[sound],
+      listener,
+    )
+  }
+}
