@@ -2,15 +2,20 @@
 import ./grid { Cell }
 import ./marks { Mark }
 import ./phrases { listed, place, position, sound_name }
-import ./plan { Plan, Thing }
+import ./plan { Door, Plan, Room, Thing }
 import ./runs { Run }
+import ./sound { Sound }
 import ./survey { Survey }
 import ./warnings { Warning }
+
+part entry_rules
 
 // `at` is where the cursor goes when the entry is chosen.
 pub data Entry { title: Text, detail: Text, at: Cell }
 
 pub fn Entry.new(survey: Survey, mark: Mark) -> Entry {
+  claim is_entry_for(survey, mark, result)
+
   match mark {
     :thing(thing) => Entry {
       title: phrases.name_of(survey.plan, thing),

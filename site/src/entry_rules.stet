@@ -1,0 +1,72 @@
+// What an entry has to say, which `Entry.new` is proved to follow. Its title, its details and the
+// square that it leads to are all those of one thing.
+part of entries
+
+spec fn is_entry_for(survey: Survey, mark: Mark, entry: Entry) -> Bool {
+  plan = survey.plan
+  match mark {
+    :thing(:room(index)) => is_for_room(plan.rooms[index], entry)
+    :thing(:door(index)) => is_for_door(plan.doors[index], index + 1, entry)
+    :thing(:sound(index)) =>
+      entry.title == sound_name(plan, index) and is_for_sound(plan.sounds[index], entry)
+    :thing(:stop(index)) =>
+      entry.title == "Stop {index + 1}" and is_placed_at(plan.stops[index], entry)
+    :warning(index) => entry.title == "{letter(index)}. {title_of(survey.warnings[index])}"
+      and is_for_warning(survey, survey.warnings[index], entry)
+  }
+}
+
+spec fn is_for_room(room: Room, entry: Entry) -> Bool {
+  floor = room.floor
+  entry.title == phrases.room_name(room)
+    and entry.detail.ends_with(
+      "from column {floor.west}, row {floor.north} to column {floor.east}, row {floor.south}."
+    )
+    and floor.has(entry.at)
+}
+
+spec fn is_for_door(door: Door, number: Int, entry: Entry) -> Bool {
+  entry.title == "Door {number}"
+    and entry.detail.starts_with(if door.is_open { "Open" } else { "Closed" })
+    and is_placed_at(door.at, entry)
+}
+
+spec fn is_for_sound(sound: Sound, entry: Entry) -> Bool {
+  entry.detail.starts_with(
+    "A {sound.character.name} {sound.role.name} sound, {sound.loudness} dB, "
+  ) and is_placed_at(sound.at, entry)
+}
+
+spec fn is_placed_at(cell: Cell, entry: Entry) -> Bool {
+  entry.at == cell and entry.detail.ends_with("column {cell.x}, row {cell.y}.")
+}
+
+spec fn title_of(warning: Warning) -> Str {
+  match warning {
+    :silence(_) => "Silent stretch"
+    :drowned(_, _, _) => "Drowned-out clue"
+    :alike(_, _, _) => "Look-alike sounds"
+    :missed(_) => "Missed clue"
+    :no_way(_) => "No way through"
+  }
+}
+
+spec fn is_for_warning(survey: Survey, warning: Warning, entry: Entry) -> Bool {
+  plan = survey.plan
+  match warning {
+    :silence(steps) | :drowned(steps, _, _) | :alike(steps, _, _) => {
+      entry.at == survey.route.steps[steps.first].at
+        and entry.detail.starts_with(
+          if steps.first == steps.last {
+            "Step {steps.first + 1}, "
+          } else {
+            "Steps {steps.first + 1} to {steps.last + 1}, "
+          }
+        )
+    }
+    :missed(clue) =>
+      entry.at == plan.sounds[clue].at and entry.detail.starts_with(sound_name(plan, clue))
+    :no_way(stop) => entry.at == plan.stops[stop]
+      and entry.detail.starts_with("No doors lead from stop {stop} to stop {stop + 1},")
+  }
+}
