@@ -1,7 +1,8 @@
 import random
 import test_tabs { css, open_tab }
 import ./helpers { at, room }
-import ./page_helpers { expect_text_matches_drawing, keys, open_level, said }
+import ./page_helpers { keys, open_level, said }
+import ./proofreading { expect_text_matches_drawing }
 import ./plan { Door, Plan }
 import ./sample
 import ./sound { Character, Sound }

@@ -1,6 +1,7 @@
 import test_tabs { css, open_tab }
 import ./helpers { at, three_rooms }
-import ./page_helpers { expect_text_matches_drawing, keys, open_level, said }
+import ./page_helpers { keys, open_level, said }
+import ./proofreading { expect_text_matches_drawing }
 import ./plan { Plan }
 
 with test_tabs

@@ -1,5 +1,6 @@
 import test_tabs { BrowserTab, css, open_tab }
-import ./page_helpers { expect_text_matches_drawing, keys, open_level, said }
+import ./page_helpers { keys, open_level, said }
+import ./proofreading { expect_text_matches_drawing }
 import ./plan { Plan }
 
 with test_tabs

@@ -1,5 +1,6 @@
 import test_tabs { css, open_tab }
-import ./page_helpers { expect_text_matches_drawing, keys, said }
+import ./page_helpers { keys, said }
+import ./proofreading { expect_text_matches_drawing }
 
 with test_tabs
 

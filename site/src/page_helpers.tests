@@ -17,15 +17,6 @@ pub fn keys(tab: BrowserTab, names: Str) {
 
 pub fn said(tab: BrowserTab) -> Text { tab.texts(css(".narration")).join("") }
 
-// The drawing and the text view have the same names, the same number of times.
-pub fn expect_text_matches_drawing(tab: BrowserTab) {
-  titles = tab.texts(css("[id^=text-] .entry strong"))
-  expect tab.count(css(".mark")) == titles.size
-  for title in titles {
-    expect tab.count(css(".mark[data-name='{title}']")) == titles.count(other => other == title)
-  }
-}
-
 // The level in the browser's storage, which has the sample only once that's been changed.
 pub fn saved_level(tab: BrowserTab) -> Plan {
   text = tab.stored(:local, "level") else return sample.clockmakers_house()
