@@ -1,8 +1,8 @@
 import random
 import test_tabs { css, open_tab }
 import ./helpers { at, room }
-import ./page_helpers { keys, open_level, said }
-import ./proofreading { expect_text_matches_drawing }
+import ./page_helpers { keys, open_level, said, saved_level }
+import ./proofreading { expect_text_matches_drawing, expect_text_matches_level }
 import ./plan { Door, Plan }
 import ./sample
 import ./sound { Character, Sound }
@@ -19,6 +19,9 @@ test "whatever keys are pressed, the text view has just what the drawing has" {
   for _ in 0..15 {
     for _ in 0..8 { tab.press(presses[rng.below(presses.size)]) }
     expect_text_matches_drawing(tab)
+
+    // During a gesture, the page shows a preview and not the saved level.
+    if not tab.is_visible("Finish") { expect_text_matches_level(tab, saved_level(tab)) }
   }
 }
 

@@ -1,5 +1,8 @@
+import ./generated { any_level }
 import ./helpers { at, low, straight_walk }
 import ./marks { Section }
+import ./plain_text { plain_entries }
+import ./report
 import ./sample
 
 fn lines(level: Plan, section: Section) -> List<Text> {
@@ -48,4 +51,21 @@ test "a room's entry leads to bare floor" {
 test "the sample has one of each main fault" {
   expect Survey(sample.clockmakers_house()).warnings
     is [:alike(_, 1, 2), :silence(_), :drowned(_, 6, _)]
+}
+
+test "on any level, each entry is that of a slow model, in the text view and the report" (
+  seed: u16,
+) {
+  level = any_level(seed)
+  wanted = plain_entries(level)
+  expect Section.all.flat_map(section => lines(level, section))
+    == wanted.map(((title, detail)) => "{title}: {detail}")
+
+  // The report's entries are the sentences that come before its walkthrough.
+  listing = report.text_of(Survey(level))
+  expect listing.cut_text("\nWalkthrough\n").0
+      .lines()
+      .filter(line => line.ends_with("."))
+      .join("\n")
+    == wanted.map(((title, detail)) => "{title}. {detail}").join("\n")
 }

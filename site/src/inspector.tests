@@ -82,4 +82,5 @@ test "the stops can be put in another order by keyboard" {
     "The start. In Library, column 29, row 6.",
     "Reached at step 30. In Courtyard, column 3, row 9.",
   ]
+  expect_text_matches_drawing(tab)
 }

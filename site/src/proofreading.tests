@@ -1,5 +1,7 @@
 // Reads the text view as a person would, and looks on the drawing for what each entry describes.
 import test_tabs { BrowserTab, css }
+import ./plain_text { plain_entries }
+import ./plan { Plan }
 
 // Each entry describes just one mark, no two describe the same one, and no mark is left over.
 pub fn expect_text_matches_drawing(tab: BrowserTab) {
@@ -16,6 +18,13 @@ pub fn expect_text_matches_drawing(tab: BrowserTab) {
   expect Set.of(described).size == described.size and tab.count(css(".mark")) == described.size
 }
 
+// The drawing doesn't show a sound's pitch or what a warning is about, so this goes by the level.
+pub fn expect_text_matches_level(tab: BrowserTab, level: Plan) {
+  wanted = plain_entries(level)
+  expect tab.texts(css("[id^=text-] .entry strong")) == wanted.map(entry => entry.0)
+  expect tab.texts(css("[id^=text-] .entry small")) == wanted.map(entry => entry.1)
+}
+
 fn shape_of(section: Str, title: Str, detail: Str) -> Text {
   words = detail.split(' ').list()
   match section {
@@ -24,8 +33,8 @@ fn shape_of(section: Str, title: Str, detail: Str) -> Text {
     "stops" => ".stop[transform^='{square_in(detail)}']"
     "doors" => ".door{door_state(words[0])}[transform^='{square_in(detail)}']"
     else => {
-      [width, depth, west, north, east, south] = numbers_in(detail)
-        else panic("a room has a size and two corners")
+      [width, depth, west, north, east, south] =
+        numbers_in(detail) else panic("a room has a size and two corners")
       expect (east, south) == (west + width - 1, north + depth - 1)
       ".floor[d='M{10 * west} {10 * north}h{10 * width}v{10 * depth}h{-10 * width}z']"
     }

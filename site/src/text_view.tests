@@ -1,4 +1,8 @@
 import test_tabs { BoundingBox, css, open_tab }
+import ./generated { any_level }
+import ./page_helpers { keys, open_level, saved_level }
+import ./proofreading { expect_text_matches_drawing, expect_text_matches_level }
+import ./sample
 
 with test_tabs
 
@@ -19,4 +23,25 @@ test "on a phone, each of the sample's stops lies wholly inside its box" {
     expect tab.bounding_boxes(css("{row} .entry, {row} strong, {row} small"))
       .all(part => is_within(part, box))
   }
+}
+
+test "on levels of every shape, each entry says what's drawn and what's in the level" {
+  set_time_limit(120s)
+  level = any_level(u16(each(0..16)))
+  tab = open_level(level)
+  expect_text_matches_drawing(tab)
+  expect_text_matches_level(tab, level)
+}
+
+test "things with one name keep their own details, and so do those after one that's removed" {
+  var level = sample.clockmakers_house()
+  for edit one in level.rooms { one.name = "Twin" }
+  for edit one in level.sounds { one.name = "Twin" }
+  tab = open_level(level)
+  expect_text_matches_level(tab, level)
+  tab.click(css("#text-{each("sounds", "stops", "doors", "rooms")} li:nth-child(2) .entry"))
+  keys(tab, "delete")
+  expect saved_level(tab) != level
+  expect_text_matches_drawing(tab)
+  expect_text_matches_level(tab, saved_level(tab))
 }
