@@ -4,7 +4,7 @@ import json
 import ./editor
 import ./level
 import ./phrases
-import ./plan { Plan }
+import ./plan { Plan, is_valid }
 import ./report
 import ./sample
 import ./status
@@ -19,6 +19,8 @@ pub fn load_sample() {
 }
 
 fn switch_to(next: Plan, deed: Str) {
+  proved require is_valid(next)
+
   hint = if next == level.current { "Nothing changed." } else { "Undo brings back the last one." }
   editor.let_go()
   level.change_to(next, deed)

@@ -2,7 +2,7 @@
 import json
 import storage
 import extra/undo
-import ./plan { Plan }
+import ./plan { Plan, is_valid }
 import ./sample
 
 // `deed` describes the change that led to this version.
@@ -27,6 +27,8 @@ pub live can_undo = @history.can_undo()
 pub live can_redo = @history.can_redo()
 
 fn read(text: Str) -> Plan? {
+  claim if result is some(level) { is_valid(level) }
+
   found = try json.try_decode<Plan>(text)
   if found.flaw() is none { found } else { none }
 }
@@ -39,6 +41,9 @@ fn forget_history() {
 
 // Changes in a row from one `field`, such as the letters of a name, are undone together.
 pub fn change_to(next: Plan, deed: Str, field: Text? = none) {
+  // The proofs about sound and the route are for valid levels, so no caller may pass another.
+  proved require is_valid(next)
+
   if next == @current { return }
   if field is none or field != @open_field {
     @history.record(Version { plan: @current, deed: @last_deed })
