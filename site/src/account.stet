@@ -8,6 +8,13 @@ import ./survey { Survey }
 
 // Splits the route wherever something changes other than loudness.
 pub fn passages(survey: Survey) -> List<Run> {
+  // The passages follow on from each other, so each step is in just one of them.
+  claim (result.last()?.last else -1) == survey.route.steps.size - 1
+  claim every i in 0..result.size {
+    result[i].first == (if i == 0 { 0 } else { result[i - 1].last + 1 })
+      and result[i].first <= result[i].last
+  }
+
   var found = List<Run>(), first = 0
   count = survey.route.steps.size
   for next in 1..=count {

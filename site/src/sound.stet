@@ -17,6 +17,9 @@ pub data Pitch is Json { low: Band, high: Band } where low <= high
 pub fn Pitch.band_count(self) -> Int { @high - @low + 1 }
 
 pub fn Pitch.shared_bands(self, other: Pitch) -> Int {
+  claim result
+    == range_list(0, 8).count(band => @low <= band <= @high and other.low <= band <= other.high)
+
   max(0, min(@high, other.high) - max(@low, other.low) + 1)
 }
 
@@ -57,6 +60,11 @@ pub fn Sound.is_guide(self) -> Bool { @role != :background }
 // Two sounds are too alike if they have one character, and share at least half of the narrower
 // one's pitch range.
 pub fn are_alike(a: Sound, b: Sound) -> Bool {
+  spec twice_shared = 2 * a.pitch.shared_bands(b.pitch)
+  claim result
+    == (a.character == b.character
+      and (twice_shared > a.pitch.high - a.pitch.low or twice_shared > b.pitch.high - b.pitch.low))
+
   narrower = min(a.pitch.band_count(), b.pitch.band_count())
   a.character == b.character and 2 * a.pitch.shared_bands(b.pitch) >= narrower
 }
