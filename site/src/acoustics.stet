@@ -222,3 +222,20 @@ pub proof fn other_rooms_are_heard_from_a_doorway(plan: Plan, sound: Sound, list
 
   portals_are_doors(plan.rooms, plan.doors)
 }
+
+// A sound's role has no effect on where it carries.
+pub proof fn roles_are_not_heard(
+  before: Plan,
+  after: Plan,
+  sound: Sound,
+  recast: Sound,
+  listener: Cell,
+) {
+  require after.rooms == before.rooms and after.doors == before.doors
+  require recast == Sound { ..sound, role: recast.role }
+
+  claim Field(after, recast).arrival(listener) == Field(before, sound).arrival(listener)
+
+  portals = Field(before, sound).portals
+  settling_ignores_roles(portals, silence(portals.size), sound, recast, most_doorways)
+}

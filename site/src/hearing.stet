@@ -3,7 +3,7 @@ import ./acoustics { Arrival, Field, Level, is_true_arrival, only_closes }
 import ./bearing { Bearing, bearing_between }
 import ./grid { Cell }
 import ./plan { Plan, is_ground, is_valid }
-import ./sound { Pitch }
+import ./sound { Pitch, Sound }
 
 part hearing_rules
 

@@ -114,3 +114,43 @@ pub proof fn closing_doors_makes_nothing_louder(
     )
   }
 }
+
+// Changing any of the roles changes neither what's heard nor what's made out.
+pub proof fn roles_change_nothing_that_is_heard(
+  before: Soundscape,
+  after: Soundscape,
+  listener: Cell,
+) {
+  spec sounds = before.plan.sounds
+
+  require after.plan.rooms == before.plan.rooms and after.plan.doors == before.plan.doors
+  require after.plan.sounds.size == sounds.size
+  require every i in 0..sounds.size {
+    after.plan.sounds[i] == Sound { ..sounds[i], role: after.plan.sounds[i].role }
+  }
+
+  claim every was in before.listen(listener) {
+    any now in after.listen(listener) {
+      now.sound == was.sound and now.level == was.level and now.is_made_out() == was.is_made_out()
+    }
+  }
+
+  prove every i in 0..sounds.size {
+    arrival_of(after.plan, i, listener) == arrival_of(before.plan, i, listener)
+  } by {
+    acoustics.roles_are_not_heard(
+      before.plan,
+      after.plan,
+      sounds[i],
+      after.plan.sounds[i],
+      listener,
+    )
+  }
+
+  prove every i in 0..sounds.size {
+    stands_out(after.plan, i, listener) == stands_out(before.plan, i, listener)
+  }
+
+  what_is_made_out_stands_out(before.plan, listener, before.listen(listener))
+  what_is_made_out_stands_out(after.plan, listener, after.listen(listener))
+}

@@ -65,3 +65,21 @@ proof fn settling_ends(portals: [Portal], levels: List<Level>, sound: Sound, rou
     settling_ends(portals, next, sound, rounds - 1)
   }
 }
+
+proof fn settling_ignores_roles(
+  portals: [Portal],
+  levels: List<Level>,
+  sound: Sound,
+  recast: Sound,
+  rounds: Size,
+) {
+  require levels.size == portals.size and recast == Sound { ..sound, role: recast.role }
+
+  claim settle(portals, levels, recast, rounds) == settle(portals, levels, sound, rounds)
+
+  prove advance(portals, levels, recast) == advance(portals, levels, sound)
+
+  if rounds > 0 {
+    settling_ignores_roles(portals, advance(portals, levels, sound), sound, recast, rounds - 1)
+  }
+}
