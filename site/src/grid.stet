@@ -79,15 +79,7 @@ pub fn Area.cells(self) -> List<Cell> {
 
   var cells = List<Cell>()
   for y in @north..@south + 1 {
-    invariant every cell: Cell { cells.has(cell) == (@has(cell) and cell.y < y) }
-
-    for x in @west..@east + 1 {
-      invariant every cell: Cell {
-        cells.has(cell) == (@has(cell) and (cell.y < y or (cell.y == y and cell.x < x)))
-      }
-
-      cells.push(Cell { x, y })
-    }
+    for x in @west..@east + 1 { cells.push(Cell { x, y }) }
   }
 
   cells

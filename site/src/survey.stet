@@ -73,6 +73,6 @@ pub proof fn no_warnings_means_no_faults(survey: Survey) {
       any i in 0..survey.heard.size { hearing.stands_out(plan, clue, survey.route.steps[i].at) }
     }
   } by {
-    warnings.an_unreported_clue_is_made_out(plan, survey.route, survey.heard, clue)
+    warnings.an_unreported_clue_is_made_out(plan, survey.route, survey.heard, survey.warnings, clue)
   }
 }

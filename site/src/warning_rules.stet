@@ -34,18 +34,20 @@ pub spec fn are_true_warnings(
       == (heard.size > 0 and stop == route.arrivals.size and stop < plan.stops.size)
   }
 
-  is_in_order = every i in 1..found.size {
-    (found[i - 1].stretch()?.first else heard.size) <= (found[i].stretch()?.first else heard.size)
-  }
-
   silences_are_right
     and drownings_are_right
     and misses_are_right
     and pairs_are_right
     and stops_are_right
-    and is_in_order
+    and is_in_route_order(found, heard.size)
     and has_no_repeat(found)
     and every warning in found { is_well_formed(warning, heard) }
+}
+
+spec fn is_in_route_order(found: [Warning], step_count: Int) -> Bool {
+  every i in 1..found.size {
+    (found[i - 1].stretch()?.first else step_count) <= (found[i].stretch()?.first else step_count)
+  }
 }
 
 // No fault is reported twice, and no stretch is split in two.
@@ -67,6 +69,8 @@ spec fn meet(a: Run, b: Run) -> Bool { a.first <= b.last + 1 and b.first <= a.la
 // A stretch lies on the route, and a drowned clue is blamed on just the sounds that drowned it
 // there.
 spec fn is_well_formed(warning: Warning, heard: [List<Heard>]) -> Bool {
+  opaque
+
   (if warning.stretch() is some(steps) { 0 <= steps.first <= steps.last < heard.size })
     and if warning is :drowned(steps, clue, under) {
       every sound: Int {
@@ -137,17 +141,18 @@ pub proof fn an_unreported_clue_is_made_out(
   plan: Plan,
   route: Route,
   heard: [List<Heard>],
+  found: [Warning],
   clue: Int,
 ) {
   require every here in heard, one in here { 0 <= one.sound < plan.sounds.size }
-  require are_true_warnings(plan, route, heard, []) and is_clue(plan, clue) and heard.size > 0
+  require are_true_warnings(plan, route, heard, found) and found.is_empty()
+  require is_clue(plan, clue) and 0 < heard.size <= Int.max_value()
 
   claim any step in 0..heard.size { makes_out(heard, clue, step) }
 
   if heard.find_where(here => here.any(one => one.sound == clue)) is some(step) {
-    prove not warns_of_drowning([], clue, step)
+    // It's heard at this step, and no warning says that it's drowned there.
     prove not is_drowned(heard, clue, step)
-    prove makes_out(heard, clue, step)
   }
 }
 

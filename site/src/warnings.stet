@@ -42,7 +42,30 @@ pub fn find(plan: Plan, route: Route, heard: [List<Heard>]) -> List<Warning> {
   if heard.is_empty() { return [] }
   var found = silences(plan, heard) + lost_clues(plan, heard) + look_alikes(plan, heard)
   if route.arrivals.size < plan.stops.size { found.push(:no_way(route.arrivals.size)) }
-  found.sorted_by(warning => warning.stretch()?.first else heard.size)
+
+  // The three lists have different kinds of warning, so none repeats another's.
+  prove has_no_repeat(found)
+
+  // Each rule is about one kind of warning, so the other kinds don't disturb it.
+  prove every warning in found { is_well_formed(warning, heard) }
+  prove every step: Int {
+    warns_of_silence(found, step) == is_silent(plan, heard, step)
+  }
+
+  prove every one: Int, other: Int, step: Int {
+    warns_of_pair(found, one, other, step) == could_mislead(plan, heard, one, other, step)
+  }
+
+  in_route_order(found, heard.size)
+}
+
+// Those with no stretch come last.
+fn in_route_order(found: [Warning], step_count: Int) -> List<Warning> {
+  claim every warning: Warning { result.has(warning) == found.has(warning) }
+  claim if has_no_repeat(found) { has_no_repeat(result) }
+  claim is_in_route_order(result, step_count)
+
+  found.sorted_by(warning => warning.stretch()?.first else step_count)
 }
 
 fn silences(plan: Plan, heard: [List<Heard>]) -> List<Warning> {
@@ -140,17 +163,7 @@ fn look_alikes(plan: Plan, heard: [List<Heard>]) -> List<Warning> {
 
   var found = List<Warning>()
   for other in 0..plan.sounds.size {
-    invariant has_no_repeat(found)
-    invariant every warning in found {
-      warning is :alike(_, _, b) and b < other and is_well_formed(warning, heard)
-    }
-
-    invariant every a: Int, b: Int, step: Int {
-      warns_of_pair(found, a, b, step) == (b < other and could_mislead(plan, heard, a, b, step))
-    }
-
     for one in 0..other {
-      invariant has_no_repeat(found)
       invariant every warning in found {
         warning is :alike(_, a, b)
           and (b < other or (b == other and a < one))

@@ -11,21 +11,6 @@ spec fn agree_above(one: [Level], other: [Level], floor: Int) -> Bool {
   one.size == other.size and every i in 0..one.size { max(one[i], floor) == max(other[i], floor) }
 }
 
-proof fn spills_agree(
-  portals: [Portal],
-  one: [Level],
-  other: [Level],
-  pitch: Pitch,
-  to: Cell,
-  within: Area?,
-  floor: Int,
-) {
-  require one.size == portals.size and agree_above(one, other, floor)
-
-  claim max(loudest_spill(portals, one, pitch, to, within).level, floor)
-    == max(loudest_spill(portals, other, pitch, to, within).level, floor)
-}
-
 proof fn advancing_agrees_further(
   portals: [Portal],
   one: [Level],
@@ -36,21 +21,6 @@ proof fn advancing_agrees_further(
   require one.size == portals.size and agree_above(one, other, floor + doorway_loss)
 
   claim agree_above(advance(portals, one, sound), advance(portals, other, sound), floor)
-
-  prove every i in 0..portals.size {
-    max(level_past(portals[i], portals, one, sound), floor)
-      == max(level_past(portals[i], portals, other, sound), floor)
-  } by {
-    spills_agree(
-      portals,
-      one,
-      other,
-      sound.pitch,
-      portals[i].at,
-      portals[i].from,
-      floor + doorway_loss,
-    )
-  }
 }
 
 proof fn settling_ends(portals: [Portal], levels: List<Level>, sound: Sound, rounds: Size) {
@@ -61,6 +31,8 @@ proof fn settling_ends(portals: [Portal], levels: List<Level>, sound: Sound, rou
 
   if rounds > 0 {
     next = advance(portals, levels, sound)
+
+    // Any difference between two rounds comes through one more doorway in the next.
     advancing_agrees_further(portals, levels, next, sound, (rounds - 1) * doorway_loss)
     settling_ends(portals, next, sound, rounds - 1)
   }
@@ -76,8 +48,6 @@ proof fn settling_ignores_roles(
   require levels.size == portals.size and recast == Sound { ..sound, role: recast.role }
 
   claim settle(portals, levels, recast, rounds) == settle(portals, levels, sound, rounds)
-
-  prove advance(portals, levels, recast) == advance(portals, levels, sound)
 
   if rounds > 0 {
     settling_ignores_roles(portals, advance(portals, levels, sound), sound, recast, rounds - 1)

@@ -21,7 +21,7 @@ proof fn both_ways_are_all(plan: Plan, door: Door, portal: Portal) {
   if floors_beside(plan.rooms, door.at) is some((one, other))
       and is_doorway(plan, portal)
       and portal.at == door.at {
-    a_wall_has_two_sides(one, other, portal.from, door.at)
+    // No third room can be beside the door, so the two that were found are the portal's.
     a_wall_has_two_sides(one, other, portal.into, door.at)
   }
 }
@@ -80,7 +80,6 @@ proof fn the_way_is_real(plan: Plan, field: Field, index: Int, to: Cell) {
     == spill(field.portals[index], field.levels[index], field.sound.pitch, to, none)
 
   portal = field.portals[index]
-  prove is_doorway(plan, portal)
   if not is_fed_directly(portal, field.sound) {
     best = loudest_spill(field.portals, field.levels, field.sound.pitch, portal.at, portal.from)
     the_way_is_real(plan, field, best.portal, portal.at)
@@ -104,7 +103,6 @@ proof fn settled_field_is_true(plan: Plan, field: Field, listener: Cell) {
   }
 
   if not field.is_in_room_with(listener) and best.level > 0 {
-    prove is_doorway(plan, field.portals[best.portal])
     the_way_is_real(plan, field, best.portal, listener)
   }
 }
