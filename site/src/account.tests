@@ -13,7 +13,8 @@ test "what a passage says is true at each of its steps, and names each sound's d
     for step in run.first..=run.last {
       facing = found.route.steps[step].facing
       wanted = found.heard[step].map(one => {
-        var line = "{level.sounds[one.sound].name} {one.bearing?.seen_facing(facing).to_player else "right here"}"
+        way = one.bearing?.seen_facing(facing).to_player else "right here"
+        var line = "{level.sounds[one.sound].name} {way}"
         for index, door in level.doors {
           if one.doorway != door.at { continue }
           line += " through {if door.is_open { "" } else { "closed " }}door {index + 1}"

@@ -131,7 +131,7 @@ pub proof fn roles_change_nothing_that_is_heard(
 
   claim every was in before.listen(listener) {
     any now in after.listen(listener) {
-      now.sound == was.sound and now.level == was.level and now.is_made_out() == was.is_made_out()
+      Heard { ..now, drowned_by: was.drowned_by } == was and now.is_made_out() == was.is_made_out()
     }
   }
 

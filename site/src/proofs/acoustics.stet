@@ -1,4 +1,4 @@
-// The lemmas behind the two rules at the end of acoustics.stet. Those for closing a door follow
+// The lemmas behind the rules about doors in acoustics.stet. Those for closing a door follow
 // the code: each stage, given no more sound and no more open doors, passes no more sound on.
 part of acoustics
 
