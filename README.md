@@ -34,38 +34,66 @@ The level is saved in the browser. The File menu opens and downloads levels, and
 ## The rules that it keeps
 
 **A sound from another room seems to come from the doorway it passes through.**
-- Proved: if such a sound is heard at all, its direction is that of a door in a wall of the
-  listener's room.
-- Only tested: that it's the last door of the loudest way there, and at the right level. That's
-  compared with figures worked out by hand, and with a model that tries every chain of doors.
-  Rounding a direction to eight points, its wording and its stereo position are only tested too.
+- Proved, of what a listener hears on any square of a valid level: a sound in the same room comes
+  straight from its source. Any other has the level of the loudest way there, and its direction is
+  that of the last doorway on that way. It's left out only if no way brings 30 dB. A way is any
+  chain of the level's doors, however long, that doesn't go back into the sound's own room.
+- The proof takes what's lost to distance, a turn and a door from the code. Those amounts are only
+  tested, against figures worked out by hand and a model that has its own arithmetic. That model
+  also tries the ways that go back through the sound's room, and none has been louder.
+- Also only tested: rounding a direction to eight points, its wording, its stereo position, and the
+  line that's drawn for it.
 
 **Closing a door never makes anything louder.**
-- Proved: closing any set of doors never raises the level that's worked out for any sound on any
-  square. A sound can still become easier to make out, if what drowned it is shut away.
-- Only tested: the command that closes a door, and the figures and volumes made from that level.
+- Proved: after any doors are closed, whatever a listener hears was heard before, and at least as
+  loudly. The change that the door key makes on an open door is never refused, closes that door, and
+  alters nothing else. A lower level never rounds to a higher figure. A sound can still become
+  easier to make out, if what drowned it is shut away.
+- Only tested: that the key and the switch make that change, the figures on the page, and each
+  sound's volume.
+- Not checked: the limiter that guards the headphones. It turns the whole mix down while that's near
+  full scale, so it can ease off when very loud sounds are shut away.
 
 **Every object and warning on the drawing appears exactly once in the text view.**
 - Proved: the list that both are made from has each room, door, sound, stop and warning exactly
-  once, and nothing else.
-- Only tested: that both views show that list, including during random editing.
+  once, and nothing else. No fault has two warnings.
+- Proved: each entry has its own thing's title and leads to that thing. Its details give that
+  object's place, a door's state, a sound's character, role and loudness, and a warning's steps.
+- Only tested: the rest of the wording, the names and letters in it, and that both views show that
+  list. Tests look on the drawing for what each entry describes, and compare each entry word for
+  word with a model, on generated levels and during random editing.
+
+**The warnings are just those that the rules below give.**
+- Proved: a sound is drowned just when another is loud enough there to drown it, and the loudest of
+  those is named.
+- Proved, of the warnings for any level: silent stretches, drowned-out clues and look-alikes cover
+  just the steps that their rules give. Each stretch is one warning, and they come in the route's
+  order. A clue is missed just when there's a route and it's heard nowhere along it.
+- Proved: if a valid level has a route and no warnings, the player gets to every stop, has a
+  landmark or a clue that isn't drowned at every step, and makes out every clue.
 
 **Making just one of two look-alike landmarks or clues background never removes or shortens their
 warning.**
-- Proved: given what's heard and drowned at each step, a pair's warnings cover just the steps that
-  the rule for look-alikes below gives, and making one of the pair background loses none of them.
-- Only tested: that a role doesn't change what's heard or drowned, how much overlap in pitch makes
-  two sounds alike, that each stretch is one warning, and the warnings' wording and order.
+- Proved in two parts: a role changes nothing that's heard or made out on any square, and given
+  what's heard at each step, making one of the pair background loses none of its warning's steps.
+- Only tested: the two parts together, which also needs the route to stay the same.
+
+**The route takes a shortest way between stops.**
+- Proved, for a valid level: it goes a square at a time, over floors and through doors, to each stop
+  in turn, and no walk between two stops is shorter. It ends early, with a warning of that stop,
+  only if no walk leads there.
+- Only tested: which of several shortest ways it takes, and the way that the player faces at first.
 
 Two smaller things are proved:
-- The search for silent stretches finds a step just when all that's heard there is drowned or is
-  background. Deciding what's drowned, and turning stretches into warnings, are only tested.
-- An edit that's accepted leaves a valid plan, because that's checked on every edit. The check
-  itself, and that good edits are accepted, are only tested.
+- Every edit, opened file and level read from the browser is checked, and the check passes just the
+  valid levels: those within the limits, with walls between rooms, doors in shared walls, sounds and
+  stops where a player can stand, and no two of a kind on one square. The sample and the empty level
+  are valid too. That other good edits are accepted, and do what they say, is only tested.
+- The walkthrough's passages have each step exactly once. What they say is only tested.
 
-The route, the other warnings, the walkthrough, undo, saving and files are only tested. The page has
-been run only in Chromium. Nobody has yet tried it with a real screen reader, or judged its
-synthesized sounds by ear.
+The proofs are about calls that return, so only tests show that the page doesn't panic or hang.
+Undo, saving and downloads are only tested too. The page has been run only in Chromium. Nobody has
+yet tried it with a real screen reader, or judged its synthesized sounds by ear.
 
 ## What the brief left open
 
@@ -101,6 +129,10 @@ It's all in site/src. The first three rows have no vars or views.
 | Words | phrases, narration, deeds, entries, account, report |
 | State | level, editor, building, walk, pointer, commands, filing, speaker, status |
 | Views | app, and the files that it draws |
+
+The longer rules are written out in ways, hearing_rules, route_rules, warning_rules and entry_rules,
+with more lemmas in site/src/proofs. generated.tests makes levels of every shape for the slow
+models.
 
 It uses Stet's look, icons, dialog, menus, tabs, tooltips, shortcuts, range slider, sortable and
 undo. These parts were left out:
