@@ -52,6 +52,10 @@ pub fn find(plan: Plan, route: Route, heard: [List<Heard>]) -> List<Warning> {
     warns_of_silence(found, step) == is_silent(plan, heard, step)
   }
 
+  prove every clue: Int, step: Int {
+    warns_of_drowning(found, clue, step) == (is_clue(plan, clue) and is_drowned(heard, clue, step))
+  }
+
   prove every one: Int, other: Int, step: Int {
     warns_of_pair(found, one, other, step) == could_mislead(plan, heard, one, other, step)
   }
@@ -62,6 +66,18 @@ pub fn find(plan: Plan, route: Route, heard: [List<Heard>]) -> List<Warning> {
 // Those with no stretch come last.
 fn in_route_order(found: [Warning], step_count: Int) -> List<Warning> {
   claim every warning: Warning { result.has(warning) == found.has(warning) }
+  claim every step: Int {
+    warns_of_silence(result, step) == warns_of_silence(found, step)
+  }
+
+  claim every clue: Int, step: Int {
+    warns_of_drowning(result, clue, step) == warns_of_drowning(found, clue, step)
+  }
+
+  claim every one: Int, other: Int, step: Int {
+    warns_of_pair(result, one, other, step) == warns_of_pair(found, one, other, step)
+  }
+
   claim if has_no_repeat(found) { has_no_repeat(result) }
   claim is_in_route_order(result, step_count)
 
