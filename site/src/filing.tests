@@ -55,3 +55,13 @@ test "the report has the text view and the walkthrough" {
     "\nSteps 7 to 8. Go east in Middle.\n  Clock ahead, rising from 34 to 35 dB.\n"
   )
 }
+
+test "a level that was replaced can be brought back after a reload" {
+  tab = open_level(three_rooms())
+  choose(tab, "New empty level")
+  tab.reload()
+  choose(tab, "Bring back a replaced level")
+  tab.click("New level, 3 rooms and 0 sounds")
+  expect tab.texts(css("#text-rooms strong")) == ["West", "Middle", "East"]
+  expect said(tab) == "Opened New level. Undo brings back the last one."
+}
