@@ -1,6 +1,8 @@
+import random
 import test_tabs { BrowserTab, css, open_tab }
+import ./commands
 import ./helpers { at, low, straight_walk, three_rooms }
-import ./page_helpers { keys, open_level, said }
+import ./page_helpers { keys, open_level, said, saved_level }
 
 with test_tabs
 
@@ -64,4 +66,31 @@ test "a level that was replaced can be brought back after a reload" {
   tab.click("New level, 3 rooms and 0 sounds")
   expect tab.texts(css("#text-rooms strong")) == ["West", "Middle", "East"]
   expect said(tab) == "Opened New level. Undo brings back the last one."
+}
+
+fn is_in_storage(tab: BrowserTab, level: Plan) -> Bool {
+  tab.stored_keys(:local).any(key => (tab.stored(:local, key) else "").contains(json.encode(level)))
+}
+
+// The test goes by the menu itself, so it covers a command that's added later.
+test "whatever two tabs do from the File menu, a level that was worked on stays in the browser" {
+  set_time_limit(120s)
+  var rng = random.new(each(1..=4)), made = List<Plan>()
+  tabs = [open_level(three_rooms()), open_tab("/")]
+  for round in 0..4 {
+    tab = tabs[rng.below(2)]
+    keys(tab, "enter")
+    tab.type("Name", "Draft {round}")
+    made.push(saved_level(tab))
+    var items = commands.for_files()
+    rng.shuffle(edit items)
+    for item in items {
+      choose(tab, item.label)
+      if tab.is_visible("Level file") { offer(tab, json.encode(straight_walk([])).bytes) }
+      if tab.is_visible("Cancel") { tab.click("Cancel") }
+      expect made.filter(level => not is_in_storage(tab, level)) == []
+    }
+
+    tab.reload()
+  }
 }
