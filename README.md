@@ -29,7 +29,8 @@ under the drawing, which is a live region for screen readers. Clicking and dragg
 | H, L | Say all that's heard here, or listen to it |
 | Delete, Ctrl+Z, Ctrl+K, ? | Remove, undo, find a command, and see all the keys |
 
-The level is saved in the browser. The File menu opens and downloads levels, and a text report.
+The level is saved in the browser. The File menu opens and downloads levels, and a text report. It
+also brings back any of the last 20 levels that were replaced by a new one, the sample or a file.
 
 ## The rules that it keeps
 
@@ -124,7 +125,7 @@ It's all in site/src. The first three rows have no vars or views.
 
 | Part | Files |
 |-|-|
-| The level | grid, sound, plan, changes, gesture, sample |
+| The level | grid, sound, plan, changes, gesture, sample, shelf |
 | What's heard | acoustics, bearing, hearing, route, runs, warnings, survey, marks, shading, mix, synth |
 | Words | phrases, narration, deeds, entries, account, report |
 | State | level, editor, building, walk, pointer, commands, filing, speaker, status |

@@ -6,7 +6,7 @@ import ./ears { Ears }
 import ./help { Help }
 import ./inspector { Inspector }
 import ./level
-import ./opening { OpenDialog }
+import ./opening { OpenDialog, ReplacedDialog }
 import ./reading { ReadingPanel }
 import ./status { StatusLine }
 import ./toolbar { Toolbar }
@@ -52,6 +52,7 @@ view Dialogs() {
       on.close={commands.close_dialog()}
     />
     some(:file) => <OpenDialog/>
+    some(:replaced) => <ReplacedDialog/>
     none => {}
   }
 }

@@ -36,7 +36,7 @@ pub type Action =
   | download_report
   | open(Dialog)
 
-pub type Dialog = help | palette | file
+pub type Dialog = help | palette | file | replaced
 
 pub var open_dialog: Dialog? = none
 
@@ -130,6 +130,7 @@ pub fn for_files() -> List<Command<Action>> {
     command("", "New empty level", :start_empty),
     command("", "Load the sample level", :load_sample),
     command("", "Open a level file", :open(:file)),
+    command("", "Bring back a replaced level", :open(:replaced)),
     command("", "Download the level", :download_level),
     command("", "Download a text report", :download_report),
   ]

@@ -94,3 +94,24 @@ test "whatever two tabs do from the File menu, a level that was worked on stays 
     tab.reload()
   }
 }
+
+test "bringing a level back keeps the one that it replaces, and checks it like a file" {
+  tab = open_level(three_rooms())
+  broken = Plan { ..Plan(), name: "Broken", stops: [at(1, 1)] }
+  tab.store(:local, "replaced", json.encode(Shelf { levels: [broken, straight_walk([])] }))
+  choose(tab, "Bring back a replaced level")
+  tab.click("Broken, 0 rooms and 0 sounds")
+  expect tab.is_visible("That level breaks a rule. A stop goes in a room or in a doorway.")
+  tab.click("New level, 3 rooms and 0 sounds")
+  expect saved_level(tab) == straight_walk([]) and is_in_storage(tab, three_rooms())
+  expect tab.is_focused("File")
+}
+
+test "if storage is too full to keep a replaced level, the page says so" {
+  tab = open_level(three_rooms())
+  tab.set_storage_full(true)
+  choose(tab, "New empty level")
+  expect said(tab).ends_with("It couldn't be kept, so a reload loses it.")
+  keys(tab, "ctrl+z")
+  expect tab.texts(css("#text-rooms strong")) == ["West", "Middle", "East"]
+}

@@ -1,6 +1,9 @@
 import widgets/dialog
 import ./commands
 import ./filing
+import ./phrases
+import ./plan { Plan }
+import ./shelf
 
 pub view OpenDialog() {
   var refusal: Text? = none
@@ -32,4 +35,34 @@ pub view OpenDialog() {
     if @refusal is some(reason) { <p class="alert danger" role="alert">{reason}</p> }
     <footer><button on.click={commands.close_dialog()}>"Cancel"</button></footer>
   </dialog.Dialog>
+}
+
+pub view ReplacedDialog() {
+  var refusal: Text? = none
+
+  fn bring_back(level: Plan) {
+    @refusal = filing.try_opening(level)
+    if @refusal is none { commands.close_dialog() }
+  }
+
+  <dialog.Dialog aria-label="Replaced levels" on.close={commands.close_dialog()}>
+    <h2>"Replaced levels"</h2>
+    if filing.replaced.is_empty() {
+      <p>"There are none yet. A level is kept here when another takes its place."</p>
+    } else {
+      <p>"The last {shelf.most_kept} are kept in this browser, and the newest comes first."</p>
+      <ol>
+        for index, level in filing.replaced key index {
+          <li><button class="link" on.click={bring_back(level)}>{summary(level)}</button></li>
+        }
+      </ol>
+    }
+    if @refusal is some(reason) { <p class="alert danger" role="alert">{reason}</p> }
+    <footer><button on.click={commands.close_dialog()}>"Cancel"</button></footer>
+  </dialog.Dialog>
+}
+
+fn summary(level: Plan) -> Text {
+  rooms = level.rooms.size.with_noun("room", "rooms")
+  "{phrases.level_name(level)}, {rooms} and {level.sounds.size.with_noun("sound", "sounds")}"
 }

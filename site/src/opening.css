@@ -1,0 +1,1 @@
+.link { margin-bottom: 0.4rem; overflow-wrap: anywhere; text-align: start; vertical-align: top }
