@@ -4,6 +4,7 @@ import ./hearing { Soundscape }
 import ./helpers { at, three_rooms }
 import ./narration
 import ./sound { Sound }
+import ./synth
 
 fn cue_facing(facing: Heading) -> Cue {
   level = Plan { ..three_rooms(), sounds: [Sound(:splashing, at(5, 1))] }
@@ -51,4 +52,21 @@ test "a sound is played from the side that the words give" (seed: u16, facing: H
       }
     }
   }
+}
+
+// A limiter or the headphones would turn down a mix that went past full scale, so the hum would get
+// louder when the door shut the others away.
+test "a clock and a fire behind an open door leave the hum its room in the mix" {
+  hum = Sound { ..Sound(:humming, at(4, 3)), loudness: 58 }
+  clock = Sound { ..Sound(:ticking, at(7, 3)), loudness: 72 }
+  fire = Sound { ..Sound(:crackling, at(7, 2)), loudness: 72 }
+  level = Plan { ..three_rooms(), sounds: [hum, clock, fire] }
+  var mixed = List.filled(2 * synth.sample_rate, 0.0)
+  for cue in cues(level, Soundscape(level).listen(at(5, 3)), at(5, 3), :north) {
+    for index, value in synth.samples(cue.timbre.character, cue.timbre.pitch) {
+      mixed[index] += cue.gain * F64(value)
+    }
+  }
+
+  expect mixed.count(value => value.abs() > 1.0) == 0
 }
