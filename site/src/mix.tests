@@ -70,3 +70,12 @@ test "a clock and a fire behind an open door leave the hum its room in the mix" 
 
   expect mixed.count(value => value.abs() > 1.0) == 0
 }
+
+// No loop's samples go past 1, so the gains add up to the most that the mix can reach.
+test "on any square of any level, the mix stays within full scale" (seed: u16) {
+  level = any_level(seed)
+  soundscape = Soundscape(level)
+  for place in level.standing_places() {
+    expect cues(level, soundscape.listen(place), place, :north).sum(cue => cue.gain) <= 1.0
+  }
+}

@@ -13,6 +13,7 @@ test "every loop is about equally strong, and follows its pitch" {
   shrill = samples(character, Pitch { low: 7, high: 7 })
   for made in [deep, shrill] {
     expect 0.09 < strength(made.map(value => F64(value))) < 0.101
+    expect made.all(value => value.abs() <= 1.0)
   }
 
   expect crossings(shrill) > 10 * crossings(deep)
