@@ -51,9 +51,8 @@ also brings back any of the last 20 levels that were replaced by a new one, the 
   alters nothing else. A lower level never rounds to a higher figure. A sound can still become
   easier to make out, if what drowned it is shut away.
 - Only tested: that the key and the switch make that change, the figures on the page, and each
-  sound's volume.
-- Not checked: the limiter that guards the headphones. It turns the whole mix down while that's near
-  full scale, so it can ease off when very loud sounds are shut away.
+  sound's volume in the headphones. A loud level is played more softly as a whole, so that it never
+  overloads them, and by the same amount whichever doors are closed.
 
 **Every object and warning on the drawing appears exactly once in the text view.**
 - Proved: the list that both are made from has each room, door, sound, stop and warning exactly

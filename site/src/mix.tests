@@ -1,14 +1,14 @@
 import ./changes
 import ./generated { any_level }
-import ./hearing { Soundscape }
 import ./helpers { at, three_rooms }
 import ./narration
+import ./sample
 import ./sound { Sound }
 import ./synth
 
 fn cue_facing(facing: Heading) -> Cue {
   level = Plan { ..three_rooms(), sounds: [Sound(:splashing, at(5, 1))] }
-  cues(level, Soundscape(level).listen(at(8, 3)), at(8, 3), facing)[0]
+  Mixer(level).cues(Soundscape(level).listen(at(8, 3)), at(8, 3), facing)[0]
 }
 
 test "a sound is played from its doorway, which is due west" {
@@ -27,9 +27,10 @@ test "closing a door turns no sound up in the headphones, and starts none" (seed
   closed = changes.apply(level, changes.for_door_key(level, open[pick % open.size].at))
   expect closed.doors.count(door => door.is_open) == open.size - 1
   (before, after) = (Soundscape(level), Soundscape(closed))
+  (mixer_before, mixer_after) = (Mixer(level), Mixer(closed))
   for place in level.standing_places() {
-    earlier = cues(level, before.listen(place), place, :north)
-    for now in cues(closed, after.listen(place), place, :north) {
+    earlier = mixer_before.cues(before.listen(place), place, :north)
+    for now in mixer_after.cues(after.listen(place), place, :north) {
       expect earlier.any(was => was.timbre == now.timbre and was.gain >= now.gain)
     }
   }
@@ -37,10 +38,10 @@ test "closing a door turns no sound up in the headphones, and starts none" (seed
 
 test "a sound is played from the side that the words give" (seed: u16, facing: Heading) {
   level = any_level(seed)
-  soundscape = Soundscape(level)
+  (soundscape, mixer) = (Soundscape(level), Mixer(level))
   for place in level.stops {
     heard = soundscape.listen(place)
-    for index, cue in cues(level, heard, place, facing) {
+    for index, cue in mixer.cues(heard, place, facing) {
       words = narration.direction(level, heard[index], facing).cut_text(" through").0
       side = if cue.pan > 0.3826 { "right" } else if cue.pan < -0.3826 { "left" } else { "" }
       if heard[index].bearing is none {
@@ -62,7 +63,7 @@ test "a clock and a fire behind an open door leave the hum its room in the mix" 
   fire = Sound { ..Sound(:crackling, at(7, 2)), loudness: 72 }
   level = Plan { ..three_rooms(), sounds: [hum, clock, fire] }
   var mixed = List.filled(2 * synth.sample_rate, 0.0)
-  for cue in cues(level, Soundscape(level).listen(at(5, 3)), at(5, 3), :north) {
+  for cue in Mixer(level).cues(Soundscape(level).listen(at(5, 3)), at(5, 3), :north) {
     for index, value in synth.samples(cue.timbre.character, cue.timbre.pitch) {
       mixed[index] += cue.gain * F64(value)
     }
@@ -74,8 +75,16 @@ test "a clock and a fire behind an open door leave the hum its room in the mix" 
 // No loop's samples go past 1, so the gains add up to the most that the mix can reach.
 test "on any square of any level, the mix stays within full scale" (seed: u16) {
   level = any_level(seed)
-  soundscape = Soundscape(level)
+  (soundscape, mixer) = (Soundscape(level), Mixer(level))
   for place in level.standing_places() {
-    expect cues(level, soundscape.listen(place), place, :north).sum(cue => cue.gain) <= 1.0
+    expect mixer.cues(soundscape.listen(place), place, :north).sum(cue => cue.gain) <= 1.0
   }
+}
+
+test "a level is turned down only as far as its loudest square needs" {
+  expect Mixer(sample.clockmakers_house()).master == 1.0
+
+  // On its own square, a sound of 90 dB has a gain of 6 dB, which is 1.995.
+  engine = Sound { ..Sound(:rumbling, at(3, 3)), loudness: 90 }
+  expect Mixer(Plan { ..three_rooms(), sounds: [engine] }).master.to_fixed(3) == "0.491"
 }

@@ -1,7 +1,7 @@
 // Plays what's heard at the cursor, once the person has asked for sound.
 import browser
 import ./editor
-import ./mix { Cue, Timbre }
+import ./mix { Cue, Mixer, Timbre }
 import ./status
 import ./synth
 import ./walk
@@ -11,29 +11,20 @@ const fade_seconds = 0.08
 // Stereo can't tell front from back, so as in many audio games, a sound behind is a little flat.
 const cents_behind = -100
 
-data Output { context: AudioContext, limiter: DynamicsCompressorNode }
 data Voice { source: AudioBufferSourceNode, volume: GainNode, panner: StereoPannerNode }
 
 pub var is_on = false
-var output: Output? = none
+var output: AudioContext? = none
 var voices = Map<Timbre, Voice>()
 
-live cues: List<Cue> = if @is_on {
-  mix.cues(editor.shown.plan, editor.heard, editor.cursor, walk.facing else :north)
-} else {
-  []
-}
+live mixer: Mixer? = if @is_on { Mixer(editor.shown.plan) } else { none }
+live cues: List<Cue> = @mixer?.cues(editor.heard, editor.cursor, walk.facing else :north) else []
 
 pub fn toggle() {
   if not window.supports("AudioContext") { return status.say("This browser can't play sound.") }
 
   // A browser allows sound only after a click or a key press, so this can't be made any earlier.
-  if @output is none {
-    context = AudioContext()
-    limiter = DynamicsCompressorNode(context, threshold: -3, knee: 0, ratio: 20)
-    limiter.connect(context.destination)
-    @output = Output { context, limiter }
-  }
+  if @output is none { @output = AudioContext() }
 
   @is_on = not @is_on
   status.say(
@@ -44,30 +35,30 @@ pub fn toggle() {
 task follow {
   restart on @cues
 
-  open = @output else return
+  context = @output else return
   wanted = @cues.map(cue => cue.timbre)
   for timbre, voice in @voices {
-    if not wanted.has(timbre) { voice.fade_out(open.context.current_time) }
+    if not wanted.has(timbre) { voice.fade_out(context.current_time) }
   }
 
   @voices.retain((timbre, _) => wanted.has(timbre))
   for cue in @cues {
-    voice = @voices.get(cue.timbre) else start(open, cue.timbre)
-    voice.glide_to(cue, open.context.current_time)
+    voice = @voices.get(cue.timbre) else start(context, cue.timbre)
+    voice.glide_to(cue, context.current_time)
     @voices[cue.timbre] = voice
   }
 }
 
-fn start(open: Output, timbre: Timbre) -> Voice {
+fn start(context: AudioContext, timbre: Timbre) -> Voice {
   samples = synth.samples(timbre.character, timbre.pitch)
   buffer = AudioBuffer(length: samples.size, sample_rate: synth.sample_rate)
   buffer.copy_to_channel(samples, 0)
-  source = AudioBufferSourceNode(open.context, buffer: buffer, loop_value: true)
-  volume = GainNode(open.context, gain: 0)
-  panner = StereoPannerNode(open.context)
+  source = AudioBufferSourceNode(context, buffer: buffer, loop_value: true)
+  volume = GainNode(context, gain: 0)
+  panner = StereoPannerNode(context)
   source.connect(volume)
   volume.connect(panner)
-  panner.connect(open.limiter)
+  panner.connect(context.destination)
   source.start()
   Voice { source, volume, panner }
 }
