@@ -1,8 +1,9 @@
 import test_tabs { css, open_tab }
 import ./helpers { at, three_rooms }
-import ./page_helpers { keys, open_level, said }
+import ./page_helpers { keys, open_level, said, saved_level }
 import ./proofreading { expect_text_matches_drawing }
 import ./plan { Plan }
+import ./sample
 
 with test_tabs
 
@@ -71,4 +72,20 @@ test "work goes on when the browser's storage is full" {
   tab.set_storage_full(true)
   keys(tab, "6 up 6")
   expect tab.texts(css("#text-sounds strong"))[7..] == ["Bird", "Bird 2"]
+}
+
+test "the sample's humming door is moved by going to the door, and takes its hum along" {
+  tab = open_tab("/")
+  keys(tab, "shift+d shift+d shift+d shift+d g up enter")
+  expect said(tab).starts_with("Moved Door 4 1 north.")
+  level = saved_level(tab)
+  expect level.doors[3].at == at(27, 15) and level.sounds[4].at == at(27, 15)
+}
+
+test "removing a stop that's under the fountain leaves the fountain" {
+  tab = open_tab("/")
+  keys(tab, "o t")
+  tab.click(css("#text-stops li:nth-child(5) .entry"))
+  keys(tab, "delete")
+  expect said(tab).starts_with("Removed Stop 5.") and saved_level(tab) == sample.clockmakers_house()
 }
