@@ -1,9 +1,10 @@
 import test_tabs { css, open_tab }
-import ./helpers { at, three_rooms }
+import ./helpers { at, room, three_rooms }
 import ./page_helpers { keys, open_level, said, saved_level }
 import ./proofreading { expect_text_matches_drawing }
-import ./plan { Plan }
+import ./plan { Door, Plan }
 import ./sample
+import ./sound { Sound }
 
 with test_tabs
 
@@ -88,4 +89,37 @@ test "removing a stop that's under the fountain leaves the fountain" {
   tab.click(css("#text-stops li:nth-child(5) .entry"))
   keys(tab, "delete")
   expect said(tab).starts_with("Removed Stop 5.") and saved_level(tab) == sample.clockmakers_house()
+}
+
+// It has every pile: a sound, a stop or both, on a door and in a room of one square.
+fn piled_up() -> Plan {
+  cells = List.filled_by(7, index => at(index + 1, 1))
+  Plan {
+    ..Plan(),
+    rooms: [0, 2, 4, 6].map(index => room("Room {index}", cells[index], cells[index])),
+    doors: [1, 3, 5].map(index => Door { at: cells[index] }),
+    sounds: [0, 1, 2, 3].map(index => Sound {
+      ..Sound(:ticking, cells[index]),
+      name: "Tick {index}",
+    }),
+    stops: cells[2..6],
+  }
+}
+
+test "whatever shares its square, an entry's own thing is what's edited, grabbed and removed" {
+  set_time_limit(120s)
+  (section, heading) =
+    each(("sounds", "This sound"), ("stops", ""), ("doors", "This door"), ("rooms", "This room"))
+  tab = open_level(piled_up())
+  for index, title in tab.texts(css("#text-{section} .entry strong")) {
+    tab.click(css("#text-{section} li:nth-child({index + 1}) .entry"))
+
+    // A stop has no fields of its own.
+    if section != "stops" { expect tab.texts(css(".inspector h2")) == [heading] }
+    keys(tab, "g")
+    expect said(tab).contains("Carrying {title},")
+    keys(tab, "escape delete")
+    expect said(tab).starts_with("Removed {title}.")
+    keys(tab, "ctrl+z")
+  }
 }
