@@ -24,10 +24,13 @@ under the drawing, which is a live region for screen readers. Clicking and dragg
 | D | Add a door in a wall between two rooms, or open or close it |
 | 1 to 8 | Place a sound. Enter then edits its loudness, pitch range, character and role |
 | T | Add a stop to the route |
-| W | Go to the next warning |
+| W, O, Shift+D, Shift+R, Shift+T | Go to the next warning, sound, door, room or stop |
 | N, P, Space | Step along the route, step back, or walk it |
 | H, L | Say all that's heard here, or listen to it |
 | Delete, Ctrl+Z, Ctrl+K, ? | Remove, undo, find a command, and see all the keys |
+
+Where things share a square, commands take the one that you went to by its key or its entry, and
+otherwise the top one: a sound, then a stop, then a door or a room.
 
 The level is saved in the browser. The File menu opens and downloads levels, and a text report. It
 also brings back any of the last 20 levels that were replaced by a new one, the sample or a file.

@@ -26,8 +26,7 @@ pub fn begin_room() {
 }
 
 pub fn grab() {
-  thing = level.current.things_at(editor.cursor).first()
-    else return status.say("There's nothing here to move.")
+  thing = editor.things_here.first() else return status.say("There's nothing here to move.")
   editor.begin(:carry(thing, editor.cursor), editor.cursor)
 }
 
@@ -54,8 +53,7 @@ pub fn cancel() {
 pub fn add_or_toggle_door() { make(changes.for_door_key(level.current, editor.cursor)) }
 
 pub fn remove() {
-  thing = level.current.things_at(editor.cursor).first()
-    else return status.say("There's nothing here to remove.")
+  thing = editor.things_here.first() else return status.say("There's nothing here to remove.")
   make(:remove(thing))
 }
 

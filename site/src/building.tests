@@ -123,3 +123,18 @@ test "whatever shares its square, an entry's own thing is what's edited, grabbed
     keys(tab, "ctrl+z")
   }
 }
+
+test "a chosen door stays chosen as it's moved and opened, until the cursor leaves it" {
+  tab = open_tab("/")
+  keys(tab, "shift+d shift+d shift+d shift+d g up enter")
+  tab.click("Open")
+  expect said(tab).starts_with("Opened door 4.") and tab.is_checked("Open")
+  keys(tab, "escape left right")
+  expect tab.texts(css(".inspector h2")) == ["This sound"]
+}
+
+test "a sound that's placed on a chosen door is the one that Enter edits" {
+  tab = open_tab("/")
+  keys(tab, "shift+d 3 enter")
+  expect tab.is_focused("Name") and tab.value("Name") == "Humming door 2"
+}

@@ -6,7 +6,7 @@ import ./grid { Cell, Heading }
 import ./level
 import ./marks { Mark }
 import ./narration
-import ./plan { Plan }
+import ./plan { Plan, Thing }
 import ./status
 import ./survey { Survey }
 
@@ -14,6 +14,19 @@ pub var cursor = Cell { x: 15, y: 4 }
 
 // Several warnings can start on one square, so the cursor alone can't say which comes next.
 var last_visited: Mark? = none
+
+// The thing that was gone to by name, and all that was on its square then. If that changes, as when
+// a sound is placed there, the choice lapses.
+var chosen: (Thing, List<Thing>)? = none
+
+live pile = level.current.things_at(@cursor)
+
+// What's under the cursor, in the order that commands take it: the chosen thing, then top down.
+pub live things_here: List<Thing> = if @chosen is some((thing, among)) and among == @pile {
+  [thing] + @pile.filter(other => other != thing)
+} else {
+  @pile
+}
 
 // A gesture lapses if the plan that it began on is changed, as another tab can do.
 var held: (Gesture, Plan)? = none
@@ -61,10 +74,11 @@ pub fn focus_plan() { Window.focus("plan") }
 fn put_cursor(cell: Cell) {
   @cursor = cell
   @walked = none
+  if @in_hand is none { @chosen = none }
 }
 
 pub fn stand_at(index: Int) {
-  @cursor = @shown.route.steps[index].at
+  put_cursor(@shown.route.steps[index].at)
   @walked = index
 }
 
@@ -95,7 +109,11 @@ pub fn visit(mark: Mark) {
   // Whatever is in hand goes along, and its progress matters more than the entry.
   if @in_hand is not none { return go_to(entry.at) }
   put_cursor(entry.at)
-  if mark is :warning(index) { @walked = @shown.warnings[index].stretch()?.first }
+  match mark {
+    :thing(thing) => @chosen = (thing, @pile)
+    :warning(index) => @walked = @shown.warnings[index].stretch()?.first
+  }
+
   @last_visited = mark
   status.say("{entry.title}. {entry.detail}")
 }

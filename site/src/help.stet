@@ -12,6 +12,9 @@ pub view Help() {
     <p>
       "Single keys work while the plan has the focus. You can also click a square, drag on open ground to draw a room, and drag anything to move it."
     </p>
+    <p>
+      "Where things share a square, commands take the top one. To move or remove another, such as the door under a hum, first go to it by its key or its entry in the text view."
+    </p>
     <div class="sheets">
       <section><h3>"Moving"</h3><shortcuts.Sheet commands={commands.moving()}/></section>
       <section><h3>"Building"</h3><shortcuts.Sheet commands={commands.changing()}/></section>

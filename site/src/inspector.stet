@@ -8,7 +8,7 @@ import ./sound { Character, Pitch, Role, Sound }
 import ./walk
 
 pub view Inspector() {
-  live subject = level.current.things_at(editor.cursor).first_where(thing => thing is not :stop(_))
+  live subject = editor.things_here.first_where(thing => thing is not :stop(_))
 
   <section
     class="panel inspector"
