@@ -1,4 +1,7 @@
 import ./generated { any_level }
+import ./helpers { at, room, three_rooms }
+import ./plan { Door, Plan }
+import ./sound { Sound }
 
 // What a line says apart from its figures, such as "Clock ahead through door 1, drowned by Fan."
 fn without_figures(line: Str) -> Text { "{line.cut(',').0}{line.cut_text(" dB").1 else ""}" }
@@ -28,4 +31,26 @@ test "what a passage says is true at each of its steps, and names each sound's d
       expect warnings_at(found, step) == warnings_at(found, run.first)
     }
   }
+}
+
+test "a fountain swells and fades as the player passes its doorway" {
+  found = Survey(Plan {
+    ..Plan(),
+    rooms: [room("Hall", at(1, 1), at(20, 9)), room("Yard", at(1, 11), at(20, 14))],
+    doors: [Door { at: at(10, 10) }],
+    sounds: [Sound { ..Sound(:splashing, at(10, 11)), loudness: 60 }],
+    stops: [at(1, 2), at(20, 2)],
+  })
+
+  // Level with the door, it's 60 dB, less 1.4 to the door, 2 at it and 11.6 from it.
+  expect passages(found)[2] == Run { first: 6, last: 12 }
+  expect hearing_in(found, passages(found)[2])
+    == ["Fountain to the right through door 1, rising from 43 to 45, then fading to 43 dB."]
+}
+
+test "a closed door is told of when it's reached from the open door beside it" {
+  doors = [1, 2, 3].map(row => Door { at: at(6, row), is_open: row < 3 })
+  found = Survey(Plan { ..three_rooms(), doors, stops: [at(6, 1), at(6, 3)] })
+  expect passages(found).map(run => movement(found, run)).last()
+    == "Go south into the doorway between West and Middle, opening the door, to stop 2."
 }
