@@ -54,3 +54,36 @@ test "a closed door is told of when it's reached from the open door beside it" {
   expect passages(found).map(run => movement(found, run)).last()
     == "Go south into the doorway between West and Middle, opening the door, to stop 2."
 }
+
+test "a passage's figures rise and fall just as its steps do, and it opens each closed door" (
+  seed: u16,
+) {
+  found = Survey(any_level(seed))
+  closed = found.plan.doors.filter(door => not door.is_open).map(door => door.at)
+  for run in passages(found) {
+    opened = found.route.steps[max(1, run.first)..run.last + 1].count(step => closed.has(step.at))
+    expect opened == Int(movement(found, run).contains("opening the door"))
+    lines = hearing_in(found, run)
+    for index, one in found.heard[run.first] {
+      figures = found.heard[run.first..=run.last]
+        .flat_map(here => here.filter(other => other.sound == one.sound))
+        .map(other => decibels(other.level))
+      words = (lines[index].cut_text(" dB").0.cut(',').1 else "").replace(",", "")
+      told = words.split(' ').filter_map(word => word.to_int())
+      expect (told.first(), told.last(), told.min(), told.max())
+        == (figures.first(), figures.last(), figures.min(), figures.max())
+      expect words.split(' ').map(word => Text(word)).filter(word => word.ends_with("ing"))
+        == trends(figures)
+    }
+  }
+}
+
+fn trends(figures: [Int]) -> List<Text> {
+  var found = List<Text>()
+  for index in 1..figures.size {
+    trend = if figures[index] > figures[index - 1] { "rising" } else { "fading" }
+    if figures[index] != figures[index - 1] and found.last() != trend { found.push(trend) }
+  }
+
+  found
+}
