@@ -31,6 +31,7 @@ fn carries_on(survey: Survey, step: Int) -> Bool {
   not survey.route.arrivals.has(step - 1)
     and now.facing == before.facing
     and survey.plan.room_at(now.at) == survey.plan.room_at(before.at)
+    and survey.plan.door_at(now.at) == survey.plan.door_at(before.at)
     and without_levels(survey.heard[step]) == without_levels(survey.heard[step - 1])
     and warnings_at(survey, step) == warnings_at(survey, step - 1)
 }
@@ -76,16 +77,40 @@ pub fn hearing_in(survey: Survey, run: Run) -> List<Text> {
   if survey.heard[run.first].is_empty() { return ["Silence."] }
   plan = survey.plan
   survey.heard[run.first].map(first => {
-    last = survey.heard[run.last].first_where(one => one.sound == first.sound) else first
+    figures = survey.heard[run.first..=run.last]
+      .flat_map(here => here.filter(one => one.sound == first.sound))
+      .map(one => decibels(one.level))
     way = narration.direction(plan, first, survey.route.steps[run.first].facing)
-    level = level_change(decibels(first.level), decibels(last.level))
+    level = level_change(figures)
     "{phrases.sound_name(plan, first.sound)} {way}, {level}{narration.drowning(plan, first)}."
   })
 }
 
-fn level_change(from: Int, to: Int) -> Text {
-  if from == to { return "{from} dB" }
-  "{if to > from { "rising" } else { "fading" }} from {from} to {to} dB"
+fn level_change(figures: [Int]) -> Text {
+  turns = turning_points(figures)
+  if turns.size == 1 { return "{turns[0]} dB" }
+  var words = "{trend(turns[0], turns[1])} from {turns[0]} to {turns[1]}"
+  for index in 2..turns.size {
+    words += ", then {trend(turns[index - 1], turns[index])} to {turns[index]}"
+  }
+
+  "{words} dB"
+}
+
+fn trend(from: Int, to: Int) -> Str {
+  if to > from { "rising" } else { "fading" }
+}
+
+// Keeps the first figure, and the one that each rise or fall ends on.
+fn turning_points(figures: [Int]) -> List<Int> {
+  var turns = List<Int>()
+  for figure in figures {
+    if turns.last() == figure { continue }
+    if turns is [.., before, last] and (last > before) == (figure > last) { _ = turns.pop() }
+    turns.push(figure)
+  }
+
+  turns
 }
 
 pub fn one_step(survey: Survey, step: Int) -> Text {

@@ -81,8 +81,8 @@ test "a passage's figures rise and fall just as its steps do, and it opens each 
 fn trends(figures: [Int]) -> List<Text> {
   var found = List<Text>()
   for index in 1..figures.size {
-    trend = if figures[index] > figures[index - 1] { "rising" } else { "fading" }
-    if figures[index] != figures[index - 1] and found.last() != trend { found.push(trend) }
+    way = if figures[index] > figures[index - 1] { "rising" } else { "fading" }
+    if figures[index] != figures[index - 1] and found.last() != way { found.push(way) }
   }
 
   found
