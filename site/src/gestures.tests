@@ -89,3 +89,11 @@ test "on a phone, the page fits and the drawing holds still as a drag begins" {
   drag(tab, (6, 4), (6, 5))
   expect tab.is_visible("Finish") and tab.bounding_box(css("#plan")) == before
 }
+
+test "a move that has lapsed isn't taken up again when a door is reopened" {
+  tab = open_tab("/")
+  keys(tab, "o g right")
+  keys(open_tab("/"), "shift+d d")
+  keys(tab, "shift+d d enter")
+  expect tab.attribute(css("[data-name=Fountain] .sound"), "transform") == "translate(65 45)"
+}
