@@ -1,7 +1,8 @@
 import test_tabs { BrowserTab, css, open_tab }
-import ./page_helpers { keys, open_level, said }
+import ./page_helpers { keys, open_level, said, saved_level }
 import ./proofreading { expect_text_matches_drawing }
 import ./plan { Plan }
+import ./sample
 
 with test_tabs
 
@@ -96,4 +97,16 @@ test "a move that has lapsed isn't taken up again when a door is reopened" {
   keys(open_tab("/"), "shift+d d")
   keys(tab, "shift+d d enter")
   expect tab.attribute(css("[data-name=Fountain] .sound"), "transform") == "translate(65 45)"
+}
+
+test "any gesture that another tab ends stays ended, however the level comes back" {
+  set_time_limit(120s)
+  (tab, other) = (open_tab("/"), open_tab("/"))
+  keys(tab, each("g", "o g", "shift+d g", "shift+t g", "s", "shift+down down down r"))
+  expect tab.is_visible("Finish")
+  keys(other, "shift+d d")
+  expect not tab.is_visible("Finish")
+  (mender, mending) = each((other, "d"), (other, "ctrl+z"), (tab, "shift+t shift+d d"))
+  keys(mender, mending)
+  expect saved_level(tab) == sample.clockmakers_house() and not tab.is_visible("Finish")
 }
