@@ -37,6 +37,13 @@ pub live in_hand: Gesture? = if @held is some((begun, basis)) and basis == level
   none
 }
 
+// Otherwise the gesture would be in hand again if the plan were changed back.
+task forget_lapsed_gesture {
+  run while @held is not none and @in_hand is none
+
+  let_go()
+}
+
 pub live checked = Survey(level.current)
 
 // The page shows the level as it would be if the gesture were finished now.
