@@ -69,3 +69,13 @@ test "on any level, each entry is that of a slow model, in the text view and the
       .join("\n")
     == wanted.map(((title, detail)) => "{title}. {detail}").join("\n")
 }
+
+test "a faint wind isn't blamed for a silent stretch that no landmark reaches" {
+  level = straight_walk([
+    low("Clock", 1, 35, :ticking),
+    low("Wind", 17, 35, :whooshing, role: :background),
+  ])
+  expect lines(level, :warnings) == [
+    "A. Silent stretch: Steps 7 to 17, in Middle and East. No landmark reaches here. Add one, or let one carry farther.",
+  ]
+}
