@@ -1,4 +1,5 @@
 import ./generated { any_level }
+import ./hearing
 import ./helpers { at, low, straight_walk }
 import ./marks { Section }
 import ./plain_text { plain_entries }
@@ -78,4 +79,17 @@ test "a faint wind isn't blamed for a silent stretch that no landmark reaches" {
   expect lines(level, :warnings) == [
     "A. Silent stretch: Steps 7 to 17, in Middle and East. No landmark reaches here. Add one, or let one carry farther.",
   ]
+}
+
+test "the background is blamed just when taking it away would shorten the silence" (seed: u16) {
+  level = any_level(seed)
+  (found, hushed) =
+    (Survey(level), Survey(Plan { ..level, sounds: level.sounds.filter(one => one.is_guide()) }))
+  for index, warning in found.warnings {
+    :silence(steps) = warning else continue
+    would_help = hushed.heard[steps.first..=steps.last].any(
+      here => not hearing.guides(hushed.plan, here).is_empty()
+    )
+    expect Entry(found, :warning(index)).detail.contains("background") == would_help
+  }
 }
