@@ -119,7 +119,8 @@ fn along(survey: Survey, run: Run, title: Str, cause: Str) -> Entry {
 }
 
 fn silence_cause(survey: Survey, run: Run) -> Text {
-  if survey.heard[run.first..=run.last].all(here => here.is_empty()) {
+  heard = survey.heard[run.first..=run.last]
+  if heard.all(here => here.all(one => not survey.plan.sounds[one.sound].is_guide())) {
     "No landmark reaches here. Add one, or let one carry farther."
   } else {
     "No landmark stands out from the background here. Add one, or turn the background down."

@@ -38,7 +38,7 @@ test "a route that's cut off says so" {
   level.doors = []
   expect lines(level, :stops)[1] == "Stop 2: Not reached. In East, column 17, row 3."
   expect lines(level, :warnings) == [
-    "A. Silent stretch: Step 1, in West. No landmark stands out from the background here. Add one, or turn the background down.",
+    "A. Silent stretch: Step 1, in West. No landmark reaches here. Add one, or let one carry farther.",
     "B. Missed clue: Bell can't be heard anywhere on the route.",
     "C. No way through: No doors lead from stop 1 to stop 2, so the route ends early.",
   ]

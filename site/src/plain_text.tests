@@ -52,7 +52,8 @@ fn about_warning(found: Survey, warning: Warning) -> (Text, Text) {
   sounds = found.plan.sounds
   match warning {
     :silence(steps) => {
-      cause = if found.heard[steps.first..=steps.last].sum(here => here.size) == 0 {
+      roles = found.heard[steps.first..=steps.last].flat_map(here => here.map(one => sounds[one.sound].role))
+      cause = if not roles.has(:landmark) and not roles.has(:clue) {
         "No landmark reaches here. Add one, or let one carry farther."
       } else {
         "No landmark stands out from the background here. Add one, or turn the background down."
