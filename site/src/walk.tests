@@ -85,3 +85,11 @@ test "a closed door is named, and opening it lets the sound in" {
   keys(tab, "n")
   expect said(tab).ends_with("opening the door. Clock ahead, 47 dB.")
 }
+
+test "a warning that's chosen during the walk isn't talked over" {
+  tab = open_tab("/")
+  keys(tab, "space")
+  tab.click(css("#text-warnings li:nth-child(2) .entry"))
+  wait(2s)
+  expect said(tab).starts_with("B. Silent stretch.")
+}
