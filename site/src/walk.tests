@@ -93,3 +93,27 @@ test "a warning that's chosen during the walk isn't talked over" {
   wait(2s)
   expect said(tab).starts_with("B. Silent stretch.")
 }
+
+test "choosing any entry or passage stops the walk there" {
+  set_time_limit(120s)
+  tab = open_level(straight_walk([low("Clock", 9, 36, :ticking)]))
+  tab.click(each("Text view", "Walkthrough"))
+  expect tab.count(css(".entry")) == 10
+  for text in tab.texts(css(".entry")) {
+    tab.click("Walk")
+    tab.click(css(".entry", text: text))
+    chosen = said(tab)
+    wait(2s)
+    expect said(tab) == chosen and tab.is_visible("Walk")
+  }
+}
+
+test "reordering the stops ends the walk" {
+  set_time_limit(120s)
+  tab = open_tab("/")
+  keys(tab, "space")
+  tab.focus(css("#text-stops li:last-child button:not(.entry)"))
+  keys(tab, "space up space")
+  wait(2s)
+  expect said(tab).starts_with("Reordered the stops.")
+}
