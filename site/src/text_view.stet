@@ -9,6 +9,7 @@ import ./level
 import ./marks { Mark, Section }
 import ./phrases
 import ./sound_icon { SoundChip }
+import ./walk
 
 pub view TextView() {
   for section in Section.all {
@@ -44,6 +45,7 @@ view Stops(listed: [Mark]) {
   live rows = listed.map(mark => StopRow { mark, at: Entry(editor.shown, mark).at })
 
   fn reorder(move: sortable.Move<Cell>) {
+    walk.pause()
     var stops = level.current.stops
     move.apply(edit stops, stop => stop)
     building.make(:reorder_stops(stops))
@@ -65,6 +67,7 @@ view EntryButton(mark: Mark) {
   live entry = Entry(editor.shown, mark)
 
   fn visit() {
+    walk.pause()
     editor.visit(mark)
     editor.focus_plan()
   }
