@@ -162,11 +162,10 @@ view StopShape(survey: Survey, index: Int) {
 }
 
 view WarningShape(survey: Survey, index: Int) {
-  start = Entry(survey, :warning(index)).at
+  start = entries.start_of(survey, survey.warnings[index])
 
   // Flags that share a square stand in rows of eight, which lead away from the nearest edges.
-  earlier =
-    List.filled_by(index, other => Entry(survey, :warning(other)).at).count(at => at == start)
+  earlier = survey.warnings[..index].count(other => entries.start_of(survey, other) == start)
   across = earlier % 8 * if start.x > grid.columns / 2 { -8 } else { 8 }
   down = earlier / 8 * if start.y > grid.rows / 2 { -8 } else { 8 }
 

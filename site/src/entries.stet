@@ -23,8 +23,9 @@ pub fn Entry.new(survey: Survey, mark: Mark) -> Entry {
       at: square_of(survey.plan, thing),
     }
     :warning(index) => {
-      entry = warning_entry(survey, survey.warnings[index])
-      Entry { ..entry, title: "{letter(index)}. {entry.title}" }
+      warning = survey.warnings[index]
+      (title, detail) = warning_words(survey, warning)
+      Entry { title: "{letter(index)}. {title}", detail, at: start_of(survey, warning) }
     }
   }
 }
@@ -75,7 +76,18 @@ fn progress(survey: Survey, stop: Int) -> Text {
   if stop == 0 { "The start" } else { "Reached at step {step + 1}" }
 }
 
-fn warning_entry(survey: Survey, warning: Warning) -> Entry {
+// The square that a warning leads to, where its flag is drawn.
+pub fn start_of(survey: Survey, warning: Warning) -> Cell {
+  match warning {
+    :silence(steps) | :drowned(steps, _, _) | :alike(steps, _, _) =>
+      survey.route.steps[steps.first].at
+    :missed(clue) => survey.plan.sounds[clue].at
+    :no_way(stop) => survey.plan.stops[stop]
+  }
+}
+
+// The title and the details.
+fn warning_words(survey: Survey, warning: Warning) -> (Text, Text) {
   plan = survey.plan
   match warning {
     :silence(steps) => along(survey, steps, "Silent stretch", silence_cause(survey, steps))
@@ -94,20 +106,16 @@ fn warning_entry(survey: Survey, warning: Warning) -> Entry {
       cause = "{pair} are both {plan.sounds[one].character.name} at a similar pitch."
       along(survey, steps, "Look-alike sounds", "{cause} Give one another character or pitch.")
     }
-    :missed(clue) => Entry {
-      title: "Missed clue",
-      detail: "{sound_name(plan, clue)} can't be heard anywhere on the route.",
-      at: plan.sounds[clue].at,
-    }
-    :no_way(stop) => Entry {
-      title: "No way through",
-      detail: "No doors lead from stop {stop} to stop {stop + 1}, so the route ends early.",
-      at: plan.stops[stop],
-    }
+    :missed(clue) =>
+      ("Missed clue", "{sound_name(plan, clue)} can't be heard anywhere on the route.")
+    :no_way(stop) => (
+      "No way through",
+      "No doors lead from stop {stop} to stop {stop + 1}, so the route ends early.",
+    )
   }
 }
 
-fn along(survey: Survey, run: Run, title: Str, cause: Str) -> Entry {
+fn along(survey: Survey, run: Run, title: Str, cause: Str) -> (Text, Text) {
   steps = survey.route.steps[run.first..=run.last]
   var rooms = List<Text>()
   for room in Set.of(steps.filter_map(step => survey.plan.room_at(step.at))) {
@@ -115,7 +123,7 @@ fn along(survey: Survey, run: Run, title: Str, cause: Str) -> Entry {
   }
 
   places = if rooms.is_empty() { place(survey.plan, steps[0].at) } else { listed(rooms) }
-  Entry { title, detail: "{phrases.steps(run)}, in {places}. {cause}", at: steps[0].at }
+  (title, "{phrases.steps(run)}, in {places}. {cause}")
 }
 
 fn silence_cause(survey: Survey, run: Run) -> Text {
