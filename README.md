@@ -12,6 +12,23 @@ It has no server, and is written in Stet, whose pages are experimental.
     stet prove          # proves the claims
     stet release        # writes the site to site/dist
 
+## Questions for the owner
+
+- **Should sounds add up to drown a clue?** Each is weighed alone. A clue of 49 dB among eight fans
+  that are each heard at 58 or 59 dB gets no warning, though together they'd be 18 dB louder.
+- **Should look-alikes be reported wherever they are?** Two identical clocks with a room between
+  them get no warning if they're made out more than three steps apart. A player who's lost could
+  still take one for the other.
+- **Should a pair of look-alikes be one warning?** It's one for each stretch. 24 identical torches
+  on a long route give 1,600 warnings, whose flags bury the drawing. An edit then takes 0.6 s, or
+  1.4 s with the walkthrough showing.
+- **Should a level with no route get a warning?** The text view says that nothing is checked yet,
+  but W says "There are no warnings", and the report lists none.
+- **Is it right that a loud level plays more softly as a whole?** That keeps a closing door from
+  turning anything up. One sound of 90 dB costs the rest 6 dB, and six together about 20 dB.
+- **Is the browser's plain storage safe enough?** A browser that's killed can lose its last minute
+  of saves. If two tabs save at the same moment, the later one wins.
+
 ## Using it
 
 The page opens on a sample level with three faults to mend. Every move is described in the line
@@ -34,6 +51,7 @@ otherwise the top one: a sound, then a stop, then a door or a room.
 
 The level is saved in the browser. The File menu opens and downloads levels, and a text report. It
 also brings back any of the last 20 levels that were replaced by a new one, the sample or a file.
+Undo goes back 200 changes, and forgets them at a reload or when another tab changes the level.
 
 ## The rules that it keeps
 
@@ -60,11 +78,13 @@ also brings back any of the last 20 levels that were replaced by a new one, the 
 **Every object and warning on the drawing appears exactly once in the text view.**
 - Proved: the list that both are made from has each room, door, sound, stop and warning exactly
   once, and nothing else. No fault has two warnings.
-- Proved: each entry has its own thing's title and leads to that thing. Its details give that
-  object's place, a door's state, a sound's character, role and loudness, and a warning's steps.
-- Only tested: the rest of the wording, the names and letters in it, and that both views show that
-  list. Tests look on the drawing for what each entry describes, and compare each entry word for
-  word with a model, on generated levels and during random editing.
+- Proved: each entry has its own thing's title and leads to that thing's square. Its details give
+  that object's place, a door's state, a sound's character, role and loudness, and a warning's
+  steps.
+- Only tested: the rest of the wording, including names, letters and a warning's cause and advice;
+  that commands then take the entry's thing; and that both views show that list. Tests look on the
+  drawing for what each entry describes, and compare each entry word for word with a model, on
+  generated levels and during random editing.
 
 **The warnings are just those that the rules below give.**
 - Proved: a sound is drowned just when another is loud enough there to drown it, and the loudest of
@@ -95,8 +115,9 @@ Two smaller things are proved:
 - The walkthrough's passages have each step exactly once. What they say is only tested.
 
 The proofs are about calls that return, so only tests show that the page doesn't panic or hang.
-Undo, saving and downloads are only tested too. The page has been run only in Chromium. Nobody has
-yet tried it with a real screen reader, or judged its synthesized sounds by ear.
+Undo, saving, keeping replaced levels and downloads are only tested too. Tests check the volumes
+that are sent to the browser, and not what it plays. The page has been run only in Chromium. Nobody
+has yet tried it with a real screen reader, or judged its synthesized sounds by ear.
 
 ## What the brief left open
 
