@@ -52,7 +52,9 @@ fn about_warning(found: Survey, warning: Warning) -> (Text, Text) {
   sounds = found.plan.sounds
   match warning {
     :silence(steps) => {
-      roles = found.heard[steps.first..=steps.last].flat_map(here => here.map(one => sounds[one.sound].role))
+      roles = found.heard[steps.first..=steps.last].flat_map(
+        here => here.map(one => sounds[one.sound].role)
+      )
       cause = if not roles.has(:landmark) and not roles.has(:clue) {
         "No landmark reaches here. Add one, or let one carry farther."
       } else {
