@@ -22,3 +22,9 @@ pub fn saved_level(tab: BrowserTab) -> Plan {
   text = tab.stored(:local, "level") else return sample.clockmakers_house()
   json.decode<Plan>(text)
 }
+
+pub fn download_report(tab: BrowserTab) -> Text {
+  tab.click("File")
+  tab.click("Download a text report")
+  tab.downloads().last()?.text() else panic("the report wasn't downloaded")
+}
