@@ -95,6 +95,13 @@ Undo goes back 200 changes, and forgets them at a reload or when another tab cha
 - Proved: if a valid level has a route and no warnings, the player gets to every stop, has a
   landmark or a clue that isn't drowned at every step, and makes out every clue.
 
+**A level with no route is never given the all-clear.**
+- With no stops there are no warnings or flags. So W, the text view and the report say "Nothing is
+  checked until there's a route." An edit that takes away the last stop ends with that too, in place
+  of any news of the warnings. One stop is a route.
+- Only tested: for each kind of edit that can take a stop, for each of the plan's keys, and as
+  generated levels are taken apart.
+
 **Making just one of two look-alike landmarks or clues background never removes or shortens their
 warning.**
 - Proved in two parts: a role changes nothing that's heard or made out on any square, and given

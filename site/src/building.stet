@@ -14,7 +14,7 @@ pub fn make(change: Change, field: Text? = none) {
   if after == before.plan { return status.say("Nothing changed.") }
   deed = deeds.describe(change, before.plan, after)
   level.change_to(after, deed, field)
-  status.say(deed + deeds.warning_news(before.warnings, editor.checked.warnings))
+  status.say(deed + deeds.warning_news(before, editor.checked))
 }
 
 pub fn begin_room() {

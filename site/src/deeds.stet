@@ -2,6 +2,7 @@
 import ./changes { Change }
 import ./phrases { name_of, place, position, size_of }
 import ./plan { Plan, Thing }
+import ./survey { Survey }
 import ./warnings { Warning }
 
 pub fn describe(change: Change, before: Plan, after: Plan) -> Text {
@@ -51,7 +52,12 @@ pub fn losses(change: Change, before: Plan, after: Plan) -> Text {
   if lost.is_empty() { "" } else { " That also removes {phrases.listed(lost)}." }
 }
 
-pub fn warning_news(before: [Warning], after: [Warning]) -> Text {
+pub fn warning_news(before: Survey, after: Survey) -> Text {
+  if after.plan.has_route() { return change_in(before.warnings, after.warnings) }
+  if before.plan.has_route() { " {phrases.nothing_checked}" } else { "" }
+}
+
+fn change_in(before: [Warning], after: [Warning]) -> Text {
   if after == before { return "" }
   if after.is_empty() { return " No warnings are left." }
   count = after.size.with_noun("warning", "warnings")

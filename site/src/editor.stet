@@ -6,6 +6,7 @@ import ./grid { Cell, Heading }
 import ./level
 import ./marks { Mark }
 import ./narration
+import ./phrases
 import ./plan { Plan, Thing }
 import ./status
 import ./survey { Survey }
@@ -126,6 +127,10 @@ pub fn visit(mark: Mark) {
 }
 
 pub fn visit_next(section: marks.Section) {
+  if section == :warnings and not @shown.plan.has_route() {
+    return status.say("{phrases.nothing_checked} Press T in a room to add a stop.")
+  }
+
   listed = marks.in_section(@shown, section)
   if listed.is_empty() { return status.say("There are no {section.name}.") }
   last = listed.find_where(mark => @last_visited == mark) else -1

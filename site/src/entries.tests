@@ -62,13 +62,15 @@ test "on any level, each entry is that of a slow model, in the text view and the
   expect Section.all.flat_map(section => lines(level, section))
     == wanted.map(((title, detail)) => "{title}: {detail}")
 
-  // The report's entries are the sentences that come before its walkthrough.
+  // The report's entries are the sentences that come before its walkthrough. With no stops, one
+  // more takes the warnings' place.
+  caution = if level.stops.is_empty() { "Nothing is checked until there's a route.\n" } else { "" }
   listing = report.text_of(Survey(level))
   expect listing.cut_text("\nWalkthrough\n").0
       .lines()
       .filter(line => line.ends_with("."))
       .join("\n")
-    == wanted.map(((title, detail)) => "{title}. {detail}").join("\n")
+    == caution + wanted.map(((title, detail)) => "{title}. {detail}").join("\n")
 }
 
 test "a faint wind isn't blamed for a silent stretch that no landmark reaches" {

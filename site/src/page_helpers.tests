@@ -1,5 +1,5 @@
 import json
-import test_tabs { BrowserTab, css, open_blank_tab }
+import test_tabs { BrowserTab, css, open_blank_tab, wait }
 import ./plan { Plan }
 import ./sample
 
@@ -23,8 +23,11 @@ pub fn saved_level(tab: BrowserTab) -> Plan {
   json.decode<Plan>(text)
 }
 
+// It waits first, since the browser drops downloads after ten in a burst.
 pub fn download_report(tab: BrowserTab) -> Text {
+  wait(2s)
+  earlier = tab.downloads().size
   tab.click("File")
   tab.click("Download a text report")
-  tab.downloads().last()?.text() else panic("the report wasn't downloaded")
+  tab.downloads()[earlier].text()
 }

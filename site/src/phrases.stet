@@ -6,6 +6,9 @@ import ./plan { Plan, Room, Thing }
 import ./runs { Run }
 import ./sound { Pitch, Sound }
 
+// A level with no route has no warnings, so whatever tells of that has to say this too.
+pub const nothing_checked = "Nothing is checked until there's a route."
+
 const band_names: List<Text> = [
   "63 Hz", "125 Hz", "250 Hz", "500 Hz", "1 kHz", "2 kHz", "4 kHz", "8 kHz",
 ]

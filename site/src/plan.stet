@@ -30,6 +30,9 @@ pub fn Plan.room_at(self, cell: Cell) -> Int? { @rooms.find_where(room => room.f
 pub fn Plan.door_at(self, cell: Cell) -> Int? { @doors.find_where(door => door.at == cell) }
 pub fn Plan.sound_at(self, cell: Cell) -> Int? { @sounds.find_where(sound => sound.at == cell) }
 
+// One stop is enough.
+pub fn Plan.has_route(self) -> Bool { not @stops.is_empty() }
+
 pub fn Plan.can_stand_at(self, cell: Cell) -> Bool {
   @room_at(cell) is not none or @door_at(cell) is not none
 }

@@ -10,6 +10,7 @@ pub fn text_of(survey: Survey) -> Text {
   for section in Section.all {
     listed = marks.in_section(survey, section).map(mark => Entry(survey, mark))
     lines.push("\n{section.title} ({listed.size})")
+    if section == :warnings and not survey.plan.has_route() { lines.push(phrases.nothing_checked) }
     lines += listed.map(entry => "{entry.title}. {entry.detail}")
   }
 

@@ -17,7 +17,7 @@ pub view TextView() {
     <section id="text-{section.name}">
       <h2>{section.title} " " <small>{listed.size}</small></h2>
       if listed.is_empty() {
-        <p class="muted">{when_empty(section, editor.shown.plan.stops.is_empty())}</p>
+        <p class="muted">{when_empty(section, editor.shown.plan.has_route())}</p>
       } else if section == :stops and editor.in_hand is none {
         <Stops listed={listed}/>
       } else {
@@ -29,9 +29,9 @@ pub view TextView() {
   }
 }
 
-table when_empty(section: Section, has_no_route: Bool) -> Str {
-  :warnings | true  => "Nothing is checked until there's a route."
-  :warnings | false => "None. There's a clear landmark at every step of the route."
+table when_empty(section: Section, has_route: Bool) -> Str {
+  :warnings | false => phrases.nothing_checked
+  :warnings | true  => "None. There's a clear landmark at every step of the route."
   :sounds   | _     => "Inside a room or on a door, press a key from 1 to 8."
   :stops    | _     => "Press T where the player starts, and at each place that they should go."
   :doors    | _     => "Press D on a wall between two rooms."
