@@ -1,0 +1,55 @@
+// Measures what the page's audio graph puts out to each ear.
+//
+// Sounds can't be told apart once they're mixed, so each loop is swapped for a pure tone at full
+// scale. A loop that's mostly silence, as ticking is, gets one tone, and any other gets the second.
+{
+  const tones = { ticking: 300, steady: 200 }
+  let context
+
+  const copyToChannel = AudioBuffer.prototype.copyToChannel
+  AudioBuffer.prototype.copyToChannel = function (loop, channel) {
+    const isTicking = loop.filter(value => Math.abs(value) < 0.001).length > loop.length / 2
+    const turn = 2 * Math.PI * tones[isTicking ? "ticking" : "steady"] / this.sampleRate
+    copyToChannel.call(this, loop.map((_, index) => Math.sin(turn * index)), channel)
+  }
+
+  // It stands where the headphones would.
+  window.AudioContext = class extends AudioContext {
+    splitter = new ChannelSplitterNode(this, { numberOfOutputs: 2 })
+    ears = [0, 1].map(ear => this.splitter.connect(new AnalyserNode(this, { fftSize: 32768 }), ear))
+
+    constructor(...options) {
+      super(...options)
+      context = this
+    }
+
+    get destination() { return this.splitter }
+  }
+
+  // One term of a Fourier transform, under a Hann window.
+  const amplitude = (samples, hertz) => {
+    let [real, imaginary] = [0, 0]
+    samples.forEach((value, index) => {
+      const weighted = value * (1 - Math.cos(2 * Math.PI * index / samples.length))
+      const angle = 2 * Math.PI * hertz * index / context.sampleRate
+      real += weighted * Math.cos(angle)
+      imaginary += weighted * Math.sin(angle)
+    })
+    return 2 * Math.hypot(real, imaginary) / samples.length
+  }
+
+  // Gives the tone, the cents, and the amplitudes at the left and the right, of all that's playing.
+  // It waits by the audio's own clock for the glides to end, so a slow machine measures the same.
+  window.measure = async () => {
+    const settled = context.currentTime + 2
+    while (context.currentTime < settled) await new Promise(done => setTimeout(done, 50))
+    const ears = context.ears.map(ear => {
+      const samples = new Float32Array(ear.fftSize)
+      ear.getFloatTimeDomainData(samples)
+      return samples
+    })
+    return Object.entries(tones).flatMap(([name, hertz]) => [0, -100, 100].map(cents =>
+      [name, cents, ...ears.map(samples => amplitude(samples, hertz * 2 ** (cents / 1200)))]
+    ))
+  }
+}
