@@ -3,6 +3,7 @@ import widgets/tooltips
 import ./board { Board }
 import ./commands
 import ./ears { Ears }
+import ./headphones { Headphones, WebAudio }
 import ./help { Help }
 import ./inspector { Inspector }
 import ./level
@@ -11,6 +12,8 @@ import ./reading { ReadingPanel }
 import ./status { StatusLine }
 import ./toolbar { Toolbar }
 import ./top_bar { TopBar }
+
+with Headphones = WebAudio {}
 
 view Page() {
   var listener = shortcuts.Listener()
