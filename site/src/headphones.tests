@@ -1,6 +1,9 @@
 // What the page sends to the headphones. test/headphones.py measures what the browser makes of it.
 import test_tabs { BrowserTab, css, open_tab }
-import ./page_helpers { keys, said, saved_level }
+import ./generated { any_level }
+import ./page_helpers { keys, open_level, said, saved_level }
+import ./plan { Plan }
+import ./route
 
 data Setting { gain: F64, pan: F64, cents: Int }
 
@@ -66,4 +69,100 @@ test "a browser that can't play sound says so, and is sent nothing" {
   Headphones.connect.answer_next(false)
   keys(tab, "l")
   expect said(tab) == "This browser can't play sound."
+}
+
+// Many generated levels have little to hear, or hardly any route.
+fn busy_level(number: Int) -> Plan {
+  var seed = u16(1000 * number)
+  loop {
+    level = any_level(seed)
+    has_enough = level.sounds.size >= 4 and level.doors.count(door => door.is_open) >= 4
+    if has_enough and route.find(level).steps.size >= 20 { return level }
+    seed += 1
+  }
+}
+
+// Goes to four sounds and four doors, and along the route to step 20. At each, the page has just
+// said all that's heard.
+fn tour(tab: BrowserTab, check: fn()) {
+  for section in ["sounds", "doors"] {
+    for number in 1..=4 {
+      tab.click(css("#text-{section} li:nth-child({number}) .entry"))
+      keys(tab, "h")
+      check()
+    }
+  }
+
+  tab.click(css("#text-stops li:nth-child(1) .entry"))
+  for step in 2..=20 {
+    keys(tab, "n")
+    expect said(tab).starts_with("Step {step} of")
+    check()
+  }
+}
+
+fn volumes_on_tour(tab: BrowserTab) -> List<Map<Text, Setting>> {
+  var volumes = List<Map<Text, Setting>>()
+  tour(tab, () => volumes.push(sent(tab)))
+  volumes
+}
+
+test "on any level, closing a door turns nothing up in the headphones, and starts nothing" {
+  set_time_limit(120s)
+  level = busy_level(each(0..6))
+  tab = open_level(level)
+  keys(tab, "l")
+  var before = volumes_on_tour(tab)
+
+  // Half of the open doors are closed, and then the rest.
+  for half in [0, 1] {
+    for index, door in level.doors {
+      if not door.is_open or index % 2 != half { continue }
+      tab.click(css("#text-doors li:nth-child({index + 1}) .entry"))
+      keys(tab, "d")
+    }
+
+    after = volumes_on_tour(tab)
+    for place, playing in after {
+      expect playing.all(
+        (name, now) => before[place].get(name) is some(was) and now.gain <= was.gain
+      )
+    }
+
+    before = after
+  }
+
+  expect saved_level(tab).doors.all(door => not door.is_open)
+}
+
+// The compass is for a listener who's off the route, and so faces north.
+fn expect_side(words: Str, setting: Setting) {
+  direction = words.replace("right here", "")
+  is_left = direction.contains("left") or direction.contains("west")
+  is_right = direction.contains("right") or direction.contains("east")
+
+  // The words go by the nearest of eight directions, and this is the sine of 22.5 degrees.
+  expect (setting.pan < -0.3826, setting.pan > 0.3826) == (is_left, is_right)
+  if words.contains("behind") or words.contains("south") { expect setting.cents == -100 }
+  if words.contains("ahead") or words.contains("north") { expect setting.cents == 0 }
+}
+
+test "on any level, each sound that the page tells of is played, on the side that it gives" {
+  set_time_limit(120s)
+  level = busy_level(each(0..10))
+  tab = open_level(level)
+  keys(tab, "l")
+  tour(tab, () => {
+    playing = sent(tab)
+    for told in [said(tab).split_text(". ").map(one => Text(one)), tab.texts(css(".ears li"))] {
+      for sound in level.sounds {
+        words = told.first_where(one => one.starts_with("{sound.name} "))
+        expect playing.has(sound.name) == (words is not none)
+        if words is some(found) and playing.get(sound.name) is some(setting) {
+          expect setting.gain > 0.0
+          expect_side(found, setting)
+        }
+      }
+    }
+  })
 }
