@@ -38,18 +38,26 @@
     return 2 * Math.hypot(real, imaginary) / samples.length
   }
 
-  // Gives the tone, the cents, and the amplitudes at the left and the right, of all that's playing.
-  // It waits by the audio's own clock for the glides to end, so a slow machine measures the same.
+  const latestSamples = ear => {
+    const samples = new Float32Array(ear.fftSize)
+    ear.getFloatTimeDomainData(samples)
+    return samples
+  }
+
+  // Waits for the glides to end, by the audio's own clock so that a slow machine measures the same.
+  // Gives the highest sample meanwhile, and then each tone's cents and its amplitude at each ear.
   window.measure = async () => {
     const settled = context.currentTime + 2
-    while (context.currentTime < settled) await new Promise(done => setTimeout(done, 50))
-    const ears = context.ears.map(ear => {
-      const samples = new Float32Array(ear.fftSize)
-      ear.getFloatTimeDomainData(samples)
-      return samples
-    })
-    return Object.entries(tones).flatMap(([name, hertz]) => [0, -100, 100].map(cents =>
+    let ears, peak = 0
+    for (let isSettled = false; !isSettled;) {
+      await new Promise(done => setTimeout(done, 50))
+      isSettled = context.currentTime >= settled
+      ears = context.ears.map(latestSamples)
+      for (const samples of ears) for (const value of samples) peak = Math.max(peak, Math.abs(value))
+    }
+
+    return [peak, Object.entries(tones).flatMap(([name, hertz]) => [0, -100, 100].map(cents =>
       [name, cents, ...ears.map(samples => amplitude(samples, hertz * 2 ** (cents / 1200)))]
-    ))
+    ))]
   }
 }
