@@ -34,7 +34,7 @@ pub view Help() {
         "A doorway takes 2 dB, and turning out of it up to 6 dB. A closed door takes 10 to 24 dB more, the most from high sounds."
       </li>
       <li>
-        "A sound is drowned by one that's 10 dB louder and overlaps it in pitch, or by any that's 20 dB louder."
+        "A sound is drowned by one that's 10 dB louder and overlaps it in pitch, or by any that's 20 dB louder. Each is weighed alone, so several sounds don't add up to drown another."
       </li>
       <li>
         "A sound is made out at a step if it's heard there and isn't drowned, whatever its role."

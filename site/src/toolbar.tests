@@ -37,6 +37,12 @@ test "the help says what made out means, and which roles can be look-alikes" {
   expect tab.has_text(css(".help"), "At least one has to be a landmark or a clue")
 }
 
+test "the help says that sounds don't add up to drown another" {
+  tab = open_tab("/")
+  keys(tab, "?")
+  expect tab.has_text(css(".help"), "Each is weighed alone, so several sounds don't add up")
+}
+
 test "keys pressed in the help don't reach the plan" {
   tab = open_tab("/")
   keys(tab, "? delete")
