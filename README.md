@@ -12,23 +12,6 @@ It has no server, and is written in Stet, whose pages are experimental.
     stet prove          # proves the claims
     stet release        # writes the site to site/dist
 
-## Questions for the owner
-
-- **Should sounds add up to drown a clue?** Each is weighed alone. A clue of 49 dB among eight fans
-  that are each heard at 58 or 59 dB gets no warning, though together they'd be 18 dB louder.
-- **Should look-alikes be reported wherever they are?** Two identical clocks with a room between
-  them get no warning if they're made out more than three steps apart. A player who's lost could
-  still take one for the other.
-- **Should a pair of look-alikes be one warning?** It's one for each stretch. 24 identical torches
-  on a long route give 1,600 warnings, whose flags bury the drawing. An edit then takes 0.6 s, or
-  1.4 s with the walkthrough showing.
-- **Should a level with no route get a warning?** The text view says that nothing is checked yet,
-  but W says "There are no warnings", and the report lists none.
-- **Is it right that a loud level plays more softly as a whole?** That keeps a closing door from
-  turning anything up. One sound of 90 dB costs the rest 6 dB, and six together about 20 dB.
-- **Is the browser's plain storage safe enough?** A browser that's killed can lose its last minute
-  of saves. If two tabs save at the same moment, the later one wins.
-
 ## Using it
 
 The page opens on a sample level with three faults to mend. Every move is described in the line
@@ -52,6 +35,8 @@ otherwise the top one: a sound, then a stop, then a door or a room.
 The level is saved in the browser. The File menu opens and downloads levels, and a text report. It
 also brings back any of the last 20 levels that were replaced by a new one, the sample or a file.
 Undo goes back 200 changes, and forgets them at a reload or when another tab changes the level.
+Saving uses the browser's plain storage, so a browser that's killed can lose its last minute of
+saves. If two tabs save at the same moment, the later one wins.
 
 ## The rules that it keeps
 
@@ -73,7 +58,8 @@ Undo goes back 200 changes, and forgets them at a reload or when another tab cha
   easier to make out, if what drowned it is shut away.
 - Only tested: that the key and the switch make that change, the figures on the page, and each
   sound's volume in the headphones. A loud level is played more softly as a whole, so that it never
-  overloads them, and by the same amount whichever doors are closed.
+  overloads them, and by the same amount whichever doors are closed. One sound of 90 dB costs the
+  rest 6 dB, and six together about 20 dB.
 
 **Every object and warning on the drawing appears exactly once in the text view.**
 - Proved: the list that both are made from has each room, door, sound, stop and warning exactly
@@ -128,15 +114,17 @@ has yet tried it with a real screen reader, or judged its synthesized sounds by 
 
 ## What the brief left open
 
-The acoustics are a planning model, like a game engine's, and not a simulation. There are no echoes,
-and several sounds don't add up to drown another. The numbers are design choices, and haven't been
-tried with players.
+The acoustics are a planning model, like a game engine's, and not a simulation. There are no echoes.
+The numbers are design choices, and haven't been tried with players.
 
 - A square is one step. A sound loses 1 to 1.7 dB a step, more if it's high, and isn't heard below
   30 dB. Walls stop it.
 - A doorway takes 2 dB, turning out of it up to 6 dB, and a closed door 10 to 24 dB more. A sound on
   a door is in both rooms, and so is a listener in a doorway, even if the door is closed.
 - A sound is drowned by one that's 10 dB louder and overlaps it in pitch, or by any 20 dB louder.
+  Each is weighed alone, so that a warning can always name a sound to change. A clue of 49 dB among
+  eight fans that are each heard at 58 or 59 dB gets no warning, though together they'd be 18 dB
+  louder.
 - A sound is made out at a step if it's heard there and isn't drowned, whatever its role.
 - A sound's role is landmark, clue or background. The player steers by the first two. Even one step
   where neither is made out is a silent stretch. A clue that's never heard gets a warning, as does a
@@ -144,7 +132,11 @@ tried with players.
 - Look-alikes have the same character, share half of the narrower pitch range, and are made out
   within three steps of each other. At least one is a landmark or a clue. The other can be
   background, since a player can't hear a role. Two background sounds are never look-alikes, since
-  nobody steers by either.
+  nobody steers by either. Two identical clocks that are made out more than three steps apart get no
+  warning, though a player who's lost could still take one for the other.
+- A pair of look-alikes gets one warning for each stretch, since the maker needs to know where. 24
+  identical torches on a long route give 1,600 warnings, whose flags bury the drawing. An edit then
+  takes 0.6 s, or 1.4 s with the walkthrough showing.
 - The route takes a shortest way between stops. Closed doors shut again behind the player.
 - Rooms are rectangles on a grid of 32 by 18. A level holds 24 rooms, 40 doors, 24 sounds and 16
   stops. What loses its floor or its wall is removed with it, and the page says so.
