@@ -9,6 +9,7 @@ It has no server, and is written in Stet, whose pages are experimental.
 
     stet run --watch    # serves it at http://127.0.0.1:8080 (needs Node 22.15 or later)
     stet test           # runs the tests, a few of which need Chromium
+    stet test --scripts # also measures the sound in Chromium (needs Python 3.10 or later)
     stet prove          # proves the claims
     stet release        # writes the site to site/dist
 
@@ -48,8 +49,18 @@ saves. If two tabs save at the same moment, the later one wins.
 - The proof takes what's lost to distance, a turn and a door from the code. Those amounts are only
   tested, against figures worked out by hand and a model that has its own arithmetic. That model
   also tries the ways that go back through the sound's room, and none has been louder.
-- Also only tested: rounding a direction to eight points, its wording, its stereo position, and the
-  line that's drawn for it.
+- Also only tested: rounding a direction to eight points, its wording, and the line that's drawn for
+  it.
+
+**In the headphones, each sound is on the side that the page's words give.**
+- At a step of the route, the listener faces as the player does, and elsewhere north. H gives
+  compass points even on the route. A sound behind is played 100 cents flat.
+- Only tested. Page tests compare what's sent to the headphones with the words, on generated levels,
+  and compare its volumes before and after doors are closed. test/headphones.py measures what
+  Chromium then puts out for each ear, in the sample, with a pure tone in place of each loop.
+- No test checks the last step, from the browser's audio destination to the device. Nor does one
+  check that `start` in headphones.stet loads the right loop, beyond telling a clock from a
+  fountain, or how long a glide takes.
 
 **Closing a door never makes anything louder.**
 - Proved: after any doors are closed, whatever a listener hears was heard before, and at least as
@@ -60,6 +71,8 @@ saves. If two tabs save at the same moment, the later one wins.
   sound's volume in the headphones. A loud level is played more softly as a whole, so that it never
   overloads them, and by the same amount whichever doors are closed. One sound of 90 dB costs the
   rest 6 dB, and six together about 20 dB.
+- If closing a door sends a sound by another doorway, it moves to that side. So one ear can get more
+  of it, though its volume doesn't rise.
 
 **Every object and warning on the drawing appears exactly once in the text view.**
 - Proved: the list that both are made from has each room, door, sound, stop and warning exactly
@@ -108,9 +121,9 @@ Two smaller things are proved:
 - The walkthrough's passages have each step exactly once. What they say is only tested.
 
 The proofs are about calls that return, so only tests show that the page doesn't panic or hang.
-Undo, saving, keeping replaced levels and downloads are only tested too. Tests check the volumes
-that are sent to the browser, and not what it plays. The page has been run only in Chromium. Nobody
-has yet tried it with a real screen reader, or judged its synthesized sounds by ear.
+Undo, saving, keeping replaced levels and downloads are only tested too. The page has been run only
+in Chromium. Nobody has yet tried it with a real screen reader, or judged its synthesized sounds by
+ear.
 
 ## What the brief left open
 
@@ -150,7 +163,7 @@ It's all in site/src. The first three rows have no vars or views.
 | The level | grid, sound, plan, changes, gesture, sample, shelf |
 | What's heard | acoustics, bearing, hearing, route, runs, warnings, survey, marks, shading, mix, synth |
 | Words | phrases, narration, deeds, entries, account, report |
-| State | level, editor, building, walk, pointer, commands, filing, speaker, status |
+| State | level, editor, building, walk, pointer, commands, filing, speaker, headphones, status |
 | Views | app, and the files that it draws |
 
 The longer rules are written out in ways, hearing_rules, route_rules, warning_rules and entry_rules,
