@@ -76,6 +76,7 @@ def open_site(first_script):
         # Chromium reads requests from descriptor 3, and replies on 4.
         browser = subprocess.Popen(
             ["sh", "-c", 'exec "$@" 3<&0 4<&0 </dev/null', "sh", program, *flags],
+            env={**os.environ, "TMPDIR": profile},
             stdin=theirs,
             stderr=subprocess.DEVNULL,
             start_new_session=True,
