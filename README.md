@@ -39,6 +39,30 @@ Undo goes back 200 changes, and forgets them at a reload or when another tab cha
 Saving uses the browser's plain storage, so a browser that's killed can lose its last minute of
 saves. If two tabs save at the same moment, the later one wins.
 
+## How a level changes along the route
+
+- A door starts open, closed or locked, and a sound starts on or off. A locked door passes sound as
+  a closed one does, and D opens it. A sound that's off is heard nowhere.
+- A stop can set any doors and sounds, with at most one change for each. Its changes take effect
+  from the step after it's reached, until another stop alters them. They make one sentence, doors
+  first, which ends the stop's entry and that step's description and passage.
+- A change follows its stop and its door or sound through every edit, and is removed with either. A
+  file with a change to a missing door or sound is refused.
+- Each leg takes a shortest way that avoids the doors that are locked by then. The player can step
+  out of a locked doorway. If only locks prevent a leg, its warning says so.
+- Stops may share a square. One on the same square as the stop before it is reached at the same
+  step, and its changes follow that one's. After you go to a stop, N and P go on from its step.
+- Warnings go by what's heard at each step, as the level then stands.
+- At a step, reached by N, P, Space or a warning, the drawing, H, Heard here and the headphones give
+  the level as it is then. Otherwise they give the start. Edits to doors and sounds, and their
+  entries, always concern the start. One master volume serves the whole walk.
+
+Three things must always hold:
+- At every step, you hear just what you would in a level built with its doors and sounds as they are
+  by then.
+- The route never steps into a door that's locked at the time.
+- Closing or locking a door makes nothing louder on any square, whether you do it or a stop does.
+
 ## The rules that it keeps
 
 **A sound from another room seems to come from the doorway it passes through.**
