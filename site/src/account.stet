@@ -57,7 +57,7 @@ pub fn movement(survey: Survey, run: Run) -> Text {
   if run.first == 0 { return "Start in {place}, facing {step.facing.name}." }
   verb = going(survey.route.steps[run.first - 1].facing.turn_to(step.facing))
   where_to = match survey.plan.door_at(step.at) {
-    some(door) if not survey.plan.doors[door].is_open => "into {place}, opening the door"
+    some(door) if not survey.plan.doors[door].is_open() => "into {place}, opening the door"
     some(_) => "into {place}"
     none => "in {place}"
   }

@@ -20,7 +20,7 @@ test "what a passage says is true at each of its steps, and names each sound's d
         var line = "{level.sounds[one.sound].name} {way}"
         for index, door in level.doors {
           if one.doorway != door.at { continue }
-          line += " through {if door.is_open { "" } else { "closed " }}door {index + 1}"
+          line += " through {if door.is_open() { "" } else { "closed " }}door {index + 1}"
         }
 
         if one.drowned_by is some(louder) { line += ", drowned by {level.sounds[louder].name}" }
@@ -49,7 +49,8 @@ test "a fountain swells and fades as the player passes its doorway" {
 }
 
 test "a closed door is told of when it's reached from the open door beside it" {
-  doors = [1, 2, 3].map(row => Door { at: at(6, row), is_open: row < 3 })
+  doors =
+    [1, 2, 3].map(row => Door { at: at(6, row), state: if row < 3 { :open } else { :closed } })
   found = Survey(Plan { ..three_rooms(), doors, stops: [at(6, 1), at(6, 3)] })
   expect passages(found).map(run => movement(found, run)).last()
     == "Go south into the doorway between West and Middle, opening the door, to stop 2."
@@ -59,7 +60,7 @@ test "a passage's figures rise and fall just as its steps do, and it opens each 
   seed: u16,
 ) {
   found = Survey(any_level(seed))
-  closed = found.plan.doors.filter(door => not door.is_open).map(door => door.at)
+  closed = found.plan.doors.filter(door => not door.is_open()).map(door => door.at)
   for run in passages(found) {
     opened = found.route.steps[max(1, run.first)..run.last + 1].count(step => closed.has(step.at))
     expect opened == Int(movement(found, run).contains("opening the door"))

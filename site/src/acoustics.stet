@@ -45,8 +45,8 @@ fn portals_of(rooms: [Room], doors: [Door]) -> List<Portal> {
 fn both_ways(rooms: [Room], door: Door) -> List<Portal> {
   (one, other) = floors_beside(rooms, door.at) else return []
   [
-    Portal { at: door.at, from: one, into: other, is_open: door.is_open },
-    Portal { at: door.at, from: other, into: one, is_open: door.is_open },
+    Portal { at: door.at, from: one, into: other, is_open: door.is_open() },
+    Portal { at: door.at, from: other, into: one, is_open: door.is_open() },
   ]
 }
 
@@ -201,7 +201,7 @@ pub proof fn closing_a_door_is_never_louder(
 // The doors are the same ones, and none has been opened.
 pub spec fn only_closes(before: [Door], after: [Door]) -> Bool {
   after.size == before.size and every i in 0..after.size {
-    after[i].at == before[i].at and (before[i].is_open or not after[i].is_open)
+    after[i].at == before[i].at and (before[i].is_open() or not after[i].is_open())
   }
 }
 

@@ -33,7 +33,7 @@ test "a room with no door is silent" {
 
 test "distance and a closed door take more from a high sound than from a low one" {
   var level = three_rooms()
-  level.doors[0].is_open = false
+  level.doors[0].state = :closed
   whistle = Sound { ..drone(at(4, 3)), pitch: Pitch { low: 7, high: 7 } }
   expect Field(level, drone(at(4, 3))).arrival(at(8, 3)).level == 600 - 40 - 20 - 100
   expect Field(level, whistle).arrival(at(8, 3)).level == 600 - 68 - 20 - 240
@@ -41,7 +41,7 @@ test "distance and a closed door take more from a high sound than from a low one
 
 test "a humming door is heard straight from both sides, even when it's closed" {
   var level = three_rooms()
-  level.doors[0].is_open = false
+  level.doors[0].state = :closed
   field = Field(level, drone(at(6, 3)))
   expect field.arrival(each(at(4, 3), at(8, 3))) == Arrival { level: 580, doorway: none }
 }
@@ -50,7 +50,7 @@ test "closing the near door moves the sound to the far one" {
   var level = three_rooms()
   level.doors = [Door { at: at(6, 1) }, Door { at: at(6, 4) }]
   expect Field(level, drone(at(2, 1))).arrival(at(10, 1)).doorway == at(6, 1)
-  level.doors[0].is_open = false
+  level.doors[0].state = :closed
   expect Field(level, drone(at(2, 1))).arrival(at(10, 1)).doorway == at(6, 4)
 }
 
@@ -75,7 +75,7 @@ fn every_way(
       continue
     }
 
-    is_open = plan.doors.any(door => door.at == to and door.is_open)
+    is_open = plan.doors.any(door => door.at == to and door.is_open())
     for beyond in plan.rooms_touching(to).filter(other => other.floor != floor) {
       ways += every_way(
         plan,
@@ -123,7 +123,7 @@ fn plain_travel(sound: Sound, from: Cell, to: Cell) -> Int {
 }
 
 fn plain_door(sound: Sound, door: Door) -> Int {
-  if door.is_open { 20 } else { 120 + 10 * (sound.pitch.low + sound.pitch.high) }
+  if door.is_open() { 20 } else { 120 + 10 * (sound.pitch.low + sound.pitch.high) }
 }
 
 // The sound as it enters a room. It starts out at its source, where it has nothing to turn out of.

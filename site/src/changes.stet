@@ -1,7 +1,7 @@
 // Every change that can be made to a plan.
 import ./grid { Area, Cell }
 import ./hearing { Soundscape, is_no_louder }
-import ./plan { Door, Flaw, Plan, Room, Thing, floors_beside, is_valid }
+import ./plan { Door, DoorState, Flaw, Plan, Room, Thing, floors_beside, is_valid }
 import ./sound { Character, Sound }
 
 pub type Change =
@@ -12,7 +12,7 @@ pub type Change =
   | move(thing: Thing, dx: Int, dy: Int)
   | remove(Thing)
   | resize_room(Int, Area)
-  | toggle_door(Int)
+  | set_door(Int, DoorState)
   | set_sound(Int, Sound)
   | reorder_stops(List<Cell>)
   | rename_room(Int, Text)
@@ -21,7 +21,7 @@ pub type Change =
 // The door key opens or closes the door on a square, or else adds one there.
 pub fn for_door_key(plan: Plan, at: Cell) -> Change {
   match plan.door_at(at) {
-    some(index) => :toggle_door(index)
+    some(index) => :set_door(index, if plan.doors[index].is_open() { :closed } else { :open })
     none => :add_door(at)
   }
 }
@@ -33,10 +33,10 @@ pub proof fn the_door_key_makes_nothing_louder(
   at: Cell,
   listener: Cell,
 ) {
-  require is_valid(before.plan) and before.plan.doors.has(Door { at, is_open: true })
+  require is_valid(before.plan) and before.plan.doors.has(Door { at, state: :open })
   require apply(before.plan, for_door_key(before.plan, at)) returns next and after.plan == next
 
-  claim after.plan.doors.has(Door { at, is_open: false })
+  claim after.plan.doors.has(Door { at, state: :closed })
   claim is_no_louder(before.listen(listener), after.listen(listener))
 
   hearing.closing_doors_makes_nothing_louder(before, after, listener)
@@ -46,9 +46,9 @@ pub proof fn the_door_key_makes_nothing_louder(
 pub fn apply(plan: Plan, change: Change) -> Plan {
   claim if succeeds { is_valid(result) }
 
-  // Opening or closing a door is never refused, and changes nothing else.
-  claim if change is :toggle_door(index) and is_valid(plan) {
-    spec door = Door { ..plan.doors[index], is_open: not plan.doors[index].is_open }
+  // Opening, closing or locking a door is never refused, and changes nothing else.
+  claim if change is :set_door(index, state) and is_valid(plan) {
+    spec door = Door { ..plan.doors[index], state }
     succeeds
       and result == Plan { ..plan, doors: result.doors }
       and result.doors == plan.doors.with_item_at(index, door)
@@ -66,7 +66,7 @@ pub fn apply(plan: Plan, change: Change) -> Plan {
       next.rooms[index].floor = floor
       drop_strays(edit next)
     }
-    :toggle_door(index) => next.doors[index].is_open = not plan.doors[index].is_open
+    :set_door(index, state) => next.doors[index].state = state
     :set_sound(index, sound) => next.sounds[index] = sound
     :reorder_stops(stops) => next.stops = stops
     :rename_room(index, name) => next.rooms[index].name = name

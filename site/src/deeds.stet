@@ -1,7 +1,7 @@
 // What's said when a plan is changed.
 import ./changes { Change }
 import ./phrases { name_of, place, position, size_of }
-import ./plan { Plan, Thing }
+import ./plan { DoorState, Plan, Thing }
 import ./survey { Survey }
 import ./warnings { Warning }
 
@@ -18,13 +18,19 @@ fn main_clause(change: Change, before: Plan, after: Plan) -> Text {
     :move(thing, dx, dy) => "Moved {name_of(before, thing)} {offset(dx, dy)}"
     :remove(thing) => "Removed {name_of(before, thing)}"
     :resize_room(index, floor) => "Resized {name_of(after, :room(index))} to {size_of(floor)}"
-    :toggle_door(index) =>
-      "{if after.doors[index].is_open { "Opened" } else { "Closed" }} door {index + 1}"
+    :set_door(index, state) => "{door_verb(before.doors[index].state, state)} door {index + 1}"
     :set_sound(index, sound) => "Made {name_of(after, :sound(index))} a {phrases.nature(sound)}"
     :reorder_stops(_) => "Reordered the stops"
     :rename_room(index, _) => "Named the room {name_of(after, :room(index))}"
     :rename_level(_) => "Named the level {phrases.level_name(after)}"
   }
+}
+
+table door_verb(from: DoorState, to: DoorState) -> Str {
+  _       | :open   => "Opened"
+  :locked | :closed => "Unlocked"
+  _       | :closed => "Closed"
+  _       | :locked => "Locked"
 }
 
 pub fn offset(dx: Int, dy: Int) -> Text {

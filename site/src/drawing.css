@@ -26,6 +26,10 @@ text { font-size: 4.9px; font-weight: 600; text-anchor: middle; dominant-baselin
 .door-number { fill: #e6d3ae; font-size: 4.2px }
 .door .swing { stroke-width: 0.4 }
 .door rect { fill: #e6d3ae; stroke: none }
+.door.locked rect { opacity: 0.3 }
+.padlock path { fill: none; stroke: #fff; stroke-width: 0.9 }
+.padlock rect { fill: #fff; stroke: var(--night); stroke-width: 0.4 }
+.padlock circle { fill: var(--night) }
 
 .sound { color: var(--tint) }
 .sound circle, .sound rect { fill: var(--night); stroke: var(--tint); stroke-width: 0.7 }

@@ -107,12 +107,11 @@ view DoorShape(plan: Plan, door: Door, number: Int) {
   leads_north = plan.rooms_touching(door.at).any(room => room.floor.south < door.at.y)
 
   <g
-    class="door"
-    class.closed={not door.is_open}
+    class="door {door.state.name}"
     transform="{centered_on(door.at)} rotate({if leads_north { 90 } else { 0 }})"
   >
     <path d="M-4-5h8M-4 5h8"/>
-    if door.is_open {
+    if door.is_open() {
       <path class="swing" d="M0 5A10 10 0 0 0 9.4-1.6L0-5"/>
     } else {
       <rect x="-1.5" y="-5" width="3" height="10"/>
@@ -126,6 +125,21 @@ view DoorShape(plan: Plan, door: Door, number: Int) {
   >
     "D{number}"
   </text>
+  if door.state == :locked {
+    <Padlock plan={plan} at={door.at} leads_north={leads_north}/>
+  }
+}
+
+view Padlock(plan: Plan, at: Cell, leads_north: Bool) {
+  // A sound or a stop in the doorway would hide it, so it then goes beside the door's number.
+  is_covered = plan.things_at(at).size > 1
+  aside = if not is_covered { "0 0" } else if leads_north { "18.5 0" } else { "0 16.5" }
+
+  <g class="padlock" transform="{centered_on(at)} translate({aside})">
+    <path d="M-1.7-.8v-1.2a1.7 1.7 0 0 1 3.4 0v1.2"/>
+    <rect x="-3" y="-.8" width="6" height="4.6" rx=".8"/>
+    <circle cy="1.4" r=".8"/>
+  </g>
 }
 
 view SoundShape(sound: Sound, name: Str) {

@@ -47,7 +47,7 @@ test "closing a door, by its key or its switch, changes just that door and raise
   (door, is_by_key) = each((0, true), (1, false), (4, true), (4, false))
   tab = open_tab("/")
   var wanted = saved_level(tab)
-  wanted.doors[door].is_open = false
+  wanted.doors[door].state = :closed
   before = figures(tab)
   tab.click(css("#text-doors li:nth-child({door + 1}) button"))
   if is_by_key { keys(tab, "d") } else { tab.click("Open") }

@@ -58,8 +58,7 @@ fn thing_detail(survey: Survey, thing: Thing) -> Text {
     }
     :door(index) => {
       door = plan.doors[index]
-      state = if door.is_open { "Open" } else { "Closed" }
-      "{state}, between {phrases.rooms_at(plan, door.at)}, {position(door.at)}."
+      "{door.state.title}, between {phrases.rooms_at(plan, door.at)}, {position(door.at)}."
     }
     :sound(index) => {
       sound = plan.sounds[index]

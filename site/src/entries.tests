@@ -18,7 +18,7 @@ expect [0, 25, 26, 27, 52].map(letter) == ["A", "Z", "AA", "AB", "BA"]
 
 test "each kind of object is described" {
   var level = straight_walk([low(" ", 6, 50, :humming, role: :clue)])
-  level.doors[1].is_open = false
+  level.doors[1].state = :closed
   expect lines(level, :rooms)[1] == "Middle: 5 by 5, from column 7, row 1 to column 11, row 5."
   expect lines(level, :doors)[1] == "Door 2: Closed, between Middle and East, column 12, row 3."
   expect lines(level, :sounds) == [

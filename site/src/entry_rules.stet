@@ -27,7 +27,11 @@ spec fn is_for_room(room: Room, entry: Entry) -> Bool {
 
 spec fn is_for_door(door: Door, number: Int, entry: Entry) -> Bool {
   entry.title == "Door {number}"
-    and entry.detail.starts_with(if door.is_open { "Open" } else { "Closed" })
+    and entry.detail.starts_with(match door.state {
+      :open => "Open"
+      :closed => "Closed"
+      :locked => "Locked"
+    })
     and is_placed_at(door.at, entry)
 }
 

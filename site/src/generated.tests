@@ -20,7 +20,7 @@ pub fn any_level(seed: u16) -> Plan {
   rng.shuffle(edit walls)
   walls.truncate(min(rng.below(3 * level.rooms.size + 2), plan.most_doors))
   for cell in walls {
-    level.doors.push(Door { at: cell, is_open: rng.below(3) > 0 })
+    level.doors.push(Door { at: cell, state: if rng.below(3) > 0 { :open } else { :closed } })
   }
 
   for cell in some_places(level, rng.below(13), edit rng) {

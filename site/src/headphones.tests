@@ -76,7 +76,7 @@ fn busy_level(number: Int) -> Plan {
   var seed = u16(1000 * number)
   loop {
     level = any_level(seed)
-    has_enough = level.sounds.size >= 4 and level.doors.count(door => door.is_open) >= 4
+    has_enough = level.sounds.size >= 4 and level.doors.count(door => door.is_open()) >= 4
     if has_enough and route.find(level).steps.size >= 20 { return level }
     seed += 1
   }
@@ -117,7 +117,7 @@ test "on any level, closing a door turns nothing up in the headphones, and start
   // Half of the open doors are closed, and then the rest.
   for half in [0, 1] {
     for index, door in level.doors {
-      if not door.is_open or index % 2 != half { continue }
+      if not door.is_open() or index % 2 != half { continue }
       tab.click(css("#text-doors li:nth-child({index + 1}) .entry"))
       keys(tab, "d")
     }
@@ -132,7 +132,7 @@ test "on any level, closing a door turns nothing up in the headphones, and start
     before = after
   }
 
-  expect saved_level(tab).doors.all(door => not door.is_open)
+  expect saved_level(tab).doors.all(door => not door.is_open())
 }
 
 // The compass is for a listener who's off the route, and so faces north.

@@ -38,7 +38,7 @@ test "closing a door brings no new sound, and makes none louder" (
   places = level.standing_places()
   level.sounds = [Sound(character, places[seed % places.size])]
   before = Soundscape(level)
-  level.doors[door % level.doors.size].is_open = false
+  level.doors[door % level.doors.size].state = :closed
   after = Soundscape(level)
   for place in places {
     expect after.listen(place).all(now => before.listen(place).any(was => was.level >= now.level))

@@ -32,7 +32,7 @@ pub fn maze(seed: u16) -> Plan {
 
   for cell in every_cell() {
     if plan.floors_beside(level.rooms, cell) is not none and rng.below(4) == 0 {
-      level.doors.push(Door { at: cell, is_open: rng.below(4) > 0 })
+      level.doors.push(Door { at: cell, state: if rng.below(4) > 0 { :open } else { :closed } })
     }
   }
 

@@ -4,6 +4,7 @@ import ./building
 import ./editor
 import ./level
 import ./phrases
+import ./plan { DoorState }
 import ./sound { Character, Pitch, Role, Sound }
 import ./walk
 
@@ -26,10 +27,7 @@ pub view Inspector() {
           index={index}
           shown={level.current.sounds[index]}
         />
-        some(:door(index)) => <DoorFields
-          index={index}
-          is_open={level.current.doors[index].is_open}
-        />
+        some(:door(index)) => <DoorFields index={index} state={level.current.doors[index].state}/>
         some(:room(index)) => {
           <Title text="This room"/>
           <NameField
@@ -75,18 +73,29 @@ view NameField(name: Str, on.rename: Text) {
   </label>
 }
 
-view DoorFields(index: Int, is_open: Bool) {
+view DoorFields(index: Int, state: DoorState) {
+  fn toggle(wanted: DoorState) {
+    building.make(:set_door(index, if state == wanted { :closed } else { wanted }))
+  }
+
   <Title text="This door"/>
-  <label>
-    <input
-      id="first-field"
-      type="checkbox"
-      role="switch"
-      checked={is_open}
-      on.change={building.make(:toggle_door(index))}
-    />
-    "Open"
-  </label>
+  <div class="row" role="group" aria-label="At the start">
+    <label>
+      <input
+        id="first-field"
+        type="checkbox"
+        role="switch"
+        checked={state == :open}
+        on.change={toggle(:open)}
+      />
+      "Open"
+    </label>
+    <label>
+      <input type="checkbox" role="switch" checked={state == :locked} on.change={toggle(:locked)}/>
+      "Locked"
+    </label>
+    <small class="muted" aria-hidden="true">"at the start"</small>
+  </div>
   <p class="muted">
     "A closed door lets low sounds through better than high ones. Press "
     <kbd>"3"</kbd>

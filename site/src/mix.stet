@@ -17,8 +17,7 @@ const ceiling = 0.98
 pub type Mixer { plan: Plan, master: F64 }
 
 pub fn Mixer.new(plan: Plan) -> Mixer {
-  opened =
-    Soundscape(Plan { ..plan, doors: plan.doors.map(door => Door { ..door, is_open: true }) })
+  opened = Soundscape(Plan { ..plan, doors: plan.doors.map(door => Door { ..door, state: :open }) })
   var loudest = ceiling
   for place in plan.standing_places() {
     loudest = max(loudest, opened.listen(place).sum(one => gain(one.level)))

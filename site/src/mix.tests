@@ -22,10 +22,10 @@ test "a lower level always plays more softly" {
 
 test "closing a door turns no sound up in the headphones, and starts none" (seed: u16, pick: u8) {
   level = any_level(seed)
-  open = level.doors.filter(door => door.is_open)
+  open = level.doors.filter(door => door.is_open())
   if open.is_empty() { return }
   closed = changes.apply(level, changes.for_door_key(level, open[pick % open.size].at))
-  expect closed.doors.count(door => door.is_open) == open.size - 1
+  expect closed.doors.count(door => door.is_open()) == open.size - 1
   (before, after) = (Soundscape(level), Soundscape(closed))
   (mixer_before, mixer_after) = (Mixer(level), Mixer(closed))
   for place in level.standing_places() {

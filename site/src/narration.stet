@@ -22,8 +22,7 @@ pub fn heading(cell: Cell) -> Text { "Column {cell.x}, row {cell.y}." }
 fn mention(plan: Plan, thing: Thing) -> Text {
   :door(index) = thing else return name_of(plan, thing)
   door = plan.doors[index]
-  state = if door.is_open { "open" } else { "closed" }
-  "{name_of(plan, thing)}, {state}, between {rooms_at(plan, door.at)}"
+  "{name_of(plan, thing)}, {door.state.name}, between {rooms_at(plan, door.at)}"
 }
 
 fn bare_ground(level: Plan, cell: Cell) -> Text {
@@ -42,7 +41,8 @@ pub fn direction(plan: Plan, heard: Heard, facing: Heading?) -> Text {
 
   doorway = heard.doorway else return way
   door = plan.door_at(doorway) else panic("a doorway is always one of the plan's doors")
-  "{way} through {if plan.doors[door].is_open { "door" } else { "closed door" }} {door + 1}"
+  state = plan.doors[door].state
+  "{way} through {if state == :open { "" } else { "{state.name} " }}door {door + 1}"
 }
 
 pub fn drowning(plan: Plan, heard: Heard) -> Text {

@@ -34,7 +34,7 @@ pub fn plain_entries(level: Plan) -> List<(Text, Text)> {
   }
 
   for index, door in level.doors {
-    state = if door.is_open { "Open" } else { "Closed" }
+    state = ["Open", "Closed", "Locked"][Int(door.state)]
     lines.push(("Door {index + 1}", "{state}, between {sides(level, door.at)}, {square(door.at)}."))
   }
 

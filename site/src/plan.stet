@@ -12,7 +12,36 @@ pub const most_stops = 16
 // A room's walls are the ring of squares round its floor. Neighbors share a wall.
 pub data Room is Json { name: Text, floor: Area }
 
-pub data Door is Json { at: Cell, is_open: Bool = true }
+// A locked door passes sound as a closed one does, and bars the player.
+pub table DoorState | title: Str {
+  open              | "Open"
+  closed            | "Closed"
+  locked            | "Locked"
+}
+
+pub data Door is Json { at: Cell, state: DoorState = :open }
+
+pub fn Door.is_open(self) -> Bool { @state == :open }
+
+// Levels from before there were locks have just the first two fields.
+pub data SavedDoor is Json { at: Cell, is_open: Bool = true, is_locked: Bool = false }
+
+pub Door is StandIn {
+  fn stand_in(self) -> SavedDoor {
+    SavedDoor { at: @at, is_open: @is_open(), is_locked: @state == :locked }
+  }
+
+  fn from_stand_in(take saved: SavedDoor) -> Door? {
+    Door { at: saved.at, state: try saved_state(saved.is_open, saved.is_locked) }
+  }
+}
+
+table saved_state(is_open: Bool, is_locked: Bool) -> DoorState? {
+  true  | false => :open
+  false | false => :closed
+  false | true  => :locked
+  true  | true  => none
+}
 
 pub data Plan is Json {
   name: Text,

@@ -41,3 +41,11 @@ test "the limits are the ones that the message gives" {
     "{most_rooms} rooms, {most_doors} doors, {most_sounds} sounds and {most_stops} stops."
   )
 }
+
+test "a door that was saved before there were locks reads as it did, and none is open and locked" {
+  read = json.decode<List<Door>>(
+    `[{"at":{"x":6,"y":3}},{"at":{"x":6,"y":3},"is_open":true},{"at":{"x":6,"y":3},"is_open":false}]`
+  )
+  expect read.map(door => door.state) == [:open, :open, :closed]
+  expect json.try_decode<Door>(`{"at":{"x":6,"y":3},"is_open":true,"is_locked":true}`) is none
+}

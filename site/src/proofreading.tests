@@ -51,8 +51,9 @@ table kind_named(title: Str) -> Str {
 }
 
 table door_state(word: Str) -> Str {
-  "Open,"   => ":not(.closed)"
+  "Open,"   => ".open"
   "Closed," => ".closed"
+  "Locked," => ".locked"
   else      => ".unknown"
 }
 

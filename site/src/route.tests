@@ -5,7 +5,7 @@ expect find(three_rooms()) == Route {}
 
 test "the route goes round by the door, even a closed one" {
   var level = Plan { ..three_rooms(), stops: [at(5, 1), at(7, 1), at(9, 1)] }
-  level.doors[0].is_open = false
+  level.doors[0].state = :closed
   route = find(level)
   expect route.arrivals == [0, 6, 8]
   expect route.steps.map(step => step.facing.name).join(" ")

@@ -17,8 +17,8 @@ pub fn clockmakers_house() -> Plan {
     doors: [
       Door { at: at(11, 6) },
       Door { at: at(22, 6) },
-      Door { at: at(29, 9), is_open: false },
-      Door { at: at(27, 16), is_open: false },
+      Door { at: at(29, 9), state: :closed },
+      Door { at: at(27, 16), state: :closed },
       Door { at: at(15, 16) },
     ],
     sounds: [

@@ -93,7 +93,11 @@ view Token(mark: Mark) {
     :thing(:stop(index)) => <span class="token">{index + 1}</span>
     :thing(:room(_)) => <span class="token"><Icon name={icons.square}/></span>
     :thing(:door(index)) => <span class="token">
-      <Icon name={if plan.doors[index].is_open { icons.door_open } else { icons.door_closed }}/>
+      match plan.doors[index].state {
+        :open => <Icon name={icons.door_open}/>
+        :closed => <Icon name={icons.door_closed}/>
+        :locked => <Icon name={icons.lock}/>
+      }
     </span>
   }
 }

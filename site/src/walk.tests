@@ -78,7 +78,7 @@ test "walking on from a warning keeps to its pass, where the route crosses a squ
 
 test "a closed door is named, and opening it lets the sound in" {
   var level = Plan { ..straight_walk([low("Clock", 9, 50, :ticking)]), stops: [at(5, 3), at(7, 3)] }
-  level.doors[0].is_open = false
+  level.doors[0].state = :closed
   tab = open_level(level)
   keys(tab, "n")
   expect said(tab).ends_with("Clock ahead through closed door 1, 34 dB.")

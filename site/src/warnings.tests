@@ -59,7 +59,7 @@ fn kitchen_with(other: Sound, door_role: Role = :landmark) -> Survey {
   Survey(Plan {
     ..Plan(),
     rooms: [room("Kitchen", at(1, 1), at(9, 5)), room("Cellar", at(11, 1), at(15, 5))],
-    doors: [Door { at: at(10, 3), is_open: false }],
+    doors: [Door { at: at(10, 3), state: :closed }],
     sounds: [Sound { ..Sound(:humming, at(10, 3)), name: "Humming door", role: door_role }, other],
     stops: [at(1, 3), at(10, 3)],
   })

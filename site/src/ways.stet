@@ -40,7 +40,7 @@ spec fn is_way(plan: Plan, source: Cell, way: [Portal], to: Cell) -> Bool {
 
 // One of the plan's doors, with a different room on each side.
 spec fn is_doorway(plan: Plan, portal: Portal) -> Bool {
-  plan.doors.has(Door { at: portal.at, is_open: portal.is_open })
+  (any door in plan.doors { door.at == portal.at and door.is_open() == portal.is_open })
     and portal.from != portal.into
     and (any room in plan.rooms { room.floor == portal.from })
     and (any room in plan.rooms { room.floor == portal.into })

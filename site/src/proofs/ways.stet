@@ -16,7 +16,7 @@ proof fn both_ways_are_all(plan: Plan, door: Door, portal: Portal) {
   require are_apart(plan.rooms) and plan.doors.has(door)
 
   claim both_ways(plan.rooms, door).has(portal)
-    == (is_doorway(plan, portal) and portal.at == door.at and portal.is_open == door.is_open)
+    == (is_doorway(plan, portal) and portal.at == door.at and portal.is_open == door.is_open())
 
   if floors_beside(plan.rooms, door.at) is some((one, other))
       and is_doorway(plan, portal)
@@ -33,7 +33,7 @@ proof fn portals_are_the_doorways(plan: Plan) {
 
   prove every door in plan.doors, portal: Portal {
     both_ways(plan.rooms, door).has(portal)
-      == (is_doorway(plan, portal) and portal.at == door.at and portal.is_open == door.is_open)
+      == (is_doorway(plan, portal) and portal.at == door.at and portal.is_open == door.is_open())
   } by {
     both_ways_are_all(plan, door, portal)
   }

@@ -1,0 +1,35 @@
+// How doors and sounds start out.
+import test_tabs { css }
+import ./helpers { low, three_rooms }
+import ./page_helpers { keys, open_level, said, saved_level }
+import ./plan { DoorState, Plan }
+import ./proofreading { expect_text_matches_drawing }
+
+with test_tabs
+
+test "a door is locked by keyboard, and is then drawn, listed and spoken of as locked" {
+  tab = open_level(three_rooms())
+  keys(tab, "shift+d enter tab space")
+  expect said(tab) == "Locked door 1." and tab.is_checked("Locked") and not tab.is_checked("Open")
+  expect tab.texts(css("#text-doors small"))[1]
+    == "Locked, between West and Middle, column 6, row 3."
+  expect tab.count(css(".padlock")) == 1 and tab.count(css("[data-name='Door 1'] .padlock")) == 1
+  expect_text_matches_drawing(tab)
+  keys(tab, "escape left right")
+  expect said(tab).starts_with("Column 6, row 3. Door 1, locked, between West and Middle.")
+  tab.click("Locked")
+  expect said(tab) == "Unlocked door 1." and saved_level(tab).doors[0].state == :closed
+  expect tab.count(css(".padlock")) == 0
+}
+
+test "a locked door passes sound as a closed one does, outlasts a reload, and D opens it" {
+  var level = Plan { ..three_rooms(), sounds: [low("Clock", 9, 50, :ticking)] }
+  level.doors[0].state = each(DoorState.closed, DoorState.locked)
+  tab = open_level(level)
+  tab.reload()
+  keys(tab, "shift+d left h")
+  expect said(tab)
+    == "Column 5, row 3. Clock to the east through {level.doors[0].state.name} door 1, 34 dB."
+  keys(tab, "right d")
+  expect said(tab) == "Opened door 1." and saved_level(tab).doors[0].state == :open
+}
