@@ -20,7 +20,7 @@ test "what a passage says is true at each of its steps, and names each sound's d
         var line = "{level.sounds[one.sound].name} {way}"
         for index, door in level.doors {
           if one.doorway != door.at { continue }
-          line += " through {if door.is_open() { "" } else { "closed " }}door {index + 1}"
+          line += " through {["", "closed ", "locked "][Int(door.state)]}door {index + 1}"
         }
 
         if one.drowned_by is some(louder) { line += ", drowned by {level.sounds[louder].name}" }

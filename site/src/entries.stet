@@ -81,7 +81,7 @@ pub fn start_of(survey: Survey, warning: Warning) -> Cell {
     :silence(steps) | :drowned(steps, _, _) | :alike(steps, _, _) =>
       survey.route.steps[steps.first].at
     :missed(clue) => survey.plan.sounds[clue].at
-    :no_way(stop) => survey.plan.stops[stop]
+    :no_way(stop, _) => survey.plan.stops[stop]
   }
 }
 
@@ -107,10 +107,10 @@ fn warning_words(survey: Survey, warning: Warning) -> (Text, Text) {
     }
     :missed(clue) =>
       ("Missed clue", "{sound_name(plan, clue)} can't be heard anywhere on the route.")
-    :no_way(stop) => (
-      "No way through",
-      "No doors lead from stop {stop} to stop {stop + 1}, so the route ends early.",
-    )
+    :no_way(stop, is_locked_out) => {
+      cause = if is_locked_out { "Locked doors bar every way" } else { "No doors lead" }
+      ("No way through", "{cause} from stop {stop} to stop {stop + 1}, so the route ends early.")
+    }
   }
 }
 

@@ -51,7 +51,7 @@ spec fn title_of(warning: Warning) -> Str {
     :drowned(_, _, _) => "Drowned-out clue"
     :alike(_, _, _) => "Look-alike sounds"
     :missed(_) => "Missed clue"
-    :no_way(_) => "No way through"
+    :no_way(_, _) => "No way through"
   }
 }
 
@@ -70,7 +70,11 @@ spec fn is_for_warning(survey: Survey, warning: Warning, entry: Entry) -> Bool {
     }
     :missed(clue) =>
       entry.at == plan.sounds[clue].at and entry.detail.starts_with(sound_name(plan, clue))
-    :no_way(stop) => entry.at == plan.stops[stop]
+    :no_way(stop, false) => entry.at == plan.stops[stop]
       and entry.detail.starts_with("No doors lead from stop {stop} to stop {stop + 1},")
+    :no_way(stop, true) => entry.at == plan.stops[stop]
+      and entry.detail.starts_with(
+        "Locked doors bar every way from stop {stop} to stop {stop + 1},"
+      )
   }
 }

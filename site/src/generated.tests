@@ -36,6 +36,10 @@ pub fn any_level(seed: u16) -> Plan {
   }
 
   level.stops = some_places(level, rng.below(7), edit rng)
+  for edit door in level.doors {
+    if door.state == :closed and rng.below(2) == 0 { door.state = :locked }
+  }
+
   level
 }
 
@@ -77,6 +81,7 @@ test "generated levels often have each kind of warning, and the awkward shapes" 
   }
 
   expect surveys.count(found => found.route.arrivals.size >= 3) >= 5
+  expect surveys.count(found => found.route.is_locked_out) >= 3
   expect levels.count(level => level.rooms.any(room => room.floor.width() == 1)) >= 5
   expect levels.count(level => level.sounds.any(sound => level.door_at(sound.at) is not none)) >= 5
   expect levels.count(level => level.stops.any(stop => level.door_at(stop) is not none)) >= 5

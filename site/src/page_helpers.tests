@@ -17,6 +17,11 @@ pub fn keys(tab: BrowserTab, names: Str) {
 
 pub fn said(tab: BrowserTab) -> Text { tab.texts(css(".narration")).join("") }
 
+// Each warning's entry, as far as its first comma.
+pub fn warnings_in_short(tab: BrowserTab) -> List<Text> {
+  tab.texts(css("#text-warnings .entry")).map(entry => Text(entry.cut(',').0))
+}
+
 // The level in the browser's storage, which has the sample only once that's been changed.
 pub fn saved_level(tab: BrowserTab) -> Plan {
   text = tab.stored(:local, "level") else return sample.clockmakers_house()

@@ -74,8 +74,9 @@ fn about_warning(found: Survey, warning: Warning) -> (Text, Text) {
       ("Look-alike sounds", "{stretch(found, steps)} {cause} at a similar pitch. {advice}")
     }
     :missed(clue) => ("Missed clue", "{sounds[clue].name} can't be heard anywhere on the route.")
-    :no_way(stop) => {
-      cause = "No doors lead from stop {stop} to stop {stop + 1}"
+    :no_way(stop, is_locked_out) => {
+      leg = "from stop {stop} to stop {stop + 1}"
+      cause = if is_locked_out { "Locked doors bar every way {leg}" } else { "No doors lead {leg}" }
       ("No way through", "{cause}, so the route ends early.")
     }
   }

@@ -8,8 +8,9 @@ part route_rules
 pub data Step { at: Cell, facing: Heading }
 
 // The first step is the start itself. `arrivals` has the position in `steps` of each stop that's
-// reached, and the route ends early if one can't be.
-pub data Route { steps: List<Step> = [], arrivals: List<Int> = [] }
+// reached, and the route ends early if one can't be. It's locked out if only locks prevent that
+// leg.
+pub data Route { steps: List<Step> = [], arrivals: List<Int> = [], is_locked_out: Bool = false }
 
 // A closed door doesn't stop the player, who opens it and lets it shut again.
 pub fn find(plan: Plan) -> Route {
@@ -25,7 +26,12 @@ pub fn find(plan: Plan) -> Route {
       goes_from_stop_to_stop(plan, route)
     }
 
-    route.steps += walk(ground, route.steps[route.steps.size - 1], stop) else break
+    from = copy route.steps[route.steps.size - 1]
+    route.steps += walk(without_locks(copy ground, plan, from.at), from, stop) else {
+      route.is_locked_out = walk(ground, from, stop) is not none
+      break
+    }
+
     route.arrivals.push(route.steps.size - 1)
   }
 
@@ -34,12 +40,22 @@ pub fn find(plan: Plan) -> Route {
   route
 }
 
+// The player can step out of a locked doorway, so the square that they start from is kept.
+fn without_locks(take ground: Set<Cell>, level: Plan, start: Cell) -> Set<Cell> {
+  for door in level.doors {
+    if door.state == :locked and door.at != start { _ = ground.swap_remove(door.at) }
+  }
+
+  ground
+}
+
 // A shortest walk, which goes straight on for as long as that gets it nearer.
 fn walk(ground: Set<Cell>, from: Step, goal: Cell) -> List<Step>? {
   claim if result is some(steps) {
     (steps.last() else from).at == goal and every i in 0..steps.size {
       follows(if i == 0 { from } else { steps[i - 1] }, steps[i])
-        and (steps[i].at == goal or ground.has(steps[i].at))
+        and ground.has(steps[i].at)
+        and steps[i].at != from.at
     }
   }
 
@@ -49,6 +65,7 @@ fn walk(ground: Set<Cell>, from: Step, goal: Cell) -> List<Step>? {
     }
   }
 
+  if not ground.has(goal) { return none }
   distances = steps_from(ground, goal)
   prove every cells: List<Cell> {
     if is_walk_on(ground, cells, from.at, goal) {
@@ -65,7 +82,8 @@ fn walk(ground: Set<Cell>, from: Step, goal: Cell) -> List<Step>? {
     invariant distances.get(last.at) == remaining
     invariant every i in 0..steps.size {
       follows(if i == 0 { from } else { steps[i - 1] }, steps[i])
-        and (steps[i].at == goal or ground.has(steps[i].at))
+        and ground.has(steps[i].at)
+        and steps[i].at != from.at
     }
 
     onward = neighbors(last.at).filter(step => distances.get(step.at) == remaining)

@@ -1,5 +1,6 @@
 import ./generated { any_level }
 import ./helpers { at, maze, three_rooms }
+import ./plan { Door }
 
 expect find(three_rooms()) == Route {}
 
@@ -16,6 +17,20 @@ test "the route ends at the last stop that can be reached" {
   var level = Plan { ..three_rooms(), stops: [at(5, 3), at(7, 3), at(14, 3), at(8, 3)] }
   level.doors.truncate(1)
   expect find(level).arrivals == [0, 2] and find(level).steps.size == 3
+}
+
+test "the route goes round a locked door, and can leave one but not enter it" {
+  doors = [Door { at: at(6, 1), state: :locked }, Door { at: at(6, 3) }]
+  level = Plan { ..three_rooms(), doors }
+  expect find(Plan { ..level, stops: [at(5, 1), at(7, 1)] }).arrivals == [0, 6]
+  out_and_back = find(Plan { ..level, stops: [at(6, 1), at(7, 1), at(6, 1)] })
+  expect out_and_back.arrivals == [0, 1] and out_and_back.is_locked_out
+}
+
+test "locks aren't blamed if there'd be no way without them" {
+  doors = [Door { at: at(6, 3), state: :locked }]
+  route = find(Plan { ..three_rooms(), doors, stops: [at(5, 3), at(14, 3)] })
+  expect route.arrivals == [0] and not route.is_locked_out
 }
 
 test "a route never jumps or enters a wall, and meets its stops in order" (
@@ -42,7 +57,7 @@ fn fewest_steps(level: Plan, from: Cell, to: Cell) -> Int? {
     var beyond = List<(Int, Int)>()
     for (x, y) in edge {
       for square in [(x + 1, y), (x - 1, y), (x, y + 1), (x, y - 1)] {
-        if seen.has(square) or not is_floor_or_door(level, square.0, square.1) { continue }
+        if seen.has(square) or not can_enter(level, square.0, square.1) { continue }
         seen.add(square)
         beyond.push(square)
       }
@@ -55,8 +70,12 @@ fn fewest_steps(level: Plan, from: Cell, to: Cell) -> Int? {
   none
 }
 
-fn is_floor_or_door(level: Plan, x: Int, y: Int) -> Bool {
-  level.doors.any(door => door.at.x == x and door.at.y == y) or level.rooms.any(room => {
+fn can_enter(level: Plan, x: Int, y: Int) -> Bool {
+  if level.doors.first_where(one => one.at.x == x and one.at.y == y) is some(door) {
+    return door.state != :locked
+  }
+
+  level.rooms.any(room => {
     room.floor.west <= x <= room.floor.east and room.floor.north <= y <= room.floor.south
   })
 }
@@ -73,11 +92,15 @@ test "each leg is a shortest walk, and the route ends early only where there's n
 
   route = find(level)
   expect route.arrivals == arrivals
+  unlocked = Plan { ..level, doors: level.doors.map(door => Door { at: door.at }) }
+  expect route.is_locked_out
+    == (level.stops.get(arrivals.size) is some(next)
+      and fewest_steps(unlocked, level.stops[arrivals.size - 1], next) is not none)
   expect route.steps.size == if arrivals.is_empty() { 0 } else { total + 1 }
   for stop, index in arrivals { expect route.steps[index].at == level.stops[stop] }
   for index in 1..route.steps.size {
     (last, step) = (route.steps[index - 1].at, route.steps[index])
-    expect is_floor_or_door(level, step.at.x, step.at.y)
+    expect can_enter(level, step.at.x, step.at.y)
     expect (step.at.x - last.x, step.at.y - last.y) == (step.facing.dx, step.facing.dy)
   }
 }

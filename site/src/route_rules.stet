@@ -1,16 +1,16 @@
 // The rule for the route, which `find` is proved to follow.
 part of route
 
-// The route takes a shortest walk to each stop in turn, and ends early only if no walk at all leads
-// to the next one.
+// The route takes a shortest walk to each stop in turn, of those that enter no locked door. It ends
+// early only if none of those leads to the next one, and is then locked out if another walk does.
 pub spec fn is_true_route(plan: Plan, route: Route) -> Bool {
   if plan.stops.is_empty() { return route.steps.is_empty() and route.arrivals.is_empty() }
   reached = route.arrivals.size
   goes_from_stop_to_stop(plan, route)
     and if reached < plan.stops.size {
-      every cells: List<Cell> {
-        not is_walk(plan, cells, plan.stops[reached - 1], plan.stops[reached])
-      }
+      (from, to) = (plan.stops[reached - 1], plan.stops[reached])
+      (every cells: List<Cell> { not is_free_walk(plan, cells, from, to) })
+        and route.is_locked_out == any cells: List<Cell> { is_walk(plan, cells, from, to) }
     }
 }
 
@@ -20,7 +20,9 @@ spec fn goes_from_stop_to_stop(plan: Plan, route: Route) -> Bool {
     and arrivals[0] == 0
     and arrivals[arrivals.size - 1] == steps.size - 1
     and (every step in steps { is_ground(plan, step.at) })
-    and (every i in 1..steps.size { follows(steps[i - 1], steps[i]) })
+    and (every i in 1..steps.size {
+      follows(steps[i - 1], steps[i]) and not is_locked(plan, steps[i].at)
+    })
     and (every i in 0..arrivals.size {
       0 <= arrivals[i] < steps.size and steps[arrivals[i]].at == plan.stops[i]
     })
@@ -37,11 +39,20 @@ spec fn follows(last: Step, step: Step) -> Bool {
 
 spec fn is_least(plan: Plan, count: Int, from: Cell, to: Cell) -> Bool {
   every cells: List<Cell> {
-    if is_walk(plan, cells, from, to) { count <= cells.size - 1 }
+    if is_free_walk(plan, cells, from, to) { count <= cells.size - 1 }
   }
 }
 
-// Any way that a player could go, over floors and through doors, whether they're open or closed.
+// A walk that steps into no locked door, though it may start in one.
+spec fn is_free_walk(plan: Plan, cells: [Cell], from: Cell, to: Cell) -> Bool {
+  is_walk(plan, cells, from, to) and every i in 1..cells.size { not is_locked(plan, cells[i]) }
+}
+
+pub spec fn is_locked(level: Plan, cell: Cell) -> Bool {
+  any door in level.doors { door.at == cell and door.state == :locked }
+}
+
+// Any way over floors and through doors, whether they're open, closed or locked.
 spec fn is_walk(plan: Plan, cells: [Cell], from: Cell, to: Cell) -> Bool {
   joins(cells, from, to) and every cell in cells { is_ground(plan, cell) }
 }

@@ -1,7 +1,7 @@
 // How doors and sounds start out.
-import test_tabs { css }
+import test_tabs { css, open_tab }
 import ./helpers { low, three_rooms }
-import ./page_helpers { keys, open_level, said, saved_level }
+import ./page_helpers { keys, open_level, said, saved_level, warnings_in_short }
 import ./plan { DoorState, Plan }
 import ./proofreading { expect_text_matches_drawing }
 
@@ -32,4 +32,20 @@ test "a locked door passes sound as a closed one does, outlasts a reload, and D 
     == "Column 5, row 3. Clock to the east through {level.doors[0].state.name} door 1, 34 dB."
   keys(tab, "right d")
   expect said(tab) == "Opened door 1." and saved_level(tab).doors[0].state == :open
+}
+
+test "locking the sample's door 4 ends the route at stop 3" {
+  tab = open_tab("/")
+  keys(tab, "shift+d shift+d shift+d shift+d enter tab space")
+  expect said(tab) == "Locked door 4. 4 warnings, up from 3."
+  expect tab.is_visible("A sound to steer by at 37 of 40 steps")
+  expect warnings_in_short(tab) == [
+    "A. Look-alike sounds Steps 21 to 31",
+    "B. Silent stretch Steps 34 to 36",
+    "C. Missed clue Music box can't be heard anywhere on the route.",
+    "D. No way through Locked doors bar every way from stop 3 to stop 4",
+  ]
+  expect tab.texts(css("#text-warnings small")).last()
+    == "Locked doors bar every way from stop 3 to stop 4, so the route ends early."
+  expect_text_matches_drawing(tab)
 }

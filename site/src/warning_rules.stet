@@ -29,9 +29,12 @@ pub spec fn are_true_warnings(
   }
 
   // Only the first stop that the route doesn't get to is reported.
-  stops_are_right = every stop: Int {
-    found.has(:no_way(stop))
-      == (heard.size > 0 and stop == route.arrivals.size and stop < plan.stops.size)
+  stops_are_right = every stop: Int, is_locked_out: Bool {
+    found.has(:no_way(stop, is_locked_out))
+      == (heard.size > 0
+        and stop == route.arrivals.size
+        and stop < plan.stops.size
+        and is_locked_out == route.is_locked_out)
   }
 
   silences_are_right

@@ -16,7 +16,7 @@ pub type Warning =
   | drowned(steps: Run, clue: Int, under: List<Int>)
   | alike(steps: Run, one: Int, other: Int)
   | missed(clue: Int)
-  | no_way(stop: Int)
+  | no_way(stop: Int, is_locked_out: Bool)
 
 pub fn Warning.kind(self) -> Literal {
   match self {
@@ -24,14 +24,14 @@ pub fn Warning.kind(self) -> Literal {
     :drowned(_, _, _) => "drowned"
     :alike(_, _, _) => "alike"
     :missed(_) => "missed"
-    :no_way(_) => "no-way"
+    :no_way(_, _) => "no-way"
   }
 }
 
 pub fn Warning.stretch(self) -> Run? {
   match self {
     :silence(steps) | :drowned(steps, _, _) | :alike(steps, _, _) => steps
-    :missed(_) | :no_way(_) => none
+    :missed(_) | :no_way(_, _) => none
   }
 }
 
@@ -41,7 +41,9 @@ pub fn find(plan: Plan, route: Route, heard: [List<Heard>]) -> List<Warning> {
 
   if heard.is_empty() { return [] }
   var found = silences(plan, heard) + lost_clues(plan, heard) + look_alikes(plan, heard)
-  if route.arrivals.size < plan.stops.size { found.push(:no_way(route.arrivals.size)) }
+  if route.arrivals.size < plan.stops.size {
+    found.push(:no_way(route.arrivals.size, route.is_locked_out))
+  }
 
   // The three lists have different kinds of warning, so none repeats another's.
   prove has_no_repeat(found)

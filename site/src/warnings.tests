@@ -32,7 +32,7 @@ test "a stop that can't be reached is reported, and so is a clue that's never he
   var level =
     straight_walk([low("Clock", 1, 60, :ticking), low("Bell", 17, 90, :chiming, role: :clue)])
   level.doors.truncate(1)
-  expect Survey(level).warnings == [:missed(1), :no_way(1)]
+  expect Survey(level).warnings == [:missed(1), :no_way(1, false)]
   expect Survey(Plan { ..level, stops: [] }).warnings.is_empty()
 }
 
@@ -163,7 +163,10 @@ fn plain_warnings(level: Plan) -> List<Warning> {
     }
   }
 
-  if level.stops.size > way.arrivals.size { found.push(:no_way(way.arrivals.size)) }
+  if level.stops.size > way.arrivals.size {
+    found.push(:no_way(way.arrivals.size, way.is_locked_out))
+  }
+
   found
 }
 
