@@ -14,6 +14,7 @@ pub type Change =
   | resize_room(Int, Area)
   | set_door(Int, DoorState)
   | set_sound(Int, Sound)
+  | toggle_sound(Int)
   | reorder_stops(List<Cell>)
   | rename_room(Int, Text)
   | rename_level(Text)
@@ -68,6 +69,7 @@ pub fn apply(plan: Plan, change: Change) -> Plan {
     }
     :set_door(index, state) => next.doors[index].state = state
     :set_sound(index, sound) => next.sounds[index] = sound
+    :toggle_sound(index) => next.sounds[index].is_on = not plan.sounds[index].is_on
     :reorder_stops(stops) => next.stops = stops
     :rename_room(index, name) => next.rooms[index].name = name
     :rename_level(name) => next.name = name

@@ -20,6 +20,8 @@ fn main_clause(change: Change, before: Plan, after: Plan) -> Text {
     :resize_room(index, floor) => "Resized {name_of(after, :room(index))} to {size_of(floor)}"
     :set_door(index, state) => "{door_verb(before.doors[index].state, state)} door {index + 1}"
     :set_sound(index, sound) => "Made {name_of(after, :sound(index))} a {phrases.nature(sound)}"
+    :toggle_sound(index) =>
+      "Made {name_of(after, :sound(index))} start {phrases.on_or_off(after.sounds[index].is_on)}"
     :reorder_stops(_) => "Reordered the stops"
     :rename_room(index, _) => "Named the room {name_of(after, :room(index))}"
     :rename_level(_) => "Named the level {phrases.level_name(after)}"

@@ -34,6 +34,9 @@ text { font-size: 4.9px; font-weight: 600; text-anchor: middle; dominant-baselin
 .sound { color: var(--tint) }
 .sound circle, .sound rect { fill: var(--night); stroke: var(--tint); stroke-width: 0.7 }
 .sound.background circle { stroke-dasharray: 1.2 1.2 }
+.sound.off circle, .sound.off rect { stroke: #8792ab }
+.sound.off .glyph { opacity: 0.6 }
+.slash { stroke: #fff; stroke-width: 1.1; stroke-linecap: round }
 .sound text {
   fill: #fff;
   stroke: #0c111ecc;

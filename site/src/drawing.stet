@@ -143,7 +143,11 @@ view Padlock(plan: Plan, at: Cell, leads_north: Bool) {
 }
 
 view SoundShape(sound: Sound, name: Str) {
-  <g class="sound {sound.character.name} {sound.role.name}" transform={centered_on(sound.at)}>
+  <g
+    class="sound {sound.character.name} {sound.role.name}"
+    class.off={not sound.is_on}
+    transform={centered_on(sound.at)}
+  >
     if sound.role == :clue {
       <rect x="-4.6" y="-4.6" width="9.2" height="9.2" rx="1.2" transform="rotate(45)"/>
     } else {
@@ -152,6 +156,7 @@ view SoundShape(sound: Sound, name: Str) {
     <foreignObject x="-12" y="-12" width="24" height="24" transform="scale(0.23)">
       <div class="glyph"><SoundIcon character={sound.character}/></div>
     </foreignObject>
+    if not sound.is_on { <path class="slash" d="M-5 5L5-5"/> }
     <text class.at-west={sound.at.x <= 2} class.at-east={sound.at.x >= grid.columns - 1} y="-9">
       {shortened(name, 18)}
     </text>

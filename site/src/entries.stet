@@ -62,7 +62,8 @@ fn thing_detail(survey: Survey, thing: Thing) -> Text {
     }
     :sound(index) => {
       sound = plan.sounds[index]
-      "A {phrases.nature(sound)}. {whereabouts(plan, sound.at)}"
+      start = if sound.is_on { "" } else { " Off at the start." }
+      "A {phrases.nature(sound)}. {whereabouts(plan, sound.at)}{start}"
     }
     :stop(index) => "{progress(survey, index)}. {whereabouts(plan, plan.stops[index])}"
   }

@@ -10,7 +10,7 @@ spec fn is_entry_for(survey: Survey, mark: Mark, entry: Entry) -> Bool {
     :thing(:sound(index)) =>
       entry.title == sound_name(plan, index) and is_for_sound(plan.sounds[index], entry)
     :thing(:stop(index)) =>
-      entry.title == "Stop {index + 1}" and is_placed_at(plan.stops[index], entry)
+      entry.title == "Stop {index + 1}" and is_placed_at(plan.stops[index], "", entry)
     :warning(index) => entry.title == "{letter(index)}. {title_of(survey.warnings[index])}"
       and is_for_warning(survey, survey.warnings[index], entry)
   }
@@ -32,17 +32,18 @@ spec fn is_for_door(door: Door, number: Int, entry: Entry) -> Bool {
       :closed => "Closed"
       :locked => "Locked"
     })
-    and is_placed_at(door.at, entry)
+    and is_placed_at(door.at, "", entry)
 }
 
 spec fn is_for_sound(sound: Sound, entry: Entry) -> Bool {
   entry.detail.starts_with(
     "A {sound.character.name} {sound.role.name} sound, {sound.loudness} dB, "
-  ) and is_placed_at(sound.at, entry)
+  ) and is_placed_at(sound.at, if sound.is_on { "" } else { " Off at the start." }, entry)
 }
 
-spec fn is_placed_at(cell: Cell, entry: Entry) -> Bool {
-  entry.at == cell and entry.detail.ends_with("column {cell.x}, row {cell.y}.")
+// The details end with the square, and then with just `ending`.
+spec fn is_placed_at(cell: Cell, ending: Str, entry: Entry) -> Bool {
+  entry.at == cell and entry.detail.ends_with("column {cell.x}, row {cell.y}.{ending}")
 }
 
 spec fn title_of(warning: Warning) -> Str {

@@ -40,6 +40,7 @@ pub fn any_level(seed: u16) -> Plan {
     if door.state == :closed and rng.below(2) == 0 { door.state = :locked }
   }
 
+  for edit sound in level.sounds { sound.is_on = rng.below(6) > 0 }
   level
 }
 

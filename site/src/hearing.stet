@@ -38,7 +38,7 @@ pub fn Soundscape.new(plan: Plan) -> Soundscape {
   Soundscape { plan, fields: plan.sounds.map(sound => Field(plan, sound)) }
 }
 
-// Every sound that reaches the threshold, the loudest first.
+// Every sound that's on and reaches the threshold, the loudest first.
 pub fn Soundscape.listen(self, listener: Cell) -> List<Heard> {
   claim is_true_hearing(@plan, listener, result)
 
@@ -52,6 +52,7 @@ pub fn Soundscape.listen(self, listener: Cell) -> List<Heard> {
         == (arrival_of(@plan, sound, listener).level >= 300)
     }
 
+    if not @plan.sounds[index].is_on { continue }
     if hear(field, index, @plan.sounds[index].at, listener) is some(heard) { audible.push(heard) }
   }
 

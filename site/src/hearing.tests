@@ -29,6 +29,11 @@ test "10 dB more drowns a sound of the same pitch, and it takes 20 dB at another
   expect heard_at(at(2, 1), [quiet, tone(at(2, 1), 60, band: 1)])[1].drowned_by == 1
 }
 
+test "a sound that's off isn't heard even on its own square, and drowns nothing" {
+  sounds = [tone(at(1, 1), 41), Sound { ..tone(at(2, 1), 90), is_on: false }]
+  expect heard_at(at(2, 1), sounds).map(heard => (heard.sound, heard.drowned_by)) == [(0, none)]
+}
+
 test "closing a door brings no new sound, and makes none louder" (
   seed: u16,
   door: u8,
@@ -51,7 +56,10 @@ fn bands_of(sound: Sound) -> List<Int> {
 
 // A slow model, which starts from each sound's level and compares every pair of them.
 fn plainly_heard(level: Plan, fields: [Field], listener: Cell) -> List<Heard> {
-  levels = fields.map(field => field.arrival(listener).level)
+  levels = List.filled_by(fields.size, index => {
+    if level.sounds[index].is_on { fields[index].arrival(listener).level } else { 0 }
+  })
+
   var heard = List<Heard>()
   for index, sound in level.sounds {
     if levels[index] < 300 { continue }

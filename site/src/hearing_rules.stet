@@ -7,7 +7,9 @@ pub spec fn is_true_hearing(plan: Plan, listener: Cell, heard: [Heard]) -> Bool 
     and is_loudest_first(heard)
 }
 
+// Nothing arrives of a sound that's off.
 spec fn arrival_of(plan: Plan, sound: Int, listener: Cell) -> Arrival {
+  if not plan.sounds[sound].is_on { return Arrival { level: 0, doorway: none } }
   Field(plan, plan.sounds[sound]).arrival(listener)
 }
 
@@ -67,7 +69,7 @@ pub proof fn what_is_made_out_stands_out(plan: Plan, listener: Cell, heard: [Hea
 }
 
 // What the listener hears of a sound has come by the loudest way, from that way's last doorway.
-// It's left out only if that way brings less than 30 dB.
+// It's left out only if it's off, or that way brings less than 30 dB.
 pub proof fn listening_follows_the_doorways(soundscape: Soundscape, listener: Cell, sound: Size) {
   spec plan = soundscape.plan
 
@@ -76,8 +78,9 @@ pub proof fn listening_follows_the_doorways(soundscape: Soundscape, listener: Ce
   claim any arrival: Arrival {
     is_true_arrival(plan, plan.sounds[sound], listener, arrival)
       and match soundscape.listen(listener).first_where(one => one.sound == sound) {
-        none => arrival.level < 300
-        some(one) => one.level == arrival.level
+        none => not plan.sounds[sound].is_on or arrival.level < 300
+        some(one) => plan.sounds[sound].is_on
+          and one.level == arrival.level
           and one.doorway == arrival.doorway
           and one.bearing == bearing_between(listener, arrival.doorway else plan.sounds[sound].at)
       }

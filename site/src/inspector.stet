@@ -141,6 +141,15 @@ view SoundFields(index: Int, shown: Sound) {
     </div>
     <PitchField pitch={shown.pitch} on.pick={update("pitch", Sound { ..shown, pitch: value })}/>
   </div>
+  <label>
+    <input
+      type="checkbox"
+      role="switch"
+      checked={shown.is_on}
+      on.change={building.make(:toggle_sound(index))}
+    />
+    "On at the start"
+  </label>
 }
 
 view PitchField(pitch: Pitch, on.pick: Pitch) {

@@ -2,7 +2,7 @@
 import ./grid { Cell, Heading }
 import ./hearing { Heard, Soundscape }
 import ./plan { Door, Plan }
-import ./sound { Character, Pitch }
+import ./sound { Character, Pitch, Sound }
 
 pub data Timbre { sound: Int, character: Character, pitch: Pitch }
 
@@ -12,12 +12,18 @@ pub data Cue { timbre: Timbre, gain: F64, pan: F64, is_behind: Bool }
 // The most that the gains may add up to, which is just under full scale.
 const ceiling = 0.98
 
-// A level has one master volume, at which its loudest square fits with every door open. A limiter
-// won't do instead, since it turns the other sounds up when a door shuts a loud one away.
+// A level has one master volume, at which its loudest square fits with every door open and every
+// sound on. A limiter won't do instead, since it turns the other sounds up when a door shuts a loud
+// one away.
 pub type Mixer { plan: Plan, master: F64 }
 
 pub fn Mixer.new(plan: Plan) -> Mixer {
-  opened = Soundscape(Plan { ..plan, doors: plan.doors.map(door => Door { ..door, state: :open }) })
+  opened = Soundscape(Plan {
+    ..plan,
+    doors: plan.doors.map(door => Door { ..door, state: :open }),
+    sounds: plan.sounds.map(sound => Sound { ..sound, is_on: true }),
+  })
+
   var loudest = ceiling
   for place in plan.standing_places() {
     loudest = max(loudest, opened.listen(place).sum(one => gain(one.level)))

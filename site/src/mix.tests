@@ -3,7 +3,6 @@ import ./generated { any_level }
 import ./helpers { at, three_rooms }
 import ./narration
 import ./sample
-import ./sound { Sound }
 import ./synth
 
 fn cue_facing(facing: Heading) -> Cue {
@@ -86,5 +85,10 @@ test "a level is turned down only as far as its loudest square needs" {
 
   // On its own square, a sound of 90 dB has a gain of 6 dB, which is 1.995.
   engine = Sound { ..Sound(:rumbling, at(3, 3)), loudness: 90 }
+  expect Mixer(Plan { ..three_rooms(), sounds: [engine] }).master.to_fixed(3) == "0.491"
+}
+
+test "a sound that's off still has its room in the mix" {
+  engine = Sound { ..Sound(:rumbling, at(3, 3)), loudness: 90, is_on: false }
   expect Mixer(Plan { ..three_rooms(), sounds: [engine] }).master.to_fixed(3) == "0.491"
 }

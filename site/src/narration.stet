@@ -20,9 +20,14 @@ pub fn square(soundscape: Soundscape, cell: Cell) -> Text {
 pub fn heading(cell: Cell) -> Text { "Column {cell.x}, row {cell.y}." }
 
 fn mention(plan: Plan, thing: Thing) -> Text {
-  :door(index) = thing else return name_of(plan, thing)
-  door = plan.doors[index]
-  "{name_of(plan, thing)}, {door.state.name}, between {rooms_at(plan, door.at)}"
+  match thing {
+    :door(index) => {
+      door = plan.doors[index]
+      "{name_of(plan, thing)}, {door.state.name}, between {rooms_at(plan, door.at)}"
+    }
+    :sound(index) if not plan.sounds[index].is_on => "{name_of(plan, thing)}, off"
+    else => name_of(plan, thing)
+  }
 }
 
 fn bare_ground(level: Plan, cell: Cell) -> Text {

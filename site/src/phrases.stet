@@ -22,6 +22,10 @@ pub fn nature(sound: Sound) -> Text {
   "{sound.character.name} {sound.role.name} sound, {sound.loudness} dB, {pitch_range(sound.pitch)}"
 }
 
+pub fn on_or_off(is_on: Bool) -> Str {
+  if is_on { "on" } else { "off" }
+}
+
 // The nearest whole number, so a lower level never shows as a higher figure.
 pub fn decibels(level: Level) -> Int {
   claim 10 * result - 5 <= level < 10 * result + 5

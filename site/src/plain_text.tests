@@ -20,7 +20,9 @@ pub fn plain_entries(level: Plan) -> List<(Text, Text)> {
     (low, high) = (bands[sound.pitch.low], bands[sound.pitch.high])
     pitch = if low == high { "around {low}" } else { "{low} to {high}" }
     kind = "A {sound.character.name} {sound.role.name} sound, {sound.loudness} dB, {pitch}."
-    lines.push((sound.name, "{kind} In {ground(level, sound.at)}, {square(sound.at)}."))
+    var detail = "{kind} In {ground(level, sound.at)}, {square(sound.at)}."
+    if not sound.is_on { detail += " Off at the start." }
+    lines.push((sound.name, detail))
   }
 
   for index, stop in level.stops {

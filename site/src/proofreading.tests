@@ -29,7 +29,10 @@ fn shape_of(section: Str, title: Str, detail: Str) -> Text {
   words = detail.split(' ').list()
   match section {
     "warnings" => ".{kind_named(title.cut_text(". ").1 else "")} .flag"
-    "sounds" => ".sound.{words[1]}.{words[2]}[transform='{square_in(detail)}']"
+    "sounds" => {
+      state = if detail.ends_with("Off at the start.") { ".off" } else { ":not(.off)" }
+      ".sound.{words[1]}.{words[2]}{state}[transform='{square_in(detail)}']"
+    }
     "stops" => ".stop[transform^='{square_in(detail)}']"
     "doors" => ".door{door_state(words[0])}[transform^='{square_in(detail)}']"
     else => {

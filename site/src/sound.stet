@@ -48,6 +48,7 @@ pub data Sound is Json {
   loudness: Loudness,
   pitch: Pitch,
   role: Role = :landmark,
+  is_on: Bool = true,
 }
 
 pub fn Sound.new(character: Character, at: Cell) -> Sound {

@@ -4,6 +4,7 @@ import ./helpers { low, three_rooms }
 import ./page_helpers { keys, open_level, said, saved_level, warnings_in_short }
 import ./plan { DoorState, Plan }
 import ./proofreading { expect_text_matches_drawing }
+import ./sample
 
 with test_tabs
 
@@ -48,4 +49,25 @@ test "locking the sample's door 4 ends the route at stop 3" {
   expect tab.texts(css("#text-warnings small")).last()
     == "Locked doors bar every way from stop 3 to stop 4, so the route ends early."
   expect_text_matches_drawing(tab)
+}
+
+test "a clue that starts off is drawn, listed and spoken of as off, and is missed" {
+  tab = open_tab("/")
+  keys(tab, "o o o o o o o enter")
+  tab.press_in("On at the start", "space")
+  expect said(tab) == "Made Music box start off. Still 3 warnings, with changes."
+  expect tab.texts(css("#text-sounds small")).last()
+    == "A chiming clue sound, 49 dB, 1 kHz to 2 kHz. In Vault, column 10, row 15. Off at the start."
+  expect warnings_in_short(tab) == [
+    "A. Look-alike sounds Steps 21 to 31",
+    "B. Silent stretch Steps 34 to 36",
+    "C. Missed clue Music box can't be heard anywhere on the route.",
+  ]
+  expect tab.count(css(".slash")) == 1 and tab.count(css("[data-name='Music box'] .slash")) == 1
+  expect_text_matches_drawing(tab)
+  keys(tab, "escape up down")
+  expect said(tab)
+    == "Column 10, row 15. Music box, off. Vault. Steer by Bellows to the east through door 5, 31 dB."
+  keys(tab, "ctrl+z")
+  expect saved_level(tab) == sample.clockmakers_house() and tab.is_checked("On at the start")
 }
