@@ -54,7 +54,13 @@ pub fn warnings_at(survey: Survey, step: Int) -> List<Int> {
 pub fn movement(survey: Survey, run: Run) -> Text {
   step = survey.route.steps[run.first]
   place = phrases.place(survey.plan, step.at)
-  if run.first == 0 { return "Start in {place}, facing {step.facing.name}." }
+  reached = survey.route.stops_at(run.last).map(stop => "{stop + 1}")
+  stops = "{if reached.size == 1 { "stop" } else { "stops" }} {phrases.listed(reached)}"
+  if run.first == 0 {
+    company = if reached.size > 1 { ", at {stops}" } else { "" }
+    return "Start in {place}, facing {step.facing.name}{company}."
+  }
+
   verb = going(survey.route.steps[run.first - 1].facing.turn_to(step.facing))
   where_to = match survey.plan.door_at(step.at) {
     some(door) if not survey.plan.doors[door].is_open() => "into {place}, opening the door"
@@ -62,7 +68,7 @@ pub fn movement(survey: Survey, run: Run) -> Text {
     none => "in {place}"
   }
 
-  arrival = survey.route.arrivals.find(run.last).map(stop => ", to stop {stop + 1}") else ""
+  arrival = if reached.is_empty() { "" } else { ", to {stops}" }
   "{verb} {step.facing.name} {where_to}{arrival}."
 }
 

@@ -14,7 +14,7 @@ test "a route is silent until a landmark is placed" {
   keys(tab, "t")
   expect said(tab) == "Added stop 1 at column 15, row 4. 1 warning, up from 0."
   keys(tab, "t")
-  expect said(tab) == "There is already a stop here."
+  expect said(tab) == "Added stop 2 at column 15, row 4."
   keys(tab, "up 1")
   expect said(tab) == "Added Fountain in East. No warnings are left."
   keys(tab, "+ = -")

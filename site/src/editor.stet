@@ -29,6 +29,13 @@ pub live things_here: List<Thing> = if @chosen is some((thing, among)) and among
   @pile
 }
 
+// The stop that was gone to by name, or else the first that's on this square.
+pub live stop_here: Int? = if @chosen is some((:stop(index), among)) and among == @pile {
+  index
+} else {
+  level.current.stops.find(@cursor)
+}
+
 // A gesture lapses if the plan that it began on is changed, as another tab can do.
 var held: (Gesture, Plan)? = none
 

@@ -7,7 +7,8 @@ import ./sound { Character, Pitch, Role, Sound }
 import ./survey { Survey }
 
 // Rooms of any size down to one square, which may share several doors or none. Sounds and stops
-// are often in doorways, and the sounds have just three characters, so that many are alike.
+// are often in doorways, stops often share a square, and the sounds have just three characters, so
+// that many are alike.
 pub fn any_level(seed: u16) -> Plan {
   var rng = random.new(seed), level = Plan()
   whole = Area.between(at(1, 1), at(12 + rng.below(21), 7 + rng.below(12)))
@@ -41,6 +42,11 @@ pub fn any_level(seed: u16) -> Plan {
   }
 
   for edit sound in level.sounds { sound.is_on = rng.below(6) > 0 }
+  for _ in 0..min(rng.below(3), level.stops.size) {
+    (again, count) = (rng.below(level.stops.size), level.stops.size)
+    level.stops.insert(if rng.below(2) == 0 { again } else { count }, copy level.stops[again])
+  }
+
   level
 }
 

@@ -28,7 +28,7 @@ pub fn plain_entries(level: Plan) -> List<(Text, Text)> {
   for index, stop in level.stops {
     progress: Text = match found.route.arrivals.get(index) {
       none => "Not reached"
-      some(0) => "The start"
+      some(_) if index == 0 => "The start"
       some(step) => "Reached at step {step + 1}"
     }
 

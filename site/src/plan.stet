@@ -103,7 +103,6 @@ pub table Flaw | message: Str {
   stray_stop   | "A stop goes in a room or in a doorway."
   two_doors    | "There is already a door here."
   two_sounds   | "There is already a sound here."
-  two_stops    | "There is already a stop here."
 }
 
 // Every edit, opened file and saved level has to pass this.
@@ -118,7 +117,6 @@ pub fn Plan.flaw(self) -> Flaw? {
   if @sounds.any(sound => not @can_stand_at(sound.at)) { return :stray_sound }
   if has_repeat(@sounds.map(sound => sound.at)) { return :two_sounds }
   if @stops.any(stop => not @can_stand_at(stop)) { return :stray_stop }
-  if has_repeat(@stops) { return :two_stops }
   none
 }
 
@@ -134,7 +132,6 @@ pub spec fn is_valid(plan: Plan) -> Bool {
     and (every stop in plan.stops { is_ground(plan, stop) })
     and all_differ(plan.doors.map(door => door.at))
     and all_differ(plan.sounds.map(sound => sound.at))
-    and all_differ(plan.stops)
 }
 
 pub spec fn are_apart(rooms: [Room]) -> Bool {
@@ -170,11 +167,14 @@ fn has_repeat(cells: [Cell]) -> Bool { Set.of(cells).size < cells.size }
 // Something in a plan, by its position in its list.
 pub type Thing = room(Int) | door(Int) | sound(Int) | stop(Int)
 
-// What's on a square, from the top down.
+// What's on a square, from the top down. A later stop lies on top of an earlier one.
 pub fn Plan.things_at(self, cell: Cell) -> List<Thing> {
   var things = List<Thing>()
   if @sound_at(cell) is some(index) { things.push(:sound(index)) }
-  if @stops.find(cell) is some(index) { things.push(:stop(index)) }
+  for index, stop in reverse @stops {
+    if stop == cell { things.push(:stop(index)) }
+  }
+
   if @door_at(cell) is some(index) { things.push(:door(index)) }
   if @room_at(cell) is some(index) { things.push(:room(index)) }
   things

@@ -24,13 +24,13 @@ test "a door fits only in the squares of a shared wall" {
   expect fits.size == 10 and fits.all(cell => cell.x is 6 | 12 and cell.y <= 5)
 }
 
-test "sounds and stops stand on a floor or in a doorway, one to a square" {
+test "sounds and stops stand on a floor or in a doorway, and only stops can share a square" {
   hum = Sound(:humming, at(6, 3))
   expect Plan { ..three_rooms(), sounds: [hum], stops: [at(6, 3), at(1, 1)] }.flaw() is none
   expect Plan { ..three_rooms(), sounds: [hum, hum] }.flaw() == :two_sounds
   expect Plan { ..three_rooms(), sounds: [Sound(:humming, at(6, 2))] }.flaw() == :stray_sound
   expect Plan { ..three_rooms(), stops: [at(20, 9)] }.flaw() == :stray_stop
-  expect Plan { ..three_rooms(), stops: [at(1, 1), at(2, 1), at(1, 1)] }.flaw() == :two_stops
+  expect Plan { ..three_rooms(), stops: [at(1, 1), at(2, 1), at(1, 1)] }.flaw() is none
 }
 
 test "the limits are the ones that the message gives" {

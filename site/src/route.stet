@@ -12,6 +12,11 @@ pub data Step { at: Cell, facing: Heading }
 // leg.
 pub data Route { steps: List<Step> = [], arrivals: List<Int> = [], is_locked_out: Bool = false }
 
+// Stops in a row on one square are all reached at the same step.
+pub fn Route.stops_at(self, step: Int) -> List<Int> {
+  List.filled_by(@arrivals.size, stop => stop).filter(stop => @arrivals[stop] == step)
+}
+
 // A closed door doesn't stop the player, who opens it and lets it shut again.
 pub fn find(plan: Plan) -> Route {
   claim if every stop in plan.stops { is_ground(plan, stop) } { is_true_route(plan, result) }

@@ -1,5 +1,6 @@
 // The drawing in words: one entry for each object and each warning.
 import icons { Icon }
+import json
 import extra/sortable { Sortable }
 import ./building
 import ./editor
@@ -38,28 +39,39 @@ table when_empty(section: Section, has_route: Bool) -> Str {
   :rooms    | _     => "Press R at one corner of a room, move to the opposite corner, and press Enter."
 }
 
-// A stop's number changes when the route is reordered, so a row is known by its square.
-data StopRow { mark: Mark, at: Cell }
+// A stop's number changes when the route is reordered, so a row is known by what its stop is like,
+// and by how many just like it come before.
+data StopRow { index: Int, id: Text, name: Text }
+
+fn stop_row(stops: [Cell], index: Int) -> StopRow {
+  stop = stops[index]
+  is_shared = stops.count(other => other == stop) > 1
+  StopRow {
+    index,
+    id: "{json.encode(stop)} {stops[..index].count(other => other == stop)}",
+    name: "{if is_shared { "stop {index + 1}" } else { "the stop" }} at {phrases.position(stop)}",
+  }
+}
 
 view Stops(listed: [Mark]) {
-  live rows = listed.map(mark => StopRow { mark, at: Entry(editor.shown, mark).at })
+  live rows = List.filled_by(listed.size, index => stop_row(editor.shown.plan.stops, index))
 
-  fn reorder(move: sortable.Move<Cell>) {
+  fn reorder(move: sortable.Move<Text>) {
     walk.pause()
-    var stops = level.current.stops
-    move.apply(edit stops, stop => stop)
-    building.make(:reorder_stops(stops))
+    var moved = copy @rows
+    move.apply(edit moved, stop => stop.id)
+    building.make(:reorder_stops(moved.map(stop => level.current.stops[stop.index])))
   }
 
   <Sortable
     items={@rows}
-    id={stop => stop.at}
-    name={stop => "the stop at {phrases.position(stop.at)}"}
+    id={stop => stop.id}
+    name={stop => stop.name}
     label="Stops"
     by_handle_only={true}
     on.move={reorder(value)}
   >
-    view row(stop) { <EntryButton mark={stop.mark}/> }
+    view row(stop) { <EntryButton mark={listed[stop.index]}/> }
   </Sortable>
 }
 

@@ -61,5 +61,7 @@ fn last_step() -> Int { editor.shown.route.steps.size - 1 }
 
 fn step_under_cursor() -> Int? {
   if editor.step is some(step) { return step }
-  editor.shown.route.steps.find_where(step => step.at == editor.cursor)
+  route = editor.shown.route
+  if editor.stop_here is some(stop) and route.arrivals.get(stop) is some(step) { return step }
+  route.steps.find_where(step => step.at == editor.cursor)
 }

@@ -1,0 +1,69 @@
+// Stops that share a square.
+import test_tabs { BrowserTab, css, open_tab }
+import ./helpers { at, straight_walk }
+import ./page_helpers { keys, open_level, said, saved_level }
+import ./plan { Plan }
+import ./proofreading { expect_text_matches_drawing }
+
+with test_tabs
+
+fn go_to_stop(tab: BrowserTab, number: Int) {
+  tab.click(css("#text-stops li:nth-child({number}) .entry"))
+}
+
+test "the route can come back to its start, and N and P go on from the stop that was gone to" {
+  tab = open_tab("/")
+  keys(tab, "shift+t t")
+  expect said(tab) == "Added stop 5 at column 3, row 9. 6 warnings, up from 3."
+  expect_text_matches_drawing(tab)
+  go_to_stop(tab, 5)
+  keys(tab, "p")
+  expect said(tab).starts_with("Step 116 of 117.")
+  go_to_stop(tab, 1)
+  keys(tab, "n")
+  expect said(tab).starts_with("Step 2 of 117.")
+  keys(tab, "shift+t n")
+  expect said(tab).starts_with("Step 31 of 117.")
+}
+
+test "N goes on from a stop's own step, though the route crossed its square before" {
+  tab = open_level(Plan {
+    ..straight_walk([]),
+    stops: [at(13, 4), at(17, 4), at(14, 4), at(14, 5)],
+  })
+
+  keys(tab, "{each("shift+t shift+t shift+t", "left")} n")
+  expect said(tab).starts_with("Step 9 of 9.")
+}
+
+test "stops in a row on one square are reached at one step, which names them all" {
+  stops = [at(1, 3), at(1, 3), at(2, 3), at(2, 3), at(2, 3)]
+  tab = open_level(Plan { ..straight_walk([]), stops })
+  expect tab.texts(css("#text-stops small")).map(detail => Text(detail.cut('.').0))[1..] == [
+    "The start", "Reached at step 1", "Reached at step 2", "Reached at step 2", "Reached at step 2",
+  ]
+  keys(tab, "n")
+  expect said(tab)
+    == "Step 1 of 2. Warning A. Start in West, facing east, at stops 1 and 2. Silence."
+  keys(tab, "n")
+  expect said(tab) == "Step 2 of 2. Warning A. Go east in West, to stops 3, 4 and 5. Silence."
+}
+
+test "on a shared square, commands take the stop that was gone to, or else the latest" {
+  tab = open_level(Plan { ..straight_walk([]), stops: [at(15, 3), at(17, 3), at(15, 3)] })
+  keys(tab, "up")
+  expect said(tab) == "Column 15, row 3. Stop 3. Stop 1. East. No landmark to steer by."
+  keys(tab, "delete")
+  expect saved_level(tab).stops == [at(15, 3), at(17, 3)]
+  keys(tab, "ctrl+z shift+t g up enter")
+  expect saved_level(tab).stops == [at(15, 2), at(17, 3), at(15, 3)]
+}
+
+test "either of two stops on a square can be put in another place in the order" {
+  set_time_limit(120s)
+  tab = open_level(Plan { ..straight_walk([]), stops: [at(1, 3), at(5, 3), at(1, 3)] })
+  tab.focus("Move stop 3 at column 1, row 3")
+  keys(tab, "space up space")
+  expect saved_level(tab).stops == [at(1, 3), at(1, 3), at(5, 3)]
+  expect tab.is_focused("Move stop 2 at column 1, row 3")
+}
