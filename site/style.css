@@ -115,7 +115,7 @@ h2 small { font-size: inherit; color: var(--muted-foreground) }
 @media screen and (min-width: 66rem) {
   /* The drawing is never so large that it pushes its description out of the window. */
   .app > main {
-    grid-template-columns: minmax(42rem, calc((100dvh - 23rem) * 1.7)) minmax(21rem, 1fr);
+    grid-template-columns: minmax(42rem, calc((100dvh - 24.5rem) * 1.7)) minmax(21rem, 1fr);
   }
   .reading { position: sticky; top: 0.75rem; height: calc(100dvh - 4rem) }
 }

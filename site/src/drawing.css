@@ -50,6 +50,8 @@ text { font-size: 4.9px; font-weight: 600; text-anchor: middle; dominant-baselin
 
 polyline { fill: none; stroke-linecap: round; stroke-linejoin: round }
 .route { stroke: #fff; stroke-width: 1.3; stroke-dasharray: 0 3.333 }
+.leader { stroke: #fff; stroke-width: 0.6 }
+.stop .long { font-size: 3.9px; letter-spacing: -0.2px }
 .stop circle { fill: #fff; stroke: var(--night); stroke-width: 0.6 }
 .stop text, .flag text { fill: var(--night); font-weight: 800 }
 

@@ -1,4 +1,5 @@
 // The picture of a level. Screen readers skip it, since the text view says all that it shows.
+import ./badges { Point }
 import ./entries { Entry }
 import ./grid { Cell }
 import ./marks { Mark, Section }
@@ -10,9 +11,11 @@ import ./sound { Sound }
 import ./sound_icon { SoundIcon }
 import ./survey { Survey }
 
-// The children are drawn above the route and below the sounds.
+// The children are drawn above the route and below the sounds. The stops are on top, so that their
+// numbers can always be read.
 pub view Drawing(survey: Survey, singled_out: Int?, children: view()) {
   live patches = shading.patches(survey.soundscape, singled_out)
+  live places = badges.places(survey.plan)
 
   <svg class="drawing" viewBox="0 0 {shapes.width} {shapes.height}" aria-hidden="true">
     <Paper/>
@@ -30,12 +33,14 @@ pub view Drawing(survey: Survey, singled_out: Int?, children: view()) {
       />
     }
     for index, room in survey.plan.rooms key index { <RoomName room={room}/> }
-    for section in [Section.doors, Section.warnings, Section.stops] {
+    for section in [Section.doors, Section.warnings] {
       <Layer survey={survey} section={section}/>
     }
+    for index, place in @places key index { <Leg survey={survey} index={index} badge={place}/> }
     children()
     <Layer survey={survey} section={:sounds}/>
     <Rulers/>
+    <Layer survey={survey} section={:stops} places={@places}/>
   </svg>
 }
 
@@ -67,13 +72,16 @@ view Rulers() {
   }
 }
 
-view Layer(survey: Survey, section: Section) {
+// `places` has the point for each stop's badge.
+view Layer(survey: Survey, section: Section, places: [Point] = []) {
   for index, mark in marks.in_section(survey, section) key index {
-    <g class="mark" data-name={Entry(survey, mark).title}><Shape survey={survey} mark={mark}/></g>
+    <g class="mark" data-name={Entry(survey, mark).title}>
+      <Shape survey={survey} mark={mark} places={places}/>
+    </g>
   }
 }
 
-view Shape(survey: Survey, mark: Mark) {
+view Shape(survey: Survey, mark: Mark, places: [Point]) {
   plan = survey.plan
 
   match mark {
@@ -88,7 +96,11 @@ view Shape(survey: Survey, mark: Mark) {
       sound={plan.sounds[index]}
       name={phrases.sound_name(plan, index)}
     />
-    :thing(:stop(index)) => <StopShape survey={survey} index={index}/>
+    :thing(:stop(index)) => <StopShape
+      at={plan.stops[index]}
+      badge={places[index]}
+      number={index + 1}
+    />
     :warning(index) => <WarningShape survey={survey} index={index}/>
   }
 }
@@ -131,9 +143,14 @@ view DoorShape(plan: Plan, door: Door, number: Int) {
 }
 
 view Padlock(plan: Plan, at: Cell, leads_north: Bool) {
-  // A sound or a stop in the doorway would hide it, so it then goes beside the door's number.
-  is_covered = plan.things_at(at).size > 1
-  aside = if not is_covered { "0 0" } else if leads_north { "18.5 0" } else { "0 16.5" }
+  // A sound or a stop in the doorway would hide it, so it then goes along the wall.
+  aside = if plan.things_at(at).size == 1 {
+    "0 0"
+  } else if leads_north {
+    if at.x == grid.columns { "-10 0" } else { "18.5 0" }
+  } else {
+    if at.y == grid.rows { "0 -16.5" } else { "0 16.5" }
+  }
 
   <g class="padlock" transform="{centered_on(at)} translate({aside})">
     <path d="M-1.7-.8v-1.2a1.7 1.7 0 0 1 3.4 0v1.2"/>
@@ -163,20 +180,29 @@ view SoundShape(sound: Sound, name: Str) {
   </g>
 }
 
-// A stop is drawn with the part of the route that leaves it.
-view StopShape(survey: Survey, index: Int) {
+// The part of the route that leaves a stop, and a line to the stop's badge if that's been moved.
+view Leg(survey: Survey, index: Int, badge: Point) {
   arrivals = survey.route.arrivals
-  at = survey.plan.stops[index]
-
-  // A sound on the same square would hide the stop.
-  aside = if survey.plan.sound_at(at) is none { 0 } else { 6 }
+  home = badges.middle_of(survey.plan.stops[index])
 
   if arrivals.get(index + 1) is some(next) {
-    <polyline class="route" points={line_through(squares_walked(survey, arrivals[index], next))}/>
+    <polyline
+      class="route"
+      data-from={index + 1}
+      points={line_through(squares_walked(survey, arrivals[index], next))}
+    />
   }
-  <g class="stop" transform="{centered_on(at)} translate({aside} {aside})">
+  if badge != home {
+    <path class="leader" d="M{home.x} {home.y}L{badge.x} {badge.y}"/>
+  }
+}
+
+view StopShape(at: Cell, badge: Point, number: Int) {
+  home = badges.middle_of(at)
+
+  <g class="stop" transform="{centered_on(at)} translate({badge.x - home.x} {badge.y - home.y})">
     <circle r="3.4"/>
-    <text>{index + 1}</text>
+    <text class.long={number > 9}>{number}</text>
   </g>
 }
 

@@ -12,7 +12,7 @@ test "the sample's objects are drawn on their squares" {
     == "translate(295 95) rotate(90)"
   expect tab.texts(css("[data-name='Door 3'] text")) == ["D3"]
   expect tab.count(css(".door")) == 5 and tab.count(css(".door.closed")) == 2
-  expect tab.attribute(css("[data-name='Stop 2'] .route"), "points")
+  expect tab.attribute(css(".route[data-from='2']"), "points")
     == List.filled_by(11, row => "295,{65 + 10 * row}").join(" ")
 }
 
@@ -43,4 +43,13 @@ test "the clue is a diamond, and the player's arrow points the way that they fac
   expect tab.count(css(".sound rect")) == 1 and tab.count(css("[data-name='Music box'] rect")) == 1
   keys(tab, "w w n")
   expect tab.attribute(css(".cursor polygon"), "transform") == "rotate(180)"
+}
+
+test "nothing is drawn over a stop's number, and two stops on a square are side by side" {
+  tab = open_tab("/")
+  keys(tab, "shift+t t")
+  expect tab.count(css(".drawing > :has(.stop) ~ :not(:has(.stop))")) == 0
+  expect tab.count(css(".mark:has(.stop) :is(polyline, path)")) == 0
+  expect [1, 5].map(stop => tab.attribute(css("[data-name='Stop {stop}'] .stop"), "transform"))
+    == ["translate(35 95) translate(0 0)", "translate(35 95) translate(7 0)"]
 }

@@ -78,8 +78,8 @@ fn expect_stretch(tab: BrowserTab, title: Str, detail: Str) {
 fn drawn_route(tab: BrowserTab) -> List<Text> {
   start = numbers_in(tab.texts(css("#text-stops .entry small"))[0]).reversed()
   var points: List<Text> = ["{10 * start[1] + 5},{10 * start[0] + 5}"]
-  for stop in 1..=tab.count(css(".mark .route")) {
-    leg = tab.attribute(css("[data-name='Stop {stop}'] .route"), "points") else ""
+  for stop in 1..=tab.count(css(".route")) {
+    leg = tab.attribute(css(".route[data-from='{stop}']"), "points") else ""
     points += leg.split(' ').map(point => Text(point))[1..]
   }
 
