@@ -1,5 +1,5 @@
 import ./generated { any_level }
-import ./helpers { at, room, three_rooms }
+import ./helpers { at, room, stop_at, three_rooms }
 import ./plan { Door, Plan }
 import ./sound { Sound }
 
@@ -39,7 +39,7 @@ test "a fountain swells and fades as the player passes its doorway" {
     rooms: [room("Hall", at(1, 1), at(20, 9)), room("Yard", at(1, 11), at(20, 14))],
     doors: [Door { at: at(10, 10) }],
     sounds: [Sound { ..Sound(:splashing, at(10, 11)), loudness: 60 }],
-    stops: [at(1, 2), at(20, 2)],
+    stops: [stop_at(1, 2), stop_at(20, 2)],
   })
 
   // Level with the door, it's 60 dB, less 1.4 to the door, 2 at it and 11.6 from it.
@@ -51,7 +51,7 @@ test "a fountain swells and fades as the player passes its doorway" {
 test "a closed door is told of when it's reached from the open door beside it" {
   doors =
     [1, 2, 3].map(row => Door { at: at(6, row), state: if row < 3 { :open } else { :closed } })
-  found = Survey(Plan { ..three_rooms(), doors, stops: [at(6, 1), at(6, 3)] })
+  found = Survey(Plan { ..three_rooms(), doors, stops: [stop_at(6, 1), stop_at(6, 3)] })
   expect passages(found).map(run => movement(found, run)).last()
     == "Go south into the doorway between West and Middle, opening the door, to stop 2."
 }

@@ -1,6 +1,6 @@
 import random
 import test_tabs { css, open_tab }
-import ./helpers { at, room }
+import ./helpers { at, room, stop_at }
 import ./page_helpers { keys, open_level, said, saved_level }
 import ./proofreading { expect_text_matches_drawing, expect_text_matches_level }
 import ./plan { Door, Plan }
@@ -61,7 +61,10 @@ fn fullest() -> Plan {
     if x == 5 { full.doors.push(Door { at: at(4, y) }) }
   }
 
-  for index in 0..16 { full.stops.push(at(1 + index % 2 * 30, 1 + index / 2 * 2)) }
+  for index in 0..16 {
+    full.stops.push(stop_at(1 + index % 2 * 30, 1 + index / 2 * 2))
+  }
+
   full
 }
 

@@ -15,7 +15,8 @@ pub fn middle_of(cell: Cell) -> Point {
 
 // A badge is on its stop's square, unless a sound or an earlier stop has that.
 pub fn places(level: Plan) -> List<Point> {
-  (homes, sounds) = (level.stops.map(middle_of), level.sounds.map(sound => middle_of(sound.at)))
+  (homes, sounds) =
+    (level.stops.map(stop => middle_of(stop.at)), level.sounds.map(sound => middle_of(sound.at)))
   var placed = List<Point>()
   for home in homes {
     var taken = homes.filter(other => other != home)

@@ -1,5 +1,5 @@
 import random
-import ./helpers { at }
+import ./helpers { at, stop_at, stops_on }
 import ./sound { Sound }
 
 test "however stops and sounds are crowded, every badge is on the drawing and clear of the rest" (
@@ -8,7 +8,7 @@ test "however stops and sounds are crowded, every badge is on the drawing and cl
   var rng = random.new(seed), level = Plan()
   (side, west, north) = (1 + rng.below(5), [1, 14, 28][rng.below(3)], [1, 7, 14][rng.below(3)])
   cells = List.filled_by(40, _ => at(west + rng.below(side), north + rng.below(side)))
-  level.stops = cells[..16]
+  level.stops = stops_on(cells[..16])
   level.sounds = cells[16..16 + rng.below(25)].map(cell => Sound(:ticking, cell))
   found = places(level)
   expect found.size == 16
@@ -26,7 +26,8 @@ fn gap(badge: Point, x: Int, y: Int) -> F64 {
 }
 
 test "a second stop on a square goes beside the first, and leaves a neighbor its own square" {
-  expect places(Plan { ..Plan(), stops: [at(3, 9), at(3, 9)] })[1] == Point { x: 42, y: 95 }
-  expect places(Plan { ..Plan(), stops: [at(3, 9), at(3, 9), at(4, 9)] })
+  expect places(Plan { ..Plan(), stops: [stop_at(3, 9), stop_at(3, 9)] })[1]
+    == Point { x: 42, y: 95 }
+  expect places(Plan { ..Plan(), stops: [stop_at(3, 9), stop_at(3, 9), stop_at(4, 9)] })
     == [Point { x: 35, y: 95 }, Point { x: 35, y: 88 }, Point { x: 45, y: 95 }]
 }

@@ -1,5 +1,5 @@
 import test_tabs { css, open_tab }
-import ./helpers { at, room, three_rooms }
+import ./helpers { at, room, stop_at, stops_on, three_rooms }
 import ./page_helpers { keys, open_level, said, saved_level }
 import ./proofreading { expect_text_matches_drawing }
 import ./plan { Door, Plan }
@@ -63,7 +63,7 @@ test "the level outlasts a reload, and Undo never erases another tab's work" {
 }
 
 test "a saved level with a flaw gives way to the sample, and the page says so" {
-  tab = open_level(Plan { ..three_rooms(), stops: [at(30, 15)] })
+  tab = open_level(Plan { ..three_rooms(), stops: [stop_at(30, 15)] })
   expect tab.count(css(".floor")) == 6
   expect tab.has_text(css(".alert"), "The level saved in this browser couldn't be read")
 }
@@ -102,7 +102,7 @@ fn piled_up() -> Plan {
       ..Sound(:ticking, cells[index]),
       name: "Tick {index}",
     }),
-    stops: cells[2..6],
+    stops: stops_on(cells[2..6]),
   }
 }
 

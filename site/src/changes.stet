@@ -1,7 +1,9 @@
 // Every change that can be made to a plan.
 import ./grid { Area, Cell }
 import ./hearing { Soundscape, is_no_louder }
-import ./plan { Door, DoorState, Flaw, Plan, Room, Thing, floors_beside, is_valid }
+import ./plan {
+  Door, DoorState, Flaw, Plan, Room, Stop, StopChange, Thing, floors_beside, is_valid,
+}
 import ./sound { Character, Sound }
 
 pub type Change =
@@ -15,7 +17,7 @@ pub type Change =
   | set_door(Int, DoorState)
   | set_sound(Int, Sound)
   | toggle_sound(Int)
-  | reorder_stops(List<Cell>)
+  | reorder_stops(List<Stop>)
   | rename_room(Int, Text)
   | rename_level(Text)
 
@@ -60,7 +62,7 @@ pub fn apply(plan: Plan, change: Change) -> Plan {
     :add_room(floor) => next.rooms.push(Room { name: new_room_name(plan), floor })
     :add_door(at) => next.doors.push(Door { at })
     :add_sound(character, at) => next.sounds.push(new_sound(plan, character, at))
-    :add_stop(at) => next.stops.push(at)
+    :add_stop(at) => next.stops.push(Stop { at })
     :move(thing, dx, dy) => move(edit next, thing, dx, dy)
     :remove(thing) => remove(edit next, thing)
     :resize_room(index, floor) => {
@@ -101,7 +103,7 @@ fn new_sound(plan: Plan, character: Character, at: Cell) -> Sound {
 fn move(edit plan: Plan, thing: Thing, dx: Int, dy: Int) {
   match thing {
     :sound(index) => shift(edit plan.sounds[index].at, dx, dy)
-    :stop(index) => shift(edit plan.stops[index], dx, dy)
+    :stop(index) => shift(edit plan.stops[index].at, dx, dy)
     :door(index) => {
       square = Area.between(plan.doors[index].at, plan.doors[index].at)
       shift_contents(edit plan, square, dx, dy)
@@ -126,15 +128,15 @@ fn shift_contents(edit plan: Plan, area: Area, dx: Int, dy: Int) {
   }
 
   for edit stop in plan.stops {
-    if area.has(stop) { shift(edit stop, dx, dy) }
+    if area.has(stop.at) { shift(edit stop.at, dx, dy) }
   }
 }
 
 fn remove(edit plan: Plan, thing: Thing) {
   match thing {
     :room(index) => _ = plan.rooms.remove(index)
-    :door(index) => _ = plan.doors.remove(index)
-    :sound(index) => _ = plan.sounds.remove(index)
+    :door(index) => remove_door(edit plan, index)
+    :sound(index) => remove_sound(edit plan, index)
     :stop(index) => _ = plan.stops.remove(index)
   }
 
@@ -143,7 +145,36 @@ fn remove(edit plan: Plan, thing: Thing) {
 
 // Removes whatever has lost its wall or its floor. Doors go first, since things can stand on them.
 fn drop_strays(edit plan: Plan) {
-  plan.doors = plan.doors.filter(door => floors_beside(plan.rooms, door.at) is not none)
-  plan.sounds = plan.sounds.filter(sound => plan.can_stand_at(sound.at))
-  plan.stops = plan.stops.filter(stop => plan.can_stand_at(stop))
+  for index in reverse 0..plan.doors.size {
+    if floors_beside(plan.rooms, plan.doors[index].at) is none { remove_door(edit plan, index) }
+  }
+
+  for index in reverse 0..plan.sounds.size {
+    if not plan.can_stand_at(plan.sounds[index].at) { remove_sound(edit plan, index) }
+  }
+
+  plan.stops = plan.stops.filter(stop => plan.can_stand_at(stop.at))
+}
+
+fn remove_door(edit plan: Plan, index: Int) {
+  _ = plan.doors.remove(index)
+  close_gap(edit plan.stops, :door(index))
+}
+
+fn remove_sound(edit plan: Plan, index: Int) {
+  _ = plan.sounds.remove(index)
+  close_gap(edit plan.stops, :sound(index))
+}
+
+// Drops the changes to what has gone. Those to later things of its kind follow them up their list.
+fn close_gap(edit stops: List<Stop>, gone: Thing) {
+  for edit stop in stops {
+    stop.changes = stop.changes
+      .filter(change => change.subject() != gone)
+      .map(change => match (change, gone) {
+        (:door(index, state), :door(gap)) if index > gap => StopChange.door(index - 1, state)
+        (:sound(index, is_on), :sound(gap)) if index > gap => StopChange.sound(index - 1, is_on)
+        else => change
+      })
+  }
 }

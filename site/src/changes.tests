@@ -1,4 +1,5 @@
-import ./helpers { at, low, straight_walk, three_rooms }
+import ./generated { any_level }
+import ./helpers { at, low, stop_at, straight_walk, three_rooms }
 
 fn furnished() -> Plan {
   straight_walk([low("Clock", 2, 50, :ticking), low("Hum", 6, 50, :humming)])
@@ -18,7 +19,7 @@ test "new things get names of their own" {
 test "a moved room takes its contents, and loses a door that no longer fits" {
   moved = apply(furnished(), :move(:room(0), 1, 8))
   expect moved.sounds.map(sound => sound.at) == [at(3, 11)]
-  expect moved.stops == [at(2, 11), at(17, 3)]
+  expect moved.stops == [stop_at(2, 11), stop_at(17, 3)]
   expect moved.doors == [Door { at: at(12, 3) }]
 }
 
@@ -29,7 +30,7 @@ test "a moved door takes its hum along" {
 
 test "a room that shrinks loses only what's left outside" {
   smaller = apply(furnished(), :resize_room(0, Area.between(at(2, 2), at(5, 5))))
-  expect smaller.sounds == furnished().sounds and smaller.stops == [at(17, 3)]
+  expect smaller.sounds == furnished().sounds and smaller.stops == [stop_at(17, 3)]
 }
 
 test "a change that would spoil the plan is refused with the reason" {
@@ -38,4 +39,46 @@ test "a change that would spoil the plan is refused with the reason" {
   expect apply(furnished(), :move(:door(0), 1, 0)) fails Flaw.stray_door
   expect apply(furnished(), :move(:sound(0), 4, 0)) fails Flaw.two_sounds
   expect apply(three_rooms(), :add_stop(at(6, 1))) fails Flaw.stray_stop
+}
+
+// What a stop's changes are to, by a door's square or a sound's name and not by a place in a list.
+fn meanings(level: Plan, stop: Stop) -> List<(Cell?, Text)> {
+  stop.changes.map(change => match change {
+    :door(index, state) => (some(level.doors[index].at), Text(state.name))
+    :sound(index, is_on) => (none, "{level.sounds[index].name}:{is_on}")
+  })
+}
+
+test "whatever an edit takes away, just the changes to that go, and the rest mean what they did" (
+  seed: u16,
+  pick: u8,
+) {
+  before = any_level(seed)
+  room = pick % before.rooms.size
+  corner = before.rooms[room].floor.northwest()
+  var edits: List<Change> = [:remove(:room(room)), :resize_room(room, Area.between(corner, corner))]
+  if before.doors.size > 0 { edits.push(:remove(:door(pick % before.doors.size))) }
+  if before.sounds.size > 0 { edits.push(:remove(:sound(pick % before.sounds.size))) }
+  for change in edits {
+    after = apply(before, change)
+    wanted = before.stops.filter(stop => after.can_stand_at(stop.at)).map(stop => {
+      meanings(before, stop).filter(((door, words)) => match door {
+        some(cell) => after.door_at(cell) is not none
+        none => after.sounds.any(sound => words.starts_with("{sound.name}:"))
+      })
+    })
+
+    expect after.stops.map(stop => meanings(after, stop)) == wanted
+  }
+}
+
+test "a change follows its stop, its door and its sound when they're moved" {
+  var level = furnished()
+  level.stops[1].changes = [:door(0, :locked), :door(1, :closed), :sound(1, false)]
+  for thing in [Thing.stop(1), Thing.door(0), Thing.sound(0), Thing.room(2)] {
+    expect apply(level, :move(thing, 0, 1)).stops[1].changes == level.stops[1].changes
+  }
+
+  // West takes door 1 and its hum with it.
+  expect apply(level, :move(:room(0), 1, 8)).stops[1].changes == [:door(0, :closed)]
 }

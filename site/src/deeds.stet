@@ -48,17 +48,20 @@ pub fn offset(dx: Int, dy: Int) -> Text {
   if parts.is_empty() { "where it was" } else { phrases.listed(parts) }
 }
 
-// Names what went along with a wall or a floor.
+// Names what went along with a wall, a floor or a thing that was removed.
 pub fn losses(change: Change, before: Plan, after: Plan) -> Text {
   removed: Thing? = if change is :remove(thing) { thing } else { none }
   counts = [
     (before.doors.size - after.doors.size - Int(removed is some(:door(_))), "door", "doors"),
     (before.sounds.size - after.sounds.size - Int(removed is some(:sound(_))), "sound", "sounds"),
     (before.stops.size - after.stops.size - Int(removed is some(:stop(_))), "stop", "stops"),
+    (change_count(before) - change_count(after), "change", "changes"),
   ]
   lost = counts.filter(row => row.0 > 0).map(((count, one, many)) => count.with_noun(one, many))
   if lost.is_empty() { "" } else { " That also removes {phrases.listed(lost)}." }
 }
+
+fn change_count(plan: Plan) -> Int { plan.stops.sum(stop => stop.changes.size) }
 
 pub fn warning_news(before: Survey, after: Survey) -> Text {
   if after.plan.has_route() { return change_in(before.warnings, after.warnings) }

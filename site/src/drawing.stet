@@ -97,7 +97,7 @@ view Shape(survey: Survey, mark: Mark, places: [Point]) {
       name={phrases.sound_name(plan, index)}
     />
     :thing(:stop(index)) => <StopShape
-      at={plan.stops[index]}
+      at={plan.stops[index].at}
       badge={places[index]}
       number={index + 1}
     />
@@ -183,7 +183,7 @@ view SoundShape(sound: Sound, name: Str) {
 // The part of the route that leaves a stop, and a line to the stop's badge if that's been moved.
 view Leg(survey: Survey, index: Int, badge: Point) {
   arrivals = survey.route.arrivals
-  home = badges.middle_of(survey.plan.stops[index])
+  home = badges.middle_of(survey.plan.stops[index].at)
 
   if arrivals.get(index + 1) is some(next) {
     <polyline

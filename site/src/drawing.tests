@@ -1,5 +1,5 @@
 import test_tabs { css, open_tab }
-import ./helpers { at, low, three_rooms }
+import ./helpers { at, low, stop_at, three_rooms }
 import ./page_helpers { keys, open_level }
 
 with test_tabs
@@ -23,7 +23,7 @@ test "the silent stretch is drawn on rows 10 to 12 of the passage" {
 
 test "a stop and flags that share a square with a sound don't hide each other" {
   clocks = [low("A", 1, 50, :ticking), low("B", 2, 50, :ticking), low("C", 3, 50, :ticking)]
-  tab = open_level(Plan { ..three_rooms(), sounds: clocks, stops: [at(2, 3)] })
+  tab = open_level(Plan { ..three_rooms(), sounds: clocks, stops: [stop_at(2, 3)] })
   expect tab.attribute(css(".stop"), "transform") == "translate(25 35) translate(6 6)"
   for across in [-7, 1, 9] {
     expect tab.count(css("g.flag[transform='translate(25 35) translate({across} 8)']")) == 1

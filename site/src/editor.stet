@@ -33,7 +33,7 @@ pub live things_here: List<Thing> = if @chosen is some((thing, among)) and among
 pub live stop_here: Int? = if @chosen is some((:stop(index), among)) and among == @pile {
   index
 } else {
-  level.current.stops.find(@cursor)
+  level.current.stops.find_where(stop => stop.at == @cursor)
 }
 
 // A gesture lapses if the plan that it began on is changed, as another tab can do.

@@ -40,7 +40,7 @@ fn square_of(plan: Plan, thing: Thing) -> Cell {
   match thing {
     :door(index) => plan.doors[index].at
     :sound(index) => plan.sounds[index].at
-    :stop(index) => plan.stops[index]
+    :stop(index) => plan.stops[index].at
     :room(index) => {
       // On bare floor, the next command is about the room itself.
       floor = plan.rooms[index].floor
@@ -65,7 +65,10 @@ fn thing_detail(survey: Survey, thing: Thing) -> Text {
       start = if sound.is_on { "" } else { " Off at the start." }
       "A {phrases.nature(sound)}. {whereabouts(plan, sound.at)}{start}"
     }
-    :stop(index) => "{progress(survey, index)}. {whereabouts(plan, plan.stops[index])}"
+    :stop(index) => {
+      then = phrases.changes_at(plan, index).map(sentence => " {sentence}") else ""
+      "{progress(survey, index)}. {whereabouts(plan, plan.stops[index].at)}{then}"
+    }
   }
 }
 
@@ -82,7 +85,7 @@ pub fn start_of(survey: Survey, warning: Warning) -> Cell {
     :silence(steps) | :drowned(steps, _, _) | :alike(steps, _, _) =>
       survey.route.steps[steps.first].at
     :missed(clue) => survey.plan.sounds[clue].at
-    :no_way(stop, _) => survey.plan.stops[stop]
+    :no_way(stop, _) => survey.plan.stops[stop].at
   }
 }
 

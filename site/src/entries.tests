@@ -1,6 +1,6 @@
 import ./generated { any_level }
 import ./hearing
-import ./helpers { at, low, straight_walk }
+import ./helpers { at, low, stop_at, straight_walk }
 import ./marks { Section }
 import ./plain_text { plain_entries }
 import ./report
@@ -45,7 +45,7 @@ test "a route that's cut off says so" {
 }
 
 test "a room's entry leads to bare floor" {
-  level = Plan { ..straight_walk([]), stops: [at(1, 1)] }
+  level = Plan { ..straight_walk([]), stops: [stop_at(1, 1)] }
   expect Entry(Survey(level), :thing(:room(0))).at == at(2, 1)
 }
 

@@ -9,8 +9,7 @@ spec fn is_entry_for(survey: Survey, mark: Mark, entry: Entry) -> Bool {
     :thing(:door(index)) => is_for_door(plan.doors[index], index + 1, entry)
     :thing(:sound(index)) =>
       entry.title == sound_name(plan, index) and is_for_sound(plan.sounds[index], entry)
-    :thing(:stop(index)) =>
-      entry.title == "Stop {index + 1}" and is_placed_at(plan.stops[index], "", entry)
+    :thing(:stop(index)) => entry.title == "Stop {index + 1}" and is_for_stop(plan, index, entry)
     :warning(index) => entry.title == "{letter(index)}. {title_of(survey.warnings[index])}"
       and is_for_warning(survey, survey.warnings[index], entry)
   }
@@ -39,6 +38,13 @@ spec fn is_for_sound(sound: Sound, entry: Entry) -> Bool {
   entry.detail.starts_with(
     "A {sound.character.name} {sound.role.name} sound, {sound.loudness} dB, "
   ) and is_placed_at(sound.at, if sound.is_on { "" } else { " Off at the start." }, entry)
+}
+
+spec fn is_for_stop(plan: Plan, index: Int, entry: Entry) -> Bool {
+  match phrases.changes_at(plan, index) {
+    none => is_placed_at(plan.stops[index].at, "", entry)
+    some(sentence) => is_placed_at(plan.stops[index].at, " {sentence}", entry)
+  }
 }
 
 // The details end with the square, and then with just `ending`.
@@ -71,9 +77,9 @@ spec fn is_for_warning(survey: Survey, warning: Warning, entry: Entry) -> Bool {
     }
     :missed(clue) =>
       entry.at == plan.sounds[clue].at and entry.detail.starts_with(sound_name(plan, clue))
-    :no_way(stop, false) => entry.at == plan.stops[stop]
+    :no_way(stop, false) => entry.at == plan.stops[stop].at
       and entry.detail.starts_with("No doors lead from stop {stop} to stop {stop + 1},")
-    :no_way(stop, true) => entry.at == plan.stops[stop]
+    :no_way(stop, true) => entry.at == plan.stops[stop].at
       and entry.detail.starts_with(
         "Locked doors bar every way from stop {stop} to stop {stop + 1},"
       )

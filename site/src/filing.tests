@@ -1,7 +1,7 @@
 import random
 import test_tabs { BrowserTab, css, open_tab }
 import ./commands
-import ./helpers { at, low, straight_walk, three_rooms }
+import ./helpers { at, low, stop_at, straight_walk, three_rooms }
 import ./page_helpers { keys, open_level, said, saved_level }
 
 with test_tabs
@@ -42,7 +42,7 @@ test "a bad file is refused with the reason, and the level stays" {
   choose(tab, "Open a level file")
   offer(tab, `{}`.bytes)
   expect tab.is_visible("That file isn't a level from this page.")
-  offer(tab, json.encode(Plan { ..three_rooms(), stops: [at(30, 15)] }).bytes)
+  offer(tab, json.encode(Plan { ..three_rooms(), stops: [stop_at(30, 15)] }).bytes)
   expect tab.is_visible("That level breaks a rule. A stop goes in a room or in a doorway.")
   tab.click("Cancel")
   expect tab.count(css(".mark")) == 25
@@ -97,7 +97,7 @@ test "whatever two tabs do from the File menu, a level that was worked on stays 
 
 test "bringing a level back keeps the one that it replaces, and checks it like a file" {
   tab = open_level(three_rooms())
-  broken = Plan { ..Plan(), name: "Broken", stops: [at(1, 1)] }
+  broken = Plan { ..Plan(), name: "Broken", stops: [stop_at(1, 1)] }
   tab.store(:local, "replaced", json.encode(Shelf { levels: [broken, straight_walk([])] }))
   choose(tab, "Bring back a replaced level")
   tab.click("Broken, 0 rooms and 0 sounds")

@@ -1,8 +1,8 @@
 // Levels of every shape, for the tests that compare the code with a slow model.
 import random
 import ./grid { Area, Cell }
-import ./helpers { at, every_cell }
-import ./plan { Door, Plan, Room }
+import ./helpers { at, every_cell, stops_on }
+import ./plan { Door, DoorState, Plan, Room, StopChange }
 import ./sound { Character, Pitch, Role, Sound }
 import ./survey { Survey }
 
@@ -36,7 +36,7 @@ pub fn any_level(seed: u16) -> Plan {
     })
   }
 
-  level.stops = some_places(level, rng.below(7), edit rng)
+  level.stops = stops_on(some_places(level, rng.below(7), edit rng))
   for edit door in level.doors {
     if door.state == :closed and rng.below(2) == 0 { door.state = :locked }
   }
@@ -47,7 +47,21 @@ pub fn any_level(seed: u16) -> Plan {
     level.stops.insert(if rng.below(2) == 0 { again } else { count }, copy level.stops[again])
   }
 
+  for edit stop in level.stops {
+    stop.changes = some_changes(level.doors.size, level.sounds.size, edit rng)
+  }
+
   level
+}
+
+// They're in no special order, as they may be in a file. A third of the stops have none.
+fn some_changes(doors: Int, sounds: Int, edit rng: random.Rng) -> List<StopChange> {
+  var changes = List<StopChange>()
+  for door in 0..doors { changes.push(:door(door, DoorState.all[rng.below(3)])) }
+  for sound in 0..sounds { changes.push(:sound(sound, rng.below(2) == 0)) }
+  rng.shuffle(edit changes)
+  changes.truncate([0, 2, 8][rng.below(3)])
+  changes
 }
 
 // Cuts the area in two with a wall, and then each part, up to `depth` times.
@@ -91,5 +105,5 @@ test "generated levels often have each kind of warning, and the awkward shapes" 
   expect surveys.count(found => found.route.is_locked_out) >= 3
   expect levels.count(level => level.rooms.any(room => room.floor.width() == 1)) >= 5
   expect levels.count(level => level.sounds.any(sound => level.door_at(sound.at) is not none)) >= 5
-  expect levels.count(level => level.stops.any(stop => level.door_at(stop) is not none)) >= 5
+  expect levels.count(level => level.stops.any(stop => level.door_at(stop.at) is not none)) >= 5
 }

@@ -1,9 +1,15 @@
 import random
 import ./grid { Area, Cell, Column, Row }
-import ./plan { Door, Plan, Room }
+import ./plan { Door, Plan, Room, Stop, StopChange }
 import ./sound { Character, Loudness, Pitch, Role, Sound }
 
 pub fn at(x: Column, y: Row) -> Cell { Cell { x, y } }
+
+pub fn stop_at(x: Column, y: Row, changes: List<StopChange> = []) -> Stop {
+  Stop { at: at(x, y), changes }
+}
+
+pub fn stops_on(cells: [Cell]) -> List<Stop> { cells.map(cell => Stop { at: cell }) }
 
 pub fn room(name: Str, from: Cell, to: Cell) -> Room {
   Room { name, floor: Area.between(from, to) }
@@ -55,5 +61,5 @@ pub fn low(
 
 // The three rooms, with a route straight through them along row 3. So step 5 is in column 5.
 pub fn straight_walk(sounds: List<Sound>) -> Plan {
-  Plan { ..three_rooms(), sounds, stops: [at(1, 3), at(17, 3)] }
+  Plan { ..three_rooms(), sounds, stops: [stop_at(1, 3), stop_at(17, 3)] }
 }

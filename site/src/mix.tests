@@ -38,7 +38,7 @@ test "closing a door turns no sound up in the headphones, and starts none" (seed
 test "a sound is played from the side that the words give" (seed: u16, facing: Heading) {
   level = any_level(seed)
   (soundscape, mixer) = (Soundscape(level), Mixer(level))
-  for place in level.stops {
+  for place in level.stops.map(stop => stop.at) {
     heard = soundscape.listen(place)
     for index, cue in mixer.cues(heard, place, facing) {
       words = narration.direction(level, heard[index], facing).cut_text(" through").0

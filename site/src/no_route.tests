@@ -3,7 +3,7 @@ import random
 import test_tabs { BrowserTab, css, open_tab }
 import ./commands
 import ./generated { any_level }
-import ./helpers { at, room, three_rooms }
+import ./helpers { at, room, stop_at, stops_on, three_rooms }
 import ./page_helpers { download_report, keys, open_level, said, saved_level }
 import ./plan { Plan }
 import ./sample
@@ -45,14 +45,14 @@ test "in a new empty level, W says that nothing is checked" {
 }
 
 test "removing the room that has every stop says that nothing is checked" {
-  tab = open_level(Plan { ..yard(), stops: [at(2, 2), at(4, 4)] })
+  tab = open_level(Plan { ..yard(), stops: [stop_at(2, 2), stop_at(4, 4)] })
   remove_entry(tab, "rooms", 1)
   expect said(tab) == "Removed Yard. That also removes 2 stops. {unchecked}"
 }
 
 test "one stop is a route, and its loss is told even if there were no warnings" {
   fountain = Sound { ..Sound(:splashing, at(2, 2)), loudness: 56 }
-  tab = open_level(Plan { ..yard(), sounds: [fountain], stops: [at(4, 4)] })
+  tab = open_level(Plan { ..yard(), sounds: [fountain], stops: [stop_at(4, 4)] })
   keys(tab, "w")
   expect said(tab) == "There are no warnings."
   expect download_report(tab).contains("\nWarnings (0)\n\nSounds (1)\n")
@@ -77,7 +77,12 @@ test "every kind of edit that takes the last stop ends by saying that nothing is
 
   // Without the fountain the stop is silent, which is a warning.
   fountain = Sound(:splashing, at(9, 3))
-  tab = open_level(Plan { ..three_rooms(), sounds: [fountain][..each(0, 1)], stops: [stop] })
+  tab = open_level(Plan {
+    ..three_rooms(),
+    sounds: [fountain][..each(0, 1)],
+    stops: stops_on([stop]),
+  })
+
   keys(tab, presses)
   expect said(tab) == "{deed} {unchecked}"
 }

@@ -2,7 +2,7 @@
 import unicode
 import ./acoustics { Level }
 import ./grid { Area, Cell }
-import ./plan { Plan, Room, Thing }
+import ./plan { Plan, Room, StopChange, Thing }
 import ./runs { Run }
 import ./sound { Pitch, Sound }
 
@@ -66,6 +66,19 @@ pub fn name_of(plan: Plan, thing: Thing) -> Text {
     :sound(index) => sound_name(plan, index)
     :stop(index) => "Stop {index + 1}"
   }
+}
+
+pub fn outcome(plan: Plan, change: StopChange) -> Text {
+  match change {
+    :door(index, state) => "door {index + 1} is {state.name}"
+    :sound(index, is_on) => "{sound_name(plan, index)} is {on_or_off(is_on)}"
+  }
+}
+
+// The sentence that tells of a stop's changes, if it has any.
+pub fn changes_at(plan: Plan, stop: Int) -> Text? {
+  outcomes = plan.stops[stop].changes_in_order().map(change => outcome(plan, change))
+  if outcomes.is_empty() { none } else { "Then {listed(outcomes)}." }
 }
 
 // Names the room that a square is in, or those that share it as a wall.

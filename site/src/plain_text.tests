@@ -1,7 +1,7 @@
 // A slow model of the text view. It words each entry afresh from the level, with none of the page's
 // phrases. Names mustn't be blank.
 import ./grid { Cell }
-import ./plan { Plan }
+import ./plan { DoorState, Plan, Stop }
 import ./runs { Run }
 import ./survey { Survey }
 import ./warnings { Warning }
@@ -32,7 +32,8 @@ pub fn plain_entries(level: Plan) -> List<(Text, Text)> {
       some(step) => "Reached at step {step + 1}"
     }
 
-    lines.push(("Stop {index + 1}", "{progress}. In {ground(level, stop)}, {square(stop)}."))
+    detail = "{progress}. In {ground(level, stop.at)}, {square(stop.at)}.{plain_then(level, stop)}"
+    lines.push(("Stop {index + 1}", detail))
   }
 
   for index, door in level.doors {
@@ -48,6 +49,25 @@ pub fn plain_entries(level: Plan) -> List<(Text, Text)> {
   }
 
   lines
+}
+
+// The sentence for a stop's changes with a space before it, or nothing.
+pub fn plain_then(level: Plan, stop: Stop) -> Text {
+  var parts = List<Text>()
+  for door in 0..level.doors.size {
+    for state, word in ["open", "closed", "locked"] {
+      if stop.changes.has(:door(door, DoorState.all[state])) {
+        parts.push("door {door + 1} is {word}")
+      }
+    }
+  }
+
+  for index, sound in level.sounds {
+    if stop.changes.has(:sound(index, true)) { parts.push("{sound.name} is on") }
+    if stop.changes.has(:sound(index, false)) { parts.push("{sound.name} is off") }
+  }
+
+  if parts.is_empty() { "" } else { " Then {in_words(parts)}." }
 }
 
 fn about_warning(found: Survey, warning: Warning) -> (Text, Text) {

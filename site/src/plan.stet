@@ -1,6 +1,6 @@
 // A level: its rooms, doors, sounds and route, and what makes one valid.
 import json { Json }
-import ./grid { Area, Cell, Heading }
+import ./grid { Area, Cell, Column, Heading, Row }
 import ./sound { Sound }
 
 // The whole level is worked out again at each key press, and these limits keep that quick.
@@ -43,12 +43,45 @@ table saved_state(is_open: Bool, is_locked: Bool) -> DoorState? {
   true  | true  => none
 }
 
+// What a stop does to a door or a sound, which is named by its position in the plan.
+pub type StopChange = door(index: Int, state: DoorState) | sound(index: Int, is_on: Bool)
+pub StopChange is Json
+pub DoorState is Json
+
+pub fn StopChange.subject(self) -> Thing {
+  match self {
+    :door(index, _) => :door(index)
+    :sound(index, _) => :sound(index)
+  }
+}
+
+pub data Stop is Json { at: Cell, changes: List<StopChange> = [] }
+
+// Doors come first, and each kind is in the text view's order.
+pub fn Stop.changes_in_order(self) -> List<StopChange> {
+  @changes.sorted_by(change => match change {
+    :door(index, _) => (0, index)
+    :sound(index, _) => (1, index)
+  })
+}
+
+// In levels from before there were changes, a stop is just its square.
+pub data SavedStop is Json { x: Column, y: Row, changes: List<StopChange> = [] }
+
+pub Stop is StandIn {
+  fn stand_in(self) -> SavedStop { SavedStop { x: @at.x, y: @at.y, changes: @changes } }
+
+  fn from_stand_in(take saved: SavedStop) -> Stop? {
+    Stop { at: Cell { x: saved.x, y: saved.y }, changes: saved.changes }
+  }
+}
+
 pub data Plan is Json {
   name: Text,
   rooms: List<Room>,
   doors: List<Door>,
   sounds: List<Sound>,
-  stops: List<Cell>,
+  stops: List<Stop>,
 }
 
 pub fn Plan.new() -> Plan {
@@ -103,6 +136,8 @@ pub table Flaw | message: Str {
   stray_stop   | "A stop goes in a room or in a doorway."
   two_doors    | "There is already a door here."
   two_sounds   | "There is already a sound here."
+  stray_change | "A stop changes a door or a sound that isn't there."
+  two_changes  | "A stop has at most one change for each door or sound."
 }
 
 // Every edit, opened file and saved level has to pass this.
@@ -116,7 +151,15 @@ pub fn Plan.flaw(self) -> Flaw? {
   if has_repeat(@doors.map(door => door.at)) { return :two_doors }
   if @sounds.any(sound => not @can_stand_at(sound.at)) { return :stray_sound }
   if has_repeat(@sounds.map(sound => sound.at)) { return :two_sounds }
-  if @stops.any(stop => not @can_stand_at(stop)) { return :stray_stop }
+  if @stops.any(stop => not @can_stand_at(stop.at)) { return :stray_stop }
+  if @stops.any(stop => stop.changes.any(change => not @has_subject(change))) {
+    return :stray_change
+  }
+
+  if @stops.any(stop => has_repeat(stop.changes.map(change => change.subject()))) {
+    return :two_changes
+  }
+
   none
 }
 
@@ -129,9 +172,20 @@ pub spec fn is_valid(plan: Plan) -> Bool {
     and are_apart(plan.rooms)
     and (every door in plan.doors { is_in_shared_wall(plan.rooms, door.at) })
     and (every sound in plan.sounds { is_ground(plan, sound.at) })
-    and (every stop in plan.stops { is_ground(plan, stop) })
+    and (every stop in plan.stops { is_ground(plan, stop.at) })
     and all_differ(plan.doors.map(door => door.at))
     and all_differ(plan.sounds.map(sound => sound.at))
+    and every stop in plan.stops { are_valid_changes(plan, stop.changes) }
+}
+
+// Each is to a door or a sound that's there, and no two are to the same one.
+pub spec fn are_valid_changes(plan: Plan, changes: [StopChange]) -> Bool {
+  (every change in changes {
+    match change {
+      :door(index, _) => 0 <= index < plan.doors.size
+      :sound(index, _) => 0 <= index < plan.sounds.size
+    }
+  }) and every j in 0..changes.size, i in 0..j { changes[i].subject() != changes[j].subject() }
 }
 
 pub spec fn are_apart(rooms: [Room]) -> Bool {
@@ -162,7 +216,14 @@ fn any_touch(rooms: [Room]) -> Bool {
   false
 }
 
-fn has_repeat(cells: [Cell]) -> Bool { Set.of(cells).size < cells.size }
+fn has_repeat<T: Key + Copy + Owned>(items: [T]) -> Bool { Set.of(items).size < items.size }
+
+fn Plan.has_subject(self, change: StopChange) -> Bool {
+  match change {
+    :door(index, _) => 0 <= index < @doors.size
+    :sound(index, _) => 0 <= index < @sounds.size
+  }
+}
 
 // Something in a plan, by its position in its list.
 pub type Thing = room(Int) | door(Int) | sound(Int) | stop(Int)
@@ -172,7 +233,7 @@ pub fn Plan.things_at(self, cell: Cell) -> List<Thing> {
   var things = List<Thing>()
   if @sound_at(cell) is some(index) { things.push(:sound(index)) }
   for index, stop in reverse @stops {
-    if stop == cell { things.push(:stop(index)) }
+    if stop.at == cell { things.push(:stop(index)) }
   }
 
   if @door_at(cell) is some(index) { things.push(:door(index)) }

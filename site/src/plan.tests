@@ -1,4 +1,4 @@
-import ./helpers { at, room, three_rooms }
+import ./helpers { at, room, stop_at, stops_on, three_rooms }
 
 expect Plan().flaw() is none
 expect three_rooms().flaw() is none
@@ -26,17 +26,19 @@ test "a door fits only in the squares of a shared wall" {
 
 test "sounds and stops stand on a floor or in a doorway, and only stops can share a square" {
   hum = Sound(:humming, at(6, 3))
-  expect Plan { ..three_rooms(), sounds: [hum], stops: [at(6, 3), at(1, 1)] }.flaw() is none
+  expect Plan { ..three_rooms(), sounds: [hum], stops: [stop_at(6, 3), stop_at(1, 1)] }.flaw()
+    is none
   expect Plan { ..three_rooms(), sounds: [hum, hum] }.flaw() == :two_sounds
   expect Plan { ..three_rooms(), sounds: [Sound(:humming, at(6, 2))] }.flaw() == :stray_sound
-  expect Plan { ..three_rooms(), stops: [at(20, 9)] }.flaw() == :stray_stop
-  expect Plan { ..three_rooms(), stops: [at(1, 1), at(2, 1), at(1, 1)] }.flaw() is none
+  expect Plan { ..three_rooms(), stops: [stop_at(20, 9)] }.flaw() == :stray_stop
+  expect Plan { ..three_rooms(), stops: [stop_at(1, 1), stop_at(2, 1), stop_at(1, 1)] }.flaw()
+    is none
 }
 
 test "the limits are the ones that the message gives" {
-  cells = three_rooms().rooms[0].floor.cells()
-  expect Plan { ..three_rooms(), stops: cells[..16] }.flaw() is none
-  expect Plan { ..three_rooms(), stops: cells[..17] }.flaw() == :too_much
+  stops = stops_on(three_rooms().rooms[0].floor.cells())
+  expect Plan { ..three_rooms(), stops: stops[..16] }.flaw() is none
+  expect Plan { ..three_rooms(), stops: stops[..17] }.flaw() == :too_much
   expect Flaw.too_much.message.ends_with(
     "{most_rooms} rooms, {most_doors} doors, {most_sounds} sounds and {most_stops} stops."
   )
@@ -48,4 +50,20 @@ test "a door that was saved before there were locks reads as it did, and none is
   )
   expect read.map(door => door.state) == [:open, :open, :closed]
   expect json.try_decode<Door>(`{"at":{"x":6,"y":3},"is_open":true,"is_locked":true}`) is none
+}
+
+fn flaw_with_changes(changes: List<StopChange>) -> Flaw? {
+  sounds = [Sound(:humming, at(6, 3))]
+  Plan { ..three_rooms(), sounds, stops: [stop_at(1, 1), stop_at(2, 1, changes: changes)] }.flaw()
+}
+
+test "a stop has at most one change for each door or sound that's there" {
+  expect flaw_with_changes([:sound(0, true), :door(1, :open), :door(0, :locked)]) is none
+  expect flaw_with_changes([:door(each(-1, 2), :open)]) == :stray_change
+  expect flaw_with_changes([:sound(each(-1, 1), true)]) == :stray_change
+  expect flaw_with_changes([:door(1, :open), :sound(0, true), :door(1, :locked)]) == :two_changes
+}
+
+test "a stop that was saved before there were changes has none" {
+  expect json.decode<Stop>(`{"x":3,"y":9}`) == stop_at(3, 9)
 }

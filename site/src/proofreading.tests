@@ -76,7 +76,7 @@ fn expect_stretch(tab: BrowserTab, title: Str, detail: Str) {
 
 // The point on the drawing of each of the route's steps.
 fn drawn_route(tab: BrowserTab) -> List<Text> {
-  start = numbers_in(tab.texts(css("#text-stops .entry small"))[0]).reversed()
+  start = numbers_in(tab.texts(css("#text-stops .entry small"))[0].cut_text(" Then ").0).reversed()
   var points: List<Text> = ["{10 * start[1] + 5},{10 * start[0] + 5}"]
   for stop in 1..=tab.count(css(".route")) {
     leg = tab.attribute(css(".route[data-from='{stop}']"), "points") else ""
@@ -86,9 +86,9 @@ fn drawn_route(tab: BrowserTab) -> List<Text> {
   points
 }
 
-// Details end with a column and a row.
+// Details end with a column and a row, apart from a stop's changes.
 fn square_in(detail: Str) -> Text {
-  backward = numbers_in(detail).reversed()
+  backward = numbers_in(detail.cut_text(" Then ").0).reversed()
   "translate({10 * backward[1] + 5} {10 * backward[0] + 5})"
 }
 

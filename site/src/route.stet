@@ -19,21 +19,21 @@ pub fn Route.stops_at(self, step: Int) -> List<Int> {
 
 // A closed door doesn't stop the player, who opens it and lets it shut again.
 pub fn find(plan: Plan) -> Route {
-  claim if every stop in plan.stops { is_ground(plan, stop) } { is_true_route(plan, result) }
+  claim if every stop in plan.stops { is_ground(plan, stop.at) } { is_true_route(plan, result) }
 
   start = plan.stops.first() else return Route {}
-  var route = Route { steps: [Step { at: start, facing: :north }], arrivals: [0] }
+  var route = Route { steps: [Step { at: start.at, facing: :north }], arrivals: [0] }
   ground = Set.of(plan.standing_places())
   prove every cell: Cell { ground.has(cell) == is_ground(plan, cell) }
   for done, stop in plan.stops[1..] {
     invariant route.arrivals.size == done + 1 and route.steps.size > 0
-    invariant if every one in plan.stops { is_ground(plan, one) } {
+    invariant if every one in plan.stops { is_ground(plan, one.at) } {
       goes_from_stop_to_stop(plan, route)
     }
 
     from = copy route.steps[route.steps.size - 1]
-    route.steps += walk(without_locks(copy ground, plan, from.at), from, stop) else {
-      route.is_locked_out = walk(ground, from, stop) is not none
+    route.steps += walk(without_locks(copy ground, plan, from.at), from, stop.at) else {
+      route.is_locked_out = walk(ground, from, stop.at) is not none
       break
     }
 

@@ -1,11 +1,11 @@
 import ./generated { any_level }
-import ./helpers { at, maze, three_rooms }
+import ./helpers { at, maze, stop_at, stops_on, three_rooms }
 import ./plan { Door }
 
 expect find(three_rooms()) == Route {}
 
 test "the route goes round by the door, even a closed one" {
-  var level = Plan { ..three_rooms(), stops: [at(5, 1), at(7, 1), at(9, 1)] }
+  var level = Plan { ..three_rooms(), stops: [stop_at(5, 1), stop_at(7, 1), stop_at(9, 1)] }
   level.doors[0].state = :closed
   route = find(level)
   expect route.arrivals == [0, 6, 8]
@@ -14,7 +14,11 @@ test "the route goes round by the door, even a closed one" {
 }
 
 test "the route ends at the last stop that can be reached" {
-  var level = Plan { ..three_rooms(), stops: [at(5, 3), at(7, 3), at(14, 3), at(8, 3)] }
+  var level = Plan {
+    ..three_rooms(),
+    stops: [stop_at(5, 3), stop_at(7, 3), stop_at(14, 3), stop_at(8, 3)],
+  }
+
   level.doors.truncate(1)
   expect find(level).arrivals == [0, 2] and find(level).steps.size == 3
 }
@@ -22,14 +26,14 @@ test "the route ends at the last stop that can be reached" {
 test "the route goes round a locked door, and can leave one but not enter it" {
   doors = [Door { at: at(6, 1), state: :locked }, Door { at: at(6, 3) }]
   level = Plan { ..three_rooms(), doors }
-  expect find(Plan { ..level, stops: [at(5, 1), at(7, 1)] }).arrivals == [0, 6]
-  out_and_back = find(Plan { ..level, stops: [at(6, 1), at(7, 1), at(6, 1)] })
+  expect find(Plan { ..level, stops: [stop_at(5, 1), stop_at(7, 1)] }).arrivals == [0, 6]
+  out_and_back = find(Plan { ..level, stops: [stop_at(6, 1), stop_at(7, 1), stop_at(6, 1)] })
   expect out_and_back.arrivals == [0, 1] and out_and_back.is_locked_out
 }
 
 test "locks aren't blamed if there'd be no way without them" {
   doors = [Door { at: at(6, 3), state: :locked }]
-  route = find(Plan { ..three_rooms(), doors, stops: [at(5, 3), at(14, 3)] })
+  route = find(Plan { ..three_rooms(), doors, stops: [stop_at(5, 3), stop_at(14, 3)] })
   expect route.arrivals == [0] and not route.is_locked_out
 }
 
@@ -39,14 +43,14 @@ test "a route never jumps or enters a wall, and meets its stops in order" (
 ) {
   var level = maze(seed)
   places = level.standing_places()
-  level.stops = picks.map(pick => places[Int(pick) * 31 % places.size])
+  level.stops = stops_on(picks.map(pick => places[Int(pick) * 31 % places.size]))
   route = find(level)
   for index in 1..route.steps.size {
     step = route.steps[index]
     expect level.can_stand_at(step.at) and route.steps[index - 1].at.next(step.facing) == step.at
   }
 
-  for stop, index in route.arrivals { expect route.steps[index].at == level.stops[stop] }
+  for stop, index in route.arrivals { expect route.steps[index].at == level.stops[stop].at }
 }
 
 // A slow model, which spreads out a step at a time. It shares no code with the route.
@@ -86,7 +90,7 @@ test "each leg is a shortest walk, and the route ends early only where there's n
   level = any_level(seed)
   var arrivals = List<Int>(), total = 0
   for index, stop in level.stops {
-    total += fewest_steps(level, level.stops[max(0, index - 1)], stop) else break
+    total += fewest_steps(level, level.stops[max(0, index - 1)].at, stop.at) else break
     arrivals.push(total)
   }
 
@@ -95,9 +99,9 @@ test "each leg is a shortest walk, and the route ends early only where there's n
   unlocked = Plan { ..level, doors: level.doors.map(door => Door { at: door.at }) }
   expect route.is_locked_out
     == (level.stops.get(arrivals.size) is some(next)
-      and fewest_steps(unlocked, level.stops[arrivals.size - 1], next) is not none)
+      and fewest_steps(unlocked, level.stops[arrivals.size - 1].at, next.at) is not none)
   expect route.steps.size == if arrivals.is_empty() { 0 } else { total + 1 }
-  for stop, index in arrivals { expect route.steps[index].at == level.stops[stop] }
+  for stop, index in arrivals { expect route.steps[index].at == level.stops[stop].at }
   for index in 1..route.steps.size {
     (last, step) = (route.steps[index - 1].at, route.steps[index])
     expect can_enter(level, step.at.x, step.at.y)

@@ -8,7 +8,7 @@ pub spec fn is_true_route(plan: Plan, route: Route) -> Bool {
   reached = route.arrivals.size
   goes_from_stop_to_stop(plan, route)
     and if reached < plan.stops.size {
-      (from, to) = (plan.stops[reached - 1], plan.stops[reached])
+      (from, to) = (plan.stops[reached - 1].at, plan.stops[reached].at)
       (every cells: List<Cell> { not is_free_walk(plan, cells, from, to) })
         and route.is_locked_out == any cells: List<Cell> { is_walk(plan, cells, from, to) }
     }
@@ -24,11 +24,11 @@ spec fn goes_from_stop_to_stop(plan: Plan, route: Route) -> Bool {
       follows(steps[i - 1], steps[i]) and not is_locked(plan, steps[i].at)
     })
     and (every i in 0..arrivals.size {
-      0 <= arrivals[i] < steps.size and steps[arrivals[i]].at == plan.stops[i]
+      0 <= arrivals[i] < steps.size and steps[arrivals[i]].at == plan.stops[i].at
     })
     and every i in 1..arrivals.size {
       arrivals[i - 1] <= arrivals[i]
-        and is_least(plan, arrivals[i] - arrivals[i - 1], plan.stops[i - 1], plan.stops[i])
+        and is_least(plan, arrivals[i] - arrivals[i - 1], plan.stops[i - 1].at, plan.stops[i].at)
     }
 }
 

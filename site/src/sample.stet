@@ -1,6 +1,6 @@
 // The level that a new visitor sees. It has one of each of the three main faults, to find and mend.
 import ./grid { Area, Cell, Column, Row }
-import ./plan { Door, Plan, Room }
+import ./plan { Door, Plan, Room, Stop }
 import ./sound { Character, Loudness, Role, Sound }
 
 pub fn clockmakers_house() -> Plan {
@@ -30,7 +30,7 @@ pub fn clockmakers_house() -> Plan {
       placed("Bellows", at(22, 14), :whooshing, 50),
       placed("Music box", at(10, 15), :chiming, 49, role: :clue),
     ],
-    stops: [at(3, 9), at(29, 6), at(29, 16), at(10, 16)],
+    stops: [at(3, 9), at(29, 6), at(29, 16), at(10, 16)].map(cell => Stop { at: cell }),
   }
 }
 

@@ -1,6 +1,6 @@
 // Stops that share a square.
 import test_tabs { BrowserTab, css, open_tab }
-import ./helpers { at, straight_walk }
+import ./helpers { at, stop_at, straight_walk }
 import ./page_helpers { keys, open_level, said, saved_level }
 import ./plan { Plan }
 import ./proofreading { expect_text_matches_drawing }
@@ -29,7 +29,7 @@ test "the route can come back to its start, and N and P go on from the stop that
 test "N goes on from a stop's own step, though the route crossed its square before" {
   tab = open_level(Plan {
     ..straight_walk([]),
-    stops: [at(13, 4), at(17, 4), at(14, 4), at(14, 5)],
+    stops: [stop_at(13, 4), stop_at(17, 4), stop_at(14, 4), stop_at(14, 5)],
   })
 
   keys(tab, "{each("shift+t shift+t shift+t", "left")} n")
@@ -37,7 +37,7 @@ test "N goes on from a stop's own step, though the route crossed its square befo
 }
 
 test "stops in a row on one square are reached at one step, which names them all" {
-  stops = [at(1, 3), at(1, 3), at(2, 3), at(2, 3), at(2, 3)]
+  stops = [stop_at(1, 3), stop_at(1, 3), stop_at(2, 3), stop_at(2, 3), stop_at(2, 3)]
   tab = open_level(Plan { ..straight_walk([]), stops })
   expect tab.texts(css("#text-stops small")).map(detail => Text(detail.cut('.').0))[1..] == [
     "The start", "Reached at step 1", "Reached at step 2", "Reached at step 2", "Reached at step 2",
@@ -50,20 +50,28 @@ test "stops in a row on one square are reached at one step, which names them all
 }
 
 test "on a shared square, commands take the stop that was gone to, or else the latest" {
-  tab = open_level(Plan { ..straight_walk([]), stops: [at(15, 3), at(17, 3), at(15, 3)] })
+  tab = open_level(Plan {
+    ..straight_walk([]),
+    stops: [stop_at(15, 3), stop_at(17, 3), stop_at(15, 3)],
+  })
+
   keys(tab, "up")
   expect said(tab) == "Column 15, row 3. Stop 3. Stop 1. East. No landmark to steer by."
   keys(tab, "delete")
-  expect saved_level(tab).stops == [at(15, 3), at(17, 3)]
+  expect saved_level(tab).stops == [stop_at(15, 3), stop_at(17, 3)]
   keys(tab, "ctrl+z shift+t g up enter")
-  expect saved_level(tab).stops == [at(15, 2), at(17, 3), at(15, 3)]
+  expect saved_level(tab).stops == [stop_at(15, 2), stop_at(17, 3), stop_at(15, 3)]
 }
 
 test "either of two stops on a square can be put in another place in the order" {
   set_time_limit(120s)
-  tab = open_level(Plan { ..straight_walk([]), stops: [at(1, 3), at(5, 3), at(1, 3)] })
+  tab = open_level(Plan {
+    ..straight_walk([]),
+    stops: [stop_at(1, 3), stop_at(5, 3), stop_at(1, 3)],
+  })
+
   tab.focus("Move stop 3 at column 1, row 3")
   keys(tab, "space up space")
-  expect saved_level(tab).stops == [at(1, 3), at(1, 3), at(5, 3)]
+  expect saved_level(tab).stops == [stop_at(1, 3), stop_at(1, 3), stop_at(5, 3)]
   expect tab.is_focused("Move stop 2 at column 1, row 3")
 }

@@ -42,7 +42,7 @@ pub proof fn no_warnings_means_no_faults(survey: Survey) {
   require is_valid(plan) and plan.stops.size > 0 and survey.warnings.is_empty()
 
   claim every stop in plan.stops {
-    any step in survey.route.steps { step.at == stop }
+    any step in survey.route.steps { step.at == stop.at }
   }
 
   claim every step in survey.route.steps {

@@ -5,10 +5,10 @@ import extra/sortable { Sortable }
 import ./building
 import ./editor
 import ./entries { Entry }
-import ./grid { Cell }
 import ./level
 import ./marks { Mark, Section }
 import ./phrases
+import ./plan { Stop }
 import ./sound_icon { SoundChip }
 import ./walk
 
@@ -43,13 +43,13 @@ table when_empty(section: Section, has_route: Bool) -> Str {
 // and by how many just like it come before.
 data StopRow { index: Int, id: Text, name: Text }
 
-fn stop_row(stops: [Cell], index: Int) -> StopRow {
+fn stop_row(stops: [Stop], index: Int) -> StopRow {
   stop = stops[index]
-  is_shared = stops.count(other => other == stop) > 1
+  is_shared = stops.count(other => other.at == stop.at) > 1
   StopRow {
     index,
     id: "{json.encode(stop)} {stops[..index].count(other => other == stop)}",
-    name: "{if is_shared { "stop {index + 1}" } else { "the stop" }} at {phrases.position(stop)}",
+    name: "{if is_shared { "stop {index + 1}" } else { "the stop" }} at {phrases.position(stop.at)}",
   }
 }
 

@@ -1,5 +1,5 @@
 import test_tabs { css, open_tab, wait }
-import ./helpers { at, low, straight_walk }
+import ./helpers { at, low, stop_at, stops_on, straight_walk }
 import ./page_helpers { keys, open_level, said }
 import ./plan { Plan }
 
@@ -40,7 +40,11 @@ test "directions turn with the player" {
 }
 
 test "a route that doubles back is walked to its end, and no farther" {
-  tab = open_level(Plan { ..straight_walk([]), stops: [at(2, 3), at(3, 3), at(1, 3)] })
+  tab = open_level(Plan {
+    ..straight_walk([]),
+    stops: [stop_at(2, 3), stop_at(3, 3), stop_at(1, 3)],
+  })
+
   keys(tab, "n p")
   expect said(tab) == "This is the start of the route."
   keys(tab, "n n")
@@ -70,14 +74,18 @@ test "with no route, walking says how to make one" {
 }
 
 test "walking on from a warning keeps to its pass, where the route crosses a square twice" {
-  there_and_back = [at(9, 3), at(1, 3), at(10, 3), at(2, 3)]
+  there_and_back = stops_on([at(9, 3), at(1, 3), at(10, 3), at(2, 3)])
   tab = open_level(Plan { ..straight_walk([low("Clock", 9, 36, :ticking)]), stops: there_and_back })
   keys(tab, "w w n")
   expect said(tab) == "Step 25 of 26. Warning B. Go west in West. Silence."
 }
 
 test "a closed door is named, and opening it lets the sound in" {
-  var level = Plan { ..straight_walk([low("Clock", 9, 50, :ticking)]), stops: [at(5, 3), at(7, 3)] }
+  var level = Plan {
+    ..straight_walk([low("Clock", 9, 50, :ticking)]),
+    stops: [stop_at(5, 3), stop_at(7, 3)],
+  }
+
   level.doors[0].state = :closed
   tab = open_level(level)
   keys(tab, "n")

@@ -2,7 +2,7 @@ import random
 import ./generated { any_level }
 import ./grid { Cell }
 import ./hearing { Soundscape }
-import ./helpers { at, low, maze, room, straight_walk }
+import ./helpers { at, low, maze, room, stop_at, stops_on, straight_walk }
 import ./plan { Door }
 import ./sound { Character, Pitch, Role, Sound }
 import ./survey { Survey }
@@ -61,7 +61,7 @@ fn kitchen_with(other: Sound, door_role: Role = :landmark) -> Survey {
     rooms: [room("Kitchen", at(1, 1), at(9, 5)), room("Cellar", at(11, 1), at(15, 5))],
     doors: [Door { at: at(10, 3), state: :closed }],
     sounds: [Sound { ..Sound(:humming, at(10, 3)), name: "Humming door", role: door_role }, other],
-    stops: [at(1, 3), at(10, 3)],
+    stops: [stop_at(1, 3), stop_at(10, 3)],
   })
 }
 
@@ -95,7 +95,7 @@ test "a look-alike in the background is still nothing to steer by" {
 fn crowded_maze(seed: u16) -> Plan {
   var rng = random.new(seed), level = maze(seed), places = level.standing_places()
   rng.shuffle(edit places)
-  level.stops = places[..4]
+  level.stops = stops_on(places[..4])
   for place in places[4..12] {
     character: Character = if rng.below(2) == 0 { :ticking } else { :humming }
     level.sounds.push(Sound { ..Sound(character, place), loudness: 40 + rng.below(30) })
@@ -217,7 +217,7 @@ test "a clue that's heard at just the first or the last step isn't missed" {
   // The bell is at just 30 dB in the doorway, which is five steps away.
   bell = low("Bell", 1, 35, :chiming, role: :clue)
   stops: List<Cell> = each([at(6, 3), at(17, 3)], [at(17, 3), at(6, 3)])
-  level = Plan { ..straight_walk([bell]), stops }
+  level = Plan { ..straight_walk([bell]), stops: stops_on(stops) }
   expect Survey(level).warnings is [:silence(_)]
   expect Survey(Plan { ..level, sounds: [Sound { ..bell, at: at(1, 2) }] }).warnings
     == [:silence(columns(1, 12)), :missed(0)]
