@@ -63,7 +63,8 @@ pub fn movement(survey: Survey, run: Run) -> Text {
 
   verb = going(survey.route.steps[run.first - 1].facing.turn_to(step.facing))
   where_to = match survey.plan.door_at(step.at) {
-    some(door) if not survey.plan.doors[door].is_open() => "into {place}, opening the door"
+    some(door) if not survey.level_at(run.first).doors[door].is_open() =>
+      "into {place}, opening the door"
     some(_) => "into {place}"
     none => "in {place}"
   }
@@ -81,7 +82,7 @@ table going(quarter_turns: Int) -> Str {
 
 pub fn hearing_in(survey: Survey, run: Run) -> List<Text> {
   if survey.heard[run.first].is_empty() { return ["Silence."] }
-  plan = survey.plan
+  plan = survey.level_at(run.first)
   survey.heard[run.first].map(first => {
     figures = survey.heard[run.first..=run.last]
       .flat_map(here => here.filter(one => one.sound == first.sound))
@@ -90,6 +91,11 @@ pub fn hearing_in(survey: Survey, run: Run) -> List<Text> {
     level = level_change(figures)
     "{phrases.sound_name(plan, first.sound)} {way}, {level}{narration.drowning(plan, first)}."
   })
+}
+
+// A sentence for each stop with changes that's reached at the end of the run.
+pub fn changes_after(survey: Survey, run: Run) -> List<Text> {
+  survey.route.stops_at(run.last).filter_map(stop => phrases.changes_at(survey.plan, stop))
 }
 
 fn level_change(figures: [Int]) -> Text {
@@ -123,5 +129,6 @@ pub fn one_step(survey: Survey, step: Int) -> Text {
   run = Run { first: step, last: step }
   warned = warnings_at(survey, step).map(index => "Warning {entries.letter(index)}.")
   count = "Step {step + 1} of {survey.route.steps.size}."
-  ([count] + warned + [movement(survey, run)] + hearing_in(survey, run)).join(" ")
+  told = [movement(survey, run)] + hearing_in(survey, run) + changes_after(survey, run)
+  ([count] + warned + told).join(" ")
 }

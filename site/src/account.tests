@@ -1,5 +1,7 @@
 import ./generated { any_level }
 import ./helpers { at, room, stop_at, three_rooms }
+import ./plain_stages { built_at }
+import ./plain_text { plain_then }
 import ./plan { Door, Plan }
 import ./sound { Sound }
 
@@ -10,11 +12,11 @@ test "what a passage says is true at each of its steps, and names each sound's d
   seed: u16,
 ) {
   found = Survey(any_level(seed))
-  level = found.plan
   for run in passages(found) {
     told = hearing_in(found, run).map(without_figures).sorted()
     for step in run.first..=run.last {
       facing = found.route.steps[step].facing
+      level = built_at(found.plan, found.route.arrivals, step)
       wanted = found.heard[step].map(one => {
         way = one.bearing?.seen_facing(facing).to_player else "right here"
         var line = "{level.sounds[one.sound].name} {way}"
@@ -60,8 +62,9 @@ test "a passage's figures rise and fall just as its steps do, and it opens each 
   seed: u16,
 ) {
   found = Survey(any_level(seed))
-  closed = found.plan.doors.filter(door => not door.is_open()).map(door => door.at)
   for run in passages(found) {
+    doors = built_at(found.plan, found.route.arrivals, run.last).doors
+    closed = doors.filter(door => not door.is_open()).map(door => door.at)
     opened = found.route.steps[max(1, run.first)..run.last + 1].count(step => closed.has(step.at))
     expect opened == Int(movement(found, run).contains("opening the door"))
     lines = hearing_in(found, run)
@@ -87,4 +90,19 @@ fn trends(figures: [Int]) -> List<Text> {
   }
 
   found
+}
+
+test "a step ends with the changes of just the stops that it reaches, in their order" (seed: u16) {
+  found = Survey(any_level(seed))
+  for step in 0..found.route.steps.size {
+    var wanted = ""
+    for stop, arrival in found.route.arrivals {
+      if arrival == step { wanted += plain_then(found.plan, found.plan.stops[stop]) }
+    }
+
+    expect (one_step(found, step).cut_text(" Then ").1.map(rest => " Then {rest}") else "")
+      == wanted
+  }
+
+  for arrival in found.route.arrivals { expect passages(found).any(run => run.last == arrival) }
 }

@@ -1,3 +1,4 @@
+import ./changes
 import ./generated { any_level }
 import ./hearing
 import ./helpers { at, low, stop_at, straight_walk }
@@ -85,8 +86,12 @@ test "a faint wind isn't blamed for a silent stretch that no landmark reaches" {
 
 test "the background is blamed just when taking it away would shorten the silence" (seed: u16) {
   level = any_level(seed)
-  (found, hushed) =
-    (Survey(level), Survey(Plan { ..level, sounds: level.sounds.filter(one => one.is_guide()) }))
+  var quiet = level
+  for index in reverse 0..level.sounds.size {
+    if not level.sounds[index].is_guide() { quiet = changes.apply(quiet, :remove(:sound(index))) }
+  }
+
+  (found, hushed) = (Survey(level), Survey(quiet))
   for index, warning in found.warnings {
     :silence(steps) = warning else continue
     would_help = hushed.heard[steps.first..=steps.last].any(

@@ -1,6 +1,7 @@
 import random
 import ./grid { Area, Cell, Column, Row }
 import ./plan { Door, Plan, Room, Stop, StopChange }
+import ./sample
 import ./sound { Character, Loudness, Pitch, Role, Sound }
 
 pub fn at(x: Column, y: Row) -> Cell { Cell { x, y } }
@@ -62,4 +63,12 @@ pub fn low(
 // The three rooms, with a route straight through them along row 3. So step 5 is in column 5.
 pub fn straight_walk(sounds: List<Sound>) -> Plan {
   Plan { ..three_rooms(), sounds, stops: [stop_at(1, 3), stop_at(17, 3)] }
+}
+
+// The sample with a stop 5 on stop 1's square. Stop 4 turns Music box off and closes door 5.
+pub fn fetch_and_return() -> Plan {
+  var level = sample.clockmakers_house()
+  level.stops[3].changes = [:sound(6, false), :door(4, :closed)]
+  level.stops.push(stop_at(3, 9))
+  level
 }

@@ -17,7 +17,8 @@ pub fn text_of(survey: Survey) -> Text {
   lines.push("\nWalkthrough")
   for run in account.passages(survey) {
     lines.push("{phrases.steps(run)}. {account.movement(survey, run)}")
-    lines += account.hearing_in(survey, run).map(line => "  {line}")
+    told = account.hearing_in(survey, run) + account.changes_after(survey, run)
+    lines += told.map(line => "  {line}")
   }
 
   lines.join("\n") + "\n"

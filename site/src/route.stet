@@ -1,6 +1,7 @@
 // The steps that a player takes, from each stop to the next.
 import ./grid { Cell, Heading }
 import ./plan { Plan, is_ground }
+import ./stages
 
 part proofs/route
 part route_rules
@@ -17,6 +18,9 @@ pub fn Route.stops_at(self, step: Int) -> List<Int> {
   List.filled_by(@arrivals.size, stop => stop).filter(stop => @arrivals[stop] == step)
 }
 
+// Counts the stops whose changes are in effect at a step, which are those reached before it.
+pub fn Route.stops_passed(self, step: Int) -> Int { @arrivals.count(arrival => arrival < step) }
+
 // A closed door doesn't stop the player, who opens it and lets it shut again.
 pub fn find(plan: Plan) -> Route {
   claim if every stop in plan.stops { is_ground(plan, stop.at) } { is_true_route(plan, result) }
@@ -32,7 +36,8 @@ pub fn find(plan: Plan) -> Route {
     }
 
     from = copy route.steps[route.steps.size - 1]
-    route.steps += walk(without_locks(copy ground, plan, from.at), from, stop.at) else {
+    free = without_locks(copy ground, stages.after(plan, done + 1), from.at)
+    route.steps += walk(free, from, stop.at) else {
       route.is_locked_out = walk(ground, from, stop.at) is not none
       break
     }

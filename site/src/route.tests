@@ -1,5 +1,6 @@
 import ./generated { any_level }
 import ./helpers { at, maze, stop_at, stops_on, three_rooms }
+import ./plain_stages { built_after, built_at }
 import ./plan { Door }
 
 expect find(three_rooms()) == Route {}
@@ -90,7 +91,8 @@ test "each leg is a shortest walk, and the route ends early only where there's n
   level = any_level(seed)
   var arrivals = List<Int>(), total = 0
   for index, stop in level.stops {
-    total += fewest_steps(level, level.stops[max(0, index - 1)].at, stop.at) else break
+    total += fewest_steps(built_after(level, index), level.stops[max(0, index - 1)].at, stop.at)
+      else break
     arrivals.push(total)
   }
 
@@ -104,7 +106,7 @@ test "each leg is a shortest walk, and the route ends early only where there's n
   for stop, index in arrivals { expect route.steps[index].at == level.stops[stop].at }
   for index in 1..route.steps.size {
     (last, step) = (route.steps[index - 1].at, route.steps[index])
-    expect can_enter(level, step.at.x, step.at.y)
+    expect can_enter(built_at(level, arrivals, index), step.at.x, step.at.y)
     expect (step.at.x - last.x, step.at.y - last.y) == (step.facing.dx, step.facing.dy)
   }
 }

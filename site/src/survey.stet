@@ -2,9 +2,11 @@
 import ./hearing { Heard, Soundscape, is_true_hearing }
 import ./plan { Plan, is_valid }
 import ./route { Route, is_true_route }
+import ./stages
 import ./warnings { Warning, are_true_warnings }
 
-// `heard` has what's heard at each of the route's steps.
+// `soundscape` is that of the start. `heard` has what's heard at each of the route's steps, as the
+// level then stands.
 pub type Survey {
   pub readonly plan: Plan,
   pub readonly soundscape: Soundscape,
@@ -16,7 +18,9 @@ pub type Survey {
   claim @soundscape.plan == @plan
   claim if is_valid(@plan) { is_true_route(@plan, @route) }
   claim @heard.size == @route.steps.size
-  claim every i in 0..@heard.size { is_true_hearing(@plan, @route.steps[i].at, @heard[i]) }
+  claim every i in 0..@heard.size {
+    is_true_hearing(stages.after(@plan, @route.stops_passed(i)), @route.steps[i].at, @heard[i])
+  }
   claim are_true_warnings(@plan, @route, @heard, @warnings)
 
 pub fn Survey.new(plan: Plan) -> Survey {
@@ -24,9 +28,27 @@ pub fn Survey.new(plan: Plan) -> Survey {
 
   soundscape = Soundscape(plan)
   way = route.find(plan)
-  heard = way.steps.map(step => soundscape.listen(step.at))
+  heard = heard_along(way, soundscape)
   Survey { plan, soundscape, route: way, heard, warnings: warnings.find(plan, way, heard) }
 }
+
+fn heard_along(way: Route, start: Soundscape) -> List<List<Heard>> {
+  var heard = List<List<Heard>>(), passed = 0, now = copy start
+  for index, step in way.steps {
+    if way.stops_passed(index) != passed {
+      passed = way.stops_passed(index)
+      level = stages.after(start.plan, passed)
+      if level != now.plan { now = Soundscape(level) }
+    }
+
+    heard.push(now.listen(step.at))
+  }
+
+  heard
+}
+
+// The level with its doors and sounds as they are at a step.
+pub fn Survey.level_at(self, step: Int) -> Plan { stages.after(@plan, @route.stops_passed(step)) }
 
 // Counts the steps that have something to steer by.
 pub fn Survey.guided_steps(self) -> Int {
@@ -45,32 +67,41 @@ pub proof fn no_warnings_means_no_faults(survey: Survey) {
     any step in survey.route.steps { step.at == stop.at }
   }
 
-  claim every step in survey.route.steps {
+  claim every i in 0..survey.route.steps.size {
     any sound in 0..plan.sounds.size {
-      plan.sounds[sound].role != :background and hearing.stands_out(plan, sound, step.at)
+      plan.sounds[sound].role != :background
+        and hearing.stands_out(survey.level_at(i), sound, survey.route.steps[i].at)
     }
   }
 
   claim every sound in 0..plan.sounds.size {
     if plan.sounds[sound].role == :clue {
-      any step in survey.route.steps { hearing.stands_out(plan, sound, step.at) }
+      any i in 0..survey.route.steps.size {
+        hearing.stands_out(survey.level_at(i), sound, survey.route.steps[i].at)
+      }
     }
   }
 
   prove every i in 0..survey.heard.size {
     every one in survey.heard[i] {
       if one.drowned_by is none {
-        hearing.stands_out(plan, one.sound, survey.route.steps[i].at)
+        hearing.stands_out(survey.level_at(i), one.sound, survey.route.steps[i].at)
       }
     }
   } by {
-    hearing.what_is_made_out_stands_out(plan, survey.route.steps[i].at, survey.heard[i])
+    hearing.what_is_made_out_stands_out(
+      survey.level_at(i),
+      survey.route.steps[i].at,
+      survey.heard[i],
+    )
   }
 
   prove every i in 0..survey.heard.size { not warnings.is_silent(plan, survey.heard, i) }
   prove every clue in 0..plan.sounds.size {
     if plan.sounds[clue].role == :clue {
-      any i in 0..survey.heard.size { hearing.stands_out(plan, clue, survey.route.steps[i].at) }
+      any i in 0..survey.heard.size {
+        hearing.stands_out(survey.level_at(i), clue, survey.route.steps[i].at)
+      }
     }
   } by {
     warnings.an_unreported_clue_is_made_out(plan, survey.route, survey.heard, survey.warnings, clue)

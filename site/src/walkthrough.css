@@ -11,3 +11,4 @@ mark {
   white-space: nowrap;
 }
 .play { min-width: 5rem }
+.entry .then { color: inherit; font-weight: 600 }

@@ -52,6 +52,9 @@ view Passage(run: Run) {
           {Entry(editor.shown, :warning(warning)).title}
         </mark>
       }
+      for index, line in account.changes_after(editor.shown, run) key index {
+        " " <small class="then">{line}</small>
+      }
     </span>
   </button>
 }

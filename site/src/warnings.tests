@@ -1,8 +1,8 @@
 import random
 import ./generated { any_level }
 import ./grid { Cell }
-import ./hearing { Soundscape }
 import ./helpers { at, low, maze, room, stop_at, stops_on, straight_walk }
+import ./plain_stages { plainly_heard_along }
 import ./plan { Door }
 import ./sound { Character, Pitch, Role, Sound }
 import ./survey { Survey }
@@ -135,9 +135,9 @@ fn stretches(count: Int, passes: fn(Int) -> Bool) -> List<Run> {
 
 // A slow model of README.md's rules, which lists the warnings in no special order.
 fn plain_warnings(level: Plan) -> List<Warning> {
-  (way, soundscape) = (route.find(level), Soundscape(level))
+  way = route.find(level)
   if level.stops.is_empty() { return [] }
-  heard = way.steps.map(step => soundscape.listen(step.at))
+  heard = plainly_heard_along(level, way)
   clear = heard.map(here => here.filter(one => one.drowned_by is none).map(one => one.sound))
   var found = stretches(heard.size, step => {
     clear[step].all(sound => level.sounds[sound].role == :background)
