@@ -29,7 +29,7 @@ pub view Board() {
       if @listener.press(event, commands.on_the_plan()) is some(chosen) { commands.run(chosen) }
     }
   >
-    <Drawing survey={editor.shown} singled_out={@singled_out}>
+    <Drawing survey={editor.shown} scene={editor.scene} singled_out={@singled_out}>
       <Rays/>
       if editor.in_hand is some(begun) {
         <path
@@ -50,9 +50,7 @@ view Rays() {
     <polyline
       class="ray {editor.shown.plan.sounds[heard.sound].character.name}"
       class.faint={heard.drowned_by is not none}
-      points={shapes.line_through(
-        editor.shown.soundscape.fields[heard.sound].path_from(editor.cursor)
-      )}
+      points={shapes.line_through(editor.scene.fields[heard.sound].path_from(editor.cursor))}
     />
   }
 }

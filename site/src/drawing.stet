@@ -2,6 +2,7 @@
 import ./badges { Point }
 import ./entries { Entry }
 import ./grid { Cell }
+import ./hearing { Soundscape }
 import ./marks { Mark, Section }
 import ./phrases
 import ./plan { Door, Plan, Room }
@@ -11,10 +12,11 @@ import ./sound { Sound }
 import ./sound_icon { SoundIcon }
 import ./survey { Survey }
 
+// The doors, the sounds and the shading are those of `scene`, which may be from along the route.
 // The children are drawn above the route and below the sounds. The stops are on top, so that their
 // numbers can always be read.
-pub view Drawing(survey: Survey, singled_out: Int?, children: view()) {
-  live patches = shading.patches(survey.soundscape, singled_out)
+pub view Drawing(survey: Survey, scene: Soundscape, singled_out: Int?, children: view()) {
+  live patches = shading.patches(scene, singled_out)
   live places = badges.places(survey.plan)
 
   <svg class="drawing" viewBox="0 0 {shapes.width} {shapes.height}" aria-hidden="true">
@@ -24,7 +26,7 @@ pub view Drawing(survey: Survey, singled_out: Int?, children: view()) {
         "Press R and use the arrow keys, or drag, to draw the first room."
       </text>
     }
-    <Layer survey={survey} section={:rooms}/>
+    <Layer survey={survey} plan={scene.plan} section={:rooms}/>
     for patch in @patches {
       <path
         class="patch {patch.shade.character.name}"
@@ -34,13 +36,13 @@ pub view Drawing(survey: Survey, singled_out: Int?, children: view()) {
     }
     for index, room in survey.plan.rooms key index { <RoomName room={room}/> }
     for section in [Section.doors, Section.warnings] {
-      <Layer survey={survey} section={section}/>
+      <Layer survey={survey} plan={scene.plan} section={section}/>
     }
     for index, place in @places key index { <Leg survey={survey} index={index} badge={place}/> }
     children()
-    <Layer survey={survey} section={:sounds}/>
+    <Layer survey={survey} plan={scene.plan} section={:sounds}/>
     <Rulers/>
-    <Layer survey={survey} section={:stops} places={@places}/>
+    <Layer survey={survey} plan={scene.plan} section={:stops} places={@places}/>
   </svg>
 }
 
@@ -73,17 +75,15 @@ view Rulers() {
 }
 
 // `places` has the point for each stop's badge.
-view Layer(survey: Survey, section: Section, places: [Point] = []) {
+view Layer(survey: Survey, plan: Plan, section: Section, places: [Point] = []) {
   for index, mark in marks.in_section(survey, section) key index {
     <g class="mark" data-name={Entry(survey, mark).title}>
-      <Shape survey={survey} mark={mark} places={places}/>
+      <Shape survey={survey} plan={plan} mark={mark} places={places}/>
     </g>
   }
 }
 
-view Shape(survey: Survey, mark: Mark, places: [Point]) {
-  plan = survey.plan
-
+view Shape(survey: Survey, plan: Plan, mark: Mark, places: [Point]) {
   match mark {
     :thing(:room(index)) => {
       <path class="wall" d={outline(plan.rooms[index].floor, margin: 10)}/>

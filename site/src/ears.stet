@@ -26,7 +26,7 @@ pub view Ears() {
 }
 
 view Row(heard: Heard) {
-  plan = editor.shown.plan
+  plan = editor.scene.plan
 
   <li>
     <SoundChip character={plan.sounds[heard.sound].character}/>

@@ -3,6 +3,7 @@ import ./changes
 import ./entries { Entry }
 import ./gesture { Gesture }
 import ./grid { Cell, Heading }
+import ./hearing { Soundscape }
 import ./level
 import ./marks { Mark }
 import ./narration
@@ -67,7 +68,10 @@ pub live step: Int? = if @walked is some(index) and @shown.route.steps.get(index
   none
 }
 
-pub live heard = @shown.soundscape.listen(@cursor)
+// What's drawn and heard is the level as it stands at the player's step, or else at the start.
+live standing = if @step is some(index) { @shown.level_at(index) } else { @shown.plan }
+pub live scene = if @standing == @shown.plan { @shown.soundscape } else { Soundscape(@standing) }
+pub live heard = @scene.listen(@cursor)
 
 fn preview_of(basis: Plan, begun: Gesture?, at: Cell) -> Survey? {
   change = (try begun).change(at)
@@ -145,5 +149,5 @@ pub fn visit_next(section: marks.Section) {
 }
 
 pub fn say_what_is_heard() {
-  status.say("{narration.heading(@cursor)} {narration.all_heard(@shown.plan, @heard, none)}")
+  status.say("{narration.heading(@cursor)} {narration.all_heard(@scene.plan, @heard, none)}")
 }

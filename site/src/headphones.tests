@@ -1,7 +1,8 @@
 // What the page sends to the headphones. test/headphones.py measures what the browser makes of it.
 import test_tabs { BrowserTab, css, open_tab }
 import ./generated { any_level }
-import ./page_helpers { keys, open_level, said, saved_level }
+import ./helpers { fetch_and_return }
+import ./page_helpers { go_to_stop, keys, open_level, said, saved_level }
 import ./plan { Plan }
 import ./route
 
@@ -69,6 +70,35 @@ test "a browser that can't play sound says so, and is sent nothing" {
   Headphones.connect.answer_next(false)
   keys(tab, "l")
   expect said(tab) == "This browser can't play sound."
+}
+
+test "nothing plays once the music box is off and its door is closed, until the route is left" {
+  tab = open_level(fetch_and_return())
+  keys(tab, "l w w w w p")
+  expect said(tab).starts_with("Step 59 of")
+    and sent(tab).keys().sorted() == ["Bellows", "Music box"]
+  keys(tab, "n")
+  expect figures(tab) == []
+  keys(tab, "up down")
+  expect sent(tab).keys().sorted() == ["Bellows", "Music box"]
+}
+
+test "the hall clock is as loud on the way back, though a sound of 90 dB has gone off" {
+  set_time_limit(120s)
+  var level = fetch_and_return()
+  level.sounds[6].loudness = 90
+  tab = open_level(level)
+  keys(tab, "l")
+  var gains = List<F64>()
+  for (stop, key, step) in [(1, "n", 16), (5, "p", 102)] {
+    go_to_stop(tab, stop)
+    for _ in 0..15 { keys(tab, key) }
+    expect said(tab).starts_with("Step {step} of 117.")
+    gains.push(sent(tab)["Hall clock"].gain)
+  }
+
+  // In the sample it's 0.158, so the music box has turned the whole level down.
+  expect gains[0] == gains[1] and gains[0] < 0.08
 }
 
 // Many generated levels have little to hear, or hardly any route.

@@ -15,6 +15,10 @@ pub fn keys(tab: BrowserTab, names: Str) {
   for name in names.split(' ') { tab.press(name) }
 }
 
+pub fn go_to_stop(tab: BrowserTab, number: Int) {
+  tab.click(css("#text-stops li:nth-child({number}) .entry"))
+}
+
 pub fn said(tab: BrowserTab) -> Text { tab.texts(css(".narration")).join("") }
 
 // Each warning's entry, as far as its first comma.

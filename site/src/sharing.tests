@@ -1,15 +1,11 @@
 // Stops that share a square.
-import test_tabs { BrowserTab, css, open_tab }
+import test_tabs { css, open_tab }
 import ./helpers { at, stop_at, straight_walk }
-import ./page_helpers { keys, open_level, said, saved_level }
+import ./page_helpers { go_to_stop, keys, open_level, said, saved_level }
 import ./plan { Plan }
 import ./proofreading { expect_text_matches_drawing }
 
 with test_tabs
-
-fn go_to_stop(tab: BrowserTab, number: Int) {
-  tab.click(css("#text-stops li:nth-child({number}) .entry"))
-}
 
 test "the route can come back to its start, and N and P go on from the stop that was gone to" {
   tab = open_tab("/")

@@ -1,0 +1,82 @@
+// What the page shows at a step of the route, and off it.
+import test_tabs { BrowserTab, css, wait }
+import ./helpers { fetch_and_return }
+import ./page_helpers { go_to_stop, keys, open_level, said, saved_level }
+import ./proofreading { expect_text_matches_drawing, expect_text_matches_level }
+
+with test_tabs
+
+// Whether door 5 is drawn closed, and Music box off and shading no floor.
+fn shows_changes(tab: BrowserTab) -> Bool {
+  is_closed = tab.count(css("[data-name='Door 5'] .closed")) == 1
+  expect (tab.count(css("[data-name='Music box'] .slash")) == 1) == is_closed
+  expect (tab.count(css(".patch.chiming")) == 0) == is_closed
+  is_closed
+}
+
+test "at a step the page gives the level as it is then, and a square away it gives the start" {
+  tab = open_level(fetch_and_return())
+  match each(0..3) {
+    0 => keys(tab, "w w w w")
+    1 => keys(tab, "shift+t shift+t shift+t shift+t n")
+    else => {
+      keys(tab, "shift+t shift+t shift+t shift+t space")
+      wait(1s)
+      keys(tab, "space")
+    }
+  }
+
+  expect shows_changes(tab)
+  keys(tab, "h")
+  expect said(tab) == "Column 11, row 16. Silence."
+  expect tab.texts(css(".ears p")) == ["Silence."] and tab.count(css(".ray")) == 0
+  expect tab.texts(css("#text-doors small")).last()
+    == "Open, between Workshop and Vault, column 15, row 16."
+  expect_text_matches_level(tab, fetch_and_return())
+  keys(tab, "up down h")
+  expect said(tab)
+    == "Column 11, row 16. Music box to the northwest, 47 dB. Bellows to the east through door 5, 33 dB, drowned by Music box."
+  expect not shows_changes(tab)
+  expect_text_matches_drawing(tab)
+}
+
+test "a stop's own step is before its changes, and going to a stop gives the start" {
+  tab = open_level(fetch_and_return())
+  keys(tab, "w w w w p")
+  expect said(tab).starts_with("Step 59 of 117.") and not shows_changes(tab)
+  go_to_stop(tab, 5)
+  expect not shows_changes(tab)
+  keys(tab, "p")
+  expect said(tab).starts_with("Step 116 of 117.") and shows_changes(tab)
+}
+
+test "H and Heard here name a door as it is at the step" {
+  var level = fetch_and_return()
+  level.sounds[5].loudness = 70
+  tab = open_level(level)
+  go_to_stop(tab, 4)
+  keys(tab, "n h")
+  expect said(tab) == "Column 11, row 16. Bellows to the east through closed door 5, 37 dB."
+  expect tab.texts(css(".ears li")) == ["Bellows 37 dB ahead through closed door 5"]
+}
+
+test "at a step, the door key and the door's fields are still about the start" {
+  tab = open_level(fetch_and_return())
+  keys(tab, "w w w w n n n n")
+  expect shows_changes(tab) and tab.is_checked("Open")
+  keys(tab, "d")
+  expect said(tab).starts_with("Closed door 5.") and saved_level(tab).doors[4].state == :closed
+  expect saved_level(tab).stops == fetch_and_return().stops
+}
+
+test "a stop's changes end its passage in the walkthrough, after any warnings" {
+  var level = fetch_and_return()
+  level.stops[1].changes = [:door(0, :open)]
+  tab = open_level(level)
+  tab.click("Walkthrough")
+  told = tab.texts(css("#walkthrough li")).filter(passage => passage.contains("Then"))
+  expect told.size == 2
+  expect told[0].contains("to stop 2.")
+    and told[0].ends_with("Look-alike sounds Then door 1 is open.")
+  expect told[1].ends_with("drowned by Music box. Then door 5 is closed and Music box is off.")
+}
