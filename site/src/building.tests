@@ -108,14 +108,17 @@ fn piled_up() -> Plan {
 
 test "whatever shares its square, an entry's own thing is what's edited, grabbed and removed" {
   set_time_limit(120s)
-  (section, heading) =
-    each(("sounds", "This sound"), ("stops", ""), ("doors", "This door"), ("rooms", "This room"))
+  (section, heading) = each(
+    ("sounds", "This sound"),
+    ("stops", "Changes at stop"),
+    ("doors", "This door"),
+    ("rooms", "This room"),
+  )
   tab = open_level(piled_up())
   for index, title in tab.texts(css("#text-{section} .entry strong")) {
     tab.click(css("#text-{section} li:nth-child({index + 1}) .entry"))
-
-    // A stop has no fields of its own.
-    if section != "stops" { expect tab.texts(css(".inspector h2")) == [heading] }
+    number = if section == "stops" { " {index + 1}" } else { "" }
+    expect tab.texts(css(".inspector h2")) == [heading + number]
     keys(tab, "g")
     expect said(tab).contains("Carrying {title},")
     keys(tab, "escape delete")

@@ -17,6 +17,8 @@ pub type Change =
   | set_door(Int, DoorState)
   | set_sound(Int, Sound)
   | toggle_sound(Int)
+  | set_stop_change(stop: Int, change: StopChange)
+  | remove_stop_change(stop: Int, subject: Thing)
   | reorder_stops(List<Stop>)
   | rename_room(Int, Text)
   | rename_level(Text)
@@ -72,6 +74,9 @@ pub fn apply(plan: Plan, change: Change) -> Plan {
     :set_door(index, state) => next.doors[index].state = state
     :set_sound(index, sound) => next.sounds[index] = sound
     :toggle_sound(index) => next.sounds[index].is_on = not plan.sounds[index].is_on
+    :set_stop_change(stop, wanted) => set_change(edit next.stops[stop], wanted)
+    :remove_stop_change(stop, subject) =>
+      next.stops[stop].changes.retain(other => other.subject() != subject)
     :reorder_stops(stops) => next.stops = stops
     :rename_room(index, name) => next.rooms[index].name = name
     :rename_level(name) => next.name = name
@@ -97,6 +102,14 @@ fn new_sound(plan: Plan, character: Character, at: Cell) -> Sound {
   }
 
   Sound { ..Sound(character, at), name }
+}
+
+// It takes the place of any change that the stop has for the same door or sound.
+fn set_change(edit stop: Stop, change: StopChange) {
+  match stop.changes.find_where(other => other.subject() == change.subject()) {
+    some(index) => stop.changes[index] = change
+    none => stop.changes.push(change)
+  }
 }
 
 // A room or a door takes its sounds and stops along.

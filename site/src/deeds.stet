@@ -1,7 +1,7 @@
 // What's said when a plan is changed.
 import ./changes { Change }
 import ./phrases { name_of, place, position, size_of }
-import ./plan { DoorState, Plan, Thing }
+import ./plan { DoorState, Plan, StopChange, Thing }
 import ./survey { Survey }
 import ./warnings { Warning }
 
@@ -22,9 +22,23 @@ fn main_clause(change: Change, before: Plan, after: Plan) -> Text {
     :set_sound(index, sound) => "Made {name_of(after, :sound(index))} a {phrases.nature(sound)}"
     :toggle_sound(index) =>
       "Made {name_of(after, :sound(index))} start {phrases.on_or_off(after.sounds[index].is_on)}"
+    :set_stop_change(stop, made) => "Made stop {stop + 1} {doing(after, made)}"
+    :remove_stop_change(stop, :door(index)) =>
+      "Removed stop {stop + 1}'s change to door {index + 1}"
+    :remove_stop_change(stop, subject) =>
+      "Removed stop {stop + 1}'s change to {name_of(after, subject)}"
     :reorder_stops(_) => "Reordered the stops"
     :rename_room(index, _) => "Named the room {name_of(after, :room(index))}"
     :rename_level(_) => "Named the level {phrases.level_name(after)}"
+  }
+}
+
+fn doing(plan: Plan, change: StopChange) -> Text {
+  match change {
+    :door(index, :open) => "open door {index + 1}"
+    :door(index, :closed) => "close door {index + 1}"
+    :door(index, :locked) => "lock door {index + 1}"
+    :sound(index, is_on) => "turn {phrases.sound_name(plan, index)} {phrases.on_or_off(is_on)}"
   }
 }
 
@@ -50,6 +64,7 @@ pub fn offset(dx: Int, dy: Int) -> Text {
 
 // Names what went along with a wall, a floor or a thing that was removed.
 pub fn losses(change: Change, before: Plan, after: Plan) -> Text {
+  if change is :remove_stop_change(_, _) { return "" }
   removed: Thing? = if change is :remove(thing) { thing } else { none }
   counts = [
     (before.doors.size - after.doors.size - Int(removed is some(:door(_))), "door", "doors"),

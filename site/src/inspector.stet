@@ -6,10 +6,11 @@ import ./level
 import ./phrases
 import ./plan { DoorState }
 import ./sound { Character, Pitch, Role, Sound }
+import ./stop_fields { StopFields }
 import ./walk
 
 pub view Inspector() {
-  live subject = editor.things_here.first_where(thing => thing is not :stop(_))
+  live subject = editor.things_here.first()
 
   <section
     class="panel inspector"
@@ -28,6 +29,10 @@ pub view Inspector() {
           shown={level.current.sounds[index]}
         />
         some(:door(index)) => <DoorFields index={index} state={level.current.doors[index].state}/>
+        some(:stop(index)) => {
+          <Title text="Changes at stop {index + 1}"/>
+          <StopFields key={index} stop={index}/>
+        }
         some(:room(index)) => {
           <Title text="This room"/>
           <NameField
@@ -40,7 +45,7 @@ pub view Inspector() {
             " goes to the next one."
           </p>
         }
-        else => {
+        none => {
           <Title text="This level"/>
           <NameField
             name={level.current.name}

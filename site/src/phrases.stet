@@ -68,7 +68,7 @@ pub fn name_of(plan: Plan, thing: Thing) -> Text {
   }
 }
 
-pub fn outcome(plan: Plan, change: StopChange) -> Text {
+fn outcome(plan: Plan, change: StopChange) -> Text {
   match change {
     :door(index, state) => "door {index + 1} is {state.name}"
     :sound(index, is_on) => "{sound_name(plan, index)} is {on_or_off(is_on)}"

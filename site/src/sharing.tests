@@ -71,3 +71,19 @@ test "either of two stops on a square can be put in another place in the order" 
   expect saved_level(tab).stops == [stop_at(1, 3), stop_at(1, 3), stop_at(5, 3)]
   expect tab.is_focused("Move stop 2 at column 1, row 3")
 }
+
+test "two stops on a square are swapped in the text view, and each keeps its own changes" {
+  set_time_limit(120s)
+  locking = stop_at(8, 3, changes: [:door(0, :locked)])
+  opening = stop_at(8, 3, changes: [:door(0, :open)])
+  tab = open_level(Plan {
+    ..straight_walk([]),
+    stops: [stop_at(4, 3), locking, opening, stop_at(4, 3)],
+  })
+
+  tab.focus("Move stop 2 at column 8, row 3")
+  keys(tab, "space down space")
+  expect saved_level(tab).stops[1..3] == [opening, locking]
+  expect tab.is_focused("Move stop 3 at column 8, row 3")
+  expect tab.texts(css("#text-stops small")).last() == "Not reached. In West, column 4, row 3."
+}

@@ -1,0 +1,6 @@
+form, li { display: grid; grid-template-columns: minmax(0, 1fr) 6.5rem 3.5rem; gap: 0.5rem }
+form { align-items: end; max-width: none }
+li { align-items: center; margin: 0; overflow-wrap: anywhere }
+ul { display: grid; gap: 0.25rem; list-style: none; margin: 0; padding: 0 }
+select { width: 100%; min-width: 0 }
+p { margin: 0 }
