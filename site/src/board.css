@@ -21,3 +21,6 @@
   stroke-linecap: round;
   stroke-linejoin: round;
 }
+
+/* The stop's number is drawn over the arrow, which has to show round it. */
+.on-stop { scale: 1.6 }

@@ -59,7 +59,11 @@ view Cursor() {
   <g class="cursor" transform={shapes.centered_on(editor.cursor)}>
     <path d="M-6-2.5V-6h3.5M2.5-6H6v3.5M6 2.5V6H2.5M-2.5 6H-6V2.5"/>
     if walk.facing is some(facing) {
-      <polygon points="0,-4.5 3.6,3.6 0,1.6 -3.6,3.6" transform="rotate({90 * Int(facing)})"/>
+      <polygon
+        class.on-stop={editor.stop_here is not none}
+        points="0,-4.5 3.6,3.6 0,1.6 -3.6,3.6"
+        transform="rotate({90 * Int(facing)})"
+      />
     } else {
       <circle r="1.6"/>
     }

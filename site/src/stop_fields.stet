@@ -45,10 +45,10 @@ view NewChange(stop: Int, offers: [StopChange]) {
 
   <form on.submit={building.make(:set_stop_change(stop, @draft))}>
     <label>
-      "Door or sound"
+      "Add a change to"
       <select
         id="first-field"
-        aria-description="For a change at stop {stop + 1}"
+        aria-description="At stop {stop + 1}"
         value={@picked}
         on.change={@draft = offers[value]}
       >

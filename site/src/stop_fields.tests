@@ -6,7 +6,7 @@ import ./proofreading { expect_text_matches_drawing, expect_text_matches_level }
 with test_tabs
 
 fn add_change(tab: BrowserTab, subject: Str, state: Str) {
-  tab.type("Door or sound", subject)
+  tab.type("Add a change to", subject)
   tab.type("Becomes", state)
   tab.click("Add change")
 }
@@ -18,7 +18,7 @@ test "a stop's changes are added, altered and removed, and each edit is describe
   keys(tab, "shift+t t")
   go_to_stop(tab, 4)
   keys(tab, "enter")
-  expect tab.is_focused("Door or sound")
+  expect tab.is_focused("Add a change to")
   add_change(tab, "Music box", "off")
   expect said(tab) == "Made stop 4 turn Music box off. 5 warnings, down from 6."
   add_change(tab, "Door 5", "closed")
@@ -32,7 +32,7 @@ test "a stop's changes are added, altered and removed, and each edit is describe
   expect warnings_in_short(tab).last()
     == "D. No way through Locked doors bar every way from stop 4 to stop 5"
   keys(tab, "enter")
-  expect said(tab) == "Removed stop 4's change to Music box." and tab.is_focused("Door or sound")
+  expect said(tab) == "Removed stop 4's change to Music box." and tab.is_focused("Add a change to")
   expect stop_entry(tab, 4).ends_with("row 16. Then door 5 is locked.")
   keys(tab, "escape ctrl+z ctrl+z")
   expect said(tab) == "Undone: Made stop 4 lock door 5." and saved_level(tab) == fetch_and_return()
@@ -116,7 +116,7 @@ test "a change outlasts the edits round it, and goes with its sound or its stop"
 test "a half-made change starts over when another tab renumbers the doors" {
   (tab, other) = (open_tab("/"), open_tab("/"))
   keys(tab, "shift+t enter")
-  tab.type("Door or sound", "Door 5")
+  tab.type("Add a change to", "Door 5")
   keys(other, "shift+d delete")
   expect tab.texts(css(".inspector form option:checked")) == ["Door 1", "closed"]
   tab.click("Add change")
