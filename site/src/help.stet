@@ -13,7 +13,7 @@ pub view Help() {
       "Single keys work while the plan has the focus. You can also click a square, drag on open ground to draw a room, and drag anything to move it."
     </p>
     <p>
-      "Where things share a square, commands take the top one. To move or remove another, such as the door under a hum, first go to it by its key or its entry in the text view."
+      "Where things share a square, commands take the top one. To move or remove another, such as the door under a hum or an earlier stop, first go to it by its key or its entry in the text view."
     </p>
     <div class="sheets">
       <section><h3>"Moving"</h3><shortcuts.Sheet commands={commands.moving()}/></section>
@@ -22,6 +22,24 @@ pub view Help() {
       <section><h3>"Sounds"</h3><shortcuts.Sheet commands={commands.placing_sounds()}/></section>
       <section><h3>"Anywhere"</h3><shortcuts.Sheet commands={commands.anywhere()}/></section>
     </div>
+    <h3>"How the level changes"</h3>
+    <ul>
+      <li>
+        "A door starts open, closed or locked, and a sound starts on or off. Press Enter on one to set that. A locked door is drawn with a padlock, passes sound as a closed one does, and opens with D. A sound that's off is struck through, and is heard nowhere."
+      </li>
+      <li>
+        "Press Enter on a stop to add, alter or remove its changes. Each sets one door or one sound. They take effect from the step after the stop is reached, until another stop alters them."
+      </li>
+      <li>
+        "The route avoids the doors that are locked by then, though the player can step out of a locked doorway."
+      </li>
+      <li>
+        "Stops can share a square, so the route can come back. One on the same square as the stop before it is reached at the same step. After you go to a stop, N and P go on from its step."
+      </li>
+      <li>
+        "While you're at a step, by N, P, Space or a warning, you see and hear the level as it is then. Otherwise you get the start. Edits to doors and sounds, and their entries, are always about the start."
+      </li>
+    </ul>
     <h3>"How sound travels"</h3>
     <ul>
       <li>

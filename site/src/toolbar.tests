@@ -43,6 +43,18 @@ test "the help says that sounds don't add up to drown another" {
   expect tab.has_text(css(".help"), "Each is weighed alone, so several sounds don't add up")
 }
 
+test "the help explains locks, changes at a stop, and when the drawing shows them" {
+  tab = open_tab("/")
+  keys(tab, "?")
+  for words in [
+    "A door starts open, closed or locked",
+    "Press Enter on a stop to add, alter or remove its changes",
+    "you see and hear the level as it is then",
+  ] {
+    expect tab.has_text(css(".help"), words)
+  }
+}
+
 test "keys pressed in the help don't reach the plan" {
   tab = open_tab("/")
   keys(tab, "? delete")
