@@ -79,6 +79,7 @@ h2 small { font-size: inherit; color: var(--muted-foreground) }
   padding: 0.4rem 0.9rem;
   background: #161d30;
   color: #f2f5fc;
+  overflow-wrap: anywhere;
   line-height: 1.35;
 }
 

@@ -1,7 +1,7 @@
 import random
 import test_tabs { css, open_tab }
 import ./helpers { at, room, stop_at }
-import ./page_helpers { keys, open_level, said, saved_level }
+import ./page_helpers { go_to_stop, keys, open_level, said, saved_level }
 import ./proofreading { expect_text_matches_drawing, expect_text_matches_level }
 import ./plan { Door, Plan }
 import ./sample
@@ -37,9 +37,10 @@ test "at any width, and with any length of name, no panel or row is too narrow f
   house.name += ending
   for edit one in house.rooms { one.name += ending }
   for edit one in house.sounds { one.name += ending }
+  house.stops[0].changes = [:door(0, :open), :sound(6, true)]
   tab = open_level(house)
-  for reading in ["Text view", "Walkthrough"] {
-    tab.click(reading)
+  for target in ["Walkthrough", "Text view", "stop"] {
+    if target == "stop" { go_to_stop(tab, 1) } else { tab.click(target) }
     for width in [320, 390, 768, 1060, 1440] {
       tab.resize(width, 800)
       expect ["html", ".panel", ".pages", "li", ".entry"].filter(
@@ -76,4 +77,28 @@ test "a level at every limit can be worked on, and takes no more" {
   expect said(tab).starts_with("A level holds up to")
   keys(tab, "o g down down enter")
   expect said(tab).starts_with("Moved Fountain 2 south.")
+}
+
+test "a level whose every stop changes everything can be walked, downloaded and opened again" {
+  set_time_limit(120s)
+  var full = fullest()
+  for number, edit stop in full.stops {
+    for door in 0..40 {
+      stop.changes.push(:door(door, if (door + number) % 3 == 0 { :open } else { :closed }))
+    }
+
+    for sound in 0..24 { stop.changes.push(:sound(sound, (sound + number) % 3 == 0)) }
+  }
+
+  tab = open_level(full)
+  keys(tab, "shift+t shift+t n")
+  expect tab.count(css(".door.open")) == 13 and tab.count(css(".sound.off")) == 16
+  for item in ["Download the level", "New empty level", "Open a level file"] {
+    tab.click("File")
+    tab.click(item)
+  }
+
+  tab.add_file("level.json", "application/json", tab.downloads()[0].body)
+  tab.type("Level file", "level.json")
+  expect saved_level(tab) == full
 }

@@ -11,7 +11,7 @@ import ./sample
 import ./shelf { Shelf }
 import ./status
 
-// A level that's at every limit takes about 15 KB.
+// A level that's at every limit takes about 110 KB, if each stop changes everything.
 const largest_file = 200_000
 
 // Undo's history ends at a reload, so a level that's replaced is saved here too.

@@ -1,10 +1,15 @@
 import random
-import test_tabs { BrowserTab, css, open_tab }
+import test_tabs { BrowserTab, css, open_blank_tab, open_tab }
 import ./commands
-import ./helpers { at, low, stop_at, straight_walk, three_rooms }
+import ./helpers { at, fetch_and_return, low, stop_at, straight_walk, three_rooms }
+import ./plan { StopChange }
 import ./page_helpers { keys, open_level, said, saved_level }
 
 with test_tabs
+
+// What the page saved and reported for the sample before there were locks and changes.
+const old_sample: [u8] = embed "golden/sample_before_changes.json"
+const old_report: [u8] = embed "golden/sample_report.txt"
 
 fn choose(tab: BrowserTab, item: Str) {
   tab.click("File")
@@ -46,6 +51,37 @@ test "a bad file is refused with the reason, and the level stays" {
   expect tab.is_visible("That level breaks a rule. A stop goes in a room or in a doorway.")
   tab.click("Cancel")
   expect tab.count(css(".mark")) == 25
+}
+
+test "a file with a change to a missing door or sound is refused" {
+  var broken = fetch_and_return()
+  broken.stops[0].changes = [each(StopChange.door(5, :open), StopChange.sound(7, true))]
+  tab = open_level(three_rooms())
+  choose(tab, "Open a level file")
+  offer(tab, json.encode(broken).bytes)
+  expect tab.is_visible(
+    "That level breaks a rule. A stop changes a door or a sound that isn't there."
+  )
+  expect saved_level(tab) == three_rooms()
+}
+
+test "an old level has the same report, from the browser's storage, a file or the replaced levels" {
+  text = old_sample.utf8_lossy()
+  source = each("storage", "file", "replaced")
+  tab = open_blank_tab()
+  tab.store(:local, "level", if source == "storage" { text } else { json.encode(three_rooms()) })
+  tab.store(:local, "replaced", `{"levels":[` + text + "]}")
+  tab.visit("/")
+  if source == "file" {
+    choose(tab, "Open a level file")
+    offer(tab, old_sample)
+  } else if source == "replaced" {
+    choose(tab, "Bring back a replaced level")
+    tab.click("The clockmaker's house, 6 rooms and 7 sounds")
+  }
+
+  expect tab.count(css(".alert")) == 0
+    and page_helpers.download_report(tab) == old_report.utf8_lossy()
 }
 
 test "the report has the text view and the walkthrough" {

@@ -1,3 +1,4 @@
+import ./generated { any_level }
 import ./helpers { at, room, stop_at, stops_on, three_rooms }
 
 expect Plan().flaw() is none
@@ -66,4 +67,8 @@ test "a stop has at most one change for each door or sound that's there" {
 
 test "a stop that was saved before there were changes has none" {
   expect json.decode<Stop>(`{"x":3,"y":9}`) == stop_at(3, 9)
+}
+
+test "any level reads back as it was written" (seed: u16) {
+  expect json.decode<Plan>(json.encode(any_level(seed))) == any_level(seed)
 }
