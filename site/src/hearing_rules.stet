@@ -2,7 +2,8 @@
 part of hearing
 
 pub spec fn is_true_hearing(plan: Plan, listener: Cell, heard: [Heard]) -> Bool {
-  has_what_is_audible(plan, listener, heard)
+  (every sound in plan.sounds { Field(plan, sound) returns _ })
+    and has_what_is_audible(plan, listener, heard)
     and shows_what_is_drowned(plan, heard)
     and is_loudest_first(heard)
 }
@@ -156,4 +157,16 @@ pub proof fn roles_change_nothing_that_is_heard(
 
   what_is_made_out_stands_out(before.plan, listener, before.listen(listener))
   what_is_made_out_stands_out(after.plan, listener, after.listen(listener))
+}
+
+// What's heard depends on nothing but the rooms, the doors and the sounds.
+pub proof fn stops_are_not_heard(one: Plan, other: Soundscape, listener: Cell, heard: [Heard]) {
+  require other.plan.rooms == one.rooms and other.plan.doors == one.doors
+  require other.plan.sounds == one.sounds
+
+  claim if is_true_hearing(one, listener, heard) { is_true_hearing(other.plan, listener, heard) }
+}
+
+pub proof fn a_sound_that_is_off_is_heard_nowhere(soundscape: Soundscape, listener: Cell) {
+  claim every one in soundscape.listen(listener) { soundscape.plan.sounds[one.sound].is_on }
 }

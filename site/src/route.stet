@@ -24,6 +24,7 @@ pub fn Route.stops_passed(self, step: Int) -> Int { @arrivals.count(arrival => a
 // A closed door doesn't stop the player, who opens it and lets it shut again.
 pub fn find(plan: Plan) -> Route {
   claim if every stop in plan.stops { is_ground(plan, stop.at) } { is_true_route(plan, result) }
+  claim result.arrivals.size <= plan.stops.size
 
   start = plan.stops.first() else return Route {}
   var route = Route { steps: [Step { at: start.at, facing: :north }], arrivals: [0] }
@@ -36,9 +37,8 @@ pub fn find(plan: Plan) -> Route {
     }
 
     from = copy route.steps[route.steps.size - 1]
-    free = without_locks(copy ground, stages.after(plan, done + 1), from.at)
-    route.steps += walk(free, from, stop.at) else {
-      route.is_locked_out = walk(ground, from, stop.at) is not none
+    route.steps += leg(plan, ground, done + 1, from, stop.at) else {
+      route.is_locked_out = is_joined(ground, from, stop.at)
       break
     }
 
@@ -50,8 +50,54 @@ pub fn find(plan: Plan) -> Route {
   route
 }
 
+// A shortest walk that enters no door that's locked once the first `passed` stops are reached.
+fn leg(plan: Plan, ground: Set<Cell>, passed: Int, from: Step, goal: Cell) -> List<Step>? {
+  proved require 0 <= passed <= plan.stops.size
+  proved require every cell: Cell { ground.has(cell) == is_ground(plan, cell) }
+  claim if result is some(steps) {
+    (steps.last() else from).at == goal
+      and is_least(plan, passed, steps.size, from.at, goal)
+      and every i in 0..steps.size {
+        follows(if i == 0 { from } else { steps[i - 1] }, steps[i])
+          and is_ground(plan, steps[i].at)
+          and not is_locked(plan, passed, steps[i].at)
+      }
+  }
+
+  claim if result is none { has_no_free_walk(plan, passed, from.at, goal) }
+
+  free = without_locks(ground, stages.after(plan, passed), from.at)
+  prove every cells: List<Cell> {
+    if is_free_walk(plan, passed, cells, from.at, goal) { is_walk_on(free, cells, from.at, goal) }
+  }
+
+  walk(free, from, goal)
+}
+
+// Whether there'd be a way if no door were locked.
+fn is_joined(ground: Set<Cell>, from: Step, goal: Cell) -> Bool {
+  claim if result and ground.has(from.at) {
+    any steps: List<Step> { is_walk_on(ground, squares(from.at, steps), from.at, goal) }
+  }
+
+  claim if not result {
+    every cells: List<Cell> { not is_walk_on(ground, cells, from.at, goal) }
+  }
+
+  steps = walk(ground, from, goal) else return false
+  prove if ground.has(from.at) { is_walk_on(ground, squares(from.at, steps), from.at, goal) }
+  true
+}
+
 // The player can step out of a locked doorway, so the square that they start from is kept.
 fn without_locks(take ground: Set<Cell>, level: Plan, start: Cell) -> Set<Cell> {
+  claim every cell: Cell {
+    result.has(cell)
+      == ((old ground).has(cell)
+        and (cell == start
+          or not any door in level.doors { door.at == cell and door.state == :locked }))
+  }
+
   for door in level.doors {
     if door.state == :locked and door.at != start { _ = ground.swap_remove(door.at) }
   }

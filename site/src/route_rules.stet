@@ -10,8 +10,12 @@ pub spec fn is_true_route(plan: Plan, route: Route) -> Bool {
   goes_from_stop_to_stop(plan, route)
     and if reached < plan.stops.size {
       (from, to) = (plan.stops[reached - 1].at, plan.stops[reached].at)
-      (every cells: List<Cell> { not is_free_walk(plan, reached, cells, from, to) })
-        and route.is_locked_out == any cells: List<Cell> { is_walk(plan, cells, from, to) }
+      has_no_free_walk(plan, reached, from, to)
+        and if route.is_locked_out {
+          any steps: List<Step> { is_walk(plan, squares(from, steps), from, to) }
+        } else {
+          every cells: List<Cell> { not is_walk(plan, cells, from, to) }
+        }
     }
 }
 
@@ -40,9 +44,15 @@ spec fn follows(last: Step, step: Step) -> Bool {
 }
 
 spec fn is_least(plan: Plan, passed: Int, count: Int, from: Cell, to: Cell) -> Bool {
+  opaque
+
   every cells: List<Cell> {
     if is_free_walk(plan, passed, cells, from, to) { count <= cells.size - 1 }
   }
+}
+
+spec fn has_no_free_walk(plan: Plan, passed: Int, from: Cell, to: Cell) -> Bool {
+  every cells: List<Cell> { not is_free_walk(plan, passed, cells, from, to) }
 }
 
 // A walk that steps into no locked door, though it may start in one.
@@ -60,6 +70,8 @@ pub spec fn is_locked(plan: Plan, passed: Int, cell: Cell) -> Bool {
 spec fn is_walk(plan: Plan, cells: [Cell], from: Cell, to: Cell) -> Bool {
   joins(cells, from, to) and every cell in cells { is_ground(plan, cell) }
 }
+
+spec fn squares(start: Cell, steps: [Step]) -> [Cell] { [start] + steps.map(step => step.at) }
 
 spec fn joins(cells: [Cell], from: Cell, to: Cell) -> Bool {
   cells.size > 0

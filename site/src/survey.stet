@@ -17,6 +17,7 @@ pub type Survey {
   // Each part follows its rules, and is worked out from this plan and the parts before it.
   claim @soundscape.plan == @plan
   claim if is_valid(@plan) { is_true_route(@plan, @route) }
+  claim @route.arrivals.size <= @plan.stops.size
   claim @heard.size == @route.steps.size
   claim every i in 0..@heard.size {
     is_true_hearing(stages.after(@plan, @route.stops_passed(i)), @route.steps[i].at, @heard[i])
@@ -33,8 +34,22 @@ pub fn Survey.new(plan: Plan) -> Survey {
 }
 
 fn heard_along(way: Route, start: Soundscape) -> List<List<Heard>> {
+  spec plan = start.plan
+
+  proved require way.arrivals.size <= plan.stops.size
+  claim result.size == way.steps.size
+  claim every i in 0..result.size {
+    is_true_hearing(stages.after(plan, way.stops_passed(i)), way.steps[i].at, result[i])
+  }
+
   var heard = List<List<Heard>>(), passed = 0, now = copy start
   for index, step in way.steps {
+    invariant heard.size == index and 0 <= passed <= plan.stops.size
+    invariant now.plan == stages.after(plan, passed)
+    invariant every i in 0..index {
+      is_true_hearing(stages.after(plan, way.stops_passed(i)), way.steps[i].at, heard[i])
+    }
+
     if way.stops_passed(index) != passed {
       passed = way.stops_passed(index)
       level = stages.after(start.plan, passed)
@@ -82,6 +97,8 @@ pub proof fn no_warnings_means_no_faults(survey: Survey) {
     }
   }
 
+  prove not survey.warnings.has(:no_way(survey.route.arrivals.size, survey.route.is_locked_out))
+  prove survey.route.arrivals.size == plan.stops.size
   prove every i in 0..survey.heard.size {
     every one in survey.heard[i] {
       if one.drowned_by is none {
@@ -106,4 +123,28 @@ pub proof fn no_warnings_means_no_faults(survey: Survey) {
   } by {
     warnings.an_unreported_clue_is_made_out(plan, survey.route, survey.heard, survey.warnings, clue)
   }
+}
+
+// Every step's sounds, directions and levels are those that the rules give for any level that's
+// built with the same rooms, and with its doors and sounds as they are by then.
+pub proof fn a_step_is_heard_as_if_built_so(survey: Survey, step: Size, built: Soundscape) {
+  require step < survey.route.steps.size and built.plan.rooms == survey.plan.rooms
+  require built.plan.doors == survey.level_at(step).doors
+  require built.plan.sounds == survey.level_at(step).sounds
+
+  spec at = survey.route.steps[step].at
+  claim is_true_hearing(built.plan, at, survey.heard[step])
+
+  hearing.stops_are_not_heard(survey.level_at(step), built, at, survey.heard[step])
+}
+
+// The first step is where the player starts, which may be a locked doorway.
+pub proof fn no_step_enters_a_locked_door(survey: Survey, step: Size) {
+  require is_valid(survey.plan) and 0 < step < survey.route.steps.size
+
+  claim every door in survey.level_at(step).doors {
+    door.at != survey.route.steps[step].at or door.state != :locked
+  }
+
+  route.each_step_is_on_its_leg(survey.route.arrivals, step)
 }

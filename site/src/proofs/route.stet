@@ -45,3 +45,13 @@ proof fn no_walk_is_shorter(
 
   if cells.size > 1 { no_walk_is_shorter(ground, distances, cells[1..], goal) }
 }
+
+// Counting the stops that are reached before a step finds the leg that the step is on.
+pub proof fn each_step_is_on_its_leg(arrivals: [Int], step: Int) {
+  require every i in 1..arrivals.size { arrivals[i - 1] <= arrivals[i] }
+
+  spec passed = arrivals.count(arrival => arrival < step)
+  claim every i in 0..arrivals.size { (arrivals[i] < step) == (i < passed) }
+
+  if arrivals.size > 0 { each_step_is_on_its_leg(arrivals[..arrivals.size - 1], step) }
+}
