@@ -3,6 +3,8 @@ import ./generated { any_level }
 import ./helpers { at, three_rooms }
 import ./narration
 import ./sample
+import ./stages
+import ./survey { Survey }
 import ./synth
 
 fn cue_facing(facing: Heading) -> Cue {
@@ -31,6 +33,29 @@ test "closing a door turns no sound up in the headphones, and starts none" (seed
     earlier = mixer_before.cues(before.listen(place), place, :north)
     for now in mixer_after.cues(after.listen(place), place, :north) {
       expect earlier.any(was => was.timbre == now.timbre and was.gain >= now.gain)
+    }
+  }
+}
+
+test "nothing is turned up when a stop shuts a door, or one is locked at the start" (
+  seed: u16,
+  pick: u8,
+) {
+  var level = any_level(seed)
+  if level.doors.is_empty() or level.stops.is_empty() { return }
+  (door, stop) = (pick % level.doors.size, pick % level.stops.size)
+  level.stops[stop].changes = [:door(door, if seed % 2 == 0 { :closed } else { :locked })]
+  locked = changes.apply(level, :set_door(door, :locked))
+  (mixer, before) = (Mixer(level), Soundscape(stages.after(level, stop)))
+  expect Mixer(locked).master == mixer.master
+  for after in [stages.after(level, stop + 1), stages.after(locked, stop)].map(
+    one => Soundscape(one)
+  ) {
+    for place in level.standing_places() {
+      earlier = mixer.cues(before.listen(place), place, :north)
+      for now in mixer.cues(after.listen(place), place, :north) {
+        expect earlier.any(was => was.timbre == now.timbre and was.gain >= now.gain)
+      }
     }
   }
 }
@@ -77,6 +102,16 @@ test "on any square of any level, the mix stays within full scale" (seed: u16) {
   (soundscape, mixer) = (Soundscape(level), Mixer(level))
   for place in level.standing_places() {
     expect mixer.cues(soundscape.listen(place), place, :north).sum(cue => cue.gain) <= 1.0
+  }
+}
+
+test "at every step the mix stays within full scale, whatever the stops have turned on" (
+  seed: u16,
+) {
+  found = Survey(any_level(seed))
+  mixer = Mixer(found.plan)
+  for index, step in found.route.steps {
+    expect mixer.cues(found.heard[index], step.at, step.facing).sum(cue => cue.gain) <= 1.0
   }
 }
 

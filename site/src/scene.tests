@@ -1,8 +1,13 @@
 // What the page shows at a step of the route, and off it.
-import test_tabs { BrowserTab, css, wait }
-import ./helpers { fetch_and_return }
+import json
+import test_tabs { BrowserTab, css, open_tab, wait }
+import ./generated { any_level }
+import ./helpers { fetch_and_return, stops_on }
 import ./page_helpers { go_to_stop, keys, open_level, said, saved_level }
+import ./plain_stages { built_at }
+import ./plan { Plan }
 import ./proofreading { expect_text_matches_drawing, expect_text_matches_level }
+import ./route
 
 with test_tabs
 
@@ -79,4 +84,38 @@ test "a stop's changes end its passage in the walkthrough, after any warnings" {
   expect told[0].contains("to stop 2.")
     and told[0].ends_with("Look-alike sounds Then door 1 is open.")
   expect told[1].ends_with("drowned by Music box. Then door 5 is closed and Music box is off.")
+}
+
+// The classes of each door and sound on the drawing, and what H says.
+fn seen_and_heard(tab: BrowserTab, level: Plan) -> List<Text> {
+  keys(tab, "h")
+  doors = List.filled_by(level.doors.size, index => "[data-name='Door {index + 1}'] .door")
+  sounds = level.sounds.map(sound => "[data-name='{sound.name}'] .sound")
+  classes = (doors + sounds).map(shape => {
+    names = tab.attribute(css(shape), "class") else panic("every shape has classes")
+    names.split(' ').map(name => Text(name)).sorted().join(" ")
+  })
+
+  classes + [said(tab)]
+}
+
+test "on any level, the step after a stop looks and sounds like a level that was built that way" {
+  set_time_limit(120s)
+  var seed = u16(1000 * each(0..4))
+  while route.find(any_level(seed)).arrivals.size < 4 or any_level(seed).sounds.size < 4 {
+    seed += 1
+  }
+
+  level = any_level(seed)
+  way = route.find(level)
+  (tab, built) = (open_level(level), open_tab("/", browser: "other"))
+  for stop, arrival in way.arrivals {
+    step = way.steps.get(arrival + 1) else break
+    go_to_stop(tab, stop + 1)
+    keys(tab, "n")
+    then = Plan { ..built_at(level, way.arrivals, arrival + 1), stops: stops_on([step.at]) }
+    built.store(:local, "level", json.encode(then))
+    go_to_stop(built, 1)
+    expect seen_and_heard(tab, level) == seen_and_heard(built, level)
+  }
 }
