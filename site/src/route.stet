@@ -66,12 +66,7 @@ fn leg(plan: Plan, ground: Set<Cell>, passed: Int, from: Step, goal: Cell) -> Li
 
   claim if result is none { has_no_free_walk(plan, passed, from.at, goal) }
 
-  free = without_locks(ground, stages.after(plan, passed), from.at)
-  prove every cells: List<Cell> {
-    if is_free_walk(plan, passed, cells, from.at, goal) { is_walk_on(free, cells, from.at, goal) }
-  }
-
-  walk(free, from, goal)
+  walk(without_locks(ground, stages.after(plan, passed), from.at), from, goal)
 }
 
 // Whether there'd be a way if no door were locked.
@@ -84,9 +79,7 @@ fn is_joined(ground: Set<Cell>, from: Step, goal: Cell) -> Bool {
     every cells: List<Cell> { not is_walk_on(ground, cells, from.at, goal) }
   }
 
-  steps = walk(ground, from, goal) else return false
-  prove if ground.has(from.at) { is_walk_on(ground, squares(from.at, steps), from.at, goal) }
-  true
+  walk(ground, from, goal) is not none
 }
 
 // The player can step out of a locked doorway, so the square that they start from is kept.

@@ -2,8 +2,8 @@
 part of route
 
 // The route takes a shortest walk to each stop in turn, of those that enter no door that's locked
-// by then. It ends
-// early only if none of those leads to the next one, and is then locked out if another walk does.
+// by then. It ends early only if none of those leads to the next one, and is then locked out just
+// if another walk does.
 pub spec fn is_true_route(plan: Plan, route: Route) -> Bool {
   if plan.stops.is_empty() { return route.steps.is_empty() and route.arrivals.is_empty() }
   reached = route.arrivals.size

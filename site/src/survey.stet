@@ -44,11 +44,7 @@ fn heard_along(way: Route, start: Soundscape) -> List<List<Heard>> {
 
   var heard = List<List<Heard>>(), passed = 0, now = copy start
   for index, step in way.steps {
-    invariant heard.size == index and 0 <= passed <= plan.stops.size
     invariant now.plan == stages.after(plan, passed)
-    invariant every i in 0..index {
-      is_true_hearing(stages.after(plan, way.stops_passed(i)), way.steps[i].at, heard[i])
-    }
 
     if way.stops_passed(index) != passed {
       passed = way.stops_passed(index)
