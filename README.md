@@ -22,16 +22,16 @@ under the drawing, which is a live region for screen readers. Clicking and dragg
 |-|-|
 | Arrows, Shift+arrows | Move a square, or skip to the next thing |
 | R, S, G | Draw a room, resize it, or grab anything. Enter finishes, and Escape cancels |
-| D | Add a door in a wall between two rooms, or open or close it |
-| 1 to 8 | Place a sound. Enter then edits its loudness, pitch range, character and role |
-| T | Add a stop to the route |
+| D | Add a door in a wall between two rooms, or open or close it. Enter then lets you lock it |
+| 1 to 8 | Place a sound. Enter then edits its loudness, pitch range, character and role, and whether it starts on |
+| T | Add a stop to the route. Enter then adds, alters and removes its changes |
 | W, O, Shift+D, Shift+R, Shift+T | Go to the next warning, sound, door, room or stop |
 | N, P, Space | Step along the route, step back, or walk it |
 | H, L | Say all that's heard here, or listen to it |
 | Delete, Ctrl+Z, Ctrl+K, ? | Remove, undo, find a command, and see all the keys |
 
 Where things share a square, commands take the one that you went to by its key or its entry, and
-otherwise the top one: a sound, then a stop, then a door or a room.
+otherwise the top one: a sound, then the stops from the latest back, then a door or a room.
 
 The level is saved in the browser. The File menu opens and downloads levels, and a text report. It
 also brings back any of the last 20 levels that were replaced by a new one, the sample or a file.
@@ -57,19 +57,31 @@ saves. If two tabs save at the same moment, the later one wins.
   the level as it is then. Otherwise they give the start. Edits to doors and sounds, and their
   entries, always concern the start. One master volume serves the whole walk.
 
-Three things must always hold:
-- At every step, you hear just what you would in a level built with its doors and sounds as they are
-  by then.
-- The route never steps into a door that's locked at the time.
-- Closing or locking a door makes nothing louder on any square, whether you do it or a stop does.
+Where the ticket for this left a choice:
+- A sound comes "through locked door 4", as it does "through closed door 3".
+- A step that reaches several stops names them all, as in "to stops 2 and 3".
+- If you come to a stop's square by the arrows or a click, N and P go on from the first stop there.
+- Adding a change for a door or a sound that the stop already changes replaces that change. A file
+  with two for one thing at one stop is refused.
 
 ## The rules that it keeps
+
+**At every step, you hear just what you would in a level built with its doors and sounds as they are
+by then.**
+- Proved: the level starts as it was built. Each stop sets the doors and sounds that it has changes
+  for, and nothing else. The sounds, directions and levels worked out for a step are those that the
+  rules below give for a level built as this one stands after the stops reached before that step. A
+  sound that's off is heard nowhere.
+- Only tested: that the words, the drawing, H, Heard here and the headphones use that step's level,
+  and the start's otherwise. A slow model makes the changes one by one, and page tests compare a
+  step with a second page whose level was built that way.
 
 **A sound from another room seems to come from the doorway it passes through.**
 - Proved, of what a listener hears on any square of a valid level: a sound in the same room comes
   straight from its source. Any other has the level of the loudest way there, and its direction is
-  that of the last doorway on that way. It's left out only if no way brings 30 dB. A way is any
-  chain of the level's doors, however long, that doesn't go back into the sound's own room.
+  that of the last doorway on that way. It's left out only if it's off, or no way brings 30 dB. A
+  way is any chain of the level's doors, however long, that doesn't go back into the sound's own
+  room.
 - The proof takes what's lost to distance, a turn and a door from the code. Those amounts are only
   tested, against figures worked out by hand and a model that has its own arithmetic. That model
   also tries the ways that go back through the sound's room, and none has been louder.
@@ -86,15 +98,18 @@ Three things must always hold:
   check that `start` in headphones.stet loads the right loop, beyond telling a clock from a
   fountain, or how long a glide takes.
 
-**Closing a door never makes anything louder.**
-- Proved: after any doors are closed, whatever a listener hears was heard before, and at least as
-  loudly. The change that the door key makes on an open door is never refused, closes that door, and
-  alters nothing else. A lower level never rounds to a higher figure. A sound can still become
-  easier to make out, if what drowned it is shut away.
-- Only tested: that the key and the switch make that change, the figures on the page, and each
+**Closing or locking a door makes nothing louder on any square, whether you do it or a stop does.**
+- Proved: after any doors are closed or locked, whatever a listener hears was heard before, and at
+  least as loudly. That holds across a stop that only shuts doors. For doors that are shut at the
+  start, it holds then and after each stop. The change that the door key makes on an open door is
+  never refused, closes that door, and alters nothing else. A lower level never rounds to a higher
+  figure. A sound can still become easier to make out, if what drowned it is shut away.
+- Only tested: that the key and the switches make those changes, the figures on the page, and each
   sound's volume in the headphones. A loud level is played more softly as a whole, so that it never
-  overloads them, and by the same amount whichever doors are closed. One sound of 90 dB costs the
-  rest 6 dB, and six together about 20 dB.
+  overloads them, and by the same amount whichever doors are closed and whichever sounds are off.
+  One sound of 90 dB costs the rest 6 dB, and six together about 20 dB.
+- A lock can send the route another way, so a step with the same number may be on another square. If
+  it takes away the step that you're at, the page gives the start again, whose sounds may differ.
 - If closing a door sends a sound by another doorway, it moves to that side. So one ear can get more
   of it, though its volume doesn't rise.
 
@@ -102,12 +117,12 @@ Three things must always hold:
 - Proved: the list that both are made from has each room, door, sound, stop and warning exactly
   once, and nothing else. No fault has two warnings.
 - Proved: each entry has its own thing's title and leads to that thing's square. Its details give
-  that object's place, a door's state, a sound's character, role and loudness, and a warning's
-  steps.
-- Only tested: the rest of the wording, including names, letters and a warning's cause and advice;
-  that commands then take the entry's thing; and that both views show that list. Tests look on the
-  drawing for what each entry describes, and compare each entry word for word with a model, on
-  generated levels and during random editing.
+  that object's place, how a door starts, a sound's character, role and loudness and whether it
+  starts off, and a warning's steps.
+- Only tested: the rest of the wording, including names, letters, a stop's changes and a warning's
+  cause and advice; that commands then take the entry's thing; that both views show that list; and
+  that nothing covers a stop's number. Tests look on the drawing for what each entry describes, and
+  compare each entry word for word with a model, on generated levels and during random editing.
 
 **The warnings are just those that the rules below give.**
 - Proved: a sound is drowned just when another is loud enough there to drown it, and the loudest of
@@ -131,23 +146,27 @@ warning.**
   what's heard at each step, making one of the pair background loses none of its warning's steps.
 - Only tested: the two parts together, which also needs the route to stay the same.
 
-**The route takes a shortest way between stops.**
-- Proved, for a valid level: it goes a square at a time, over floors and through doors, to each stop
-  in turn, and no walk between two stops is shorter. It ends early, with a warning of that stop,
-  only if no walk leads there.
+**The route takes a shortest way between stops, and never steps into a door that's locked at the
+time.**
+- Proved, for a valid level: it goes a square at a time, over floors and through doors that aren't
+  locked by then, to each stop in turn, and no such walk between two stops is shorter. It ends
+  early, with a warning of that stop, only if no such walk leads there. The warning blames locks
+  just when there'd be a way without them.
 - Only tested: which of several shortest ways it takes, and the way that the player faces at first.
 
 Two smaller things are proved:
 - Every edit, opened file and level read from the browser is checked, and the check passes just the
   valid levels: those within the limits, with walls between rooms, doors in shared walls, sounds and
-  stops where a player can stand, and no two of a kind on one square. The sample and the empty level
-  are valid too. That other good edits are accepted, and do what they say, is only tested.
+  stops where a player can stand, no two doors or sounds on one square, and at each stop at most one
+  change for each door or sound that's there. The sample and the empty level are valid too. That
+  other good edits are accepted, and do what they say, is only tested. So is that a change keeps to
+  its door or sound as others are removed.
 - The walkthrough's passages have each step exactly once. What they say is only tested.
 
 The proofs are about calls that return, so only tests show that the page doesn't panic or hang.
-Undo, saving, keeping replaced levels and downloads are only tested too. The page has been run only
-in Chromium. Nobody has yet tried it with a real screen reader, or judged its synthesized sounds by
-ear.
+Undo, saving, keeping replaced levels, downloads and opening older levels are only tested too. The
+page has been run only in Chromium. Nobody has yet tried it with a real screen reader, or judged its
+synthesized sounds by ear.
 
 ## What the brief left open
 
@@ -176,7 +195,8 @@ The numbers are design choices, and haven't been tried with players.
   takes 0.6 s, or 1.4 s with the walkthrough showing.
 - The route takes a shortest way between stops. Closed doors shut again behind the player.
 - Rooms are rectangles on a grid of 32 by 18. A level holds 24 rooms, 40 doors, 24 sounds and 16
-  stops. What loses its floor or its wall is removed with it, and the page says so.
+  stops. What loses its floor or its wall is removed with it, and the page says so. At those limits
+  an edit takes under 0.1 s, or about 0.25 s if every stop changes something.
 
 ## The code
 
@@ -184,15 +204,15 @@ It's all in site/src. The first three rows have no vars or views.
 
 | Part | Files |
 |-|-|
-| The level | grid, sound, plan, changes, gesture, sample, shelf |
-| What's heard | acoustics, bearing, hearing, route, runs, warnings, survey, marks, shading, mix, synth |
+| The level | grid, sound, plan, stages, changes, gesture, sample, shelf |
+| What's heard | acoustics, bearing, hearing, route, runs, warnings, survey, marks, shading, badges, mix, synth |
 | Words | phrases, narration, deeds, entries, account, report |
 | State | level, editor, building, walk, pointer, commands, filing, speaker, headphones, status |
 | Views | app, and the files that it draws |
 
-The longer rules are written out in ways, hearing_rules, route_rules, warning_rules and entry_rules,
-with more lemmas in site/src/proofs. generated.tests makes levels of every shape for the slow
-models.
+The longer rules are written out in ways, hearing_rules, stage_rules, route_rules, warning_rules and
+entry_rules, with more lemmas in site/src/proofs. generated.tests makes levels of every shape for
+the slow models. In the code a `Change` is an edit, and what a stop does is a `StopChange`.
 
 It uses Stet's look, icons, dialog, menus, tabs, tooltips, shortcuts, range slider, sortable and
 undo. These parts were left out:
@@ -202,4 +222,6 @@ undo. These parts were left out:
   show everything. Its entries are sentences, with no columns.
 - panes fill a parent of fixed size, but this page has to become one column when it's narrow or
   magnified.
+- combobox is for lists that are too long for a select. A stop picks from at most 64 doors and
+  sounds, and a plain select already jumps to a name as it's typed.
 - uploads is for sending files, and the one file here is read in the page.
