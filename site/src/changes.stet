@@ -25,6 +25,13 @@ pub type Change =
 
 // The door key opens or closes the door on a square, or else adds one there.
 pub fn for_door_key(plan: Plan, at: Cell) -> Change {
+  claim if plan.door_at(at) is some(index) {
+    result == :set_door(
+      index,
+      if plan.doors[index].state is :closed | :locked { :open } else { :closed },
+    )
+  }
+
   match plan.door_at(at) {
     some(index) => :set_door(index, if plan.doors[index].is_open() { :closed } else { :open })
     none => :add_door(at)
