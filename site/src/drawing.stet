@@ -39,6 +39,9 @@ pub view Drawing(survey: Survey, scene: Soundscape, singled_out: Int?, children:
       <Layer survey={survey} plan={scene.plan} section={section}/>
     }
     for index, place in @places key index { <Leg survey={survey} index={index} badge={place}/> }
+    for door in scene.plan.doors key door.at {
+      if door.state == :locked { <Padlock plan={scene.plan} at={door.at}/> }
+    }
     children()
     <Layer survey={survey} plan={scene.plan} section={:sounds}/>
     <Rulers/>
@@ -116,7 +119,7 @@ fn shortened(name: Str, most: Int) -> Text {
 }
 
 view DoorShape(plan: Plan, door: Door, number: Int) {
-  leads_north = plan.rooms_touching(door.at).any(room => room.floor.south < door.at.y)
+  leads_north = has_room_to_north(plan, door.at)
 
   <g
     class="door {door.state.name}"
@@ -137,16 +140,18 @@ view DoorShape(plan: Plan, door: Door, number: Int) {
   >
     "D{number}"
   </text>
-  if door.state == :locked {
-    <Padlock plan={plan} at={door.at} leads_north={leads_north}/>
-  }
 }
 
-view Padlock(plan: Plan, at: Cell, leads_north: Bool) {
+fn has_room_to_north(plan: Plan, door: Cell) -> Bool {
+  plan.rooms_touching(door).any(room => room.floor.south < door.y)
+}
+
+// It's drawn apart from its door, so as to be above the route and the warnings.
+view Padlock(plan: Plan, at: Cell) {
   // A sound or a stop in the doorway would hide it, so it then goes along the wall.
   aside = if plan.things_at(at).size == 1 {
     "0 0"
-  } else if leads_north {
+  } else if has_room_to_north(plan, at) {
     if at.x == grid.columns { "-10 0" } else { "18.5 0" }
   } else {
     if at.y == grid.rows { "0 -16.5" } else { "0 16.5" }

@@ -14,7 +14,7 @@ test "a door is locked by keyboard, and is then drawn, listed and spoken of as l
   expect said(tab) == "Locked door 1." and tab.is_checked("Locked") and not tab.is_checked("Open")
   expect tab.texts(css("#text-doors small"))[1]
     == "Locked, between West and Middle, column 6, row 3."
-  expect tab.count(css(".padlock")) == 1 and tab.count(css("[data-name='Door 1'] .padlock")) == 1
+  expect tab.attribute(css(".padlock"), "transform") == "translate(65 35) translate(0 0)"
   expect_text_matches_drawing(tab)
   keys(tab, "escape left right")
   expect said(tab).starts_with("Column 6, row 3. Door 1, locked, between West and Middle.")
