@@ -23,7 +23,7 @@ under the drawing, which is a live region for screen readers. Clicking and dragg
 | Arrows, Shift+arrows | Move a square, or skip to the next thing |
 | R, S, G | Draw a room, resize it, or grab anything. Enter finishes, and Escape cancels |
 | D | Add a door in a wall between two rooms, or open or close it. Enter then lets you lock it |
-| 1 to 8 | Place a sound. Enter then edits its loudness, pitch range, character and role, and whether it starts on |
+| 1 to 8 | Place a sound. Enter then edits its loudness, pitch range, character and role, whether it starts on, and whether it ducks the others |
 | T | Add a stop to the route. Enter then adds, alters and removes its changes |
 | W, O, Shift+D, Shift+R, Shift+T | Go to the next warning, sound, door, room or stop |
 | N, P, Space | Step along the route, step back, or walk it |
@@ -57,12 +57,33 @@ saves. If two tabs save at the same moment, the later one wins.
   the level as it is then. Otherwise they give the start. Edits to doors and sounds, and their
   entries, always concern the start. One master volume serves the whole walk.
 
-Where the ticket for this left a choice:
+The ticket for this left four choices, which the owner has since agreed to:
 - A sound comes "through locked door 4", as it does "through closed door 3".
 - A step that reaches several stops names them all, as in "to stops 2 and 3".
 - If you come to a stop's square by the arrows or a click, N and P go on from the first stop there.
 - Adding a change for a door or a sound that the stop already changes replaces that change. A file
   with two for one thing at one stop is refused.
+
+## How a sound ducks the others
+
+- Any sound can have the switch "Ducks the others", whatever its role. It's off for new sounds, in
+  the sample and in older levels, and stops don't alter it. Such a sound's entry has "Ducks the
+  others." after its first sentence.
+- Wherever a ducking sound is heard, even if it's drowned, every sound that doesn't duck is 10 dB
+  softer. Ducking sounds never duck each other, and several together still take just 10 dB. One
+  ducks nothing while it's off, or on squares that it's too soft ever to reach.
+- A ducked sound keeps its direction, and isn't heard if it falls below 30 dB. Drowning, the
+  warnings, the floor's colors and the headphones all go by the ducked levels.
+- Every description of a ducked sound adds ", ducked", before any ", drowned by".
+
+Where the ticket for this left a choice:
+- **A ducking sound ducks on every square where it would be heard with all the doors open,** even
+  while a closed or locked door keeps it from being heard there. Otherwise closing that door would
+  make the rest 10 dB louder, and closing a door never makes anything louder. So a sound can be
+  "ducked" where no ducking sound is heard.
+- The master volume is set as if nothing ducked, so the switch changes only the ducked sounds. The
+  headphones squeeze levels above 60 dB, so a duck from 74 to 64 dB is a drop of 2 dB there.
+- A silent stretch whose landmarks are all ducked below 30 dB says "No landmark reaches here."
 
 ## The rules that it keeps
 
