@@ -17,6 +17,7 @@ pub type Change =
   | set_door(Int, DoorState)
   | set_sound(Int, Sound)
   | toggle_sound(Int)
+  | toggle_ducking(Int)
   | set_stop_change(stop: Int, change: StopChange)
   | remove_stop_change(stop: Int, subject: Thing)
   | reorder_stops(List<Stop>)
@@ -81,6 +82,7 @@ pub fn apply(plan: Plan, change: Change) -> Plan {
     :set_door(index, state) => next.doors[index].state = state
     :set_sound(index, sound) => next.sounds[index] = sound
     :toggle_sound(index) => next.sounds[index].is_on = not plan.sounds[index].is_on
+    :toggle_ducking(index) => next.sounds[index].ducks_others = not plan.sounds[index].ducks_others
     :set_stop_change(stop, wanted) => set_change(edit next.stops[stop], wanted)
     :remove_stop_change(stop, subject) =>
       next.stops[stop].changes.retain(other => other.subject() != subject)

@@ -22,6 +22,10 @@ fn main_clause(change: Change, before: Plan, after: Plan) -> Text {
     :set_sound(index, sound) => "Made {name_of(after, :sound(index))} a {phrases.nature(sound)}"
     :toggle_sound(index) =>
       "Made {name_of(after, :sound(index))} start {phrases.on_or_off(after.sounds[index].is_on)}"
+    :toggle_ducking(index) => {
+      verb = if after.sounds[index].ducks_others { "duck" } else { "stop ducking" }
+      "Made {name_of(after, :sound(index))} {verb} the others"
+    }
     :set_stop_change(stop, made) => "Made stop {stop + 1} {doing(after, made)}"
     :remove_stop_change(stop, :door(index)) =>
       "Removed stop {stop + 1}'s change to door {index + 1}"

@@ -63,7 +63,8 @@ fn thing_detail(survey: Survey, thing: Thing) -> Text {
     :sound(index) => {
       sound = plan.sounds[index]
       start = if sound.is_on { "" } else { " Off at the start." }
-      "A {phrases.nature(sound)}. {whereabouts(plan, sound.at)}{start}"
+      ducking = if sound.ducks_others { " Ducks the others." } else { "" }
+      "A {phrases.nature(sound)}.{ducking} {whereabouts(plan, sound.at)}{start}"
     }
     :stop(index) => {
       then = phrases.changes_at(plan, index).map(sentence => " {sentence}") else ""

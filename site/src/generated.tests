@@ -8,7 +8,7 @@ import ./survey { Survey }
 
 // Rooms of any size down to one square, which may share several doors or none. Sounds and stops
 // are often in doorways, stops often share a square, and the sounds have just three characters, so
-// that many are alike.
+// that many are alike. In half of the levels, some of the sounds may duck the others.
 pub fn any_level(seed: u16) -> Plan {
   var rng = random.new(seed), level = Plan()
   whole = Area.between(at(1, 1), at(12 + rng.below(21), 7 + rng.below(12)))
@@ -49,6 +49,10 @@ pub fn any_level(seed: u16) -> Plan {
 
   for edit stop in level.stops {
     stop.changes = some_changes(level.doors.size, level.sounds.size, edit rng)
+  }
+
+  if rng.below(2) == 0 {
+    for edit sound in level.sounds { sound.ducks_others = rng.below(3) == 0 }
   }
 
   level

@@ -65,6 +65,12 @@ pub fn straight_walk(sounds: List<Sound>) -> Plan {
   Plan { ..three_rooms(), sounds, stops: [stop_at(1, 3), stop_at(17, 3)] }
 }
 
+// The level with just these sounds ducking the others.
+pub fn with_duckers(take level: Plan, duckers: [Int]) -> Plan {
+  for index, edit sound in level.sounds { sound.ducks_others = duckers.has(index) }
+  level
+}
+
 // The sample with a stop 5 on stop 1's square. Stop 4 turns Music box off and closes door 5.
 pub fn fetch_and_return() -> Plan {
   var level = sample.clockmakers_house()

@@ -146,15 +146,26 @@ view SoundFields(index: Int, shown: Sound) {
     </div>
     <PitchField pitch={shown.pitch} on.pick={update("pitch", Sound { ..shown, pitch: value })}/>
   </div>
-  <label>
-    <input
-      type="checkbox"
-      role="switch"
-      checked={shown.is_on}
-      on.change={building.make(:toggle_sound(index))}
-    />
-    "On at the start"
-  </label>
+  <div class="row">
+    <label>
+      <input
+        type="checkbox"
+        role="switch"
+        checked={shown.is_on}
+        on.change={building.make(:toggle_sound(index))}
+      />
+      "On at the start"
+    </label>
+    <label>
+      <input
+        type="checkbox"
+        role="switch"
+        checked={shown.ducks_others}
+        on.change={building.make(:toggle_ducking(index))}
+      />
+      "Ducks the others"
+    </label>
+  </div>
 }
 
 view PitchField(pitch: Pitch, on.pick: Pitch) {

@@ -19,7 +19,8 @@ pub fn plain_entries(level: Plan) -> List<(Text, Text)> {
   for sound in level.sounds {
     (low, high) = (bands[sound.pitch.low], bands[sound.pitch.high])
     pitch = if low == high { "around {low}" } else { "{low} to {high}" }
-    kind = "A {sound.character.name} {sound.role.name} sound, {sound.loudness} dB, {pitch}."
+    var kind = "A {sound.character.name} {sound.role.name} sound, {sound.loudness} dB, {pitch}."
+    if sound.ducks_others { kind += " Ducks the others." }
     var detail = "{kind} In {ground(level, sound.at)}, {square(sound.at)}."
     if not sound.is_on { detail += " Off at the start." }
     lines.push((sound.name, detail))

@@ -49,6 +49,7 @@ pub data Sound is Json {
   pitch: Pitch,
   role: Role = :landmark,
   is_on: Bool = true,
+  ducks_others: Bool = false,
 }
 
 pub fn Sound.new(character: Character, at: Cell) -> Sound {
