@@ -3,6 +3,7 @@ import ./generated { any_level }
 import ./hearing
 import ./helpers { at, low, stop_at, straight_walk }
 import ./marks { Section }
+import ./plain_ducking { ducked_squares }
 import ./plain_text { plain_entries }
 import ./report
 import ./sample
@@ -84,6 +85,8 @@ test "a faint wind isn't blamed for a silent stretch that no landmark reaches" {
   ]
 }
 
+// The background's ducking is left in place. The warnings go by the ducked levels, so a landmark
+// that's ducked below 30 dB doesn't reach the step, whichever sound ducks it.
 test "the background is blamed just when taking it away would shorten the silence" (seed: u16) {
   level = any_level(seed)
   var quiet = level
@@ -94,9 +97,15 @@ test "the background is blamed just when taking it away would shorten the silenc
   (found, hushed) = (Survey(level), Survey(quiet))
   for index, warning in found.warnings {
     :silence(steps) = warning else continue
-    would_help = hushed.heard[steps.first..=steps.last].any(
-      here => not hearing.guides(hushed.plan, here).is_empty()
-    )
+    var would_help = false
+    for step in steps.first..=steps.last {
+      is_ducking = ducked_squares(found.level_at(step)).has(found.route.steps[step].at)
+      for one in hearing.guides(quiet, hushed.heard[step]) {
+        is_spared = not is_ducking or one.is_ducked or quiet.sounds[one.sound].ducks_others
+        if is_spared or one.level >= 400 { would_help = true }
+      }
+    }
+
     expect Entry(found, :warning(index)).detail.contains("background") == would_help
   }
 }

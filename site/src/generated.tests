@@ -108,6 +108,7 @@ test "generated levels often have each kind of warning, and the awkward shapes" 
   expect surveys.count(found => found.route.arrivals.size >= 3) >= 5
   expect surveys.count(found => found.route.is_locked_out) >= 3
   expect surveys.count(found => found.level_at(found.heard.size - 1) != found.plan) >= 10
+  expect surveys.count(found => found.heard.any(here => here.any(one => one.is_ducked))) >= 5
   expect levels.count(level => level.rooms.any(room => room.floor.width() == 1)) >= 5
   expect levels.count(level => level.sounds.any(sound => level.door_at(sound.at) is not none)) >= 5
   expect levels.count(level => level.stops.any(stop => level.door_at(stop.at) is not none)) >= 5

@@ -10,6 +10,9 @@ part hearing_rules
 // Anything softer than 30 dB is lost under the player's own footsteps.
 pub const threshold = 300
 
+// A ducked sound is 10 dB softer, however many sounds duck it.
+const ducking_loss = 100
+
 // A sound is drowned by one that's 10 dB louder and shares a pitch band, or by any that's 20 dB
 // louder.
 fn drowning_margin(a: Pitch, b: Pitch) -> Int {
@@ -23,26 +26,41 @@ pub data Heard {
   level: Level,
   bearing: Bearing?,
   doorway: Cell?,
+  is_ducked: Bool = false,
   drowned_by: Int? = none,
 }
 
 // A player can't hear a sound's role, so background is made out like anything else.
 pub fn Heard.is_made_out(self) -> Bool { @drowned_by is none }
 
-pub type Soundscape { pub readonly plan: Plan, pub readonly fields: List<Field> }
+// `ducking` has where each ducking sound that's on would get to with every door open. It ducks
+// wherever it would then be heard. If it ducked only where it's heard now, closing a door on it
+// would make the other sounds louder.
+pub type Soundscape {
+  pub readonly plan: Plan,
+  pub readonly fields: List<Field>,
+  ducking: List<Field>,
+}
   claim @fields.size == @plan.sounds.size
   claim every sound in @plan.sounds { Field(@plan, sound) returns _ }
   claim every i in 0..@fields.size { @fields[i] == Field(@plan, @plan.sounds[i]) }
 
 pub fn Soundscape.new(plan: Plan) -> Soundscape {
-  Soundscape { plan, fields: plan.sounds.map(sound => Field(plan, sound)) }
+  opened = plan.with_doors_open()
+  duckers = plan.sounds.filter(sound => sound.ducks_others and sound.is_on)
+  Soundscape {
+    plan,
+    fields: plan.sounds.map(sound => Field(plan, sound)),
+    ducking: duckers.map(sound => Field(opened, sound)),
+  }
 }
 
-// Every sound that's on and reaches the threshold, the loudest first.
+// Every sound that's on and reaches the threshold after any ducking, the loudest first.
 pub fn Soundscape.listen(self, listener: Cell) -> List<Heard> {
   claim is_true_hearing(@plan, listener, result)
 
   if not @plan.can_stand_at(listener) { return [] }
+  is_ducking = @ducking.any(field => field.arrival(listener).level >= threshold)
   var audible = List<Heard>()
   for index, field in @fields {
     invariant every one in audible { one.sound < index and is_as_it_arrives(@plan, listener, one) }
@@ -52,8 +70,10 @@ pub fn Soundscape.listen(self, listener: Cell) -> List<Heard> {
         == (arrival_of(@plan, sound, listener).level >= 300)
     }
 
-    if not @plan.sounds[index].is_on { continue }
-    if hear(field, index, @plan.sounds[index].at, listener) is some(heard) { audible.push(heard) }
+    source = @plan.sounds[index]
+    if not source.is_on { continue }
+    is_ducked = is_ducking and not source.ducks_others
+    if hear(field, index, source.at, listener, is_ducked) is some(heard) { audible.push(heard) }
   }
 
   prove has_what_is_audible(@plan, listener, audible)
@@ -75,9 +95,10 @@ fn Soundscape.with_drowners(self, audible: [Heard]) -> List<Heard> {
   audible.map(heard => Heard { ..heard, drowned_by: @drowner(heard, audible) })
 }
 
-fn hear(field: Field, sound: Int, source: Cell, listener: Cell) -> Heard? {
-  claim (result is none) == (field.arrival(listener).level < 300)
-  claim if result is some(heard) { heard.level == field.arrival(listener).level }
+fn hear(field: Field, sound: Int, source: Cell, listener: Cell, is_ducked: Bool) -> Heard? {
+  spec left = field.arrival(listener).level - (if is_ducked { 100 } else { 0 })
+  claim (result is none) == (left < 300)
+  claim if result is some(heard) { heard.level == left and heard.is_ducked == is_ducked }
 
   // A sound from another room seems to come from the doorway, wherever its source is.
   claim if result is some(heard) and field.arrival(listener).doorway is some(doorway) {
@@ -85,9 +106,10 @@ fn hear(field: Field, sound: Int, source: Cell, listener: Cell) -> Heard? {
   }
 
   arrival = field.arrival(listener)
-  if arrival.level < threshold { return none }
+  level = if is_ducked { arrival.level - ducking_loss } else { arrival.level }
+  if level < threshold { return none }
   bearing = bearing_between(listener, arrival.doorway else source)
-  Heard { sound, level: arrival.level, bearing, doorway: arrival.doorway }
+  Heard { sound, level, bearing, doorway: arrival.doorway, is_ducked }
 }
 
 fn Soundscape.drowner(self, heard: Heard, audible: [Heard]) -> Int? {

@@ -1,7 +1,7 @@
 // How each sound should play in the listener's headphones.
 import ./grid { Cell, Heading }
 import ./hearing { Heard, Soundscape }
-import ./plan { Door, Plan }
+import ./plan { Plan }
 import ./sound { Character, Pitch, Sound }
 
 pub data Timbre { sound: Int, character: Character, pitch: Pitch }
@@ -12,16 +12,15 @@ pub data Cue { timbre: Timbre, gain: F64, pan: F64, is_behind: Bool }
 // The most that the gains may add up to, which is just under full scale.
 const ceiling = 0.98
 
-// A level has one master volume, at which its loudest square fits with every door open and every
-// sound on. A limiter won't do instead, since it turns the other sounds up when a door shuts a loud
-// one away.
+// A level has one master volume, at which its loudest square fits with every door open, every sound
+// on and nothing ducked. A limiter won't do instead, since it turns the other sounds up when a door
+// shuts a loud one away.
 pub type Mixer { plan: Plan, master: F64 }
 
 pub fn Mixer.new(plan: Plan) -> Mixer {
   opened = Soundscape(Plan {
-    ..plan,
-    doors: plan.doors.map(door => Door { ..door, state: :open }),
-    sounds: plan.sounds.map(sound => Sound { ..sound, is_on: true }),
+    ..plan.with_doors_open(),
+    sounds: plan.sounds.map(sound => Sound { ..sound, is_on: true, ducks_others: false }),
   })
 
   var loudest = ceiling

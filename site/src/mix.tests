@@ -1,6 +1,6 @@
 import ./changes
 import ./generated { any_level }
-import ./helpers { at, three_rooms }
+import ./helpers { at, three_rooms, with_duckers }
 import ./narration
 import ./sample
 import ./stages
@@ -126,4 +126,19 @@ test "a level is turned down only as far as its loudest square needs" {
 test "a sound that's off still has its room in the mix" {
   engine = Sound { ..Sound(:rumbling, at(3, 3)), loudness: 90, is_on: false }
   expect Mixer(Plan { ..three_rooms(), sounds: [engine] }).master.to_fixed(3) == "0.491"
+}
+
+test "ducking leaves the master volume alone, since a stop can turn the ducking sound off" (
+  seed: u16,
+) {
+  level = any_level(seed)
+  expect Mixer(level).master == Mixer(with_duckers(level, [])).master
+}
+
+test "above 60 dB, a ducked sound plays as any sound of its ducked level does" {
+  engine = Sound { ..Sound(:rumbling, at(3, 3)), loudness: 74 }
+  level = with_duckers(Plan { ..three_rooms(), sounds: [engine, Sound(:chiming, at(4, 3))] }, [1])
+  mixer = Mixer(level)
+  expect mixer.cues(Soundscape(level).listen(at(3, 3)), at(3, 3), :north)[0].gain
+    == mixer.master * gain(640)
 }

@@ -95,6 +95,10 @@ pub fn Plan.sound_at(self, cell: Cell) -> Int? { @sounds.find_where(sound => sou
 // One stop is enough.
 pub fn Plan.has_route(self) -> Bool { not @stops.is_empty() }
 
+pub fn Plan.with_doors_open(self) -> Plan {
+  Plan { ..self, doors: @doors.map(door => Door { ..door, state: :open }) }
+}
+
 pub fn Plan.can_stand_at(self, cell: Cell) -> Bool {
   @room_at(cell) is not none or @door_at(cell) is not none
 }
