@@ -89,7 +89,7 @@ pub fn hearing_in(survey: Survey, run: Run) -> List<Text> {
       .map(one => decibels(one.level))
     way = narration.direction(plan, first, survey.route.steps[run.first].facing)
     level = level_change(figures)
-    "{phrases.sound_name(plan, first.sound)} {way}, {level}{narration.drowning(plan, first)}."
+    "{phrases.sound_name(plan, first.sound)} {way}, {level}{narration.interference(plan, first)}."
   })
 }
 

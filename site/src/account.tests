@@ -25,6 +25,7 @@ test "what a passage says is true at each of its steps, and names each sound's d
           line += " through {["", "closed ", "locked "][Int(door.state)]}door {index + 1}"
         }
 
+        if one.is_ducked { line += ", ducked" }
         if one.drowned_by is some(louder) { line += ", drowned by {level.sounds[louder].name}" }
         line + "."
       })

@@ -1,12 +1,16 @@
 // A sound's switch for ducking the others, and what the page then says and shows.
 import test_tabs { BrowserTab, css, open_tab }
 import ./helpers { three_rooms, with_duckers }
-import ./page_helpers { keys, open_level, said, saved_level }
+import ./page_helpers {
+  download_report, go_to_stop, keys, open_level, said, saved_level, warnings_in_short,
+}
 import ./plan { Plan }
 import ./proofreading { expect_text_matches_drawing }
 import ./sample
 
 with test_tabs
+
+const sample_report: [u8] = embed "golden/sample_report.txt"
 
 // The sample, once Music box has been made to duck by keyboard. The switch still has the focus.
 fn duck_with_music_box() -> BrowserTab {
@@ -17,15 +21,16 @@ fn duck_with_music_box() -> BrowserTab {
 
 test "the switch is reached by Enter, and shows in the sound's entry" {
   tab = duck_with_music_box()
-  expect said(tab).starts_with("Made Music box duck the others.")
+  expect said(tab) == "Made Music box duck the others. 2 warnings, down from 3."
   expect tab.is_focused("Ducks the others") and tab.is_checked("Ducks the others")
   expect saved_level(tab) == with_duckers(sample.clockmakers_house(), [6])
   expect tab.texts(css("#text-sounds small")).last()
     == "A chiming clue sound, 49 dB, 1 kHz to 2 kHz. Ducks the others. In Vault, column 10, row 15."
   expect_text_matches_drawing(tab)
   keys(tab, "space")
-  expect said(tab).starts_with("Made Music box stop ducking the others.")
+  expect said(tab) == "Made Music box stop ducking the others. 3 warnings, up from 2."
   expect saved_level(tab) == sample.clockmakers_house()
+  expect download_report(tab) == sample_report.utf8_lossy()
 }
 
 test "it's off in the sample and for a new sound, and outlasts the sound's other edits" {
@@ -47,7 +52,10 @@ test "it's undone and redone, and kept by a reload and in a downloaded level" {
   keys(tab, "escape ctrl+z")
   expect said(tab) == "Undone: Made Music box duck the others."
   expect saved_level(tab) == sample.clockmakers_house() and not tab.is_checked("Ducks the others")
+  expect warnings_in_short(tab).size == 3
   keys(tab, "ctrl+shift+z")
+  expect warnings_in_short(tab)
+    == ["A. Look-alike sounds Steps 21 to 31", "B. Silent stretch Steps 34 to 36"]
   expect saved_level(tab) == ducking and tab.is_checked("Ducks the others")
   tab.reload()
   keys(tab, "o o o o o o o")
@@ -60,4 +68,45 @@ test "it's undone and redone, and kept by a reload and in a downloaded level" {
   tab.add_file("level.json", "application/json", tab.downloads()[0].body)
   tab.type("Level file", "level.json")
   expect saved_level(tab) == ducking
+}
+
+// Goes from Bellows, in column 22, to that column of row 14.
+fn go_west_of_bellows(tab: BrowserTab, column: Int) {
+  tab.click(css("#text-sounds li:nth-child(6) .entry"))
+  for _ in column..22 { keys(tab, "left") }
+}
+
+test "the cursor, H and Heard here say that a sound is ducked" {
+  tab = duck_with_music_box()
+  go_west_of_bellows(tab, 18)
+  expect said(tab) == "Column 18, row 14. Workshop. Steer by Bellows to the east, 35 dB, ducked."
+  keys(tab, "h")
+  expect said(tab)
+    == "Column 18, row 14. Bellows to the east, 35 dB, ducked. Music box to the southwest through door 5, 32 dB."
+  expect tab.texts(css(".ears li"))
+    == ["Bellows 35 dB to the east, ducked", "Music box 32 dB to the southwest through door 5"]
+  keys(tab, "right right right h")
+  expect said(tab) == "Column 21, row 14. Bellows to the east, 49 dB."
+}
+
+test "a step and its passage say so too, before what drowns the sound" {
+  tab = duck_with_music_box()
+  go_to_stop(tab, 4)
+  keys(tab, "p p p p p")
+  expect said(tab).starts_with("Step 54 of 59.")
+  expect said(tab).ends_with(" Bellows behind, 31 dB, ducked, drowned by Music box.")
+  expect tab.texts(css(".ears li")).last() == "Bellows 31 dB behind, ducked, drowned by Music box"
+  tab.click("Walkthrough")
+  expect tab.texts(css("#walkthrough li")).any(passage => {
+    passage.starts_with("Steps 48 to 51") and passage.contains("fading from 37 to 34 dB, ducked.")
+  })
+}
+
+test "closing the door on the music box doesn't turn the bellows up" {
+  tab = duck_with_music_box()
+  tab.click(css("#text-doors li:nth-child(5) .entry"))
+  keys(tab, "d")
+  go_west_of_bellows(tab, 18)
+  keys(tab, "h")
+  expect said(tab) == "Column 18, row 14. Bellows to the east, 35 dB, ducked."
 }

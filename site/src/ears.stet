@@ -34,7 +34,7 @@ view Row(heard: Heard) {
       <strong>{phrases.sound_name(plan, heard.sound)}</strong>
       " {phrases.decibels(heard.level)} dB "
       <small>
-        "{narration.direction(plan, heard, walk.facing)}{narration.drowning(plan, heard)}"
+        "{narration.direction(plan, heard, walk.facing)}{narration.interference(plan, heard)}"
       </small>
     </span>
   </li>

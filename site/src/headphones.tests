@@ -101,6 +101,21 @@ test "the hall clock is as loud on the way back, though a sound of 90 dB has gon
   expect gains[0] == gains[1] and gains[0] < 0.08
 }
 
+test "at step 48, a music box that ducks takes 10 dB off the bellows, and plays as it did" {
+  tab = open_tab("/")
+  keys(tab, "l w w w")
+  before = sent(tab)
+  keys(tab, "o o o o o o o")
+  tab.click("Ducks the others")
+  go_to_stop(tab, 3)
+  keys(tab, "n n n n n n n n")
+  expect said(tab).starts_with("Step 48 of 59.")
+  after = sent(tab)
+  expect after["Music box"] == before["Music box"]
+  expect Setting { ..after["Bellows"], gain: before["Bellows"].gain } == before["Bellows"]
+  expect (20.0 * (after["Bellows"].gain / before["Bellows"].gain).log10()).to_fixed(3) == "-10.000"
+}
+
 // Many generated levels have little to hear, or hardly any route.
 fn busy_level(number: Int) -> Plan {
   var seed = u16(1000 * number)

@@ -50,13 +50,15 @@ pub fn direction(plan: Plan, heard: Heard, facing: Heading?) -> Text {
   "{way} through {if state == :open { "" } else { "{state.name} " }}door {door + 1}"
 }
 
-pub fn drowning(plan: Plan, heard: Heard) -> Text {
-  louder = heard.drowned_by else return ""
-  ", drowned by {sound_name(plan, louder)}"
+// What the other sounds do to this one, to end its description with.
+pub fn interference(plan: Plan, heard: Heard) -> Text {
+  ducking = if heard.is_ducked { ", ducked" } else { "" }
+  louder = heard.drowned_by else return ducking
+  "{ducking}, drowned by {sound_name(plan, louder)}"
 }
 
 fn sound_heard(plan: Plan, heard: Heard, facing: Heading?) -> Text {
-  level = "{phrases.decibels(heard.level)} dB{drowning(plan, heard)}"
+  level = "{phrases.decibels(heard.level)} dB{interference(plan, heard)}"
   "{sound_name(plan, heard.sound)} {direction(plan, heard, facing)}, {level}"
 }
 
