@@ -67,6 +67,21 @@ pub view Help() {
         "The player takes a shortest way between stops, and closed doors shut again behind them. In a doorway, they hear both rooms."
       </li>
     </ul>
+    <h3>"How a sound ducks the others"</h3>
+    <ul>
+      <li>
+        "Press Enter on any sound to switch on “Ducks the others”. Wherever it's heard, even if it's drowned, every sound that doesn't duck is 10 dB softer, and is described as ducked."
+      </li>
+      <li>
+        "Ducking sounds never duck each other, and several together still take just 10 dB. One ducks nothing while it's off, or on squares that it's too soft ever to reach."
+      </li>
+      <li>
+        "Closing or locking a door never makes anything louder. So a sound ducks wherever it would be heard with every door open, even while a shut door keeps you from hearing it."
+      </li>
+      <li>
+        "A ducked sound keeps its direction, and isn't heard if it falls below 30 dB. Drowning, the warnings, the floor's colors and the headphones all go by the ducked levels."
+      </li>
+    </ul>
   </dialog.Dialog>
 }
 
