@@ -1,6 +1,6 @@
 import random
 import test_tabs { css, open_tab }
-import ./helpers { at, room, stop_at }
+import ./helpers { at, room, stop_at, with_duckers }
 import ./page_helpers { go_to_stop, keys, open_level, said, saved_level }
 import ./proofreading { expect_text_matches_drawing, expect_text_matches_level }
 import ./plan { Door, Plan }
@@ -77,6 +77,16 @@ test "a level at every limit can be worked on, and takes no more" {
   expect said(tab).starts_with("A level holds up to")
   keys(tab, "o g down down enter")
   expect said(tab).starts_with("Moved Fountain 2 south.")
+}
+
+test "a level at every limit can have all of its sounds but one duck" {
+  set_time_limit(120s)
+  tab = open_level(with_duckers(fullest(), List.filled_by(23, index => index + 1)))
+  keys(tab, "o")
+  expect tab.texts(css(".ears li")).filter(row => row.contains("ducked"))
+    == ["Fountain 70 dB right here, ducked"]
+  tab.click("Ducks the others")
+  expect tab.texts(css(".ears li"))[0] == "Fountain 80 dB right here"
 }
 
 test "a level whose every stop changes everything can be walked, downloaded and opened again" {

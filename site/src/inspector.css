@@ -13,3 +13,4 @@ h2, p { margin: 0 }
 .sliders > div { display: grid; align-content: start; gap: 0.2rem }
 .sliders span { font-weight: 500 }
 .sliders small { color: var(--muted-foreground); font-weight: 400 }
+.switches { column-gap: 1rem }

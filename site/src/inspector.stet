@@ -146,7 +146,7 @@ view SoundFields(index: Int, shown: Sound) {
     </div>
     <PitchField pitch={shown.pitch} on.pick={update("pitch", Sound { ..shown, pitch: value })}/>
   </div>
-  <div class="row">
+  <div class="row switches">
     <label>
       <input
         type="checkbox"
