@@ -223,7 +223,7 @@ pub proof fn other_rooms_are_heard_from_a_doorway(plan: Plan, sound: Sound, list
   portals_are_doors(plan.rooms, plan.doors)
 }
 
-// A sound's role has no effect on where it carries.
+// Neither a sound's role nor its ducking the others has any effect on where it carries.
 pub proof fn roles_are_not_heard(
   before: Plan,
   after: Plan,
@@ -232,7 +232,7 @@ pub proof fn roles_are_not_heard(
   listener: Cell,
 ) {
   require after.rooms == before.rooms and after.doors == before.doors
-  require recast == Sound { ..sound, role: recast.role }
+  require recast == Sound { ..sound, role: recast.role, ducks_others: recast.ducks_others }
 
   claim Field(after, recast).arrival(listener) == Field(before, sound).arrival(listener)
 

@@ -35,9 +35,10 @@ spec fn is_for_door(door: Door, number: Int, entry: Entry) -> Bool {
 }
 
 spec fn is_for_sound(sound: Sound, entry: Entry) -> Bool {
-  entry.detail.starts_with(
-    "A {sound.character.name} {sound.role.name} sound, {sound.loudness} dB, "
-  ) and is_placed_at(sound.at, if sound.is_on { "" } else { " Off at the start." }, entry)
+  kind = "A {sound.character.name} {sound.role.name} sound, {sound.loudness} dB"
+  ducking = if sound.ducks_others { " Ducks the others." } else { "" }
+  entry.detail.starts_with("{kind}, {phrases.pitch_range(sound.pitch)}.{ducking} In ")
+    and is_placed_at(sound.at, if sound.is_on { "" } else { " Off at the start." }, entry)
 }
 
 spec fn is_for_stop(plan: Plan, index: Int, entry: Entry) -> Bool {

@@ -5,6 +5,7 @@ import ./grid { Cell }
 import ./plan { Plan, is_ground, is_valid }
 import ./sound { Pitch, Sound }
 
+part ducking_rules
 part hearing_rules
 
 // Anything softer than 30 dB is lost under the player's own footsteps.
@@ -44,6 +45,11 @@ pub type Soundscape {
   claim @fields.size == @plan.sounds.size
   claim every sound in @plan.sounds { Field(@plan, sound) returns _ }
   claim every i in 0..@fields.size { @fields[i] == Field(@plan, @plan.sounds[i]) }
+  claim has_every_reach(@plan)
+  claim every listener: Cell {
+    (any field in @ducking { field.arrival(listener).level >= 300 })
+      == is_ducking_at(@plan, listener)
+  }
 
 pub fn Soundscape.new(plan: Plan) -> Soundscape {
   opened = plan.with_doors_open()
@@ -66,8 +72,7 @@ pub fn Soundscape.listen(self, listener: Cell) -> List<Heard> {
     invariant every one in audible { one.sound < index and is_as_it_arrives(@plan, listener, one) }
     invariant audible.all_distinct(one => one.sound)
     invariant every sound in 0..index {
-      (any one in audible { one.sound == sound })
-        == (arrival_of(@plan, sound, listener).level >= 300)
+      (any one in audible { one.sound == sound }) == (level_of(@plan, sound, listener) >= 300)
     }
 
     source = @plan.sounds[index]

@@ -3,6 +3,7 @@ part of hearing
 
 pub spec fn is_true_hearing(plan: Plan, listener: Cell, heard: [Heard]) -> Bool {
   (every sound in plan.sounds { Field(plan, sound) returns _ })
+    and has_every_reach(plan)
     and has_what_is_audible(plan, listener, heard)
     and shows_what_is_drowned(plan, heard)
     and is_loudest_first(heard)
@@ -14,19 +15,49 @@ spec fn arrival_of(plan: Plan, sound: Int, listener: Cell) -> Arrival {
   Field(plan, plan.sounds[sound]).arrival(listener)
 }
 
-// Each sound that reaches 30 dB is there once, at its level and from its direction.
+// The sound ducks the others, is on, and would be heard here if every door were open.
+spec fn ducks_at(plan: Plan, sound: Sound, listener: Cell) -> Bool {
+  sound.ducks_others
+    and sound.is_on
+    and Field(plan.with_doors_open(), sound).arrival(listener).level >= 300
+}
+
+// Each ducking sound's reach can be worked out, so that `ducks_at` has an answer.
+spec fn has_every_reach(plan: Plan) -> Bool {
+  every sound in plan.sounds {
+    if sound.ducks_others and sound.is_on { Field(plan.with_doors_open(), sound) returns _ }
+  }
+}
+
+spec fn is_ducking_at(plan: Plan, listener: Cell) -> Bool {
+  any sound in plan.sounds { ducks_at(plan, sound, listener) }
+}
+
+spec fn is_ducked_at(plan: Plan, sound: Int, listener: Cell) -> Bool {
+  not plan.sounds[sound].ducks_others and is_ducking_at(plan, listener)
+}
+
+// What arrives of a sound, less 10 dB if it's ducked.
+spec fn level_of(plan: Plan, sound: Int, listener: Cell) -> Int {
+  arrival_of(plan, sound, listener).level
+    - (if is_ducked_at(plan, sound, listener) { 100 } else { 0 })
+}
+
+// Each sound that's left with 30 dB is there once, at its level and from its direction.
 spec fn has_what_is_audible(plan: Plan, listener: Cell, heard: [Heard]) -> Bool {
   (every one in heard { is_as_it_arrives(plan, listener, one) })
     and heard.all_distinct(one => one.sound)
     and every sound in 0..plan.sounds.size {
       (any one in heard { one.sound == sound })
-        == (is_ground(plan, listener) and arrival_of(plan, sound, listener).level >= 300)
+        == (is_ground(plan, listener) and level_of(plan, sound, listener) >= 300)
     }
 }
 
 spec fn is_as_it_arrives(plan: Plan, listener: Cell, one: Heard) -> Bool {
   0 <= one.sound < plan.sounds.size
-    and Arrival { level: one.level, doorway: one.doorway } == arrival_of(plan, one.sound, listener)
+    and one.level == level_of(plan, one.sound, listener)
+    and one.is_ducked == is_ducked_at(plan, one.sound, listener)
+    and one.doorway == arrival_of(plan, one.sound, listener).doorway
     and one.bearing == bearing_between(listener, one.doorway else plan.sounds[one.sound].at)
 }
 
@@ -56,10 +87,10 @@ spec fn drowns(plan: Plan, loud: Heard, quiet: Heard) -> Bool {
 
 // The sound is at 30 dB or more, and no other sound in the level is loud enough there to drown it.
 pub spec fn stands_out(plan: Plan, sound: Int, listener: Cell) -> Bool {
-  level = arrival_of(plan, sound, listener).level
+  level = level_of(plan, sound, listener)
   level >= 300 and every other in 0..plan.sounds.size {
     overlaps = plan.sounds[sound].pitch.shared_bands(plan.sounds[other].pitch) > 0
-    arrival_of(plan, other, listener).level < level + (if overlaps { 100 } else { 200 })
+    level_of(plan, other, listener) < level + (if overlaps { 100 } else { 200 })
   }
 }
 
@@ -70,18 +101,19 @@ pub proof fn what_is_made_out_stands_out(plan: Plan, listener: Cell, heard: [Hea
 }
 
 // What the listener hears of a sound has come by the loudest way, from that way's last doorway.
-// It's left out only if it's off, or that way brings less than 30 dB.
+// It's left out only if it's off, or that way brings less than 30 dB after any ducking.
 pub proof fn listening_follows_the_doorways(soundscape: Soundscape, listener: Cell, sound: Size) {
   spec plan = soundscape.plan
 
   require is_valid(plan) and is_ground(plan, listener) and sound < plan.sounds.size
 
+  spec ducking = if is_ducked_at(plan, sound, listener) { 100 } else { 0 }
   claim any arrival: Arrival {
     is_true_arrival(plan, plan.sounds[sound], listener, arrival)
       and match soundscape.listen(listener).first_where(one => one.sound == sound) {
-        none => not plan.sounds[sound].is_on or arrival.level < 300
+        none => not plan.sounds[sound].is_on or arrival.level - ducking < 300
         some(one) => plan.sounds[sound].is_on
-          and one.level == arrival.level
+          and one.level == arrival.level - ducking
           and one.doorway == arrival.doorway
           and one.bearing == bearing_between(listener, arrival.doorway else plan.sounds[sound].at)
       }
@@ -107,6 +139,9 @@ pub proof fn closing_doors_makes_nothing_louder(
 
   claim is_no_louder(before.listen(listener), after.listen(listener))
 
+  // The two levels are one and the same with their doors open, so they're ducked alike.
+  prove after.plan.with_doors_open().doors == before.plan.with_doors_open().doors
+  prove is_ducking_at(after.plan, listener) == is_ducking_at(before.plan, listener)
   prove every sound in 0..before.plan.sounds.size {
     arrival_of(after.plan, sound, listener).level <= arrival_of(before.plan, sound, listener).level
   } by {
@@ -151,6 +186,22 @@ pub proof fn roles_change_nothing_that_is_heard(
     )
   }
 
+  prove every i in 0..sounds.size {
+    ducks_at(after.plan, after.plan.sounds[i], listener)
+      == ducks_at(before.plan, sounds[i], listener)
+  } by {
+    if sounds[i].ducks_others and sounds[i].is_on {
+      acoustics.roles_are_not_heard(
+        before.plan.with_doors_open(),
+        after.plan.with_doors_open(),
+        sounds[i],
+        after.plan.sounds[i],
+        listener,
+      )
+    }
+  }
+
+  prove is_ducking_at(after.plan, listener) == is_ducking_at(before.plan, listener)
   prove every i in 0..sounds.size {
     stands_out(after.plan, i, listener) == stands_out(before.plan, i, listener)
   }

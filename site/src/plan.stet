@@ -96,6 +96,9 @@ pub fn Plan.sound_at(self, cell: Cell) -> Int? { @sounds.find_where(sound => sou
 pub fn Plan.has_route(self) -> Bool { not @stops.is_empty() }
 
 pub fn Plan.with_doors_open(self) -> Plan {
+  claim result == Plan { ..self, doors: result.doors } and result.doors.size == @doors.size
+  claim every i in 0..@doors.size { result.doors[i] == Door { at: @doors[i].at, state: :open } }
+
   Plan { ..self, doors: @doors.map(door => Door { ..door, state: :open }) }
 }
 

@@ -45,7 +45,8 @@ proof fn settling_ignores_roles(
   recast: Sound,
   rounds: Size,
 ) {
-  require levels.size == portals.size and recast == Sound { ..sound, role: recast.role }
+  require levels.size == portals.size
+    and recast == Sound { ..sound, role: recast.role, ducks_others: recast.ducks_others }
 
   claim settle(portals, levels, recast, rounds) == settle(portals, levels, sound, rounds)
 
