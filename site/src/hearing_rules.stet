@@ -102,15 +102,21 @@ pub proof fn what_is_made_out_stands_out(plan: Plan, listener: Cell, heard: [Hea
 
 // What the listener hears of a sound has come by the loudest way, from that way's last doorway.
 // It's left out only if it's off, or that way brings less than 30 dB after any ducking.
-pub proof fn listening_follows_the_doorways(soundscape: Soundscape, listener: Cell, sound: Size) {
+pub proof fn listening_follows_the_doorways(
+  soundscape: Soundscape,
+  listener: Cell,
+  heard: List<Heard>,
+  sound: Size,
+) {
   spec plan = soundscape.plan
 
   require is_valid(plan) and is_ground(plan, listener) and sound < plan.sounds.size
+  require heard == soundscape.listen(listener)
 
   spec ducking = if is_ducked_at(plan, sound, listener) { 100 } else { 0 }
   claim any arrival: Arrival {
     is_true_arrival(plan, plan.sounds[sound], listener, arrival)
-      and match soundscape.listen(listener).first_where(one => one.sound == sound) {
+      and match heard.first_where(one => one.sound == sound) {
         none => not plan.sounds[sound].is_on or arrival.level - ducking < 300
         some(one) => plan.sounds[sound].is_on
           and one.level == arrival.level - ducking
