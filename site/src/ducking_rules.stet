@@ -66,8 +66,8 @@ proof fn a_ducking_sound_ducks_wherever_it_is_heard(soundscape: Soundscape, list
   }
 }
 
-// Ducking never leaves a listener with less for no reason. Where a sound is ducked, a ducking sound
-// would be heard once the doors were open.
+// Nothing is turned down for the sake of a sound that could never be heard there. Where a sound is
+// ducked, a ducking sound would be heard once the doors were open.
 pub proof fn nothing_is_ducked_out_of_earshot(
   soundscape: Soundscape,
   opened: Soundscape,

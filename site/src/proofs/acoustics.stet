@@ -60,6 +60,7 @@ proof fn advancing_is_no_louder(
 
   claim are_no_louder(advance(before, loud, sound), advance(after, quiet, sound))
 
+  // No more reaches each portal than before, and no more gets through it.
   prove every i in 0..after.size {
     level_past(after[i], after, quiet, sound) <= level_past(before[i], before, loud, sound)
   } by {
