@@ -100,14 +100,28 @@ by then.**
 **A sound from another room seems to come from the doorway it passes through.**
 - Proved, of what a listener hears on any square of a valid level: a sound in the same room comes
   straight from its source. Any other has the level of the loudest way there, and its direction is
-  that of the last doorway on that way. It's left out only if it's off, or no way brings 30 dB. A
-  way is any chain of the level's doors, however long, that doesn't go back into the sound's own
-  room.
+  that of the last doorway on that way. Either is 10 dB softer if it's ducked. It's left out only if
+  it's off, or no way leaves it 30 dB. A way is any chain of the level's doors, however long, that
+  doesn't go back into the sound's own room.
 - The proof takes what's lost to distance, a turn and a door from the code. Those amounts are only
   tested, against figures worked out by hand and a model that has its own arithmetic. That model
   also tries the ways that go back through the sound's room, and none has been louder.
 - Also only tested: rounding a direction to eight points, its wording, and the line that's drawn for
   it.
+
+**Wherever you hear a ducking sound, each sound that doesn't duck is exactly 10 dB softer than it
+would otherwise be, and comes from the same direction.**
+- Proved, of what a listener hears on any square, against the same level with every switch off. Such
+  a sound is left out just when that takes it below 30 dB, and the ducking sounds are as they were.
+  Where a ducked sound is heard, a ducking sound would be too, once all the doors were open.
+- Only tested: the switch, the word "ducked", and that the floor's colors and the headphones use the
+  ducked levels.
+
+**A level with no ducking sound has the warnings, report and headphone volumes that it had before
+there was ducking.**
+- Proved: with no ducking sound that's on, nothing is ducked, and all that arrives with 30 dB is
+  heard at the level that it arrives with.
+- Only tested: the report and the volumes themselves, against the sample's from before.
 
 **In the headphones, each sound is on the side that the page's words give.**
 - At a step of the route, the listener faces as the player does, and elsewhere north. H gives
@@ -121,10 +135,11 @@ by then.**
 
 **Closing or locking a door makes nothing louder on any square, whether you do it or a stop does.**
 - Proved: after any doors are closed or locked, whatever a listener hears was heard before, and at
-  least as loudly. That holds across a stop that only shuts doors. For doors that are shut at the
-  start, it holds then and after each stop. The change that the door key makes on an open door is
-  never refused, closes that door, and alters nothing else. A lower level never rounds to a higher
-  figure. A sound can still become easier to make out, if what drowned it is shut away.
+  least as loudly, even if a ducking sound is shut away. That holds across a stop that only shuts
+  doors. For doors that are shut at the start, it holds then and after each stop. The change that
+  the door key makes on an open door is never refused, closes that door, and alters nothing else. A
+  lower level never rounds to a higher figure. A sound can still become easier to make out, if what
+  drowned it is shut away.
 - Only tested: that the key and the switches make those changes, the figures on the page, and each
   sound's volume in the headphones. A loud level is played more softly as a whole, so that it never
   overloads them, and by the same amount whichever doors are closed and whichever sounds are off.
@@ -138,8 +153,8 @@ by then.**
 - Proved: the list that both are made from has each room, door, sound, stop and warning exactly
   once, and nothing else. No fault has two warnings.
 - Proved: each entry has its own thing's title and leads to that thing's square. Its details give
-  that object's place, how a door starts, a sound's character, role and loudness and whether it
-  starts off, and a warning's steps.
+  that object's place, how a door starts, a sound's character, role and loudness, whether it ducks
+  the others and whether it starts off, and a warning's steps.
 - Only tested: the rest of the wording, including names, letters, a stop's changes and a warning's
   cause and advice; that commands then take the entry's thing; that both views show that list; and
   that nothing covers a stop's number. Tests look on the drawing for what each entry describes, and
@@ -217,7 +232,8 @@ The numbers are design choices, and haven't been tried with players.
 - The route takes a shortest way between stops. Closed doors shut again behind the player.
 - Rooms are rectangles on a grid of 32 by 18. A level holds 24 rooms, 40 doors, 24 sounds and 16
   stops. What loses its floor or its wall is removed with it, and the page says so. At those limits
-  an edit takes under 0.1 s, or about 0.25 s if every stop changes something.
+  an edit takes under 0.1 s, or about 0.25 s if every stop changes something. That rises to 0.5 s if
+  nearly every sound ducks as well.
 
 ## The code
 
@@ -231,9 +247,10 @@ It's all in site/src. The first three rows have no vars or views.
 | State | level, editor, building, walk, pointer, commands, filing, speaker, headphones, status |
 | Views | app, and the files that it draws |
 
-The longer rules are written out in ways, hearing_rules, stage_rules, route_rules, warning_rules and
-entry_rules, with more lemmas in site/src/proofs. generated.tests makes levels of every shape for
-the slow models. In the code a `Change` is an edit, and what a stop does is a `StopChange`.
+The longer rules are written out in ways, hearing_rules, ducking_rules, stage_rules, route_rules,
+warning_rules and entry_rules, with more lemmas in site/src/proofs. generated.tests makes levels of
+every shape for the slow models. In the code a `Change` is an edit, and what a stop does is a
+`StopChange`.
 
 It uses Stet's look, icons, dialog, menus, tabs, tooltips, shortcuts, range slider, sortable and
 undo. These parts were left out:
