@@ -87,87 +87,84 @@ Where the ticket for this left a choice:
 
 ## The rules that it keeps
 
+The proofs are about what the page works out: which sounds are heard, how loudly and from where, the
+route and the warnings. **Turning that into words, the drawing and sound in the headphones is only
+tested,** unless a rule below says otherwise. The proofs also take on trust how much a sound loses
+to distance, a turn and a door. Those amounts are tested against figures worked out by hand.
+
 **At every step, you hear just what you would in a level built with its doors and sounds as they are
 by then.**
-- Proved: the level starts as it was built. Each stop sets the doors and sounds that it has changes
-  for, and nothing else. The sounds, directions and levels worked out for a step are those that the
-  rules below give for a level built as this one stands after the stops reached before that step. A
-  sound that's off is heard nowhere.
-- Only tested: that the words, the drawing, H, Heard here and the headphones use that step's level,
-  and the start's otherwise. A slow model makes the changes one by one, and page tests compare a
-  step with a second page whose level was built that way.
+- Proved: the level starts as it was built, and each stop makes its own changes and no others. What
+  you hear at a step follows the rules below, for the level as the earlier stops left it. A sound
+  that's off is heard nowhere.
+- Only tested: that the drawing, H, Heard here and the headphones give that step's level while
+  you're at it, and the start's otherwise.
 
 **A sound from another room seems to come from the doorway it passes through.**
-- Proved, of what a listener hears on any square of a valid level: a sound in the same room comes
-  straight from its source. Any other has the level of the loudest way there, and its direction is
-  that of the last doorway on that way. Either is 10 dB softer if it's ducked. It's left out only if
-  it's off, or no way leaves it 30 dB. A way is any chain of the level's doors, however long, that
-  doesn't go back into the sound's own room.
-- The proof takes what's lost to distance, a turn and a door from the code. Those amounts are only
-  tested, against figures worked out by hand and a model that has its own arithmetic. That model
-  also tries the ways that go back through the sound's room, and none has been louder.
-- Also only tested: rounding a direction to eight points, its wording, and the line that's drawn for
-  it.
+- Proved, on every square: a sound in your own room comes straight from its source. Any other takes
+  the loudest way through the doors, and comes from the last doorway on that way. You hear it just
+  if it's on and has 30 dB left, after any ducking.
+- Only tested: rounding a direction to eight points, and that a way which goes back through the
+  sound's own room is never louder.
 
 **Wherever you hear a ducking sound, each sound that doesn't duck is exactly 10 dB softer than it
 would otherwise be, and comes from the same direction.**
-- Proved, of what a listener hears on any square, against the same level with every switch off. Such
-  a sound is left out just when that takes it below 30 dB, and the ducking sounds are as they were.
-  Where a ducked sound is heard, a ducking sound would be too, once all the doors were open.
-- Only tested: the switch, the word "ducked", and that the floor's colors and the headphones use the
-  ducked levels.
+- Proved, on every square. A ducked sound is lost just if that takes it below 30 dB, and the ducking
+  sounds themselves don't change.
+- Proved: sounds are ducked just where a ducking sound would be heard with every door open. So one
+  that you can't hear, behind a shut door, can still duck the rest, and add or remove a warning.
+- In the headphones, a sound above 60 dB drops by less than 10 dB, and by as little as 2 dB.
 
 **A level with no ducking sound has the warnings, report and headphone volumes that it had before
 there was ducking.**
-- Proved: with no ducking sound that's on, nothing is ducked, and all that arrives with 30 dB is
-  heard at the level that it arrives with.
-- Only tested: the report and the volumes themselves, against the sample's from before.
+- Proved: while no ducking sound is on, nothing is turned down.
+- Only tested: that the report and the volumes are the same as before, and that just for the sample.
 
 **In the headphones, each sound is on the side that the page's words give.**
 - At a step of the route, the listener faces as the player does, and elsewhere north. H gives
   compass points even on the route. A sound behind is played 100 cents flat.
-- Only tested. Page tests compare what's sent to the headphones with the words, on generated levels,
-  and compare its volumes before and after doors are closed. test/headphones.py measures what
-  Chromium then puts out for each ear, in the sample, with a pure tone in place of each loop.
-- No test checks the last step, from the browser's audio destination to the device. Nor does one
-  check that `start` in headphones.stet loads the right loop, beyond telling a clock from a
-  fountain, or how long a glide takes.
+- Only tested. Page tests compare what's sent to the headphones with the words, on generated levels.
+  test/headphones.py measures what Chromium then puts out for each ear, in the sample, with a pure
+  tone in place of each sound.
+- Not tested: the way from the browser to the device, and how long a change of volume or side takes.
+  That each character plays its own sound is checked only for a clock and a fountain.
 
 **Closing or locking a door makes nothing louder on any square, whether you do it or a stop does.**
-- Proved: after any doors are closed or locked, whatever a listener hears was heard before, and at
-  least as loudly, even if a ducking sound is shut away. That holds across a stop that only shuts
-  doors. For doors that are shut at the start, it holds then and after each stop. The change that
-  the door key makes on an open door is never refused, closes that door, and alters nothing else. A
-  lower level never rounds to a higher figure. A sound can still become easier to make out, if what
-  drowned it is shut away.
-- Only tested: that the key and the switches make those changes, the figures on the page, and each
-  sound's volume in the headphones. A loud level is played more softly as a whole, so that it never
-  overloads them, and by the same amount whichever doors are closed and whichever sounds are off.
-  One sound of 90 dB costs the rest 6 dB, and six together about 20 dB.
+- Proved: whatever you hear on a square afterward, you heard there before, at least as loudly. That
+  holds even if the door shuts a ducking sound away, and for any stop that does nothing but shut
+  doors. If you shut a door at the start, it holds at the start and after each stop.
+- Proved: the edit that D makes on an open door closes it and alters nothing else, and a lower level
+  never rounds to a higher figure.
+- Only tested: that D and the switches make those edits, and that no sound's volume rises in the
+  headphones. A loud level is played more softly as a whole, so that it never overloads them, and by
+  the same amount whichever doors are closed and whichever sounds are off. One sound of 90 dB costs
+  the rest 6 dB, and six together about 20 dB.
+- A sound can still become easier to make out, if what drowned it is shut away. And if it now comes
+  by another doorway, it moves to that side, so one ear can get more of it.
 - A lock can send the route another way, so a step with the same number may be on another square. If
   it takes away the step that you're at, the page gives the start again, whose sounds may differ.
-- If closing a door sends a sound by another doorway, it moves to that side. So one ear can get more
-  of it, though its volume doesn't rise.
 
 **Every object and warning on the drawing appears exactly once in the text view.**
 - Proved: the list that both are made from has each room, door, sound, stop and warning exactly
   once, and nothing else. No fault has two warnings.
-- Proved: each entry has its own thing's title and leads to that thing's square. Its details give
-  that object's place, how a door starts, a sound's character, role and loudness, whether it ducks
-  the others and whether it starts off, and a warning's steps.
-- Only tested: the rest of the wording, including names, letters, a stop's changes and a warning's
-  cause and advice; that commands then take the entry's thing; that both views show that list; and
-  that nothing covers a stop's number. Tests look on the drawing for what each entry describes, and
-  compare each entry word for word with a model, on generated levels and during random editing.
+- Proved: each entry leads to its own thing's square. It rightly gives an object's column and row,
+  how a door starts, and a warning's kind and steps. For a sound, it rightly gives the character,
+  role and loudness, whether it ducks the others and whether it starts off.
+- Only tested: that both views show that list, that nothing covers a stop's number, and the rest of
+  an entry, such as names, a stop's step and changes, and a warning's cause and advice.
+- Also only tested: that commands then take the entry's thing. On a shared square they can take the
+  wrong one, as REVIEWS.md shows.
 
-**The warnings are just those that the rules below give.**
+**The warnings are just those that the rules under "What the brief left open" give.**
 - Proved: a sound is drowned just when another is loud enough there to drown it, and the loudest of
-  those is named.
-- Proved, of the warnings for any level: silent stretches, drowned-out clues and look-alikes cover
-  just the steps that their rules give. Each stretch is one warning, and they come in the route's
-  order. A clue is missed just when there's a route and it's heard nowhere along it.
-- Proved: if a valid level has a route and no warnings, the player gets to every stop, has a
-  landmark or a clue that isn't drowned at every step, and makes out every clue.
+  those is blamed.
+- Proved: silent stretches, drowned-out clues and look-alikes cover just the steps that their rules
+  give. Each stretch is one warning, and they come in the route's order. A clue is missed just when
+  there's a route and it's heard nowhere along it.
+- Proved: if a level has a route and no warnings, the player gets to every stop, makes out a
+  landmark or a clue at every step, and makes out each clue at some step.
+- Only tested: the news of the warnings that follows an edit. It can tell of changes when there are
+  none, as REVIEWS.md shows.
 
 **A level with no route is never given the all-clear.**
 - With no stops there are no warnings or flags. So W, the text view and the report say "Nothing is
@@ -178,31 +175,32 @@ there was ducking.**
 
 **Making just one of two look-alike landmarks or clues background never removes or shortens their
 warning.**
-- Proved in two parts: a role changes nothing that's heard or made out on any square, and given
-  what's heard at each step, making one of the pair background loses none of its warning's steps.
-- Only tested: the two parts together, which also needs the route to stay the same.
+- Proved: a role changes nothing that's heard or made out on any square. And if the same is heard at
+  each step, making one of the pair background takes no step out of their warning.
+- Only tested: the two together, which also needs the route to stay the same.
 
 **The route takes a shortest way between stops, and never steps into a door that's locked at the
 time.**
-- Proved, for a valid level: it goes a square at a time, over floors and through doors that aren't
-  locked by then, to each stop in turn, and no such walk between two stops is shorter. It ends
-  early, with a warning of that stop, only if no such walk leads there. The warning blames locks
-  just when there'd be a way without them.
+- Proved: it goes a square at a time to each stop in turn, over floors and through doors that aren't
+  locked by then, and no such walk between two stops is shorter. It ends early, with a warning, only
+  if no such walk leads to the next stop. The warning blames locks just when there'd be a way
+  without them.
 - Only tested: which of several shortest ways it takes, and the way that the player faces at first.
 
-Two smaller things are proved:
-- Every edit, opened file and level read from the browser is checked, and the check passes just the
-  valid levels: those within the limits, with walls between rooms, doors in shared walls, sounds and
-  stops where a player can stand, no two doors or sounds on one square, and at each stop at most one
-  change for each door or sound that's there. The sample and the empty level are valid too. That
-  other good edits are accepted, and do what they say, is only tested. So is that a change keeps to
+**You can't make or open a level that breaks the rules for a layout.**
+- Those rules are: it's within the limits, rooms have walls between them, and doors are in shared
+  walls. Sounds and stops are where a player can stand, and no square has two doors or two sounds. A
+  stop changes only doors and sounds that are there, and each at most once.
+- Every edit, opened file and level read from the browser is checked. Proved: the check passes just
+  the levels that keep those rules, and the sample and the empty level keep them.
+- Only tested: that a good edit is accepted and does what it says, and that a stop's change keeps to
   its door or sound as others are removed.
-- The walkthrough's passages have each step exactly once. What they say is only tested.
 
-The proofs are about calls that return, so only tests show that the page doesn't panic or hang.
-Undo, saving, keeping replaced levels, downloads and opening older levels are only tested too. The
-page has been run only in Chromium. Nobody has yet tried it with a real screen reader, or judged its
-synthesized sounds by ear.
+**The walkthrough has each step exactly once.** That's proved. What it says of them is only tested.
+
+Only tests show that the page doesn't crash or hang. Undo, saving, keeping replaced levels,
+downloads and opening older levels are only tested too. The page has been run only in Chromium.
+Nobody has yet tried it with a real screen reader, or judged its synthesized sounds by ear.
 
 ## What the brief left open
 
