@@ -62,7 +62,7 @@ maker. The first matters most.
    follow that, closing a door would have to be allowed to make the other sounds louder.
 2. **In the headphones, a loud sound is ducked by less than 10 dB.** In the ticket's case 6, with
    both clues ducking, the words take Engine from 74 to 64 dB, and its volume falls by 2 dB. The
-   ticket says "exactly 10 dB softer". The drowned and the clear mix then sound almost the same.
+   ticket says "exactly 10 dB softer". Those 2 dB are all that tell three warnings from none.
 3. **A silent stretch that ducking causes doesn't say so.** In the ticket's case 5 it says "No
    landmark reaches here. Add one, or let one carry farther." Fountain does reach, and Radio, which
    takes it away, isn't named.
