@@ -1,6 +1,8 @@
 // Clicks and drags on a page that's scrolled, where the panels under the drawing come and go.
+import random
 import test_tabs { BrowserTab, css }
-import ./helpers { at, room }
+import ./changes
+import ./helpers { at, every_cell, room }
 import ./page_helpers { keys, open_level, said, saved_level }
 import ./plan { Door, Plan }
 import ./sample
@@ -84,4 +86,52 @@ test "with the page scrolled, a click on a room's floor leaves its door and its 
   scroll_down(tab)
   click_on(tab, at(15, 11))
   expect said(tab).starts_with("Column 15, row 11. East.") and saved_level(tab) == pair
+}
+
+// Leaves the page scrolled by any amount, with tall or short panels under the drawing, and with the
+// focus on the plan or in a field. Returns the squares that are well within the window.
+fn unsettle(tab: BrowserTab, height: Int, edit rng: random.Rng) -> List<Cell> {
+  tab.press_in(css("#plan"), ["o", "o", "shift+t", "shift+d", "w"][rng.below(5)])
+  if rng.below(2) == 0 { keys(tab, "enter") }
+  scroll_down(tab, pixels: -2000.0)
+  scroll_down(tab, pixels: [4.0, 8.0, 12.0][rng.below(3)] * square_size(tab))
+  (top, side) = (tab.bounding_box(css("#plan")).y, square_size(tab))
+  every_cell().filter(cell => 3.0 * side < top + F64(cell.y) * side < F64(height) - 3.0 * side)
+}
+
+test "however the page is scrolled, a click anywhere in a square moves only the cursor" {
+  set_time_limit(120s)
+  (width, height) = each((1366, 650), (1440, 790), (960, 470), (390, 500))
+  var rng = random.new(width)
+  tab = open_in_window(sample.clockmakers_house(), width, height)
+  for _ in 0..6 {
+    in_sight = unsettle(tab, height, edit rng)
+    cell = in_sight[rng.below(in_sight.size)]
+
+    // From the edge, the slip takes the mouse into the next square.
+    (middle, before) = (middle_of(tab, cell), tab.bounding_box(css("#plan")))
+    across = [0.0, square_size(tab) / 2.0 - 1.0][rng.below(2)]
+    press_and_slide(tab, Spot { ..middle, x: middle.x + across }, 2.0, 0.0)
+    expect said(tab).starts_with("Column {cell.x}, row {cell.y}.") and tab.is_disabled("Undo")
+    expect tab.bounding_box(css("#plan")) == before
+  }
+}
+
+test "however the page is scrolled, a drag goes just as far as the mouse" {
+  set_time_limit(120s)
+  (width, height) = each((1366, 650), (1440, 790), (960, 470), (390, 500))
+  var rng = random.new(width)
+  tab = open_in_window(sample.clockmakers_house(), width, height)
+  for _ in 0..6 {
+    (in_sight, before) = (unsettle(tab, height, edit rng), saved_level(tab))
+    movable = in_sight.filter(cell => before.things_at(cell).any(thing => thing is not :room(_)))
+    from = movable[rng.below(movable.size)]
+    to = from.moved(rng.below(5) - 2, rng.below(5) - 2) else continue
+    (dx, dy, side) = (to.x - from.x, to.y - from.y, square_size(tab))
+    press_and_slide(tab, middle_of(tab, from), F64(dx) * side, F64(dy) * side)
+    wanted = changes.apply(before, :move(before.things_at(from)[0], dx, dy)) catch _ { before }
+    expect saved_level(tab) == wanted
+    expect tab.attribute(css(".cursor"), "transform")
+      == "translate({10 * to.x + 5} {10 * to.y + 5})"
+  }
 }
