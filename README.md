@@ -16,7 +16,9 @@ It has no server, and is written in Stet, whose pages are experimental.
 ## Using it
 
 The page opens on a sample level with three faults to mend. Every move is described in the line
-under the drawing, which is a live region for screen readers. Clicking and dragging work too.
+under the drawing, which is a live region for screen readers. Clicking and dragging work too. A
+click only moves the cursor, even if it slips by up to 3 pixels into the next square. A drag goes as
+far as the mouse does, and scrolling meanwhile adds nothing to it.
 
 | Keys, while the plan has the focus | |
 |-|-|

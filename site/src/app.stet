@@ -8,6 +8,7 @@ import ./help { Help }
 import ./inspector { Inspector }
 import ./level
 import ./opening { OpenDialog, ReplacedDialog }
+import ./pointer
 import ./reading { ReadingPanel }
 import ./status { StatusLine }
 import ./toolbar { Toolbar }
@@ -20,6 +21,7 @@ view Page() {
 
   <div
     class="app"
+    style.min-height="calc(100dvh + {pointer.scrolled}px)"
     on.keydown={
       if @listener.press(event, commands.anywhere()) is some(chosen) { commands.run(chosen) }
     }
