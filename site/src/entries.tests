@@ -1,9 +1,8 @@
 import ./changes
 import ./generated { any_level }
 import ./hearing
-import ./helpers { at, low, stop_at, straight_walk }
+import ./helpers { at, low, stop_at, straight_walk, with_duckers }
 import ./marks { Section }
-import ./plain_ducking { ducked_squares }
 import ./plain_text { plain_entries }
 import ./report
 import ./sample
@@ -85,27 +84,87 @@ test "a faint wind isn't blamed for a silent stretch that no landmark reaches" {
   ]
 }
 
-// The background's ducking is left in place. The warnings go by the ducked levels, so a landmark
-// that's ducked below 30 dB doesn't reach the step, whichever sound ducks it.
-test "the background is blamed just when taking it away would shorten the silence" (seed: u16) {
-  level = any_level(seed)
-  var quiet = level
-  for index in reverse 0..level.sounds.size {
-    if not level.sounds[index].is_guide() { quiet = changes.apply(quiet, :remove(:sound(index))) }
+// Ducking seldom decides a warning in `any_level`, so here a third of the sounds duck, and the rest
+// are soft.
+fn ducked_level(seed: u16) -> Plan {
+  var level = any_level(seed)
+  for index, edit sound in level.sounds {
+    sound.ducks_others = index % 3 == 0
+    sound.loudness = if sound.ducks_others { 50 + index } else { min(sound.loudness, 48) }
+    if sound.ducks_others and seed % 4 > 0 { sound.role = :background }
   }
 
-  (found, hushed) = (Survey(level), Survey(quiet))
+  level
+}
+
+test "ducked levels often have each cause of a warning" {
+  told = List.filled_by(60, seed => lines(ducked_level(u16(seed)), :warnings).join(" "))
+  for cause in ["landmarks away", "takes it away", "background here", "reaches here"] {
+    expect told.count(text => text.contains(cause)) >= 5
+  }
+}
+
+test "where ducking decides the warnings, each is that of the slow model" (seed: u16) {
+  level = ducked_level(seed)
+  told = lines(level, :warnings)
+  expect told == plain_entries(level)[..told.size].map(((title, detail)) => "{title}: {detail}")
+}
+
+fn without_background(take level: Plan) -> Plan {
+  for index in reverse 0..level.sounds.size {
+    if not level.sounds[index].is_guide() { level = changes.apply(level, :remove(:sound(index))) }
+  }
+
+  level
+}
+
+// Whether the edited level has less of the fault. It has to have the same route.
+fn is_eased(warning: Warning, edited: Survey) -> Bool {
+  match warning {
+    :silence(steps) => edited.heard[steps.first..=steps.last].any(
+      here => not hearing.guides(edited.plan, here).is_empty()
+    )
+    :missed(_) => not edited.warnings.has(warning)
+    else => false
+  }
+}
+
+test "no landmark is said to reach only where taking the background away wouldn't help" (
+  seed: u16,
+) {
+  level = each(any_level(seed), ducked_level(seed))
+  (found, hushed) = (Survey(level), Survey(without_background(level)))
   for index, warning in found.warnings {
-    :silence(steps) = warning else continue
-    var would_help = false
-    for step in steps.first..=steps.last {
-      is_ducking = ducked_squares(found.level_at(step)).has(found.route.steps[step].at)
-      for one in hearing.guides(quiet, hushed.heard[step]) {
-        is_spared = not is_ducking or one.is_ducked or quiet.sounds[one.sound].ducks_others
-        if is_spared or one.level >= 400 { would_help = true }
-      }
+    if Entry(found, :warning(index)).detail.contains("No landmark reaches here.") {
+      expect not is_eased(warning, hushed)
+    }
+  }
+}
+
+test "ducking is blamed just when ending it would help, and otherwise the background likewise" (
+  seed: u16,
+) {
+  level = each(any_level(seed), ducked_level(seed))
+  (found, unducked) = (Survey(level), Survey(with_duckers(level, [])))
+  hushed = Survey(without_background(unducked.plan))
+  for index, warning in found.warnings {
+    detail = Entry(found, :warning(index)).detail
+    expect detail.contains("Ducking") == is_eased(warning, unducked)
+    if warning is :silence(_) and not detail.contains("Ducking") {
+      expect detail.contains("background") == is_eased(warning, hushed)
+    }
+  }
+}
+
+test "it helps to stop just the sounds that a warning names from ducking" (seed: u16) {
+  found = Survey(ducked_level(seed))
+  for index, warning in found.warnings {
+    named = Entry(found, :warning(index)).detail.cut_text("Ducking by ").1 else continue
+    var edited = copy found.plan
+    for edit sound in edited.sounds {
+      if named.replace(",", "").contains("{sound.name} ") { sound.ducks_others = false }
     }
 
-    expect Entry(found, :warning(index)).detail.contains("background") == would_help
+    expect is_eased(warning, Survey(edited))
   }
 }

@@ -17,3 +17,8 @@ pub fn ducked_squares(level: Plan) -> Set<Cell> {
 
   squares
 }
+
+// Whether that sound by itself would duck the others on the square.
+pub fn plainly_ducks(level: Plan, sound: Int, cell: Cell) -> Bool {
+  ducked_squares(Plan { ..level, sounds: [level.sounds[sound]] }).has(cell)
+}

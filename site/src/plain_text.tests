@@ -1,6 +1,8 @@
 // A slow model of the text view. It words each entry afresh from the level, with none of the page's
 // phrases. Names mustn't be blank.
 import ./grid { Cell }
+import ./helpers { with_duckers }
+import ./plain_ducking { plainly_ducks }
 import ./plan { DoorState, Plan, Stop }
 import ./runs { Run }
 import ./survey { Survey }
@@ -8,10 +10,10 @@ import ./warnings { Warning }
 
 // The title and the details of each entry, in the text view's order.
 pub fn plain_entries(level: Plan) -> List<(Text, Text)> {
-  found = Survey(level)
+  (found, unducked) = (Survey(level), Survey(with_duckers(level, [])))
   var lines = List<(Text, Text)>()
   for index, warning in found.warnings {
-    (title, detail) = about_warning(found, warning)
+    (title, detail) = about_warning(found, unducked, warning)
     lines.push(("{letters()[index]}. {title}", detail))
   }
 
@@ -71,14 +73,32 @@ pub fn plain_then(level: Plan, stop: Stop) -> Text {
   if parts.is_empty() { "" } else { " Then {in_words(parts)}." }
 }
 
-fn about_warning(found: Survey, warning: Warning) -> (Text, Text) {
+// Names each sound that ducks at any of the steps.
+fn ducking_at(found: Survey, steps: [Int]) -> Text {
+  var names = List<Text>()
+  for index, sound in found.plan.sounds {
+    if steps.any(step => plainly_ducks(found.level_at(step), index, found.route.steps[step].at)) {
+      names.push(sound.name)
+    }
+  }
+
+  "Ducking by {in_words(names)}"
+}
+
+fn about_warning(found: Survey, unducked: Survey, warning: Warning) -> (Text, Text) {
   sounds = found.plan.sounds
   match warning {
     :silence(steps) => {
-      roles = found.heard[steps.first..=steps.last].flat_map(
+      mended = List.filled_by(steps.size(), step => steps.first + step).filter(step => {
+        unducked.heard[step].any(one => one.drowned_by is none and sounds[one.sound].is_guide())
+      })
+
+      roles = unducked.heard[steps.first..=steps.last].flat_map(
         here => here.map(one => sounds[one.sound].role)
       )
-      cause = if not roles.has(:landmark) and not roles.has(:clue) {
+      cause: Text = if not mended.is_empty() {
+        "{ducking_at(found, mended)} takes the landmarks away here. Add a louder one, or change the ducking."
+      } else if not roles.has(:landmark) and not roles.has(:clue) {
         "No landmark reaches here. Add one, or let one carry farther."
       } else {
         "No landmark stands out from the background here. Add one, or turn the background down."
@@ -96,7 +116,12 @@ fn about_warning(found: Survey, warning: Warning) -> (Text, Text) {
       advice = "Give one another character or pitch."
       ("Look-alike sounds", "{stretch(found, steps)} {cause} at a similar pitch. {advice}")
     }
-    :missed(clue) => ("Missed clue", "{sounds[clue].name} can't be heard anywhere on the route.")
+    :missed(clue) => {
+      mended = List.filled_by(found.heard.size, step => step)
+        .filter(step => unducked.heard[step].any(one => one.sound == clue))
+      cause = if mended.is_empty() { "" } else { " {ducking_at(found, mended)} takes it away." }
+      ("Missed clue", "{sounds[clue].name} can't be heard anywhere on the route.{cause}")
+    }
     :no_way(stop, is_locked_out) => {
       leg = "from stop {stop} to stop {stop + 1}"
       cause = if is_locked_out { "Locked doors bar every way {leg}" } else { "No doors lead {leg}" }
