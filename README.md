@@ -77,6 +77,11 @@ The ticket for this left four choices, which the owner has since agreed to:
 - A ducked sound keeps its direction, and isn't heard if it falls below 30 dB. Drowning, the
   warnings, the floor's colors and the headphones all go by the ducked levels.
 - Every description of a ducked sound adds ", ducked", before any ", drowned by".
+- A silent stretch blames ducking if, with nothing ducking, a landmark or a clue would be made out
+  at one of its steps. Otherwise it gives the cause that those steps would have with nothing
+  ducking. A missed clue blames ducking if it would then be heard on the route.
+- Such a warning names every sound that ducks at the steps where ducking makes that difference, even
+  from behind a shut door, in the text view's order.
 
 Where the ticket for this left a choice:
 - **A ducking sound ducks on every square where it would be heard with all the doors open,** even
@@ -85,7 +90,6 @@ Where the ticket for this left a choice:
   "ducked" where no ducking sound is heard.
 - The master volume is set as if nothing ducked, so the switch changes only the ducked sounds. The
   headphones squeeze levels above 60 dB, so a duck from 74 to 64 dB is a drop of 2 dB there.
-- A silent stretch whose landmarks are all ducked below 30 dB says "No landmark reaches here."
 
 ## The rules that it keeps
 

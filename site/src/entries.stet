@@ -1,4 +1,5 @@
 // What the text view says about each object and warning.
+import ./causes { Cause }
 import ./grid { Cell }
 import ./marks { Mark }
 import ./phrases { listed, place, position, sound_name }
@@ -24,7 +25,7 @@ pub fn Entry.new(survey: Survey, mark: Mark) -> Entry {
     }
     :warning(index) => {
       warning = survey.warnings[index]
-      (title, detail) = warning_words(survey, warning)
+      (title, detail) = warning_words(survey, warning, survey.causes[index])
       Entry { title: "{letter(index)}. {title}", detail, at: start_of(survey, warning) }
     }
   }
@@ -91,10 +92,10 @@ pub fn start_of(survey: Survey, warning: Warning) -> Cell {
 }
 
 // The title and the details.
-fn warning_words(survey: Survey, warning: Warning) -> (Text, Text) {
+fn warning_words(survey: Survey, warning: Warning, blamed: Cause?) -> (Text, Text) {
   plan = survey.plan
   match warning {
-    :silence(steps) => along(survey, steps, "Silent stretch", silence_cause(survey, steps))
+    :silence(steps) => along(survey, steps, "Silent stretch", silence_cause(plan, blamed))
     :drowned(steps, clue, under) => {
       louder = listed(under.map(sound => sound_name(plan, sound)))
       cause = "{sound_name(plan, clue)} is lost under {louder}."
@@ -110,8 +111,15 @@ fn warning_words(survey: Survey, warning: Warning) -> (Text, Text) {
       cause = "{pair} are both {plan.sounds[one].character.name} at a similar pitch."
       along(survey, steps, "Look-alike sounds", "{cause} Give one another character or pitch.")
     }
-    :missed(clue) =>
-      ("Missed clue", "{sound_name(plan, clue)} can't be heard anywhere on the route.")
+    :missed(clue) => {
+      cause = if blamed is some(:ducking(by)) {
+        " {ducking_by(plan, by)} takes it away."
+      } else {
+        ""
+      }
+
+      ("Missed clue", "{sound_name(plan, clue)} can't be heard anywhere on the route.{cause}")
+    }
     :no_way(stop, is_locked_out) => {
       cause = if is_locked_out { "Locked doors bar every way" } else { "No doors lead" }
       ("No way through", "{cause} from stop {stop} to stop {stop + 1}, so the route ends early.")
@@ -130,11 +138,15 @@ fn along(survey: Survey, run: Run, title: Str, cause: Str) -> (Text, Text) {
   (title, "{phrases.steps(run)}, in {places}. {cause}")
 }
 
-fn silence_cause(survey: Survey, run: Run) -> Text {
-  heard = survey.heard[run.first..=run.last]
-  if heard.all(here => here.all(one => not survey.plan.sounds[one.sound].is_guide())) {
-    "No landmark reaches here. Add one, or let one carry farther."
-  } else {
-    "No landmark stands out from the background here. Add one, or turn the background down."
+fn silence_cause(plan: Plan, blamed: Cause?) -> Text {
+  match blamed else panic("every silent stretch has a cause") {
+    :out_of_reach => "No landmark reaches here. Add one, or let one carry farther."
+    :background =>
+      "No landmark stands out from the background here. Add one, or turn the background down."
+    :ducking(by) => "{ducking_by(plan, by)} takes the landmarks away here. Add a louder one, or change the ducking."
   }
+}
+
+fn ducking_by(plan: Plan, sounds: [Int]) -> Text {
+  "Ducking by {listed(sounds.map(sound => sound_name(plan, sound)))}"
 }

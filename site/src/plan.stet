@@ -102,6 +102,10 @@ pub fn Plan.with_doors_open(self) -> Plan {
   Plan { ..self, doors: @doors.map(door => Door { ..door, state: :open }) }
 }
 
+pub fn Plan.without_ducking(self) -> Plan {
+  Plan { ..self, sounds: @sounds.map(sound => Sound { ..sound, ducks_others: false }) }
+}
+
 pub fn Plan.can_stand_at(self, cell: Cell) -> Bool {
   @room_at(cell) is not none or @door_at(cell) is not none
 }

@@ -1,4 +1,5 @@
 // Everything that's worked out from a plan.
+import ./causes { Cause }
 import ./hearing { Heard, Soundscape, is_true_hearing }
 import ./plan { Plan, is_valid }
 import ./route { Route, is_true_route }
@@ -6,13 +7,14 @@ import ./stages
 import ./warnings { Warning, are_true_warnings }
 
 // `soundscape` is that of the start. `heard` has what's heard at each of the route's steps, as the
-// level then stands.
+// level then stands. `causes` has one for each warning.
 pub type Survey {
   pub readonly plan: Plan,
   pub readonly soundscape: Soundscape,
   pub readonly route: Route,
   pub readonly heard: List<List<Heard>>,
   pub readonly warnings: List<Warning>,
+  pub readonly causes: List<Cause?>,
 }
   // Each part follows its rules, and is worked out from this plan and the parts before it.
   claim @soundscape.plan == @plan
@@ -30,10 +32,12 @@ pub fn Survey.new(plan: Plan) -> Survey {
   soundscape = Soundscape(plan)
   way = route.find(plan)
   heard = heard_along(way, soundscape)
-  Survey { plan, soundscape, route: way, heard, warnings: warnings.find(plan, way, heard) }
+  found = warnings.find(plan, way, heard)
+  blamed = causes.find(plan, way, heard, found)
+  Survey { plan, soundscape, route: way, heard, warnings: found, causes: blamed }
 }
 
-fn heard_along(way: Route, start: Soundscape) -> List<List<Heard>> {
+pub fn heard_along(way: Route, start: Soundscape) -> List<List<Heard>> {
   spec plan = start.plan
 
   proved require way.arrivals.size <= plan.stops.size
