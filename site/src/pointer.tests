@@ -88,6 +88,18 @@ test "with the page scrolled, a click on a room's floor leaves its door and its 
   expect said(tab).starts_with("Column 15, row 11. East.") and saved_level(tab) == pair
 }
 
+test "a drag takes the stop that was gone to from under the fountain, and a click lets it go" {
+  set_time_limit(120s)
+  tab = open_level(sample.clockmakers_house())
+  keys(tab, "o t shift+t shift+t shift+t shift+t shift+t")
+  press_and_slide(tab, middle_of(tab, at(6, 4)), 2.0 * square_size(tab), 0.0)
+  expect said(tab).starts_with("Moved Stop 5 2 east.")
+  press_and_slide(tab, middle_of(tab, at(8, 4)), -2.0 * square_size(tab), 0.0)
+  expect tab.texts(css(".inspector h2")) == ["Changes at stop 5"]
+  click_on(tab, at(6, 4))
+  expect tab.texts(css(".inspector h2")) == ["This sound"]
+}
+
 // Leaves the page scrolled by any amount, with tall or short panels under the drawing, and with the
 // focus on the plan or in a field. Returns the squares that are well within the window.
 fn unsettle(tab: BrowserTab, height: Int, edit rng: random.Rng) -> List<Cell> {

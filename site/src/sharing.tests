@@ -1,5 +1,5 @@
 // Stops that share a square.
-import test_tabs { css, open_tab }
+import test_tabs { BrowserTab, css, open_tab }
 import ./helpers { at, stop_at, straight_walk }
 import ./page_helpers { go_to_stop, keys, open_level, said, saved_level }
 import ./plan { Plan }
@@ -86,4 +86,40 @@ test "two stops on a square are swapped in the text view, and each keeps its own
   expect saved_level(tab).stops[1..3] == [opening, locking]
   expect tab.is_focused("Move stop 3 at column 8, row 3")
   expect tab.texts(css("#text-stops small")).last() == "Not reached. In West, column 4, row 3."
+}
+
+fn fields(tab: BrowserTab) -> Text { tab.texts(css(".inspector h2")).join("") }
+
+// The sample with a stop 5 on stop 4's square, which closes door 1.
+fn with_fifth_stop() -> BrowserTab {
+  tab = open_tab("/")
+  keys(tab, "shift+t shift+t shift+t shift+t t")
+  tab.click("Add change")
+  expect said(tab).starts_with("Made stop 5 close door 1.")
+  keys(tab, "escape")
+  tab
+}
+
+test "once the stop that was gone to is removed, commands take the top one" {
+  tab = with_fifth_stop()
+  go_to_stop(tab, 4)
+  keys(tab, "delete t")
+  expect fields(tab) == "Changes at stop 5"
+  keys(tab, "delete")
+  expect said(tab) == "Removed Stop 5."
+}
+
+test "a stop stays chosen when it's carried onto a later one" {
+  tab = open_tab("/")
+  keys(tab, "shift+t shift+t shift+t g {"left ".repeat(19)}enter delete")
+  expect said(tab).starts_with("Removed Stop 3.")
+}
+
+test "a stop stays chosen when it's moved up the order" {
+  set_time_limit(120s)
+  tab = with_fifth_stop()
+  keys(tab, "shift+t")
+  tab.focus("Move stop 5 at column 10, row 16")
+  keys(tab, "space up space")
+  expect fields(tab) == "Changes at stop 4" and tab.is_visible("Remove the change to Door 1")
 }
