@@ -1,8 +1,10 @@
 // Stops that share a square.
+import json
+import random
 import test_tabs { BrowserTab, css, open_tab }
-import ./helpers { at, stop_at, straight_walk }
+import ./helpers { at, low, stop_at, straight_walk }
 import ./page_helpers { go_to_stop, keys, open_level, said, saved_level }
-import ./plan { Plan }
+import ./plan { DoorState, Plan, Thing }
 import ./proofreading { expect_text_matches_drawing }
 
 with test_tabs
@@ -122,4 +124,59 @@ test "a stop stays chosen when it's moved up the order" {
   tab.focus("Move stop 5 at column 10, row 16")
   keys(tab, "space up space")
   expect fields(tab) == "Changes at stop 4" and tab.is_visible("Remove the change to Door 1")
+}
+
+// Six stops on three squares, one of which has a sound. Each stop's change tells it from the rest.
+fn crowded() -> Plan {
+  stops = List.filled_by(6, index => {
+    stop_at(2 + index % 3, 3, changes: [:door(index % 2, DoorState.all[index / 2])])
+  })
+
+  Plan { ..straight_walk([low("Clock", 3, 50, :ticking)]), stops }
+}
+
+test "through any edits, commands take the stop that was gone to while it lasts, or the top thing" {
+  set_time_limit(120s)
+  var rng = random.new(each(0..4)), chosen = crowded().stops[0].changes, column = 2
+  tab = open_level(crowded())
+  go_to_stop(tab, 1)
+  for _ in 0..14 {
+    var level = saved_level(tab)
+    if level.stops.size < 2 { break }
+    pick = rng.below(level.stops.size)
+    is_there = level.stops.any(stop => stop.changes == chosen)
+    match rng.below(6) {
+      0 if level.stops[pick].changes.size > 0 => {
+        go_to_stop(tab, pick + 1)
+        (chosen, column) = (level.stops[pick].changes, level.stops[pick].at.x)
+      }
+      1 if is_there => {
+        tab.press_in(css("#plan"), "g")
+        keys(tab, if column == 4 { "left left enter" } else { "right enter" })
+        column = if column == 4 { 2 } else { column + 1 }
+      }
+      2 if is_there => {
+        tab.press_in(css("#plan"), "delete")
+        expect saved_level(tab).stops == level.stops.filter(stop => stop.changes != chosen)
+        keys(tab, ["ctrl+z", "t"][rng.below(2)])
+      }
+      3 if level.stops[pick].changes.size > 0 => {
+        // Another tab removes a stop.
+        _ = level.stops.remove(pick)
+        tab.store(:local, "level", json.encode(level))
+      }
+      else => {
+        tab.focus(css("#text-stops li:nth-child({pick + 1}) button:not(.entry)"))
+        keys(tab, if pick == 0 { "space down space" } else { "space up space" })
+      }
+    }
+
+    level = saved_level(tab)
+    wanted = level.stops.find_where(stop => stop.changes == chosen).map(index => Thing.stop(index))
+    expect fields(tab) == match wanted else level.things_at(at(column, 3))[0] {
+      :stop(index) => "Changes at stop {index + 1}"
+      :sound(_) => "This sound"
+      else => "This room"
+    }
+  }
 }
