@@ -33,7 +33,10 @@ far as the mouse does, and scrolling meanwhile adds nothing to it.
 | Delete, Ctrl+Z, Ctrl+K, ? | Remove, undo, find a command, and see all the keys |
 
 Where things share a square, commands take the one that you went to by its key or its entry, and
-otherwise the top one: a sound, then the stops from the latest back, then a door or a room.
+otherwise the top one: a sound, then the stops from the latest back, then a door or a room. What you
+went to stays chosen as it's carried, dragged or reordered, until the cursor leaves it or you click
+it. The top one is taken once it's removed, or something new is put on its square, and Undo reverses
+that too. Grabbing a thing that you came to by the arrows doesn't choose it.
 
 The level is saved in the browser. The File menu opens and downloads levels, and a text report. It
 also brings back any of the last 20 levels that were replaced by a new one, the sample or a file.

@@ -11,9 +11,9 @@ import ./status
 pub fn make(change: Change, field: Text? = none) {
   before = copy editor.checked
   after = changes.apply(before.plan, change) catch flaw { return status.say(flaw.message) }
-  if after == before.plan { return status.say("Nothing changed.") }
   deed = deeds.describe(change, before.plan, after)
-  level.change_to(after, deed, field)
+  level.change_to(level.tags.edited(change, after), deed, field)
+  if after == before.plan { return status.say("Nothing changed.") }
   status.say(deed + deeds.warning_news(before, editor.checked))
 }
 
@@ -26,7 +26,7 @@ pub fn begin_room() {
 }
 
 pub fn grab() {
-  thing = editor.things_here.first() else return status.say("There's nothing here to move.")
+  thing = editor.subject else return status.say("There's nothing here to move.")
   editor.begin(:carry(thing, editor.cursor), editor.cursor)
 }
 
@@ -41,7 +41,7 @@ pub fn begin_resize() {
 pub fn finish() {
   begun = editor.in_hand else return
   change = begun.change(editor.cursor)
-  if editor.preview is not none { editor.let_go() }
+  if editor.preview is not none { editor.put_down() }
   make(change)
 }
 
@@ -53,7 +53,7 @@ pub fn cancel() {
 pub fn add_or_toggle_door() { make(changes.for_door_key(level.current, editor.cursor)) }
 
 pub fn remove() {
-  thing = editor.things_here.first() else return status.say("There's nothing here to remove.")
+  thing = editor.subject else return status.say("There's nothing here to remove.")
   make(:remove(thing))
 }
 

@@ -20,7 +20,7 @@ pub type Change =
   | toggle_ducking(Int)
   | set_stop_change(stop: Int, change: StopChange)
   | remove_stop_change(stop: Int, subject: Thing)
-  | reorder_stops(List<Stop>)
+  | reorder_stops(order: List<Int>)
   | rename_room(Int, Text)
   | rename_level(Text)
 
@@ -86,13 +86,41 @@ pub fn apply(plan: Plan, change: Change) -> Plan {
     :set_stop_change(stop, wanted) => set_change(edit next.stops[stop], wanted)
     :remove_stop_change(stop, subject) =>
       next.stops[stop].changes.retain(other => other.subject() != subject)
-    :reorder_stops(stops) => next.stops = stops
+    :reorder_stops(order) => next.stops = order.map(index => plan.stops[index])
     :rename_room(index, name) => next.rooms[index].name = name
     :rename_level(name) => next.name = name
   }
 
   if next.flaw() is some(flaw) { fail flaw }
   next
+}
+
+// Finds a thing again once the change has turned `before` into `after`, unless it has gone.
+pub fn follow(thing: Thing, change: Change, before: Plan, after: Plan) -> Thing? {
+  if change is :reorder_stops(order) and thing is :stop(index) {
+    return :stop(try order.find(index))
+  }
+
+  if not survives(thing, change, before, after) { return none }
+  earlier = List.filled_by(thing.index(), index => thing.numbered(index))
+  thing.numbered(earlier.count(other => survives(other, change, before, after)))
+}
+
+fn survives(thing: Thing, change: Change, before: Plan, after: Plan) -> Bool {
+  if change == :remove(thing) { return false }
+  at = match thing {
+    :room(_) => return true
+    :door(index) => before.doors[index].at
+    :sound(index) => before.sounds[index].at
+    :stop(index) => before.stops[index].at
+  }
+
+  is_supported = if thing is :door(_) { after.door_at(at) is not none } else { after.can_stand_at(at) }
+  match change {
+    :move(:room(index), _, _) => is_supported or before.rooms[index].floor.has(at)
+    :remove(_) | :resize_room(_, _) => is_supported
+    else => true
+  }
 }
 
 fn new_room_name(plan: Plan) -> Text {

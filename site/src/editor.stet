@@ -9,6 +9,7 @@ import ./marks { Mark }
 import ./narration
 import ./phrases
 import ./plan { Plan, Thing }
+import ./roster { Tag }
 import ./status
 import ./survey { Survey }
 
@@ -17,21 +18,27 @@ pub var cursor = Cell { x: 15, y: 4 }
 // Several warnings can start on one square, so the cursor alone can't say which comes next.
 var last_visited: Mark? = none
 
-// The thing that was gone to by name, and all that was on its square then. If that changes, as when
-// a sound is placed there, the choice lapses.
-var chosen: (Thing, List<Thing>)? = none
+// The thing that was gone to by name, the square where it's chosen, and the level's next tag then.
+data Choice { tag: Tag, at: Cell, next_tag: Tag }
+
+var choice: Choice? = none
 
 live pile = level.current.things_at(@cursor)
 
-// What's under the cursor, in the order that commands take it: the chosen thing, then top down.
-pub live things_here: List<Thing> = if @chosen is some((thing, among)) and among == @pile {
-  [thing] + @pile.filter(other => other != thing)
+// Anything that has since been added to the square, as when a sound is placed, overrides the choice.
+live chosen: Thing? = if @choice is some(made)
+  and made.at == @cursor
+  and @pile.all(thing => level.tags.tag(thing) < made.next_tag) {
+  @pile.first_where(thing => level.tags.tag(thing) == made.tag)
 } else {
-  @pile
+  none
 }
 
+// What commands take: the chosen thing, or else the top one under the cursor.
+pub live subject: Thing? = if @chosen is none { @pile.first() } else { @chosen }
+
 // The stop that was gone to by name, or else the first that's on this square.
-pub live stop_here: Int? = if @chosen is some((:stop(index), among)) and among == @pile {
+pub live stop_here: Int? = if @chosen is some(:stop(index)) {
   index
 } else {
   level.current.stops.find_where(stop => stop.at == @cursor)
@@ -88,12 +95,24 @@ pub fn begin(begun: Gesture, at: Cell) {
 
 pub fn let_go() { @held = none }
 
+// Ends a gesture that's about to be made. A chosen thing stays chosen where it's put.
+pub fn put_down() {
+  if @in_hand is some(:carry(thing, _)) and @choice?.tag == level.tags.tag(thing) { choose(thing) }
+  let_go()
+}
+
+fn choose(thing: Thing) {
+  @choice = Choice { tag: level.tags.tag(thing), at: @cursor, next_tag: level.tags.next_tag }
+}
+
+pub fn forget_choice() { @choice = none }
+
 pub fn focus_plan() { Window.focus("plan") }
 
 fn put_cursor(cell: Cell) {
   @cursor = cell
   @walked = none
-  if @in_hand is none { @chosen = none }
+  if @in_hand is none { forget_choice() }
 }
 
 pub fn stand_at(index: Int) {
@@ -107,6 +126,13 @@ pub fn go_to(cell: Cell) {
     some(begun) => "{narration.heading(cell)} {begun.progress(level.current, cell)}"
     none => narration.square(@shown.soundscape, cell)
   })
+}
+
+// A press on the chosen thing's square may be the start of dragging it.
+pub fn press_on(cell: Cell) {
+  kept: Thing? = if cell == @cursor and @in_hand is none { @chosen } else { none }
+  go_to(cell)
+  if kept is some(thing) { choose(thing) }
 }
 
 pub fn move(heading: Heading) { go_toward(heading, @cursor.next(heading)) }
@@ -129,7 +155,7 @@ pub fn visit(mark: Mark) {
   if @in_hand is not none { return go_to(entry.at) }
   put_cursor(entry.at)
   match mark {
-    :thing(thing) => @chosen = (thing, @pile)
+    :thing(thing) => choose(thing)
     :warning(index) => @walked = @shown.warnings[index].stretch()?.first
   }
 

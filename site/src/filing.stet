@@ -31,7 +31,7 @@ fn switch_to(next: Plan, deed: Str) {
   last = copy level.current
   if next == last { return status.say("{deed} Nothing changed.") }
   @set_aside.change(it => it.keep(last))
-  level.change_to(next, deed)
+  level.change_to(level.tags.replaced(next), deed)
   caution = if @set_aside.has_failed { " It couldn't be kept, so a reload loses it." } else { "" }
   status.say("{deed} Undo brings back the last one.{caution}")
 }

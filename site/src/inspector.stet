@@ -10,8 +10,6 @@ import ./stop_fields { StopFields }
 import ./walk
 
 pub view Inspector() {
-  live subject = editor.things_here.first()
-
   <section
     class="panel inspector"
     aria-label="Details"
@@ -22,7 +20,7 @@ pub view Inspector() {
       <h2>"Preview"</h2>
       <p class="muted">"The drawing and the warnings show what you'll get if you finish here."</p>
     } else {
-      match @subject {
+      match editor.subject {
         some(:sound(index)) => <SoundFields
           key={index}
           index={index}

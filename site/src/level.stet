@@ -3,13 +3,15 @@ import json
 import storage
 import extra/undo
 import ./plan { Plan, is_valid }
+import ./roster { Roster }
 import ./sample
 
 // `deed` describes the change that led to this version.
-data Version { plan: Plan, deed: Text }
+data Version { roster: Roster, deed: Text }
 
 var history = undo.History<Version>.new(max_steps: 200)
 var last_deed = ""
+var known = Roster()
 
 // The field that made the last change, if it may add to that change.
 var open_field: Text? = none
@@ -22,6 +24,7 @@ live saved = storage.slot(
 )
 
 pub live current = @saved.value
+pub live tags = if @known.plan == @current { @known } else { @known.recognized(@current) }
 pub live is_unreadable = @saved.is_unreadable
 pub live can_undo = @history.can_undo()
 pub live can_redo = @history.can_redo()
@@ -36,27 +39,29 @@ fn read(text: Str) -> Plan? {
 // Otherwise Undo would erase another tab's work.
 fn forget_history() {
   @history.clear()
+  @known = @tags
   @open_field = none
 }
 
 // Changes in a row from one `field`, such as the letters of a name, are undone together.
-pub fn change_to(next: Plan, deed: Str, field: Text? = none) {
+pub fn change_to(next: Roster, deed: Str, field: Text? = none) {
   // The proofs about sound and the route are for valid levels, so no caller may pass another.
-  proved require is_valid(next)
+  proved require is_valid(next.plan)
 
-  if next == @current { return }
-  if field is none or field != @open_field {
-    @history.record(Version { plan: @current, deed: @last_deed })
-  }
+  // Two stops that are just alike can change places, and leave the plan as it was.
+  last = Version { roster: @tags, deed: @last_deed }
+  @known = next
+  if next.plan == @current { return }
+  if field is none or field != @open_field { @history.record(last) }
 
   @open_field = field
   @last_deed = deed
-  @saved.set(next)
+  @saved.set(next.plan)
 }
 
 // Returns the deed that was undone.
 pub fn step_back() -> Text? {
-  var version = Version { plan: @current, deed: @last_deed }
+  var version = Version { roster: @tags, deed: @last_deed }
   undone = copy @last_deed
   if not @history.undo(edit version) { return none }
   restore(version)
@@ -65,7 +70,7 @@ pub fn step_back() -> Text? {
 
 // Returns the deed that was done again.
 pub fn step_forward() -> Text? {
-  var version = Version { plan: @current, deed: @last_deed }
+  var version = Version { roster: @tags, deed: @last_deed }
   if not @history.redo(edit version) { return none }
   restore(version)
   version.deed
@@ -74,5 +79,6 @@ pub fn step_forward() -> Text? {
 fn restore(version: Version) {
   @open_field = none
   @last_deed = version.deed
-  @saved.set(version.plan)
+  @known = @tags.restored(version.roster)
+  @saved.set(version.roster.plan)
 }

@@ -239,6 +239,29 @@ fn Plan.has_subject(self, change: StopChange) -> Bool {
 // Something in a plan, by its position in its list.
 pub type Thing = room(Int) | door(Int) | sound(Int) | stop(Int)
 
+pub fn Thing.index(self) -> Int {
+  match self {
+    :room(index) | :door(index) | :sound(index) | :stop(index) => index
+  }
+}
+
+// The thing of the same kind at another position.
+pub fn Thing.numbered(self, index: Int) -> Thing {
+  match self {
+    :room(_) => :room(index)
+    :door(_) => :door(index)
+    :sound(_) => :sound(index)
+    :stop(_) => :stop(index)
+  }
+}
+
+pub fn Plan.things(self) -> List<Thing> {
+  List.filled_by(@rooms.size, index => Thing.room(index))
+    + List.filled_by(@doors.size, index => Thing.door(index))
+    + List.filled_by(@sounds.size, index => Thing.sound(index))
+    + List.filled_by(@stops.size, index => Thing.stop(index))
+}
+
 // What's on a square, from the top down. A later stop lies on top of an earlier one.
 pub fn Plan.things_at(self, cell: Cell) -> List<Thing> {
   var things = List<Thing>()

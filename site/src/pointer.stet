@@ -29,7 +29,7 @@ pub fn down(event: PointerEvent) {
 
   // If a gesture was begun by a key or a button, a click finishes it.
   @press = if editor.in_hand is none { :on_square(cell) } else { :dragging }
-  editor.go_to(cell)
+  editor.press_on(cell)
 }
 
 pub fn move(event: PointerEvent) {
@@ -49,6 +49,8 @@ pub fn up() {
   if @press == :dragging {
     building.finish()
     editor.let_go()
+  } else if @press != :released {
+    editor.forget_choice()
   }
 
   @press = :released

@@ -1,6 +1,5 @@
 // The drawing in words: one entry for each object and each warning.
 import icons { Icon }
-import json
 import extra/sortable { Sortable }
 import ./building
 import ./editor
@@ -9,6 +8,7 @@ import ./level
 import ./marks { Mark, Section }
 import ./phrases
 import ./plan { Stop }
+import ./roster { Tag }
 import ./sound_icon { SoundChip }
 import ./walk
 
@@ -39,16 +39,15 @@ table when_empty(section: Section, has_route: Bool) -> Str {
   :rooms    | _     => "Press R at one corner of a room, move to the opposite corner, and press Enter."
 }
 
-// A stop's number changes when the route is reordered, so a row is known by what its stop is like,
-// and by how many just like it come before.
-data StopRow { index: Int, id: Text, name: Text }
+// A stop's number changes when the route is reordered, so a row is known by its tag.
+data StopRow { index: Int, id: Tag, name: Text }
 
 fn stop_row(stops: [Stop], index: Int) -> StopRow {
   stop = stops[index]
   is_shared = stops.count(other => other.at == stop.at) > 1
   StopRow {
     index,
-    id: "{json.encode(stop)} {stops[..index].count(other => other == stop)}",
+    id: level.tags.tag(:stop(index)),
     name: "{if is_shared { "stop {index + 1}" } else { "the stop" }} at {phrases.position(stop.at)}",
   }
 }
@@ -56,11 +55,11 @@ fn stop_row(stops: [Stop], index: Int) -> StopRow {
 view Stops(listed: [Mark]) {
   live rows = List.filled_by(listed.size, index => stop_row(editor.shown.plan.stops, index))
 
-  fn reorder(move: sortable.Move<Text>) {
+  fn reorder(move: sortable.Move<Tag>) {
     walk.pause()
     var moved = copy @rows
     move.apply(edit moved, stop => stop.id)
-    building.make(:reorder_stops(moved.map(stop => level.current.stops[stop.index])))
+    building.make(:reorder_stops(moved.map(stop => stop.index)))
   }
 
   <Sortable
