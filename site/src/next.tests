@@ -1,6 +1,12 @@
 // Where the keys for the next warning, sound, door, room and stop go after an edit.
-import test_tabs { open_tab }
-import ./page_helpers { keys, said }
+import json
+import random
+import test_tabs { BrowserTab, css, open_tab }
+import ./changes { Change }
+import ./entries
+import ./generated { any_level }
+import ./page_helpers { keys, open_level, said }
+import ./survey { Survey }
 
 with test_tabs
 
@@ -22,4 +28,82 @@ test "once a sound is removed, O goes to the one that followed it" {
   tab = open_tab("/")
   keys(tab, "o delete o")
   expect said(tab).starts_with("Hall clock.")
+}
+
+fn go_to_entry(tab: BrowserTab, section: Str, index: Int) {
+  tab.click(css("#text-{section} li:nth-child({index + 1}) .entry"))
+}
+
+// No two of the sample's things of one kind have the same square, which ends their details.
+fn squares(tab: BrowserTab, section: Str) -> List<Text> {
+  tab.texts(css("#text-{section} .entry small"))
+    .map(detail => Text(detail.cut_text("column").1 else panic("it has one")))
+}
+
+test "whatever is removed, each key goes on from its last entry, or the nearest earlier one" {
+  set_time_limit(120s)
+  (section, key) =
+    each(("sounds", "o"), ("doors", "shift+d"), ("rooms", "shift+r"), ("stops", "shift+t"))
+  (tab, other) = (open_tab("/"), open_tab("/"))
+  before = squares(tab, section)
+  var rng = random.new(each(0..6))
+  last = rng.below(before.size)
+  go_to_entry(tab, section, last)
+
+  // Going to a thing here would be going to another entry, so the other tab removes the rest.
+  if rng.below(3) > 0 { keys(tab, "delete") }
+  if rng.below(3) == 0 { keys(tab, "ctrl+z") }
+  for _ in 0..rng.below(3) {
+    go_to_entry(other, section, rng.below(squares(other, section).size))
+    keys(other, "delete")
+  }
+
+  after = squares(tab, section)
+  passed = after.count(square => before[..=last].has(square))
+  keys(tab, key)
+  expect said(tab).ends_with(after[passed % after.size])
+}
+
+// Each warning's kind, steps and sounds, without its letter, its rooms or the sounds that drown it.
+fn faults(tab: BrowserTab) -> List<Text> {
+  tab.texts(css("#text-warnings .entry")).map(entry => {
+    words = entry.cut_text(". ").1 else panic("a warning has a letter")
+    if words.starts_with("Silent") { return Text(words.cut(',').0) }
+    if not words.contains("Step") { return Text(words.cut('.').0) }
+    cause = words.cut_text(". ").1 else panic("a warning has a cause")
+    "{words.cut(',').0} {cause.cut_text(" is lost").0}"
+  })
+}
+
+test "on any level, W goes on from the nearest warning that an edit has left as it was" {
+  set_time_limit(120s)
+  var seed = u16(500 * each(0..16))
+  while Survey(any_level(seed)).warnings.size < 4 or any_level(seed).sounds.size < 4 { seed += 1 }
+  var rng = random.new(seed), level = any_level(seed)
+  tab = open_level(level)
+  for _ in 0..3 {
+    before = faults(tab)
+    if before.is_empty() { break }
+    last = rng.below(before.size)
+    go_to_entry(tab, "warnings", last)
+    sound = rng.below(level.sounds.size)
+    level = changes.apply(level, [Change.remove(:sound(sound)), :toggle_sound(sound)][rng.below(2)])
+    tab.store(:local, "level", json.encode(level))
+    after = faults(tab)
+    if after.is_empty() { break }
+    nearest = before[..=last].filter_map(fault => after.find(fault)).last() else -1
+    keys(tab, "w")
+    expect said(tab).starts_with("{entries.letter((nearest + 1) % after.size)}. ")
+  }
+}
+
+test "the next key goes by the list as it was when the entry went, and not when it was gone to" {
+  set_time_limit(120s)
+  tab = open_tab("/")
+  keys(tab, "shift+t shift+t shift+t")
+  tab.focus("Move the stop at column 29, row 16")
+  keys(tab, "space up space")
+  tab.press_in(css("#plan"), "delete")
+  keys(tab, "shift+t")
+  expect said(tab).starts_with("Stop 2.") and said(tab).ends_with("column 29, row 6.")
 }
