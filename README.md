@@ -38,6 +38,10 @@ went to stays chosen as it's carried, dragged or reordered, until the cursor lea
 it. The top one is taken once it's removed, or something new is put on its square, and Undo reverses
 that too. Grabbing a thing that you came to by the arrows doesn't choose it.
 
+If the entry that you last went to has gone, the key for the next one goes on from the nearest
+earlier entry that's still there, or else from the top. A warning counts as gone if its steps change,
+but not if only its cause does.
+
 The level is saved in the browser. The File menu opens and downloads levels, and a text report. It
 also brings back any of the last 20 levels that were replaced by a new one, the sample or a file.
 Undo goes back 200 changes, and forgets them at a reload or when another tab changes the level.

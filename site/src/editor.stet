@@ -1,11 +1,12 @@
 // The cursor, and the level as it's shown.
+import ./bookmark { Bookmark }
 import ./changes
 import ./entries { Entry }
 import ./gesture { Gesture }
 import ./grid { Cell, Heading }
 import ./hearing { Soundscape }
 import ./level
-import ./marks { Mark }
+import ./marks { Mark, Section }
 import ./narration
 import ./phrases
 import ./plan { Plan, Thing }
@@ -16,7 +17,16 @@ import ./survey { Survey }
 pub var cursor = Cell { x: 15, y: 4 }
 
 // Several warnings can start on one square, so the cursor alone can't say which comes next.
-var last_visited: Mark? = none
+var last_visited = Bookmark {}
+var last_section = Section.warnings
+
+live neighbors = bookmark.identities(@checked, level.tags, @last_section)
+
+task keep_place {
+  restart on @neighbors
+
+  @last_visited.refresh(@neighbors)
+}
 
 // The thing that was gone to by name, the square where it's chosen, and the level's next tag then.
 data Choice { tag: Tag, at: Cell, next_tag: Tag }
@@ -159,19 +169,20 @@ pub fn visit(mark: Mark) {
     :warning(index) => @walked = @shown.warnings[index].stretch()?.first
   }
 
-  @last_visited = mark
+  (section, position) = mark.place()
+  @last_section = section
+  @last_visited = Bookmark { trail: @neighbors[..=position] }
   status.say("{entry.title}. {entry.detail}")
 }
 
-pub fn visit_next(section: marks.Section) {
+pub fn visit_next(section: Section) {
   if section == :warnings and not @shown.plan.has_route() {
     return status.say("{phrases.nothing_checked} Press T in a room to add a stop.")
   }
 
   listed = marks.in_section(@shown, section)
   if listed.is_empty() { return status.say("There are no {section.name}.") }
-  last = listed.find_where(mark => @last_visited == mark) else -1
-  visit(listed[(last + 1) % listed.size])
+  visit(listed[if section == @last_section { @last_visited.next_in(@neighbors) } else { 0 }])
 }
 
 pub fn say_what_is_heard() {

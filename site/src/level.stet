@@ -11,7 +11,6 @@ data Version { roster: Roster, deed: Text }
 
 var history = undo.History<Version>.new(max_steps: 200)
 var last_deed = ""
-var known = Roster()
 
 // The field that made the last change, if it may add to that change.
 var open_field: Text? = none
@@ -24,10 +23,13 @@ live saved = storage.slot(
 )
 
 pub live current = @saved.value
-pub live tags = if @known.plan == @current { @known } else { @known.recognized(@current) }
 pub live is_unreadable = @saved.is_unreadable
 pub live can_undo = @history.can_undo()
 pub live can_redo = @history.can_redo()
+
+// This is behind the saved level only until another tab's change has been heard of.
+var known = Roster(@current)
+pub live tags = if @known.plan == @current { @known } else { @known.recognized(@current) }
 
 fn read(text: Str) -> Plan? {
   claim if result is some(level) { is_valid(level) }

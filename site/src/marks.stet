@@ -17,6 +17,19 @@ pub fn in_section(survey: Survey, section: Section) -> List<Mark> {
   List.filled_by(section.size_in(survey), index => section.mark(index))
 }
 
+// The section that has the mark, and its position there.
+pub fn Mark.place(self) -> (Section, Int) {
+  claim result.0.mark(result.1) == self
+
+  match self {
+    :warning(index) => (:warnings, index)
+    :thing(:sound(index)) => (:sounds, index)
+    :thing(:stop(index)) => (:stops, index)
+    :thing(:door(index)) => (:doors, index)
+    :thing(:room(index)) => (:rooms, index)
+  }
+}
+
 fn Section.size_in(self, survey: Survey) -> Size {
   match self {
     :warnings => survey.warnings.size
@@ -51,14 +64,7 @@ pub spec fn exists(survey: Survey, mark: Mark) -> Bool {
 pub proof fn everything_is_listed(survey: Survey, mark: Mark) {
   claim exists(survey, mark) == any section: Section { in_section(survey, section).has(mark) }
 
-  (home, index) = match mark {
-    :warning(at) => (Section.warnings, at)
-    :thing(:sound(at)) => (Section.sounds, at)
-    :thing(:stop(at)) => (Section.stops, at)
-    :thing(:door(at)) => (Section.doors, at)
-    :thing(:room(at)) => (Section.rooms, at)
-  }
-
+  (home, index) = mark.place()
   prove if exists(survey, mark) { in_section(survey, home)[index] == mark }
 }
 

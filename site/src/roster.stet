@@ -12,7 +12,7 @@ pub type Roster {
   tags: Map<Thing, Tag> = Map(),
 }
 
-pub fn Roster.new() -> Roster { Roster { plan: Plan() } }
+pub fn Roster.new(plan: Plan) -> Roster { Roster { plan }.replaced(plan) }
 
 pub fn Roster.tag(self, thing: Thing) -> Tag { @tags[thing] }
 

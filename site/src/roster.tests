@@ -52,7 +52,7 @@ fn holder(roster: Roster, tag: Tag) -> Thing? {
 
 test "through any edit, a thing keeps its tag, and no other gets it" (seed: u16) {
   var rng = random.new(seed)
-  before = Roster().replaced(any_level(seed))
+  before = Roster(any_level(seed))
   change = any_change(before.plan, edit rng)
   after = before.edited(change, changes.apply(before.plan, change) catch _ { return })
   expect Set.of(after.plan.things().map(thing => after.tag(thing))).size == after.tags.size
@@ -65,7 +65,7 @@ test "through any edit, a thing keeps its tag, and no other gets it" (seed: u16)
 
 test "a stop is recognized after another tab has altered, reordered, removed or added stops" {
   (one, two, other) = (stop_at(1, 3), stop_at(2, 3), stop_at(3, 3))
-  before = Roster().replaced(Plan { ..straight_walk([]), stops: [one, two] })
+  before = Roster(Plan { ..straight_walk([]), stops: [one, two] })
   cases: List<(List<Stop>, Thing?)> = [
     ([one, other], :stop(1)),
     ([two, one], :stop(0)),
@@ -79,7 +79,7 @@ test "a stop is recognized after another tab has altered, reordered, removed or 
 }
 
 test "a stop that's added after an undo doesn't get the tag of the one that was undone" {
-  start = Roster().replaced(straight_walk([]))
+  start = Roster(straight_walk([]))
   change = Change.add_stop(start.plan.stops[0].at)
   next = changes.apply(start.plan, change)
   first = start.edited(change, next)
