@@ -5,9 +5,10 @@ import ./generated { any_level }
 import ./helpers { fetch_and_return, stops_on }
 import ./page_helpers { go_to_stop, keys, open_level, said, saved_level }
 import ./plain_stages { built_at }
-import ./plan { Plan }
+import ./plan { Plan, StopChange }
 import ./proofreading { expect_text_matches_drawing, expect_text_matches_level }
 import ./route
+import ./sample
 
 with test_tabs
 
@@ -118,4 +119,24 @@ test "on any level, the step after a stop looks and sounds like a level that was
     go_to_stop(built, 1)
     expect seen_and_heard(tab, level) == seen_and_heard(built, level)
   }
+}
+
+// The cursor is left at step 12, which is in door 1.
+fn in_the_first_door(changes: List<StopChange>) -> BrowserTab {
+  var level = sample.clockmakers_house()
+  level.stops[0].changes = changes
+  tab = open_level(level)
+  for _ in 0..12 { keys(tab, "n") }
+  tab
+}
+
+test "an edit that takes the step away says so, if the level there wasn't as at the start" {
+  (is_off, field, wanted) = each(
+    (true, "Locked", "Locked door 1. Back to the level at the start. 2 warnings, down from 4."),
+    (true, "Open", "Closed door 1. Still 4 warnings, with changes."),
+    (false, "Locked", "Locked door 1. 2 warnings, down from 3."),
+  )
+  tab = in_the_first_door(if is_off { [:sound(0, false)] } else { [] })
+  tab.click(field)
+  expect said(tab) == wanted
 }
