@@ -1,5 +1,6 @@
 // What the page shows at a step of the route, and off it.
 import json
+import random
 import test_tabs { BrowserTab, css, open_tab, wait }
 import ./generated { any_level }
 import ./helpers { fetch_and_return, stops_on }
@@ -139,4 +140,34 @@ test "an edit that takes the step away says so, if the level there wasn't as at 
   tab = in_the_first_door(if is_off { [:sound(0, false)] } else { [] })
   tab.click(field)
   expect said(tab) == wanted
+}
+
+// Fountain is drawn as off at every step but the first, since these edits never reach stop 1.
+test "whatever edit, undo or redo is made at a step, the start never comes back without a word" {
+  set_time_limit(120s)
+  var rng = random.new(each(0..6)), returns = 0
+  tab = in_the_first_door([:sound(0, false)])
+  for _ in 0..12 {
+    go_to_stop(tab, 2)
+    keys(tab, ["n", "p", "p n"][rng.below(3)])
+    was_changed = tab.count(css(".sound.off")) == 1
+    keys(tab, ["delete", "delete", "t", "2", "ctrl+z", "ctrl+z", "ctrl+shift+z"][rng.below(7)])
+    is_back = was_changed and tab.count(css(".sound.off")) == 0
+    expect said(tab).contains(". Back to the level at the start.") == is_back
+    returns += Int(is_back)
+    if saved_level(tab).stops.size < 3 { keys(tab, "ctrl+z") }
+  }
+
+  expect returns > 0
+}
+
+test "an undo or a redo that takes the step away says so too" {
+  tab = in_the_first_door([:sound(0, false)])
+  tab.click("Locked")
+  keys(tab, "escape ctrl+z n p")
+  expect said(tab).starts_with("Step 12 of")
+  keys(tab, "ctrl+shift+z")
+  expect said(tab) == "Redone: Locked door 1. Back to the level at the start."
+  keys(tab, "d n p ctrl+z")
+  expect said(tab) == "Undone: Opened door 1. Back to the level at the start."
 }
