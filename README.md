@@ -65,6 +65,9 @@ saves. If two tabs save at the same moment, the later one wins.
 - At a step, reached by N, P, Space or a warning, the drawing, H, Heard here and the headphones give
   the level as it is then. Otherwise they give the start. Edits to doors and sounds, and their
   entries, always concern the start. One master volume serves the whole walk.
+- If an edit, an undo or a redo takes away your step, and the level there wasn't as at the start, it
+  says "Back to the level at the start." before any news of the warnings. Reversing it on the spot
+  gives you the step again. Another tab's edits aren't announced at all.
 
 The ticket for this left four choices, which the owner has since agreed to:
 - A sound comes "through locked door 4", as it does "through closed door 3".
@@ -155,7 +158,7 @@ there was ducking.**
 - A sound can still become easier to make out, if what drowned it is shut away. And if it now comes
   by another doorway, it moves to that side, so one ear can get more of it.
 - A lock can send the route another way, so a step with the same number may be on another square. If
-  it takes away the step that you're at, the page gives the start again, whose sounds may differ.
+  it takes away the step that you're at, the page says so if the start's sounds may differ.
 
 **Every object and warning on the drawing appears exactly once in the text view.**
 - Proved: the list that both are made from has each room, door, sound, stop and warning exactly

@@ -10,11 +10,17 @@ import ./status
 // Makes the change and describes it, or else says why not.
 pub fn make(change: Change, field: Text? = none) {
   before = copy editor.checked
+  was_as_at_start = editor.is_as_at_start
   after = changes.apply(before.plan, change) catch flaw { return status.say(flaw.message) }
   deed = deeds.describe(change, before.plan, after)
   level.change_to(level.tags.edited(change, after), deed, field)
   if after == before.plan { return status.say("Nothing changed.") }
-  status.say(deed + deeds.warning_news(before, editor.checked))
+  status.say(deed + step_news(was_as_at_start) + deeds.warning_news(before, editor.checked))
+}
+
+// An edit can send the route another way, and off the route the page gives the start.
+fn step_news(was_as_at_start: Bool) -> Str {
+  if was_as_at_start or editor.step is not none { "" } else { " Back to the level at the start." }
 }
 
 pub fn begin_room() {
@@ -68,11 +74,13 @@ pub fn turn_up(decibels: Int) {
 }
 
 pub fn undo() {
+  was_as_at_start = editor.is_as_at_start
   deed = level.step_back() else return status.say("There's nothing to undo.")
-  status.say("Undone: {deed}")
+  status.say("Undone: {deed}{step_news(was_as_at_start)}")
 }
 
 pub fn redo() {
+  was_as_at_start = editor.is_as_at_start
   deed = level.step_forward() else return status.say("There's nothing to redo.")
-  status.say("Redone: {deed}")
+  status.say("Redone: {deed}{step_news(was_as_at_start)}")
 }

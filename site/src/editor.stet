@@ -87,7 +87,8 @@ pub live step: Int? = if @walked is some(index) and @shown.route.steps.get(index
 
 // What's drawn and heard is the level as it stands at the player's step, or else at the start.
 live standing = if @step is some(index) { @shown.level_at(index) } else { @shown.plan }
-pub live scene = if @standing == @shown.plan { @shown.soundscape } else { Soundscape(@standing) }
+pub live is_as_at_start = @standing == @shown.plan
+pub live scene = if @is_as_at_start { @shown.soundscape } else { Soundscape(@standing) }
 pub live heard = @scene.listen(@cursor)
 
 fn preview_of(basis: Plan, begun: Gesture?, at: Cell) -> Survey? {

@@ -147,7 +147,8 @@ test "whatever edit, undo or redo is made at a step, the start never comes back 
   set_time_limit(120s)
   var rng = random.new(each(0..6)), returns = 0
   tab = in_the_first_door([:sound(0, false)])
-  for _ in 0..12 {
+  for round in 0..100 {
+    if round >= 12 and returns > 0 { break }
     go_to_stop(tab, 2)
     keys(tab, ["n", "p", "p n"][rng.below(3)])
     was_changed = tab.count(css(".sound.off")) == 1
