@@ -1,6 +1,10 @@
 // The browser's own undo, in the name fields.
+import json
+import random
 import test_tabs { BrowserTab, css, open_tab }
 import ./page_helpers { keys, saved_level }
+import ./plan { Plan }
+import ./sample
 
 with test_tabs
 
@@ -26,4 +30,54 @@ test "Ctrl+Z in a name takes back a letter that was typed there" {
   expect saved_level(tab).rooms[1].name == "Halls"
   keys(tab, "ctrl+z")
   expect saved_level(tab).rooms[1].name == "Hall"
+}
+
+fn names(level: Plan) -> List<Text> {
+  level.rooms.map(room => room.name) + level.sounds.map(sound => sound.name)
+}
+
+test "whatever was typed or undone before, Ctrl+Z in a name gives only a name that the thing had" {
+  set_time_limit(120s)
+  var rng = random.new(each(0..3))
+  tab = open_in_chromium()
+  var known = names(saved_level(tab)).map(name => List.filled(1, name))
+  for _ in 0..10 {
+    // These are two rooms and a sound.
+    (section, number, place) = [("rooms", 2, 1), ("rooms", 3, 2), ("sounds", 1, 6)][rng.below(3)]
+    tab.click(css("#text-{section} li:nth-child({number}) .entry"))
+    presses = ["ctrl+a delete", "end x", "end backspace"][rng.below(3)]
+    keys(tab, "enter {presses}")
+    known[place].push(names(saved_level(tab))[place])
+    if rng.below(3) == 0 { keys(tab, "escape ctrl+z enter") }
+    for _ in 0..rng.below(4) {
+      before = names(saved_level(tab))
+      tab.press_in("Name", "ctrl+z")
+      var after = names(saved_level(tab))
+      expect known[place].has(after[place]) and tab.value("Name") == after[place]
+      after[place] = before[place]
+      expect after == before
+    }
+  }
+}
+
+test "a name that has been changed from elsewhere doesn't get its old typing back" {
+  set_time_limit(120s)
+  tab = open_in_chromium()
+  keys(tab, "{each("shift+r", "o", "up up up")} enter ctrl+a delete")
+  if each(true, false) {
+    keys(tab, "escape ctrl+z enter")
+  } else {
+    tab.store(:local, "level", json.encode(sample.clockmakers_house()))
+  }
+
+  keys(tab, "ctrl+z")
+  expect saved_level(tab) == sample.clockmakers_house() and tab.is_focused("Name")
+}
+
+test "two rooms with one name don't share their typing" {
+  set_time_limit(120s)
+  tab = open_in_chromium()
+  keys(tab, "shift+r enter ctrl+a delete escape shift+r enter ctrl+a delete escape")
+  keys(tab, "shift+r shift+r shift+r shift+r shift+r enter ctrl+z")
+  expect saved_level(tab).rooms[0].name != "Hall" and saved_level(tab).rooms[1].name == ""
 }
