@@ -45,6 +45,7 @@ but not if only its cause does.
 The level is saved in the browser. The File menu opens and downloads levels, and a text report. It
 also brings back any of the last 20 levels that were replaced by a new one, the sample or a file.
 Undo goes back 200 changes, and forgets them at a reload or when another tab changes the level.
+In a name field, Ctrl+Z takes back only what was typed in that name since the cursor came to it.
 Saving uses the browser's plain storage, so a browser that's killed can lose its last minute of
 saves. If two tabs save at the same moment, the later one wins.
 

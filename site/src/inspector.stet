@@ -22,18 +22,19 @@ pub view Inspector() {
     } else {
       match editor.subject {
         some(:sound(index)) => <SoundFields
-          key={index}
+          key={level.tags.tag(:sound(index))}
           index={index}
           shown={level.current.sounds[index]}
         />
         some(:door(index)) => <DoorFields index={index} state={level.current.doors[index].state}/>
         some(:stop(index)) => {
           <Title text="Changes at stop {index + 1}"/>
-          <StopFields key={index} stop={index}/>
+          <StopFields key={level.tags.tag(:stop(index))} stop={index}/>
         }
         some(:room(index)) => {
           <Title text="This room"/>
           <NameField
+            key={level.tags.tag(:room(index))}
             name={level.current.rooms[index].name}
             on.rename={building.make(:rename_room(index, value), field: "room {index}")}
           />
@@ -62,15 +63,36 @@ view Title(text: Str) {
   </header>
 }
 
+// The browser's undo replays a field's typing on whatever text is there by then. So each thing has
+// a field of its own, which is replaced whenever the name changes by any other means.
 view NameField(name: Str, on.rename: Text) {
+  var typed: Text = name
+  var replacements = 0
+
+  task follow {
+    restart on name
+
+    if name == @typed { return }
+    had_focus = Window.find("#first-field", "id").any(found => found.1)
+    @typed = name
+    @replacements += 1
+    if had_focus { Window.focus("first-field") }
+  }
+
+  fn rename(text: Str) {
+    @typed = text
+    on.rename(text)
+  }
+
   <label>
     "Name"
     <input
+      key={@replacements}
       id="first-field"
       maxlength="40"
       autocomplete="off"
       value={name}
-      on.input={on.rename(value)}
+      on.input={rename(value)}
       on.keydown.enter={editor.focus_plan()}
     />
   </label>
