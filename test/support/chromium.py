@@ -85,6 +85,9 @@ def open_site(first_script):
         try:
             tab = Tab(ours)
             tab.call("Page.enable")
+
+            # The page's policy would refuse the recorder's worklet.
+            tab.call("Page.setBypassCSP", enabled=True)
             tab.call("Page.addScriptToEvaluateOnNewDocument", source=first_script)
             tab.call("Page.navigate", url=f"http://127.0.0.1:{server.server_port}/")
             tab.evaluate("""(async () => {

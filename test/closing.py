@@ -1,0 +1,58 @@
+#!/usr/bin/env python3
+"""Closes a door on the page's own sounds in Chromium, and measures each ear over four seconds."""
+import json
+import pathlib
+import sys
+
+sys.dont_write_bytecode = True
+from support.chromium import open_site
+
+RECORDER = (pathlib.Path(__file__).parent / "support/recorder.js").read_text()
+WORK_THE_DOOR = "ArrowUp " * 4 + "d " + "ArrowDown " * 4
+
+
+def sound(character, low, high, row, loudness):
+    return {
+        "name": f"Row {row}",
+        "at": {"x": 3, "y": row},
+        "character": character,
+        "loudness": loudness,
+        "pitch": {"low": low, "high": high},
+        "role": "background",
+    }
+
+
+def open_rooms(*sounds):
+    """The door is in row 4, between North and South."""
+    level = {
+        "name": "Two rooms",
+        "rooms": [
+            {"name": "North", "floor": {"west": 1, "north": 1, "east": 5, "south": 3}},
+            {"name": "South", "floor": {"west": 1, "north": 5, "east": 5, "south": 9}},
+        ],
+        "doors": [{"at": {"x": 3, "y": 4}}],
+        "sounds": sounds,
+        "stops": [],
+    }
+    return open_site(f"{RECORDER}\nlocalStorage.level = {json.dumps(json.dumps(level))}")
+
+
+def expect_steady_and_no_louder(sounds, tries):
+    """Listens at column 3, row 8. Each try is a press of L, closing the door and opening it."""
+    opened, closed = [], []
+    with open_rooms(*sounds) as tab:
+        tab.press("ArrowLeft " * 12 + "ArrowDown " * 4)
+        for _ in range(tries):
+            for keys, heard in [("l", opened), (WORK_THE_DOOR, closed), (WORK_THE_DOOR, opened)]:
+                tab.press(keys)
+                heard.append(tab.evaluate("loudness()"))
+            tab.press("l")
+
+    story = f"{sounds[0]['character']}: open {opened}, and closed {closed}"
+    for before, after in zip(zip(*opened), zip(*closed)):
+        assert -60 < max(after) < min(before), f"closing the door made it louder, for {story}"
+        assert max(before) - min(before) <= 1, f"the square varies, for {story}"
+        assert max(after) - min(after) <= 1, f"the square varies, for {story}"
+
+
+expect_steady_and_no_louder([sound("humming", 1, 2, 1, 52), sound("humming", 1, 2, 5, 46)], tries=2)
