@@ -1,5 +1,6 @@
 #!/usr/bin/env python3
 """Closes a door on the page's own sounds in Chromium, and measures each ear over four seconds."""
+import concurrent.futures
 import json
 import pathlib
 import sys
@@ -8,6 +9,7 @@ sys.dont_write_bytecode = True
 from support.chromium import open_site
 
 RECORDER = (pathlib.Path(__file__).parent / "support/recorder.js").read_text()
+CHARACTERS = "splashing ticking humming crackling chiming chirping whooshing rumbling".split()
 WORK_THE_DOOR = "ArrowUp " * 4 + "d " + "ArrowDown " * 4
 
 
@@ -55,4 +57,15 @@ def expect_steady_and_no_louder(sounds, tries):
         assert max(after) - min(after) <= 1, f"the square varies, for {story}"
 
 
-expect_steady_and_no_louder([sound("humming", 1, 2, 1, 52), sound("humming", 1, 2, 5, 46)], tries=2)
+def triplets(character):
+    """One is beyond the door, one ahead of the listener, and one behind."""
+    return [sound(character, 1, 2, row, 46) for row in [1, 5, 9]]
+
+
+two_hums = [sound("humming", 1, 2, 1, 52), sound("humming", 1, 2, 5, 46)]
+cases = [(two_hums, 2)] + [(triplets(character), 1) for character in CHARACTERS]
+
+# Most of the time goes in waiting for the sound.
+with concurrent.futures.ThreadPoolExecutor(5) as pool:
+    for run in [pool.submit(expect_steady_and_no_louder, *case) for case in cases]:
+        run.result()
