@@ -1,4 +1,5 @@
-// Keeps the place in one of the text view's sections, as edits add, remove and renumber its entries.
+// Keeps the place in one of the text view's sections, as edits add, remove and renumber its
+// entries.
 import ./marks { Mark, Section }
 import ./plan { Thing }
 import ./roster { Roster, Tag }

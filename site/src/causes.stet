@@ -17,7 +17,7 @@ pub fn find(plan: Plan, route: Route, heard: [List<Heard>], found: [Warning]) ->
   unducked: List<List<Heard>> = if plan.sounds.any(sound => sound.ducks_others) {
     survey.heard_along(route, Soundscape(plan.without_ducking()))
   } else {
-    heard
+    copy heard
   }
 
   duckers = duckers_along(plan, route)

@@ -115,7 +115,12 @@ fn survives(thing: Thing, change: Change, before: Plan, after: Plan) -> Bool {
     :stop(index) => before.stops[index].at
   }
 
-  is_supported = if thing is :door(_) { after.door_at(at) is not none } else { after.can_stand_at(at) }
+  is_supported = if thing is :door(_) {
+    after.door_at(at) is not none
+  } else {
+    after.can_stand_at(at)
+  }
+
   match change {
     :move(:room(index), _, _) => is_supported or before.rooms[index].floor.has(at)
     :remove(_) | :resize_room(_, _) => is_supported

@@ -35,10 +35,11 @@ var choice: Choice? = none
 
 live pile = level.current.things_at(@cursor)
 
-// Anything that has since been added to the square, as when a sound is placed, overrides the choice.
+// Anything that has since been added to the square, as when a sound is placed, overrides the
+// choice.
 live chosen: Thing? = if @choice is some(made)
-  and made.at == @cursor
-  and @pile.all(thing => level.tags.tag(thing) < made.next_tag) {
+    and made.at == @cursor
+    and @pile.all(thing => level.tags.tag(thing) < made.next_tag) {
   @pile.first_where(thing => level.tags.tag(thing) == made.tag)
 } else {
   none

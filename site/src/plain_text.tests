@@ -117,7 +117,8 @@ fn about_warning(found: Survey, unducked: Survey, warning: Warning) -> (Text, Te
       ("Look-alike sounds", "{stretch(found, steps)} {cause} at a similar pitch. {advice}")
     }
     :missed(clue) => {
-      mended = List.filled_by(found.heard.size, step => step)
+      mended = List
+        .filled_by(found.heard.size, step => step)
         .filter(step => unducked.heard[step].any(one => one.sound == clue))
       cause = if mended.is_empty() { "" } else { " {ducking_at(found, mended)} takes it away." }
       ("Missed clue", "{sounds[clue].name} can't be heard anywhere on the route.{cause}")
