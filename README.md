@@ -142,7 +142,7 @@ there was ducking.**
   compass points even on the route. A sound behind is played 100 cents flat.
 - Only tested. Page tests compare what's sent to the headphones with the words, on generated levels.
   test/headphones.py measures what Chromium then puts out for each ear, in the sample, with a pure
-  tone in place of each sound.
+  tone in place of each sound. test/closing.py measures a hum's pitch, ahead and behind.
 - Not tested: the way from the browser to the device, and how long a change of volume or side takes.
   That each character plays its own sound is checked only for a clock and a fountain.
 
@@ -156,6 +156,13 @@ there was ducking.**
   headphones. A loud level is played more softly as a whole, so that it never overloads them, and by
   the same amount whichever doors are closed and whichever sounds are off. One sound of 90 dB costs
   the rest 6 dB, and six together about 20 dB.
+- Only tested: what each ear then gets, averaged over four seconds. All the loops are played in
+  step, so a square plays the same every time. Two hums of one pitch add up, by 6 dB if they're
+  equal, and other look-alikes have the same sound but their own timing or noise. test/closing.py
+  measures that in Chromium, with three identical sounds of each character.
+- Two sounds that overlap in pitch can still cancel each other very slightly, so shutting away a
+  much softer one can add a trace. The worst pair of all, which are both low, adds 0.33 dB. Two
+  sounds of one character at its usual pitch add under 0.02 dB.
 - A sound can still become easier to make out, if what drowned it is shut away. And if it now comes
   by another doorway, it moves to that side, so one ear can get more of it.
 - A lock can send the route another way, so a step with the same number may be on another square. If

@@ -57,6 +57,16 @@ def expect_steady_and_no_louder(sounds, tries):
         assert max(after) - min(after) <= 1, f"the square varies, for {story}"
 
 
+def expect_flat_behind():
+    with open_rooms(sound("humming", 1, 1, 5, 46)) as tab:
+        pitches = []
+        for keys in ["ArrowLeft " * 12 + "ArrowDown " * 2 + "l", "ArrowUp " * 2, "ArrowDown " * 2]:
+            tab.press(keys)
+            pitches.append(tab.evaluate("hertz()"))
+
+    assert pitches == [125, 118, 125], f"ahead, behind and ahead again, the hum was at {pitches} Hz"
+
+
 def triplets(character):
     """One is beyond the door, one ahead of the listener, and one behind."""
     return [sound(character, 1, 2, row, 46) for row in [1, 5, 9]]
@@ -66,6 +76,7 @@ two_hums = [sound("humming", 1, 2, 1, 52), sound("humming", 1, 2, 5, 46)]
 cases = [(two_hums, 2)] + [(triplets(character), 1) for character in CHARACTERS]
 
 # Most of the time goes in waiting for the sound.
-with concurrent.futures.ThreadPoolExecutor(5) as pool:
-    for run in [pool.submit(expect_steady_and_no_louder, *case) for case in cases]:
+with concurrent.futures.ThreadPoolExecutor(6) as pool:
+    runs = [pool.submit(expect_steady_and_no_louder, *case) for case in cases]
+    for run in runs + [pool.submit(expect_flat_behind)]:
         run.result()

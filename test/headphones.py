@@ -11,15 +11,15 @@ SOURCES = {"ticking": "Hall clock", "steady": "Fountain"}
 
 
 def expect_playing(tab, *wanted, never_above=1.0):
-    """Each sound is given as its name, gain, pan and cents."""
+    """Each sound is given as its name, gain and pan."""
     peak, tones = tab.evaluate("measure()")
     assert peak <= never_above, f"on the way, the sound swelled to {peak}"
     playing = []
-    for tone, cents, left, right in tones:
+    for tone, left, right in tones:
         # This undoes the equal-power law by which Web Audio shares a sound between the ears.
         gain, pan = math.hypot(left, right), math.atan2(right, left) * 4 / math.pi - 1
         if gain > 0.001:
-            playing.append((SOURCES[tone], round(gain, 3), round(pan, 2), cents))
+            playing.append((SOURCES[tone], round(gain, 3), round(pan, 2)))
 
     assert playing == list(wanted), f"measured {playing}, and not {list(wanted)}"
 
@@ -28,7 +28,7 @@ meter = (pathlib.Path(__file__).parent / "support/meter.js").read_text()
 with open_site(first_script=meter) as tab:
     # Off the route, at column 15, row 4, the listener faces north.
     tab.press("l")
-    clock, fountain = ("Hall clock", 0.186, 0.95, 0), ("Fountain", 0.077, -0.89, -100)
+    clock, fountain = ("Hall clock", 0.186, 0.95), ("Fountain", 0.077, -0.89)
     expect_playing(tab, clock, fountain, never_above=0.186 + 0.077)
 
     # Close door 1, come back, and then open it again.
@@ -38,7 +38,7 @@ with open_site(first_script=meter) as tab:
 
     # Step 16 is at column 15, row 6, and faces east. The sounds are at 44.0 and 40.4 dB there.
     tab.press("n " * 16)
-    expect_playing(tab, ("Hall clock", 0.158, -0.71, 0), ("Fountain", 0.105, 0.0, -100))
+    expect_playing(tab, ("Hall clock", 0.158, -0.71), ("Fountain", 0.105, 0.0))
 
     tab.press("l")
     expect_playing(tab, never_above=0.158 + 0.105)

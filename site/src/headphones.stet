@@ -14,51 +14,83 @@ pub port Headphones {
   fade_out(timbre: Timbre)
 }
 
-data Voice { source: AudioBufferSourceNode, volume: GainNode, panner: StereoPannerNode }
+// `loops` keeps those that have been made for the sound, by their cents, so that turning is quick.
+data Voice {
+  reader: WaveShaperNode,
+  volume: GainNode,
+  panner: StereoPannerNode,
+  cents: Int,
+  loops: Map<Int, List<F32>>,
+}
 
-var output: AudioContext? = none
+// Every voice reads its loop at this one position, which sweeps from -1 to 1 over and over. Loops
+// that each kept their own time would swell or cancel each other, by the chance of when they began.
+var playhead: AudioBufferSourceNode? = none
 var voices = Map<Timbre, Voice>()
 
 pub data WebAudio {}
 
 pub WebAudio is Headphones {
   fn connect(self) -> Bool {
-    if headphones.output is none and window.supports("AudioContext") {
-      headphones.output = AudioContext()
+    if headphones.playhead is none and window.supports("AudioContext") {
+      headphones.playhead = start_playhead(AudioContext())
     }
 
-    headphones.output is not none
+    headphones.playhead is not none
   }
 
   fn play(self, timbre: Timbre, gain: F64, pan: F64, cents: Int) {
-    context = headphones.output else panic("nothing is played until the headphones are connected")
-    voice = headphones.voices.get(timbre) else start(context, timbre)
-    now = context.current_time
+    voice = match headphones.voices.get(timbre) {
+      none => start(timbre, pan, cents, Map())
+      some(last) if last.cents == cents => last
+      some(last) => {
+        release(last)
+        start(timbre, pan, cents, last.loops)
+      }
+    }
+
+    now = voice.volume.context.current_time
     voice.volume.gain.set_target_at_time(gain, now, fade_seconds)
     voice.panner.pan.set_target_at_time(pan, now, fade_seconds)
-    voice.source.detune.set_target_at_time(cents, now, fade_seconds)
     headphones.voices[timbre] = voice
   }
 
   fn fade_out(self, timbre: Timbre) {
     voice =
       headphones.voices.swap_remove(timbre) else panic("only a loop that's playing is faded out")
-    now = voice.source.context.current_time
-    voice.volume.gain.set_target_at_time(0, now, fade_seconds)
-    voice.source.stop(now + 6.0 * fade_seconds)
+    release(voice)
   }
 }
 
-fn start(context: AudioContext, timbre: Timbre) -> Voice {
-  samples = synth.samples(timbre.character, timbre.pitch)
-  buffer = AudioBuffer(length: samples.size, sample_rate: synth.sample_rate)
-  buffer.copy_to_channel(samples, 0)
-  source = AudioBufferSourceNode(context, buffer: buffer, loop_value: true)
-  volume = GainNode(context, gain: 0)
-  panner = StereoPannerNode(context)
-  source.connect(volume)
-  volume.connect(panner)
-  panner.connect(context.destination)
+fn start_playhead(context: AudioContext) -> AudioBufferSourceNode {
+  length = (context.sample_rate * F64(synth.loop_seconds)).to_int() else panic("a rate is a number")
+  sweep = AudioBuffer(length: length, sample_rate: context.sample_rate)
+  sweep.copy_to_channel(List.filled_by(length, at => F32(F64(2 * at) / F64(length) - 1.0)), 0)
+  source = AudioBufferSourceNode(context, buffer: sweep, loop_value: true)
   source.start()
-  Voice { source, volume, panner }
+  source
+}
+
+fn start(timbre: Timbre, pan: F64, cents: Int, take loops: Map<Int, List<F32>>) -> Voice {
+  position = @playhead else panic("nothing is played until the headphones are connected")
+  if not loops.has(cents) { loops[cents] = synth.samples(timbre, cents) }
+
+  // The sweep's two ends are the same moment of the loop.
+  reader = WaveShaperNode(position.context, curve: loops[cents] + [loops[cents][0]])
+  volume = GainNode(position.context, gain: 0)
+  panner = StereoPannerNode(position.context, pan: pan)
+  position.connect(reader)
+  reader.connect(volume)
+  volume.connect(panner)
+  panner.connect(position.context.destination)
+  Voice { reader, volume, panner, cents, loops }
+}
+
+action release(voice: Voice) {
+  overlap if running
+
+  voice.volume.gain.set_target_at_time(0, voice.volume.context.current_time, fade_seconds)
+  await sleep(500ms)
+  @playhead?.disconnect(voice.reader)
+  voice.panner.disconnect()
 }

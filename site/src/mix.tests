@@ -1,3 +1,4 @@
+import math
 import ./changes
 import ./generated { any_level }
 import ./helpers { at, three_rooms, with_duckers }
@@ -88,9 +89,7 @@ test "a clock and a fire behind an open door leave the hum its room in the mix" 
   level = Plan { ..three_rooms(), sounds: [hum, clock, fire] }
   var mixed = List.filled(2 * synth.sample_rate, 0.0)
   for cue in Mixer(level).cues(Soundscape(level).listen(at(5, 3)), at(5, 3), :north) {
-    for index, value in synth.samples(cue.timbre.character, cue.timbre.pitch) {
-      mixed[index] += cue.gain * F64(value)
-    }
+    for index, value in synth.samples(cue.timbre, 0) { mixed[index] += cue.gain * F64(value) }
   }
 
   expect mixed.count(value => value.abs() > 1.0) == 0
@@ -141,4 +140,40 @@ test "above 60 dB, a ducked sound plays as any sound of its ducked level does" {
   mixer = Mixer(level)
   expect mixer.cues(Soundscape(level).listen(at(3, 3)), at(3, 3), :north)[0].gain
     == mixer.master * gain(640)
+}
+
+// Each ear's average power in decibels, as Web Audio shares a sound between them.
+fn loudness(cues: [Cue]) -> List<F64> {
+  loops = cues.map(cue => synth.samples(cue.timbre, if cue.is_behind { -100 } else { 0 }))
+  [-1.0, 1.0].map(ear => {
+    var mixed = List.filled(synth.loop_seconds * synth.sample_rate, 0.0)
+    for number, cue in cues {
+      share = cue.gain * ((1.0 + ear * cue.pan) * math.tau / 8.0).sin()
+      for index, value in loops[number] { mixed[index] += share * F64(value) }
+    }
+
+    10.0 * (mixed.sum(value => value * value) / F64(mixed.size)).log10()
+  })
+}
+
+test "on levels of every shape, closing a door raises neither ear unless a sound changes side" {
+  set_time_limit(120s)
+  var tried = 0
+  for seed in 0..500 {
+    level = any_level(u16(seed))
+    door = level.doors.find_where(one => one.is_open()) else continue
+    (before, mixer) = (Soundscape(level), Mixer(level))
+    after = Soundscape(changes.apply(level, :set_door(door, :closed)))
+    for place in level.stops.map(stop => stop.at) {
+      was = mixer.cues(before.listen(place), place, :north)
+      now = mixer.cues(after.listen(place), place, :north)
+      keeps_sides = now.all(cue => was.any(earlier => Cue { ..earlier, gain: cue.gain } == cue))
+      if now == was or now.is_empty() or not keeps_sides { continue }
+      tried += 1
+      (open, closed) = (loudness(was), loudness(now))
+      expect closed[0] <= open[0] + 0.01 and closed[1] <= open[1] + 0.01
+    }
+  }
+
+  expect tried >= 30
 }

@@ -6,11 +6,14 @@
   const tones = { ticking: 300, steady: 200 }
   let context
 
-  const copyToChannel = AudioBuffer.prototype.copyToChannel
-  AudioBuffer.prototype.copyToChannel = function (loop, channel) {
-    const isTicking = loop.filter(value => Math.abs(value) < 0.001).length > loop.length / 2
-    const turn = 2 * Math.PI * tones[isTicking ? "ticking" : "steady"] / this.sampleRate
-    copyToChannel.call(this, loop.map((_, index) => Math.sin(turn * index)), channel)
+  // A loop is two seconds long, and its curve ends with its first sample again.
+  window.WaveShaperNode = class extends WaveShaperNode {
+    constructor(context, { curve }) {
+      const loop = Float32Array.from(curve)
+      const isTicking = loop.filter(value => Math.abs(value) < 0.001).length > loop.length / 2
+      const turn = 2 * Math.PI * tones[isTicking ? "ticking" : "steady"] * 2 / (loop.length - 1)
+      super(context, { curve: loop.map((_, index) => Math.sin(turn * index)) })
+    }
   }
 
   // It stands where the headphones would.
@@ -45,7 +48,7 @@
   }
 
   // Waits for the glides to end, by the audio's own clock so that a slow machine measures the same.
-  // Gives the highest sample meanwhile, and then each tone's cents and its amplitude at each ear.
+  // Gives the highest sample meanwhile, and then each tone's amplitude at each ear.
   window.measure = async () => {
     const settled = context.currentTime + 2
     let ears, peak = 0
@@ -56,8 +59,8 @@
       for (const samples of ears) for (const value of samples) peak = Math.max(peak, Math.abs(value))
     }
 
-    return [peak, Object.entries(tones).flatMap(([name, hertz]) => [0, -100, 100].map(cents =>
-      [name, cents, ...ears.map(samples => amplitude(samples, hertz * 2 ** (cents / 1200)))]
-    ))]
+    return [peak, Object.entries(tones).map(([name, hertz]) =>
+      [name, ...ears.map(samples => amplitude(samples, hertz))]
+    )]
   }
 }

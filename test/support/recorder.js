@@ -44,4 +44,10 @@
   window.loudness = async () => (await record()).map(samples =>
     10 * Math.log10(samples.reduce((sum, value) => sum + value * value, 0) / samples.length)
   )
+
+  // How many times a second the left ear's wave rises through zero.
+  window.hertz = async () => {
+    const [left] = await record()
+    return Math.round(left.filter((value, index) => value >= 0 && left[index - 1] < 0).length / 4)
+  }
 }
