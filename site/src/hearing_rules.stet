@@ -16,7 +16,7 @@ spec fn arrival_of(plan: Plan, sound: Int, listener: Cell) -> Arrival {
 }
 
 // The sound ducks the others, is on, and would be heard here if every door were open.
-spec fn ducks_at(plan: Plan, sound: Sound, listener: Cell) -> Bool {
+pub spec fn ducks_at(plan: Plan, sound: Sound, listener: Cell) -> Bool {
   sound.ducks_others
     and sound.is_on
     and Field(plan.with_doors_open(), sound).arrival(listener).level >= 300
@@ -83,6 +83,12 @@ spec fn drowns(plan: Plan, loud: Heard, quiet: Heard) -> Bool {
   (a, b) = (plan.sounds[loud.sound].pitch, plan.sounds[quiet.sound].pitch)
   lead = loud.level - quiet.level
   lead >= 200 or (lead >= 100 and a.low <= b.high and b.low <= a.high)
+}
+
+pub spec fn is_audible(plan: Plan, sound: Int, listener: Cell) -> Bool {
+  0 <= sound < plan.sounds.size
+    and is_ground(plan, listener)
+    and level_of(plan, sound, listener) >= 300
 }
 
 // The sound is at 30 dB or more, and no other sound in the level is loud enough there to drown it.

@@ -103,6 +103,11 @@ pub fn Plan.with_doors_open(self) -> Plan {
 }
 
 pub fn Plan.without_ducking(self) -> Plan {
+  claim result == Plan { ..self, sounds: result.sounds } and result.sounds.size == @sounds.size
+  claim every i in 0..@sounds.size {
+    result.sounds[i] == Sound { ..@sounds[i], ducks_others: false }
+  }
+
   Plan { ..self, sounds: @sounds.map(sound => Sound { ..sound, ducks_others: false }) }
 }
 

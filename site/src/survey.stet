@@ -1,5 +1,5 @@
 // Everything that's worked out from a plan.
-import ./causes { Cause }
+import ./causes { Cause, is_true_cause }
 import ./hearing { Heard, Soundscape, is_true_hearing }
 import ./plan { Plan, is_valid }
 import ./route { Route, is_true_route }
@@ -25,6 +25,8 @@ pub type Survey {
     is_true_hearing(stages.after(@plan, @route.stops_passed(i)), @route.steps[i].at, @heard[i])
   }
   claim are_true_warnings(@plan, @route, @heard, @warnings)
+  claim @causes.size == @warnings.size
+  claim every i in 0..@causes.size { is_true_cause(@plan, @route, @warnings[i], @causes[i]) }
 
 pub fn Survey.new(plan: Plan) -> Survey {
   claim result.plan == plan
