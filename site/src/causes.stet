@@ -22,12 +22,12 @@ pub fn find(plan: Plan, route: Route, heard: [List<Heard>], found: [Warning]) ->
 
   // Listening again takes as long as the first time, so it's done only where it can matter.
   if not found.any(warning => warning is :silence(_) | :missed(_)) { return found.map(_ => none) }
-  unducked: List<List<Heard>> = if plan.sounds.any(sound => sound.ducks_others) {
-    survey.heard_along(route, Soundscape(plan.without_ducking()))
-  } else {
-    copy heard
+  if not plan.sounds.any(sound => sound.ducks_others) {
+    nobody = route.steps.map(_ => List<Int>())
+    return found.map(warning => cause_of(plan, route, warning, heard, nobody))
   }
 
+  unducked = survey.heard_along(route, Soundscape(plan.without_ducking()))
   duckers = duckers_along(plan, route)
   found.map(warning => cause_of(plan, route, warning, unducked, duckers))
 }

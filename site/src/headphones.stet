@@ -73,10 +73,15 @@ fn start_playhead(context: AudioContext) -> AudioBufferSourceNode {
 
 fn start(timbre: Timbre, pan: F64, cents: Int, take loops: Map<Int, List<F32>>) -> Voice {
   position = @playhead else panic("nothing is played until the headphones are connected")
-  if not loops.has(cents) { loops[cents] = synth.samples(timbre, cents) }
+  if not loops.has(cents) {
+    // The sweep's two ends are the same moment of the loop.
+    var samples = synth.samples(timbre, cents)
+    samples.push(samples[0])
+    loops[cents] = samples
+  }
 
-  // The sweep's two ends are the same moment of the loop.
-  reader = WaveShaperNode(position.context, curve: loops[cents] + [loops[cents][0]])
+  reader = WaveShaperNode(position.context)
+  reader.curve = loops[cents]
   volume = GainNode(position.context, gain: 0)
   panner = StereoPannerNode(position.context, pan: pan)
   position.connect(reader)

@@ -8,11 +8,10 @@
 
   // A loop is two seconds long, and its curve ends with its first sample again.
   window.WaveShaperNode = class extends WaveShaperNode {
-    constructor(context, { curve }) {
-      const loop = Float32Array.from(curve)
+    set curve(loop) {
       const isTicking = loop.filter(value => Math.abs(value) < 0.001).length > loop.length / 2
       const turn = 2 * Math.PI * tones[isTicking ? "ticking" : "steady"] * 2 / (loop.length - 1)
-      super(context, { curve: loop.map((_, index) => Math.sin(turn * index)) })
+      super.curve = loop.map((_, index) => Math.sin(turn * index))
     }
   }
 
