@@ -180,3 +180,12 @@ test "through any edits, commands take the stop that was gone to while it lasts,
     }
   }
 }
+
+test "of two stops that are just alike, the one that was gone to stays chosen as they're swapped" {
+  set_time_limit(120s)
+  tab = open_level(Plan { ..straight_walk([]), stops: [stop_at(1, 3), stop_at(1, 3)] })
+  go_to_stop(tab, 2)
+  tab.focus("Move stop 2 at column 1, row 3")
+  keys(tab, "space up space")
+  expect fields(tab) == "Changes at stop 1" and tab.is_disabled("Undo")
+}
