@@ -100,6 +100,18 @@ test "a drag takes the stop that was gone to from under the fountain, and a clic
   expect tab.texts(css(".inspector h2")) == ["This sound"]
 }
 
+test "a tap with two fingers moves nothing, though the first one slips" {
+  set_time_limit(120s)
+  tab = open_level(sample.clockmakers_house())
+  side = square_size(tab)
+  tab.finger_down(css("#plan"), 4.5 * side, 4.5 * side)
+  tab.finger_down(css("#plan"), 6.5 * side, 4.5 * side, finger: 2)
+  tab.finger_move(css("#plan"), 4.5 * side, 4.5 * side + 2.0)
+  tab.finger_up()
+  tab.finger_up(finger: 2)
+  expect saved_level(tab) == sample.clockmakers_house()
+}
+
 // Leaves the page scrolled by any amount, with tall or short panels under the drawing, and with the
 // focus on the plan or in a field. Returns the squares that are well within the window.
 fn unsettle(tab: BrowserTab, height: Int, edit rng: random.Rng) -> List<Cell> {
