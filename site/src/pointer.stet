@@ -33,7 +33,7 @@ pub fn down(event: PointerEvent) {
 }
 
 pub fn move(event: PointerEvent) {
-  if @press == :released { return }
+  if @press == :released or event.id != @origin.id { return }
   cell = square_under(event)
   if @press is :on_square(start) and start != cell and start == editor.cursor and is_far(event) {
     if level.current.can_stand_at(start) { building.grab() } else { building.begin_room() }
