@@ -106,6 +106,7 @@ pub fn follow(thing: Thing, change: Change, before: Plan, after: Plan) -> Thing?
   thing.numbered(earlier.count(other => survives(other, change, before, after)))
 }
 
+// Whatever is moved takes its footing along. Anything else goes if it has lost its wall or floor.
 fn survives(thing: Thing, change: Change, before: Plan, after: Plan) -> Bool {
   if change == :remove(thing) { return false }
   at = match thing {

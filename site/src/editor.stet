@@ -99,6 +99,7 @@ fn preview_of(basis: Plan, begun: Gesture?, at: Cell) -> Survey? {
 }
 
 pub fn begin(begun: Gesture, at: Cell) {
+  if @chosen is none { forget_choice() }
   @held = (begun, level.current)
   put_cursor(at)
   hint = "Use the arrow keys, then Enter, or Escape to cancel."

@@ -189,3 +189,9 @@ test "of two stops that are just alike, the one that was gone to stays chosen as
   keys(tab, "space up space")
   expect fields(tab) == "Changes at stop 1" and tab.is_disabled("Undo")
 }
+
+test "a stop that was left behind by a canceled move isn't chosen again when a sound is put on it" {
+  tab = open_level(straight_walk([low("Clock", 2, 50, :ticking)]))
+  keys(tab, "shift+t g right escape g left enter delete")
+  expect said(tab).starts_with("Removed Clock.")
+}
