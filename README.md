@@ -39,8 +39,8 @@ it. The top one is taken once it's removed, or something new is put on its squar
 that too. Grabbing a thing that you came to by the arrows doesn't choose it.
 
 If the entry that you last went to has gone, the key for the next one goes on from the nearest
-earlier entry that's still there, or else from the top. A warning counts as gone if its steps change,
-but not if only its cause does.
+earlier entry that's still there, or else from the top. A warning counts as gone if its steps
+change, but not if only its cause does.
 
 The level is saved in the browser. The File menu opens and downloads levels, and a text report. It
 also brings back any of the last 20 levels that were replaced by a new one, the sample or a file.
@@ -166,7 +166,8 @@ there was ducking.**
 - A sound can still become easier to make out, if what drowned it is shut away. And if it now comes
   by another doorway, it moves to that side, so one ear can get more of it.
 - A lock can send the route another way, so a step with the same number may be on another square. If
-  it takes away the step that you're at, the page says so if the start's sounds may differ.
+  it takes away the step that you're at, the page gives the start again, and says so if
+  that differs.
 
 **Every object and warning on the drawing appears exactly once in the text view.**
 - Proved: the list that both are made from has each room, door, sound, stop and warning exactly
@@ -175,9 +176,25 @@ there was ducking.**
   how a door starts, and a warning's kind and steps. For a sound, it rightly gives the character,
   role and loudness, whether it ducks the others and whether it starts off.
 - Only tested: that both views show that list, that nothing covers a stop's number, and the rest of
-  an entry, such as names, a stop's step and changes, and a warning's cause and advice.
-- Also only tested: that commands then take the entry's thing. On a shared square they can take the
-  wrong one, as REVIEWS.md shows.
+  an entry, such as names, a stop's step and changes, and the words of a warning's cause and
+  advice.
+
+**An edit changes only the thing that you chose, and what depends on it. A click with nothing in
+hand changes nothing.**
+- Only tested: that commands take the thing that you went to, through random edits of stops that
+  share squares, and where each key for the next entry goes. Clicks and drags are tried in Chromium
+  at random scrolls in four sizes of window, and so is Ctrl+Z in the name fields.
+- Another tab doesn't say what it changed, so its things are known again by what they're like. One
+  that it alters in the same edit as it removes another of that kind counts as gone.
+
+**A warning blames ducking just when ducking is a cause.**
+- Proved: ducking is found to be the cause just when, with nothing ducking, a step of the silent
+  stretch would have something to steer by, or the missed clue would be heard. The sounds that are
+  blamed are just those that duck at such steps. Otherwise a stretch is put down to the background
+  just when a landmark or a clue would be heard in it with nothing ducking.
+- Only tested: the words for each cause, and that following them helps. On generated levels, with
+  and without ducking, "No landmark reaches here." is never said where taking away the background
+  would help.
 
 **The warnings are just those that the rules under "What the brief left open" give.**
 - Proved: a sound is drowned just when another is loud enough there to drown it, and the loudest of
@@ -255,7 +272,8 @@ The numbers are design choices, and haven't been tried with players.
 - Rooms are rectangles on a grid of 32 by 18. A level holds 24 rooms, 40 doors, 24 sounds and 16
   stops. What loses its floor or its wall is removed with it, and the page says so. At those limits
   an edit takes under 0.1 s, or about 0.25 s if every stop changes something. That rises to 0.5 s if
-  nearly every sound ducks as well.
+  nearly every sound ducks as well, and by about 0.1 s more if there's then a silent stretch or a
+  missed clue. With 24 sounds playing, the first turn that puts them behind you takes about 0.3 s.
 
 ## The code
 
@@ -263,16 +281,17 @@ It's all in site/src. The first three rows have no vars or views.
 
 | Part | Files |
 |-|-|
-| The level | grid, sound, plan, stages, changes, gesture, sample, shelf |
-| What's heard | acoustics, bearing, hearing, route, runs, warnings, survey, marks, shading, badges, mix, synth |
+| The level | grid, sound, plan, stages, changes, gesture, roster, sample, shelf |
+| What's heard | acoustics, bearing, hearing, route, runs, warnings, causes, survey, marks, bookmark, shading, badges, mix, synth |
 | Words | phrases, narration, deeds, entries, account, report |
 | State | level, editor, building, walk, pointer, commands, filing, speaker, headphones, status |
 | Views | app, and the files that it draws |
 
 The longer rules are written out in ways, hearing_rules, ducking_rules, stage_rules, route_rules,
-warning_rules and entry_rules, with more lemmas in site/src/proofs. generated.tests makes levels of
-every shape for the slow models. In the code a `Change` is an edit, and what a stop does is a
-`StopChange`.
+warning_rules, cause_rules and entry_rules, with more lemmas in site/src/proofs. generated.tests
+makes levels of every shape for the slow models. In the code a `Change` is an edit, and what a stop
+does is a `StopChange`. A `Thing` is a place in a list, so whatever has to outlast an edit keeps its
+`Tag`.
 
 It uses Stet's look, icons, dialog, menus, tabs, tooltips, shortcuts, range slider, sortable and
 undo. These parts were left out:
