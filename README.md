@@ -161,8 +161,8 @@ there was ducking.**
   equal, and other look-alikes have the same sound but their own timing or noise. test/closing.py
   measures that in Chromium, with three identical sounds of each character.
 - Two sounds that overlap in pitch can still cancel each other very slightly, so shutting away a
-  much softer one can add a trace. The worst pair of all, which are both low, adds 0.33 dB. Two
-  sounds of one character at its usual pitch add under 0.02 dB.
+  much softer one can add a trace. The worst pair of all adds 0.33 dB. Two
+  sounds of one character at its usual pitch add under 0.1 dB.
 - A sound can still become easier to make out, if what drowned it is shut away. And if it now comes
   by another doorway, it moves to that side, so one ear can get more of it.
 - A lock can send the route another way, so a step with the same number may be on another square. If

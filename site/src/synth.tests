@@ -65,6 +65,17 @@ test "identical sounds sound alike, and shutting one away raises the mix by unde
   }
 }
 
+test "with one or both of two identical sounds behind, the mix rises by under 0.1 dB" {
+  set_time_limit(120s)
+  (character, cents) = (each(Character.all), each(0, -100))
+  pitch = Pitch { low: character.low, high: character.high }
+  behind = List.filled_by(24, sound => samples(Timbre { sound, character, pitch }, -100))
+  for sound in 0..24 {
+    one = samples(Timbre { sound, character, pitch }, cents)
+    for index, other in behind { expect index == sound or worst_rise(one, other) < 0.1 }
+  }
+}
+
 test "a sound behind is 100 cents flat" {
   timbre = Timbre {
     sound: 0,
