@@ -1,6 +1,6 @@
 import test_tabs { css, open_tab }
 import ./helpers { at, room, stop_at, stops_on, three_rooms }
-import ./page_helpers { keys, open_level, said, saved_level }
+import ./page_helpers { go_to_entry, go_to_stop, keys, open_level, said, saved_level }
 import ./proofreading { expect_text_matches_drawing }
 import ./plan { Door, Plan }
 import ./sample
@@ -86,7 +86,7 @@ test "the sample's humming door is moved by going to the door, and takes its hum
 test "removing a stop that's under the fountain leaves the fountain" {
   tab = open_tab("/")
   keys(tab, "o t")
-  tab.click(css("#text-stops li:nth-child(5) .entry"))
+  go_to_stop(tab, 5)
   keys(tab, "delete")
   expect said(tab).starts_with("Removed Stop 5.") and saved_level(tab) == sample.clockmakers_house()
 }
@@ -116,7 +116,7 @@ test "whatever shares its square, an entry's own thing is what's edited, grabbed
   )
   tab = open_level(piled_up())
   for index, title in tab.texts(css("#text-{section} .entry strong")) {
-    tab.click(css("#text-{section} li:nth-child({index + 1}) .entry"))
+    go_to_entry(tab, section, index + 1)
     number = if section == "stops" { " {index + 1}" } else { "" }
     expect tab.texts(css(".inspector h2")) == [heading + number]
     keys(tab, "g")

@@ -2,7 +2,7 @@
 import test_tabs { BrowserTab, css, open_tab }
 import ./helpers { three_rooms, with_duckers }
 import ./page_helpers {
-  download_report, go_to_stop, keys, open_level, said, saved_level, warnings_in_short,
+  download_report, go_to_entry, go_to_stop, keys, open_level, said, saved_level, warnings_in_short,
 }
 import ./plan { Plan }
 import ./proofreading { expect_text_matches_drawing }
@@ -72,7 +72,7 @@ test "it's undone and redone, and kept by a reload and in a downloaded level" {
 
 // Goes from Bellows, in column 22, to that column of row 14.
 fn go_west_of_bellows(tab: BrowserTab, column: Int) {
-  tab.click(css("#text-sounds li:nth-child(6) .entry"))
+  go_to_entry(tab, "sounds", 6)
   for _ in column..22 { keys(tab, "left") }
 }
 
@@ -104,7 +104,7 @@ test "a step and its passage say so too, before what drowns the sound" {
 
 test "closing the door on the music box doesn't turn the bellows up" {
   tab = duck_with_music_box()
-  tab.click(css("#text-doors li:nth-child(5) .entry"))
+  go_to_entry(tab, "doors", 5)
   keys(tab, "d")
   go_west_of_bellows(tab, 18)
   keys(tab, "h")

@@ -1,5 +1,5 @@
 import test_tabs { BrowserTab, css, open_tab }
-import ./page_helpers { keys, saved_level }
+import ./page_helpers { go_to_entry, keys, saved_level }
 
 with test_tabs
 
@@ -31,7 +31,7 @@ test "silence is told apart from a wall" {
 fn figures(tab: BrowserTab) -> Map<(Text, Text), Int> {
   var found = Map<(Text, Text), Int>()
   for (door, side) in [1, 2, 5].flat_map(door => [(door, "left"), (door, "right")]) {
-    tab.click(css("#text-doors li:nth-child({door}) button"))
+    go_to_entry(tab, "doors", door)
     keys(tab, side)
     for row in tab.texts(css(".ears li")) {
       (name, figure) = row.cut_text(" dB").0.cut_last(' ')
@@ -49,7 +49,7 @@ test "closing a door, by its key or its switch, changes just that door and raise
   var wanted = saved_level(tab)
   wanted.doors[door].state = :closed
   before = figures(tab)
-  tab.click(css("#text-doors li:nth-child({door + 1}) button"))
+  go_to_entry(tab, "doors", door + 1)
   if is_by_key { keys(tab, "d") } else { tab.click("Open") }
   expect saved_level(tab) == wanted
   after = figures(tab)

@@ -2,7 +2,7 @@
 import test_tabs { BrowserTab, css, open_tab }
 import ./generated { any_level }
 import ./helpers { fetch_and_return }
-import ./page_helpers { go_to_stop, keys, open_level, said, saved_level }
+import ./page_helpers { go_to_entry, go_to_stop, keys, open_level, said, saved_level }
 import ./plan { Plan }
 import ./route
 
@@ -132,13 +132,13 @@ fn busy_level(number: Int) -> Plan {
 fn tour(tab: BrowserTab, check: fn()) {
   for section in ["sounds", "doors"] {
     for number in 1..=4 {
-      tab.click(css("#text-{section} li:nth-child({number}) .entry"))
+      go_to_entry(tab, section, number)
       keys(tab, "h")
       check()
     }
   }
 
-  tab.click(css("#text-stops li:nth-child(1) .entry"))
+  go_to_stop(tab, 1)
   for step in 2..=20 {
     keys(tab, "n")
     expect said(tab).starts_with("Step {step} of")
@@ -163,7 +163,7 @@ test "on any level, closing a door turns nothing up in the headphones, and start
   for half in [0, 1] {
     for index, door in level.doors {
       if not door.is_open() or index % 2 != half { continue }
-      tab.click(css("#text-doors li:nth-child({index + 1}) .entry"))
+      go_to_entry(tab, "doors", index + 1)
       keys(tab, "d")
     }
 

@@ -1,5 +1,5 @@
 import test_tabs { BrowserTab, css, open_tab }
-import ./page_helpers { keys, said }
+import ./page_helpers { go_to_entry, keys, said }
 import ./proofreading { expect_text_matches_drawing }
 
 with test_tabs
@@ -41,7 +41,7 @@ test "the sample's clocks are look-alikes until both are background" {
     "C. Drowned-out clue Steps 48 to 50, in Workshop. Music box is lost under Bellows. Try another pitch, or even out their loudness.",
   ]
   expect_text_matches_drawing(tab)
-  tab.click(css("#text-sounds li:nth-child(2) button"))
+  go_to_entry(tab, "sounds", 2)
   tab.type("Role", "background")
   expect warnings(tab) == ["A. Silent stretch", "B. Silent stretch", "C. Drowned-out clue"]
   expect tab.texts(css("#text-warnings .entry small")).map(detail => Text(detail.cut(',').0))
@@ -56,7 +56,7 @@ test "a name is kept without Enter, and is undone in one go" {
   tab.type("Name", "")
   expect tab.texts(css("#text-rooms strong"))[1] == "Unnamed room"
   tab.type("Name", "Great hall")
-  tab.click(css("#text-rooms li:first-child button"))
+  go_to_entry(tab, "rooms", 1)
   expect tab.value("Name") == "Courtyard"
   expect tab.texts(css("#text-rooms strong"))[..2] == ["Courtyard", "Great hall"]
   tab.click("Undo")

@@ -1,5 +1,5 @@
 import test_tabs { css, open_tab }
-import ./page_helpers { keys, said }
+import ./page_helpers { go_to_entry, keys, said }
 import ./proofreading { expect_text_matches_drawing }
 
 with test_tabs
@@ -42,7 +42,7 @@ test "the text view has each of the drawing's 22 objects and 3 warnings once" {
 
 test "an entry takes the cursor and the focus to its square" {
   tab = open_tab("/")
-  tab.click(css("#text-doors li:nth-child(3) button"))
+  go_to_entry(tab, "doors", 3)
   expect tab.attribute(css(".cursor"), "transform") == "translate(295 95)"
   keys(tab, "down")
   expect said(tab) == "Column 29, row 10. Passage. No landmark to steer by."

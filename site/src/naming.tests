@@ -2,7 +2,7 @@
 import json
 import random
 import test_tabs { BrowserTab, css, open_tab }
-import ./page_helpers { keys, saved_level }
+import ./page_helpers { go_to_entry, keys, saved_level }
 import ./plan { Plan }
 import ./sample
 
@@ -44,7 +44,7 @@ test "whatever was typed or undone before, Ctrl+Z in a name gives only a name th
   for _ in 0..10 {
     // These are two rooms and a sound.
     (section, number, place) = [("rooms", 2, 1), ("rooms", 3, 2), ("sounds", 1, 6)][rng.below(3)]
-    tab.click(css("#text-{section} li:nth-child({number}) .entry"))
+    go_to_entry(tab, section, number)
     presses = ["ctrl+a delete", "end x", "end backspace"][rng.below(3)]
     keys(tab, "enter {presses}")
     known[place].push(names(saved_level(tab))[place])

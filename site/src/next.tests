@@ -5,7 +5,7 @@ import test_tabs { BrowserTab, css, open_tab }
 import ./changes { Change }
 import ./entries
 import ./generated { any_level }
-import ./page_helpers { keys, open_level, said }
+import ./page_helpers { go_to_entry, keys, open_level, remove_entry, said }
 import ./survey { Survey }
 
 with test_tabs
@@ -30,10 +30,6 @@ test "once a sound is removed, O goes to the one that followed it" {
   expect said(tab).starts_with("Hall clock.")
 }
 
-fn go_to_entry(tab: BrowserTab, section: Str, index: Int) {
-  tab.click(css("#text-{section} li:nth-child({index + 1}) .entry"))
-}
-
 // No two of the sample's things of one kind have the same square, which ends their details.
 fn squares(tab: BrowserTab, section: Str) -> List<Text> {
   tab.texts(css("#text-{section} .entry small"))
@@ -48,14 +44,13 @@ test "whatever is removed, each key goes on from its last entry, or the nearest 
   before = squares(tab, section)
   var rng = random.new(each(0..6))
   last = rng.below(before.size)
-  go_to_entry(tab, section, last)
+  go_to_entry(tab, section, last + 1)
 
   // Going to a thing here would be going to another entry, so the other tab removes the rest.
   if rng.below(3) > 0 { keys(tab, "delete") }
   if rng.below(3) == 0 { keys(tab, "ctrl+z") }
   for _ in 0..rng.below(3) {
-    go_to_entry(other, section, rng.below(squares(other, section).size))
-    keys(other, "delete")
+    remove_entry(other, section, 1 + rng.below(squares(other, section).size))
   }
 
   after = squares(tab, section)
@@ -85,7 +80,7 @@ test "on any level, W goes on from the nearest warning that an edit has left as 
     before = faults(tab)
     if before.is_empty() { break }
     last = rng.below(before.size)
-    go_to_entry(tab, "warnings", last)
+    go_to_entry(tab, "warnings", last + 1)
     sound = rng.below(level.sounds.size)
     level = changes.apply(level, [Change.remove(:sound(sound)), :toggle_sound(sound)][rng.below(2)])
     tab.store(:local, "level", json.encode(level))

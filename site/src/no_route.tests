@@ -4,7 +4,7 @@ import test_tabs { BrowserTab, css, open_tab }
 import ./commands
 import ./generated { any_level }
 import ./helpers { at, room, stop_at, stops_on, three_rooms }
-import ./page_helpers { download_report, keys, open_level, said, saved_level }
+import ./page_helpers { download_report, keys, open_level, remove_entry, said, saved_level }
 import ./plan { Plan }
 import ./sample
 import ./sound { Sound }
@@ -13,11 +13,6 @@ with test_tabs
 
 const unchecked = "Nothing is checked until there's a route."
 const sample_report: [u8] = embed "golden/sample_report.txt"
-
-fn remove_entry(tab: BrowserTab, section: Str, number: Int) {
-  tab.click(css("#text-{section} li:nth-child({number}) .entry"))
-  keys(tab, "delete")
-}
 
 fn yard() -> Plan { Plan { ..Plan(), rooms: [room("Yard", at(1, 1), at(5, 5))] } }
 

@@ -15,8 +15,17 @@ pub fn keys(tab: BrowserTab, names: Str) {
   for name in names.split(' ') { tab.press(name) }
 }
 
-pub fn go_to_stop(tab: BrowserTab, number: Int) {
-  tab.click(css("#text-stops li:nth-child({number}) .entry"))
+// Clicks an entry in one of the text view's sections. Entries count from 1, as the page's stops and
+// doors do.
+pub fn go_to_entry(tab: BrowserTab, section: Str, number: Int) {
+  tab.click(css("#text-{section} li:nth-child({number}) .entry"))
+}
+
+pub fn go_to_stop(tab: BrowserTab, number: Int) { go_to_entry(tab, "stops", number) }
+
+pub fn remove_entry(tab: BrowserTab, section: Str, number: Int) {
+  go_to_entry(tab, section, number)
+  keys(tab, "delete")
 }
 
 pub fn said(tab: BrowserTab) -> Text { tab.texts(css(".narration")).join("") }

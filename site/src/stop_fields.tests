@@ -1,6 +1,8 @@
 import test_tabs { BrowserTab, css, open_tab }
 import ./helpers { at, fetch_and_return, room, stop_at }
-import ./page_helpers { go_to_stop, keys, open_level, said, saved_level, warnings_in_short }
+import ./page_helpers {
+  go_to_entry, go_to_stop, keys, open_level, remove_entry, said, saved_level, warnings_in_short,
+}
 import ./proofreading { expect_text_matches_drawing, expect_text_matches_level }
 
 with test_tabs
@@ -80,12 +82,11 @@ test "a change outlasts the edits round it, and goes with its sound or its stop"
   set_time_limit(120s)
   tab = open_level(fetch_and_return())
   for section in ["sounds", "doors"] {
-    tab.click(css("#text-{section} li:first-child .entry"))
-    keys(tab, "delete")
+    remove_entry(tab, section, 1)
     expect not said(tab).contains("also removes")
   }
 
-  tab.click(css("#text-sounds li:last-child .entry"))
+  go_to_entry(tab, "sounds", 6)
   tab.type("Name", "Locket")
   entry = "Not reached. In Vault, column 10, row 16. Then door 4 is closed and Locket is off."
   expect stop_entry(tab, 4) == entry

@@ -1,6 +1,6 @@
 import test_tabs { BoundingBox, css, open_tab }
 import ./generated { any_level }
-import ./page_helpers { keys, open_level, saved_level }
+import ./page_helpers { keys, open_level, remove_entry, saved_level }
 import ./proofreading { expect_text_matches_drawing, expect_text_matches_level }
 import ./sample
 
@@ -39,8 +39,7 @@ test "things with one name keep their own details, and so do those after one tha
   for edit one in level.sounds { one.name = "Twin" }
   tab = open_level(level)
   expect_text_matches_level(tab, level)
-  tab.click(css("#text-{each("sounds", "stops", "doors", "rooms")} li:nth-child(2) .entry"))
-  keys(tab, "delete")
+  remove_entry(tab, each("sounds", "stops", "doors", "rooms"), 2)
   expect saved_level(tab) != level
   expect_text_matches_drawing(tab)
   expect_text_matches_level(tab, saved_level(tab))

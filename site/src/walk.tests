@@ -1,6 +1,6 @@
 import test_tabs { css, open_tab, wait }
 import ./helpers { at, low, stop_at, stops_on, straight_walk }
-import ./page_helpers { keys, open_level, said }
+import ./page_helpers { go_to_entry, keys, open_level, said }
 import ./plan { Plan }
 
 with test_tabs
@@ -97,7 +97,7 @@ test "a closed door is named, and opening it lets the sound in" {
 test "a warning that's chosen during the walk isn't talked over" {
   tab = open_tab("/")
   keys(tab, "space")
-  tab.click(css("#text-warnings li:nth-child(2) .entry"))
+  go_to_entry(tab, "warnings", 2)
   wait(2s)
   expect said(tab).starts_with("B. Silent stretch.")
 }
