@@ -1,7 +1,10 @@
 import random
 import test_tabs { css, open_tab }
 import ./helpers { at, room, stop_at, with_duckers }
-import ./page_helpers { go_to_stop, keys, open_level, said, saved_level }
+import ./page_helpers {
+  choose_in_file_menu, downloaded_level, go_to_stop, keys, open_level, open_level_file, said,
+  saved_level,
+}
 import ./proofreading { expect_text_matches_drawing, expect_text_matches_level }
 import ./plan { Door, Plan }
 import ./sample
@@ -103,12 +106,8 @@ test "a level whose every stop changes everything can be walked, downloaded and 
   tab = open_level(full)
   keys(tab, "shift+t shift+t n")
   expect tab.count(css(".door.open")) == 13 and tab.count(css(".sound.off")) == 16
-  for item in ["Download the level", "New empty level", "Open a level file"] {
-    tab.click("File")
-    tab.click(item)
-  }
-
-  tab.add_file("level.json", "application/json", tab.downloads()[0].body)
-  tab.type("Level file", "level.json")
+  file = downloaded_level(tab)
+  choose_in_file_menu(tab, "New empty level")
+  open_level_file(tab, file)
   expect saved_level(tab) == full
 }

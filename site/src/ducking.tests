@@ -1,4 +1,4 @@
-// The ticket's cases for ducking, as far as they need no page.
+// What's heard and warned of along the route when a sound ducks the others.
 import ./account
 import ./entries { Entry }
 import ./helpers { at, room, stop_at, with_duckers }
@@ -8,13 +8,7 @@ import ./runs { Run }
 import ./sample
 import ./sound { Sound }
 import ./survey { Survey }
-
-// The ticket counts steps from 1.
-fn steps(first: Int, last: Int) -> Run { Run { first: first - 1, last: last - 1 } }
-
-fn hears(level: Plan, step: Int) -> Text {
-  account.hearing_in(Survey(level), steps(step, step)).join(" ")
-}
+import ./survey_helpers { entries_in, hears, steps }
 
 test "a clue that ducks gets through" {
   level = with_duckers(sample.clockmakers_house(), [6])
@@ -43,14 +37,6 @@ test "a music box that's been picked up, or that starts off, ducks nothing" {
   expect hears(level, 48) == "Bellows behind right, 47 dB."
 }
 
-fn warnings_of(level: Plan) -> List<Text> {
-  found = Survey(level)
-  List.filled_by(found.warnings.size, index => {
-    entry = Entry(found, :warning(index))
-    "{entry.title}. {entry.detail}"
-  })
-}
-
 fn hall_with_radio() -> Plan {
   Plan {
     ..Plan(),
@@ -67,7 +53,7 @@ test "a radio that ducks takes a landmark away" {
   expect Survey(hall_with_radio()).warnings.is_empty()
   level = with_duckers(hall_with_radio(), [1])
   expect Survey(level).warnings == [:silence(steps(17, 21))]
-  expect warnings_of(level) == [
+  expect entries_in(level, :warnings) == [
     "A. Silent stretch. Steps 17 to 21, in Hall. Ducking by Radio takes the landmarks away here. Add a louder one, or change the ducking.",
   ]
   expect hears(level, 13) == "Fountain behind, 45 dB."
@@ -115,14 +101,14 @@ test "a bird that ducks from behind a shut door is named too" {
   level.doors.push(Door { at: at(19, 4), state: :closed })
   level.sounds.push(Sound { ..Sound(:chirping, at(19, 5)), loudness: 55, role: :background })
   for (duckers, names) in [(1, "Radio and Bird"), (2, "Bird")] {
-    expect warnings_of(with_duckers(level, [duckers, 2])) == [
+    expect entries_in(with_duckers(level, [duckers, 2]), :warnings) == [
       "A. Silent stretch. Steps 17 to 21, in Hall. Ducking by {names} takes the landmarks away here. Add a louder one, or change the ducking.",
     ]
   }
 }
 
 test "ducking isn't blamed for a stretch that no landmark would reach anyway" {
-  expect warnings_of(with_duckers(sample.clockmakers_house(), [1]))[1]
+  expect entries_in(with_duckers(sample.clockmakers_house(), [1]), :warnings)[1]
     == "B. Silent stretch. Steps 34 to 36, in Passage. No landmark reaches here. Add one, or let one carry farther."
 }
 
@@ -138,7 +124,7 @@ fn bell_and_pump() -> Plan {
 }
 
 test "a clue that's missed because of ducking says so" {
-  expect warnings_of(bell_and_pump())
+  expect entries_in(bell_and_pump(), :warnings)
     == ["A. Missed clue. Bell can't be heard anywhere on the route. Ducking by Pump takes it away."]
 }
 
@@ -147,7 +133,7 @@ test "a landmark that would be drowned without the ducking is blamed on the back
   level.sounds[0].role = :landmark
   level.sounds[1].role = :background
   level.sounds[1].loudness = 70
-  expect warnings_of(level) == [
+  expect entries_in(level, :warnings) == [
     "A. Silent stretch. Steps 1 to 3, in Hall. No landmark stands out from the background here. Add one, or turn the background down.",
   ]
 }

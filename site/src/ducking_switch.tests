@@ -1,16 +1,15 @@
 // A sound's switch for ducking the others, and what the page then says and shows.
 import test_tabs { BrowserTab, css, open_tab }
-import ./helpers { three_rooms, with_duckers }
+import ./helpers { sample_report, three_rooms, with_duckers }
 import ./page_helpers {
-  download_report, go_to_entry, go_to_stop, keys, open_level, said, saved_level, warnings_in_short,
+  choose_in_file_menu, downloaded_level, downloaded_report, go_to_entry, go_to_stop, keys,
+  open_level, open_level_file, said, saved_level, warnings_in_short,
 }
 import ./plan { Plan }
 import ./proofreading { expect_text_matches_drawing }
 import ./sample
 
 with test_tabs
-
-const sample_report: [u8] = embed "golden/sample_report.txt"
 
 // The sample, once Music box has been made to duck by keyboard. The switch still has the focus.
 fn duck_with_music_box() -> BrowserTab {
@@ -30,7 +29,7 @@ test "the switch is reached by Enter, and shows in the sound's entry" {
   keys(tab, "space")
   expect said(tab) == "Made Music box stop ducking the others. 3 warnings, up from 2."
   expect saved_level(tab) == sample.clockmakers_house()
-  expect download_report(tab) == sample_report.utf8_lossy()
+  expect downloaded_report(tab) == sample_report.utf8_lossy()
 }
 
 test "it's off in the sample and for a new sound, and outlasts the sound's other edits" {
@@ -60,13 +59,9 @@ test "it's undone and redone, and kept by a reload and in a downloaded level" {
   tab.reload()
   keys(tab, "o o o o o o o")
   expect tab.is_checked("Ducks the others")
-  for item in ["Download the level", "New empty level", "Open a level file"] {
-    tab.click("File")
-    tab.click(item)
-  }
-
-  tab.add_file("level.json", "application/json", tab.downloads()[0].body)
-  tab.type("Level file", "level.json")
+  file = downloaded_level(tab)
+  choose_in_file_menu(tab, "New empty level")
+  open_level_file(tab, file)
   expect saved_level(tab) == ducking
 }
 

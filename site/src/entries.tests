@@ -6,28 +6,22 @@ import ./marks { Section }
 import ./plain_text { plain_entries }
 import ./report
 import ./sample
-
-fn lines(level: Plan, section: Section) -> List<Text> {
-  found = Survey(level)
-  marks.in_section(found, section).map(mark => {
-    entry = Entry(found, mark)
-    "{entry.title}: {entry.detail}"
-  })
-}
+import ./survey_helpers { entries_in }
 
 expect [0, 25, 26, 27, 52].map(letter) == ["A", "Z", "AA", "AB", "BA"]
 
 test "each kind of object is described" {
   var level = straight_walk([low(" ", 6, 50, :humming, role: :clue)])
   level.doors[1].state = :closed
-  expect lines(level, :rooms)[1] == "Middle: 5 by 5, from column 7, row 1 to column 11, row 5."
-  expect lines(level, :doors)[1] == "Door 2: Closed, between Middle and East, column 12, row 3."
-  expect lines(level, :sounds) == [
-    "Unnamed sound: A humming clue sound, 50 dB, around 63 Hz. In the doorway between West and Middle, column 6, row 3.",
+  expect entries_in(level, :rooms)[1] == "Middle. 5 by 5, from column 7, row 1 to column 11, row 5."
+  expect entries_in(level, :doors)[1]
+    == "Door 2. Closed, between Middle and East, column 12, row 3."
+  expect entries_in(level, :sounds) == [
+    "Unnamed sound. A humming clue sound, 50 dB, around 63 Hz. In the doorway between West and Middle, column 6, row 3.",
   ]
-  expect lines(level, :stops) == [
-    "Stop 1: The start. In West, column 1, row 3.",
-    "Stop 2: Reached at step 17. In East, column 17, row 3.",
+  expect entries_in(level, :stops) == [
+    "Stop 1. The start. In West, column 1, row 3.",
+    "Stop 2. Reached at step 17. In East, column 17, row 3.",
   ]
 }
 
@@ -37,11 +31,11 @@ test "a route that's cut off says so" {
     low("Bell", 16, 50, :chiming, role: :clue),
   ])
   level.doors = []
-  expect lines(level, :stops)[1] == "Stop 2: Not reached. In East, column 17, row 3."
-  expect lines(level, :warnings) == [
-    "A. Silent stretch: Step 1, in West. No landmark reaches here. Add one, or let one carry farther.",
-    "B. Missed clue: Bell can't be heard anywhere on the route.",
-    "C. No way through: No doors lead from stop 1 to stop 2, so the route ends early.",
+  expect entries_in(level, :stops)[1] == "Stop 2. Not reached. In East, column 17, row 3."
+  expect entries_in(level, :warnings) == [
+    "A. Silent stretch. Step 1, in West. No landmark reaches here. Add one, or let one carry farther.",
+    "B. Missed clue. Bell can't be heard anywhere on the route.",
+    "C. No way through. No doors lead from stop 1 to stop 2, so the route ends early.",
   ]
 }
 
@@ -60,8 +54,8 @@ test "on any level, each entry is that of a slow model, in the text view and the
 ) {
   level = any_level(seed)
   wanted = plain_entries(level)
-  expect Section.all.flat_map(section => lines(level, section))
-    == wanted.map(((title, detail)) => "{title}: {detail}")
+  expect Section.all.flat_map(section => entries_in(level, section))
+    == wanted.map(((title, detail)) => "{title}. {detail}")
 
   // The report's entries are the sentences that come before its walkthrough. With no stops, one
   // more takes the warnings' place.
@@ -79,8 +73,8 @@ test "a faint wind isn't blamed for a silent stretch that no landmark reaches" {
     low("Clock", 1, 35, :ticking),
     low("Wind", 17, 35, :whooshing, role: :background),
   ])
-  expect lines(level, :warnings) == [
-    "A. Silent stretch: Steps 7 to 17, in Middle and East. No landmark reaches here. Add one, or let one carry farther.",
+  expect entries_in(level, :warnings) == [
+    "A. Silent stretch. Steps 7 to 17, in Middle and East. No landmark reaches here. Add one, or let one carry farther.",
   ]
 }
 
@@ -98,7 +92,7 @@ fn ducked_level(seed: u16) -> Plan {
 }
 
 test "ducked levels often have each cause of a warning" {
-  told = List.filled_by(60, seed => lines(ducked_level(u16(seed)), :warnings).join(" "))
+  told = List.filled_by(60, seed => entries_in(ducked_level(u16(seed)), :warnings).join(" "))
   for cause in ["landmarks away", "takes it away", "background here", "reaches here"] {
     expect told.count(text => text.contains(cause)) >= 5
   }
@@ -106,8 +100,8 @@ test "ducked levels often have each cause of a warning" {
 
 test "where ducking decides the warnings, each is that of the slow model" (seed: u16) {
   level = ducked_level(seed)
-  told = lines(level, :warnings)
-  expect told == plain_entries(level)[..told.size].map(((title, detail)) => "{title}: {detail}")
+  told = entries_in(level, :warnings)
+  expect told == plain_entries(level)[..told.size].map(((title, detail)) => "{title}. {detail}")
 }
 
 fn without_background(take level: Plan) -> Plan {

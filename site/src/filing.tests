@@ -1,31 +1,23 @@
 import random
 import test_tabs { BrowserTab, css, open_blank_tab, open_tab }
 import ./commands
-import ./helpers { at, fetch_and_return, low, stop_at, straight_walk, three_rooms }
+import ./helpers { at, fetch_and_return, low, sample_report, stop_at, straight_walk, three_rooms }
 import ./plan { StopChange }
-import ./page_helpers { keys, open_level, said, saved_level }
+import ./page_helpers {
+  choose_in_file_menu, downloaded_level, downloaded_report, keys, offer_file, open_level,
+  open_level_file, said, saved_level,
+}
 
 with test_tabs
 
-// What the page saved and reported for the sample before there were locks and changes.
+// What the page saved for the sample before there were locks and changes.
 const old_sample: [u8] = embed "golden/sample_before_changes.json"
-const old_report: [u8] = embed "golden/sample_report.txt"
-
-fn choose(tab: BrowserTab, item: Str) {
-  tab.click("File")
-  tab.click(item)
-}
-
-fn offer(tab: BrowserTab, bytes: [u8]) {
-  tab.add_file("level.json", "application/json", bytes)
-  tab.type("Level file", "level.json")
-}
 
 test "starting over can be undone" {
   tab = open_level(three_rooms())
-  choose(tab, "New empty level")
+  choose_in_file_menu(tab, "New empty level")
   expect tab.count(css(".mark")) == 0 and tab.is_visible("No route yet")
-  choose(tab, "Load the sample level")
+  choose_in_file_menu(tab, "Load the sample level")
   expect tab.count(css(".mark")) == 25
   keys(tab, "ctrl+z ctrl+z")
   expect tab.texts(css("#text-rooms strong")) == ["West", "Middle", "East"]
@@ -34,20 +26,17 @@ test "starting over can be undone" {
 test "a downloaded level opens the same in another browser" {
   tab = open_tab("/")
   keys(tab, "8")
-  choose(tab, "Download the level")
   other = open_tab("/", browser: "other")
-  choose(other, "Open a level file")
-  offer(other, tab.downloads()[0].body)
+  open_level_file(other, downloaded_level(tab))
   expect said(other) == "Opened The clockmaker's house. Undo brings back the last one."
   expect other.texts(css(".entry")) == tab.texts(css(".entry"))
 }
 
 test "a bad file is refused with the reason, and the level stays" {
   tab = open_tab("/")
-  choose(tab, "Open a level file")
-  offer(tab, `{}`.bytes)
+  open_level_file(tab, `{}`.bytes)
   expect tab.is_visible("That file isn't a level from this page.")
-  offer(tab, json.encode(Plan { ..three_rooms(), stops: [stop_at(30, 15)] }).bytes)
+  offer_file(tab, json.encode(Plan { ..three_rooms(), stops: [stop_at(30, 15)] }).bytes)
   expect tab.is_visible("That level breaks a rule. A stop goes in a room or in a doorway.")
   tab.click("Cancel")
   expect tab.count(css(".mark")) == 25
@@ -57,8 +46,7 @@ test "a file with a change to a missing door or sound is refused" {
   var broken = fetch_and_return()
   broken.stops[0].changes = [each(StopChange.door(5, :open), StopChange.sound(7, true))]
   tab = open_level(three_rooms())
-  choose(tab, "Open a level file")
-  offer(tab, json.encode(broken).bytes)
+  open_level_file(tab, json.encode(broken).bytes)
   expect tab.is_visible(
     "That level breaks a rule. A stop changes a door or a sound that isn't there."
   )
@@ -73,21 +61,18 @@ test "an old level has the same report, from the browser's storage, a file or th
   tab.store(:local, "replaced", `{"levels":[` + text + "]}")
   tab.visit("/")
   if source == "file" {
-    choose(tab, "Open a level file")
-    offer(tab, old_sample)
+    open_level_file(tab, old_sample)
   } else if source == "replaced" {
-    choose(tab, "Bring back a replaced level")
+    choose_in_file_menu(tab, "Bring back a replaced level")
     tab.click("The clockmaker's house, 6 rooms and 7 sounds")
   }
 
-  expect tab.count(css(".alert")) == 0
-    and page_helpers.download_report(tab) == old_report.utf8_lossy()
+  expect tab.count(css(".alert")) == 0 and downloaded_report(tab) == sample_report.utf8_lossy()
 }
 
 test "the report has the text view and the walkthrough" {
   tab = open_level(straight_walk([low("Clock", 9, 36, :ticking)]))
-  choose(tab, "Download a text report")
-  text = tab.downloads()[0].text()
+  text = downloaded_report(tab)
   expect tab.texts(css(".entry small")).all(detail => text.contains(detail))
   expect text.contains(
     "\nSteps 7 to 8. Go east in Middle.\n  Clock ahead, rising from 34 to 35 dB.\n"
@@ -96,9 +81,9 @@ test "the report has the text view and the walkthrough" {
 
 test "a level that was replaced can be brought back after a reload" {
   tab = open_level(three_rooms())
-  choose(tab, "New empty level")
+  choose_in_file_menu(tab, "New empty level")
   tab.reload()
-  choose(tab, "Bring back a replaced level")
+  choose_in_file_menu(tab, "Bring back a replaced level")
   tab.click("New level, 3 rooms and 0 sounds")
   expect tab.texts(css("#text-rooms strong")) == ["West", "Middle", "East"]
   expect said(tab) == "Opened New level. Undo brings back the last one."
@@ -121,8 +106,8 @@ test "whatever two tabs do from the File menu, a level that was worked on stays 
     var items = commands.for_files()
     rng.shuffle(edit items)
     for item in items {
-      choose(tab, item.label)
-      if tab.is_visible("Level file") { offer(tab, json.encode(straight_walk([])).bytes) }
+      choose_in_file_menu(tab, item.label)
+      if tab.is_visible("Level file") { offer_file(tab, json.encode(straight_walk([])).bytes) }
       if tab.is_visible("Cancel") { tab.click("Cancel") }
       expect made.filter(level => not is_in_storage(tab, level)) == []
     }
@@ -135,7 +120,7 @@ test "bringing a level back keeps the one that it replaces, and checks it like a
   tab = open_level(three_rooms())
   broken = Plan { ..Plan(), name: "Broken", stops: [stop_at(1, 1)] }
   tab.store(:local, "replaced", json.encode(Shelf { levels: [broken, straight_walk([])] }))
-  choose(tab, "Bring back a replaced level")
+  choose_in_file_menu(tab, "Bring back a replaced level")
   tab.click("Broken, 0 rooms and 0 sounds")
   expect tab.is_visible("That level breaks a rule. A stop goes in a room or in a doorway.")
   tab.click("New level, 3 rooms and 0 sounds")
@@ -146,7 +131,7 @@ test "bringing a level back keeps the one that it replaces, and checks it like a
 test "if storage is too full to keep a replaced level, the page says so" {
   tab = open_level(three_rooms())
   tab.set_storage_full(true)
-  choose(tab, "New empty level")
+  choose_in_file_menu(tab, "New empty level")
   expect said(tab).ends_with("It couldn't be kept, so a reload loses it.")
   keys(tab, "ctrl+z")
   expect tab.texts(css("#text-rooms strong")) == ["West", "Middle", "East"]

@@ -58,6 +58,14 @@ pub fn any_level(seed: u16) -> Plan {
   level
 }
 
+// The first seed from `start` on whose level has what a test needs. Many have little to hear, or
+// hardly any route.
+pub fn find_seed(start: Int, is_wanted: fn(Plan) -> Bool) -> u16 {
+  var seed = u16(start)
+  while not is_wanted(any_level(seed)) { seed += 1 }
+  seed
+}
+
 // They're in no special order, as they may be in a file. A third of the stops have none.
 fn some_changes(doors: Int, sounds: Int, edit rng: random.Rng) -> List<StopChange> {
   var changes = List<StopChange>()

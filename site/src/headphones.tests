@@ -1,6 +1,6 @@
 // What the page sends to the headphones. test/headphones.py measures what the browser makes of it.
 import test_tabs { BrowserTab, css, open_tab }
-import ./generated { any_level }
+import ./generated { any_level, find_seed }
 import ./helpers { fetch_and_return }
 import ./page_helpers { go_to_entry, go_to_stop, keys, open_level, said, saved_level }
 import ./plan { Plan }
@@ -116,15 +116,13 @@ test "at step 48, a music box that ducks takes 10 dB off the bellows, and plays 
   expect (20.0 * (after["Bellows"].gain / before["Bellows"].gain).log10()).to_fixed(3) == "-10.000"
 }
 
-// Many generated levels have little to hear, or hardly any route.
+// It has enough sounds, doors and steps for `tour`.
 fn busy_level(number: Int) -> Plan {
-  var seed = u16(1000 * number)
-  loop {
-    level = any_level(seed)
-    has_enough = level.sounds.size >= 4 and level.doors.count(door => door.is_open()) >= 4
-    if has_enough and route.find(level).steps.size >= 20 { return level }
-    seed += 1
-  }
+  any_level(find_seed(1000 * number, level => {
+    level.sounds.size >= 4
+      and level.doors.count(door => door.is_open()) >= 4
+      and route.find(level).steps.size >= 20
+  }))
 }
 
 // Goes to four sounds and four doors, and along the route to step 20. At each, the page has just

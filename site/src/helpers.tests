@@ -4,6 +4,9 @@ import ./plan { Door, Plan, Room, Stop, StopChange }
 import ./sample
 import ./sound { Character, Loudness, Pitch, Role, Sound }
 
+// It was downloaded before there were locks, changes or ducking, which have to leave it the same.
+pub const sample_report: [u8] = embed "golden/sample_report.txt"
+
 pub fn at(x: Column, y: Row) -> Cell { Cell { x, y } }
 
 pub fn stop_at(x: Column, y: Row, changes: List<StopChange> = []) -> Stop {

@@ -4,7 +4,7 @@ import random
 import test_tabs { BrowserTab, css, open_tab }
 import ./changes { Change }
 import ./entries
-import ./generated { any_level }
+import ./generated { any_level, find_seed }
 import ./page_helpers { go_to_entry, keys, open_level, remove_entry, said }
 import ./survey { Survey }
 
@@ -72,8 +72,8 @@ fn faults(tab: BrowserTab) -> List<Text> {
 
 test "on any level, W goes on from the nearest warning that an edit has left as it was" {
   set_time_limit(120s)
-  var seed = u16(500 * each(0..16))
-  while Survey(any_level(seed)).warnings.size < 4 or any_level(seed).sounds.size < 4 { seed += 1 }
+  start = 500 * each(0..16)
+  seed = find_seed(start, one => Survey(one).warnings.size >= 4 and one.sounds.size >= 4)
   var rng = random.new(seed), level = any_level(seed)
   tab = open_level(level)
   for _ in 0..3 {

@@ -3,8 +3,10 @@ import random
 import test_tabs { BrowserTab, css, open_tab }
 import ./commands
 import ./generated { any_level }
-import ./helpers { at, room, stop_at, stops_on, three_rooms }
-import ./page_helpers { download_report, keys, open_level, remove_entry, said, saved_level }
+import ./helpers { at, room, sample_report, stop_at, stops_on, three_rooms }
+import ./page_helpers {
+  choose_in_file_menu, downloaded_report, keys, open_level, remove_entry, said, saved_level,
+}
 import ./plan { Plan }
 import ./sample
 import ./sound { Sound }
@@ -12,13 +14,12 @@ import ./sound { Sound }
 with test_tabs
 
 const unchecked = "Nothing is checked until there's a route."
-const sample_report: [u8] = embed "golden/sample_report.txt"
 
 fn yard() -> Plan { Plan { ..Plan(), rooms: [room("Yard", at(1, 1), at(5, 5))] } }
 
 test "removing the sample's stops gives no all-clear, on the page or in the report" {
   tab = open_tab("/")
-  expect download_report(tab) == sample_report.utf8_lossy()
+  expect downloaded_report(tab) == sample_report.utf8_lossy()
   for stop in [4, 3, 2] { remove_entry(tab, "stops", stop) }
   expect said(tab) == "Removed Stop 2. 1 warning, down from 2."
   remove_entry(tab, "stops", 1)
@@ -26,13 +27,12 @@ test "removing the sample's stops gives no all-clear, on the page or in the repo
   keys(tab, "w")
   expect said(tab) == "{unchecked} Press T in a room to add a stop."
   expect tab.texts(css("#text-warnings h2")) == ["Warnings 0"] and tab.count(css(".flag")) == 0
-  expect download_report(tab).contains("\nWarnings (0)\n{unchecked}\n\nSounds (7)\n")
+  expect downloaded_report(tab).contains("\nWarnings (0)\n{unchecked}\n\nSounds (7)\n")
 }
 
 test "in a new empty level, W says that nothing is checked" {
   tab = open_tab("/")
-  tab.click("File")
-  tab.click("New empty level")
+  choose_in_file_menu(tab, "New empty level")
   keys(tab, "w")
   expect said(tab) == "{unchecked} Press T in a room to add a stop."
   keys(tab, "shift+t")
@@ -50,7 +50,7 @@ test "one stop is a route, and its loss is told even if there were no warnings" 
   tab = open_level(Plan { ..yard(), sounds: [fountain], stops: [stop_at(4, 4)] })
   keys(tab, "w")
   expect said(tab) == "There are no warnings."
-  expect download_report(tab).contains("\nWarnings (0)\n\nSounds (1)\n")
+  expect downloaded_report(tab).contains("\nWarnings (0)\n\nSounds (1)\n")
   remove_entry(tab, "stops", 1)
   expect said(tab) == "Removed Stop 1. {unchecked}"
   keys(tab, "ctrl+z")
@@ -96,7 +96,7 @@ test "as a level is taken apart, the page and the report say so just when nothin
     expect said(tab).ends_with(unchecked) == has_no_route
     if has_no_route { expect not said(tab).contains("warning") }
     keys(tab, "w")
-    told = [said(tab), tab.texts(css("#text-warnings"))[0], download_report(tab)]
+    told = [said(tab), tab.texts(css("#text-warnings"))[0], downloaded_report(tab)]
     expect told.filter(text => text.contains(unchecked) != has_no_route) == []
   }
 }

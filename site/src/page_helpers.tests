@@ -1,5 +1,5 @@
 import json
-import test_tabs { BrowserTab, css, open_blank_tab, wait }
+import test_tabs { BrowserTab, TestFile, css, open_blank_tab, wait }
 import ./plan { Plan }
 import ./sample
 
@@ -41,11 +41,29 @@ pub fn saved_level(tab: BrowserTab) -> Plan {
   json.decode<Plan>(text)
 }
 
+pub fn choose_in_file_menu(tab: BrowserTab, item: Str) {
+  tab.click("File")
+  tab.click(item)
+}
+
+// The dialog for opening a level has to be showing.
+pub fn offer_file(tab: BrowserTab, bytes: [u8]) {
+  tab.add_file("level.json", "application/json", bytes)
+  tab.type("Level file", "level.json")
+}
+
+pub fn open_level_file(tab: BrowserTab, bytes: [u8]) {
+  choose_in_file_menu(tab, "Open a level file")
+  offer_file(tab, bytes)
+}
+
+pub fn downloaded_level(tab: BrowserTab) -> List<u8> { download(tab, "Download the level").body }
+pub fn downloaded_report(tab: BrowserTab) -> Text { download(tab, "Download a text report").text() }
+
 // It waits first, since the browser drops downloads after ten in a burst.
-pub fn download_report(tab: BrowserTab) -> Text {
+fn download(tab: BrowserTab, item: Str) -> TestFile {
   wait(2s)
   earlier = tab.downloads().size
-  tab.click("File")
-  tab.click("Download a text report")
-  tab.downloads()[earlier].text()
+  choose_in_file_menu(tab, item)
+  tab.downloads()[earlier]
 }

@@ -2,7 +2,7 @@
 import json
 import random
 import test_tabs { BrowserTab, css, open_tab, wait }
-import ./generated { any_level }
+import ./generated { any_level, find_seed }
 import ./helpers { fetch_and_return, stops_on }
 import ./page_helpers { go_to_stop, keys, open_level, said, saved_level }
 import ./plain_stages { built_at }
@@ -103,11 +103,8 @@ fn seen_and_heard(tab: BrowserTab, level: Plan) -> List<Text> {
 
 test "on any level, the step after a stop looks and sounds like a level that was built that way" {
   set_time_limit(120s)
-  var seed = u16(1000 * each(0..4))
-  while route.find(any_level(seed)).arrivals.size < 4 or any_level(seed).sounds.size < 4 {
-    seed += 1
-  }
-
+  start = 1000 * each(0..4)
+  seed = find_seed(start, one => route.find(one).arrivals.size >= 4 and one.sounds.size >= 4)
   level = any_level(seed)
   way = route.find(level)
   (tab, built) = (open_level(level), open_tab("/", browser: "other"))

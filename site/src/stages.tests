@@ -6,19 +6,13 @@ import ./helpers { at, fetch_and_return, room, stop_at }
 import ./plain_stages { built_at, plainly_heard_along }
 import ./plan { StopChange }
 import ./report
-import ./runs { Run }
 import ./sample
 import ./survey { Survey }
+import ./survey_helpers { hears, steps }
 import ./warnings { Warning }
 
-// The ticket counts steps from 1.
-fn steps(first: Int, last: Int) -> Run { Run { first: first - 1, last: last - 1 } }
 fn reached_at(level: Plan) -> List<Int> { Survey(level).route.arrivals.map(step => step + 1) }
 fn told(level: Plan, step: Int) -> Text { account.one_step(Survey(level), step - 1) }
-
-fn hears(level: Plan, step: Int) -> Text {
-  account.hearing_in(Survey(level), steps(step, step)).join(" ")
-}
 
 fn with_change(take level: Plan, stop: Int, change: StopChange) -> Plan {
   level.stops[stop - 1].changes.push(change)

@@ -1,7 +1,8 @@
 import test_tabs { BrowserTab, css, open_tab }
 import ./helpers { at, fetch_and_return, room, stop_at }
 import ./page_helpers {
-  go_to_entry, go_to_stop, keys, open_level, remove_entry, said, saved_level, warnings_in_short,
+  downloaded_level, go_to_entry, go_to_stop, keys, open_level, open_level_file, remove_entry, said,
+  saved_level, warnings_in_short,
 }
 import ./proofreading { expect_text_matches_drawing, expect_text_matches_level }
 
@@ -97,13 +98,8 @@ test "a change outlasts the edits round it, and goes with its sound or its stop"
   expect stop_entry(tab, 4) == entry
   tab.reload()
   expect stop_entry(tab, 4) == entry
-  tab.click("File")
-  tab.click("Download the level")
   other = open_tab("/", browser: "other")
-  other.click("File")
-  other.click("Open a level file")
-  other.add_file("level.json", "application/json", tab.downloads()[0].body)
-  other.type("Level file", "level.json")
+  open_level_file(other, downloaded_level(tab))
   expect stop_entry(other, 4) == entry
   go_to_stop(tab, 4)
   keys(tab, "delete")

@@ -6,26 +6,27 @@ import ./plain_stages { plainly_heard_along }
 import ./plan { Door }
 import ./sound { Character, Pitch, Role, Sound }
 import ./survey { Survey }
+import ./survey_helpers { steps }
 
-fn warnings_of(sounds: List<Sound>) -> List<Warning> { Survey(straight_walk(sounds)).warnings }
-fn columns(first: Int, last: Int) -> Run { Run { first: first - 1, last: last - 1 } }
+// The route goes straight through three rooms, so step 5 is in column 5.
+fn warnings_with(sounds: List<Sound>) -> List<Warning> { Survey(straight_walk(sounds)).warnings }
 
 test "the steps out of a landmark's reach are silent" {
-  expect warnings_of([]) == [:silence(columns(1, 17))]
-  expect warnings_of([low("Clock", 9, 36, :ticking)])
-    == [:silence(columns(1, 4)), :silence(columns(14, 17))]
-  expect warnings_of([low("Clock", 9, 40, :ticking)]).is_empty()
+  expect warnings_with([]) == [:silence(steps(1, 17))]
+  expect warnings_with([low("Clock", 9, 36, :ticking)])
+    == [:silence(steps(1, 4)), :silence(steps(14, 17))]
+  expect warnings_with([low("Clock", 9, 40, :ticking)]).is_empty()
 }
 
 test "background is nothing to steer by, and nor is a landmark that it drowns" {
   engine = low("Engine", 8, 70, :rumbling, role: :background)
-  expect warnings_of([engine, low("Clock", 9, 40, :ticking)]) == [:silence(columns(1, 17))]
+  expect warnings_with([engine, low("Clock", 9, 40, :ticking)]) == [:silence(steps(1, 17))]
 }
 
 test "a clue is drowned until the player is near enough to it" {
   // In column 9, the engine is at 50 dB and the bell is at 40 dB.
   sounds = [low("Engine", 1, 60, :rumbling), low("Bell", 17, 50, :chiming, role: :clue)]
-  expect warnings_of(sounds) == [:drowned(columns(1, 9), 1, [0])]
+  expect warnings_with(sounds) == [:drowned(steps(1, 9), 1, [0])]
 }
 
 test "a stop that can't be reached is reported, and so is a clue that's never heard" {
@@ -39,14 +40,14 @@ test "a stop that can't be reached is reported, and so is a clue that's never he
 test "two clocks are look-alikes where both are made out, and for three steps after" {
   // The first carries as far as column 9, and the second from column 8 on.
   first = low("Clock", 1, 40, :ticking)
-  expect warnings_of([first, low("Other", 17, 41, :ticking)]) == [:alike(columns(8, 12), 0, 1)]
-  expect warnings_of([first, low("Other", 17, 41, :chiming)]).is_empty()
+  expect warnings_with([first, low("Other", 17, 41, :ticking)]) == [:alike(steps(8, 12), 0, 1)]
+  expect warnings_with([first, low("Other", 17, 41, :chiming)]).is_empty()
 }
 
 test "two clocks are look-alikes when one takes over from the other" {
   sounds = [low("Clock", 1, 40, :ticking), low("Other", 17, 39, :ticking)]
-  expect warnings_of(sounds) == [:alike(columns(10, 12), 0, 1)]
-  expect warnings_of(sounds.reversed()) == [:alike(columns(10, 12), 0, 1)]
+  expect warnings_with(sounds) == [:alike(steps(10, 12), 0, 1)]
+  expect warnings_with(sounds.reversed()) == [:alike(steps(10, 12), 0, 1)]
 }
 
 // At 46 dB, from 125 Hz to 250 Hz, as the kitchen's door is.
@@ -67,16 +68,16 @@ fn kitchen_with(other: Sound, door_role: Role = :landmark) -> Survey {
 
 test "background that's just like a landmark or a clue is its look-alike" {
   door_role = each(Role.landmark, Role.clue)
-  expect kitchen_with(fridge(), door_role: door_role).warnings == [:alike(columns(1, 10), 0, 1)]
+  expect kitchen_with(fridge(), door_role: door_role).warnings == [:alike(steps(1, 10), 0, 1)]
 }
 
 test "two background sounds are never look-alikes" {
-  expect kitchen_with(fridge(), door_role: :background).warnings == [:silence(columns(1, 10))]
+  expect kitchen_with(fridge(), door_role: :background).warnings == [:silence(steps(1, 10))]
 }
 
 test "soft background is a look-alike where it's made out, and for three steps after" {
   // It's made out in columns 2 to 6.
-  expect kitchen_with(Sound { ..fridge(), loudness: 35 }).warnings == [:alike(columns(2, 9), 0, 1)]
+  expect kitchen_with(Sound { ..fridge(), loudness: 35 }).warnings == [:alike(steps(2, 9), 0, 1)]
 }
 
 test "background that's always drowned, or is at another pitch, is no look-alike" {
@@ -87,7 +88,7 @@ test "background that's always drowned, or is at another pitch, is no look-alike
 test "a look-alike in the background is still nothing to steer by" {
   // It drowns the door as far as column 5.
   found = kitchen_with(Sound { ..fridge(), loudness: 56, at: at(1, 5) })
-  expect found.warnings == [:silence(columns(1, 5)), :alike(columns(6, 10), 0, 1)]
+  expect found.warnings == [:silence(steps(1, 5)), :alike(steps(6, 10), 0, 1)]
   expect found.guided_steps() == 5 and found.heard.size == 10
 }
 
@@ -141,15 +142,15 @@ fn plain_warnings(level: Plan) -> List<Warning> {
   clear = heard.map(here => here.filter(one => one.drowned_by is none).map(one => one.sound))
   var found = stretches(heard.size, step => {
     clear[step].all(sound => level.sounds[sound].role == :background)
-  }).map(steps => Warning.silence(steps))
+  }).map(run => Warning.silence(run))
 
   for clue, sound in level.sounds {
     if sound.role != :clue { continue }
     times = heard.map(here => here.filter(one => one.sound == clue))
     if times.all(time => time.is_empty()) { found.push(:missed(clue)) }
-    for steps in stretches(heard.size, step => times[step].size > 0 and not clear[step].has(clue)) {
-      under = times[steps.first..=steps.last].filter_map(time => time[0].drowned_by)
-      found.push(:drowned(steps, clue, Set.of(under).keys()))
+    for run in stretches(heard.size, step => times[step].size > 0 and not clear[step].has(clue)) {
+      under = times[run.first..=run.last].filter_map(time => time[0].drowned_by)
+      found.push(:drowned(run, clue, Set.of(under).keys()))
     }
   }
 
@@ -159,7 +160,7 @@ fn plain_warnings(level: Plan) -> List<Warning> {
       found += stretches(heard.size, step => {
         lately = clear[max(0, step - 3)..=step].flat_map(sounds => sounds)
         (clear[step].has(one) and lately.has(other)) or (clear[step].has(other) and lately.has(one))
-      }).map(steps => Warning.alike(steps, one, other))
+      }).map(run => Warning.alike(run, one, other))
     }
   }
 
@@ -210,7 +211,7 @@ test "a clue that's drowned by one sound and then another has one warning, which
     low("Bell", 9, 40, :chiming, role: :clue),
     low("East engine", 17, 68, :whooshing),
   ]
-  expect warnings_of(sounds) == [:drowned(columns(1, 17), 1, [0, 2])]
+  expect warnings_with(sounds) == [:drowned(steps(1, 17), 1, [0, 2])]
 }
 
 test "a clue that's heard at just the first or the last step isn't missed" {
@@ -220,5 +221,5 @@ test "a clue that's heard at just the first or the last step isn't missed" {
   level = Plan { ..straight_walk([bell]), stops: stops_on(stops) }
   expect Survey(level).warnings is [:silence(_)]
   expect Survey(Plan { ..level, sounds: [Sound { ..bell, at: at(1, 2) }] }).warnings
-    == [:silence(columns(1, 12)), :missed(0)]
+    == [:silence(steps(1, 12)), :missed(0)]
 }
