@@ -44,7 +44,7 @@ test "at any width, and with any length of name, no panel or row is too narrow f
   tab = open_level(house)
   for target in ["Walkthrough", "Text view", "stop"] {
     if target == "stop" { go_to_stop(tab, 1) } else { tab.click(target) }
-    for width in [320, 390, 768, 1060, 1440] {
+    for width in [320, 390, 768, 1060, 1280, 1440] {
       tab.resize(width, 800)
       expect ["html", ".panel", ".pages", "li", ".entry"].filter(
         box => tab.overflows_horizontally(css(box))

@@ -51,46 +51,6 @@ test "a gesture lapses when another tab removes what's being carried" {
   expect said(tab).starts_with("Column 8, row 4. Courtyard.")
 }
 
-fn point_at(tab: BrowserTab, x: Int, y: Int) {
-  side = tab.bounding_box(css("#plan")).width / 34.0
-  tab.point_at(css("#plan"), (F64(x) + 0.5) * side, (F64(y) + 0.5) * side)
-}
-
-fn drag(tab: BrowserTab, from: (Int, Int), to: (Int, Int)) {
-  point_at(tab, from.0, from.1)
-  tab.pointer_down()
-  point_at(tab, to.0, to.1)
-}
-
-test "dragging draws a room or moves a thing, unless it's refused or interrupted" {
-  set_time_limit(120s)
-  tab = open_tab("/")
-  drag(tab, (1, 13), (4, 15))
-  tab.pointer_up()
-  expect said(tab) == "Added Room 7, 4 by 3."
-  drag(tab, (6, 4), (6, 5))
-  tab.pointer_up()
-  expect said(tab) == "Moved Fountain 1 south."
-  drag(tab, (6, 5), (11, 2))
-  tab.pointer_up()
-  expect said(tab) == "A sound goes in a room or on a door." and tab.count(css(".reach")) == 0
-  drag(tab, (6, 5), (2, 2))
-  keys(tab, "escape")
-  point_at(tab, 3, 3)
-  tab.pointer_up()
-  expect tab.attribute(css("[data-name=Fountain] .sound"), "transform") == "translate(65 55)"
-}
-
-test "on a phone, the page fits and the drawing holds still as a drag begins" {
-  set_time_limit(120s)
-  tab = open_tab("/")
-  tab.resize(390, 800)
-  expect not tab.overflows_horizontally(css("html"))
-  before = tab.bounding_box(css("#plan"))
-  drag(tab, (6, 4), (6, 5))
-  expect tab.is_visible("Finish") and tab.bounding_box(css("#plan")) == before
-}
-
 test "a move that has lapsed isn't taken up again when a door is reopened" {
   tab = open_tab("/")
   keys(tab, "o g right")

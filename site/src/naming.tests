@@ -1,19 +1,13 @@
-// The browser's own undo, in the name fields.
+// The browser's own undo, in the name fields. The simulated browser has none, so these use
+// Chromium.
 import json
 import random
 import test_tabs { BrowserTab, css, open_tab }
-import ./page_helpers { go_to_entry, keys, saved_level }
+import ./page_helpers { go_to_entry, keys, open_in_chromium, saved_level }
 import ./plan { Plan }
 import ./sample
 
 with test_tabs
-
-// The simulated browser has no undo of its own, and asking for a box moves the test to Chromium.
-fn open_in_chromium() -> BrowserTab {
-  tab = open_tab("/")
-  _ = tab.bounding_box(css("#plan"))
-  tab
-}
 
 test "Ctrl+Z in one room's name doesn't take back what was typed in another's" {
   set_time_limit(120s)

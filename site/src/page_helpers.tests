@@ -1,5 +1,5 @@
 import json
-import test_tabs { BrowserTab, TestFile, css, open_blank_tab, wait }
+import test_tabs { BrowserTab, TestFile, css, open_blank_tab, open_tab, wait }
 import ./plan { Plan }
 import ./sample
 
@@ -7,6 +7,14 @@ pub fn open_level(level: Plan) -> BrowserTab {
   tab = open_blank_tab()
   tab.store(:local, "level", json.encode(level))
   tab.visit("/")
+  tab
+}
+
+// Opens the sample in a real browser. A test moves there once it asks about the layout, and
+// `browser_only` won't do instead, since it leaves the test out of an ordinary run.
+pub fn open_in_chromium() -> BrowserTab {
+  tab = open_tab("/")
+  _ = tab.bounding_box(css("#plan"))
   tab
 }
 

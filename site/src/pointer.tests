@@ -1,8 +1,11 @@
-// Clicks and drags on a page that's scrolled, where the panels under the drawing come and go.
+// Clicks and drags. Most are on a scrolled page, where the panels under the drawing come and go.
 import random
-import test_tabs { BrowserTab, css }
+import test_tabs { BrowserTab, css, open_tab }
 import ./changes
 import ./helpers { at, every_cell, room }
+import ./mouse {
+  Spot, begin_drag, click_on, drag, middle_of, move_mouse, press_and_slide, square_size,
+}
 import ./page_helpers { keys, open_level, said, saved_level }
 import ./plan { Door, Plan }
 import ./sample
@@ -18,31 +21,31 @@ fn open_in_window(start: Plan, width: Int, height: Int) -> BrowserTab {
 
 fn scroll_down(tab: BrowserTab, pixels: F64 = 2000.0) { tab.scroll_by(css("#plan"), 0.0, pixels) }
 
-// A point of the window, where the mouse stays whatever the drawing does.
-data Spot { x: F64, y: F64 }
-
-fn square_size(tab: BrowserTab) -> F64 { tab.bounding_box(css("#plan")).width / 34.0 }
-
-fn middle_of(tab: BrowserTab, cell: Cell) -> Spot {
-  (box, side) = (tab.bounding_box(css("#plan")), square_size(tab))
-  Spot { x: box.x + (F64(cell.x) + 0.5) * side, y: box.y + (F64(cell.y) + 0.5) * side }
-}
-
-// It points into the whole page, since pointing into the drawing would scroll that into view.
-fn move_mouse(tab: BrowserTab, to: Spot) {
-  box = tab.bounding_box(css("html"))
-  tab.point_at(css("html"), to.x - box.x, to.y - box.y)
-}
-
-fn press_and_slide(tab: BrowserTab, from: Spot, right: F64, lower: F64) {
-  move_mouse(tab, from)
-  tab.pointer_down()
-  move_mouse(tab, Spot { x: from.x + right, y: from.y + lower })
+test "dragging draws a room or moves a thing, unless it's refused or interrupted" {
+  set_time_limit(120s)
+  tab = open_tab("/")
+  drag(tab, at(1, 13), at(4, 15))
+  expect said(tab) == "Added Room 7, 4 by 3."
+  drag(tab, at(6, 4), at(6, 5))
+  expect said(tab) == "Moved Fountain 1 south."
+  drag(tab, at(6, 5), at(11, 2))
+  expect said(tab) == "A sound goes in a room or on a door." and tab.count(css(".reach")) == 0
+  begin_drag(tab, middle_of(tab, at(6, 5)), middle_of(tab, at(2, 2)))
+  keys(tab, "escape")
+  move_mouse(tab, middle_of(tab, at(3, 3)))
   tab.pointer_up()
+  expect tab.attribute(css("[data-name=Fountain] .sound"), "transform") == "translate(65 55)"
 }
 
-// The mouse slips by a pixel, as a hand's does.
-fn click_on(tab: BrowserTab, cell: Cell) { press_and_slide(tab, middle_of(tab, cell), 1.0, 0.0) }
+test "on a phone, the page fits and the drawing holds still as a drag begins" {
+  set_time_limit(120s)
+  tab = open_tab("/")
+  tab.resize(390, 800)
+  expect not tab.overflows_horizontally(css("html"))
+  before = tab.bounding_box(css("#plan"))
+  begin_drag(tab, middle_of(tab, at(6, 4)), middle_of(tab, at(6, 5)))
+  expect tab.is_visible("Finish") and tab.bounding_box(css("#plan")) == before
+}
 
 test "with the page scrolled, a click on a stop just goes there" {
   set_time_limit(120s)
@@ -60,7 +63,7 @@ test "with the page scrolled, a stop that's dragged up two squares moves two squ
   tab = open_in_window(sample.clockmakers_house(), 1366, 650)
   keys(tab, "o")
   scroll_down(tab)
-  press_and_slide(tab, middle_of(tab, at(29, 16)), 0.0, -2.0 * square_size(tab))
+  drag(tab, at(29, 16), at(29, 14))
   expect said(tab) == "Moved Stop 3 2 north."
 }
 
@@ -92,9 +95,9 @@ test "a drag takes the stop that was gone to from under the fountain, and a clic
   set_time_limit(120s)
   tab = open_level(sample.clockmakers_house())
   keys(tab, "o t shift+t shift+t shift+t shift+t shift+t")
-  press_and_slide(tab, middle_of(tab, at(6, 4)), 2.0 * square_size(tab), 0.0)
+  drag(tab, at(6, 4), at(8, 4))
   expect said(tab).starts_with("Moved Stop 5 2 east.")
-  press_and_slide(tab, middle_of(tab, at(8, 4)), -2.0 * square_size(tab), 0.0)
+  drag(tab, at(8, 4), at(6, 4))
   expect tab.texts(css(".inspector h2")) == ["Changes at stop 5"]
   click_on(tab, at(6, 4))
   expect tab.texts(css(".inspector h2")) == ["This sound"]
@@ -151,8 +154,8 @@ test "however the page is scrolled, a drag goes just as far as the mouse" {
     movable = in_sight.filter(cell => before.things_at(cell).any(thing => thing is not :room(_)))
     from = movable[rng.below(movable.size)]
     to = from.moved(rng.below(5) - 2, rng.below(5) - 2) else continue
-    (dx, dy, side) = (to.x - from.x, to.y - from.y, square_size(tab))
-    press_and_slide(tab, middle_of(tab, from), F64(dx) * side, F64(dy) * side)
+    (dx, dy) = (to.x - from.x, to.y - from.y)
+    drag(tab, from, to)
     wanted = changes.apply(before, :move(before.things_at(from)[0], dx, dy)) catch _ { before }
     expect saved_level(tab) == wanted
     expect tab.attribute(css(".cursor"), "transform")

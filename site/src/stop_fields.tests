@@ -1,8 +1,8 @@
 import test_tabs { BrowserTab, css, open_tab }
 import ./helpers { at, fetch_and_return, room, stop_at }
 import ./page_helpers {
-  downloaded_level, go_to_entry, go_to_stop, keys, open_level, open_level_file, remove_entry, said,
-  saved_level, warnings_in_short,
+  downloaded_level, go_to_entry, go_to_stop, keys, open_in_chromium, open_level, open_level_file,
+  remove_entry, said, saved_level, warnings_in_short,
 }
 import ./proofreading { expect_text_matches_drawing, expect_text_matches_level }
 
@@ -60,8 +60,7 @@ test "a change can set a door as it already is, and a second for that door takes
 
 test "a change is added with the keys alone, in a real browser" {
   set_time_limit(120s)
-  tab = open_tab("/")
-  expect not tab.overflows_horizontally(css("html"))
+  tab = open_in_chromium()
   keys(tab, "shift+t enter down tab down tab enter")
   expect said(tab).starts_with("Made stop 1 lock door 2.")
   keys(tab, "tab up")
