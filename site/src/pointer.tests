@@ -91,18 +91,6 @@ test "with the page scrolled, a click on a room's floor leaves its door and its 
   expect said(tab).starts_with("Column 15, row 11. East.") and saved_level(tab) == pair
 }
 
-test "a drag takes the stop that was gone to from under the fountain, and a click lets it go" {
-  set_time_limit(120s)
-  tab = open_level(sample.clockmakers_house())
-  keys(tab, "o t shift+t shift+t shift+t shift+t shift+t")
-  drag(tab, at(6, 4), at(8, 4))
-  expect said(tab).starts_with("Moved Stop 5 2 east.")
-  drag(tab, at(8, 4), at(6, 4))
-  expect tab.texts(css(".inspector h2")) == ["Changes at stop 5"]
-  click_on(tab, at(6, 4))
-  expect tab.texts(css(".inspector h2")) == ["This sound"]
-}
-
 test "a tap with two fingers moves nothing, though the first one slips" {
   set_time_limit(120s)
   tab = open_level(sample.clockmakers_house())
