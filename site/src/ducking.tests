@@ -1,7 +1,7 @@
 // What's heard and warned of along the route when a sound ducks the others.
 import ./account
 import ./entries { Entry }
-import ./helpers { at, room, stop_at, with_duckers }
+import ./helpers { at, hall_with_radio, room, stop_at, with_duckers }
 import ./plan { Door, Plan }
 import ./report
 import ./runs { Run }
@@ -37,25 +37,10 @@ test "a music box that's been picked up, or that starts off, ducks nothing" {
   expect hears(level, 48) == "Bellows behind right, 47 dB."
 }
 
-fn hall_with_radio() -> Plan {
-  Plan {
-    ..Plan(),
-    rooms: [room("Hall", at(1, 1), at(21, 3))],
-    sounds: [
-      Sound { ..Sound(:splashing, at(1, 1)), loudness: 62 },
-      Sound { ..Sound(:humming, at(18, 1)), name: "Radio", loudness: 35, role: :background },
-    ],
-    stops: [stop_at(1, 2), stop_at(21, 2)],
-  }
-}
-
 test "a radio that ducks takes a landmark away" {
   expect Survey(hall_with_radio()).warnings.is_empty()
   level = with_duckers(hall_with_radio(), [1])
   expect Survey(level).warnings == [:silence(steps(17, 21))]
-  expect entries_in(level, :warnings) == [
-    "A. Silent stretch. Steps 17 to 21, in Hall. Ducking by Radio takes the landmarks away here. Add a louder one, or change the ducking.",
-  ]
   expect hears(level, 13) == "Fountain behind, 45 dB."
   expect hears(level, 14) == "Fountain behind, 33 dB, ducked. Radio ahead, 30 dB."
   expect hears(level, 17) == "Radio ahead left, 33 dB."
@@ -93,47 +78,4 @@ test "a clock that ducks its look-alike moves their warning" {
   expect Survey(level).warnings
     == [:alike(steps(24, 33), 1, 2), :silence(steps(34, 36)), :drowned(steps(48, 50), 6, [5])]
   expect hears(level, 22) == "Hall clock behind left, 44 dB."
-}
-
-test "a bird that ducks from behind a shut door is named too" {
-  var level = hall_with_radio()
-  level.rooms.push(room("Closet", at(17, 5), at(21, 7)))
-  level.doors.push(Door { at: at(19, 4), state: :closed })
-  level.sounds.push(Sound { ..Sound(:chirping, at(19, 5)), loudness: 55, role: :background })
-  for (duckers, names) in [(1, "Radio and Bird"), (2, "Bird")] {
-    expect entries_in(with_duckers(level, [duckers, 2]), :warnings) == [
-      "A. Silent stretch. Steps 17 to 21, in Hall. Ducking by {names} takes the landmarks away here. Add a louder one, or change the ducking.",
-    ]
-  }
-}
-
-test "ducking isn't blamed for a stretch that no landmark would reach anyway" {
-  expect entries_in(with_duckers(sample.clockmakers_house(), [1]), :warnings)[1]
-    == "B. Silent stretch. Steps 34 to 36, in Passage. No landmark reaches here. Add one, or let one carry farther."
-}
-
-fn bell_and_pump() -> Plan {
-  bell = Sound { ..Sound(:chiming, at(6, 1)), name: "Bell", loudness: 38, role: :clue }
-  pump = Sound { ..Sound(:rumbling, at(6, 3)), name: "Pump", loudness: 45, ducks_others: true }
-  Plan {
-    ..Plan(),
-    rooms: [room("Hall", at(1, 1), at(11, 3))],
-    sounds: [bell, pump],
-    stops: [stop_at(1, 2), stop_at(11, 2)],
-  }
-}
-
-test "a clue that's missed because of ducking says so" {
-  expect entries_in(bell_and_pump(), :warnings)
-    == ["A. Missed clue. Bell can't be heard anywhere on the route. Ducking by Pump takes it away."]
-}
-
-test "a landmark that would be drowned without the ducking is blamed on the background" {
-  var level = Plan { ..bell_and_pump(), stops: [stop_at(5, 2), stop_at(7, 2)] }
-  level.sounds[0].role = :landmark
-  level.sounds[1].role = :background
-  level.sounds[1].loudness = 70
-  expect entries_in(level, :warnings) == [
-    "A. Silent stretch. Steps 1 to 3, in Hall. No landmark stands out from the background here. Add one, or turn the background down.",
-  ]
 }

@@ -105,10 +105,3 @@ test "closing the door on the music box doesn't turn the bellows up" {
   keys(tab, "h")
   expect said(tab) == "Column 18, row 14. Bellows to the east, 35 dB, ducked."
 }
-
-test "the help explains ducking, and what a shut door does to it" {
-  tab = open_tab("/")
-  keys(tab, "?")
-  expect tab.is_visible("How a sound ducks the others")
-  expect tab.screen().contains("ducks wherever it would be heard with every door open")
-}

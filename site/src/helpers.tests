@@ -81,3 +81,16 @@ pub fn fetch_and_return() -> Plan {
   level.stops.push(stop_at(3, 9))
   level
 }
+
+// Fountain reaches every step, unless Radio ducks it.
+pub fn hall_with_radio() -> Plan {
+  Plan {
+    ..Plan(),
+    rooms: [room("Hall", at(1, 1), at(21, 3))],
+    sounds: [
+      Sound { ..Sound(:splashing, at(1, 1)), loudness: 62 },
+      Sound { ..Sound(:humming, at(18, 1)), name: "Radio", loudness: 35, role: :background },
+    ],
+    stops: [stop_at(1, 2), stop_at(21, 2)],
+  }
+}
