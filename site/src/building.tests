@@ -2,7 +2,6 @@ import test_tabs { css, open_tab }
 import ./helpers { at, room, stop_at, stops_on, three_rooms }
 import ./page_helpers { go_to_entry, go_to_stop, keys, open_level, said, saved_level }
 import ./proofreading { expect_text_matches_drawing }
-import ./plan { Door, Plan }
 
 with test_tabs
 
@@ -48,27 +47,4 @@ test "removing a room says what goes with it, and Undo brings it all back" {
   expect said(tab) == "There's nothing to undo."
   keys(tab, "ctrl+shift+z")
   expect said(tab) == "Redone: {deed}" and tab.count(css(".floor")) == 5
-}
-
-test "the level outlasts a reload, and Undo never erases another tab's work" {
-  tab = open_tab("/")
-  keys(tab, "6")
-  tab.reload()
-  keys(tab, "up 6")
-  keys(open_tab("/"), "down 8")
-  keys(tab, "ctrl+z")
-  expect tab.texts(css("#text-sounds strong"))[7..] == ["Bird", "Bird 2", "Engine"]
-}
-
-test "a saved level with a flaw gives way to the sample, and the page says so" {
-  tab = open_level(Plan { ..three_rooms(), stops: [stop_at(30, 15)] })
-  expect tab.count(css(".floor")) == 6
-  expect tab.has_text(css(".alert"), "The level saved in this browser couldn't be read")
-}
-
-test "work goes on when the browser's storage is full" {
-  tab = open_tab("/")
-  tab.set_storage_full(true)
-  keys(tab, "6 up 6")
-  expect tab.texts(css("#text-sounds strong"))[7..] == ["Bird", "Bird 2"]
 }

@@ -72,15 +72,3 @@ test "closing a door with its switch takes the fountain out of earshot" {
   keys(tab, "escape right h")
   expect said(tab) == "Column 12, row 6. Hall clock to the northeast, 40 dB."
 }
-
-test "the stops can be put in another order by keyboard" {
-  set_time_limit(120s)
-  tab = open_tab("/")
-  tab.focus(css("#text-stops li:first-child button:not(.entry)"))
-  keys(tab, "space down space")
-  expect tab.texts(css("#text-stops .entry small"))[..2] == [
-    "The start. In Library, column 29, row 6.",
-    "Reached at step 30. In Courtyard, column 3, row 9.",
-  ]
-  expect_text_matches_drawing(tab)
-}

@@ -34,29 +34,10 @@ test "the fountain is due west, but is heard and drawn from the doorway to the s
   expect tab.attribute(css(".ray.splashing"), "points") == "155,45 115,65 65,45"
 }
 
-test "the text view has each of the drawing's 22 objects and 3 warnings once" {
-  tab = open_tab("/")
-  expect Set.of(tab.texts(css(".entry strong"))).size == 25 and tab.count(css(".mark")) == 25
-  expect_text_matches_drawing(tab)
-}
-
 test "an entry takes the cursor and the focus to its square" {
   tab = open_tab("/")
   go_to_entry(tab, "doors", 3)
   expect tab.attribute(css(".cursor"), "transform") == "translate(295 95)"
   keys(tab, "down")
   expect said(tab) == "Column 29, row 10. Passage. No landmark to steer by."
-}
-
-test "W goes round the warnings" {
-  tab = open_tab("/")
-  for start in [
-    "A. Look-alike sounds. Steps 21 to 31",
-    "B. Silent stretch. Steps 34 to 36, in Passage.",
-    "C. Drowned-out clue",
-    "A.",
-  ] {
-    keys(tab, "w")
-    expect said(tab).starts_with(start)
-  }
 }

@@ -10,6 +10,19 @@ import ./survey { Survey }
 
 with test_tabs
 
+test "W goes round the warnings" {
+  tab = open_tab("/")
+  for start in [
+    "A. Look-alike sounds. Steps 21 to 31",
+    "B. Silent stretch. Steps 34 to 36, in Passage.",
+    "C. Drowned-out clue",
+    "A.",
+  ] {
+    keys(tab, "w")
+    expect said(tab).starts_with(start)
+  }
+}
+
 test "once a warning is mended, W goes to the one that followed it" {
   tab = open_tab("/")
   keys(tab, "w up up up left left")

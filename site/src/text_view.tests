@@ -6,6 +6,12 @@ import ./sample
 
 with test_tabs
 
+test "the text view has each of the drawing's 22 objects and 3 warnings once" {
+  tab = open_tab("/")
+  expect Set.of(tab.texts(css(".entry strong"))).size == 25 and tab.count(css(".mark")) == 25
+  expect_text_matches_drawing(tab)
+}
+
 fn is_within(inner: BoundingBox, outer: BoundingBox) -> Bool {
   inner.x >= outer.x
     and inner.x + inner.width <= outer.x + outer.width
@@ -43,4 +49,16 @@ test "things with one name keep their own details, and so do those after one tha
   expect saved_level(tab) != level
   expect_text_matches_drawing(tab)
   expect_text_matches_level(tab, saved_level(tab))
+}
+
+test "the stops can be put in another order by keyboard" {
+  set_time_limit(120s)
+  tab = open_tab("/")
+  tab.focus(css("#text-stops li:first-child button:not(.entry)"))
+  keys(tab, "space down space")
+  expect tab.texts(css("#text-stops .entry small"))[..2] == [
+    "The start. In Library, column 29, row 6.",
+    "Reached at step 30. In Courtyard, column 3, row 9.",
+  ]
+  expect_text_matches_drawing(tab)
 }
