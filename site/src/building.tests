@@ -1,7 +1,8 @@
 import test_tabs { css, open_tab }
-import ./helpers { at, room, stop_at, stops_on, three_rooms }
+import ./helpers { at, hall_with_radio, room, stop_at, stops_on, three_rooms, with_duckers }
 import ./page_helpers { go_to_entry, go_to_stop, keys, open_level, said, saved_level }
 import ./proofreading { expect_text_matches_drawing }
+import ./sample
 
 with test_tabs
 
@@ -47,4 +48,45 @@ test "removing a room says what goes with it, and Undo brings it all back" {
   expect said(tab) == "There's nothing to undo."
   keys(tab, "ctrl+shift+z")
   expect said(tab) == "Redone: {deed}" and tab.count(css(".floor")) == 5
+}
+
+test "one move takes a door, its hum and their changes, and the rest are renumbered" {
+  var house = sample.clockmakers_house()
+  house.stops[1].changes = [:door(3, :open), :door(4, :closed), :sound(4, false), :sound(6, false)]
+  tab = open_level(house)
+  keys(tab, "o o o o o up right g right enter")
+  expect said(tab)
+    == "Moved Passage 1 east. That also removes 1 door, 1 sound and 2 changes. Still 4 warnings, with changes."
+  expect tab.texts(css("#text-stops .entry small"))[1]
+    .ends_with(" Then door 4 is closed and Music box is off.")
+  keys(tab, "o")
+  expect said(tab).starts_with("Bellows.")
+}
+
+test "a key with nothing to do says why, and leaves the level alone" {
+  tab = open_tab("/")
+  for (presses, answer) in [
+    ("+", "There's no sound on this square."),
+    ("o o o o o -", "Loudness goes from 35 to 90 dB."),
+    ("ctrl+shift+z", "There's nothing to redo."),
+    ("up s", "Go inside a room to resize it."),
+    ("g", "There's nothing here to move."),
+  ] {
+    keys(tab, presses)
+    expect said(tab) == answer and saved_level(tab) == sample.clockmakers_house()
+  }
+}
+
+test "a change to only what a silent stretch or a missed clue is blamed on isn't announced" {
+  // Bird ducks at the same steps as Radio, and both take the clue away.
+  var hall = with_duckers(hall_with_radio(), [1])
+  hall.sounds.push(Sound { ..hall.sounds[1], name: "Bird", at: at(18, 3), ducks_others: false })
+  hall.sounds.push(Sound { ..Sound(:chiming, at(20, 1)), loudness: 35, role: :clue })
+  tab = open_level(hall)
+  keys(tab, "o o o")
+  tab.click("Ducks the others")
+  expect said(tab) == "Made Bird duck the others."
+  expect tab.texts(css("#text-warnings .entry small"))
+      .map(detail => detail.contains("Ducking by Radio and Bird"))
+    == [true, true]
 }

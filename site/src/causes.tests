@@ -25,6 +25,15 @@ test "a radio that ducks a landmark away is blamed" {
   ]
 }
 
+test "a radio that starts off is blamed from the step after a stop turns it on" {
+  var level = with_duckers(hall_with_radio(), [1])
+  level.sounds[1].is_on = false
+  level.stops.insert(1, stop_at(18, 2, changes: [:sound(1, true)]))
+  expect entries_in(level, :warnings) == [
+    "A. Silent stretch. Steps 19 to 21, in Hall. Ducking by Radio takes the landmarks away here. Add a louder one, or change the ducking.",
+  ]
+}
+
 test "a bird that ducks from behind a shut door is named too" {
   var level = hall_with_radio()
   level.rooms.push(room("Closet", at(17, 5), at(21, 7)))

@@ -114,6 +114,22 @@ test "once the stop that was gone to is removed, commands take the top one" {
   expect said(tab) == "Removed Stop 5."
 }
 
+test "Undo gives back a choice that a new sound had covered" {
+  tab = open_tab("/")
+  keys(tab, "shift+t shift+t shift+t shift+t t")
+  go_to_stop(tab, 4)
+  keys(tab, "2")
+  expect said(tab) == "Added Clock in Vault." and fields(tab) == "This sound"
+  keys(tab, "ctrl+z")
+  expect fields(tab) == "Changes at stop 4"
+}
+
+test "grabbing a stop that was come to by the arrows doesn't choose it" {
+  tab = open_tab("/")
+  keys(tab, "shift+t shift+t shift+t up down g {"left ".repeat(19)}enter delete")
+  expect said(tab) == "Removed Stop 4."
+}
+
 test "a stop stays chosen when it's carried onto a later one" {
   tab = open_tab("/")
   keys(tab, "shift+t shift+t shift+t g {"left ".repeat(19)}enter delete")

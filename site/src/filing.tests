@@ -42,6 +42,17 @@ test "a bad file is refused with the reason, and the level stays" {
   expect tab.count(css(".mark")) == 25
 }
 
+test "a file of 200,000 bytes opens, and one that's larger or isn't text is refused" {
+  tab = open_tab("/")
+  text = json.encode(three_rooms())
+  open_level_file(tab, text.pad_end(200_001).bytes)
+  expect tab.is_visible("That file is too large to be a level.")
+  offer_file(tab, [0xFF, 0xFE, 0xFA])
+  expect tab.is_visible("That file isn't text.") and saved_level(tab) == sample.clockmakers_house()
+  offer_file(tab, text.pad_end(200_000).bytes)
+  expect saved_level(tab) == three_rooms()
+}
+
 test "a file with a change to a missing door or sound is refused" {
   var broken = fetch_and_return()
   broken.stops[0].changes = [each(StopChange.door(5, :open), StopChange.sound(7, true))]

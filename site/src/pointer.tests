@@ -91,6 +91,18 @@ test "with the page scrolled, a click on a room's floor leaves its door and its 
   expect said(tab).starts_with("Column 15, row 11. East.") and saved_level(tab) == pair
 }
 
+test "scrolling during a drag adds nothing to it" {
+  tab = open_in_window(sample.clockmakers_house(), 1366, 650)
+  keys(tab, "o")
+  (clock, side) = (middle_of(tab, at(18, 3)), square_size(tab))
+  begin_drag(tab, clock, Spot { ..clock, x: clock.x + side })
+  scroll_down(tab, pixels: 60.0)
+  expect middle_of(tab, at(18, 3)).y == clock.y - 60.0
+  move_mouse(tab, Spot { ..clock, x: clock.x + 2.0 * side })
+  tab.pointer_up()
+  expect said(tab) == "Moved Hall clock 2 east. Still 3 warnings, with changes."
+}
+
 test "a tap with two fingers moves nothing, though the first one slips" {
   set_time_limit(120s)
   tab = open_level(sample.clockmakers_house())

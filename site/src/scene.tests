@@ -169,3 +169,15 @@ test "an undo or a redo that takes the step away says so too" {
   keys(tab, "d n p ctrl+z")
   expect said(tab) == "Undone: Opened door 1. Back to the level at the start."
 }
+
+test "Undo gives back the step that an edit took away" {
+  tab = in_the_first_door([:sound(0, false)])
+  tab.click("Locked")
+  keys(tab, "escape h")
+  expect said(tab)
+    == "Column 11, row 6. Fountain to the west, 48 dB. Hall clock to the northeast, 39 dB."
+  keys(tab, "ctrl+z")
+  expect said(tab) == "Undone: Locked door 1."
+  keys(tab, "h")
+  expect said(tab) == "Column 11, row 6. Hall clock to the northeast, 39 dB."
+}
