@@ -11,10 +11,10 @@ import ./status
 pub fn make(change: Change, field: Text? = none) {
   before = copy editor.checked
   was_as_at_start = editor.is_as_at_start
-  after = changes.apply(before.plan, change) catch flaw { return status.say(flaw.message) }
-  deed = deeds.describe(change, before.plan, after)
-  level.change_to(level.tags.edited(change, after), deed, field)
-  if after == before.plan { return status.say("Nothing changed.") }
+  outcome = changes.apply(before.plan, change) catch flaw { return status.say(flaw.message) }
+  deed = deeds.describe(change, before.plan, outcome)
+  level.change_to(level.tags.edited(outcome), deed, field)
+  if outcome.plan == before.plan { return status.say("Nothing changed.") }
   status.say(deed + step_news(was_as_at_start) + deeds.warning_news(before, editor.checked))
 }
 

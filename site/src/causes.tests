@@ -105,7 +105,9 @@ test "where ducking decides the warnings, each is that of the slow model" (seed:
 
 fn without_background(take level: Plan) -> Plan {
   for index in reverse 0..level.sounds.size {
-    if not level.sounds[index].is_guide() { level = changes.apply(level, :remove(:sound(index))) }
+    if not level.sounds[index].is_guide() {
+      level = changes.apply(level, :remove(:sound(index))).plan
+    }
   }
 
   level

@@ -1,6 +1,7 @@
 // Every change that can be made to a plan.
 import ./grid { Area, Cell }
 import ./hearing { Soundscape, is_no_louder }
+import ./lineup { Lineup }
 import ./plan {
   Door, DoorState, Flaw, Plan, Room, Stop, StopChange, Thing, floors_beside, is_valid,
 }
@@ -47,7 +48,7 @@ pub proof fn the_door_key_makes_nothing_louder(
   listener: Cell,
 ) {
   require is_valid(before.plan) and before.plan.doors.has(Door { at, state: :open })
-  require apply(before.plan, for_door_key(before.plan, at)) returns next and after.plan == next
+  require apply(before.plan, for_door_key(before.plan, at)) returns made and after.plan == made.plan
 
   claim after.plan.doors.has(Door { at, state: :closed })
   claim is_no_louder(before.listen(listener), after.listen(listener))
@@ -55,30 +56,60 @@ pub proof fn the_door_key_makes_nothing_louder(
   hearing.closing_doors_makes_nothing_louder(before, after, listener)
 }
 
+// What a change comes to. `strays` are the things that went along with a wall or a floor, by their
+// old numbers. `lost_changes` counts the stops' changes that went with a door, a sound or a stop.
+pub data Outcome { plan: Plan, lineup: Lineup, strays: List<Thing>, lost_changes: Int }
+
 // Fails with the Flaw that the change would cause.
-pub fn apply(plan: Plan, change: Change) -> Plan {
-  claim if succeeds { is_valid(result) }
+pub fn apply(plan: Plan, change: Change) -> Outcome {
+  claim if succeeds { is_valid(result.plan) }
 
   // Opening, closing or locking a door is never refused, and changes nothing else.
   claim if change is :set_door(index, state) and is_valid(plan) {
     spec door = Door { ..plan.doors[index], state }
     succeeds
-      and result == Plan { ..plan, doors: result.doors }
-      and result.doors == plan.doors.with_item_at(index, door)
+      and result.plan == Plan { ..plan, doors: result.plan.doors }
+      and result.plan.doors == plan.doors.with_item_at(index, door)
   }
 
+  draft = altered(plan, change)
+  lineup = lineup_for(draft, change)
+  next = lineup.arrange(draft)
+  if next.flaw() is some(flaw) { fail flaw }
+  strays = plan.things().filter(thing => lineup.follow(thing) is none and change != :remove(thing))
+  Outcome { plan: next, lineup, strays, lost_changes: change_count(draft) - change_count(next) }
+}
+
+fn change_count(plan: Plan) -> Int { plan.stops.sum(stop => stop.changes.size) }
+
+// This alone decides what an edit removes or renumbers. Any other edit that would strand a thing,
+// such as moving a sound into a wall, is refused instead.
+fn lineup_for(draft: Plan, change: Change) -> Lineup {
+  var lineup = Lineup(draft)
+  match change {
+    :remove(thing) => {
+      lineup.drop(thing)
+      lineup.drop_strays(draft)
+    }
+    :move(:room(_), _, _) | :resize_room(_, _) => lineup.drop_strays(draft)
+    :reorder_stops(order) => lineup.stops = order
+    else => {}
+  }
+
+  lineup
+}
+
+// Adds and alters things, and leaves each at its place in its list.
+fn altered(plan: Plan, change: Change) -> Plan {
   var next = plan
   match change {
+    :remove(_) | :reorder_stops(_) => {}
     :add_room(floor) => next.rooms.push(Room { name: new_room_name(plan), floor })
     :add_door(at) => next.doors.push(Door { at })
     :add_sound(character, at) => next.sounds.push(new_sound(plan, character, at))
     :add_stop(at) => next.stops.push(Stop { at })
     :move(thing, dx, dy) => move(edit next, thing, dx, dy)
-    :remove(thing) => remove(edit next, thing)
-    :resize_room(index, floor) => {
-      next.rooms[index].floor = floor
-      drop_strays(edit next)
-    }
+    :resize_room(index, floor) => next.rooms[index].floor = floor
     :set_door(index, state) => next.doors[index].state = state
     :set_sound(index, sound) => next.sounds[index] = sound
     :toggle_sound(index) => next.sounds[index].is_on = not plan.sounds[index].is_on
@@ -86,47 +117,11 @@ pub fn apply(plan: Plan, change: Change) -> Plan {
     :set_stop_change(stop, wanted) => set_change(edit next.stops[stop], wanted)
     :remove_stop_change(stop, subject) =>
       next.stops[stop].changes.retain(other => other.subject() != subject)
-    :reorder_stops(order) => next.stops = order.map(index => plan.stops[index])
     :rename_room(index, name) => next.rooms[index].name = name
     :rename_level(name) => next.name = name
   }
 
-  if next.flaw() is some(flaw) { fail flaw }
   next
-}
-
-// Finds a thing again once the change has turned `before` into `after`, unless it has gone.
-pub fn follow(thing: Thing, change: Change, before: Plan, after: Plan) -> Thing? {
-  if change is :reorder_stops(order) and thing is :stop(index) {
-    return :stop(try order.find(index))
-  }
-
-  if not survives(thing, change, before, after) { return none }
-  earlier = List.filled_by(thing.index(), index => thing.numbered(index))
-  thing.numbered(earlier.count(other => survives(other, change, before, after)))
-}
-
-// Whatever is moved takes its footing along. Anything else goes if it has lost its wall or floor.
-fn survives(thing: Thing, change: Change, before: Plan, after: Plan) -> Bool {
-  if change == :remove(thing) { return false }
-  at = match thing {
-    :room(_) => return true
-    :door(index) => before.doors[index].at
-    :sound(index) => before.sounds[index].at
-    :stop(index) => before.stops[index].at
-  }
-
-  is_supported = if thing is :door(_) {
-    after.door_at(at) is not none
-  } else {
-    after.can_stand_at(at)
-  }
-
-  match change {
-    :move(:room(index), _, _) => is_supported or before.rooms[index].floor.has(at)
-    :remove(_) | :resize_room(_, _) => is_supported
-    else => true
-  }
 }
 
 fn new_room_name(plan: Plan) -> Text {
@@ -169,7 +164,6 @@ fn move(edit plan: Plan, thing: Thing, dx: Int, dy: Int) {
       floor = plan.rooms[index].floor
       shift_contents(edit plan, floor, dx, dy)
       plan.rooms[index].floor = floor.moved(dx, dy) else fail Flaw.off_the_grid
-      drop_strays(edit plan)
     }
   }
 }
@@ -185,52 +179,5 @@ fn shift_contents(edit plan: Plan, area: Area, dx: Int, dy: Int) {
 
   for edit stop in plan.stops {
     if area.has(stop.at) { shift(edit stop.at, dx, dy) }
-  }
-}
-
-fn remove(edit plan: Plan, thing: Thing) {
-  match thing {
-    :room(index) => _ = plan.rooms.remove(index)
-    :door(index) => remove_door(edit plan, index)
-    :sound(index) => remove_sound(edit plan, index)
-    :stop(index) => _ = plan.stops.remove(index)
-  }
-
-  drop_strays(edit plan)
-}
-
-// Removes whatever has lost its wall or its floor. Doors go first, since things can stand on them.
-fn drop_strays(edit plan: Plan) {
-  for index in reverse 0..plan.doors.size {
-    if floors_beside(plan.rooms, plan.doors[index].at) is none { remove_door(edit plan, index) }
-  }
-
-  for index in reverse 0..plan.sounds.size {
-    if not plan.can_stand_at(plan.sounds[index].at) { remove_sound(edit plan, index) }
-  }
-
-  plan.stops = plan.stops.filter(stop => plan.can_stand_at(stop.at))
-}
-
-fn remove_door(edit plan: Plan, index: Int) {
-  _ = plan.doors.remove(index)
-  close_gap(edit plan.stops, :door(index))
-}
-
-fn remove_sound(edit plan: Plan, index: Int) {
-  _ = plan.sounds.remove(index)
-  close_gap(edit plan.stops, :sound(index))
-}
-
-// Drops the changes to what has gone. Those to later things of its kind follow them up their list.
-fn close_gap(edit stops: List<Stop>, gone: Thing) {
-  for edit stop in stops {
-    stop.changes = stop.changes
-      .filter(change => change.subject() != gone)
-      .map(change => match (change, gone) {
-        (:door(index, state), :door(gap)) if index > gap => StopChange.door(index - 1, state)
-        (:sound(index, is_on), :sound(gap)) if index > gap => StopChange.sound(index - 1, is_on)
-        else => change
-      })
   }
 }

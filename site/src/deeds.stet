@@ -1,12 +1,12 @@
 // What's said when a plan is changed.
-import ./changes { Change }
+import ./changes { Change, Outcome }
 import ./phrases { name_of, place, position, size_of }
 import ./plan { DoorState, Plan, StopChange, Thing }
 import ./survey { Survey }
 import ./warnings { Warning }
 
-pub fn describe(change: Change, before: Plan, after: Plan) -> Text {
-  "{main_clause(change, before, after)}.{losses(change, before, after)}"
+pub fn describe(change: Change, before: Plan, outcome: Outcome) -> Text {
+  "{main_clause(change, before, outcome.plan)}.{losses(outcome)}"
 }
 
 fn main_clause(change: Change, before: Plan, after: Plan) -> Text {
@@ -67,20 +67,16 @@ pub fn offset(dx: Int, dy: Int) -> Text {
 }
 
 // Names what went along with a wall, a floor or a thing that was removed.
-pub fn losses(change: Change, before: Plan, after: Plan) -> Text {
-  if change is :remove_stop_change(_, _) { return "" }
-  removed: Thing? = if change is :remove(thing) { thing } else { none }
+pub fn losses(outcome: Outcome) -> Text {
   counts = [
-    (before.doors.size - after.doors.size - Int(removed is some(:door(_))), "door", "doors"),
-    (before.sounds.size - after.sounds.size - Int(removed is some(:sound(_))), "sound", "sounds"),
-    (before.stops.size - after.stops.size - Int(removed is some(:stop(_))), "stop", "stops"),
-    (change_count(before) - change_count(after), "change", "changes"),
+    (outcome.strays.count(thing => thing is :door(_)), "door", "doors"),
+    (outcome.strays.count(thing => thing is :sound(_)), "sound", "sounds"),
+    (outcome.strays.count(thing => thing is :stop(_)), "stop", "stops"),
+    (outcome.lost_changes, "change", "changes"),
   ]
   lost = counts.filter(row => row.0 > 0).map(((count, one, many)) => count.with_noun(one, many))
   if lost.is_empty() { "" } else { " That also removes {phrases.listed(lost)}." }
 }
-
-fn change_count(plan: Plan) -> Int { plan.stops.sum(stop => stop.changes.size) }
 
 pub fn warning_news(before: Survey, after: Survey) -> Text {
   if after.plan.has_route() { return change_in(before.warnings, after.warnings) }

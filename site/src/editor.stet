@@ -94,8 +94,8 @@ pub live heard = @scene.listen(@cursor)
 
 fn preview_of(basis: Plan, begun: Gesture?, at: Cell) -> Survey? {
   change = (try begun).change(at)
-  changed = changes.apply(basis, change) catch _ { return none }
-  Survey(changed)
+  outcome = changes.apply(basis, change) catch _ { return none }
+  Survey(outcome.plan)
 }
 
 pub fn begin(begun: Gesture, at: Cell) {

@@ -38,8 +38,8 @@ pub fn Gesture.progress(self, plan: Plan, cursor: Cell) -> Text {
       "Carrying {name_of(plan, thing)}, {deeds.offset(cursor.x - from.x, cursor.y - from.y)}."
   }
 
-  after = changes.apply(plan, @change(cursor)) catch flaw { return "{state} {flaw.message}" }
-  state + deeds.losses(@change(cursor), plan, after)
+  outcome = changes.apply(plan, @change(cursor)) catch flaw { return "{state} {flaw.message}" }
+  state + deeds.losses(outcome)
 }
 
 // The floor's corner that's nearest to the square, and the one opposite.

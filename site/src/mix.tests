@@ -26,7 +26,7 @@ test "closing a door turns no sound up in the headphones, and starts none" (seed
   level = any_level(seed)
   open = level.doors.filter(door => door.is_open())
   if open.is_empty() { return }
-  closed = changes.apply(level, changes.for_door_key(level, open[pick % open.size].at))
+  closed = changes.apply(level, changes.for_door_key(level, open[pick % open.size].at)).plan
   expect closed.doors.count(door => door.is_open()) == open.size - 1
   (before, after) = (Soundscape(level), Soundscape(closed))
   (mixer_before, mixer_after) = (Mixer(level), Mixer(closed))
@@ -46,7 +46,7 @@ test "nothing is turned up when a stop shuts a door, or one is locked at the sta
   if level.doors.is_empty() or level.stops.is_empty() { return }
   (door, stop) = (pick % level.doors.size, pick % level.stops.size)
   level.stops[stop].changes = [:door(door, if seed % 2 == 0 { :closed } else { :locked })]
-  locked = changes.apply(level, :set_door(door, :locked))
+  locked = changes.apply(level, :set_door(door, :locked)).plan
   (mixer, before) = (Mixer(level), Soundscape(stages.after(level, stop)))
   expect Mixer(locked).master == mixer.master
   for after in [stages.after(level, stop + 1), stages.after(locked, stop)].map(
@@ -163,7 +163,7 @@ test "on levels of every shape, closing a door raises neither ear unless a sound
     level = any_level(u16(seed))
     door = level.doors.find_where(one => one.is_open()) else continue
     (before, mixer) = (Soundscape(level), Mixer(level))
-    after = Soundscape(changes.apply(level, :set_door(door, :closed)))
+    after = Soundscape(changes.apply(level, :set_door(door, :closed)).plan)
     for place in level.stops.map(stop => stop.at) {
       was = mixer.cues(before.listen(place), place, :north)
       now = mixer.cues(after.listen(place), place, :north)

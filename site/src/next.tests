@@ -95,7 +95,8 @@ test "on any level, W goes on from the nearest warning that an edit has left as 
     last = rng.below(before.size)
     go_to_entry(tab, "warnings", last + 1)
     sound = rng.below(level.sounds.size)
-    level = changes.apply(level, [Change.remove(:sound(sound)), :toggle_sound(sound)][rng.below(2)])
+    level =
+      changes.apply(level, [Change.remove(:sound(sound)), :toggle_sound(sound)][rng.below(2)]).plan
     tab.store(:local, "level", json.encode(level))
     after = faults(tab)
     if after.is_empty() { break }

@@ -156,7 +156,10 @@ test "however the page is scrolled, a drag goes just as far as the mouse" {
     to = from.moved(rng.below(5) - 2, rng.below(5) - 2) else continue
     (dx, dy) = (to.x - from.x, to.y - from.y)
     drag(tab, from, to)
-    wanted = changes.apply(before, :move(before.things_at(from)[0], dx, dy)) catch _ { before }
+    wanted = (changes.apply(before, :move(before.things_at(from)[0], dx, dy)).plan) catch _ {
+      before
+    }
+
     expect saved_level(tab) == wanted
     expect tab.attribute(css(".cursor"), "transform")
       == "translate({10 * to.x + 5} {10 * to.y + 5})"

@@ -1,5 +1,5 @@
 // Tells a level's things apart, since a Thing is only a place in a list, which edits renumber.
-import ./changes { Change }
+import ./changes { Outcome }
 import ./plan { Plan, Thing }
 
 // A thing keeps its tag through every edit, and no other thing ever has it. Tags aren't saved.
@@ -16,9 +16,9 @@ pub fn Roster.new(plan: Plan) -> Roster { Roster { plan }.replaced(plan) }
 
 pub fn Roster.tag(self, thing: Thing) -> Tag { @tags[thing] }
 
-// `next` is what the change makes of the plan.
-pub fn Roster.edited(self, change: Change, next: Plan) -> Roster {
-  @moved_to(next, thing => changes.follow(thing, change, @plan, next))
+// The outcome has to be that of a change to this roster's plan.
+pub fn Roster.edited(self, outcome: Outcome) -> Roster {
+  @moved_to(outcome.plan, thing => outcome.lineup.follow(thing))
 }
 
 pub fn Roster.replaced(self, next: Plan) -> Roster { @moved_to(next, _ => none) }

@@ -1,4 +1,5 @@
 import random
+import ./changes { Change }
 import ./generated { any_level }
 import ./grid { Area }
 import ./helpers { stop_at, straight_walk }
@@ -37,7 +38,7 @@ fn find_by_marking(thing: Thing, change: Change, level: Plan) -> Thing? {
     }
   }
 
-  after = changes.apply(marked, change)
+  after = changes.apply(marked, change).plan
   thing.numbered(try match thing {
     :room(_) => after.rooms.find_where(room => room.name == "Marked")
     :door(_) => after.doors.find_where(door => door.state == :locked)
@@ -54,7 +55,7 @@ test "through any edit, a thing keeps its tag, and no other gets it" (seed: u16)
   var rng = random.new(seed)
   before = Roster(any_level(seed))
   change = any_change(before.plan, edit rng)
-  after = before.edited(change, changes.apply(before.plan, change) catch _ { return })
+  after = before.edited(changes.apply(before.plan, change) catch _ { return })
   expect Set.of(after.plan.things().map(thing => after.tag(thing))).size == after.tags.size
   has_old_sound = after.plan.sounds.size > Int(change is :add_sound(_, _))
   for thing in before.plan.things() {
@@ -81,7 +82,7 @@ test "a stop is recognized after another tab has altered, reordered, removed or 
 test "a stop that's added after an undo doesn't get the tag of the one that was undone" {
   start = Roster(straight_walk([]))
   change = Change.add_stop(start.plan.stops[0].at)
-  next = changes.apply(start.plan, change)
-  first = start.edited(change, next)
-  expect holder(first.restored(start).edited(change, next), first.tag(:stop(2))) is none
+  outcome = changes.apply(start.plan, change)
+  first = start.edited(outcome)
+  expect holder(first.restored(start).edited(outcome), first.tag(:stop(2))) is none
 }
