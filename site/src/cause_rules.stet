@@ -56,12 +56,6 @@ spec fn is_reached(plan: Plan, route: Route, warning: Warning, step: Int) -> Boo
   }
 }
 
-spec fn is_heard_along(plan: Plan, route: Route, heard: [List<Heard>]) -> Bool {
-  heard.size == route.steps.size and every i in 0..heard.size {
-    is_true_hearing(stages.after(plan, route.stops_passed(i)), route.steps[i].at, heard[i])
-  }
-}
-
 spec fn are_the_duckers(plan: Plan, route: Route, duckers: [List<Int>]) -> Bool {
   duckers.size == route.steps.size and every step in 0..duckers.size {
     every sound: Int {

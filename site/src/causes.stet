@@ -1,12 +1,12 @@
 // Finds what's to blame for a silent stretch or a missed clue, by listening with nothing ducking.
 import ./acoustics { Field }
 import ./grid { Cell }
-import ./hearing { Heard, Soundscape, is_true_hearing }
+import ./hearing { Heard, Reach, Soundscape }
+import ./journey { is_heard_along }
 import ./plan { Plan }
 import ./route { Route }
 import ./sound { Sound }
 import ./stages
-import ./survey
 import ./warnings { Warning }
 
 part cause_rules
@@ -27,7 +27,7 @@ pub fn find(plan: Plan, route: Route, heard: [List<Heard>], found: [Warning]) ->
     return found.map(warning => cause_of(plan, route, warning, heard, nobody))
   }
 
-  unducked = survey.heard_along(route, Soundscape(plan.without_ducking()))
+  unducked = journey.heard_along(route, Soundscape(plan.without_ducking()))
   duckers = duckers_along(plan, route)
   found.map(warning => cause_of(plan, route, warning, unducked, duckers))
 }
@@ -37,25 +37,26 @@ fn duckers_along(plan: Plan, route: Route) -> List<List<Int>> {
   proved require route.arrivals.size <= plan.stops.size
   claim are_the_duckers(plan, route, result)
 
-  opened = plan.with_doors_open()
-  reaches: List<Field?> = plan.sounds.map(sound => {
-    if sound.ducks_others { some(Field(opened, Sound { ..sound, is_on: true })) } else { none }
-  })
-
+  // A sound has the same reach whenever it's on, so the reaches are worked out just once.
+  all_on = plan.with_sounds_on()
+  reaches = hearing.ducking_reaches(all_on)
   levels = List.filled_by(plan.stops.size + 1, passed => stages.after(plan, passed))
-  prove every level in levels { level.with_doors_open().doors == opened.doors }
+  prove every level in levels {
+    level.with_doors_open().doors == all_on.with_doors_open().doors
+  }
+
   List.filled_by(route.steps.size, step => {
     duckers_at(levels[route.stops_passed(step)], reaches, route.steps[step].at)
   })
 }
 
-// `reaches` has where each ducking sound would get to with every door open.
-fn duckers_at(level: Plan, reaches: [Field?], at: Cell) -> List<Int> {
+// `reaches` has the one that each sound has while it's on.
+fn duckers_at(level: Plan, reaches: [Reach], at: Cell) -> List<Int> {
   proved require reaches.size == level.sounds.size
   proved require every i, sound in level.sounds {
-    (reaches[i] is not none) == sound.ducks_others
+    (reaches[i].field is not none) == sound.ducks_others
       and if sound.ducks_others and sound.is_on {
-        reaches[i] == Field(level.with_doors_open(), sound)
+        reaches[i].field == Field(level.with_doors_open(), sound)
       }
   }
 
@@ -64,11 +65,7 @@ fn duckers_at(level: Plan, reaches: [Field?], at: Cell) -> List<Int> {
       == (0 <= sound < reaches.size and hearing.ducks_at(level, level.sounds[sound], at))
   }
 
-  positions(0, reaches.size).filter(sound => {
-    reaches[sound] is some(reach)
-      and level.sounds[sound].is_on
-      and reach.arrival(at).level >= hearing.threshold
-  })
+  positions(0, reaches.size).filter(sound => level.sounds[sound].is_on and reaches[sound].has(at))
 }
 
 fn cause_of(

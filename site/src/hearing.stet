@@ -34,30 +34,41 @@ pub data Heard {
 // A player can't hear a sound's role, so background is made out like anything else.
 pub fn Heard.is_made_out(self) -> Bool { @drowned_by is none }
 
-// `ducking` has where each ducking sound that's on would get to with every door open. It ducks
-// wherever it would then be heard. If it ducked only where it's heard now, closing a door on it
-// would make the other sounds louder.
+// Where a sound ducks the others, which is wherever it would be heard with every door open. If it
+// ducked only where it's heard now, closing a door on it would make the other sounds louder.
+// There's no field for a sound that doesn't duck, or is off.
+pub data Reach { field: Field? }
+
+// Gives one for each of the plan's sounds.
+pub fn ducking_reaches(plan: Plan) -> List<Reach> {
+  opened = plan.with_doors_open()
+  plan.sounds.map(sound => Reach {
+    field: if sound.ducks_others and sound.is_on { some(Field(opened, sound)) } else { none },
+  })
+}
+
+pub fn Reach.has(self, cell: Cell) -> Bool {
+  @field is some(field) and field.arrival(cell).level >= threshold
+}
+
 pub type Soundscape {
   pub readonly plan: Plan,
   pub readonly fields: List<Field>,
-  ducking: List<Field>,
+  reaches: List<Reach>,
 }
   claim @fields.size == @plan.sounds.size
   claim every sound in @plan.sounds { Field(@plan, sound) returns _ }
   claim every i in 0..@fields.size { @fields[i] == Field(@plan, @plan.sounds[i]) }
   claim has_every_reach(@plan)
   claim every listener: Cell {
-    (any field in @ducking { field.arrival(listener).level >= 300 })
-      == is_ducking_at(@plan, listener)
+    (any reach in @reaches { reach.has(listener) }) == is_ducking_at(@plan, listener)
   }
 
 pub fn Soundscape.new(plan: Plan) -> Soundscape {
-  opened = plan.with_doors_open()
-  duckers = plan.sounds.filter(sound => sound.ducks_others and sound.is_on)
   Soundscape {
     plan,
     fields: plan.sounds.map(sound => Field(plan, sound)),
-    ducking: duckers.map(sound => Field(opened, sound)),
+    reaches: ducking_reaches(plan),
   }
 }
 
@@ -66,7 +77,7 @@ pub fn Soundscape.listen(self, listener: Cell) -> List<Heard> {
   claim is_true_hearing(@plan, listener, result)
 
   if not @plan.can_stand_at(listener) { return [] }
-  is_ducking = @ducking.any(field => field.arrival(listener).level >= threshold)
+  is_ducking = @reaches.any(reach => reach.has(listener))
   var audible = List<Heard>()
   for index, field in @fields {
     invariant every one in audible { one.sound < index and is_as_it_arrives(@plan, listener, one) }

@@ -18,11 +18,7 @@ const ceiling = 0.98
 pub type Mixer { plan: Plan, master: F64 }
 
 pub fn Mixer.new(plan: Plan) -> Mixer {
-  opened = Soundscape(Plan {
-    ..plan.with_doors_open(),
-    sounds: plan.sounds.map(sound => Sound { ..sound, is_on: true, ducks_others: false }),
-  })
-
+  opened = Soundscape(plan.with_doors_open().with_sounds_on().without_ducking())
   var loudest = ceiling
   for place in plan.standing_places() {
     loudest = max(loudest, opened.listen(place).sum(one => gain(one.level)))

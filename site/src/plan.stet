@@ -102,6 +102,13 @@ pub fn Plan.with_doors_open(self) -> Plan {
   Plan { ..self, doors: @doors.map(door => Door { ..door, state: :open }) }
 }
 
+pub fn Plan.with_sounds_on(self) -> Plan {
+  claim result == Plan { ..self, sounds: result.sounds } and result.sounds.size == @sounds.size
+  claim every i in 0..@sounds.size { result.sounds[i] == Sound { ..@sounds[i], is_on: true } }
+
+  Plan { ..self, sounds: @sounds.map(sound => Sound { ..sound, is_on: true }) }
+}
+
 pub fn Plan.without_ducking(self) -> Plan {
   claim result == Plan { ..self, sounds: result.sounds } and result.sounds.size == @sounds.size
   claim every i in 0..@sounds.size {

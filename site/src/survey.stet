@@ -1,6 +1,7 @@
 // Everything that's worked out from a plan.
 import ./causes { Cause, is_true_cause }
 import ./hearing { Heard, Soundscape, is_true_hearing }
+import ./journey
 import ./plan { Plan, is_valid }
 import ./route { Route, is_true_route }
 import ./stages
@@ -33,35 +34,10 @@ pub fn Survey.new(plan: Plan) -> Survey {
 
   soundscape = Soundscape(plan)
   way = route.find(plan)
-  heard = heard_along(way, soundscape)
+  heard = journey.heard_along(way, soundscape)
   found = warnings.find(plan, way, heard)
   blamed = causes.find(plan, way, heard, found)
   Survey { plan, soundscape, route: way, heard, warnings: found, causes: blamed }
-}
-
-pub fn heard_along(way: Route, start: Soundscape) -> List<List<Heard>> {
-  spec plan = start.plan
-
-  proved require way.arrivals.size <= plan.stops.size
-  claim result.size == way.steps.size
-  claim every i in 0..result.size {
-    is_true_hearing(stages.after(plan, way.stops_passed(i)), way.steps[i].at, result[i])
-  }
-
-  var heard = List<List<Heard>>(), passed = 0, now = copy start
-  for index, step in way.steps {
-    invariant now.plan == stages.after(plan, passed)
-
-    if way.stops_passed(index) != passed {
-      passed = way.stops_passed(index)
-      level = stages.after(start.plan, passed)
-      if level != now.plan { now = Soundscape(level) }
-    }
-
-    heard.push(now.listen(step.at))
-  }
-
-  heard
 }
 
 // The level with its doors and sounds as they are at a step.
