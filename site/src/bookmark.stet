@@ -20,8 +20,8 @@ fn identity(survey: Survey, roster: Roster, mark: Mark) -> Identity {
     :warning(index) => {
       warning = survey.warnings[index]
       about: List<Thing> = match warning {
-        :silence(_) => []
-        :drowned(_, clue, _) | :missed(clue) => [:sound(clue)]
+        :silence(_, _) => []
+        :drowned(_, clue, _) | :missed(clue, _) => [:sound(clue)]
         :alike(_, one, other) => [:sound(one), :sound(other)]
         :no_way(stop, _) => [:stop(stop)]
       }

@@ -5,31 +5,52 @@ import ./hearing { Heard, Reach, Soundscape }
 import ./journey { is_heard_along }
 import ./plan { Plan }
 import ./route { Route }
+import ./runs { Run }
 import ./sound { Sound }
 import ./stages
-import ./warnings { Warning }
 
 part cause_rules
 
 // `by` has positions in the plan's sounds.
 pub type Cause = out_of_reach | background | ducking(by: List<Int>)
 
-// Gives one for each warning, which is none for the kinds that have just one possible cause.
-pub fn find(plan: Plan, route: Route, heard: [List<Heard>], found: [Warning]) -> List<Cause?> {
+// What the player goes without: something to steer by along a stretch, or a clue on the whole
+// route.
+pub type Lack = guide(steps: Run) | clue(Int)
+
+// Pairs each lack with its cause.
+pub fn find(plan: Plan, route: Route, heard: [List<Heard>], lacks: [Lack]) -> List<(Lack, Cause)> {
   proved require route.arrivals.size <= plan.stops.size and is_heard_along(plan, route, heard)
-  claim result.size == found.size
-  claim every i in 0..found.size { is_true_cause(plan, route, found[i], result[i]) }
+  claim result.size == lacks.size and every i in 0..lacks.size { result[i].0 == lacks[i] }
+  claim every lack: Lack, cause: Cause {
+    if result.has((lack, cause)) { is_true_cause(plan, route, lack, cause) }
+  }
 
   // Listening again takes as long as the first time, so it's done only where it can matter.
-  if not found.any(warning => warning is :silence(_) | :missed(_)) { return found.map(_ => none) }
+  if lacks.is_empty() { return [] }
   if not plan.sounds.any(sound => sound.ducks_others) {
-    nobody = route.steps.map(_ => List<Int>())
-    return found.map(warning => cause_of(plan, route, warning, heard, nobody))
+    return with_causes(plan, route, lacks, heard, route.steps.map(_ => List<Int>()))
   }
 
   unducked = journey.heard_along(route, Soundscape(plan.without_ducking()))
-  duckers = duckers_along(plan, route)
-  found.map(warning => cause_of(plan, route, warning, unducked, duckers))
+  with_causes(plan, route, lacks, unducked, duckers_along(plan, route))
+}
+
+fn with_causes(
+  plan: Plan,
+  route: Route,
+  lacks: [Lack],
+  unducked: [List<Heard>],
+  duckers: [List<Int>],
+) -> List<(Lack, Cause)> {
+  proved require route.arrivals.size <= plan.stops.size
+  proved require is_heard_along(plan.without_ducking(), route, unducked)
+  proved require are_the_duckers(plan, route, duckers)
+  claim every lack: Lack, cause: Cause {
+    if result.has((lack, cause)) { is_true_cause(plan, route, lack, cause) }
+  }
+
+  lacks.map(lack => (lack, cause_of(plan, route, lack, unducked, duckers)))
 }
 
 // The sounds that duck the others at each step.
@@ -71,24 +92,23 @@ fn duckers_at(level: Plan, reaches: [Reach], at: Cell) -> List<Int> {
 fn cause_of(
   plan: Plan,
   route: Route,
-  warning: Warning,
+  lack: Lack,
   unducked: [List<Heard>],
   duckers: [List<Int>],
-) -> Cause? {
+) -> Cause {
   proved require route.arrivals.size <= plan.stops.size
   proved require is_heard_along(plan.without_ducking(), route, unducked)
   proved require are_the_duckers(plan, route, duckers)
-  claim is_true_cause(plan, route, warning, result)
+  claim is_true_cause(plan, route, lack, result)
 
-  steps = match warning {
-    :silence(run) => positions(run.first, run.last + 1)
-    :missed(_) => positions(0, unducked.size)
-    else => return none
+  steps = match lack {
+    :guide(run) => positions(run.first, run.last + 1)
+    :clue(_) => positions(0, unducked.size)
   }
 
-  mended = steps.filter(step => unducked[step].any(one => mends(plan, warning, one)))
+  mended = steps.filter(step => unducked[step].any(one => mends(plan, lack, one)))
   prove every step in 0..unducked.size {
-    mended.has(step) == is_mended(plan, route, warning, step)
+    mended.has(step) == is_mended(plan, route, lack, step)
   } by {
     hearing.what_is_made_out_stands_out(
       unducked_at(plan, route, step),
@@ -103,12 +123,12 @@ fn cause_of(
   }
 
   is_heard = steps.any(step => unducked[step].any(one => plan.sounds[one.sound].is_guide()))
-  if warning is :silence(_) and is_heard { :background } else { :out_of_reach }
+  if lack is :guide(_) and is_heard { :background } else { :out_of_reach }
 }
 
-// Whether to hear this at one of the warning's steps would mend it there.
-fn mends(plan: Plan, warning: Warning, heard: Heard) -> Bool {
-  if warning is :missed(clue) { return heard.sound == clue }
+// Whether to hear this at one of the lack's steps would mend it there.
+fn mends(plan: Plan, lack: Lack, heard: Heard) -> Bool {
+  if lack is :clue(clue) { return heard.sound == clue }
   heard.is_made_out() and plan.sounds[heard.sound].is_guide()
 }
 

@@ -8,6 +8,7 @@ import ./plan { Door }
 import ./sample
 import ./survey { Survey }
 import ./survey_helpers { entries_in }
+import ./warnings { Warning }
 
 test "a faint wind isn't blamed for a silent stretch that no landmark reaches" {
   level = straight_walk([
@@ -116,10 +117,10 @@ fn without_background(take level: Plan) -> Plan {
 // Whether the edited level has less of the fault. It has to have the same route.
 fn is_eased(warning: Warning, edited: Survey) -> Bool {
   match warning {
-    :silence(steps) => edited.heard[steps.first..=steps.last].any(
+    :silence(steps, _) => edited.heard[steps.first..=steps.last].any(
       here => not hearing.guides(edited.plan, here).is_empty()
     )
-    :missed(_) => not edited.warnings.has(warning)
+    :missed(clue, _) => not edited.warnings.any(other => other is :missed(lost, _) and lost == clue)
     else => false
   }
 }
@@ -145,7 +146,7 @@ test "ducking is blamed just when ending it would help, and otherwise the backgr
   for index, warning in found.warnings {
     detail = Entry(found, :warning(index)).detail
     expect detail.contains("Ducking") == is_eased(warning, unducked)
-    if warning is :silence(_) and not detail.contains("Ducking") {
+    if warning is :silence(_, _) and not detail.contains("Ducking") {
       expect detail.contains("background") == is_eased(warning, hushed)
     }
   }

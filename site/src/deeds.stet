@@ -84,9 +84,25 @@ pub fn warning_news(before: Survey, after: Survey) -> Text {
 }
 
 fn change_in(before: [Warning], after: [Warning]) -> Text {
-  if after == before { return "" }
+  if are_same_faults(before, after) { return "" }
   if after.is_empty() { return " No warnings are left." }
   count = after.size.with_noun("warning", "warnings")
   if after.size == before.size { return " Still {count}, with changes." }
   " {count}, {if after.size > before.size { "up" } else { "down" }} from {before.size}."
+}
+
+// A silent stretch or a missed clue is the same fault, whatever it's now blamed on.
+fn are_same_faults(before: [Warning], after: [Warning]) -> Bool {
+  if after.size != before.size { return false }
+  for index, now in after {
+    is_same = match (before[index], now) {
+      (:silence(earlier, _), :silence(steps, _)) => steps == earlier
+      (:missed(earlier, _), :missed(clue, _)) => clue == earlier
+      else => now == before[index]
+    }
+
+    if not is_same { return false }
+  }
+
+  true
 }

@@ -13,7 +13,7 @@ import ./survey_helpers { entries_in, hears, steps }
 test "a clue that ducks gets through" {
   level = with_duckers(sample.clockmakers_house(), [6])
   found = Survey(level)
-  expect found.warnings == [:alike(steps(21, 31), 1, 2), :silence(steps(34, 36))]
+  expect found.warnings == [:alike(steps(21, 31), 1, 2), :silence(steps(34, 36), :out_of_reach)]
   expect hears(level, 47) == "Bellows to the right, 47 dB."
   expect hears(level, 48)
     == "Bellows behind right, 37 dB, ducked. Music box ahead through door 5, 31 dB."
@@ -40,7 +40,7 @@ test "a music box that's been picked up, or that starts off, ducks nothing" {
 test "a radio that ducks takes a landmark away" {
   expect Survey(hall_with_radio()).warnings.is_empty()
   level = with_duckers(hall_with_radio(), [1])
-  expect Survey(level).warnings == [:silence(steps(17, 21))]
+  expect Survey(level).warnings == [:silence(steps(17, 21), :ducking([1]))]
   expect hears(level, 13) == "Fountain behind, 45 dB."
   expect hears(level, 14) == "Fountain behind, 33 dB, ducked. Radio ahead, 30 dB."
   expect hears(level, 17) == "Radio ahead left, 33 dB."
@@ -75,7 +75,10 @@ test "two clues that duck an engine get through, until it's made 10 dB louder" {
 
 test "a clock that ducks its look-alike moves their warning" {
   level = with_duckers(sample.clockmakers_house(), [1])
-  expect Survey(level).warnings
-    == [:alike(steps(24, 33), 1, 2), :silence(steps(34, 36)), :drowned(steps(48, 50), 6, [5])]
+  expect Survey(level).warnings == [
+    :alike(steps(24, 33), 1, 2),
+    :silence(steps(34, 36), :out_of_reach),
+    :drowned(steps(48, 50), 6, [5]),
+  ]
   expect hears(level, 22) == "Hall clock behind left, 44 dB."
 }

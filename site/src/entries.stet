@@ -25,7 +25,7 @@ pub fn Entry.new(survey: Survey, mark: Mark) -> Entry {
     }
     :warning(index) => {
       warning = survey.warnings[index]
-      (title, detail) = warning_words(survey, warning, survey.causes[index])
+      (title, detail) = warning_words(survey, warning)
       Entry { title: "{letter(index)}. {title}", detail, at: start_of(survey, warning) }
     }
   }
@@ -84,18 +84,18 @@ fn progress(survey: Survey, stop: Int) -> Text {
 // The square that a warning leads to, where its flag is drawn.
 pub fn start_of(survey: Survey, warning: Warning) -> Cell {
   match warning {
-    :silence(steps) | :drowned(steps, _, _) | :alike(steps, _, _) =>
+    :silence(steps, _) | :drowned(steps, _, _) | :alike(steps, _, _) =>
       survey.route.steps[steps.first].at
-    :missed(clue) => survey.plan.sounds[clue].at
+    :missed(clue, _) => survey.plan.sounds[clue].at
     :no_way(stop, _) => survey.plan.stops[stop].at
   }
 }
 
 // The title and the details.
-fn warning_words(survey: Survey, warning: Warning, blamed: Cause?) -> (Text, Text) {
+fn warning_words(survey: Survey, warning: Warning) -> (Text, Text) {
   plan = survey.plan
   match warning {
-    :silence(steps) => along(survey, steps, "Silent stretch", silence_cause(plan, blamed))
+    :silence(steps, blamed) => along(survey, steps, "Silent stretch", silence_cause(plan, blamed))
     :drowned(steps, clue, under) => {
       louder = listed(under.map(sound => sound_name(plan, sound)))
       cause = "{sound_name(plan, clue)} is lost under {louder}."
@@ -111,13 +111,8 @@ fn warning_words(survey: Survey, warning: Warning, blamed: Cause?) -> (Text, Tex
       cause = "{pair} are both {plan.sounds[one].character.name} at a similar pitch."
       along(survey, steps, "Look-alike sounds", "{cause} Give one another character or pitch.")
     }
-    :missed(clue) => {
-      cause = if blamed is some(:ducking(by)) {
-        " {ducking_by(plan, by)} takes it away."
-      } else {
-        ""
-      }
-
+    :missed(clue, blamed) => {
+      cause = if blamed is :ducking(by) { " {ducking_by(plan, by)} takes it away." } else { "" }
       ("Missed clue", "{sound_name(plan, clue)} can't be heard anywhere on the route.{cause}")
     }
     :no_way(stop, is_locked_out) => {
@@ -138,8 +133,8 @@ fn along(survey: Survey, run: Run, title: Str, cause: Str) -> (Text, Text) {
   (title, "{phrases.steps(run)}, in {places}. {cause}")
 }
 
-fn silence_cause(plan: Plan, blamed: Cause?) -> Text {
-  match blamed else panic("every silent stretch has a cause") {
+fn silence_cause(plan: Plan, blamed: Cause) -> Text {
+  match blamed {
     :out_of_reach => "No landmark reaches here. Add one, or let one carry farther."
     :background =>
       "No landmark stands out from the background here. Add one, or turn the background down."

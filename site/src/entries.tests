@@ -44,7 +44,7 @@ test "a room's entry leads to bare floor" {
 
 test "the sample has one of each main fault" {
   expect Survey(sample.clockmakers_house()).warnings
-    is [:alike(_, 1, 2), :silence(_), :drowned(_, 6, _)]
+    is [:alike(_, 1, 2), :silence(_, _), :drowned(_, 6, _)]
 }
 
 test "on any level, each entry is that of a slow model, in the text view and the report" (

@@ -55,10 +55,10 @@ spec fn is_placed_at(cell: Cell, ending: Str, entry: Entry) -> Bool {
 
 spec fn title_of(warning: Warning) -> Str {
   match warning {
-    :silence(_) => "Silent stretch"
+    :silence(_, _) => "Silent stretch"
     :drowned(_, _, _) => "Drowned-out clue"
     :alike(_, _, _) => "Look-alike sounds"
-    :missed(_) => "Missed clue"
+    :missed(_, _) => "Missed clue"
     :no_way(_, _) => "No way through"
   }
 }
@@ -66,7 +66,7 @@ spec fn title_of(warning: Warning) -> Str {
 spec fn is_for_warning(survey: Survey, warning: Warning, entry: Entry) -> Bool {
   plan = survey.plan
   match warning {
-    :silence(steps) | :drowned(steps, _, _) | :alike(steps, _, _) => {
+    :silence(steps, _) | :drowned(steps, _, _) | :alike(steps, _, _) => {
       entry.at == survey.route.steps[steps.first].at
         and entry.detail.starts_with(
           if steps.first == steps.last {
@@ -76,7 +76,7 @@ spec fn is_for_warning(survey: Survey, warning: Warning, entry: Entry) -> Bool {
           }
         )
     }
-    :missed(clue) =>
+    :missed(clue, _) =>
       entry.at == plan.sounds[clue].at and entry.detail.starts_with(sound_name(plan, clue))
     :no_way(stop, false) => entry.at == plan.stops[stop].at
       and entry.detail.starts_with("No doors lead from stop {stop} to stop {stop + 1},")

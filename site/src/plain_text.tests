@@ -88,7 +88,7 @@ fn ducking_at(found: Survey, steps: [Int]) -> Text {
 fn about_warning(found: Survey, unducked: Survey, warning: Warning) -> (Text, Text) {
   sounds = found.plan.sounds
   match warning {
-    :silence(steps) => {
+    :silence(steps, _) => {
       mended = List.filled_by(steps.size(), step => steps.first + step).filter(step => {
         unducked.heard[step].any(one => one.drowned_by is none and sounds[one.sound].is_guide())
       })
@@ -116,7 +116,7 @@ fn about_warning(found: Survey, unducked: Survey, warning: Warning) -> (Text, Te
       advice = "Give one another character or pitch."
       ("Look-alike sounds", "{stretch(found, steps)} {cause} at a similar pitch. {advice}")
     }
-    :missed(clue) => {
+    :missed(clue, _) => {
       mended = List
         .filled_by(found.heard.size, step => step)
         .filter(step => unducked.heard[step].any(one => one.sound == clue))

@@ -25,10 +25,10 @@ test "fetching the music box and closing its door leaves the way back silent" {
   expect found.route.steps.size == 117
   var wanted: List<Warning> = [
     :alike(steps(21, 31), 1, 2),
-    :silence(steps(34, 36)),
+    :silence(steps(34, 36), :out_of_reach),
     :drowned(steps(48, 50), 6, [5]),
-    :silence(steps(60, 63)),
-    :silence(steps(82, 84)),
+    :silence(steps(60, 63), :out_of_reach),
+    :silence(steps(82, 84), :out_of_reach),
     :alike(steps(90, 100), 1, 2),
   ]
   expect found.warnings == wanted
@@ -51,8 +51,10 @@ test "a locked door has to be opened by a stop that comes before it" {
   var locked = sample.clockmakers_house()
   locked.doors[3].state = :locked
   expect reached_at(locked) == [1, 30, 40]
-  expect Survey(locked).warnings
-    == [:alike(steps(21, 31), 1, 2), :silence(steps(34, 36)), :missed(6), :no_way(3, true)]
+  expect Survey(locked).warnings == [
+    :alike(steps(21, 31), 1, 2), :silence(steps(34, 36), :out_of_reach), :missed(6, :out_of_reach),
+    :no_way(3, true),
+  ]
   expect Survey(with_change(locked, 4, :door(3, :open))).warnings == Survey(locked).warnings
   opened = with_change(locked, 3, :door(3, :open))
   expect reached_at(opened) == [1, 30, 40, 59]
@@ -101,7 +103,9 @@ test "the changes of stops on one square are made in the stops' order" {
 test "a clue that starts off is missed, unless it's turned on before the last step" {
   var late = sample.clockmakers_house()
   late.sounds[6].is_on = false
-  missed: List<Warning> = [:alike(steps(21, 31), 1, 2), :silence(steps(34, 36)), :missed(6)]
+  missed: List<Warning> = [
+    :alike(steps(21, 31), 1, 2), :silence(steps(34, 36), :out_of_reach), :missed(6, :out_of_reach),
+  ]
   expect Survey(late).warnings == missed
   expect Survey(with_change(late, 4, :sound(6, true))).warnings == missed
   expect Survey(with_change(late, 3, :sound(6, true))).warnings

@@ -1,21 +1,19 @@
 // Everything that's worked out from a plan.
-import ./causes { Cause, is_true_cause }
 import ./hearing { Heard, Soundscape, is_true_hearing }
 import ./journey
 import ./plan { Plan, is_valid }
 import ./route { Route, is_true_route }
 import ./stages
-import ./warnings { Warning, are_true_warnings }
+import ./warnings { Warning, are_true_warnings, have_true_causes }
 
 // `soundscape` is that of the start. `heard` has what's heard at each of the route's steps, as the
-// level then stands. `causes` has one for each warning.
+// level then stands.
 pub type Survey {
   pub readonly plan: Plan,
   pub readonly soundscape: Soundscape,
   pub readonly route: Route,
   pub readonly heard: List<List<Heard>>,
   pub readonly warnings: List<Warning>,
-  pub readonly causes: List<Cause?>,
 }
   // Each part follows its rules, and is worked out from this plan and the parts before it.
   claim @soundscape.plan == @plan
@@ -26,8 +24,7 @@ pub type Survey {
     is_true_hearing(stages.after(@plan, @route.stops_passed(i)), @route.steps[i].at, @heard[i])
   }
   claim are_true_warnings(@plan, @route, @heard, @warnings)
-  claim @causes.size == @warnings.size
-  claim every i in 0..@causes.size { is_true_cause(@plan, @route, @warnings[i], @causes[i]) }
+  claim have_true_causes(@plan, @route, @warnings)
 
 pub fn Survey.new(plan: Plan) -> Survey {
   claim result.plan == plan
@@ -35,9 +32,7 @@ pub fn Survey.new(plan: Plan) -> Survey {
   soundscape = Soundscape(plan)
   way = route.find(plan)
   heard = journey.heard_along(way, soundscape)
-  found = warnings.find(plan, way, heard)
-  blamed = causes.find(plan, way, heard, found)
-  Survey { plan, soundscape, route: way, heard, warnings: found, causes: blamed }
+  Survey { plan, soundscape, route: way, heard, warnings: warnings.find(plan, way, heard) }
 }
 
 // The level with its doors and sounds as they are at a step.

@@ -19,7 +19,7 @@ pub spec fn are_true_warnings(
 
   // It's missed just if there's a route, and it's heard nowhere along that.
   misses_are_right = every clue: Int {
-    found.has(:missed(clue))
+    warns_of_miss(found, clue)
       == (is_clue(plan, clue) and heard.size > 0 and is_never_heard(heard, clue))
   }
 
@@ -47,6 +47,16 @@ pub spec fn are_true_warnings(
     and every warning in found { is_well_formed(warning, heard) }
 }
 
+// `are_true_warnings` covers the causes of the other kinds.
+pub spec fn have_true_causes(plan: Plan, route: Route, found: [Warning]) -> Bool {
+  (every steps: Run, cause: Cause {
+    if found.has(:silence(steps, cause)) { is_true_cause(plan, route, :guide(steps), cause) }
+  })
+    and every clue: Int, cause: Cause {
+      if found.has(:missed(clue, cause)) { is_true_cause(plan, route, :clue(clue), cause) }
+    }
+}
+
 spec fn is_in_route_order(found: [Warning], step_count: Int) -> Bool {
   every i in 1..found.size {
     (found[i - 1].stretch()?.first else step_count) <= (found[i].stretch()?.first else step_count)
@@ -60,9 +70,10 @@ spec fn has_no_repeat(found: [Warning]) -> Bool {
 
 spec fn is_same_fault(one: Warning, other: Warning) -> Bool {
   match (one, other) {
-    (:silence(a), :silence(b)) => meet(a, b)
+    (:silence(a, _), :silence(b, _)) => meet(a, b)
     (:drowned(a, clue, _), :drowned(b, lost, _)) => clue == lost and meet(a, b)
     (:alike(a, x, y), :alike(b, p, q)) => (x, y) == (p, q) and meet(a, b)
+    (:missed(clue, _), :missed(lost, _)) => clue == lost
     else => one == other
   }
 }
@@ -85,7 +96,7 @@ spec fn is_well_formed(warning: Warning, heard: [List<Heard>]) -> Bool {
 
 spec fn warns_of_silence(found: [Warning], step: Int) -> Bool {
   any warning in found {
-    warning is :silence(steps) and steps.first <= step <= steps.last
+    warning is :silence(steps, _) and steps.first <= step <= steps.last
   }
 }
 
@@ -111,6 +122,10 @@ spec fn is_drowned(heard: [List<Heard>], sound: Int, step: Int) -> Bool {
 
 spec fn drowner_at(heard: [List<Heard>], sound: Int, step: Int) -> Int? {
   (try heard.get(step)).first_where(one => one.sound == sound)?.drowned_by
+}
+
+spec fn warns_of_miss(found: [Warning], clue: Int) -> Bool {
+  any warning in found { warning is :missed(lost, _) and lost == clue }
 }
 
 spec fn is_never_heard(heard: [List<Heard>], sound: Int) -> Bool {

@@ -1,5 +1,7 @@
 // Finds where a blind player would be lost or misled along the route.
+import ./causes { Cause, Lack, is_true_cause }
 import ./hearing { Heard, guides }
+import ./journey { is_heard_along }
 import ./plan { Plan }
 import ./route { Route }
 import ./runs { Run, runs_of }
@@ -10,37 +12,40 @@ part warning_rules
 // A sound can be taken for one that was heard up to this many steps earlier.
 const remembered_steps = 3
 
-// Stops and sounds are named by their positions in the plan.
+// Each carries its cause. Stops and sounds are named by their positions in the plan.
 pub type Warning =
-  | silence(steps: Run)
+  | silence(steps: Run, cause: Cause)
   | drowned(steps: Run, clue: Int, under: List<Int>)
   | alike(steps: Run, one: Int, other: Int)
-  | missed(clue: Int)
+  | missed(clue: Int, cause: Cause)
   | no_way(stop: Int, is_locked_out: Bool)
 
 pub fn Warning.kind(self) -> Literal {
   match self {
-    :silence(_) => "silence"
+    :silence(_, _) => "silence"
     :drowned(_, _, _) => "drowned"
     :alike(_, _, _) => "alike"
-    :missed(_) => "missed"
+    :missed(_, _) => "missed"
     :no_way(_, _) => "no-way"
   }
 }
 
 pub fn Warning.stretch(self) -> Run? {
   match self {
-    :silence(steps) | :drowned(steps, _, _) | :alike(steps, _, _) => steps
-    :missed(_) | :no_way(_, _) => none
+    :silence(steps, _) | :drowned(steps, _, _) | :alike(steps, _, _) => steps
+    :missed(_, _) | :no_way(_, _) => none
   }
 }
 
 // `heard` has what's heard at each step. The warnings come in the order that the player meets them.
 pub fn find(plan: Plan, route: Route, heard: [List<Heard>]) -> List<Warning> {
+  proved require route.arrivals.size <= plan.stops.size and is_heard_along(plan, route, heard)
   claim are_true_warnings(plan, route, heard, result)
+  claim have_true_causes(plan, route, result)
 
   if heard.is_empty() { return [] }
-  var found = silences(plan, heard) + lost_clues(plan, heard) + look_alikes(plan, heard)
+  var found =
+    silences_and_misses(plan, route, heard) + drowned_clues(plan, heard) + look_alikes(plan, heard)
   if route.arrivals.size < plan.stops.size {
     found.push(:no_way(route.arrivals.size, route.is_locked_out))
   }
@@ -50,6 +55,11 @@ pub fn find(plan: Plan, route: Route, heard: [List<Heard>]) -> List<Warning> {
 
   // Each rule is about one kind of warning, so the other kinds don't disturb it.
   prove every warning in found { is_well_formed(warning, heard) }
+  prove have_true_causes(plan, route, found)
+  prove every clue: Int {
+    warns_of_miss(found, clue) == (is_clue(plan, clue) and is_never_heard(heard, clue))
+  }
+
   prove every step: Int {
     warns_of_silence(found, step) == is_silent(plan, heard, step)
   }
@@ -80,25 +90,84 @@ fn in_route_order(found: [Warning], step_count: Int) -> List<Warning> {
     warns_of_pair(result, one, other, step) == warns_of_pair(found, one, other, step)
   }
 
+  claim every clue: Int { warns_of_miss(result, clue) == warns_of_miss(found, clue) }
   claim if has_no_repeat(found) { has_no_repeat(result) }
   claim is_in_route_order(result, step_count)
 
   found.sorted_by(warning => warning.stretch()?.first else step_count)
 }
 
-fn silences(plan: Plan, heard: [List<Heard>]) -> List<Warning> {
-  claim every warning in result { warning is :silence(_) and is_well_formed(warning, heard) }
+// The silent stretches and the missed clues. They're found together, since their causes all come
+// from listening once more.
+fn silences_and_misses(plan: Plan, route: Route, heard: [List<Heard>]) -> List<Warning> {
+  proved require route.arrivals.size <= plan.stops.size and is_heard_along(plan, route, heard)
+  claim every warning in result {
+    warning is :silence(_, _) | :missed(_, _) and is_well_formed(warning, heard)
+  }
+
+  claim have_true_causes(plan, route, result)
   claim has_no_repeat(result)
   claim every step: Int {
     warns_of_silence(result, step) == is_silent(plan, heard, step)
   }
 
-  runs_of(heard.map(here => guides(plan, here).is_empty())).map(steps => Warning.silence(steps))
+  claim every clue: Int {
+    warns_of_miss(result, clue) == (is_clue(plan, clue) and is_never_heard(heard, clue))
+  }
+
+  silent = runs_of(heard.map(here => guides(plan, here).is_empty()))
+  lacks = silent.map(steps => Lack.guide(steps)) + missed_clues(plan, heard)
+  found = as_warnings(causes.find(plan, route, heard, lacks))
+  prove every clue: Int { warns_of_miss(found, clue) == lacks.has(:clue(clue)) }
+  found
 }
 
-fn lost_clues(plan: Plan, heard: [List<Heard>]) -> List<Warning> {
+fn as_warnings(blamed: [(Lack, Cause)]) -> List<Warning> {
+  claim every steps: Run, cause: Cause {
+    result.has(:silence(steps, cause)) == blamed.has((:guide(steps), cause))
+  }
+
+  claim every clue: Int, cause: Cause {
+    result.has(:missed(clue, cause)) == blamed.has((:clue(clue), cause))
+  }
+
+  blamed.map(((lack, cause)) => match lack {
+    :guide(steps) => Warning.silence(steps, cause)
+    :clue(clue) => Warning.missed(clue, cause)
+  })
+}
+
+fn missed_clues(plan: Plan, heard: [List<Heard>]) -> List<Lack> {
+  claim every lack: Lack {
+    result.has(lack)
+      == (lack is :clue(clue) and is_clue(plan, clue) and is_never_heard(heard, clue))
+  }
+
+  claim every j in 0..result.size, i in 0..j { result[i] != result[j] }
+
+  var missed = List<Lack>()
+  for clue, sound in plan.sounds {
+    invariant every lack: Lack {
+      missed.has(lack)
+        == (lack is :clue(lost)
+          and lost < clue
+          and is_clue(plan, lost)
+          and is_never_heard(heard, lost))
+    }
+
+    invariant every j in 0..missed.size, i in 0..j { missed[i] != missed[j] }
+
+    if sound.role == :clue and not heard.any(here => here.any(one => one.sound == clue)) {
+      missed.push(:clue(clue))
+    }
+  }
+
+  missed
+}
+
+fn drowned_clues(plan: Plan, heard: [List<Heard>]) -> List<Warning> {
   claim every warning in result {
-    warning is :drowned(_, _, _) | :missed(_) and is_well_formed(warning, heard)
+    warning is :drowned(_, _, _) and is_well_formed(warning, heard)
   }
 
   claim has_no_repeat(result)
@@ -106,16 +175,10 @@ fn lost_clues(plan: Plan, heard: [List<Heard>]) -> List<Warning> {
     warns_of_drowning(result, clue, step) == (is_clue(plan, clue) and is_drowned(heard, clue, step))
   }
 
-  claim every clue: Int {
-    result.has(:missed(clue)) == (is_clue(plan, clue) and is_never_heard(heard, clue))
-  }
-
   var found = List<Warning>()
   for index, sound in plan.sounds {
     invariant every warning in found {
-      warning is :drowned(_, clue, _) | :missed(clue)
-        and clue < index
-        and is_well_formed(warning, heard)
+      warning is :drowned(_, clue, _) and clue < index and is_well_formed(warning, heard)
     }
 
     invariant has_no_repeat(found)
@@ -124,29 +187,18 @@ fn lost_clues(plan: Plan, heard: [List<Heard>]) -> List<Warning> {
         == (clue < index and is_clue(plan, clue) and is_drowned(heard, clue, step))
     }
 
-    invariant every clue: Int {
-      found.has(:missed(clue))
-        == (clue < index and is_clue(plan, clue) and is_never_heard(heard, clue))
-    }
-
-    if sound.role == :clue { found += clue_warnings(index, heard) }
+    if sound.role == :clue { found += drownings(index, heard) }
   }
 
   found
 }
 
-fn clue_warnings(clue: Int, heard: [List<Heard>]) -> List<Warning> {
-  claim every warning in result {
-    warning is :drowned(_, lost, _) | :missed(lost) and lost == clue
-  }
-
+fn drownings(clue: Int, heard: [List<Heard>]) -> List<Warning> {
+  claim every warning in result { warning is :drowned(_, lost, _) and lost == clue }
   claim every step: Int {
     warns_of_drowning(result, clue, step) == is_drowned(heard, clue, step)
   }
 
-  claim result.has(:missed(clue)) == is_never_heard(heard, clue)
-
-  if not heard.any(here => here.any(one => one.sound == clue)) { return [:missed(clue)] }
   drowners: List<Int?> = heard.map(here => here.first_where(one => one.sound == clue)?.drowned_by)
   runs_of(drowners.map(drowner => drowner is not none))
     .map(steps => Warning.drowned(steps, clue, each_once(drowners[steps.first..=steps.last])))

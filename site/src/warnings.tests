@@ -12,15 +12,16 @@ import ./survey_helpers { steps }
 fn warnings_with(sounds: List<Sound>) -> List<Warning> { Survey(straight_walk(sounds)).warnings }
 
 test "the steps out of a landmark's reach are silent" {
-  expect warnings_with([]) == [:silence(steps(1, 17))]
+  expect warnings_with([]) == [:silence(steps(1, 17), :out_of_reach)]
   expect warnings_with([low("Clock", 9, 36, :ticking)])
-    == [:silence(steps(1, 4)), :silence(steps(14, 17))]
+    == [:silence(steps(1, 4), :out_of_reach), :silence(steps(14, 17), :out_of_reach)]
   expect warnings_with([low("Clock", 9, 40, :ticking)]).is_empty()
 }
 
 test "background is nothing to steer by, and nor is a landmark that it drowns" {
   engine = low("Engine", 8, 70, :rumbling, role: :background)
-  expect warnings_with([engine, low("Clock", 9, 40, :ticking)]) == [:silence(steps(1, 17))]
+  expect warnings_with([engine, low("Clock", 9, 40, :ticking)])
+    == [:silence(steps(1, 17), :background)]
 }
 
 test "a clue is drowned until the player is near enough to it" {
@@ -33,7 +34,7 @@ test "a stop that can't be reached is reported, and so is a clue that's never he
   var level =
     straight_walk([low("Clock", 1, 60, :ticking), low("Bell", 17, 90, :chiming, role: :clue)])
   level.doors.truncate(1)
-  expect Survey(level).warnings == [:missed(1), :no_way(1, false)]
+  expect Survey(level).warnings == [:missed(1, :out_of_reach), :no_way(1, false)]
   expect Survey(Plan { ..level, stops: [] }).warnings.is_empty()
 }
 
@@ -72,7 +73,8 @@ test "background that's just like a landmark or a clue is its look-alike" {
 }
 
 test "two background sounds are never look-alikes" {
-  expect kitchen_with(fridge(), door_role: :background).warnings == [:silence(steps(1, 10))]
+  expect kitchen_with(fridge(), door_role: :background).warnings
+    == [:silence(steps(1, 10), :out_of_reach)]
 }
 
 test "soft background is a look-alike where it's made out, and for three steps after" {
@@ -88,7 +90,7 @@ test "background that's always drowned, or is at another pitch, is no look-alike
 test "a look-alike in the background is still nothing to steer by" {
   // It drowns the door as far as column 5.
   found = kitchen_with(Sound { ..fridge(), loudness: 56, at: at(1, 5) })
-  expect found.warnings == [:silence(steps(1, 5)), :alike(steps(6, 10), 0, 1)]
+  expect found.warnings == [:silence(steps(1, 5), :background), :alike(steps(6, 10), 0, 1)]
   expect found.guided_steps() == 5 and found.heard.size == 10
 }
 
@@ -134,6 +136,16 @@ fn stretches(count: Int, passes: fn(Int) -> Bool) -> List<Run> {
   found
 }
 
+// The model below leaves every silent stretch and missed clue out of reach. causes.tests checks
+// their causes against another.
+fn unblamed(warning: Warning) -> Warning {
+  match warning {
+    :silence(run, _) => :silence(run, :out_of_reach)
+    :missed(clue, _) => :missed(clue, :out_of_reach)
+    else => warning
+  }
+}
+
 // A slow model of README.md's rules, which lists the warnings in no special order.
 fn plain_warnings(level: Plan) -> List<Warning> {
   way = route.find(level)
@@ -142,12 +154,12 @@ fn plain_warnings(level: Plan) -> List<Warning> {
   clear = heard.map(here => here.filter(one => one.drowned_by is none).map(one => one.sound))
   var found = stretches(heard.size, step => {
     clear[step].all(sound => level.sounds[sound].role == :background)
-  }).map(run => Warning.silence(run))
+  }).map(run => Warning.silence(run, :out_of_reach))
 
   for clue, sound in level.sounds {
     if sound.role != :clue { continue }
     times = heard.map(here => here.filter(one => one.sound == clue))
-    if times.all(time => time.is_empty()) { found.push(:missed(clue)) }
+    if times.all(time => time.is_empty()) { found.push(:missed(clue, :out_of_reach)) }
     for run in stretches(heard.size, step => times[step].size > 0 and not clear[step].has(clue)) {
       under = times[run.first..=run.last].filter_map(time => time[0].drowned_by)
       found.push(:drowned(run, clue, Set.of(under).keys()))
@@ -183,7 +195,7 @@ fn bands_in(pitch: Pitch) -> List<Int> {
 
 test "the warnings are just those of a slow model, in the order that they're met" (seed: u16) {
   level = any_level(seed)
-  (found, wanted) = (Survey(level).warnings, plain_warnings(level))
+  (found, wanted) = (Survey(level).warnings.map(unblamed), plain_warnings(level))
   expect found.size == wanted.size
   for warning in wanted { expect found.has(warning) }
 
@@ -199,7 +211,7 @@ test "a clue that the player never makes out always gets a warning" (seed: u16) 
       found.heard.any(here => here.any(one => one.sound == clue and one.drowned_by is none))
     if sound.role != :clue or is_made_out or found.plan.stops.is_empty() { continue }
     expect found.warnings.any(warning => {
-      warning == :missed(clue) or (warning is :drowned(_, lost, _) and lost == clue)
+      warning is :missed(lost, _) | :drowned(_, lost, _) and lost == clue
     })
   }
 }
@@ -219,7 +231,7 @@ test "a clue that's heard at just the first or the last step isn't missed" {
   bell = low("Bell", 1, 35, :chiming, role: :clue)
   stops: List<Cell> = each([at(6, 3), at(17, 3)], [at(17, 3), at(6, 3)])
   level = Plan { ..straight_walk([bell]), stops: stops_on(stops) }
-  expect Survey(level).warnings is [:silence(_)]
+  expect Survey(level).warnings is [:silence(_, _)]
   expect Survey(Plan { ..level, sounds: [Sound { ..bell, at: at(1, 2) }] }).warnings
-    == [:silence(steps(1, 12)), :missed(0)]
+    == [:silence(steps(1, 12), :out_of_reach), :missed(0, :out_of_reach)]
 }
