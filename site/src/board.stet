@@ -1,8 +1,11 @@
 // The plan as a control: the drawing, with the cursor over it.
 import widgets/shortcuts
+import ./choice
 import ./commands
+import ./cursor
 import ./drawing { Drawing }
 import ./editor
+import ./hand
 import ./help { Legend }
 import ./level
 import ./phrases
@@ -12,7 +15,7 @@ import ./walk
 
 pub view Board() {
   var listener = shortcuts.Listener()
-  live singled_out = editor.shown.plan.sound_at(editor.cursor)
+  live singled_out = editor.shown.plan.sound_at(cursor.at)
 
   <div
     id="plan"
@@ -31,11 +34,11 @@ pub view Board() {
   >
     <Drawing survey={editor.shown} scene={editor.scene} singled_out={@singled_out}>
       <Rays/>
-      if editor.in_hand is some(begun) {
+      if hand.held is some(begun) {
         <path
           class="reach"
           class.refused={editor.preview is none}
-          d={shapes.outline(begun.area(level.current, editor.cursor))}
+          d={shapes.outline(begun.area(level.current, cursor.at))}
         />
       }
       <Cursor/>
@@ -50,17 +53,17 @@ view Rays() {
     <polyline
       class="ray {editor.shown.plan.sounds[heard.sound].character.name}"
       class.faint={heard.drowned_by is not none}
-      points={shapes.line_through(editor.scene.fields[heard.sound].path_from(editor.cursor))}
+      points={shapes.line_through(editor.scene.fields[heard.sound].path_from(cursor.at))}
     />
   }
 }
 
 view Cursor() {
-  <g class="cursor" transform={shapes.centered_on(editor.cursor)}>
+  <g class="cursor" transform={shapes.centered_on(cursor.at)}>
     <path d="M-6-2.5V-6h3.5M2.5-6H6v3.5M6 2.5V6H2.5M-2.5 6H-6V2.5"/>
     if walk.facing is some(facing) {
       <polygon
-        class.on-stop={editor.stop_here is not none}
+        class.on-stop={choice.stop_here is not none}
         points="0,-4.5 3.6,3.6 0,1.6 -3.6,3.6"
         transform="rotate({90 * Int(facing)})"
       />

@@ -1,8 +1,11 @@
 // The commands that change the level at the cursor.
 import ./changes { Change }
+import ./choice
+import ./cursor
 import ./deeds
 import ./editor
 import ./gesture
+import ./hand
 import ./level
 import ./sound { Loudness, Sound }
 import ./status
@@ -24,48 +27,51 @@ fn step_news(was_as_at_start: Bool) -> Str {
 }
 
 pub fn begin_room() {
-  if not level.current.rooms_touching(editor.cursor).is_empty() {
+  if not level.current.rooms_touching(cursor.at).is_empty() {
     return status.say("Start a room on open ground, outside the other rooms and their walls.")
   }
 
-  editor.begin(:draw(editor.cursor), editor.cursor)
+  editor.begin(:draw(cursor.at), cursor.at)
 }
 
 pub fn grab() {
-  thing = editor.subject else return status.say("There's nothing here to move.")
-  editor.begin(:carry(thing, editor.cursor), editor.cursor)
+  thing = choice.subject else return status.say("There's nothing here to move.")
+  editor.begin(:carry(thing, cursor.at), cursor.at)
 }
 
 pub fn begin_resize() {
-  room =
-    level.current.room_at(editor.cursor) else return status.say("Go inside a room to resize it.")
-  (near, far) = gesture.corners_from(level.current.rooms[room].floor, editor.cursor)
+  room = level.current.room_at(cursor.at) else return status.say("Go inside a room to resize it.")
+  (near, far) = gesture.corners_from(level.current.rooms[room].floor, cursor.at)
   editor.begin(:resize(room, far), near)
 }
 
 // A gesture that doesn't fit stays in hand, so that it can be put right.
 pub fn finish() {
-  begun = editor.in_hand else return
-  change = begun.change(editor.cursor)
-  if editor.preview is not none { editor.put_down() }
+  begun = hand.held else return
+  change = begun.change(cursor.at)
+  if editor.preview is not none {
+    choice.note(:putting_down)
+    hand.let_go()
+  }
+
   make(change)
 }
 
 pub fn cancel() {
-  if editor.in_hand is not none { status.say("Canceled. Nothing changed.") }
-  editor.let_go()
+  if hand.held is not none { status.say("Canceled. Nothing changed.") }
+  hand.let_go()
 }
 
-pub fn add_or_toggle_door() { make(changes.for_door_key(level.current, editor.cursor)) }
+pub fn add_or_toggle_door() { make(changes.for_door_key(level.current, cursor.at)) }
 
 pub fn remove() {
-  thing = editor.subject else return status.say("There's nothing here to remove.")
+  thing = choice.subject else return status.say("There's nothing here to remove.")
   make(:remove(thing))
 }
 
 pub fn turn_up(decibels: Int) {
   index =
-    level.current.sound_at(editor.cursor) else return status.say("There's no sound on this square.")
+    level.current.sound_at(cursor.at) else return status.say("There's no sound on this square.")
   before = level.current.sounds[index]
   loudness = Loudness.of(before.loudness + decibels)
     else return status.say("Loudness goes from {sound.softest} to {sound.loudest} dB.")

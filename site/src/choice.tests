@@ -183,18 +183,18 @@ fn crowded() -> Plan {
 
 test "through any edits, commands take the stop that was gone to while it lasts, or the top thing" {
   set_time_limit(120s)
-  var rng = random.new(each(0..4)), chosen = crowded().stops[0].changes, column = 2
+  var rng = random.new(each(0..4)), gone_to = crowded().stops[0].changes, column = 2
   tab = open_level(crowded())
   go_to_stop(tab, 1)
   for _ in 0..14 {
     var level = saved_level(tab)
     if level.stops.size < 2 { break }
     pick = rng.below(level.stops.size)
-    is_there = level.stops.any(stop => stop.changes == chosen)
+    is_there = level.stops.any(stop => stop.changes == gone_to)
     match rng.below(6) {
       0 if level.stops[pick].changes.size > 0 => {
         go_to_stop(tab, pick + 1)
-        (chosen, column) = (level.stops[pick].changes, level.stops[pick].at.x)
+        (gone_to, column) = (level.stops[pick].changes, level.stops[pick].at.x)
       }
       1 if is_there => {
         tab.press_in(css("#plan"), "g")
@@ -203,7 +203,7 @@ test "through any edits, commands take the stop that was gone to while it lasts,
       }
       2 if is_there => {
         tab.press_in(css("#plan"), "delete")
-        expect saved_level(tab).stops == level.stops.filter(stop => stop.changes != chosen)
+        expect saved_level(tab).stops == level.stops.filter(stop => stop.changes != gone_to)
         keys(tab, ["ctrl+z", "t"][rng.below(2)])
       }
       3 if level.stops[pick].changes.size > 0 => {
@@ -218,7 +218,7 @@ test "through any edits, commands take the stop that was gone to while it lasts,
     }
 
     level = saved_level(tab)
-    wanted = level.stops.find_where(stop => stop.changes == chosen).map(index => Thing.stop(index))
+    wanted = level.stops.find_where(stop => stop.changes == gone_to).map(index => Thing.stop(index))
     expect fields(tab) == match wanted else level.things_at(at(column, 3))[0] {
       :stop(index) => "Changes at stop {index + 1}"
       :sound(_) => "This sound"

@@ -1,9 +1,11 @@
 // Everything that the keys do.
 import widgets/shortcuts { Command, Keys }
 import ./building
+import ./cursor
 import ./editor
 import ./filing
 import ./grid { Heading }
+import ./hand
 import ./marks { Section }
 import ./sound { Character }
 import ./speaker
@@ -138,7 +140,7 @@ pub fn for_files() -> List<Command<Action>> {
 
 pub fn run(chosen: Action) {
   if chosen is not :play | :listen { walk.pause() }
-  if editor.in_hand is none { perform(chosen) } else { perform_during_gesture(chosen) }
+  if hand.held is none { perform(chosen) } else { perform_during_gesture(chosen) }
 }
 
 // For a button or a menu. It waits for a closing menu or dialog to give up the focus.
@@ -146,7 +148,7 @@ pub action run_on_plan(chosen: Action) {
   queue if running
 
   await next_draw()
-  editor.focus_plan()
+  cursor.focus_plan()
   run(chosen)
 }
 
@@ -165,7 +167,7 @@ fn perform(chosen: Action) {
     :grab => building.grab()
     :resize => building.begin_resize()
     :enter => Window.focus("first-field")
-    :cancel => editor.go_to(editor.cursor)
+    :cancel => editor.go_to(cursor.at)
     :move(heading) => editor.move(heading)
     :skip(heading) => editor.skip(heading)
     :visit_next(section) => editor.visit_next(section)
@@ -174,8 +176,8 @@ fn perform(chosen: Action) {
     :play => walk.play_or_pause()
     :listen => speaker.toggle()
     :door => building.add_or_toggle_door()
-    :add_sound(character) => building.make(:add_sound(character, editor.cursor))
-    :add_stop => building.make(:add_stop(editor.cursor))
+    :add_sound(character) => building.make(:add_sound(character, cursor.at))
+    :add_stop => building.make(:add_stop(cursor.at))
     :turn_up(decibels) => building.turn_up(decibels)
     :remove => building.remove()
     :undo => building.undo()

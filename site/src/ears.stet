@@ -1,4 +1,5 @@
 // What's heard at the cursor, as a dial and as a list.
+import ./cursor
 import ./editor
 import ./hearing { Heard }
 import ./narration
@@ -13,7 +14,7 @@ pub view Ears() {
       <header>
         <h2>"Heard here"</h2>
       </header>
-      if not editor.shown.plan.can_stand_at(editor.cursor) {
+      if not editor.shown.plan.can_stand_at(cursor.at) {
         <p class="muted">"A player can't stand here."</p>
       } else if editor.heard.is_empty() {
         <p class="muted">"Silence."</p>

@@ -3,6 +3,7 @@ import browser
 import json
 import storage
 import ./editor
+import ./hand
 import ./level
 import ./phrases
 import ./plan { Plan, is_valid }
@@ -27,7 +28,7 @@ pub fn load_sample() {
 fn switch_to(next: Plan, deed: Str) {
   proved require is_valid(next)
 
-  editor.let_go()
+  hand.let_go()
   last = copy level.current
   if next == last { return status.say("{deed} Nothing changed.") }
   @set_aside.change(it => it.keep(last))

@@ -1,7 +1,10 @@
 // The fields for whatever is under the cursor. Each change takes effect at once.
 import widgets/range_slider
 import ./building
+import ./choice
+import ./cursor
 import ./editor
+import ./hand
 import ./level
 import ./phrases
 import ./plan { DoorState }
@@ -14,13 +17,13 @@ pub view Inspector() {
     class="panel inspector"
     aria-label="Details"
     on.focusin={walk.pause()}
-    on.keydown.escape={editor.focus_plan()}
+    on.keydown.escape={cursor.focus_plan()}
   >
-    if editor.in_hand is not none {
+    if hand.held is not none {
       <h2>"Preview"</h2>
       <p class="muted">"The drawing and the warnings show what you'll get if you finish here."</p>
     } else {
-      match editor.subject {
+      match choice.subject {
         some(:sound(index)) => <SoundFields
           key={level.tags.tag(:sound(index))}
           index={index}
@@ -93,7 +96,7 @@ view NameField(name: Str, on.rename: Text) {
       autocomplete="off"
       value={name}
       on.input={rename(value)}
-      on.keydown.enter={editor.focus_plan()}
+      on.keydown.enter={cursor.focus_plan()}
     />
   </label>
 }

@@ -1,8 +1,11 @@
 // The mouse and touch, which drive the same cursor and gestures as the keys do.
 import browser
 import ./building
+import ./choice
+import ./cursor
 import ./editor
 import ./grid { Cell }
+import ./hand
 import ./level
 
 // A hand slips by up to this many pixels in a click.
@@ -28,29 +31,27 @@ pub fn down(event: PointerEvent) {
   document.element("div#plan").focus(prevent_scroll: true)
 
   // If a gesture was begun by a key or a button, a click finishes it.
-  @press = if editor.in_hand is none { :on_square(cell) } else { :dragging }
+  @press = if hand.held is none { :on_square(cell) } else { :dragging }
   editor.press_on(cell)
 }
 
 pub fn move(event: PointerEvent) {
   if @press == :released or event.id != @origin.id { return }
   cell = square_under(event)
-  if @press is :on_square(start) and start != cell and start == editor.cursor and is_far(event) {
+  if @press is :on_square(start) and start != cell and start == cursor.at and is_far(event) {
     if level.current.can_stand_at(start) { building.grab() } else { building.begin_room() }
     @press = :dragging
   }
 
-  if @press == :dragging and editor.in_hand is not none and cell != editor.cursor {
-    editor.go_to(cell)
-  }
+  if @press == :dragging and hand.held is not none and cell != cursor.at { editor.go_to(cell) }
 }
 
 pub fn up() {
   if @press == :dragging {
     building.finish()
-    editor.let_go()
+    hand.let_go()
   } else if @press != :released {
-    editor.forget_choice()
+    choice.note(:clicked)
   }
 
   @press = :released

@@ -1,4 +1,5 @@
 // Plays what's heard at the cursor, once the person has asked for sound.
+import ./cursor
 import ./editor
 import ./headphones { Headphones }
 import ./mix { Cue, Mixer, Timbre }
@@ -12,7 +13,7 @@ pub var is_on = false
 var playing = List<Timbre>()
 
 live mixer: Mixer? = if @is_on { Mixer(editor.shown.plan) } else { none }
-live cues: List<Cue> = @mixer?.cues(editor.heard, editor.cursor, walk.facing else :north) else []
+live cues: List<Cue> = @mixer?.cues(editor.heard, cursor.at, walk.facing else :north) else []
 
 pub fn toggle() {
   // A browser allows sound only after a click or a key press, so this can't be done any earlier.

@@ -2,8 +2,10 @@
 import icons { Icon }
 import extra/sortable { Sortable }
 import ./building
+import ./cursor
 import ./editor
 import ./entries { Entry }
+import ./hand
 import ./level
 import ./marks { Mark, Section }
 import ./phrases
@@ -19,7 +21,7 @@ pub view TextView() {
       <h2>{section.title} " " <small>{listed.size}</small></h2>
       if listed.is_empty() {
         <p class="muted">{when_empty(section, editor.shown.plan.has_route())}</p>
-      } else if section == :stops and editor.in_hand is none {
+      } else if section == :stops and hand.held is none {
         <Stops listed={listed}/>
       } else {
         <ul>
@@ -80,12 +82,12 @@ view EntryButton(mark: Mark) {
   fn visit() {
     walk.pause()
     editor.visit(mark)
-    editor.focus_plan()
+    cursor.focus_plan()
   }
 
   <button
     class="plain entry"
-    aria-current={if @entry.at == editor.cursor { "location" } else { "false" }}
+    aria-current={if @entry.at == cursor.at { "location" } else { "false" }}
     on.click={visit()}
   >
     <span aria-hidden="true"><Token mark={mark}/></span>

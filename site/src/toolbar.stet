@@ -3,13 +3,14 @@ import icons { Icon }
 import widgets/menus
 import ./commands { Action }
 import ./editor
+import ./hand
 import ./sound { Character }
 import ./sound_icon { SoundChip }
 
 pub view Toolbar() {
   <div class="tools" role="group" aria-label="Commands at the cursor">
     // These keep their space during a gesture, or the drawing would shift under a drag.
-    <div class.concealed={editor.in_hand is not none}>
+    <div class.concealed={hand.held is not none}>
       <Tool label="Room" shortcut="R" does={:room}/>
       <Tool label="Door" shortcut="D" does={:door}/>
       <SoundMenu/>
@@ -18,7 +19,7 @@ pub view Toolbar() {
       <Tool label="Resize" shortcut="S" does={:resize}/>
       <Tool label="Remove" shortcut="Delete" does={:remove}/>
     </div>
-    if editor.in_hand is not none {
+    if hand.held is not none {
       <div>
         <Tool label="Finish" shortcut="Enter" does={:enter}/>
         <Tool label="Cancel" shortcut="Escape" does={:cancel}/>

@@ -1,7 +1,10 @@
 // Takes the cursor along the route, as the player.
 import ./account
+import ./choice
+import ./cursor
 import ./editor
 import ./grid { Heading }
+import ./hand
 import ./status
 
 const step_time = 650ms
@@ -43,7 +46,7 @@ pub fn step_by(count: Int) {
 
 pub fn go_to(step: Int) {
   pause()
-  editor.let_go()
+  hand.let_go()
   if last_step() < 0 {
     return status.say("There's no route yet. Press T in a room to add a stop.")
   }
@@ -62,6 +65,6 @@ fn last_step() -> Int { editor.shown.route.steps.size - 1 }
 fn step_under_cursor() -> Int? {
   if editor.step is some(step) { return step }
   route = editor.shown.route
-  if editor.stop_here is some(stop) and route.arrivals.get(stop) is some(step) { return step }
-  route.steps.find_where(step => step.at == editor.cursor)
+  if choice.stop_here is some(stop) and route.arrivals.get(stop) is some(step) { return step }
+  route.steps.find_where(step => step.at == cursor.at)
 }

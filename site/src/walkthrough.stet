@@ -2,6 +2,7 @@
 import icons { Icon }
 import ./account
 import ./commands
+import ./cursor
 import ./editor
 import ./entries { Entry }
 import ./phrases
@@ -32,7 +33,7 @@ view Passage(run: Run) {
 
   fn visit() {
     walk.go_to(run.first)
-    editor.focus_plan()
+    cursor.focus_plan()
   }
 
   <button
