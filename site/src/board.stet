@@ -10,12 +10,13 @@ import ./help { Legend }
 import ./level
 import ./phrases
 import ./pointer
+import ./scene
 import ./shapes
 import ./walk
 
 pub view Board() {
   var listener = shortcuts.Listener()
-  live singled_out = editor.shown.plan.sound_at(cursor.at)
+  live singled_out = scene.shown.plan.sound_at(cursor.at)
 
   <div
     id="plan"
@@ -32,28 +33,28 @@ pub view Board() {
       if @listener.press(event, commands.on_the_plan()) is some(chosen) { commands.run(chosen) }
     }
   >
-    <Drawing survey={editor.shown} scene={editor.scene} singled_out={@singled_out}>
+    <Drawing survey={scene.shown} scene={scene.soundscape} singled_out={@singled_out}>
       <Rays/>
       if hand.held is some(begun) {
         <path
           class="reach"
-          class.refused={editor.preview is none}
+          class.refused={scene.preview is none}
           d={shapes.outline(begun.area(level.current, cursor.at))}
         />
       }
       <Cursor/>
     </Drawing>
   </div>
-  <Legend singled_out={@singled_out.map(sound => phrases.sound_name(editor.shown.plan, sound))}/>
+  <Legend singled_out={@singled_out.map(sound => phrases.sound_name(scene.shown.plan, sound))}/>
 }
 
 // The way that each sound takes to the cursor.
 view Rays() {
-  for heard in editor.heard {
+  for heard in scene.heard {
     <polyline
-      class="ray {editor.shown.plan.sounds[heard.sound].character.name}"
+      class="ray {scene.shown.plan.sounds[heard.sound].character.name}"
       class.faint={heard.drowned_by is not none}
-      points={shapes.line_through(editor.scene.fields[heard.sound].path_from(cursor.at))}
+      points={shapes.line_through(scene.soundscape.fields[heard.sound].path_from(cursor.at))}
     />
   }
 }

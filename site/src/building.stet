@@ -7,23 +7,22 @@ import ./editor
 import ./gesture
 import ./hand
 import ./level
+import ./scene
 import ./sound { Loudness, Sound }
 import ./status
 
 // Makes the change and describes it, or else says why not.
 pub fn make(change: Change, field: Text? = none) {
-  before = copy editor.checked
-  was_as_at_start = editor.is_as_at_start
+  before = copy scene.checked
   outcome = changes.apply(before.plan, change) catch flaw { return status.say(flaw.message) }
   deed = deeds.describe(change, before.plan, outcome)
-  level.change_to(level.tags.edited(outcome), deed, field)
-  if outcome.plan == before.plan { return status.say("Nothing changed.") }
-  status.say(deed + step_news(was_as_at_start) + deeds.warning_news(before, editor.checked))
-}
+  told = scene.with_step_news(() => {
+    level.change_to(level.tags.edited(outcome), deed, field)
+    deed
+  })
 
-// An edit can send the route another way, and off the route the page gives the start.
-fn step_news(was_as_at_start: Bool) -> Str {
-  if was_as_at_start or editor.step is not none { "" } else { " Back to the level at the start." }
+  if outcome.plan == before.plan { return status.say("Nothing changed.") }
+  status.say(told + deeds.warning_news(before, scene.checked))
 }
 
 pub fn begin_room() {
@@ -49,7 +48,7 @@ pub fn begin_resize() {
 pub fn finish() {
   begun = hand.held else return
   change = begun.change(cursor.at)
-  if editor.preview is not none {
+  if scene.preview is not none {
     choice.note(:putting_down)
     hand.let_go()
   }
@@ -80,13 +79,15 @@ pub fn turn_up(decibels: Int) {
 }
 
 pub fn undo() {
-  was_as_at_start = editor.is_as_at_start
-  deed = level.step_back() else return status.say("There's nothing to undo.")
-  status.say("Undone: {deed}{step_news(was_as_at_start)}")
+  status.say(scene.with_step_news(() => match level.step_back() {
+    some(deed) => "Undone: {deed}"
+    none => "There's nothing to undo."
+  }))
 }
 
 pub fn redo() {
-  was_as_at_start = editor.is_as_at_start
-  deed = level.step_forward() else return status.say("There's nothing to redo.")
-  status.say("Redone: {deed}{step_news(was_as_at_start)}")
+  status.say(scene.with_step_news(() => match level.step_forward() {
+    some(deed) => "Redone: {deed}"
+    none => "There's nothing to redo."
+  }))
 }

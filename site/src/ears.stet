@@ -4,6 +4,7 @@ import ./editor
 import ./hearing { Heard }
 import ./narration
 import ./phrases
+import ./scene
 import ./sound_icon { SoundChip }
 import ./walk
 
@@ -14,20 +15,20 @@ pub view Ears() {
       <header>
         <h2>"Heard here"</h2>
       </header>
-      if not editor.shown.plan.can_stand_at(cursor.at) {
+      if not scene.shown.plan.can_stand_at(cursor.at) {
         <p class="muted">"A player can't stand here."</p>
-      } else if editor.heard.is_empty() {
+      } else if scene.heard.is_empty() {
         <p class="muted">"Silence."</p>
       }
       <ul>
-        for heard in editor.heard { <Row heard={heard}/> }
+        for heard in scene.heard { <Row heard={heard}/> }
       </ul>
     </div>
   </section>
 }
 
 view Row(heard: Heard) {
-  plan = editor.scene.plan
+  plan = scene.soundscape.plan
 
   <li>
     <SoundChip character={plan.sounds[heard.sound].character}/>
@@ -46,10 +47,10 @@ view Dial() {
   <svg class="dial" viewBox="-50 -50 100 100" aria-hidden="true">
     <circle class="face" r="50"/>
     for radius in [16, 27, 38] { <circle class="ring" r={radius}/> }
-    for heard in editor.heard {
+    for heard in scene.heard {
       length = 20 + min(heard.level - hearing.threshold, 300) / 12
       <g
-        class="wedge {editor.shown.plan.sounds[heard.sound].character.name}"
+        class="wedge {scene.shown.plan.sounds[heard.sound].character.name}"
         class.faint={heard.drowned_by is not none}
       >
         if heard.bearing is some(bearing) {

@@ -14,6 +14,7 @@ import ./narration
 import ./phrases
 import ./plan { Plan, Thing }
 import ./roster { Tag }
+import ./scene
 import ./status
 import ./survey { Survey }
 
@@ -21,37 +22,12 @@ import ./survey { Survey }
 var last_visited = Bookmark {}
 var last_section = Section.warnings
 
-live neighbors = bookmark.identities(@checked, level.tags, @last_section)
+live neighbors = bookmark.identities(scene.checked, level.tags, @last_section)
 
 task keep_place {
   restart on @neighbors
 
   @last_visited.refresh(@neighbors)
-}
-
-pub live checked = Survey(level.current)
-
-// The page shows the level as it would be if the gesture were finished now.
-pub live preview = preview_of(level.current, hand.held, cursor.at)
-pub live shown = @preview else @checked
-
-pub live step: Int? = if cursor.walked_to is some(index)
-    and @shown.route.steps.get(index)?.at == cursor.at {
-  index
-} else {
-  none
-}
-
-// What's drawn and heard is the level as it stands at the player's step, or else at the start.
-live standing = if @step is some(index) { @shown.level_at(index) } else { @shown.plan }
-pub live is_as_at_start = @standing == @shown.plan
-pub live scene = if @is_as_at_start { @shown.soundscape } else { Soundscape(@standing) }
-pub live heard = @scene.listen(cursor.at)
-
-fn preview_of(basis: Plan, begun: Gesture?, at: Cell) -> Survey? {
-  change = (try begun).change(at)
-  outcome = changes.apply(basis, change) catch _ { return none }
-  Survey(outcome.plan)
 }
 
 pub fn begin(begun: Gesture, at: Cell) {
@@ -67,7 +43,7 @@ fn put_cursor(cell: Cell, step: Int? = none) {
   cursor.put(cell, step: step)
 }
 
-pub fn stand_at(index: Int) { put_cursor(@shown.route.steps[index].at, step: index) }
+pub fn stand_at(index: Int) { put_cursor(scene.shown.route.steps[index].at, step: index) }
 
 pub fn go_to(cell: Cell) {
   put_cursor(cell)
@@ -83,7 +59,7 @@ pub fn press_on(cell: Cell) {
 fn describe_square() {
   status.say(match hand.held {
     some(begun) => "{narration.heading(cursor.at)} {begun.progress(level.current, cursor.at)}"
-    none => narration.square(@shown.soundscape, cursor.at)
+    none => narration.square(scene.shown.soundscape, cursor.at)
   })
 }
 
@@ -102,7 +78,7 @@ fn go_toward(heading: Heading, target: Cell?) {
 }
 
 pub fn visit(mark: Mark) {
-  entry = Entry(@shown, mark)
+  entry = Entry(scene.shown, mark)
 
   // Whatever is in hand goes along, and its progress matters more than the entry.
   if hand.held is not none { return go_to(entry.at) }
@@ -111,7 +87,7 @@ pub fn visit(mark: Mark) {
       put_cursor(entry.at)
       choice.note(:went_to(thing))
     }
-    :warning(index) => put_cursor(entry.at, step: @shown.warnings[index].stretch()?.first)
+    :warning(index) => put_cursor(entry.at, step: scene.shown.warnings[index].stretch()?.first)
   }
 
   (section, position) = mark.place()
@@ -121,15 +97,17 @@ pub fn visit(mark: Mark) {
 }
 
 pub fn visit_next(section: Section) {
-  if section == :warnings and not @shown.plan.has_route() {
+  if section == :warnings and not scene.shown.plan.has_route() {
     return status.say("{phrases.nothing_checked} Press T in a room to add a stop.")
   }
 
-  listed = marks.in_section(@shown, section)
+  listed = marks.in_section(scene.shown, section)
   if listed.is_empty() { return status.say("There are no {section.name}.") }
   visit(listed[if section == @last_section { @last_visited.next_in(@neighbors) } else { 0 }])
 }
 
 pub fn say_what_is_heard() {
-  status.say("{narration.heading(cursor.at)} {narration.all_heard(@scene.plan, @heard, none)}")
+  status.say(
+    "{narration.heading(cursor.at)} {narration.all_heard(scene.soundscape.plan, scene.heard, none)}"
+  )
 }

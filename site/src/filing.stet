@@ -9,6 +9,7 @@ import ./phrases
 import ./plan { Plan, is_valid }
 import ./report
 import ./sample
+import ./scene
 import ./shelf { Shelf }
 import ./status
 
@@ -38,7 +39,7 @@ fn switch_to(next: Plan, deed: Str) {
 }
 
 pub fn download_level() { download(json.pretty(json.encode(level.current)), "json") }
-pub fn download_report() { download(report.text_of(editor.checked), "txt") }
+pub fn download_report() { download(report.text_of(scene.checked), "txt") }
 
 fn download(text: Str, extension: Str) {
   name = "{phrases.level_name(level.current)}.{extension}"

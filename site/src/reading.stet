@@ -5,6 +5,7 @@ import ./commands
 import ./editor
 import ./phrases
 import ./profile { Profile }
+import ./scene
 import ./speaker
 import ./text_view { TextView }
 import ./walkthrough { WalkButtons, Walkthrough }
@@ -20,7 +21,7 @@ pub view ReadingPanel() {
   <section class="panel reading" aria-label="The plan in words">
     <div class="verdict">
       <Verdict/>
-      if not editor.shown.heard.is_empty() { <Profile/> }
+      if not scene.shown.heard.is_empty() { <Profile/> }
       <div class="row"><WalkButtons/><ListenButton/></div>
     </div>
     <tabs.Tabs
@@ -54,15 +55,15 @@ view ListenButton() {
 }
 
 view Verdict() {
-  live steps = editor.shown.route.steps.size
+  live steps = scene.shown.route.steps.size
 
   <hgroup>
-    <h2>{phrases.level_name(editor.shown.plan)}</h2>
+    <h2>{phrases.level_name(scene.shown.plan)}</h2>
     <p>
       if @steps == 0 {
         "No route yet"
       } else {
-        "A sound to steer by at {editor.shown.guided_steps()} of {@steps.with_noun("step", "steps")}"
+        "A sound to steer by at {scene.shown.guided_steps()} of {@steps.with_noun("step", "steps")}"
       }
     </p>
   </hgroup>

@@ -109,10 +109,10 @@ test "on any level, the step after a stop looks and sounds like a level that was
   way = route.find(level)
   (tab, built) = (open_level(level), open_tab("/", browser: "other"))
   for stop, arrival in way.arrivals {
-    step = way.steps.get(arrival + 1) else break
+    next = way.steps.get(arrival + 1) else break
     go_to_stop(tab, stop + 1)
     keys(tab, "n")
-    then = Plan { ..built_at(level, way.arrivals, arrival + 1), stops: stops_on([step.at]) }
+    then = Plan { ..built_at(level, way.arrivals, arrival + 1), stops: stops_on([next.at]) }
     built.store(:local, "level", json.encode(then))
     go_to_stop(built, 1)
     expect seen_and_heard(tab, level) == seen_and_heard(built, level)

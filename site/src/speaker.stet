@@ -3,6 +3,7 @@ import ./cursor
 import ./editor
 import ./headphones { Headphones }
 import ./mix { Cue, Mixer, Timbre }
+import ./scene
 import ./status
 import ./walk
 
@@ -12,8 +13,8 @@ const cents_behind = -100
 pub var is_on = false
 var playing = List<Timbre>()
 
-live mixer: Mixer? = if @is_on { Mixer(editor.shown.plan) } else { none }
-live cues: List<Cue> = @mixer?.cues(editor.heard, cursor.at, walk.facing else :north) else []
+live mixer: Mixer? = if @is_on { Mixer(scene.shown.plan) } else { none }
+live cues: List<Cue> = @mixer?.cues(scene.heard, cursor.at, walk.facing else :north) else []
 
 pub fn toggle() {
   // A browser allows sound only after a click or a key press, so this can't be done any earlier.

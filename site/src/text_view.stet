@@ -11,16 +11,17 @@ import ./marks { Mark, Section }
 import ./phrases
 import ./plan { Stop }
 import ./roster { Tag }
+import ./scene
 import ./sound_icon { SoundChip }
 import ./walk
 
 pub view TextView() {
   for section in Section.all {
-    listed = marks.in_section(editor.shown, section)
+    listed = marks.in_section(scene.shown, section)
     <section id="text-{section.name}">
       <h2>{section.title} " " <small>{listed.size}</small></h2>
       if listed.is_empty() {
-        <p class="muted">{when_empty(section, editor.shown.plan.has_route())}</p>
+        <p class="muted">{when_empty(section, scene.shown.plan.has_route())}</p>
       } else if section == :stops and hand.held is none {
         <Stops listed={listed}/>
       } else {
@@ -55,7 +56,7 @@ fn stop_row(stops: [Stop], index: Int) -> StopRow {
 }
 
 view Stops(listed: [Mark]) {
-  live rows = List.filled_by(listed.size, index => stop_row(editor.shown.plan.stops, index))
+  live rows = List.filled_by(listed.size, index => stop_row(scene.shown.plan.stops, index))
 
   fn reorder(move: sortable.Move<Tag>) {
     walk.pause()
@@ -77,7 +78,7 @@ view Stops(listed: [Mark]) {
 }
 
 view EntryButton(mark: Mark) {
-  live entry = Entry(editor.shown, mark)
+  live entry = Entry(scene.shown, mark)
 
   fn visit() {
     walk.pause()
@@ -96,10 +97,10 @@ view EntryButton(mark: Mark) {
 }
 
 view Token(mark: Mark) {
-  plan = editor.shown.plan
+  plan = scene.shown.plan
 
   match mark {
-    :warning(index) => <span class="token flag {editor.shown.warnings[index].kind()}">
+    :warning(index) => <span class="token flag {scene.shown.warnings[index].kind()}">
       <Icon name={icons.triangle_alert}/>
     </span>
     :thing(:sound(index)) => <SoundChip character={plan.sounds[index].character}/>

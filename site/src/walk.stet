@@ -5,6 +5,7 @@ import ./cursor
 import ./editor
 import ./grid { Heading }
 import ./hand
+import ./scene
 import ./status
 
 const step_time = 650ms
@@ -12,15 +13,15 @@ const step_time = 650ms
 var is_started = false
 
 // Anything else that takes the cursor off the route also stops the walk.
-pub live is_playing = @is_started and editor.step is not none
-pub live facing: Heading? = editor.step.map(step => editor.shown.route.steps[step].facing)
+pub live is_playing = @is_started and scene.step is not none
+pub live facing: Heading? = scene.step.map(step => scene.shown.route.steps[step].facing)
 
 task play {
   run while @is_started
 
   loop {
     await sleep(step_time)
-    step = editor.step else break
+    step = scene.step else break
     if step == last_step() { break }
     show(step + 1)
   }
@@ -34,7 +35,7 @@ pub fn play_or_pause() {
   if @is_playing { return pause() }
   step = step_under_cursor() else 0
   go_to(if step == last_step() { 0 } else { step })
-  @is_started = editor.step is not none
+  @is_started = scene.step is not none
 }
 
 pub fn step_by(count: Int) {
@@ -57,14 +58,14 @@ pub fn go_to(step: Int) {
 
 fn show(step: Int) {
   editor.stand_at(step)
-  status.say(account.one_step(editor.shown, step))
+  status.say(account.one_step(scene.shown, step))
 }
 
-fn last_step() -> Int { editor.shown.route.steps.size - 1 }
+fn last_step() -> Int { scene.shown.route.steps.size - 1 }
 
 fn step_under_cursor() -> Int? {
-  if editor.step is some(step) { return step }
-  route = editor.shown.route
+  if scene.step is some(step) { return step }
+  route = scene.shown.route
   if choice.stop_here is some(stop) and route.arrivals.get(stop) is some(step) { return step }
   route.steps.find_where(step => step.at == cursor.at)
 }

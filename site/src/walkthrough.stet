@@ -7,10 +7,11 @@ import ./editor
 import ./entries { Entry }
 import ./phrases
 import ./runs { Run }
+import ./scene
 import ./walk
 
 pub view Walkthrough() {
-  live passages = account.passages(editor.shown)
+  live passages = account.passages(scene.shown)
 
   if @passages.is_empty() {
     <p class="empty">"There's no route yet. Press T in a room to add a stop."</p>
@@ -21,7 +22,7 @@ pub view Walkthrough() {
 }
 
 view Passage(run: Run) {
-  live is_current = editor.step is some(step) and run.first <= step <= run.last
+  live is_current = scene.step is some(step) and run.first <= step <= run.last
 
   // In a narrow window the list is below the drawing, which scrolling would take out of sight.
   task follow {
@@ -43,17 +44,17 @@ view Passage(run: Run) {
     on.click={visit()}
   >
     <span>
-      <strong>"{phrases.steps(run)}."</strong> " {account.movement(editor.shown, run)}"
-      for index, line in account.hearing_in(editor.shown, run) key index {
+      <strong>"{phrases.steps(run)}."</strong> " {account.movement(scene.shown, run)}"
+      for index, line in account.hearing_in(scene.shown, run) key index {
         " " <small>{line}</small>
       }
-      for warning in account.warnings_at(editor.shown, run.first) {
+      for warning in account.warnings_at(scene.shown, run.first) {
         " "
-        <mark class={editor.shown.warnings[warning].kind()}>
-          {Entry(editor.shown, :warning(warning)).title}
+        <mark class={scene.shown.warnings[warning].kind()}>
+          {Entry(scene.shown, :warning(warning)).title}
         </mark>
       }
-      for index, line in account.changes_after(editor.shown, run) key index {
+      for index, line in account.changes_after(scene.shown, run) key index {
         " " <small class="then">{line}</small>
       }
     </span>
