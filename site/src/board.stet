@@ -4,7 +4,6 @@ import ./choice
 import ./commands
 import ./cursor
 import ./drawing { Drawing }
-import ./editor
 import ./hand
 import ./help { Legend }
 import ./level

@@ -31,8 +31,15 @@ fn identity(survey: Survey, roster: Roster, mark: Mark) -> Identity {
   }
 }
 
-// `trail` has a section's entries from the top down to the one that was last gone to.
-pub data Bookmark { trail: List<Identity> = [] }
+// `trail` has the section's entries from the top down to the one that was last gone to.
+pub data Bookmark { section: Section = :warnings, trail: List<Identity> = [] }
+
+// The survey and the roster have to be of one plan here too.
+pub fn Bookmark.new(survey: Survey, roster: Roster, last: Mark) -> Bookmark {
+  (section, position) = last.place()
+  passed = marks.in_section(survey, section)[..=position]
+  Bookmark { section, trail: passed.map(mark => identity(survey, roster, mark)) }
+}
 
 // While that entry is there, the trail follows what's above it.
 pub fn Bookmark.refresh(edit self, listed: [Identity]) {

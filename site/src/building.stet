@@ -3,10 +3,12 @@ import ./changes { Change }
 import ./choice
 import ./cursor
 import ./deeds
-import ./editor
-import ./gesture
+import ./gesture { Gesture }
+import ./grid { Cell }
 import ./hand
 import ./level
+import ./moving
+import ./narration
 import ./scene
 import ./sound { Loudness, Sound }
 import ./status
@@ -25,23 +27,31 @@ pub fn make(change: Change, field: Text? = none) {
   status.say(told + deeds.warning_news(before, scene.checked))
 }
 
+fn begin(begun: Gesture, at: Cell) {
+  choice.note(:picking_up)
+  hand.hold(begun)
+  moving.put_cursor(at)
+  hint = "Use the arrow keys, then Enter, or Escape to cancel."
+  status.say("{narration.heading(at)} {begun.progress(level.current, at)} {hint}")
+}
+
 pub fn begin_room() {
   if not level.current.rooms_touching(cursor.at).is_empty() {
     return status.say("Start a room on open ground, outside the other rooms and their walls.")
   }
 
-  editor.begin(:draw(cursor.at), cursor.at)
+  begin(:draw(cursor.at), cursor.at)
 }
 
 pub fn grab() {
   thing = choice.subject else return status.say("There's nothing here to move.")
-  editor.begin(:carry(thing, cursor.at), cursor.at)
+  begin(:carry(thing, cursor.at), cursor.at)
 }
 
 pub fn begin_resize() {
   room = level.current.room_at(cursor.at) else return status.say("Go inside a room to resize it.")
   (near, far) = gesture.corners_from(level.current.rooms[room].floor, cursor.at)
-  editor.begin(:resize(room, far), near)
+  begin(:resize(room, far), near)
 }
 
 // A gesture that doesn't fit stays in hand, so that it can be put right.

@@ -1,6 +1,6 @@
 import test_tabs { css, open_tab }
-import ./helpers { at, hall_with_radio, room, stop_at, stops_on, three_rooms, with_duckers }
-import ./page_helpers { go_to_entry, go_to_stop, keys, open_level, said, saved_level }
+import ./helpers { at, hall_with_radio, three_rooms, with_duckers }
+import ./page_helpers { keys, open_level, said, saved_level }
 import ./proofreading { expect_text_matches_drawing }
 import ./sample
 

@@ -6,7 +6,6 @@ import ./journey { is_heard_along }
 import ./plan { Plan }
 import ./route { Route }
 import ./runs { Run }
-import ./sound { Sound }
 import ./stages
 
 part cause_rules

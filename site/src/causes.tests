@@ -6,6 +6,7 @@ import ./helpers { at, hall_with_radio, low, room, stop_at, straight_walk, with_
 import ./plain_text { plain_entries }
 import ./plan { Door }
 import ./sample
+import ./sound { Sound }
 import ./survey { Survey }
 import ./survey_helpers { entries_in }
 import ./warnings { Warning }

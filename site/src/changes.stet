@@ -2,9 +2,7 @@
 import ./grid { Area, Cell }
 import ./hearing { Soundscape, is_no_louder }
 import ./lineup { Lineup }
-import ./plan {
-  Door, DoorState, Flaw, Plan, Room, Stop, StopChange, Thing, floors_beside, is_valid,
-}
+import ./plan { Door, DoorState, Flaw, Plan, Room, Stop, StopChange, Thing, is_valid }
 import ./sound { Character, Sound }
 
 pub type Change =

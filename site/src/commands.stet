@@ -2,14 +2,15 @@
 import widgets/shortcuts { Command, Keys }
 import ./building
 import ./cursor
-import ./editor
 import ./filing
 import ./grid { Heading }
 import ./hand
 import ./marks { Section }
+import ./moving
 import ./sound { Character }
 import ./speaker
 import ./status
+import ./visiting
 import ./walk
 
 pub type Action =
@@ -167,11 +168,11 @@ fn perform(chosen: Action) {
     :grab => building.grab()
     :resize => building.begin_resize()
     :enter => Window.focus("first-field")
-    :cancel => editor.go_to(cursor.at)
-    :move(heading) => editor.move(heading)
-    :skip(heading) => editor.skip(heading)
-    :visit_next(section) => editor.visit_next(section)
-    :hear => editor.say_what_is_heard()
+    :cancel => moving.go_to(cursor.at)
+    :move(heading) => moving.move(heading)
+    :skip(heading) => moving.skip(heading)
+    :visit_next(section) => visiting.visit_next(section)
+    :hear => moving.say_what_is_heard()
     :step(count) => walk.step_by(count)
     :play => walk.play_or_pause()
     :listen => speaker.toggle()

@@ -7,6 +7,7 @@ pub var at = Cell { x: 15, y: 4 }
 // the square alone can't say.
 pub var walked_to: Int? = none
 
+// This is for moving.stet alone, which also tells the choice.
 pub fn put(cell: Cell, step: Int? = none) {
   @at = cell
   @walked_to = step

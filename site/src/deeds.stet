@@ -1,7 +1,7 @@
 // What's said when a plan is changed.
 import ./changes { Change, Outcome }
 import ./phrases { name_of, place, position, size_of }
-import ./plan { DoorState, Plan, StopChange, Thing }
+import ./plan { DoorState, Plan, StopChange }
 import ./survey { Survey }
 import ./warnings { Warning }
 

@@ -1,5 +1,5 @@
 import test_tabs { css, open_tab }
-import ./helpers { at, low, stop_at, three_rooms }
+import ./helpers { low, stop_at, three_rooms }
 import ./page_helpers { keys, open_level }
 
 with test_tabs

@@ -1,14 +1,12 @@
 // What's heard and warned of along the route when a sound ducks the others.
 import ./account
-import ./entries { Entry }
 import ./helpers { at, hall_with_radio, room, stop_at, with_duckers }
-import ./plan { Door, Plan }
+import ./plan { Plan }
 import ./report
-import ./runs { Run }
 import ./sample
 import ./sound { Sound }
 import ./survey { Survey }
-import ./survey_helpers { entries_in, hears, steps }
+import ./survey_helpers { hears, steps }
 
 test "a clue that ducks gets through" {
   level = with_duckers(sample.clockmakers_house(), [6])

@@ -5,7 +5,6 @@ import ./page_helpers {
   choose_in_file_menu, downloaded_level, downloaded_report, go_to_entry, go_to_stop, keys,
   open_level, open_level_file, said, saved_level, warnings_in_short,
 }
-import ./plan { Plan }
 import ./proofreading { expect_text_matches_drawing }
 import ./sample
 

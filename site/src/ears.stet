@@ -1,6 +1,5 @@
 // What's heard at the cursor, as a dial and as a list.
 import ./cursor
-import ./editor
 import ./hearing { Heard }
 import ./narration
 import ./phrases

@@ -1,5 +1,5 @@
 import ./generated { any_level }
-import ./helpers { at, low, stop_at, straight_walk, with_duckers }
+import ./helpers { at, low, stop_at, straight_walk }
 import ./marks { Section }
 import ./plain_text { plain_entries }
 import ./report

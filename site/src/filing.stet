@@ -2,7 +2,6 @@
 import browser
 import json
 import storage
-import ./editor
 import ./hand
 import ./level
 import ./phrases

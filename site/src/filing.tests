@@ -1,7 +1,7 @@
 import random
 import test_tabs { BrowserTab, css, open_blank_tab, open_tab }
 import ./commands
-import ./helpers { at, fetch_and_return, low, sample_report, stop_at, straight_walk, three_rooms }
+import ./helpers { fetch_and_return, low, sample_report, stop_at, straight_walk, three_rooms }
 import ./plan { StopChange }
 import ./page_helpers {
   choose_in_file_menu, downloaded_level, downloaded_report, keys, offer_file, open_level,

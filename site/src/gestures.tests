@@ -1,4 +1,4 @@
-import test_tabs { BrowserTab, css, open_tab }
+import test_tabs { css, open_tab }
 import ./page_helpers { keys, open_level, said, saved_level }
 import ./proofreading { expect_text_matches_drawing }
 import ./plan { Plan }

@@ -3,7 +3,6 @@ import widgets/range_slider
 import ./building
 import ./choice
 import ./cursor
-import ./editor
 import ./hand
 import ./level
 import ./phrases

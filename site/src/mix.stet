@@ -2,7 +2,7 @@
 import ./grid { Cell, Heading }
 import ./hearing { Heard, Soundscape }
 import ./plan { Plan }
-import ./sound { Character, Pitch, Sound }
+import ./sound { Character, Pitch }
 
 pub data Timbre { sound: Int, character: Character, pitch: Pitch }
 

@@ -4,6 +4,7 @@ import ./generated { any_level }
 import ./helpers { at, three_rooms, with_duckers }
 import ./narration
 import ./sample
+import ./sound { Sound }
 import ./stages
 import ./survey { Survey }
 import ./synth

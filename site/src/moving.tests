@@ -1,6 +1,5 @@
 import test_tabs { css, open_tab }
 import ./page_helpers { go_to_entry, keys, said }
-import ./proofreading { expect_text_matches_drawing }
 
 with test_tabs
 

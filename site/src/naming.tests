@@ -2,7 +2,7 @@
 // Chromium.
 import json
 import random
-import test_tabs { BrowserTab, css, open_tab }
+import test_tabs
 import ./page_helpers { go_to_entry, keys, open_in_chromium, saved_level }
 import ./plan { Plan }
 import ./sample

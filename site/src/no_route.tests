@@ -1,6 +1,6 @@
 // A level with no route has no warnings, and mustn't be taken for one that has passed.
 import random
-import test_tabs { BrowserTab, css, open_tab }
+import test_tabs { css, open_tab }
 import ./commands
 import ./generated { any_level }
 import ./helpers { at, room, sample_report, stop_at, stops_on, three_rooms }

@@ -3,10 +3,10 @@ import browser
 import ./building
 import ./choice
 import ./cursor
-import ./editor
 import ./grid { Cell }
 import ./hand
 import ./level
+import ./moving
 
 // A hand slips by up to this many pixels in a click.
 const slip = 3.0
@@ -32,7 +32,7 @@ pub fn down(event: PointerEvent) {
 
   // If a gesture was begun by a key or a button, a click finishes it.
   @press = if hand.held is none { :on_square(cell) } else { :dragging }
-  editor.press_on(cell)
+  moving.press_on(cell)
 }
 
 pub fn move(event: PointerEvent) {
@@ -43,7 +43,7 @@ pub fn move(event: PointerEvent) {
     @press = :dragging
   }
 
-  if @press == :dragging and hand.held is not none and cell != cursor.at { editor.go_to(cell) }
+  if @press == :dragging and hand.held is not none and cell != cursor.at { moving.go_to(cell) }
 }
 
 pub fn up() {

@@ -1,5 +1,4 @@
 // The route from end to end, with a bar for the loudest sound to steer by at each step.
-import ./editor
 import ./hearing
 import ./scene
 

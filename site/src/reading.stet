@@ -2,7 +2,6 @@
 import icons { Icon }
 import widgets/tabs
 import ./commands
-import ./editor
 import ./phrases
 import ./profile { Profile }
 import ./scene

@@ -1,10 +1,8 @@
 // The route where stops share a square. choice.tests has which of them the commands take.
-import json
-import random
-import test_tabs { BrowserTab, css, open_tab }
-import ./helpers { at, low, stop_at, straight_walk }
+import test_tabs { css, open_tab }
+import ./helpers { stop_at, straight_walk }
 import ./page_helpers { go_to_stop, keys, open_level, said, saved_level }
-import ./plan { DoorState, Plan, Thing }
+import ./plan { Plan }
 import ./proofreading { expect_text_matches_drawing }
 
 with test_tabs

@@ -1,6 +1,5 @@
 // Plays what's heard at the cursor, once the person has asked for sound.
 import ./cursor
-import ./editor
 import ./headphones { Headphones }
 import ./mix { Cue, Mixer, Timbre }
 import ./scene

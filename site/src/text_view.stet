@@ -3,7 +3,6 @@ import icons { Icon }
 import extra/sortable { Sortable }
 import ./building
 import ./cursor
-import ./editor
 import ./entries { Entry }
 import ./hand
 import ./level
@@ -13,6 +12,7 @@ import ./plan { Stop }
 import ./roster { Tag }
 import ./scene
 import ./sound_icon { SoundChip }
+import ./visiting
 import ./walk
 
 pub view TextView() {
@@ -82,7 +82,7 @@ view EntryButton(mark: Mark) {
 
   fn visit() {
     walk.pause()
-    editor.visit(mark)
+    visiting.visit(mark)
     cursor.focus_plan()
   }
 

@@ -2,7 +2,6 @@
 import icons { Icon }
 import widgets/menus
 import ./commands { Action }
-import ./editor
 import ./hand
 import ./sound { Character }
 import ./sound_icon { SoundChip }

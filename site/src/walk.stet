@@ -2,9 +2,9 @@
 import ./account
 import ./choice
 import ./cursor
-import ./editor
 import ./grid { Heading }
 import ./hand
+import ./moving
 import ./scene
 import ./status
 
@@ -57,7 +57,7 @@ pub fn go_to(step: Int) {
 }
 
 fn show(step: Int) {
-  editor.stand_at(step)
+  moving.put_cursor(scene.shown.route.steps[step].at, step: step)
   status.say(account.one_step(scene.shown, step))
 }
 

@@ -3,7 +3,6 @@ import icons { Icon }
 import ./account
 import ./commands
 import ./cursor
-import ./editor
 import ./entries { Entry }
 import ./phrases
 import ./runs { Run }
