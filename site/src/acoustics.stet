@@ -207,6 +207,11 @@ pub spec fn only_closes(before: [Door], after: [Door]) -> Bool {
 
 // A sound in the listener's room comes straight from its source. Any other that gets there comes
 // from a door in a wall of the listener's room.
+//
+// `sound_takes_the_loudest_way` implies most of this. It stays because it's SPEC.md's own rule,
+// said without the ways and losses that the other is defined by, so a slip in those can't make it
+// pass. It also holds for rooms that aren't apart, and for a doorway that's given with no sound
+// left.
 pub proof fn other_rooms_are_heard_from_a_doorway(plan: Plan, sound: Sound, listener: Cell) {
   spec heard = Field(plan, sound).arrival(listener)
   spec is_same_room = any room in plan.rooms {
@@ -224,7 +229,7 @@ pub proof fn other_rooms_are_heard_from_a_doorway(plan: Plan, sound: Sound, list
 }
 
 // Neither a sound's role nor its ducking the others has any effect on where it carries.
-pub proof fn roles_are_not_heard(
+pub proof fn carrying_ignores_role_and_ducking(
   before: Plan,
   after: Plan,
   sound: Sound,
@@ -237,5 +242,5 @@ pub proof fn roles_are_not_heard(
   claim Field(after, recast).arrival(listener) == Field(before, sound).arrival(listener)
 
   portals = Field(before, sound).portals
-  settling_ignores_roles(portals, silence(portals.size), sound, recast, most_doorways)
+  settling_ignores_role_and_ducking(portals, silence(portals.size), sound, recast, most_doorways)
 }

@@ -37,7 +37,7 @@ pub proof fn ducking_takes_exactly_10_db(
   prove every i in 0..sounds.size {
     arrival_of(otherwise.plan, i, listener) == arrival_of(ducked.plan, i, listener)
   } by {
-    acoustics.roles_are_not_heard(
+    acoustics.carrying_ignores_role_and_ducking(
       ducked.plan,
       otherwise.plan,
       sounds[i],

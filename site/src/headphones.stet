@@ -80,6 +80,10 @@ fn start(timbre: Timbre, pan: F64, cents: Int, take loops: Map<Int, List<F32>>) 
     loops[cents] = samples
   }
 
+  // A WaveShaperNode looks its input up in a table. With the loop as the table and the playhead as
+  // the input, it plays the loop in step with every other. A buffer source for each wouldn't do,
+  // even if they were started by the audio's clock, since on a busy machine Chromium lets one fall
+  // behind.
   reader = WaveShaperNode(position.context)
   reader.curve = loops[cents]
   volume = GainNode(position.context, gain: 0)

@@ -189,7 +189,7 @@ pub proof fn roles_change_nothing_that_is_heard(
   prove every i in 0..sounds.size {
     arrival_of(after.plan, i, listener) == arrival_of(before.plan, i, listener)
   } by {
-    acoustics.roles_are_not_heard(
+    acoustics.carrying_ignores_role_and_ducking(
       before.plan,
       after.plan,
       sounds[i],
@@ -203,7 +203,7 @@ pub proof fn roles_change_nothing_that_is_heard(
       == ducks_at(before.plan, sounds[i], listener)
   } by {
     if sounds[i].ducks_others and sounds[i].is_on {
-      acoustics.roles_are_not_heard(
+      acoustics.carrying_ignores_role_and_ducking(
         before.plan.with_doors_open(),
         after.plan.with_doors_open(),
         sounds[i],

@@ -15,13 +15,18 @@ pub fn samples(timbre: Timbre, cents: Int) -> List<F32> {
   (low, high) = (hertz(timbre.pitch.low, cents), hertz(timbre.pitch.high, cents))
   noise = noise_between(low * 0.7, high * 1.4, timbre.sound + 1)
 
-  // It's in tenths of a second, so that two ticks or chirps either coincide or miss each other.
-  lead = F64(7 * timbre.sound % 20) / 10.0
+  lead = lead_of(timbre.sound)
   leveled(List.filled_by(noise.size, index => {
     time = F64(index) / F64(sample_rate)
     sample(timbre.character, time, time + lead, low, high, noise[index])
   }))
 }
+
+// How far a sound's beat is ahead of the loop's time, in seconds. It's a whole number of tenths, so
+// that two ticks or chirps either coincide or miss each other. A loop has 20 tenths, and 7 shares
+// no factor with 20, so the first 20 sounds each get their own. Sounds that were placed one after
+// the other are then 0.7 s apart, where a step of 1 would leave them nearly together.
+fn lead_of(sound: Int) -> F64 { F64(7 * sound % 20) / 10.0 }
 
 fn hertz(band: Int, cents: Int) -> F64 {
   fitted(62.5 * F64(2).pow(F64(cents) / 1200.0)) * F64(1 << band)
@@ -44,11 +49,11 @@ fn sample(character: Character, time: F64, beat: F64, low: F64, high: F64, noise
   }
 }
 
-// Three beats that seldom line up sound irregular.
-fn pops(time: F64) -> F64 {
-  strike(time, 0.4, 90.0)
-    + strike(time + 0.07, 2.0 / 7.0, 200.0)
-    + strike(time + 0.03, 2.0 / 13.0, 400.0)
+// Three rhythms that seldom line up sound irregular.
+fn pops(beat: F64) -> F64 {
+  strike(beat, 0.4, 90.0)
+    + strike(beat + 0.07, 2.0 / 7.0, 200.0)
+    + strike(beat + 0.03, 2.0 / 13.0, 400.0)
 }
 
 // Its tone starts afresh each time, so ticks that coincide add up whatever their pitches.
@@ -64,10 +69,10 @@ fn birdsong(time: F64, beat: F64, low: F64, high: F64) -> F64 {
 }
 
 fn wave(frequency: F64, time: F64) -> F64 { (tau * frequency * time).sin() }
-fn since_beat(time: F64, period: F64) -> F64 { time - (time / period).floor() * period }
+fn since_beat(beat: F64, period: F64) -> F64 { beat - (beat / period).floor() * period }
 
-// Jumps to 1 at each beat, and then dies away.
-fn strike(time: F64, period: F64, decay: F64) -> F64 { (-decay * since_beat(time, period)).exp() }
+// Jumps to 1 once in each period, and then dies away.
+fn strike(beat: F64, period: F64, decay: F64) -> F64 { (-decay * since_beat(beat, period)).exp() }
 
 // Glides from the low note to the high one in a tenth of a second.
 fn chirp(time: F64, age: F64, low: F64, high: F64) -> F64 {

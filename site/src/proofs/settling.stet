@@ -38,7 +38,7 @@ proof fn settling_ends(portals: [Portal], levels: List<Level>, sound: Sound, rou
   }
 }
 
-proof fn settling_ignores_roles(
+proof fn settling_ignores_role_and_ducking(
   portals: [Portal],
   levels: List<Level>,
   sound: Sound,
@@ -51,6 +51,12 @@ proof fn settling_ignores_roles(
   claim settle(portals, levels, recast, rounds) == settle(portals, levels, sound, rounds)
 
   if rounds > 0 {
-    settling_ignores_roles(portals, advance(portals, levels, sound), sound, recast, rounds - 1)
+    settling_ignores_role_and_ducking(
+      portals,
+      advance(portals, levels, sound),
+      sound,
+      recast,
+      rounds - 1,
+    )
   }
 }
