@@ -13,7 +13,9 @@ import ./sound { Character, Sound }
 with test_tabs
 
 test "whatever keys are pressed, the text view has just what the drawing has" {
+  // It proofreads the whole page 15 times.
   set_time_limit(120s)
+
   presses = "up,down,left,right,shift+up,shift+down,shift+left,shift+right,r,s,g,g,escape,d,t,2,3,8,delete,ctrl+z,ctrl+shift+z,w,o,shift+d,shift+t,n,p,space,+".split(
     ','
   ).list()
@@ -29,12 +31,16 @@ test "whatever keys are pressed, the text view has just what the drawing has" {
 }
 
 test "random clicks, typing and reloads never break the page" {
+  // Its 80 steps, with reloads, are all in one run.
   set_time_limit(120s)
+
   open_tab("/").run_random_steps(80)
 }
 
 test "at any width, and with any length of name, no panel or row is too narrow for what it holds" {
+  // It measures the page in 18 layouts.
   set_time_limit(120s)
+
   var house = sample.clockmakers_house()
   ending = each("", "W".repeat(60))
   house.name += ending
@@ -73,7 +79,6 @@ fn fullest() -> Plan {
 }
 
 test "a level at every limit can be worked on, and takes no more" {
-  set_time_limit(120s)
   tab = open_level(fullest())
   expect tab.count(css(".door")) == 40
   keys(tab, "1")
@@ -83,7 +88,6 @@ test "a level at every limit can be worked on, and takes no more" {
 }
 
 test "a level at every limit can have all of its sounds but one duck" {
-  set_time_limit(120s)
   tab = open_level(with_duckers(fullest(), List.filled_by(23, index => index + 1)))
   keys(tab, "o")
   expect tab.texts(css(".ears li")).filter(row => row.contains("ducked"))
@@ -93,7 +97,9 @@ test "a level at every limit can have all of its sounds but one duck" {
 }
 
 test "a level whose every stop changes everything can be walked, downloaded and opened again" {
+  // It loads 1,024 changes twice, and works out 16 stages each time.
   set_time_limit(120s)
+
   var full = fullest()
   for number, edit stop in full.stops {
     for door in 0..40 {

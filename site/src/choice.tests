@@ -46,7 +46,6 @@ fn piled_up() -> Plan {
 }
 
 test "whatever shares its square, an entry's own thing is what's edited, grabbed and removed" {
-  set_time_limit(120s)
   (section, heading) = each(
     ("sounds", "This sound"),
     ("stops", "Changes at stop"),
@@ -137,7 +136,6 @@ test "a stop stays chosen when it's carried onto a later one" {
 }
 
 test "a stop stays chosen when it's moved up the order" {
-  set_time_limit(120s)
   tab = with_fifth_stop()
   keys(tab, "shift+t")
   tab.focus("Move stop 5 at column 10, row 16")
@@ -146,7 +144,6 @@ test "a stop stays chosen when it's moved up the order" {
 }
 
 test "of two stops that are just alike, the one that was gone to stays chosen as they're swapped" {
-  set_time_limit(120s)
   tab = open_level(Plan { ..straight_walk([]), stops: [stop_at(1, 3), stop_at(1, 3)] })
   go_to_stop(tab, 2)
   tab.focus("Move stop 2 at column 1, row 3")
@@ -161,7 +158,6 @@ test "a stop that was left behind by a canceled move isn't chosen again when a s
 }
 
 test "a drag takes the stop that was gone to from under the fountain, and a click lets it go" {
-  set_time_limit(120s)
   tab = open_tab("/")
   keys(tab, "o t shift+t shift+t shift+t shift+t shift+t")
   drag(tab, at(6, 4), at(8, 4))
@@ -182,7 +178,9 @@ fn crowded() -> Plan {
 }
 
 test "through any edits, commands take the stop that was gone to while it lasts, or the top thing" {
+  // It makes 14 edits in Chromium.
   set_time_limit(120s)
+
   var rng = random.new(each(0..4)), gone_to = crowded().stops[0].changes, column = 2
   tab = open_level(crowded())
   go_to_stop(tab, 1)

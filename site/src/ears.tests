@@ -43,7 +43,6 @@ fn figures(tab: BrowserTab) -> Map<(Text, Text), Int> {
 }
 
 test "closing a door, by its key or its switch, changes just that door and raises no figure" {
-  set_time_limit(120s)
   (door, is_by_key) = each((0, true), (1, false), (4, true), (4, false))
   tab = open_tab("/")
   var wanted = saved_level(tab)

@@ -106,7 +106,9 @@ fn is_in_storage(tab: BrowserTab, level: Plan) -> Bool {
 
 // The test goes by the menu itself, so it covers a command that's added later.
 test "whatever two tabs do from the File menu, a level that was worked on stays in the browser" {
+  // It goes through the File menu four times, with two tabs open.
   set_time_limit(120s)
+
   var rng = random.new(each(1..=4)), made = List<Plan>()
   tabs = [open_level(three_rooms()), open_tab("/")]
   for round in 0..4 {

@@ -60,7 +60,6 @@ test "a move that has lapsed isn't taken up again when a door is reopened" {
 }
 
 test "any gesture that another tab ends stays ended, however the level comes back" {
-  set_time_limit(120s)
   (tab, other) = (open_tab("/"), open_tab("/"))
   keys(tab, each("g", "o g", "shift+d g", "shift+t g", "s", "shift+down down r"))
   expect tab.is_visible("Finish")

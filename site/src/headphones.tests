@@ -84,7 +84,6 @@ test "nothing plays once the music box is off and its door is closed, until the 
 }
 
 test "the hall clock is as loud on the way back, though a sound of 90 dB has gone off" {
-  set_time_limit(120s)
   var level = fetch_and_return()
   level.sounds[6].loudness = 90
   tab = open_level(level)
@@ -151,7 +150,9 @@ fn volumes_on_tour(tab: BrowserTab) -> List<Map<Text, Setting>> {
 }
 
 test "on any level, closing a door turns nothing up in the headphones, and starts nothing" {
+  // It tours the level three times.
   set_time_limit(120s)
+
   level = busy_level(each(0..6))
   tab = open_level(level)
   keys(tab, "l")
@@ -191,7 +192,6 @@ fn expect_side(words: Str, setting: Setting) {
 }
 
 test "on any level, each sound that the page tells of is played, on the side that it gives" {
-  set_time_limit(120s)
   level = busy_level(each(0..10))
   tab = open_level(level)
   keys(tab, "l")

@@ -158,7 +158,9 @@ fn loudness(cues: [Cue]) -> List<F64> {
 }
 
 test "on levels of every shape, closing a door raises neither ear unless a sound changes side" {
+  // It synthesizes the sounds of up to 500 levels in one run.
   set_time_limit(120s)
+
   var tried = 0
   for seed in 0..500 {
     level = any_level(u16(seed))

@@ -10,7 +10,6 @@ import ./sample
 with test_tabs
 
 test "Ctrl+Z in one room's name doesn't take back what was typed in another's" {
-  set_time_limit(120s)
   tab = open_in_chromium()
   keys(tab, "shift+r shift+r enter ctrl+a delete escape shift+r enter ctrl+z")
   expect saved_level(tab).rooms[1..3].map(room => room.name) == ["", "Library"]
@@ -18,7 +17,6 @@ test "Ctrl+Z in one room's name doesn't take back what was typed in another's" {
 }
 
 test "Ctrl+Z in a name takes back a letter that was typed there" {
-  set_time_limit(120s)
   tab = open_in_chromium()
   keys(tab, "shift+r shift+r enter end s")
   expect saved_level(tab).rooms[1].name == "Halls"
@@ -31,7 +29,9 @@ fn names(level: Plan) -> List<Text> {
 }
 
 test "whatever was typed or undone before, Ctrl+Z in a name gives only a name that the thing had" {
+  // It types and undoes ten times in Chromium.
   set_time_limit(120s)
+
   var rng = random.new(each(0..3))
   tab = open_in_chromium()
   var known = names(saved_level(tab)).map(name => List.filled(1, name))
@@ -55,7 +55,6 @@ test "whatever was typed or undone before, Ctrl+Z in a name gives only a name th
 }
 
 test "a name that has been changed from elsewhere doesn't get its old typing back" {
-  set_time_limit(120s)
   tab = open_in_chromium()
   keys(tab, "{each("shift+r", "o", "up up up")} enter ctrl+a delete")
   if each(true, false) {
@@ -69,7 +68,6 @@ test "a name that has been changed from elsewhere doesn't get its old typing bac
 }
 
 test "two rooms with one name don't share their typing" {
-  set_time_limit(120s)
   tab = open_in_chromium()
   keys(tab, "shift+r enter ctrl+a delete escape shift+r enter ctrl+a delete escape")
   keys(tab, "shift+r shift+r shift+r shift+r shift+r enter ctrl+z")

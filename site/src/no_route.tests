@@ -83,7 +83,6 @@ test "every kind of edit that takes the last stop ends by saying that nothing is
 }
 
 test "as a level is taken apart, the page and the report say so just when nothing is checked" {
-  set_time_limit(120s)
   seed = u16(each(0..8))
   var rng = random.new(seed)
   tab = open_level(any_level(seed))
@@ -103,7 +102,9 @@ test "as a level is taken apart, the page and the report say so just when nothin
 
 // The test goes by the list of commands, so it covers one that's added later.
 test "with no route, no command speaks of warnings without saying that nothing is checked" {
+  // It presses every key in one run, and L needs Chromium.
   set_time_limit(120s)
+
   tab = open_level(Plan { ..sample.clockmakers_house(), stops: [] })
   keys(tab, "o")
   for command in commands.on_the_plan() {

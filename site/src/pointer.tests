@@ -22,7 +22,6 @@ fn open_in_window(start: Plan, width: Int, height: Int) -> BrowserTab {
 fn scroll_down(tab: BrowserTab, pixels: F64 = 2000.0) { tab.scroll_by(css("#plan"), 0.0, pixels) }
 
 test "dragging draws a room or moves a thing, unless it's refused or interrupted" {
-  set_time_limit(120s)
   tab = open_tab("/")
   drag(tab, at(1, 13), at(4, 15))
   expect said(tab) == "Added Room 7, 4 by 3."
@@ -38,7 +37,6 @@ test "dragging draws a room or moves a thing, unless it's refused or interrupted
 }
 
 test "on a phone, the page fits and the drawing holds still as a drag begins" {
-  set_time_limit(120s)
   tab = open_tab("/")
   tab.resize(390, 800)
   expect not tab.overflows_horizontally(css("html"))
@@ -48,7 +46,6 @@ test "on a phone, the page fits and the drawing holds still as a drag begins" {
 }
 
 test "with the page scrolled, a click on a stop just goes there" {
-  set_time_limit(120s)
   tab = open_in_window(sample.clockmakers_house(), 1366, 650)
   keys(tab, "o")
   scroll_down(tab)
@@ -59,7 +56,6 @@ test "with the page scrolled, a click on a stop just goes there" {
 }
 
 test "with the page scrolled, a stop that's dragged up two squares moves two squares" {
-  set_time_limit(120s)
   tab = open_in_window(sample.clockmakers_house(), 1366, 650)
   keys(tab, "o")
   scroll_down(tab)
@@ -68,7 +64,6 @@ test "with the page scrolled, a stop that's dragged up two squares moves two squ
 }
 
 test "once Tab has scrolled the page, a click on a sound just goes there" {
-  set_time_limit(120s)
   tab = open_in_window(sample.clockmakers_house(), 1366, 650)
   keys(tab, "o enter tab tab tab tab tab tab tab")
   click_on(tab, at(10, 15))
@@ -76,7 +71,6 @@ test "once Tab has scrolled the page, a click on a sound just goes there" {
 }
 
 test "with the page scrolled, a click on a room's floor leaves its door and its hum" {
-  set_time_limit(120s)
   pair = Plan {
     ..Plan(),
     rooms: [room("West", at(3, 8), at(10, 14)), room("East", at(12, 8), at(20, 14))],
@@ -104,7 +98,6 @@ test "scrolling during a drag adds nothing to it" {
 }
 
 test "a tap with two fingers moves nothing, though the first one slips" {
-  set_time_limit(120s)
   tab = open_level(sample.clockmakers_house())
   side = square_size(tab)
   tab.finger_down(css("#plan"), 4.5 * side, 4.5 * side)
@@ -127,7 +120,9 @@ fn unsettle(tab: BrowserTab, height: Int, edit rng: random.Rng) -> List<Cell> {
 }
 
 test "however the page is scrolled, a click anywhere in a square moves only the cursor" {
+  // It scrolls and clicks six times in Chromium.
   set_time_limit(120s)
+
   (width, height) = each((1366, 650), (1440, 790), (960, 470), (390, 500))
   var rng = random.new(width)
   tab = open_in_window(sample.clockmakers_house(), width, height)
@@ -145,7 +140,9 @@ test "however the page is scrolled, a click anywhere in a square moves only the 
 }
 
 test "however the page is scrolled, a drag goes just as far as the mouse" {
+  // It scrolls and drags six times in Chromium.
   set_time_limit(120s)
+
   (width, height) = each((1366, 650), (1440, 790), (960, 470), (390, 500))
   var rng = random.new(width)
   tab = open_in_window(sample.clockmakers_house(), width, height)

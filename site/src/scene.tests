@@ -102,7 +102,6 @@ fn seen_and_heard(tab: BrowserTab, level: Plan) -> List<Text> {
 }
 
 test "on any level, the step after a stop looks and sounds like a level that was built that way" {
-  set_time_limit(120s)
   start = 1000 * each(0..4)
   seed = find_seed(start, one => route.find(one).arrivals.size >= 4 and one.sounds.size >= 4)
   level = any_level(seed)
@@ -141,7 +140,9 @@ test "an edit that takes the step away says so, if the level there wasn't as at 
 
 // Fountain is drawn as off at every step but the first, since these edits never reach stop 1.
 test "whatever edit, undo or redo is made at a step, the start never comes back without a word" {
+  // It can take up to 100 edits to lose a step.
   set_time_limit(120s)
+
   var rng = random.new(each(0..6)), returns = 0
   tab = in_the_first_door([:sound(0, false)])
   for round in 0..100 {

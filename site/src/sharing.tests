@@ -46,7 +46,6 @@ test "stops in a row on one square are reached at one step, which names them all
 }
 
 test "either of two stops on a square can be put in another place in the order" {
-  set_time_limit(120s)
   tab = open_level(Plan {
     ..straight_walk([]),
     stops: [stop_at(1, 3), stop_at(5, 3), stop_at(1, 3)],
@@ -59,7 +58,6 @@ test "either of two stops on a square can be put in another place in the order" 
 }
 
 test "two stops on a square are swapped in the text view, and each keeps its own changes" {
-  set_time_limit(120s)
   locking = stop_at(8, 3, changes: [:door(0, :locked)])
   opening = stop_at(8, 3, changes: [:door(0, :open)])
   tab = open_level(Plan {

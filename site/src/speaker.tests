@@ -4,7 +4,6 @@ import ./page_helpers { keys, said }
 with test_tabs
 
 test "listening lasts through a walk and the removal of a sound, until it's turned off" {
-  set_time_limit(120s)
   tab = open_tab("/")
   tab.click("Listen")
   expect said(tab) == "Listening at the cursor. Headphones work best."

@@ -59,7 +59,6 @@ test "a change can set a door as it already is, and a second for that door takes
 }
 
 test "a change is added with the keys alone, in a real browser" {
-  set_time_limit(120s)
   tab = open_in_chromium()
   keys(tab, "shift+t enter down tab down tab enter")
   expect said(tab).starts_with("Made stop 1 lock door 2.")
@@ -79,7 +78,6 @@ test "with no doors or sounds, Enter on a stop says that there's nothing to chan
 }
 
 test "a change outlasts the edits round it, and goes with its sound or its stop" {
-  set_time_limit(120s)
   tab = open_level(fetch_and_return())
   for section in ["sounds", "doors"] {
     remove_entry(tab, section, 1)

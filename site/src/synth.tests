@@ -43,7 +43,6 @@ fn worst_rise(one: [F32], other: [F32]) -> F64 {
 
 // The worst of all the pairs, which were once gone through, is 0.33 dB.
 test "shutting away one of any two sounds raises the mix by under 0.35 dB" (seed: u16) {
-  set_time_limit(120s)
   var rng = random.new(seed)
   (first, low) = (rng.below(24), rng.below(8))
   loops = [first, (first + 1 + rng.below(23)) % 24].map(sound => {
@@ -55,7 +54,6 @@ test "shutting away one of any two sounds raises the mix by under 0.35 dB" (seed
 }
 
 test "identical sounds sound alike, and shutting one away raises the mix by under 0.02 dB" {
-  set_time_limit(120s)
   character = each(Character.all)
   pitch = Pitch { low: character.low, high: character.high }
   loops = List.filled_by(24, sound => samples(Timbre { sound, character, pitch }, 0))
@@ -66,7 +64,6 @@ test "identical sounds sound alike, and shutting one away raises the mix by unde
 }
 
 test "with one or both of two identical sounds behind, the mix rises by under 0.1 dB" {
-  set_time_limit(120s)
   (character, cents) = (each(Character.all), each(0, -100))
   pitch = Pitch { low: character.low, high: character.high }
   behind = List.filled_by(24, sound => samples(Timbre { sound, character, pitch }, -100))

@@ -20,7 +20,6 @@ fn is_within(inner: BoundingBox, outer: BoundingBox) -> Bool {
 }
 
 test "on a phone, each of the sample's stops lies wholly inside its box" {
-  set_time_limit(120s)
   tab = open_tab("/")
   tab.resize(390, 800)
   for stop in 1..=4 {
@@ -32,7 +31,6 @@ test "on a phone, each of the sample's stops lies wholly inside its box" {
 }
 
 test "on levels of every shape, each entry says what's drawn and what's in the level" {
-  set_time_limit(120s)
   level = any_level(u16(each(0..16)))
   tab = open_level(level)
   expect_text_matches_drawing(tab)
@@ -52,7 +50,6 @@ test "things with one name keep their own details, and so do those after one tha
 }
 
 test "the stops can be put in another order by keyboard" {
-  set_time_limit(120s)
   tab = open_tab("/")
   tab.focus(css("#text-stops li:first-child button:not(.entry)"))
   keys(tab, "space down space")

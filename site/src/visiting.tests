@@ -50,7 +50,6 @@ fn squares(tab: BrowserTab, section: Str) -> List<Text> {
 }
 
 test "whatever is removed, each key goes on from its last entry, or the nearest earlier one" {
-  set_time_limit(120s)
   (section, key) =
     each(("sounds", "o"), ("doors", "shift+d"), ("rooms", "shift+r"), ("stops", "shift+t"))
   (tab, other) = (open_tab("/"), open_tab("/"))
@@ -84,7 +83,6 @@ fn faults(tab: BrowserTab) -> List<Text> {
 }
 
 test "on any level, W goes on from the nearest warning that an edit has left as it was" {
-  set_time_limit(120s)
   start = 500 * each(0..16)
   seed = find_seed(start, one => Survey(one).warnings.size >= 4 and one.sounds.size >= 4)
   var rng = random.new(seed), level = any_level(seed)
@@ -107,7 +105,6 @@ test "on any level, W goes on from the nearest warning that an edit has left as 
 }
 
 test "the next key goes by the list as it was when the entry went, and not when it was gone to" {
-  set_time_limit(120s)
   tab = open_tab("/")
   keys(tab, "shift+t shift+t shift+t")
   tab.focus("Move the stop at column 29, row 16")

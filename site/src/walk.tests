@@ -103,7 +103,6 @@ test "a warning that's chosen during the walk isn't talked over" {
 }
 
 test "choosing any entry or passage stops the walk there" {
-  set_time_limit(120s)
   tab = open_level(straight_walk([low("Clock", 9, 36, :ticking)]))
   tab.click(each("Text view", "Walkthrough"))
   expect tab.count(css(".entry")) == 10
@@ -117,7 +116,6 @@ test "choosing any entry or passage stops the walk there" {
 }
 
 test "reordering the stops ends the walk" {
-  set_time_limit(120s)
   tab = open_tab("/")
   keys(tab, "space")
   tab.focus(css("#text-stops li:last-child button:not(.entry)"))
