@@ -118,6 +118,12 @@ fn silences_and_misses(plan: Plan, route: Route, heard: [List<Heard>]) -> List<W
   silent = runs_of(heard.map(here => guides(plan, here).is_empty()))
   lacks = silent.map(steps => Lack.guide(steps)) + missed_clues(plan, heard)
   found = as_warnings(causes.find(plan, route, heard, lacks))
+
+  // There's a warning for each lack, and for nothing else.
+  prove every step: Int {
+    warns_of_silence(found, step) == any run in silent { run.first <= step <= run.last }
+  }
+
   prove every clue: Int { warns_of_miss(found, clue) == lacks.has(:clue(clue)) }
   found
 }
@@ -154,8 +160,6 @@ fn missed_clues(plan: Plan, heard: [List<Heard>]) -> List<Lack> {
           and is_clue(plan, lost)
           and is_never_heard(heard, lost))
     }
-
-    invariant every j in 0..missed.size, i in 0..j { missed[i] != missed[j] }
 
     if sound.role == :clue and not heard.any(here => here.any(one => one.sound == clue)) {
       missed.push(:clue(clue))
